@@ -1,0 +1,57 @@
+import ../simulator { Motor, Physics }
+import ./bridge { Drive, block_size }
+
+type Trial {
+  motor: Motor,
+  model: Model = Model.new(660.0 * 0.0032, 0.0032),
+  position: F64 = 900.0,
+  doubt: F64 = 0.0,
+}
+
+fn trial_of(physics: Physics) -> Trial { Trial { motor: Motor.new(physics, 900.0, 1) } }
+
+fn Trial.run(edit self, drive: Drive, blocks: Size) {
+  for _ in 0..blocks {
+    var signals = Signals { volts: 0.0, amps: 0.0 }
+    for _ in 0..block_size {
+      sample = @motor.step(drive)
+      signals.volts += F64(sample.millivolts) / 24_000.0 / F64(block_size)
+      signals.amps += F64(sample.milliamps) / 3000.0 / F64(block_size)
+    }
+
+    motion = @model.advance(signals, drive is not :off)
+    @position += motion.ripples + motion.correction
+    @doubt += motion.doubt
+  }
+}
+
+test "a start measures the resistance of a cold or a hot winding" {
+  ohms = each(5.8, 8.0, 10.2)
+  var trial = trial_of(Physics { ohms })
+  trial.run(each(Drive.opening, :closing), 6)
+  expect trial.model.resistance.value.is_near(ohms / 8.0, 0.06)
+}
+
+test "the model follows a start, a run and a coast to within its doubt" {
+  physics = Physics { ohms: each(5.8, 10.2), volts_per_speed: 24.0 / each(590.0, 660.0, 730.0) }
+  var trial = trial_of(physics)
+  trial.run(:opening, each(2, 50))
+  trial.run(:off, 60)
+  expect trial.model.phase == :at_rest
+  expect trial.position.is_near(trial.motor.position, trial.doubt)
+  expect trial.doubt < 3.0 + 0.25 * (trial.motor.position - 900.0)
+}
+
+test "noise at rest moves nothing" {
+  var trial = trial_of(Physics {})
+  trial.run(:off, 500)
+  expect trial.position == 900.0 and trial.doubt == 0.0
+}
+
+test "counted ripples teach the model its gain, which it trusts less as time passes" {
+  var model = Model.new(2.0, 1.0)
+  for _ in 0..10 { model.calibrate(1.1, model.gain.value) }
+  expect model.gain.value.is_near(1.1, 0.001) and model.gain.error < 0.03
+  for _ in 0..3600 { _ = model.advance(Signals { volts: 0.0, amps: 0.0 }, false) }
+  expect model.gain.error.is_near(0.22, 0.001)
+}
