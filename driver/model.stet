@@ -41,6 +41,7 @@ data Start {
   charge: F64 = 0.0,
   // The block in which the current rises is left out, since the inductance distorts it.
   has_risen: Bool = false,
+  blocks_rising: Int = 0,
   blocks: Int = 0,
   amps_amps: F64 = 0.0,
   amps_charge: F64 = 0.0,
@@ -56,6 +57,7 @@ fn Start.add(edit self, signals: Signals) {
   @charge += amps
   if not @has_risen {
     @has_risen = amps.abs() > 0.3
+    @blocks_rising += 1
     return
   }
 
@@ -120,7 +122,10 @@ pub fn Model.advance(edit self, signals: Signals, is_driven: Bool) -> Motion {
 // Returns what a new resistance adds to the back-EMF of all the blocks since the motor was at rest.
 fn Model.measure_start(edit self, signals: Signals) -> F64 {
   if @phase is :at_rest { @start = Start {} }
-  @phase = if signals.amps.abs() >= signal_floor { :starting } else { :turning }
+
+  // There's nothing to measure without an inrush, as when the motor was already turning.
+  has_inrush = signals.amps.abs() >= signal_floor and @start.blocks_rising < start_blocks
+  @phase = if has_inrush { :starting } else { :turning }
   @start.add(signals)
   if @start.blocks < start_blocks or F64(@start.blocks) * @block_seconds < start_seconds {
     return 0.0

@@ -1,0 +1,146 @@
+// Checks the filter's ripples against the model, and fills in those that are missing.
+//
+// A *gap* runs from one believed ripple to the next. A whole number of ripples fits in it, so while
+// the model's doubt over the gap is small, rounding gives the exact count and costs no certainty.
+
+import ./bridge { block_size }
+import ./ledger { Tally }
+import ./model { Model, Motion, Signals }
+
+// Below this back-EMF, as a share of the supply, ripples are too faint and too close to mains hum.
+pub const slowest_heard = 0.25
+
+// In ripples: how far one may be from where it's expected, and how far uneven segments and noise
+// may have moved it from its true place.
+const gate = 0.3
+const jitter = 0.25
+
+// The model's doubt up to which it can say where the next ripple belongs.
+const lock_limit = 0.4
+
+// Outside a lock, a ripple is believed after this many even spaces in a row.
+const streak_to_lock = 3
+
+// In a lock, each ripple pulls the phase this share of the way, so that a stray one does little
+// harm.
+const pull = 0.6
+
+const ripples_per_calibration = 24.0
+
+pub type Counter {
+  model: Model,
+  // The model's travel since the last ripple that was tallied, and since the last one that the
+  // filter found, whether or not it was believed.
+  phase: F64 = 0.0,
+  since_found: F64 = 0.0,
+  streak: Int = 0,
+  // The direction of the last ripple that was believed, or 0 if there's been none.
+  direction: Int = 0,
+  // The current gap's doubt, the whole ripples of it that were tallied, and the ripples inferred.
+  gap_doubt: F64 = 0.0,
+  gap_charged: Int = 0,
+  gap_inferred: Int = 0,
+  // The ripples in a run of exact gaps, and how many more than that the model predicted.
+  run_counted: F64 = 0.0,
+  run_excess: F64 = 0.0,
+  // The latest block's motion.
+  pub readonly motion: Motion = Motion {},
+}
+
+pub fn Counter.new(model: Model) -> Counter { Counter { model } }
+
+pub fn Counter.is_at_rest(self) -> Bool { @model.phase is :at_rest }
+
+// Bit n of `found` is set if the filter found a ripple at the block's sample n.
+pub fn Counter.count(edit self, signals: Signals, found: u32, is_driven: Bool) -> Tally {
+  @motion = @model.advance(signals, is_driven)
+  var tally = Tally {}
+  if @is_at_rest() { return tally }
+
+  @phase += @motion.correction
+  is_listening = is_driven and @model.phase is :turning and @motion.emf.abs() >= slowest_heard
+  var left = if is_listening { found } else { 0 }, elapsed = 0.0
+  while left != 0 {
+    at = F64(left.trailing_zeros()) / F64(block_size)
+    left &= left - 1
+    @travel(at - elapsed)
+    elapsed = at
+    @consider_ripple(edit tally)
+  }
+
+  @travel(1.0 - elapsed)
+  if not is_listening { @streak = 0 }
+
+  // A ripple that may still be heard isn't inferred until it's half a ripple overdue.
+  patience = if is_listening { 1.5 } else { 0.5 }
+  if @phase.abs() > patience {
+    missed = nearest(@phase - (patience - 0.5).copysign(@phase))
+    tally.inferred += missed
+    @gap_inferred += missed
+    @phase -= F64(missed)
+  }
+
+  @charge(@gap_doubt + jitter, edit tally)
+  tally
+}
+
+// Moves on by a share of the latest block.
+fn Counter.travel(edit self, share: F64) {
+  @phase += share * @motion.ripples
+  @since_found += share * @motion.ripples
+  @gap_doubt += share * @motion.doubt
+}
+
+fn Counter.consider_ripple(edit self, edit tally: Tally) {
+  direction = if @motion.emf > 0.0 { 1 } else { -1 }
+  @streak = if @since_found.is_near(F64(direction), gate) { @streak + 1 } else { 0 }
+  @since_found = 0.0
+
+  whole = nearest(@phase)
+  miss = @phase - F64(whole)
+  is_in_lock = direction == @direction
+    and @gap_doubt <= lock_limit
+    and whole * direction > 0
+    and miss.abs() <= gate
+  if not is_in_lock and @streak < streak_to_lock { return }
+
+  tally.observed += direction
+  tally.inferred += whole - direction
+  if is_in_lock {
+    @phase = (1.0 - pull) * miss
+    @calibrate(F64((@gap_inferred + whole) * direction), pull * miss * F64(direction))
+  } else {
+    // The filter's lag puts a ripple at another angle of the rotor when it turns the other way.
+    reversal = if direction == @direction { 0.0 } else { 0.5 }
+    @charge(@gap_doubt + jitter + miss.abs() + reversal, edit tally)
+    @phase = 0.0
+    @run_counted = 0.0
+    @run_excess = 0.0
+  }
+
+  @direction = direction
+  @gap_doubt = 0.0
+  @gap_charged = 0
+  @gap_inferred = 0
+}
+
+// Tallies the whole ripples of `doubt` that this gap hasn't been charged yet.
+fn Counter.charge(edit self, doubt: F64, edit tally: Tally) {
+  if doubt < F64(@gap_charged + 1) { return }
+  whole = nearest(doubt.floor())
+  tally.doubt += whole - @gap_charged
+  @gap_charged = whole
+}
+
+fn Counter.calibrate(edit self, counted: F64, excess: F64) {
+  @run_counted += counted
+  @run_excess += excess
+  if @run_counted < ripples_per_calibration { return }
+  @model.calibrate(@run_counted, @run_counted + @run_excess)
+  @run_counted = 0.0
+  @run_excess = 0.0
+}
+
+fn nearest(ripples: F64) -> Int {
+  ripples.round_half_even().to_int() else panic("a block's signals are finite and bounded")
+}

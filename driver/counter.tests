@@ -1,0 +1,55 @@
+// A motor that turns at one ripple a block, by a model that's exact when `volts` is 0.9.
+fn count_blocks(edit counter: Counter, edit total: Tally, volts: F64, found: [u32]) {
+  for ripples in found {
+    signals = Signals { volts, amps: F64(0.1).copysign(volts) }
+    tally = counter.count(signals, ripples, true)
+    total.observed += tally.observed
+    total.inferred += tally.inferred
+    total.doubt += tally.doubt
+  }
+}
+
+const on_time: u32 = 1 << 8
+const stray: u32 = 1 << 24
+
+// Locks on to a steady ripple, and returns what the blocks after that add.
+fn tally_after_lock(volts: F64, found: [u32]) -> Tally {
+  var counter = Counter.new(Model.new(1.25, 0.0032)), before = Tally {}, after = Tally {}
+  count_blocks(edit counter, edit before, volts, List.filled(200, on_time))
+  count_blocks(edit counter, edit after, volts, found)
+  after
+}
+
+test "steady ripples are observed with the voltage's sign, even if the model began 10% out" {
+  volts = each(0.82, 0.9, 0.98)
+  expect tally_after_lock(volts, List.filled(500, on_time)) == Tally { observed: 500 }
+  expect tally_after_lock(-volts, List.filled(500, on_time)) == Tally { observed: -500 }
+}
+
+test "a few missed ripples are inferred, at no cost in certainty" {
+  found = [on_time, 0, on_time, 0, 0, 0, on_time]
+  expect tally_after_lock(0.9, found) == Tally { observed: 3, inferred: 4 }
+}
+
+test "a ripple between two real ones isn't counted" {
+  found = [on_time | stray, on_time | stray, stray, on_time]
+  expect tally_after_lock(0.9, found) == Tally { observed: 3, inferred: 1 }
+}
+
+test "a long gap is filled in, and adds doubt" {
+  tally = tally_after_lock(0.98, List.filled(100, u32(0)) + List.filled(10, on_time))
+  expect tally.observed == 7 and tally.inferred == 103
+  expect 3 <= tally.doubt <= 8
+}
+
+test "coasting is counted from the voltage, whatever the filter finds" {
+  var counter = Counter.new(Model.new(2.0, 0.0032)), inferred = 0
+  for block in 0..20 {
+    volts = -1.0 + F64(block) / 20.0
+    tally = counter.count(Signals { volts, amps: 0.0 }, on_time, false)
+    expect tally.observed == 0
+    inferred += tally.inferred
+  }
+
+  expect inferred == -21
+}
