@@ -1,0 +1,125 @@
+// What the caller says about its hardware, and the same in the units that the driver works in.
+
+import ./bridge { block_size }
+import ./filter { Levels, Reading }
+import ./ledger { Span }
+import ./model { Signals }
+
+// Describes one kind of motor and louver. Distances are in ripples.
+pub data Settings {
+  // Samples a second, for each motor. A ripple at `free_speed` has to last at least 8 samples.
+  sample_rate: F64 = 10_000.0,
+  // What one count of a sample stands for. The supply, and the current of a stalled motor, each
+  // have to read from 100 to 24,000 counts, which leaves room for a cold winding.
+  volts_per_count: F64 = 0.001,
+  amps_per_count: F64 = 0.001,
+  supply_volts: F64 = 24.0,
+  // The winding's resistance, to within 30%.
+  ohms: F64 = 8.0,
+  // Ripples a second, to within 12%, at which the back-EMF would equal `supply_volts`.
+  free_speed: F64 = 660.0,
+  // The ripple's amplitude at working speed. It has to be at least one count.
+  ripple_amps: F64 = 0.02,
+  // From the closed stop, which is 0 degrees, to the open one.
+  travel: Int = 1800,
+  open_degrees: F64 = 90.0,
+  // A first guess at how far the motor would coast from `free_speed`. The driver learns the rest.
+  coast: F64 = 32.0,
+  // How far from its nominal place the louver may come to a halt at a stop.
+  stop_play: Int = 1,
+  // A stall that's further than this from an end is always an obstruction. It has to be more than
+  // `stop_play` + 3, and less than half of `travel`.
+  end_window: Int = 60,
+  // How long a motor has to be held to count as stalled. It has to outlast the inrush.
+  stall_time: Duration = 50ms,
+}
+
+pub data BadSetting { name: Text }
+
+BadSetting is Shown {
+  fn text(self) -> Text { "the setting {@name} is out of range" }
+}
+
+// What counting whole ripples can be out by, besides the doubt that's been tallied: a ripple that's
+// overdue, the rotor's angle at the reference, and doubt that hasn't yet come to a whole ripple.
+const counting_slack = 3
+
+pub data Scale {
+  span: Span,
+  levels: Levels,
+  open_degrees: F64,
+  block_seconds: F64,
+  // The ripples in a block at the free speed.
+  free_ripples: F64,
+  coast: F64,
+  stall_seconds: F64,
+  // These turn a block's sums into Signals.
+  volts_per_sum: F64,
+  amps_per_sum: F64,
+}
+
+pub fn Scale.new(settings: Settings) -> Scale {
+  for (name, value) in [
+    ("sample_rate", settings.sample_rate),
+    ("volts_per_count", settings.volts_per_count),
+    ("amps_per_count", settings.amps_per_count),
+    ("supply_volts", settings.supply_volts),
+    ("ohms", settings.ohms),
+    ("free_speed", settings.free_speed),
+    ("open_degrees", settings.open_degrees),
+  ] {
+    check(name, value.is_finite() and value > 0.0)
+  }
+
+  top_speed = settings.free_speed / settings.sample_rate
+  supply = settings.supply_volts / settings.volts_per_count
+  stall = settings.supply_volts / settings.ohms / settings.amps_per_count
+  ripple = settings.ripple_amps / settings.amps_per_count
+  block_seconds = F64(block_size) / settings.sample_rate
+  check("sample_rate", top_speed <= 1.0 / 8.0 and block_seconds.is_finite())
+  check("volts_per_count", 100.0 <= supply <= 24_000.0)
+  check("amps_per_count", 100.0 <= stall <= 24_000.0)
+  check("ripple_amps", 1.0 <= ripple < stall)
+  check("coast", settings.coast.is_finite() and settings.coast >= 0.0)
+  check("stall_time", settings.stall_time > 0s)
+
+  Scale {
+    span: span_of(settings),
+    levels: Levels.new(ripple, top_speed),
+    open_degrees: settings.open_degrees,
+    block_seconds,
+    free_ripples: top_speed * F64(block_size),
+    coast: settings.coast,
+    stall_seconds: settings.stall_time.float_seconds(),
+    volts_per_sum: 1.0 / (supply * F64(block_size)),
+    amps_per_sum: 1.0 / (stall * F64(block_size)),
+  }
+}
+
+fn span_of(settings: Settings) -> Span {
+  claim if succeeds {
+    result.travel == settings.travel and result.window == settings.end_window
+  }
+
+  // Angles are worked out in floats, which count exactly up to 2^53.
+  check("travel", 0 < settings.travel <= 1 << 53)
+  check("stop_play", 0 <= settings.stop_play < settings.travel)
+  at_stop = settings.stop_play + counting_slack
+  check("end_window", at_stop < settings.end_window <= (settings.travel - 1) / 2)
+  Span { travel: settings.travel, at_stop, window: settings.end_window }
+}
+
+fn check(name: Str, is_valid: Bool) {
+  if not is_valid { fail BadSetting { name } }
+}
+
+pub fn Scale.signals(self, reading: Reading) -> Signals {
+  Signals {
+    volts: F64(reading.voltage_sum) * @volts_per_sum,
+    amps: F64(reading.current_sum) * @amps_per_sum,
+  }
+}
+
+pub fn Scale.degrees(self, ripples: Int) -> F64 { F64(ripples) / F64(@span.travel) * @open_degrees }
+
+pub fn Scale.ripples(self, degrees: F64) -> F64 { degrees / @open_degrees * F64(@span.travel) }
