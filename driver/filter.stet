@@ -46,7 +46,10 @@ pub fn Filters.new(motors: Size, levels: Levels) -> Filters {
   Filters { motors, levels, groups: List.filled(motors.ceil_div(lanes), Group {}) }
 }
 
-// Centers a motor's band on `speed`, in ripples a sample. The filter is stable up to about 0.2.
+// In ripples a sample. The filter would be unstable from about 0.23.
+pub const fastest_tuning = 0.2
+
+// Centers a motor's band on `speed`, in ripples a sample.
 pub fn Filters.tune(edit self, motor: Size, speed: F64) {
   @groups[motor / lanes].tuning[motor % lanes] = F32(tau * speed)
 }

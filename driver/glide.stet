@@ -1,0 +1,47 @@
+// Decides when to cut the power so that a louver coasts to its target. Friction is nearly constant,
+// so a coast's length goes as the square of the back-EMF that it starts from.
+
+import ./ledger { End }
+import ./model { Motion }
+
+// A coast from less than this back-EMF is too short to learn from.
+const slowest_measured = 0.5
+
+data Cut { heading: End, position: Int, emf: F64 }
+
+pub type Glide {
+  // The ripples that it would coast from the free speed, toward each end. Its weight helps one way.
+  reach: [F64; 2],
+  // The back-EMF in the last block, and how much that had grown.
+  emf: F64 = 0.0,
+  growth: F64 = 0.0,
+  cut: Cut? = none,
+}
+
+pub fn Glide.new(reach: F64) -> Glide { Glide { reach: [reach, reach] } }
+
+pub fn Glide.follow(edit self, motion: Motion) {
+  // Growth is used to look a block ahead, so a glitch in the voltage mustn't count for much.
+  @growth = (motion.emf.abs() - @emf).clamp(0.0, 0.25)
+  @emf = motion.emf.abs()
+}
+
+// Says whether cutting now would end nearer the target than cutting after one more block.
+pub fn Glide.should_cut(self, heading: End, remaining: Int, free_ripples: F64) -> Bool {
+  now = @emf + 0.5 * @growth
+  next = now + @growth
+  reach = @reach[Int(heading)]
+  2.0 * F64(remaining) <= reach * (now * now + next * next) + next * free_ripples
+}
+
+pub fn Glide.start_coast(edit self, heading: End, position: Int) {
+  @cut = Cut { heading, position, emf: @emf + 0.5 * @growth }
+}
+
+// Learns from the coast that has just ended at `position`, if there was one.
+pub fn Glide.end_coast(edit self, position: Int) {
+  cut = @cut.take() else return
+  if cut.emf < slowest_measured { return }
+  edit reach = @reach[Int(cut.heading)]
+  reach += 0.5 * (F64((position - cut.position).abs()) / (cut.emf * cut.emf) - reach)
+}

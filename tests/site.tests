@@ -1,0 +1,51 @@
+// A driver wired to simulated louvers, for the other tests to use.
+
+import louvers { Angle, Bank, Count, Settings }
+import ../simulator { Motor, Physics, Rig }
+
+// This is more than twice what the slowest sweep takes.
+const most_blocks = 6000
+
+pub data Site { bank: Bank, rig: Rig }
+
+// The driver is told where the louvers start.
+pub fn site_of(take motors: List<Motor>) -> Site {
+  saved = motors.map(motor => some(Angle { degrees: motor.position / 20.0, uncertainty: 0.0 }))
+  Site { bank: Bank.resume(Settings {}, saved), rig: Rig.new(motors) }
+}
+
+pub fn site_at(degrees: F64, physics: Physics = Physics {}) -> Site {
+  site_of([Motor.new(physics, degrees * 20.0, 1)])
+}
+
+pub fn Site.run(edit self, blocks: Size) {
+  for _ in 0..blocks {
+    @rig.run_block(motor => @bank.drive(motor))
+    @bank.update(@rig.currents, @rig.voltages)
+  }
+}
+
+// Runs until every louver has finished, and has come to rest.
+pub fn Site.settle(edit self) {
+  for _ in 0..most_blocks {
+    @run(1)
+    if every motor in 0..@bank.size() { @is_settled(motor) } { return }
+  }
+
+  panic("the louvers never settled")
+}
+
+pub fn Site.is_settled(self, motor: Size) -> Bool {
+  @bank.status(motor) is not :moving and @rig.motors[motor].speed == 0.0
+}
+
+pub fn Site.count(self, motor: Size = 0) -> Count {
+  @bank.count(motor) else panic("the position is unknown")
+}
+
+pub fn Site.true_degrees(self, motor: Size = 0) -> F64 { @rig.motors[motor].position / 20.0 }
+
+// How many ripples the driver's position is from the truth.
+pub fn Site.error(self, motor: Size = 0) -> F64 {
+  (F64(@count(motor).position) - @rig.motors[motor].position).abs()
+}
