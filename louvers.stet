@@ -40,11 +40,19 @@ Refusal is Shown {
 // Louvers of one kind, whose motors are sampled together. They're numbered from 0.
 pub type Bank { scale: Scale, filters: Filters, louvers: List<Louver> }
 
+// Starts with no positions, so each louver has to be homed.
+pub fn Bank.new(settings: Settings, motors: Size) -> Bank fails BadSetting {
+  bank_of(Scale.new(settings), List.filled(motors, Ledger.unknown()))
+}
+
 // Starts from angles that were saved while the louvers were at rest, or none for one that wasn't.
-pub fn Bank.resume(settings: Settings, saved: [Angle?]) -> Bank
-    fails Refusal | configuration.BadSetting {
+pub fn Bank.resume(settings: Settings, saved: [Angle?]) -> Bank fails Refusal | BadSetting {
   scale = Scale.new(settings)
-  louvers = saved.map(angle => Louver.new(ledger_of(angle, scale), scale))
+  bank_of(scale, saved.map(angle => ledger_of(angle, scale)))
+}
+
+fn bank_of(scale: Scale, ledgers: [Ledger]) -> Bank {
+  louvers = ledgers.map(books => Louver.new(books, scale))
   Bank { scale, filters: Filters.new(louvers.size, scale.levels), louvers }
 }
 
@@ -111,14 +119,29 @@ pub fn Bank.angle(self, motor: Size) -> Angle? {
   Angle { degrees: @scale.degrees(count.position), uncertainty: @scale.degrees(count.uncertainty) }
 }
 
-// Starts a move, in place of any that's under way.
+// Starts a move, in place of any that's under way. A move to either end renews the reference.
 pub fn Bank.move_to(edit self, motor: Size, degrees: F64) fails Refusal {
   require motor < @size()
 
   if not (0.0 <= degrees <= @scale.open_degrees) { fail :angle_out_of_range }
   if @louvers[motor].ledger.standing is not :known { fail :position_unknown }
   target = @scale.ripples(degrees).round().to_int() else panic("it's within the travel")
-  @louvers[motor].move_to(target)
+  @louvers[motor].move_to(target, @scale.span)
+}
+
+// Drives to the nearer end stop, to renew the reference. If the position is unknown, it drives open
+// and then closed, and only accepts the two stalls as stops if they're a full travel apart.
+pub fn Bank.home(edit self, motor: Size) {
+  require motor < @size()
+
+  @louvers[motor].home(@scale.span)
+}
+
+// Switches the motor off and drops its position, as after the louver has been turned by hand.
+pub fn Bank.forget(edit self, motor: Size) {
+  require motor < @size()
+
+  @louvers[motor].forget()
 }
 
 // Switches the motor off. Its coast is still counted.

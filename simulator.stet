@@ -19,6 +19,9 @@ const hum_hertz = 100.0
 // The deceleration for each ripple by which a louver is pressed into a stop.
 const stop_stiffness = 100_000.0
 
+// Static friction holds a rotor that's slower than this.
+const sticking_speed = 0.01
+
 // A motor and its louver. Distances are in ripples, and speeds in ripples a second. Torques are
 // given as the current that balances them. The defaults match the driver's default settings.
 pub data Physics {
@@ -153,6 +156,7 @@ fn Motor.turn(edit self) {
   free = @speed + (push - damping * @speed) * sample_time
   friction = @physics.acceleration_per_amp * @physics.friction_amps * sample_time
   @speed = free - free.clamp(-friction, friction)
+  if @speed.abs() < sticking_speed { @speed = 0.0 }
 
   before = segment_at(@position)
   @position += @speed * sample_time

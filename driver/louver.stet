@@ -4,14 +4,19 @@ import ./bridge { Drive, block_size }
 import ./counter { Counter, slowest_heard }
 import ./filter { Reading, fastest_tuning }
 import ./glide { Glide }
-import ./ledger { End, Ledger }
+import ./ledger { End, Ledger, Span }
 import ./model { Model }
 import ./settings { Scale }
+import ./watch { Watch }
 
 // After any status but `moving`, the motor stays off until it's given another command.
-pub type Status = idle | moving | off_target
+//   obstructed  It stalled far from an end. Its position is kept.
+//   no_ripples  It was driven and nothing was heard, as with a broken wire. Its position is kept.
+//   overran     It ran past an end without stalling, as with a broken shaft. Its position is lost.
+//   off_target  It couldn't be brought to rest close enough to its angle.
+pub type Status = idle | moving | obstructed | no_ripples | overran | off_target
 
-type Goal = stay | reach(Int)
+type Goal = stay | reach(Int) | seat(End)
 
 // The shortest pulse moves a louver by a few ripples, so it can't be placed closer than this.
 const tolerance = 2
@@ -24,13 +29,15 @@ const blocks_to_settle = 3
 pub type Louver {
   pub readonly ledger: Ledger,
   pub readonly status: Status = :idle,
+  pub readonly end_stops: Size = 0,
   // The end that the motor is being driven toward.
-  heading: End? = none,
+  pub readonly heading: End? = none,
   goal: Goal = :stay,
   tries: Int = 0,
   still_blocks: Int = 0,
   counter: Counter,
   glide: Glide,
+  watch: Watch = Watch.new(),
 }
 
 pub fn Louver.new(ledger: Ledger, scale: Scale) -> Louver {
@@ -53,7 +60,34 @@ pub fn Louver.band_center(self, scale: Scale) -> F64 {
   min(max(@counter.motion.ripples.abs() / F64(block_size), slowest), fastest_tuning)
 }
 
-pub fn Louver.move_to(edit self, target: Int) { @pursue(:reach(target)) }
+// A move to either end drives into its stop, which renews the reference.
+pub fn Louver.move_to(edit self, target: Int, span: Span) {
+  @pursue(
+    if target == 0 {
+      :seat(:closed)
+    } else if target == span.travel {
+      :seat(:open)
+    } else {
+      :reach(target)
+    }
+  )
+}
+
+// With no position, this sweeps to the open stop and then to the closed one.
+pub fn Louver.home(edit self, span: Span) {
+  if @ledger.standing is :known {
+    @pursue(:seat(if @ledger.position() <= span.travel / 2 { :closed } else { :open }))
+  } else if @status is not :moving {
+    // The count starts again from 0, so the sweep overruns once it has gone a whole travel.
+    @ledger = Ledger.unknown()
+    @pursue(:seat(:open))
+  }
+}
+
+pub fn Louver.forget(edit self) {
+  @ledger = Ledger.unknown()
+  @halt(:idle)
+}
 
 pub fn Louver.stop(edit self) { @halt(:idle) }
 
@@ -71,19 +105,55 @@ fn Louver.halt(edit self, status: Status) {
 
 pub fn Louver.update(edit self, reading: Reading, scale: Scale) {
   is_driven = @heading is not none
-  tally = @counter.count(scale.signals(reading), reading.ripples, is_driven)
+  signals = scale.signals(reading)
+  tally = @counter.count(signals, reading.ripples, is_driven)
   @ledger.record(tally)
   @glide.follow(@counter.motion)
   is_still = not is_driven and @counter.is_at_rest()
   @still_blocks = if is_still { min(@still_blocks + 1, blocks_to_settle) } else { 0 }
+  if @heading is some(heading) {
+    match @watch.check(signals, @counter.motion, tally.observed != 0, scale) {
+      some(:stall) => @handle_stall(heading, scale.span)
+      some(:silence) => @halt(:no_ripples)
+      none => if @has_overrun(heading, scale.span) {
+        @ledger = Ledger.unknown()
+        @halt(:overran)
+      }
+    }
+  }
+
   @steer(scale)
+}
+
+fn Louver.handle_stall(edit self, heading: End, span: Span) {
+  @heading = none
+  match @ledger.judge_stall(heading, span) {
+    :obstruction => @halt(:obstructed)
+    :maybe_open_stop => @goal = :seat(:closed)
+    :end_stop => {
+      @end_stops += 1
+      if @goal == :seat(heading) { @halt(:idle) }
+    }
+  }
+}
+
+// While a motor is held, the model may creep. That's left for the stall to settle.
+fn Louver.has_overrun(self, heading: End, span: Span) -> Bool {
+  not @watch.is_held()
+    and (@ledger.position() - span.position_of(heading)) * heading.sign > span.window
 }
 
 fn Louver.steer(edit self, scale: Scale) {
   position = @ledger.position()
   if @heading is some(heading) {
-    :reach(target) = @goal else return
-    if @glide.should_cut(heading, (target - position) * heading.sign, scale.free_ripples) {
+    should_cut = match @goal {
+      :stay => true
+      :reach(target) =>
+        @glide.should_cut(heading, (target - position) * heading.sign, scale.free_ripples)
+      :seat(end) => end != heading
+    }
+
+    if should_cut {
       @glide.start_coast(heading, position)
       @heading = none
     }
@@ -92,6 +162,7 @@ fn Louver.steer(edit self, scale: Scale) {
     match @goal {
       :stay => {}
       :reach(target) => @approach(target - position)
+      :seat(end) => @start(end)
     }
   }
 }
@@ -103,6 +174,11 @@ fn Louver.approach(edit self, distance: Int) {
     @halt(:off_target)
   } else {
     @tries += 1
-    @heading = if distance > 0 { :open } else { :closed }
+    @start(if distance > 0 { :open } else { :closed })
   }
+}
+
+fn Louver.start(edit self, heading: End) {
+  @heading = heading
+  @watch = Watch.new()
 }

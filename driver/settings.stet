@@ -32,6 +32,8 @@ pub data Settings {
   end_window: Int = 60,
   // How long a motor has to be held to count as stalled. It has to outlast the inrush.
   stall_time: Duration = 50ms,
+  // How long a motor may be driven without a ripple. It has to be longer than `stall_time`.
+  silence_time: Duration = 500ms,
 }
 
 pub data BadSetting { name: Text }
@@ -53,6 +55,7 @@ pub data Scale {
   free_ripples: F64,
   coast: F64,
   stall_seconds: F64,
+  silence_seconds: F64,
   // These turn a block's sums into Signals.
   volts_per_sum: F64,
   amps_per_sum: F64,
@@ -82,6 +85,7 @@ pub fn Scale.new(settings: Settings) -> Scale {
   check("ripple_amps", 1.0 <= ripple < stall)
   check("coast", settings.coast.is_finite() and settings.coast >= 0.0)
   check("stall_time", settings.stall_time > 0s)
+  check("silence_time", settings.silence_time > settings.stall_time)
 
   Scale {
     span: span_of(settings),
@@ -91,6 +95,7 @@ pub fn Scale.new(settings: Settings) -> Scale {
     free_ripples: top_speed * F64(block_size),
     coast: settings.coast,
     stall_seconds: settings.stall_time.float_seconds(),
+    silence_seconds: settings.silence_time.float_seconds(),
     volts_per_sum: 1.0 / (supply * F64(block_size)),
     amps_per_sum: 1.0 / (stall * F64(block_size)),
   }

@@ -15,6 +15,7 @@ test refusal {
   Settings { ripple_amps: 0.0 }             => "ripple_amps"
   Settings { coast: -1.0 }                  => "coast"
   Settings { stall_time: 0s }               => "stall_time"
+  Settings { silence_time: 50ms }           => "silence_time"
   Settings { travel: 0 }                    => "travel"
   Settings { stop_play: Int.max_value() }   => "stop_play"
   Settings { end_window: 4 }                => "end_window"

@@ -35,6 +35,16 @@ pub fn Site.settle(edit self) {
   panic("the louvers never settled")
 }
 
+// Runs until the first louver's command ends. At a stop, it has yet to spring back.
+pub fn Site.finish(edit self) {
+  for _ in 0..most_blocks {
+    @run(1)
+    if @bank.status(0) is not :moving { return }
+  }
+
+  panic("the louver never finished")
+}
+
 pub fn Site.is_settled(self, motor: Size) -> Bool {
   @bank.status(motor) is not :moving and @rig.motors[motor].speed == 0.0
 }

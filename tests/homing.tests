@@ -1,0 +1,60 @@
+import louvers { Angle, Bank, Settings }
+import ../simulator { Physics }
+import ./site { Site, site_at }
+
+fn new_site(degrees: F64, physics: Physics = Physics {}) -> Site {
+  Site { ..site_at(degrees, physics), bank: Bank.new(Settings {}, 1) }
+}
+
+test "a new louver sweeps to both stops, and has no angle until the second" {
+  var site = new_site(each(0.0, 33.0, 90.0), Physics { wear: 1.0 })
+  site.bank.home(0)
+  while site.bank.status(0) is :moving {
+    expect site.bank.angle(0) is none
+    site.bank.home(0)  // Asking again doesn't start the sweep again.
+    site.run(1)
+  }
+
+  expect site.bank.status(0) == :idle and site.count().position == 0 and site.error() < 1.0
+}
+
+test "an obstruction on either leg of the sweep gives no position, until it's cleared" {
+  var site = new_site(45.0)
+  site.rig.motors[0].obstruct(each(40.0, 1760.0))
+  site.bank.home(0)
+  site.settle()
+  expect site.bank.status(0) == :obstructed and site.bank.angle(0) is none
+
+  site.rig.motors[0].clear_obstruction()
+  site.bank.home(0)
+  site.finish()
+  expect site.count().position == 0 and site.error() < 1.0
+}
+
+test "a sweep that meets no stop gives up after a full travel" {
+  var site = new_site(0.0, Physics { travel: 1e9 })
+  site.bank.home(0)
+  site.settle()
+  expect site.bank.status(0) == :overran and site.true_degrees() < 96.0
+}
+
+test "a louver with a position homes to the nearer stop" {
+  (degrees, end) = each((40.0, 0), (50.0, 1800))
+  var site = site_at(degrees)
+  site.bank.home(0)
+  site.finish()
+  expect site.count().reference == end and site.count().position == end
+}
+
+test "a position that's badly wrong is only mended by forgetting it" {
+  var site = site_at(10.0)
+  site.bank = Bank.resume(Settings {}, [Angle { degrees: 30.0, uncertainty: 0.0 }])
+  site.bank.home(0)
+  site.settle()
+  expect site.bank.status(0) == :obstructed and site.count().reference == 600
+
+  site.bank.forget(0)
+  site.bank.home(0)
+  site.finish()
+  expect site.count().position == 0 and site.error() < 1.0
+}

@@ -1,0 +1,101 @@
+import louvers { Angle, Bank, Count, Settings }
+import ../simulator { Physics }
+import ./site { site_at }
+
+test "an end stop becomes the reference, and takes away the doubt" {
+  var site = site_at(45.0, Physics { wear: 1.0, ohms: each(6.0, 10.0) })
+  site.bank.move_to(0, 30.0)
+  site.settle()
+  expect site.count().uncertainty > 4
+  end = each(0, 1800)
+  site.bank.move_to(0, F64(end) / 20.0)
+  site.finish()
+  expect site.bank.status(0) == :idle and site.bank.drive(0) == :off
+  expect site.count()
+    == Count { position: end, reference: end, observed: 0, inferred: 0, uncertainty: 4 }
+  expect site.error() < 1.0
+}
+
+test "a louver that's already at a stop can be sent to it again" {
+  var site = site_at(0.0, Physics { ohms: each(5.8, 10.2) })
+  for _ in 0..3 {
+    site.bank.move_to(0, 0.0)
+    site.finish()
+    expect site.bank.status(0) == :idle and site.count().position == 0
+  }
+}
+
+test "a stall far from the end is an obstruction, and the position is kept" {
+  var site = site_at(45.0)
+  blocked_at = each(901.0, 1000.0, 1770.0)
+  site.rig.motors[0].obstruct(blocked_at)
+  site.bank.move_to(0, 90.0)
+  site.settle()
+  expect site.bank.status(0) == :obstructed
+  expect site.count().reference == 900 and site.error() < 4.0
+
+  // It stays off until it's told to move, even once the way is clear.
+  site.rig.motors[0].clear_obstruction()
+  site.run(200)
+  expect site.bank.drive(0) == :off and site.rig.motors[0].position.is_near(blocked_at, 1.0)
+  site.bank.move_to(0, 90.0)
+  site.settle()
+  expect site.bank.status(0) == :idle and site.count().reference == 1800
+}
+
+test "a stalled motor is switched off within 70 ms" {
+  var site = site_at(45.0, Physics { wear: 1.0, ohms: each(5.8, 10.2) })
+  site.rig.motors[0].obstruct(1100.0)
+  site.bank.move_to(0, 80.0)
+  while site.rig.motors[0].position < 1100.0 { site.run(1) }
+  site.run(21)
+  expect site.bank.drive(0) == :off
+}
+
+test "however uncertain a louver is, a stall outside the window resets nothing" {
+  var site = site_at(10.0)
+  site.bank = Bank.resume(Settings {}, [Angle { degrees: 10.0, uncertainty: 90.0 }])
+  site.rig.motors[0].obstruct(70.0)
+  site.bank.move_to(0, 0.0)
+  site.settle()
+  expect site.bank.status(0) == :obstructed and site.count().reference == 200
+}
+
+test "a louver that meets a stop early takes it as the reference, and goes on to its angle" {
+  var site = site_at(10.0)
+  site.bank = Bank.resume(Settings {}, [Angle { degrees: 12.5, uncertainty: 3.0 }])
+  site.bank.move_to(0, 1.0)
+  site.settle()
+  expect site.count().reference == 0 and site.true_degrees().is_near(1.0, 0.2)
+}
+
+test "a stiff louver that still turns isn't obstructed" {
+  var site = site_at(45.0, Physics { friction_amps: 1.8 })
+  site.bank.move_to(0, 60.0)
+  site.settle()
+  expect site.bank.status(0) == :idle and site.true_degrees().is_near(60.0, 0.3)
+}
+
+test "a broken wire stops the drive, and the uncertainty covers what was wrongly inferred" {
+  var site = site_at(10.0)
+  site.bank.move_to(0, 80.0)
+  site.run(each(0, 100))
+  site.rig.motors[0].is_connected = false
+  site.settle()
+  expect site.bank.status(0) == :no_ripples
+  expect site.error() <= F64(site.count().uncertainty)
+}
+
+test "a motor that stops for lack of supply isn't taken to be at its end stop" {
+  var site = site_at(0.2, Physics { supply_volts: each(0.0, 2.0) })
+  site.bank.move_to(0, 0.0)
+  site.settle()
+  expect site.bank.status(0) == :no_ripples and site.count().reference == 4
+}
+
+test "a louver that runs past its end is stopped, and its position is lost" {
+  var site = site_at(80.0, Physics { travel: 1e9 })
+  site.bank.move_to(0, 90.0)
+  site.settle()
+  expect site.bank.status(0) == :overran and site.bank.angle(0) is none
+}
