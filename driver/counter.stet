@@ -20,12 +20,27 @@ const lock_limit = 0.4
 
 // Outside a lock, a ripple is believed after this many even spaces in a row.
 const streak_to_lock = 3
+const shortest_space = 0.65
+const longest_space = 4.0
 
 // In a lock, each ripple pulls the phase this share of the way, so that a stray one does little
 // harm.
-const pull = 0.6
+const pull = 0.4
 
 const ripples_per_calibration = 24.0
+
+// Compares counted ripples with the model's travel.
+data Run { counted: F64 = 0.0, predicted: F64 = 0.0 }
+
+// Once there are enough ripples, returns how many were counted for each that was predicted.
+fn Run.add(edit self, counted: F64, predicted: F64) -> F64? {
+  @counted += counted
+  @predicted += predicted
+  if @counted < ripples_per_calibration { return none }
+  ratio = @counted / @predicted
+  self = Run {}
+  ratio
+}
 
 pub type Counter {
   model: Model,
@@ -40,9 +55,9 @@ pub type Counter {
   gap_doubt: F64 = 0.0,
   gap_charged: Int = 0,
   gap_inferred: Int = 0,
-  // The ripples in a run of exact gaps, and how many more than that the model predicted.
-  run_counted: F64 = 0.0,
-  run_excess: F64 = 0.0,
+  // The gaps since the lock began, which are exact, and the spaces between found ripples.
+  gaps: Run = Run {},
+  spaces: Run = Run {},
   // The latest block's motion.
   pub readonly motion: Motion = Motion {},
 }
@@ -93,29 +108,27 @@ fn Counter.travel(edit self, share: F64) {
 
 fn Counter.consider_ripple(edit self, edit tally: Tally) {
   direction = if @motion.emf > 0.0 { 1 } else { -1 }
-  @streak = if @since_found.is_near(F64(direction), gate) { @streak + 1 } else { 0 }
-  @since_found = 0.0
+  is_in_streak = @measure_space(@since_found * F64(direction))
 
   whole = nearest(@phase)
   miss = @phase - F64(whole)
-  is_in_lock = direction == @direction
-    and @gap_doubt <= lock_limit
-    and whole * direction > 0
-    and miss.abs() <= gate
-  if not is_in_lock and @streak < streak_to_lock { return }
+  is_in_lock = direction == @direction and @gap_doubt <= lock_limit
+  is_believed = if is_in_lock { whole * direction > 0 and miss.abs() <= gate } else { is_in_streak }
+  if not is_believed { return }
 
   tally.observed += direction
   tally.inferred += whole - direction
   if is_in_lock {
     @phase = (1.0 - pull) * miss
-    @calibrate(F64((@gap_inferred + whole) * direction), pull * miss * F64(direction))
+    counted = F64((@gap_inferred + whole) * direction)
+    predicted = counted + pull * miss * F64(direction)
+    if @gaps.add(counted, predicted) is some(ratio) { @model.calibrate(ratio) }
   } else {
     // The filter's lag puts a ripple at another angle of the rotor when it turns the other way.
     reversal = if direction == @direction { 0.0 } else { 0.5 }
     @charge(@gap_doubt + jitter + miss.abs() + reversal, edit tally)
     @phase = 0.0
-    @run_counted = 0.0
-    @run_excess = 0.0
+    @gaps = Run {}
   }
 
   @direction = direction
@@ -124,21 +137,30 @@ fn Counter.consider_ripple(edit self, edit tally: Tally) {
   @gap_inferred = 0
 }
 
+// Takes the model's travel since the last ripple that was found, and says whether this one ends a
+// streak. On a worn commutator no three ripples in a row may be sound, so it passes over one that
+// comes too soon, and allows for a few that are missing.
+fn Counter.measure_space(edit self, space: F64) -> Bool {
+  if 0.0 <= space < shortest_space { return false }
+  @since_found = 0.0
+  whole = space.round_half_even()
+  if not (1.0 <= whole <= longest_space) {
+    @streak = 0
+    return false
+  }
+
+  // A model that's far out can't hold a lock on such a motor, so it first learns from the spaces.
+  if @spaces.add(whole, space) is some(ratio) { @model.calibrate_roughly(ratio) }
+  @streak = if space.is_near(whole, gate) { @streak + 1 } else { 0 }
+  @streak >= streak_to_lock
+}
+
 // Tallies the whole ripples of `doubt` that this gap hasn't been charged yet.
 fn Counter.charge(edit self, doubt: F64, edit tally: Tally) {
   if doubt < F64(@gap_charged + 1) { return }
   whole = nearest(doubt.floor())
   tally.doubt += whole - @gap_charged
   @gap_charged = whole
-}
-
-fn Counter.calibrate(edit self, counted: F64, excess: F64) {
-  @run_counted += counted
-  @run_excess += excess
-  if @run_counted < ripples_per_calibration { return }
-  @model.calibrate(@run_counted, @run_counted + @run_excess)
-  @run_counted = 0.0
-  @run_excess = 0.0
 }
 
 fn nearest(ripples: F64) -> Int {

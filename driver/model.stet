@@ -22,7 +22,8 @@ data Estimate { value: F64 = 1.0, error: F64, tolerance: F64, drift: F64 }
 const nominal_gain = Estimate { error: 0.12, tolerance: 0.12, drift: 0.02 / 60.0 }
 const nominal_resistance = Estimate { error: 0.3, tolerance: 0.3, drift: 0.1 / 60.0 }
 const measured_gain_error = 0.025
-const measured_resistance_error = 0.1
+const rough_gain_error = 0.06
+const measured_resistance_error = 0.15
 
 // Moves `weight` of the way to a measurement. One that's far out of tolerance is a glitch.
 fn Estimate.learn(edit self, measured: F64, measured_error: F64, weight: F64) {
@@ -137,7 +138,12 @@ fn Model.measure_start(edit self, signals: Signals) -> F64 {
   (before - @resistance.value) * @start.charge
 }
 
-// Takes a run of ripples that were counted for certain, and how many the model had predicted.
-pub fn Model.calibrate(edit self, counted: F64, predicted: F64) {
-  @gain.learn(@gain.value * counted / predicted, measured_gain_error, 0.5)
+// Takes how many ripples were counted for certain, for each one that the model predicted.
+pub fn Model.calibrate(edit self, ratio: F64) {
+  @gain.learn(@gain.value * ratio, measured_gain_error, 0.5)
+}
+
+// The same for a count that may have slipped, which is only used for want of a better one.
+pub fn Model.calibrate_roughly(edit self, ratio: F64) {
+  if @gain.error >= rough_gain_error { @gain.learn(@gain.value * ratio, rough_gain_error, 0.5) }
 }

@@ -50,7 +50,7 @@ test "noise at rest moves nothing" {
 
 test "counted ripples teach the model its gain, which it trusts less as time passes" {
   var model = Model.new(2.0, 1.0)
-  for _ in 0..10 { model.calibrate(1.1, model.gain.value) }
+  for _ in 0..10 { model.calibrate(1.1 / model.gain.value) }
   expect model.gain.value.is_near(1.1, 0.001) and model.gain.error < 0.03
   for _ in 0..3600 { _ = model.advance(Signals { volts: 0.0, amps: 0.0 }, false) }
   expect model.gain.error.is_near(0.22, 0.001)

@@ -1,6 +1,6 @@
 import louvers { Angle, Bank, Settings }
-import ../simulator { Physics }
-import ./site { Site, site_at }
+import ../simulator { Motor, Physics }
+import ./site { Site, site_at, site_of }
 
 fn new_site(degrees: F64, physics: Physics = Physics {}) -> Site {
   Site { ..site_at(degrees, physics), bank: Bank.new(Settings {}, 1) }
@@ -16,6 +16,16 @@ test "a new louver sweeps to both stops, and has no angle until the second" {
   }
 
   expect site.bank.status(0) == :idle and site.count().position == 0 and site.error() < 1.0
+}
+
+// Each of these once gained a ripple on every turn, and overran, since its model never calibrated.
+test "a badly worn motor that's 10% slower than its settings say still homes" {
+  physics = Physics { wear: 1.0, volts_per_speed: 24.0 / 595.0 }
+  var site = site_of([Motor.new(physics, 900.0, each(11, 16, 22, 38))])
+  site.bank = Bank.new(Settings {}, 1)
+  site.bank.home(0)
+  site.finish()
+  expect site.bank.status(0) == :idle and site.error() < 1.0
 }
 
 test "an obstruction on either leg of the sweep gives no position, until it's cleared" {
