@@ -18,6 +18,10 @@ const jitter = 0.25
 // The model's doubt up to which it can say where the next ripple belongs.
 const lock_limit = 0.4
 
+// How much each ripple counts in the share of strays, and the share at which a lock is suspect.
+const stray_weight = 0.05
+const most_strays = 0.3
+
 // Outside a lock, a ripple is believed after this many even spaces in a row.
 const streak_to_lock = 3
 const shortest_space = 0.65
@@ -58,6 +62,8 @@ pub type Counter {
   // The gaps since the lock began, which are exact, and the spaces between found ripples.
   gaps: Run = Run {},
   spaces: Run = Run {},
+  // The share of recent ripples in a lock that were out of place.
+  stray_share: F64 = 0.0,
   // The latest block's motion.
   pub readonly motion: Motion = Motion {},
 }
@@ -114,6 +120,7 @@ fn Counter.consider_ripple(edit self, edit tally: Tally) {
   miss = @phase - F64(whole)
   is_in_lock = direction == @direction and @gap_doubt <= lock_limit
   is_believed = if is_in_lock { whole * direction > 0 and miss.abs() <= gate } else { is_in_streak }
+  if is_in_lock { @watch_for_slip(not is_believed, edit tally) }
   if not is_believed { return }
 
   tally.observed += direction
@@ -153,6 +160,16 @@ fn Counter.measure_space(edit self, space: F64) -> Bool {
   if @spaces.add(whole, space) is some(ratio) { @model.calibrate_roughly(ratio) }
   @streak = if space.is_near(whole, gate) { @streak + 1 } else { 0 }
   @streak >= streak_to_lock
+}
+
+// A ruined commutator makes so many false ripples that a lock can slip, and still find enough of
+// them in place to hold. So while many are out of place, every few of those cost a ripple of doubt.
+fn Counter.watch_for_slip(edit self, is_stray: Bool, edit tally: Tally) {
+  @stray_share += stray_weight * (F64(Int(is_stray)) - @stray_share)
+  if @stray_share <= most_strays { return }
+  tally.doubt += 1
+  @stray_share -= 2.0 * stray_weight
+  @gaps = Run {}
 }
 
 // Tallies the whole ripples of `doubt` that this gap hasn't been charged yet.

@@ -1,0 +1,31 @@
+// Checks the rules on thousands of random motors, and prints how well they were followed.
+
+import ../tests/wander { wander }
+
+const motors = 2000
+
+fn main() -> u8 {
+  var broken = 0
+  for wear in [0.0, 0.5, 1.0] {
+    var moves = 0, faulty = 0, error = 0.0, uncertainty = 0
+    for seed in 5000..5000 + motors {
+      outcome = wander(seed, wear, 24) catch e { panic("{e}") }
+      if outcome.broken_rule is some(rule) {
+        Log.line("{rule}")
+        broken += 1
+      }
+
+      moves += outcome.moves
+      faulty += Int(outcome.faults > 0)
+      error += outcome.error
+      uncertainty += outcome.uncertainty
+    }
+
+    Console.print("wear {wear}: {moves} moves, {faulty} of {motors} motors had a fault")
+    Console.print(
+      "  mean error {(error / F64(moves)).to_fixed(1)} ripples, mean uncertainty {uncertainty / moves}"
+    )
+  }
+
+  if broken == 0 { 0 } else { 1 }
+}

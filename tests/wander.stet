@@ -1,0 +1,83 @@
+// Sends a random motor on random errands, and checks the rules against the truth after every block.
+
+import louvers { Bank, Count, Settings }
+import random
+import ../simulator { Motor, Physics, Rig }
+
+// Errors and uncertainties are in ripples, and are summed over the moves.
+pub data Outcome {
+  broken_rule: Text? = none,
+  moves: Int = 0,
+  // The moves that ended in a fault, though nothing was in the way.
+  faults: Int = 0,
+  error: F64 = 0.0,
+  uncertainty: Int = 0,
+}
+
+// Nearly the whole range that the default settings allow for.
+fn random_physics(wear: F64, edit rng: random.Rng) -> Physics {
+  Physics {
+    wear,
+    ohms: 5.8 + 4.4 * rng.float(),
+    volts_per_speed: 24.0 / (590.0 + 140.0 * rng.float()),
+    supply_volts: 21.0 + 6.0 * rng.float(),
+    friction_amps: 0.25 + 0.4 * rng.float(),
+    acceleration_per_amp: 10_000.0 + 16_000.0 * rng.float(),
+  }
+}
+
+// It starts with no position, and homes on every twelfth move. It ends early if that gives it none.
+pub fn wander(seed: Int, wear: F64, moves: Size) -> Outcome {
+  var rng = random.new(seed), outcome = Outcome {}
+  physics = random_physics(wear, edit rng)
+  var rig = Rig.new([Motor.new(physics, 1800.0 * rng.float(), seed)])
+  var bank = Bank.new(Settings {}, 1)
+  for move in 0..moves {
+    now = rig.motors[0].position / 20.0
+    kind = rng.below(10)
+    is_blocked = kind == 9 and move > 0
+    spread = rng.float()
+    target = if kind < 3 { (now + 4.0 * spread - 2.0).clamp(0.0, 90.0) } else { 90.0 * spread }
+    rig.motors[0].clear_obstruction()
+    if is_blocked {
+      rig.motors[0].obstruct(((now + (target - now) * rng.float()) * 20.0).clamp(100.0, 1700.0))
+    }
+
+    if move % 12 == 0 { bank.home(0) } else { bank.move_to(0, target) }
+    while bank.status(0) is :moving {
+      before = bank.count(0)
+      rig.run_block(motor => bank.drive(motor))
+      bank.update(rig.currents, rig.voltages)
+      if broken_rule(before, bank.count(0), rig.motors[0].position) is some(rule) {
+        return Outcome { ..outcome, broken_rule: "seed {seed}, move {move}: {rule}" }
+      }
+    }
+
+    status = bank.status(0)
+    if status is not :idle and not (is_blocked and status is :obstructed) { outcome.faults += 1 }
+    count = bank.count(0) else break
+    outcome.moves += 1
+    outcome.error += (F64(count.position) - rig.motors[0].position).abs()
+    outcome.uncertainty += count.uncertainty
+  }
+
+  outcome
+}
+
+fn broken_rule(before: Count?, after: Count?, truth: F64) -> Str? {
+  now = try after
+  if now.position != now.reference + now.observed + now.inferred {
+    return "the totals don't add up"
+  }
+
+  if not truth.is_near(F64(now.position), F64(now.uncertainty)) {
+    return "it's further out than its uncertainty"
+  }
+
+  is_at_stop = truth <= 0.0 or truth >= 1800.0
+  if is_at_stop { return none }
+  was = before else return "it gained a position away from a stop"
+  if now.uncertainty < was.uncertainty { return "its uncertainty shrank away from a stop" }
+  if now.reference != was.reference { return "its reference changed away from a stop" }
+  none
+}
