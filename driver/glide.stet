@@ -4,14 +4,16 @@
 import ./ledger { End }
 import ./model { Motion }
 
-// A coast from less than this back-EMF is too short to learn from.
-const slowest_measured = 0.5
+// A cut at less than this back-EMF ends a short pulse, while the motor is still speeding up.
+const pulse_emf = 0.5
 
 data Cut { heading: End, position: Int, emf: F64 }
 
 pub type Glide {
   // The ripples that it would coast from the free speed, toward each end. Its weight helps one way.
   reach: [F64; 2],
+  // How much further than that a short pulse goes, as when the board sets its bridges late.
+  pulse_extra: F64 = 0.0,
   // The back-EMF in the last block, and how much that had grown.
   emf: F64 = 0.0,
   growth: F64 = 0.0,
@@ -30,8 +32,11 @@ pub fn Glide.follow(edit self, motion: Motion) {
 pub fn Glide.should_cut(self, heading: End, remaining: Int, free_ripples: F64) -> Bool {
   now = @emf + 0.5 * @growth
   next = now + @growth
-  reach = @reach[Int(heading)]
-  2.0 * F64(remaining) <= reach * (now * now + next * next) + next * free_ripples
+  2.0 * F64(remaining) <= @coast(heading, now) + @coast(heading, next) + next * free_ripples
+}
+
+fn Glide.coast(self, heading: End, emf: F64) -> F64 {
+  @reach[Int(heading)] * emf * emf + if emf < pulse_emf { @pulse_extra } else { 0.0 }
 }
 
 pub fn Glide.start_coast(edit self, heading: End, position: Int) {
@@ -41,7 +46,10 @@ pub fn Glide.start_coast(edit self, heading: End, position: Int) {
 // Learns from the coast that has just ended at `position`, if there was one.
 pub fn Glide.end_coast(edit self, position: Int) {
   cut = @cut.take() else return
-  if cut.emf < slowest_measured { return }
-  edit reach = @reach[Int(cut.heading)]
-  reach += 0.5 * (F64((position - cut.position).abs()) / (cut.emf * cut.emf) - reach)
+  surprise = F64((position - cut.position) * cut.heading.sign) - @coast(cut.heading, cut.emf)
+  if cut.emf < pulse_emf {
+    @pulse_extra += 0.5 * surprise
+  } else {
+    @reach[Int(cut.heading)] += 0.5 * surprise / (cut.emf * cut.emf)
+  }
 }

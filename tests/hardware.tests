@@ -1,0 +1,107 @@
+// Boards and signals that are less kind than the simulator's defaults.
+
+import louvers { Angle, Bank, Drive, Settings, block_size }
+import random
+import ../simulator { Motor, Physics, Rig }
+import ./site { Site, site_at, site_of }
+
+test "a motor gets the same reports alone as among twenty others" {
+  chosen = each(3, 18)
+  motors = List.filled_by(21, seed => Motor.new(Physics { wear: 0.7 }, 900.0, seed))
+  var crowd = site_of(copy motors), alone = site_of([motors[chosen]])
+  for motor in 0..21 { crowd.bank.move_to(motor, 36.0 + F64(motor)) }
+  alone.bank.move_to(0, 36.0 + F64(chosen))
+  for _ in 0..150 {
+    crowd.run(1)
+    alone.run(1)
+    expect crowd.count(chosen) == alone.count() and crowd.bank.drive(chosen) == alone.bank.drive(0)
+  }
+}
+
+test "a board may set its bridges a block late, and read a little high" {
+  var site = site_at(45.0, Physics { wear: 0.5 }), pending = Drive.off
+  for target in [70.0, 20.0, 21.0, 0.0, 30.0] {
+    site.bank.move_to(0, target)
+    while not site.is_settled(0) {
+      site.rig.run_block(_ => pending)
+      pending = site.bank.drive(0)
+      site.bank.update(
+        site.rig.currents.map(amps => amps + 5),
+        site.rig.voltages.map(volts => volts + 40),
+      )
+      expect site.error() <= F64(site.count().uncertainty)
+    }
+
+    expect site.bank.status(0) == :idle and site.true_degrees().is_near(target, 0.3)
+  }
+}
+
+test "a small 12 V motor works with its own settings" {
+  physics = Physics {
+    supply_volts: 12.0,
+    ohms: 6.0,
+    volts_per_speed: 12.0 / 1100.0,
+    acceleration_per_amp: 30_000.0,
+    friction_amps: 0.2,
+    travel: 3000.0,
+    wear: 0.3,
+  }
+
+  settings = Settings {
+    supply_volts: 12.0,
+    ohms: 6.5,
+    free_speed: 1150.0,
+    ripple_amps: 0.012,
+    travel: 3000,
+    open_degrees: 120.0,
+    coast: 80.0,
+  }
+
+  var site = Site { bank: Bank.new(settings, 1), rig: Rig.new([Motor.new(physics, 2000.0, 1)]) }
+  site.bank.home(0)
+  site.settle()
+  site.bank.move_to(0, 40.0)
+  site.settle()
+  expect site.bank.status(0) == :idle and site.rig.motors[0].position.is_near(1000.0, 5.0)
+}
+
+test "a gust that turns an idle louver is counted" {
+  var site = site_at(45.0)
+  site.rig.motors[0].physics.weight_amps = 0.8
+  site.run(20)
+  site.rig.motors[0].physics.weight_amps = 0.04
+  site.settle()
+  expect site.true_degrees() < 44.0 and site.error() < 2.0
+}
+
+type Signal = noise | lowest | highest | silent
+
+fn block_of(signal: Signal, edit rng: random.Rng) -> List<i16> {
+  List.filled_by(block_size, _ => match signal {
+    :noise => i16(rng.between(-32_768, 32_767))
+    :lowest => -32_768
+    :highest => 32_767
+    :silent => 0
+  })
+}
+
+test "no samples make the driver panic" (seed: u16, spells: [(Signal, Signal, u8)]) {
+  coarse = Settings {
+    volts_per_count: 0.24,
+    amps_per_count: 0.03,
+    ripple_amps: 0.03,
+    free_speed: 1250.0,
+  }
+
+  var rng = random.new(seed)
+  var bank = Bank.resume(each(Settings {}, coarse), [Angle { degrees: 45.0, uncertainty: 0.0 }])
+  for (current, voltage, blocks) in spells {
+    if bank.angle(0) is none { bank.home(0) } else { bank.move_to(0, F64(blocks % 91)) }
+    for _ in 0..blocks % 32 {
+      bank.update(block_of(current, edit rng), block_of(voltage, edit rng))
+    }
+  }
+
+  bank.stop(0)
+  expect bank.drive(0) == :off
+}
