@@ -43,6 +43,8 @@ pub fn Glide.start_coast(edit self, heading: End, position: Int) {
   @cut = Cut { heading, position, emf: @emf + 0.5 * @growth }
 }
 
+pub fn Glide.abandon_coast(edit self) { @cut = none }
+
 // Learns from the coast that has just ended at `position`, if there was one.
 pub fn Glide.end_coast(edit self, position: Int) {
   cut = @cut.take() else return

@@ -86,6 +86,7 @@ pub fn Louver.home(edit self, span: Span) {
 
 pub fn Louver.forget(edit self) {
   @ledger = Ledger.unknown()
+  @glide.abandon_coast()
   @halt(:idle)
 }
 

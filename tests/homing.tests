@@ -68,3 +68,18 @@ test "a position that's badly wrong is only mended by forgetting it" {
   site.finish()
   expect site.count().position == 0 and site.error() < 1.0
 }
+
+test "forgetting a position during a coast doesn't spoil later moves" {
+  var site = site_at(45.0)
+  site.bank.move_to(0, 60.0)
+  site.run(10)
+  while site.bank.drive(0) is not :off { site.run(1) }
+  site.bank.forget(0)
+  site.bank.home(0)
+  site.settle()
+  site.bank.move_to(0, 20.0)
+  while site.bank.status(0) is :moving {
+    site.run(1)
+    expect site.true_degrees() < 20.5
+  }
+}
