@@ -74,9 +74,22 @@ pub fn Bank.size(self) -> Size { @louvers.size }
 // The voltage is the one across the motor, and both are positive when it's driven open.
 pub fn Bank.update(edit self, currents: [i16], voltages: [i16]) {
   require currents.size == @size() * block_size, voltages.size == currents.size
+  claim @size() == (old self).size()
+  claim every motor in 0..@size() {
+    louver.follows(old @louvers[motor], @louvers[motor], @scale.span)
+  }
+
+  claim never allocates
 
   @filters.run(currents, voltages)
   for motor in 0..@louvers.size {
+    invariant @louvers.size == old @louvers.size
+    invariant every done in 0..motor {
+      louver.follows(old @louvers[done], @louvers[done], @scale.span)
+    }
+
+    invariant every rest in motor..@louvers.size { identical(@louvers[rest], old @louvers[rest]) }
+
     edit one = @louvers[motor]
     one.update(@filters.reading(motor), @scale)
     @filters.tune(motor, one.band_center(@scale))
@@ -86,6 +99,7 @@ pub fn Bank.update(edit self, currents: [i16], voltages: [i16]) {
 // What the motor's bridge should do until the next update.
 pub fn Bank.drive(self, motor: Size) -> Drive {
   require motor < @size()
+  claim @status(motor) is :moving or result is :off
 
   @louvers[motor].drive()
 }
@@ -99,6 +113,10 @@ pub fn Bank.status(self, motor: Size) -> Status {
 // Returns none while the position is unknown.
 pub fn Bank.count(self, motor: Size) -> Count? {
   require motor < @size()
+  claim (result is not none) == (@louvers[motor].ledger.standing is :known)
+  claim if result is some(count) {
+    count.position == count.reference + count.observed + count.inferred
+  }
 
   books = @louvers[motor].ledger
   if books.standing is not :known { return none }
@@ -122,6 +140,7 @@ pub fn Bank.angle(self, motor: Size) -> Angle? {
 // Starts a move, in place of any that's under way. A move to either end renews the reference.
 pub fn Bank.move_to(edit self, motor: Size, degrees: F64) fails Refusal {
   require motor < @size()
+  claim same_books(old self, self)
 
   if not (0.0 <= degrees <= @scale.open_degrees) { fail :angle_out_of_range }
   if @louvers[motor].ledger.standing is not :known { fail :position_unknown }
@@ -133,6 +152,7 @@ pub fn Bank.move_to(edit self, motor: Size, degrees: F64) fails Refusal {
 // and then closed, and only accepts the two stalls as stops if they're a full travel apart.
 pub fn Bank.home(edit self, motor: Size) {
   require motor < @size()
+  claim same_books(old self, self)
 
   @louvers[motor].home(@scale.span)
 }
@@ -147,6 +167,16 @@ pub fn Bank.forget(edit self, motor: Size) {
 // Switches the motor off. Its coast is still counted.
 pub fn Bank.stop(edit self, motor: Size) {
   require motor < @size()
+  claim same_books(old self, self) and @drive(motor) is :off
 
   @louvers[motor].stop()
+}
+
+// Says that no louver has gained or lost a position, and that no position's count has changed.
+spec fn same_books(was: Bank, now: Bank) -> Bool {
+  now.louvers.size == was.louvers.size and every motor in 0..now.louvers.size {
+    before = was.louvers[motor].ledger
+    after = now.louvers[motor].ledger
+    after == before or (before.standing is not :known and after.standing is not :known)
+  }
 }

@@ -39,6 +39,8 @@ pub type Louver {
   glide: Glide,
   watch: Watch = Watch.new(),
 }
+  // A motor is only powered while a command is under way.
+  claim @status is :moving or (@heading is none and @goal is :stay)
 
 pub fn Louver.new(ledger: Ledger, scale: Scale) -> Louver {
   model = Model.new(scale.free_ripples, scale.block_seconds)
@@ -105,6 +107,8 @@ fn Louver.halt(edit self, status: Status) {
 }
 
 pub fn Louver.update(edit self, reading: Reading, scale: Scale) {
+  claim follows(old self, self, scale.span)
+
   is_driven = @heading is not none
   signals = scale.signals(reading)
   tally = @counter.count(signals, reading.ripples, is_driven)
@@ -127,6 +131,16 @@ pub fn Louver.update(edit self, reading: Reading, scale: Scale) {
 }
 
 fn Louver.handle_stall(edit self, heading: End, span: Span) {
+  proved require @status is :moving
+
+  spec was = old @ledger
+  spec miss = (was.position() - span.position_of(heading)).abs()
+
+  claim @heading is none
+  claim if was.standing is :known and (miss > was.uncertainty or miss > span.window) {
+    @status is :obstructed and @ledger == was and @end_stops == old @end_stops
+  }
+
   @heading = none
   match @ledger.judge_stall(heading, span) {
     :obstruction => @halt(:obstructed)
@@ -142,6 +156,29 @@ fn Louver.handle_stall(edit self, heading: End, span: Span) {
 fn Louver.has_overrun(self, heading: End, span: Span) -> Bool {
   not @watch.is_held()
     and (@ledger.position() - span.position_of(heading)) * heading.sign > span.window
+}
+
+// What one block may do to a louver, whatever its samples are.
+pub spec fn follows(was: Louver, now: Louver, span: Span) -> Bool {
+  before = was.ledger
+  after = now.ledger
+  keeps_books = after.standing is :known
+    and after.reference == before.reference
+    and after.uncertainty >= before.uncertainty
+  is_seated = was.heading is some(end)
+    and after.standing is :known
+    and after.reference == span.position_of(end)
+    and after.observed == 0
+    and after.inferred == 0
+    and now.heading is none
+
+  (if now.end_stops != was.end_stops {
+    is_seated and now.status is not :obstructed
+  } else if before.standing is :known {
+    keeps_books or (now.status is :overran and after.standing is :unknown)
+  } else {
+    after.standing is not :known
+  }) and (was.status is :moving or now.status == was.status)
 }
 
 fn Louver.steer(edit self, scale: Scale) {
@@ -169,6 +206,8 @@ fn Louver.steer(edit self, scale: Scale) {
 }
 
 fn Louver.approach(edit self, distance: Int) {
+  proved require @status is :moving
+
   if distance.abs() <= tolerance {
     @halt(:idle)
   } else if @tries == max_tries {
@@ -180,6 +219,8 @@ fn Louver.approach(edit self, distance: Int) {
 }
 
 fn Louver.start(edit self, heading: End) {
+  proved require @status is :moving
+
   @heading = heading
   @watch = Watch.new()
 }
