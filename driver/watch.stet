@@ -30,7 +30,7 @@ pub fn Watch.check(
   @held = max(@held + step, 0.0)
   @silent += scale.block_seconds
   if @held >= scale.stall_seconds { return :stall }
-  if @silent >= scale.silence_seconds and not @is_held() { return :silence }
+  if @silent >= scale.silence_seconds { return :silence }
   none
 }
 
