@@ -12,3 +12,14 @@
 4. A louver really is within its uncertainty of the angle that's reported.
 5. A stalled motor is switched off, and one that's obstructed stays off until it's told to move.
 6. One motor's signals never change what's reported for another.
+
+## Other rules
+- A move ends within 2 ripples of its target. After 8 tries it gives up, as `off_target`.
+- A motor is never started or reversed until it has been still for three blocks.
+- A stall is `stall_time` at less than a quarter of the free speed, with no ripple heard, on at least half the supply. So a load that slows a motor that much counts as one.
+- An obstructed louver doesn't back away by itself.
+- A louver that's driven more than `end_window` past an end has overrun, and loses its position.
+- If a position is so wrong that the real stop looks like an obstruction, only `forget` and then `home` mend it.
+- A louver that the wind turns is counted, unless it creeps at under 1% of the free speed. The gears are expected to hold it.
+- A saved angle is never taken to be more certain than an end stop is.
+- A motor's number out of range, or a block of the wrong size, is the caller's bug, and panics.

@@ -118,6 +118,14 @@ pub fn Bank.count(self, motor: Size) -> Count? {
     count.position == count.reference + count.observed + count.inferred
   }
 
+  claim if result is some(count) {
+    kept = @louvers[motor].ledger
+    count.reference == kept.reference
+      and count.observed == kept.observed
+      and count.inferred == kept.inferred
+      and count.uncertainty == kept.uncertainty
+  }
+
   books = @louvers[motor].ledger
   if books.standing is not :known { return none }
   Count {
