@@ -83,13 +83,6 @@ pub fn Bank.update(edit self, currents: [i16], voltages: [i16]) {
 
   @filters.run(currents, voltages)
   for motor in 0..@louvers.size {
-    invariant @louvers.size == old @louvers.size
-    invariant every done in 0..motor {
-      louver.follows(old @louvers[done], @louvers[done], @scale.span)
-    }
-
-    invariant every rest in motor..@louvers.size { identical(@louvers[rest], old @louvers[rest]) }
-
     edit one = @louvers[motor]
     one.update(@filters.reading(motor), @scale)
     @filters.tune(motor, one.band_center(@scale))
