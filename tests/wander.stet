@@ -64,7 +64,7 @@ pub fn wander(seed: Int, wear: F64, moves: Size) -> Outcome {
   outcome
 }
 
-fn broken_rule(before: Count?, after: Count?, truth: F64) -> Str? {
+pub fn broken_rule(before: Count?, after: Count?, truth: F64) -> Str? {
   now = try after
   if now.position != now.reference + now.observed + now.inferred {
     return "the totals don't add up"

@@ -1,0 +1,55 @@
+import louvers { Settings }
+import ../simulator { Motor, Physics }
+import ./site { Site, site_at, site_of }
+
+fn Site.keeps_in_line(edit self, angles: [F64]) {
+  day = follow(edit @bank, edit @rig, angles)
+  expect day.broken_rule == none
+  expect day.visits <= 10
+}
+
+// A slow, a nominal and a fast motor, which the settings all allow.
+fn row_at(degrees: F64) -> Site {
+  site_of([600.0, 660.0, 720.0].map(free_speed => {
+    Motor.new(Physics { volts_per_speed: 24.0 / free_speed }, degrees * 20.0, 1)
+  }))
+}
+
+test "a row that's opened in small steps stays in line, and closes at night" {
+  set_time_limit(120s)
+  var site = row_at(0.0)
+  site.keeps_in_line(steps(0.0, 80.0, each(1.0, 0.5, 0.25)))
+}
+
+test "so does a row that's closed in small steps" {
+  var site = row_at(90.0)
+  site.keeps_in_line(steps(90.0, 10.0, 1.0))
+}
+
+test "so does a cold, stiff motor that has just been homed" {
+  var site = site_at(45.0, Physics { ohms: 7.0, friction_amps: 0.5 })
+  site.bank = Bank.new(Settings {}, 1)
+  site.bank.home(0)
+  site.settle()
+  site.keeps_in_line(steps(0.0, 80.0, 0.5))
+}
+
+test "the first small step that meets an obstruction reports it, and resets nothing" {
+  var site = site_at(0.0)
+  site.rig.motors[0].obstruct(1010.0)
+  for angle in steps(0.0, 80.0, 1.0) {
+    site.bank.move_to(0, angle)
+    while site.bank.status(0) is :moving and site.true_degrees() < 50.5 { site.run(1) }
+    if site.true_degrees() >= 50.5 { break }
+    expect site.bank.status(0) == :idle
+  }
+
+  reference = site.count().reference
+  site.settle()
+  expect site.bank.status(0) == :obstructed and site.count().reference == reference
+  expect (site.count().position - 1010).abs() <= site.count().uncertainty
+  for _ in 0..500 {
+    site.run(1)
+    expect site.bank.drive(0) == :off
+  }
+}
