@@ -1,8 +1,9 @@
 // Takes louvers through a day of following the sun, and checks them against the truth.
 
-import louvers { Bank }
-import ../simulator { Rig }
-import ./wander { broken_rule }
+import louvers { Angle, Bank, Settings }
+import random
+import ../simulator { Motor, Rig }
+import ./wander { broken_rule, random_physics }
 
 // `visits` is the most times that any louver came to an end stop, counting the night.
 // `worst_degrees` is the furthest that any move truly ended from its angle.
@@ -14,8 +15,40 @@ pub fn steps(first: F64, last: F64, step: F64) -> List<F64> {
   List.filled_by(count, done => first + (last - first) * F64(done + 1) / F64(count))
 }
 
-// Moves every louver to each angle in turn, and then closes it.
-pub fn follow(edit bank: Bank, edit rig: Rig, angles: [F64]) -> Day {
+// A random motor opens or closes by 80°, in even steps of 0.25° to 4°.
+pub fn even_day(seed: Int, wear: F64, pause: Size = 0) -> Day {
+  var rng = random.new(seed)
+  (first, last) = if rng.chance(0.5) { (0.0, 80.0) } else { (90.0, 10.0) }
+  angles = steps(first, last, 0.25 * F64(16.0).pow(rng.float()))
+  follow_from(first, angles, wear, pause, edit rng)
+}
+
+// A random motor takes uneven steps, from tiny to small, and now and then turns back.
+pub fn uneven_day(seed: Int, wear: F64, moves: Size) -> Day {
+  var rng = random.new(seed), angles = List<F64>()
+  first = 90.0 * rng.float()
+  largest = 0.1 * F64(30.0).pow(rng.float())
+  var angle = first, direction = 1.0
+  for _ in 0..moves {
+    step = largest * rng.float()
+    if rng.chance(0.02) { direction = -direction }
+    if not (0.0 < angle + direction * step < 90.0) { direction = -direction }
+    angle += direction * step
+    angles.push(angle)
+  }
+
+  follow_from(first, angles, wear, 0, edit rng)
+}
+
+fn follow_from(degrees: F64, angles: [F64], wear: F64, pause: Size, edit rng: random.Rng) -> Day {
+  physics = random_physics(wear, edit rng)
+  var rig = Rig.new([Motor.new(physics, degrees * 20.0, rng.below(1 << 32))])
+  var bank = Bank.resume(Settings {}, [Angle { degrees, uncertainty: 0.2 }])
+  follow(edit bank, edit rig, angles, pause)
+}
+
+// Moves every louver to each angle in turn, waits for `pause` blocks at each, and then closes it.
+pub fn follow(edit bank: Bank, edit rig: Rig, angles: [F64], pause: Size = 0) -> Day {
   var day = Day {}, visits = List.filled(bank.size(), 0)
   for angle in angles + [0.0] {
     for motor in 0..bank.size() { bank.move_to(motor, angle) }
@@ -31,6 +64,11 @@ pub fn follow(edit bank: Bank, edit rig: Rig, angles: [F64]) -> Day {
         status = bank.status(motor).name
         return Day { ..day, broken_rule: "sent to {angle}°, {status} at {truth.to_fixed(2)}°" }
       }
+    }
+
+    // The louvers are at rest, so repeating their last block spares the simulator.
+    if angle > 0.0 {
+      for _ in 0..pause { bank.update(rig.currents, rig.voltages) }
     }
   }
 

@@ -2,8 +2,8 @@ import louvers { Settings }
 import ../simulator { Motor, Physics }
 import ./site { Site, site_at, site_of }
 
-fn Site.keeps_in_line(edit self, angles: [F64]) {
-  day = follow(edit @bank, edit @rig, angles)
+fn Site.keeps_in_line(edit self, angles: [F64], pause: Size = 0) {
+  day = follow(edit @bank, edit @rig, angles, pause)
   expect day.broken_rule == none
   expect day.visits <= 10
 }
@@ -52,4 +52,23 @@ test "the first small step that meets an obstruction reports it, and resets noth
     site.run(1)
     expect site.bank.drive(0) == :off
   }
+}
+
+test "any sound motor stays in line through a day of even steps, with few visits" (seed: u16) {
+  set_time_limit(120s)
+  day = even_day(seed, 0.0)
+  expect day.broken_rule == none
+  expect day.visits <= 10
+}
+
+test "any sound motor stays in line through uneven steps, forward and back" (seed: u16) {
+  set_time_limit(120s)
+  expect uneven_day(seed, 0.0, 200).broken_rule == none
+}
+
+// The driver trusts its measurements less as time passes, and a real day has hours of it.
+test "waiting between the steps doesn't make visits frequent" {
+  set_time_limit(120s)
+  var site = row_at(0.0)
+  site.keeps_in_line(steps(0.0, 80.0, 0.25), pause: 1500)
 }

@@ -15,7 +15,7 @@ pub data Outcome {
 }
 
 // Nearly the whole range that the default settings allow for.
-fn random_physics(wear: F64, edit rng: random.Rng) -> Physics {
+pub fn random_physics(wear: F64, edit rng: random.Rng) -> Physics {
   Physics {
     wear,
     ohms: 5.8 + 4.4 * rng.float(),
