@@ -2,6 +2,8 @@
 // winding. The winding's resistance and the magnets' strength both drift with temperature, so the
 // model measures them as it goes, and keeps a bound on how wrong each may be.
 
+import ./pulse { Pulse }
+
 // A block's means. `volts` is a share of the nominal supply, and `amps` of the nominal stall
 // current.
 pub data Signals { volts: F64, amps: F64 }
@@ -91,6 +93,7 @@ pub type Model {
   gain: Estimate = nominal_gain,
   resistance: Estimate = nominal_resistance,
   start: Start = Start {},
+  pulse: Pulse = Pulse.new(),
   pub readonly phase: Phase = :at_rest,
 }
 
@@ -104,9 +107,14 @@ pub fn Model.advance(edit self, signals: Signals, is_driven: Bool) -> Motion {
   @gain.age(@block_seconds)
   @resistance.age(@block_seconds)
   has_current = signals.amps.abs() >= signal_floor
-  if not has_current and signals.volts.abs() < signal_floor {
+  if not has_current and signals.volts.abs() < signal_floor and not @pulse.is_reading_coast() {
     @phase = :at_rest
     return Motion {}
+  }
+
+  if @phase is :at_rest {
+    @start = Start {}
+    @pulse = Pulse.new()
   }
 
   scale = @free_ripples * @gain.value
@@ -116,13 +124,13 @@ pub fn Model.advance(edit self, signals: Signals, is_driven: Bool) -> Motion {
   // A driven motor that draws nothing has an open circuit, and the voltage is only the bridge's.
   speed_error = if is_driven and not has_current { @gain.value } else { @gain.error }
   doubt = @free_ripples * speed_error * emf.abs() + scale * emf_error
-  correction = if @phase is :turning { 0.0 } else { scale * @measure_start(signals) }
+  correction = scale * (@measure_start(signals) + @measure_pulse(signals, is_driven))
   Motion { emf, ripples: scale * emf, doubt, correction }
 }
 
 // Returns what a new resistance adds to the back-EMF of all the blocks since the motor was at rest.
 fn Model.measure_start(edit self, signals: Signals) -> F64 {
-  if @phase is :at_rest { @start = Start {} }
+  if @phase is :turning { return 0.0 }
 
   // There's nothing to measure without an inrush, as when the motor was already turning.
   has_inrush = signals.amps.abs() >= signal_floor and @start.blocks_rising < start_blocks
@@ -136,6 +144,15 @@ fn Model.measure_start(edit self, signals: Signals) -> F64 {
   before = @resistance.value
   @resistance.learn(@start.resistance() else return 0.0, measured_resistance_error, 1.0)
   (before - @resistance.value) * @start.charge
+}
+
+// The same for a pulse, early in its coast. Most of a pulse's voltage is the drop across the
+// winding, so a resistance that's a little out would miscount every small step in the same way.
+fn Model.measure_pulse(edit self, signals: Signals, is_driven: Bool) -> F64 {
+  measured = @pulse.add(signals.volts, signals.amps, is_driven, @block_seconds) else return 0.0
+  before = @resistance.value
+  @resistance.learn(measured, measured_resistance_error, 1.0)
+  (before - @resistance.value) * @pulse.charge
 }
 
 // Takes how many ripples were counted for certain, for each one that the model predicted.

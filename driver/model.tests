@@ -42,6 +42,27 @@ test "the model follows a start, a run and a coast to within its doubt" {
   expect trial.doubt < 3.0 + 0.25 * (trial.motor.position - 900.0)
 }
 
+test "a pulse's travel is right whatever the resistance, even if it hardly coasts" {
+  var trial = trial_of(Physics { ohms: each(5.8, 10.2), friction_amps: each(0.25, 0.65) })
+  trial.run(each(Drive.opening, :closing), each(1..=10))
+  trial.run(:off, 60)
+  expect trial.position.is_near(trial.motor.position, 0.1)
+}
+
+test "a pulse whose coast hits something doesn't spoil the resistance" {
+  var trial = trial_of(Physics {})
+  trial.motor.obstruct(900.0 + F64(each(1..80)) / 5.0)
+  trial.run(:opening, each(2, 4, 8))
+  trial.run(:off, 60)
+  expect trial.model.resistance.value.is_near(1.0, measured_resistance_error)
+}
+
+test "a gust isn't taken for a pulse" {
+  var trial = trial_of(Physics { weight_amps: 0.8 })
+  trial.run(:off, 20)
+  expect trial.model.resistance.value == 1.0
+}
+
 test "noise at rest moves nothing" {
   var trial = trial_of(Physics {})
   trial.run(:off, 500)
