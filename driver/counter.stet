@@ -64,6 +64,8 @@ pub type Counter {
   spaces: Run = Run {},
   // The share of recent ripples in a lock that were out of place.
   stray_share: F64 = 0.0,
+  // The drift that hasn't been tallied. Unlike doubt, it's carried from one gap to the next.
+  drift: F64 = 0.0,
   // The latest block's motion.
   pub readonly motion: Motion = Motion {},
 }
@@ -102,6 +104,7 @@ pub fn Counter.count(edit self, signals: Signals, found: u32, is_driven: Bool) -
   }
 
   @charge(@gap_doubt + jitter, edit tally)
+  @charge_drift(edit tally)
   tally
 }
 
@@ -134,6 +137,7 @@ fn Counter.consider_ripple(edit self, edit tally: Tally) {
     // The filter's lag puts a ripple at another angle of the rotor when it turns the other way.
     reversal = if direction == @direction { 0.0 } else { 0.5 }
     @charge(@gap_doubt + jitter + miss.abs() + reversal, edit tally)
+    @drift += miss.abs()
     @phase = 0.0
     @gaps = Run {}
   }
@@ -168,6 +172,7 @@ fn Counter.watch_for_slip(edit self, is_stray: Bool, edit tally: Tally) {
   @stray_share += stray_weight * (F64(Int(is_stray)) - @stray_share)
   if @stray_share <= most_strays { return }
   tally.doubt += 1
+  tally.drift += 1
   @stray_share -= 2.0 * stray_weight
   @gaps = Run {}
 }
@@ -178,6 +183,15 @@ fn Counter.charge(edit self, doubt: F64, edit tally: Tally) {
   whole = nearest(doubt.floor())
   tally.doubt += whole - @gap_charged
   @gap_charged = whole
+}
+
+// A count only drifts outside a lock.
+fn Counter.charge_drift(edit self, edit tally: Tally) {
+  if @gap_doubt > lock_limit { @drift += @motion.drift }
+  if @drift < 1.0 { return }
+  whole = @drift.floor()
+  tally.drift += nearest(whole)
+  @drift -= whole
 }
 
 fn nearest(ripples: F64) -> Int {

@@ -14,8 +14,12 @@ pub fn Span.position_of(self, end: End) -> Int {
   if end is :open { @travel } else { 0 }
 }
 
+pub fn Span.nearer_end(self, position: Int) -> End {
+  if position <= @travel / 2 { :closed } else { :open }
+}
+
 // What one block of samples adds. Ripples are positive toward the open end.
-pub data Tally { observed: Int = 0, inferred: Int = 0, doubt: Size = 0 }
+pub data Tally { observed: Int = 0, inferred: Int = 0, doubt: Size = 0, drift: Size = 0 }
 
 // A provisional count runs from a stall that may have been the open stop, and is never reported.
 pub type Standing = unknown | provisional | known
@@ -28,12 +32,14 @@ pub type Ledger {
   pub readonly observed: Int = 0,
   pub readonly inferred: Int = 0,
   pub readonly uncertainty: Size = 0,
+  // How far out a sound louver can be, if its motor only changes with the weather.
+  pub readonly drift: Size = 0,
 }
 
 pub fn Ledger.unknown() -> Ledger { Ledger {} }
 
 pub fn Ledger.known(reference: Int, uncertainty: Size) -> Ledger {
-  Ledger { standing: :known, reference, uncertainty }
+  Ledger { standing: :known, reference, uncertainty, drift: uncertainty }
 }
 
 pub fn Ledger.position(self) -> Int { @reference + @observed + @inferred }
@@ -45,6 +51,7 @@ pub fn Ledger.record(edit self, tally: Tally) {
   @observed += tally.observed
   @inferred += tally.inferred
   @uncertainty += tally.doubt
+  @drift += tally.drift
 }
 
 // Decides what stopped a louver that stalled on its way to `heading`.
@@ -96,4 +103,5 @@ pub spec fn has_added(was: Ledger, tally: Tally, now: Ledger) -> Bool {
     and now.observed == was.observed + tally.observed
     and now.inferred == was.inferred + tally.inferred
     and now.uncertainty == was.uncertainty + tally.doubt
+    and now.drift == was.drift + tally.drift
 }

@@ -18,6 +18,11 @@ pub type Status = idle | moving | obstructed | no_ripples | overran | off_target
 
 type Goal = stay | reach(Int) | seat(End)
 
+// A small step ends before a ripple can be heard, so the count drifts. A move then goes by way of
+// an end stop, which renews the reference and calibrates the model. It does so at most once. Visits
+// are timed by the ledger's drift, since its uncertainty is so cautious that they'd be frequent.
+type Visit = not_yet | under_way | done
+
 // The shortest pulse moves a louver by a few ripples, so it can't be placed closer than this.
 const tolerance = 2
 const max_tries = 8
@@ -34,6 +39,7 @@ pub type Louver {
   pub readonly heading: End? = none,
   goal: Goal = :stay,
   tries: Int = 0,
+  visit: Visit = :not_yet,
   still_blocks: Int = 0,
   counter: Counter,
   glide: Glide,
@@ -78,7 +84,7 @@ pub fn Louver.move_to(edit self, target: Int, span: Span) {
 // With no position, this sweeps to the open stop and then to the closed one.
 pub fn Louver.home(edit self, span: Span) {
   if @ledger.standing is :known {
-    @pursue(:seat(if @ledger.position() <= span.travel / 2 { :closed } else { :open }))
+    @pursue(:seat(span.nearer_end(@ledger.position())))
   } else if @status is not :moving {
     // The count starts again from 0, so the sweep overruns once it has gone a whole travel.
     @ledger = Ledger.unknown()
@@ -95,7 +101,13 @@ pub fn Louver.forget(edit self) {
 pub fn Louver.stop(edit self) { @halt(:idle) }
 
 fn Louver.pursue(edit self, goal: Goal) {
-  if goal != @goal { @tries = 0 }
+  if goal != @goal {
+    @tries = 0
+
+    // A new angle needs the visit that's under way just as much as the old one did.
+    if not (@visit is :under_way and goal is :reach(_)) { @visit = :not_yet }
+  }
+
   @goal = goal
   @status = :moving
 }
@@ -103,6 +115,7 @@ fn Louver.pursue(edit self, goal: Goal) {
 fn Louver.halt(edit self, status: Status) {
   @heading = none
   @goal = :stay
+  @visit = :not_yet
   @status = status
 }
 
@@ -147,6 +160,11 @@ fn Louver.handle_stall(edit self, heading: End, span: Span) {
     :maybe_open_stop => @goal = :seat(:closed)
     :end_stop => {
       @end_stops += 1
+      if @visit is :under_way {
+        @visit = :done
+        @tries = 0
+      }
+
       if @goal == :seat(heading) { @halt(:idle) }
     }
   }
@@ -186,6 +204,7 @@ fn Louver.steer(edit self, scale: Scale) {
   if @heading is some(heading) {
     should_cut = match @goal {
       :stay => true
+      :reach(_) if @visit is :under_way => false
       :reach(target) =>
         @glide.should_cut(heading, (target - position) * heading.sign, scale.free_ripples)
       :seat(end) => end != heading
@@ -199,16 +218,19 @@ fn Louver.steer(edit self, scale: Scale) {
     @glide.end_coast(position)
     match @goal {
       :stay => {}
-      :reach(target) => @approach(target - position)
+      :reach(target) => @approach(target - position, scale)
       :seat(end) => @start(end)
     }
   }
 }
 
-fn Louver.approach(edit self, distance: Int) {
+fn Louver.approach(edit self, distance: Int, scale: Scale) {
   proved require @status is :moving
 
-  if distance.abs() <= tolerance {
+  if @ledger.drift > scale.most_drift and @visit is not :done {
+    @visit = :under_way
+    @start(scale.span.nearer_end(@ledger.position()))
+  } else if distance.abs() <= tolerance {
     @halt(:idle)
   } else if @tries == max_tries {
     @halt(:off_target)

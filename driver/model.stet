@@ -9,33 +9,51 @@ import ./pulse { Pulse }
 pub data Signals { volts: F64, amps: F64 }
 
 // What the model makes of a block. `emf` is a share of the nominal supply, and the rest are
-// ripples. `doubt` bounds the error in `ripples`, and `correction` revises the blocks since the
-// motor started.
-pub data Motion { emf: F64 = 0.0, ripples: F64 = 0.0, doubt: F64 = 0.0, correction: F64 = 0.0 }
+// ripples. `doubt` bounds the error in `ripples`, and `drift` bounds it for a motor that only
+// changes with the weather. `correction` revises the blocks since the motor started.
+pub data Motion {
+  emf: F64 = 0.0,
+  ripples: F64 = 0.0,
+  doubt: F64 = 0.0,
+  drift: F64 = 0.0,
+  correction: F64 = 0.0,
+}
 
 // Below this share of their nominal values, the signals may be only the converters' offsets.
 const signal_floor = 0.01
 const offset_error = 0.003
 
 // A motor's constant as a multiple of its nominal value. It's within `tolerance` of 1, and within
-// `error` of `value`. Without measurements the error grows, by `drift` each second.
-data Estimate { value: F64 = 1.0, error: F64, tolerance: F64, drift: F64 }
+// `error` of `value`. Without measurements the error grows, by `aging` each second, which allows
+// for a motor that heats fast. One that only changes with the weather stays within `calm_error`.
+data Estimate { value: F64 = 1.0, error: F64, calm_error: F64, tolerance: F64, aging: F64 }
 
-const nominal_gain = Estimate { error: 0.12, tolerance: 0.12, drift: 0.02 / 60.0 }
-const nominal_resistance = Estimate { error: 0.3, tolerance: 0.3, drift: 0.1 / 60.0 }
-const measured_gain_error = 0.025
-const rough_gain_error = 0.06
-const measured_resistance_error = 0.15
+fn unmeasured(tolerance: F64, aging: F64) -> Estimate {
+  Estimate { error: tolerance, calm_error: tolerance, tolerance, aging }
+}
+
+const nominal_gain = unmeasured(0.12, 0.02 / 60.0)
+const nominal_resistance = unmeasured(0.3, 0.1 / 60.0)
+
+// The errors that each kind of measurement leaves. A gain may have to last for hours, but a start
+// or a pulse corrects its own travel with the resistance that it finds.
+table Measurement  | error: F64 | calm_error: F64 {
+  exact_gain       | 0.025      | 0.06
+  rough_gain       | 0.06       | 0.08
+  fine_resistance  | 0.15       | 0.03
+  rough_resistance | 0.15       | 0.08
+}
 
 // Moves `weight` of the way to a measurement. One that's far out of tolerance is a glitch.
-fn Estimate.learn(edit self, measured: F64, measured_error: F64, weight: F64) {
+fn Estimate.learn(edit self, measured: F64, kind: Measurement, weight: F64) {
   if not (measured - 1.0).is_near(0.0, 1.5 * @tolerance) { return }
   @value += weight * (measured - @value)
-  @error += weight * (measured_error - @error)
+  @error += weight * (kind.error - @error)
+  @calm_error += weight * (kind.calm_error - @calm_error)
 }
 
 fn Estimate.age(edit self, seconds: F64) {
-  if @error < @tolerance + (@value - 1.0).abs() { @error += @drift * seconds }
+  if @error < @tolerance + (@value - 1.0).abs() { @error += @aging * seconds }
 }
 
 // Measures the resistance as a motor starts. Its speed then grows with the charge that has passed,
@@ -120,12 +138,16 @@ pub fn Model.advance(edit self, signals: Signals, is_driven: Bool) -> Motion {
   scale = @free_ripples * @gain.value
   emf = signals.volts - @resistance.value * signals.amps
   emf_error = @resistance.error * signals.amps.abs() + offset_error
+  calm_emf_error = @resistance.calm_error * signals.amps.abs()
 
   // A driven motor that draws nothing has an open circuit, and the voltage is only the bridge's.
-  speed_error = if is_driven and not has_current { @gain.value } else { @gain.error }
+  is_open_circuit = is_driven and not has_current
+  speed_error = if is_open_circuit { @gain.value } else { @gain.error }
+  calm_speed_error = if is_open_circuit { @gain.value } else { min(@gain.error, @gain.calm_error) }
   doubt = @free_ripples * speed_error * emf.abs() + scale * emf_error
+  drift = @free_ripples * calm_speed_error * emf.abs() + scale * calm_emf_error
   correction = scale * (@measure_start(signals) + @measure_pulse(signals, is_driven))
-  Motion { emf, ripples: scale * emf, doubt, correction }
+  Motion { emf, ripples: scale * emf, doubt, drift, correction }
 }
 
 // Returns what a new resistance adds to the back-EMF of all the blocks since the motor was at rest.
@@ -142,7 +164,7 @@ fn Model.measure_start(edit self, signals: Signals) -> F64 {
 
   @phase = :turning
   before = @resistance.value
-  @resistance.learn(@start.resistance() else return 0.0, measured_resistance_error, 1.0)
+  @resistance.learn(@start.resistance() else return 0.0, :rough_resistance, 1.0)
   (before - @resistance.value) * @start.charge
 }
 
@@ -150,17 +172,18 @@ fn Model.measure_start(edit self, signals: Signals) -> F64 {
 // winding, so a resistance that's a little out would miscount every small step in the same way.
 fn Model.measure_pulse(edit self, signals: Signals, is_driven: Bool) -> F64 {
   measured = @pulse.add(signals.volts, signals.amps, is_driven, @block_seconds) else return 0.0
+  kind = if @pulse.has_clean_coast() { Measurement.fine_resistance } else { :rough_resistance }
   before = @resistance.value
-  @resistance.learn(measured, measured_resistance_error, 1.0)
+  @resistance.learn(measured, kind, 1.0)
   (before - @resistance.value) * @pulse.charge
 }
 
 // Takes how many ripples were counted for certain, for each one that the model predicted.
-pub fn Model.calibrate(edit self, ratio: F64) {
-  @gain.learn(@gain.value * ratio, measured_gain_error, 0.5)
-}
+pub fn Model.calibrate(edit self, ratio: F64) { @gain.learn(@gain.value * ratio, :exact_gain, 0.5) }
 
 // The same for a count that may have slipped, which is only used for want of a better one.
 pub fn Model.calibrate_roughly(edit self, ratio: F64) {
-  if @gain.error >= rough_gain_error { @gain.learn(@gain.value * ratio, rough_gain_error, 0.5) }
+  if @gain.error >= Measurement.rough_gain.error {
+    @gain.learn(@gain.value * ratio, :rough_gain, 0.5)
+  }
 }

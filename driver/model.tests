@@ -54,7 +54,7 @@ test "a pulse whose coast hits something doesn't spoil the resistance" {
   trial.motor.obstruct(900.0 + F64(each(1..80)) / 5.0)
   trial.run(:opening, each(2, 4, 8))
   trial.run(:off, 60)
-  expect trial.model.resistance.value.is_near(1.0, measured_resistance_error)
+  expect trial.model.resistance.value.is_near(1.0, Measurement.fine_resistance.error)
 }
 
 test "a gust isn't taken for a pulse" {

@@ -46,8 +46,20 @@ BadSetting is Shown {
 // overdue, the rotor's angle at the reference, and doubt that hasn't yet come to a whole ripple.
 const counting_slack = 3
 
+// Every move has to end truly within this many degrees of its angle.
+const alignment = 1.5
+
+// The ripples of that which go on ending a move near its target, and on rounding.
+const landing_slack = 4
+
+// However coarse the ripples are, this much drift is allowed between visits to a stop. With less,
+// the way back from one visit could call for the next.
+const least_drift = 12
+
 pub data Scale {
   span: Span,
+  // With more drift than this, a louver visits a stop before it goes to an angle.
+  most_drift: Size,
   levels: Levels,
   open_degrees: F64,
   block_seconds: F64,
@@ -87,8 +99,10 @@ pub fn Scale.new(settings: Settings) -> Scale {
   check("stall_time", settings.stall_time > 0s)
   check("silence_time", settings.silence_time > settings.stall_time)
 
+  span = span_of(settings)
   Scale {
-    span: span_of(settings),
+    span,
+    most_drift: most_drift_of(span, settings.open_degrees),
     levels: Levels.new(ripple, top_speed),
     open_degrees: settings.open_degrees,
     block_seconds,
@@ -112,6 +126,12 @@ fn span_of(settings: Settings) -> Span {
   at_stop = settings.stop_play + counting_slack
   check("end_window", at_stop < settings.end_window <= (settings.travel - 1) / 2)
   Span { travel: settings.travel, at_stop, window: settings.end_window }
+}
+
+// A louver has to stay in line, and close enough that it will know a stop when it meets one.
+fn most_drift_of(span: Span, open_degrees: F64) -> Size {
+  allowed = (alignment * F64(span.travel) / open_degrees).to_int_clamped(0, span.window)
+  max(allowed - landing_slack, span.at_stop + least_drift)
 }
 
 fn check(name: Str, is_valid: Bool) {

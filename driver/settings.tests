@@ -29,3 +29,12 @@ test "a stalled motor's sums are one of each signal, and the travel is the open 
   expect signals.amps.is_near(1.0, 1e-9) and signals.volts.is_near(1.0, 1e-9)
   expect scale.degrees(1800) == 90.0 and scale.ripples(45.0) == 900.0
 }
+
+fn drift_allowed(settings: Settings) -> Int { Scale.new(settings).most_drift }
+
+test drift_allowed {
+  Settings {}                  => 26
+  Settings { end_window: 200 } => 26
+  Settings { travel: 18_000 }  => 56
+  Settings { travel: 300 }     => 16
+}

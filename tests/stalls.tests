@@ -63,7 +63,10 @@ test "however uncertain a louver is, a stall outside the window resets nothing" 
 
 test "a louver that meets a stop early takes it as the reference, and goes on to its angle" {
   var site = site_at(10.0)
-  site.bank = Bank.resume(Settings {}, [Angle { degrees: 12.5, uncertainty: 3.0 }])
+
+  // The first is doubtful enough to visit the stop, and the second meets it by surprise.
+  (degrees, uncertainty) = each((12.5, 3.0), (11.2, 1.25))
+  site.bank = Bank.resume(Settings {}, [Angle { degrees, uncertainty }])
   site.bank.move_to(0, 1.0)
   site.settle()
   expect site.count().reference == 0 and site.true_degrees().is_near(1.0, 0.2)
