@@ -40,6 +40,8 @@ pub type Louver {
   goal: Goal = :stay,
   tries: Int = 0,
   visit: Visit = :not_yet,
+  // The end that it was heading for when it was obstructed, until a command next ends at a stop.
+  blocked_end: End? = none,
   still_blocks: Int = 0,
   counter: Counter,
   glide: Glide,
@@ -156,7 +158,10 @@ fn Louver.handle_stall(edit self, heading: End, span: Span) {
 
   @heading = none
   match @ledger.judge_stall(heading, span) {
-    :obstruction => @halt(:obstructed)
+    :obstruction => {
+      @blocked_end = heading
+      @halt(:obstructed)
+    }
     :maybe_open_stop => @goal = :seat(:closed)
     :end_stop => {
       @end_stops += 1
@@ -165,7 +170,10 @@ fn Louver.handle_stall(edit self, heading: End, span: Span) {
         @tries = 0
       }
 
-      if @goal == :seat(heading) { @halt(:idle) }
+      if @goal == :seat(heading) {
+        @blocked_end = none
+        @halt(:idle)
+      }
     }
   }
 }
@@ -229,7 +237,7 @@ fn Louver.approach(edit self, distance: Int, scale: Scale) {
 
   if @ledger.drift > scale.most_drift and @visit is not :done {
     @visit = :under_way
-    @start(scale.span.nearer_end(@ledger.position()))
+    @start(@end_to_visit(scale.span))
   } else if distance.abs() <= tolerance {
     @halt(:idle)
   } else if @tries == max_tries {
@@ -237,6 +245,15 @@ fn Louver.approach(edit self, distance: Int, scale: Scale) {
   } else {
     @tries += 1
     @start(if distance > 0 { :open } else { :closed })
+  }
+}
+
+// A louver that's told to back away from an obstruction mustn't be driven into it again.
+fn Louver.end_to_visit(self, span: Span) -> End {
+  match @blocked_end {
+    none => span.nearer_end(@ledger.position())
+    some(:closed) => :open
+    some(:open) => :closed
   }
 }
 

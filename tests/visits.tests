@@ -43,6 +43,20 @@ test "a visit that's stopped is made on the next move" {
   expect site.count().reference == 0 and site.true_degrees().is_near(21.0, 0.2)
 }
 
+test "a visit that's obstructed is a fault, and the next move visits the other stop" {
+  (degrees, blocked_at, other_end) = each((60.0, 1500.0, 0), (30.0, 300.0, 1800))
+  var site = doubtful_site(degrees)
+  site.rig.motors[0].obstruct(blocked_at)
+  site.bank.move_to(0, 45.0)
+  site.settle()
+  expect site.bank.status(0) == :obstructed and F64(site.count().reference) == degrees * 20.0
+
+  site.bank.move_to(0, 45.0)
+  site.finish()
+  expect site.bank.status(0) == :idle and site.count().reference == other_end
+  expect site.true_degrees().is_near(45.0, 0.2)
+}
+
 test "ten long moves need no visit" {
   var site = site_at(45.0)
   for move in 0..10 {
