@@ -41,6 +41,9 @@ pub data Physics {
   hum: F64 = 0.003,
   noise_amps: F64 = 0.004,
   noise_volts: F64 = 0.03,
+  // A steady error in each reading.
+  offset_amps: F64 = 0.0,
+  offset_volts: F64 = 0.0,
   // From 0 to 1. Worn segments are uneven, faint or doubled, and their brushes bounce and foul.
   wear: F64 = 0.0,
 }
@@ -99,8 +102,8 @@ pub fn Motor.step(edit self, drive: Drive) -> Sample {
 
   (amps_noise, volts_noise) = @rng.normal32_pair()
   Sample {
-    milliamps: digitize(@amps + @physics.noise_amps * F64(amps_noise)),
-    millivolts: digitize(volts + @physics.noise_volts * F64(volts_noise)),
+    milliamps: digitize(@amps + @physics.offset_amps + @physics.noise_amps * F64(amps_noise)),
+    millivolts: digitize(volts + @physics.offset_volts + @physics.noise_volts * F64(volts_noise)),
   }
 }
 
