@@ -5,6 +5,9 @@ import random
 import ../simulator { Motor, Rig }
 import ./wander { broken_rule, random_physics }
 
+// This is more than twice what the slowest visit takes.
+const most_blocks = 10_000
+
 // `visits` is the most times that any louver came to an end stop, counting the night.
 // `worst_degrees` is the furthest that any move truly ended from its angle.
 pub data Day { broken_rule: Text? = none, visits: Int = 0, worst_degrees: F64 = 0.0 }
@@ -77,7 +80,8 @@ pub fn follow(edit bank: Bank, edit rig: Rig, angles: [F64], pause: Size = 0) ->
 
 // Runs until no louver is moving, and returns the first rule that any block breaks.
 fn finish(edit bank: Bank, edit rig: Rig, edit visits: [Int]) -> Text? {
-  while any motor in 0..bank.size() { bank.status(motor) is :moving } {
+  for _ in 0..most_blocks {
+    if every motor in 0..bank.size() { bank.status(motor) is not :moving } { return none }
     before = List.filled_by(bank.size(), motor => (bank.count(motor), rig.motors[motor].position))
     rig.run_block(motor => bank.drive(motor))
     bank.update(rig.currents, rig.voltages)
@@ -88,7 +92,7 @@ fn finish(edit bank: Bank, edit rig: Rig, edit visits: [Int]) -> Text? {
     }
   }
 
-  none
+  "it never finished"
 }
 
 fn has_arrived(bank: Bank, motor: Size, angle: F64, truth: F64) -> Bool {

@@ -1,8 +1,11 @@
 // Boards whose converters read a little off zero.
 
 import louvers { Angle }
-import ../simulator { Physics }
-import ./site { site_at }
+import random
+import ../simulator { Motor, Physics }
+import ./day { follow, steps }
+import ./site { Site, site_at, site_of }
+import ./wander { random_physics }
 
 const ten_seconds = 3125
 
@@ -38,4 +41,29 @@ test "a gust is counted though the readings are off zero" {
   site.settle()
   site.run(ten_seconds)
   expect site.true_degrees().is_near(43.0, 0.5) and site.error() <= 4.0
+}
+
+// Up to 3% of the stall current, and of the supply.
+type Milliamps = Int where -90 <= it <= 90
+type Millivolts = Int where -720 <= it <= 720
+
+test "no offsets within the limit do any harm" (seed: u16, offsets: [(Milliamps, Millivolts); 2]) {
+  set_time_limit(120s)
+  var rng = random.new(seed)
+  var site = site_of(offsets.map(((milliamps, millivolts)) => {
+    Motor.new(off_by(milliamps, millivolts, random_physics(0.0, edit rng)), 100.0, seed)
+  }))
+
+  // It's at rest before its first command, if there's time for that, and after its last.
+  site.keeps_still(rng.below(2) * 200)
+  expect follow(edit site.bank, edit site.rig, steps(5.0, 10.0, 0.5)).broken_rule == none
+  site.run(30)
+  site.keeps_still(200)
+}
+
+fn Site.keeps_still(edit self, blocks: Size) {
+  before = [@count(0), @count(1)]
+  @run(blocks)
+  expect [@count(0), @count(1)] == before
+  expect every motor in 0..2 { @error(motor) <= F64(@count(motor).uncertainty) }
 }
