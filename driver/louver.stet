@@ -8,6 +8,7 @@ import ./ledger { End, Ledger, Span }
 import ./model { Model }
 import ./settings { Scale }
 import ./watch { Watch }
+import ./zero { Zero }
 
 // After any status but `moving`, the motor stays off until it's given another command.
 //   obstructed  It stalled far from an end. Its position is kept.
@@ -43,6 +44,7 @@ pub type Louver {
   // The end that it was heading for when it was obstructed, until a command next ends at a stop.
   blocked_end: End? = none,
   still_blocks: Int = 0,
+  zero: Zero = Zero.new(),
   counter: Counter,
   glide: Glide,
   watch: Watch = Watch.new(),
@@ -125,7 +127,7 @@ pub fn Louver.update(edit self, reading: Reading, scale: Scale) {
   claim follows(old self, self, scale.span)
 
   is_driven = @heading is not none
-  signals = scale.signals(reading)
+  signals = @zero.correct(scale.signals(reading))
   tally = @counter.count(signals, reading.ripples, is_driven)
   @ledger.record(tally)
   @glide.follow(@counter.motion)

@@ -19,8 +19,8 @@ pub data Motion {
   correction: F64 = 0.0,
 }
 
-// Below this share of their nominal values, the signals may be only the converters' offsets.
-const signal_floor = 0.01
+// Below this share of their nominal values, the signals may be only noise, or a zero that's out.
+pub const signal_floor = 0.01
 const offset_error = 0.003
 
 // A motor's constant as a multiple of its nominal value. It's within `tolerance` of 1, and within

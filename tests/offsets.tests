@@ -1,6 +1,6 @@
 // Boards whose converters read a little off zero.
 
-import louvers { Angle }
+import louvers { Angle, Bank, Settings }
 import random
 import ../simulator { Motor, Physics }
 import ./day { follow, steps }
@@ -41,6 +41,27 @@ test "a gust is counted though the readings are off zero" {
   site.settle()
   site.run(ten_seconds)
   expect site.true_degrees().is_near(43.0, 0.5) and site.error() <= 4.0
+}
+
+test "a louver that creeps steadily at 2% of the free speed isn't taken for an offset" {
+  var site = site_at(45.0, off_by(40, 300))
+  site.run(10)
+  site.rig.motors[0].physics.weight_amps = 0.58
+  site.run(1)
+  site.rig.motors[0].physics.weight_amps = site.rig.motors[0].physics.friction_amps
+  site.run(1000)
+  expect site.true_degrees().is_near(43.0, 0.5) and site.error() <= 2.0
+}
+
+test "a driver that starts while its louver coasts finds the zero once it's at rest" {
+  var site = site_at(45.0, off_by(40, 300))
+  site.bank.move_to(0, 80.0)
+  site.run(100)
+  site.bank = Bank.new(Settings {}, 1)
+  site.bank.home(0)
+  site.settle()
+  site.run(ten_seconds)
+  expect site.bank.status(0) == :idle and site.error() <= 2.0
 }
 
 // Up to 3% of the stall current, and of the supply.
