@@ -1,7 +1,10 @@
 // Commands that can't get their motor started.
 
 import louvers { Angle, Bank, Settings, block_size }
-import ./site { site_at }
+import random
+import ../simulator { Motor }
+import ./site { site_at, site_of }
+import ./wander { random_physics }
 
 const one_second = 313
 const five_seconds = 1562
@@ -34,4 +37,64 @@ test "a small step ends in a fault if its motor's wire is broken" {
   site.run(five_seconds)
   expect site.bank.has_fault()
   expect site.error() <= F64(site.count().uncertainty)
+}
+
+type Degrees = Int where 0 <= it <= 90
+type Command = move_to(Degrees) | home | sweep
+
+fn Bank.obey(edit self, command: Command) {
+  match command {
+    // Moves are refused once the position is lost.
+    :move_to(degrees) => if @angle(0) is not none { @move_to(0, F64(degrees)) }
+    :home => @home(0)
+    :sweep => {
+      if @status(0) is not :moving { @forget(0) }
+      @home(0)
+    }
+  }
+}
+
+test "no readings keep a louver moving with its motor off, however often it's commanded" (
+  spells: [(i16, i16, Command); 4],
+) {
+  var bank = quiet_bank(), unpowered = 0
+  for (current, voltage, command) in spells {
+    for _ in 0..2 * one_second {
+      bank.obey(command)
+      bank.read(current, voltage)
+      unpowered = if bank.status(0) is :moving and bank.drive(0) is :off {
+        unpowered + 1
+      } else {
+        0
+      }
+
+      expect unpowered < five_seconds
+    }
+  }
+}
+
+type Trouble = broken_wire | no_supply | wrong_readings
+
+test "a motor that never turns always ends in a fault" (seed: u16, command: Command) {
+  var rng = random.new(seed)
+  var site = site_of([Motor.new(random_physics(0.0, edit rng), 910.0, seed)])
+  site.run(3)
+  match each(Trouble.all) {
+    :broken_wire => site.rig.motors[0].is_connected = false
+    :no_supply => site.rig.motors[0].physics.supply_volts = 0.0
+    :wrong_readings => {
+      site.rig.motors[0].is_connected = false
+      site.rig.motors[0].physics.offset_amps = 2.0 * rng.float() - 1.0
+      site.rig.motors[0].physics.offset_volts = 20.0 * rng.float() - 10.0
+    }
+  }
+
+  site.run(1)
+  site.bank.obey(command)
+  for _ in 0..five_seconds {
+    site.run(1)
+    if site.bank.status(0) is not :moving { break }
+  }
+
+  expect site.bank.has_fault()
 }
