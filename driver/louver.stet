@@ -15,7 +15,8 @@ import ./zero { Zero }
 //   no_ripples  It was driven and nothing was heard, as with a broken wire. Its position is kept.
 //   overran     It ran past an end without stalling, as with a broken shaft. Its position is lost.
 //   off_target  It couldn't be brought to rest close enough to its angle.
-pub type Status = idle | moving | obstructed | no_ripples | overran | off_target
+//   not_still   It couldn't be started, since it never read as still. Its position is kept.
+pub type Status = idle | moving | obstructed | no_ripples | overran | off_target | not_still
 
 type Goal = stay | reach(Int) | seat(End)
 
@@ -44,6 +45,8 @@ pub type Louver {
   // The end that it was heading for when it was obstructed, until a command next ends at a stop.
   blocked_end: End? = none,
   still_blocks: Int = 0,
+  // The blocks in a row that it has been moving with its motor off. A new command doesn't reset it.
+  waited_blocks: Size = 0,
   zero: Zero = Zero.new(),
   counter: Counter,
   glide: Glide,
@@ -120,6 +123,7 @@ fn Louver.halt(edit self, status: Status) {
   @heading = none
   @goal = :stay
   @visit = :not_yet
+  @waited_blocks = 0
   @status = status
 }
 
@@ -145,7 +149,11 @@ pub fn Louver.update(edit self, reading: Reading, scale: Scale) {
   }
 
   @steer(scale)
+  @waited_blocks = if @is_waiting() { @waited_blocks + 1 } else { 0 }
+  if @waited_blocks > scale.wait_blocks { @halt(:not_still) }
 }
+
+fn Louver.is_waiting(self) -> Bool { @status is :moving and @heading is none }
 
 fn Louver.handle_stall(edit self, heading: End, span: Span) {
   proved require @status is :moving

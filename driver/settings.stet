@@ -56,6 +56,10 @@ const landing_slack = 4
 // the way back from one visit could call for the next.
 const least_drift = 12
 
+// How long a command waits for its louver to be still. A motor that then doesn't turn takes
+// `silence_time` more to notice, and by default the two come to less than 5 seconds.
+const wait_seconds = 4.0
+
 pub data Scale {
   span: Span,
   // With more drift than this, a louver visits a stop before it goes to an angle.
@@ -68,6 +72,7 @@ pub data Scale {
   coast: F64,
   stall_seconds: F64,
   silence_seconds: F64,
+  wait_blocks: Size,
   // These turn a block's sums into Signals.
   volts_per_sum: F64,
   amps_per_sum: F64,
@@ -110,6 +115,7 @@ pub fn Scale.new(settings: Settings) -> Scale {
     coast: settings.coast,
     stall_seconds: settings.stall_time.float_seconds(),
     silence_seconds: settings.silence_time.float_seconds(),
+    wait_blocks: (wait_seconds / block_seconds).to_int_clamped(0, 1 << 53),
     volts_per_sum: 1.0 / (supply * F64(block_size)),
     amps_per_sum: 1.0 / (stall * F64(block_size)),
   }

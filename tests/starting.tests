@@ -27,7 +27,16 @@ test "a move ends in a fault if its louver never reads as still" {
   bank.read(0, 5000)
   bank.move_to(0, 60.0)
   for _ in 0..five_seconds { bank.read(0, 5000) }
-  expect bank.has_fault()
+  expect bank.status(0) == :not_still and bank.drive(0) == :off
+}
+
+test "a move waits for a gust to pass" {
+  var bank = quiet_bank()
+  bank.read(0, 500)
+  bank.move_to(0, 60.0)
+  for _ in 0..3 * one_second { bank.read(0, 500) }
+  for _ in 0..3 { bank.read(0, 0) }
+  expect bank.drive(0) == :opening
 }
 
 test "a small step ends in a fault if its motor's wire is broken" {
