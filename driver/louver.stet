@@ -228,7 +228,10 @@ fn Louver.steer(edit self, scale: Scale) {
       :seat(end) => end != heading
     }
 
-    if should_cut {
+    if should_cut and @watch.is_open_circuit() {
+      // It only seemed to turn, and a short move is over before its silence would be noticed.
+      @halt(:no_ripples)
+    } else if should_cut {
       @glide.start_coast(heading, position)
       @heading = none
     }

@@ -1,17 +1,22 @@
 // Notices when a driven motor has stalled, or has stopped making ripples.
 
 import ./counter { slowest_heard }
-import ./model { Motion, Signals }
+import ./model { Motion, Signals, signal_floor }
 import ./settings { Scale }
 
 pub type Alarm = stall | silence
 
+// A circuit is open if the motor has had its voltage, and has never drawn a current.
+type Circuit = untried | open | closed
+
 // One Watch covers one spell of driving. Its times are in seconds.
-pub type Watch { held: F64 = 0.0, silent: F64 = 0.0 }
+pub type Watch { held: F64 = 0.0, silent: F64 = 0.0, circuit: Circuit = :untried }
 
 pub fn Watch.new() -> Watch { Watch {} }
 
 pub fn Watch.is_held(self) -> Bool { @held > 0.0 }
+
+pub fn Watch.is_open_circuit(self) -> Bool { @circuit is :open }
 
 pub fn Watch.check(
   edit self,
@@ -20,8 +25,14 @@ pub fn Watch.check(
   was_heard: Bool,
   scale: Scale,
 ) -> Alarm? {
+  if signals.amps.abs() >= signal_floor {
+    @circuit = :closed
+  } else if @circuit is :untried and is_powered(signals) {
+    @circuit = :open
+  }
+
   if was_heard {
-    self = Watch {}
+    self = Watch { circuit: @circuit }
     return none
   }
 
@@ -35,6 +46,8 @@ pub fn Watch.check(
 }
 
 // On less than half its supply a motor may stop from friction alone, which says nothing of a stop.
+fn is_powered(signals: Signals) -> Bool { signals.volts.abs() >= 0.5 }
+
 fn looks_held(signals: Signals, motion: Motion) -> Bool {
-  signals.volts.abs() >= 0.5 and motion.emf * signals.volts.sign() < slowest_heard
+  is_powered(signals) and motion.emf * signals.volts.sign() < slowest_heard
 }

@@ -44,7 +44,7 @@ test "a small step ends in a fault if its motor's wire is broken" {
   site.rig.motors[0].is_connected = false
   site.bank.move_to(0, each(45.25, 46.0, 44.0))
   site.run(five_seconds)
-  expect site.bank.has_fault()
+  expect site.bank.status(0) == :no_ripples and site.bank.drive(0) == :off
   expect site.error() <= F64(site.count().uncertainty)
 }
 
@@ -99,7 +99,12 @@ test "a motor that never turns always ends in a fault" (seed: u16, command: Comm
   }
 
   site.run(1)
-  site.bank.obey(command)
+  if each(true, false) {
+    site.bank.obey(command)
+  } else {
+    site.bank.move_to(0, 45.5 + each(-1.0, 1.0) * (0.15 + 2.0 * rng.float()))
+  }
+
   for _ in 0..five_seconds {
     site.run(1)
     if site.bank.status(0) is not :moving { break }
