@@ -77,6 +77,8 @@ pub fn Bank.update(edit self, currents: [i16], voltages: [i16]) {
   claim @size() == (old self).size()
   claim every motor in 0..@size() {
     louver.follows(old @louvers[motor], @louvers[motor], @scale.span)
+      and louver.ends_in_line(old @louvers[motor], @louvers[motor], @scale)
+      and louver.waits_briefly(old @louvers[motor], @louvers[motor], @scale)
   }
 
   claim never allocates

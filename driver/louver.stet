@@ -108,6 +108,9 @@ pub fn Louver.forget(edit self) {
 pub fn Louver.stop(edit self) { @halt(:idle) }
 
 fn Louver.pursue(edit self, goal: Goal) {
+  claim @waited_blocks == old @waited_blocks
+  claim if @visit is :done { old @visit is :done and goal == old @goal }
+
   if goal != @goal {
     @tries = 0
 
@@ -129,6 +132,8 @@ fn Louver.halt(edit self, status: Status) {
 
 pub fn Louver.update(edit self, reading: Reading, scale: Scale) {
   claim follows(old self, self, scale.span)
+  claim ends_in_line(old self, self, scale)
+  claim waits_briefly(old self, self, scale)
 
   is_driven = @heading is not none
   signals = @zero.correct(scale.signals(reading))
@@ -215,6 +220,23 @@ pub spec fn follows(was: Louver, now: Louver, span: Span) -> Bool {
   } else {
     after.standing is not :known
   }) and (was.status is :moving or now.status == was.status)
+}
+
+// A move to an angle only ends idle at its target, and with little drift unless it has visited a
+// stop. Only reaching a stop counts as a visit.
+pub spec fn ends_in_line(was: Louver, now: Louver, scale: Scale) -> Bool {
+  (if was.goal is :reach(target) and now.status is :idle {
+    (now.ledger.position() - target).abs() <= 2
+      and (now.ledger.drift <= scale.most_drift or was.visit is :done)
+  }) and (if now.visit is :done { was.visit is :done or now.end_stops > was.end_stops })
+}
+
+// Each block that leaves a louver moving with its motor off is counted, and there's a limit to
+// them.
+pub spec fn waits_briefly(was: Louver, now: Louver, scale: Scale) -> Bool {
+  if now.status is :moving and now.drive() is :off {
+    was.waited_blocks < now.waited_blocks <= scale.wait_blocks
+  }
 }
 
 fn Louver.steer(edit self, scale: Scale) {
