@@ -99,5 +99,7 @@ fn has_arrived(bank: Bank, motor: Size, angle: F64, truth: F64) -> Bool {
   reported = bank.angle(motor) else return false
   if bank.status(motor) is not :idle { return false }
   if angle > 0.0 { return truth.is_near(angle, 1.5) }
-  truth.is_near(0.0, 0.05) and reported.degrees.is_near(0.0, 0.1)
+
+  // A strong motor presses a little way into the stop.
+  truth <= 0.05 and reported.degrees.is_near(0.0, 0.1)
 }
