@@ -40,7 +40,8 @@ pub type Louver {
   // The end that the motor is being driven toward.
   pub readonly heading: End? = none,
   goal: Goal = :stay,
-  tries: Int = 0,
+  // The tries that this command has had, toward each end.
+  tries: [Int; 2] = [0, 0],
   visit: Visit = :not_yet,
   // The end that it was heading for when it was obstructed, until a command next ends at a stop.
   blocked_end: End? = none,
@@ -112,7 +113,7 @@ fn Louver.pursue(edit self, goal: Goal) {
   claim if @visit is :done { old @visit is :done and goal == old @goal }
 
   if goal != @goal {
-    @tries = 0
+    @tries = [0, 0]
 
     // A new angle needs the visit that's under way just as much as the old one did.
     if not (@visit is :under_way and goal is :reach(_)) { @visit = :not_yet }
@@ -182,7 +183,7 @@ fn Louver.handle_stall(edit self, heading: End, span: Span) {
       @end_stops += 1
       if @visit is :under_way {
         @visit = :done
-        @tries = 0
+        @tries = [0, 0]
       }
 
       if @goal == :seat(heading) {
@@ -246,7 +247,7 @@ fn Louver.steer(edit self, scale: Scale) {
       :stay => true
       :reach(_) if @visit is :under_way => false
       :reach(target) =>
-        @glide.should_cut(heading, (target - position) * heading.sign, scale.free_ripples)
+        @glide.should_cut(heading, @aim((target - position) * heading.sign), scale.free_ripples)
       :seat(end) => end != heading
     }
 
@@ -267,6 +268,12 @@ fn Louver.steer(edit self, scale: Scale) {
   }
 }
 
+// Pulses can jump to and fro across a target, so the later tries then aim a ripple short.
+fn Louver.aim(self, remaining: Int) -> Int {
+  is_hunting = @tries.sum() > max_tries / 2 and @tries.all(count => count > 0)
+  if is_hunting { remaining - 1 } else { remaining }
+}
+
 fn Louver.approach(edit self, distance: Int, scale: Scale) {
   proved require @status is :moving
 
@@ -275,11 +282,12 @@ fn Louver.approach(edit self, distance: Int, scale: Scale) {
     @start(@end_to_visit(scale.span))
   } else if distance.abs() <= tolerance {
     @halt(:idle)
-  } else if @tries == max_tries {
+  } else if @tries.sum() == max_tries {
     @halt(:off_target)
   } else {
-    @tries += 1
-    @start(if distance > 0 { :open } else { :closed })
+    heading = if distance > 0 { End.open } else { :closed }
+    @tries[Int(heading)] += 1
+    @start(heading)
   }
 }
 

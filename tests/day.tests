@@ -72,3 +72,8 @@ test "waiting between the steps doesn't make visits frequent" {
   var site = row_at(0.0)
   site.keeps_in_line(steps(0.0, 80.0, 0.25), pause: 1500)
 }
+
+// Each of these once jumped to and fro across one of its targets, until it gave up.
+test "a louver that keeps overshooting a small step aims short, and arrives" {
+  expect uneven_day(each(5242, 5374), 0.0, 400).broken_rule == none
+}
