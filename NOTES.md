@@ -1,25 +1,26 @@
 # Notes
 
-## Open questions about the spec
-- **How far is "far from an expected end"?** A stall is an end stop only if the louver was heading for that end, and its position is within both its uncertainty and `end_window` of it. Something that blocks it closer than that can't be told from the stop.
-- **What is the first reference?** At power-on a stall could be anything. So a louver has no position until it has stalled open and then closed, a full travel apart, unless the caller passes in one that it saved.
-- **What is coasting?** It's taken to mean that the bridge is open. No current flows, so those ripples are all inferred, from the voltage that the motor makes.
-
 ## Rules that must always hold
 1. A louver's position is its last reference plus the signed total of the ripples observed and inferred since.
 2. Its uncertainty never shrinks unless it reaches an end stop.
 3. A stall far from an expected end is an obstruction, and never resets the position.
-4. A louver really is within its uncertainty of the angle that's reported.
+4. A louver really is within its uncertainty of the angle that's reported, within the limits in README.md. The one exception is something that blocks it too near an end to be told from the stop.
 5. A stalled motor is switched off, and one that's obstructed stays off until it's told to move.
 6. One motor's signals never change what's reported for another.
+7. A sound louver with nothing in its way ends every move truly within 1.5° of its angle, and never reports `obstructed` or `overran`.
+8. A louver that stands still keeps its angle.
+9. No command stays `moving` for ever without powering its motor. One that can't get its motor started ends in a fault within 5 seconds, with the motor off, if `silence_time` is under a second.
 
 ## Other rules
-- A move ends within 2 ripples of its target. After 8 tries it gives up, as `off_target`.
+- A stall is an end stop only if the louver was heading for that end, and its position is within both its uncertainty and `end_window` of it.
+- A louver has no position until it has stalled open and then closed, a full travel apart, unless the caller passes in one that it saved. At power-on, one stall could be anything.
+- Coasting means that the bridge is open. No current flows, so those ripples are all inferred, from the voltage that the motor makes.
+- A move ends within 2 ripples of its target. After 8 tries it gives up, as `off_target`. A visit to a stop starts the tries again.
+- A new angle doesn't interrupt a visit that's under way. `stop` does, and the next move then makes it.
 - A motor is never started or reversed until it has been still for three blocks.
 - A stall is `stall_time` at less than a quarter of the free speed, with no ripple heard, on at least half the supply. So a load that slows a motor that much counts as one.
 - An obstructed louver doesn't back away by itself.
 - A louver that's driven more than `end_window` past an end has overrun, and loses its position.
 - If a position is so wrong that the real stop looks like an obstruction, only `forget` and then `home` mend it.
-- A louver that the wind turns is counted, unless it creeps at under 1% of the free speed. The gears are expected to hold it.
 - A saved angle is never taken to be more certain than an end stop is.
 - A motor's number out of range, or a block of the wrong size, is the caller's bug, and panics.

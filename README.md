@@ -35,15 +35,35 @@ For a row of 36 louvers and an obstruction, run `stet build demo/main.stet -o tm
 |-|-|
 | `Bank.new(settings, motors)` | Starts with no positions. driver/settings.stet explains each setting. |
 | `Bank.resume(settings, angles)` | Starts from angles that you saved while the louvers were at rest. |
-| `update(currents, voltages)` | Takes the next 32 samples of every motor, interleaved. Keep calling it while the motors are off, so that coasting is counted. |
+| `update(currents, voltages)` | Takes the next 32 samples of every motor, interleaved. Keep calling it while the motors are off, so that coasting is counted. The louvers have to be at rest for the first block. |
 | `drive(motor)` | Says how to set the bridge: `opening`, `closing` or `off`, which must leave the terminals open. |
-| `move_to(motor, degrees)` | Starts a move. A move to either end drives into the stop, which renews the reference. |
+| `move_to(motor, degrees)` | Starts a move. A move to either end drives into the stop, which renews the reference. Any other may visit a stop on its way. |
 | `home(motor)` | Drives to the nearer stop. With no position, it sweeps to both. |
 | `stop(motor)`, `forget(motor)` | Both cut the power, and `forget` drops the position too. |
-| `status(motor)` | `moving`, `idle`, or a fault: `obstructed`, `no_ripples`, `overran` or `off_target`. |
+| `status(motor)` | `moving`, `idle`, or a fault: `obstructed`, `no_ripples`, `overran`, `off_target` or `not_still`. |
 | `angle(motor)`, `count(motor)` | The position and its uncertainty, in degrees or in ripples, or none if it's unknown. |
 
-Uncertainty grows by about 0.2° a move with the default settings, so close the louvers each night, or call `home` when it's more than you can accept.
+## Keeping in line
+A sound louver ends every move truly within 1.5° of its angle, and you needn't watch its uncertainty for that. A small step is over before a ripple can be heard, so the driver keeps a second, less cautious estimate of how far the count may have drifted. When that passes 1.3°, the move goes by way of the nearer end stop. The louver is `moving` until it's at its angle, and no move makes more than one visit.
+
+- **How often.** An 80° day in steps of 0.25° to 1° takes about 4 visits, or 7 with minutes between the steps, counting the night. In tests it was never more than 10 for a sound motor with steps of 0.25° or more. Long moves need about one visit in a dozen.
+- **After a restart.** The first move visits a stop if the saved uncertainty is over 1.3°.
+- **With something in the way.** A visit that meets it ends as `obstructed`, even if it lies beyond the angle that was asked for. Later visits go to the other stop, until a command next ends at a stop.
+
+## Readings that are off zero
+Each motor's current and voltage may each read steadily high or low, by up to 3% of the stall current and of the supply. That's 90 and 720 counts by default. The driver measures this from the first blocks that a Bank is given, so **make the Bank while the louvers are at rest, with their bridges off.** You can give commands at once.
+
+A motor isn't started until it reads as still. Whatever the readings are, a command that has waited 4 seconds for that ends as `not_still`. One whose motor then draws no current ends in a fault within `silence_time`, usually `no_ripples`.
+
+## Limits
+Within these limits, a louver is truly within its uncertainty of the angle that's reported. **The one exception is something that blocks it too near an end to be told from the stop,** which means within both its uncertainty and `end_window`. That's taken for the stop.
+
+- **Wear.** The promises are for a sound commutator. A worn one can fool the driver into counting too many or too few ripples on every turn, and then the angle can be out by more than 1.5°, and by more than its uncertainty. That's rare up to a wear of 0.5, and happens to about 1 motor in 50 at a wear of 1.
+- **Step size.** There's no smallest step, but a louver that's within 2 ripples (0.1°) of its angle stays where it is. Steps under 0.25° keep in line too, but can take about 15 visits a day.
+- **The motor.** It has to be within the tolerances that its settings give. To keep within 1.5°, its free speed mustn't change by more than about 4% from one visit to the next. If it coasts twice as far as `coast` says, one of its first steps may very rarely end as `off_target`.
+- **The readings.** Their error is measured once, and mustn't then move by more than 0.3%. If it moves by 1%, a still louver's angle runs away and its commands end as `not_still`, until you make a new Bank and home it.
+- **The wind.** A louver that it turns is counted, unless it creeps at under 1% of the free speed. The gears are expected to hold it.
+- **Other settings.** To keep within 1.5°, both that angle and `end_window` have to be at least 19 ripples more than `stop_play`. A window of less than 1.5° makes visits more frequent.
 
 ## What's proved
 For any samples at all:
@@ -51,20 +71,30 @@ For any samples at all:
 - A known position keeps its reference, and its uncertainty never shrinks, unless the driver has just found an end stop, or drops the position after an overrun or a `forget`. `move_to`, `home` and `stop` never change it.
 - A stall that's further from the end than the louver's uncertainty, or than `end_window`, is reported as an obstruction, cuts the power and leaves a known position as it was.
 - A motor is only powered while its status is `moving`, and only a command can give it that status.
+- A move to an angle only finishes as `idle` with its count within 2 ripples of its target, and with its estimated drift within the limit unless it has just visited a stop. Estimating the drift is only tested.
+- Only a fixed number of blocks in a row can leave a louver `moving` with its motor off. That they come to 4 seconds, and that repeating a command doesn't start them again, is only tested.
 - `update` never allocates.
 
 ## What's only tested
-Finding and tallying ripples, noticing stalls, converting to degrees, and whether the uncertainty really covers the error. These are tested on the simulator, and **never on a real motor.** The vector filter is tested against a plain one.
+Finding and tallying ripples, noticing stalls, converting to degrees, finding the readings' zero, whether the uncertainty really covers the error, and whether a louver is truly within 1.5°. These are tested on the simulator, and **never on a real motor.** The vector filter is tested against a plain one.
 
 slow/soak.stet sends 2,000 random motors at each level of wear on 24 moves each, with resistance, magnets, supply and friction all varied. In that run, no error ever exceeded its uncertainty:
 
 | Wear | Mean error | Mean uncertainty | Motors with a fault |
 |-|-|-|-|
-| 0 | 0.06° | 1.1° | 0 |
-| 0.5 | 0.07° | 1.3° | 1 |
-| 1 | 0.07° | 1.6° | 48 |
+| 0 | 0.06° | 1.0° | 0 |
+| 0.5 | 0.06° | 1.1° | 2 |
+| 1 | 0.06° | 1.1° | 50 |
+
+slow/days.stet takes 2,100 such motors at each level through a day of small steps, from a saved angle. A day fails on any fault, any move that ends over 1.5° out, or any error beyond the uncertainty:
+
+| Wear | Days that failed | Furthest out on the others |
+|-|-|-|
+| 0 | 0 | 1.22° |
+| 0.5 | 1 | 1.20° |
+| 1 | 46 | 1.49° |
 
 At wear 1, each commutator segment has one chance in four of being dead, and the same of making a false ripple. The worst such motors usually fault by failing to home.
 
 ## Speed
-Each sample takes about 15 operations, done for 16 motors at once. The rest runs once a ripple or once a block. In bench/main.stet, 48 moving motors at 10 kHz take about 2.5 ns a sample in all, or 0.12% of one Xeon core.
+Each sample takes about 15 operations, done for 16 motors at once. The rest runs once a ripple or once a block. In bench/main.stet, 48 moving motors at 10 kHz take about 2.8 ns a sample in all, or 0.13% of one Xeon core.

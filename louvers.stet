@@ -71,7 +71,8 @@ fn ledger_of(saved: Angle?, scale: Scale) -> Ledger {
 pub fn Bank.size(self) -> Size { @louvers.size }
 
 // Takes the next `block_size` samples of every motor. Motor m's sample n is at `n * size() + m`.
-// The voltage is the one across the motor, and both are positive when it's driven open.
+// The voltage is the one across the motor, and both are positive when it's driven open. The first
+// block sets each reading's zero, so the louvers have to be at rest for it.
 pub fn Bank.update(edit self, currents: [i16], voltages: [i16]) {
   require currents.size == @size() * block_size, voltages.size == currents.size
   claim @size() == (old self).size()
@@ -140,7 +141,8 @@ pub fn Bank.angle(self, motor: Size) -> Angle? {
   Angle { degrees: @scale.degrees(count.position), uncertainty: @scale.degrees(count.uncertainty) }
 }
 
-// Starts a move, in place of any that's under way. A move to either end renews the reference.
+// Starts a move, in place of any that's under way. A move to either end renews the reference. Any
+// other goes by way of an end stop if the louver may have drifted out of line.
 pub fn Bank.move_to(edit self, motor: Size, degrees: F64) fails Refusal {
   require motor < @size()
   claim same_books(old self, self)

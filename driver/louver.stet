@@ -232,8 +232,7 @@ pub spec fn ends_in_line(was: Louver, now: Louver, scale: Scale) -> Bool {
   }) and (if now.visit is :done { was.visit is :done or now.end_stops > was.end_stops })
 }
 
-// Each block that leaves a louver moving with its motor off is counted, and there's a limit to
-// them.
+// Each block that leaves a louver moving with its motor off is counted, up to a limit.
 pub spec fn waits_briefly(was: Louver, now: Louver, scale: Scale) -> Bool {
   if now.status is :moving and now.drive() is :off {
     was.waited_blocks < now.waited_blocks <= scale.wait_blocks
