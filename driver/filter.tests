@@ -1,4 +1,5 @@
 import random
+import /tests/plain/filter as plain_filter
 
 const levels = Levels.new(20.0, 0.066)
 
@@ -29,35 +30,11 @@ test "it ignores mains hum, and ripples that are too faint" {
   expect ripples_found(0.06, t => 400.0 + 3.0 * (tau * 0.06 * t).sin()) == 0
 }
 
-// The same filter for one motor, a sample at a time.
-type PlainFilter { mean: F32 = 0.0, low: F32 = 0.0, band: F32 = 0.0, is_cresting: Bool = false }
-
-fn PlainFilter.run(edit self, speed: F64, currents: [i16], voltages: [i16]) -> Reading {
-  tuning = F32(tau * speed)
-  var reading = Reading { ripples: 0, current_sum: 0, voltage_sum: 0 }
-  for at in 0..block_size {
-    reading.current_sum += currents[at]
-    reading.voltage_sum += voltages[at]
-    clipped = (F32(currents[at]) - @mean).clamp(-levels.clip, levels.clip)
-    @mean = levels.mean_rate.mul_add(clipped, @mean)
-    @low = tuning.mul_add(@band, @low)
-    @band = tuning.mul_add(F32(-0.6).mul_add(@band, clipped) - @low, @band)
-    if @is_cresting and @band <= 0.0 {
-      @is_cresting = false
-      reading.ripples += u32(1) << at
-    } else if @band > levels.threshold {
-      @is_cresting = true
-    }
-  }
-
-  reading
-}
-
 test "every motor gets the plain filter's answers, however many there are" (seed: u16) {
   motors = each(0, 1, 15, 16, 17, 37)
   loudness = each(40, 32_767)
   var rng = random.new(seed), filters = Filters.new(motors, levels)
-  var plain = List.filled(motors, PlainFilter {})
+  var plain = List.filled(motors, plain_filter.Filter.new())
   for _ in 0..4 {
     currents = List.filled_by(motors * block_size, _ => i16(rng.between(-loudness - 1, loudness)))
     voltages = List.filled_by(motors * block_size, _ => i16(rng.between(-32_768, 32_767)))
@@ -67,7 +44,11 @@ test "every motor gets the plain filter's answers, however many there are" (seed
     for motor, speed in speeds {
       own_currents = List.filled_by(block_size, at => currents[at * motors + motor])
       own_voltages = List.filled_by(block_size, at => voltages[at * motors + motor])
-      expect filters.reading(motor) == plain[motor].run(speed, own_currents, own_voltages)
+      expected = plain[motor].run(levels, speed, own_currents, own_voltages)
+      reading = filters.reading(motor)
+      expect reading.ripples == expected.ripples
+      expect reading.current_sum == expected.current_sum
+      expect reading.voltage_sum == expected.voltage_sum
     }
   }
 }

@@ -1,0 +1,72 @@
+// The driver at its plainest, which runs every step for one louver at a time. The real one has to
+// give exactly these answers, so change a rule here first.
+
+import louvers { Angle, Count, Drive, Refusal, Settings, block_size }
+import /driver/ledger { Ledger }
+import /driver/settings { Scale }
+import ./filter { Filter }
+import ./louver { Louver, Status }
+
+data Channel { louver: Louver, filter: Filter = Filter.new(), band_center: F64 = 0.0 }
+
+pub type PlainBank { scale: Scale, channels: List<Channel> }
+
+pub fn PlainBank.resume(settings: Settings, saved: [Angle?]) -> PlainBank {
+  scale = Scale.new(settings)
+  channels = saved.map(angle => Channel { louver: Louver.new(ledger_of(angle, scale), scale) })
+  PlainBank { scale, channels }
+}
+
+fn ledger_of(saved: Angle?, scale: Scale) -> Ledger {
+  angle = saved else return Ledger.unknown()
+  uncertainty = max(ripples_in(angle.uncertainty, scale), scale.span.at_stop)
+  Ledger.known(ripples_in(angle.degrees, scale), uncertainty)
+}
+
+fn ripples_in(degrees: F64, scale: Scale) -> Int {
+  scale.ripples(degrees).round().to_int() else panic("the tests' angles are finite")
+}
+
+pub fn PlainBank.update(edit self, currents: [i16], voltages: [i16]) {
+  motors = @channels.size
+  for motor in 0..motors {
+    var own_currents = [i16(0); block_size], own_voltages = [i16(0); block_size]
+    for at in 0..block_size {
+      own_currents[at] = currents[at * motors + motor]
+      own_voltages[at] = voltages[at * motors + motor]
+    }
+
+    edit one = @channels[motor]
+    reading = one.filter.run(@scale.levels, one.band_center, own_currents, own_voltages)
+    one.louver.update(reading, @scale)
+    one.band_center = one.louver.band_center(@scale)
+  }
+}
+
+pub fn PlainBank.drive(self, motor: Size) -> Drive { @channels[motor].louver.drive() }
+
+pub fn PlainBank.status(self, motor: Size) -> Status { @channels[motor].louver.status }
+
+pub fn PlainBank.count(self, motor: Size) -> Count? {
+  books = @channels[motor].louver.ledger
+  if books.standing is not :known { return none }
+  Count {
+    position: books.position(),
+    reference: books.reference,
+    observed: books.observed,
+    inferred: books.inferred,
+    uncertainty: books.uncertainty,
+  }
+}
+
+pub fn PlainBank.move_to(edit self, motor: Size, degrees: F64) fails Refusal {
+  if not (0.0 <= degrees <= @scale.open_degrees) { fail :angle_out_of_range }
+  if @count(motor) is none { fail :position_unknown }
+  @channels[motor].louver.move_to(ripples_in(degrees, @scale), @scale.span)
+}
+
+pub fn PlainBank.home(edit self, motor: Size) { @channels[motor].louver.home(@scale.span) }
+
+pub fn PlainBank.forget(edit self, motor: Size) { @channels[motor].louver.forget() }
+
+pub fn PlainBank.stop(edit self, motor: Size) { @channels[motor].louver.stop() }

@@ -1,0 +1,247 @@
+// Runs one louver: counts each block into its ledger, and decides what its bridge does next.
+
+import /driver/bridge { Drive, block_size }
+import ./counter { Counter, slowest_heard }
+import ./filter { Reading, fastest_tuning }
+import ./glide { Glide }
+import /driver/ledger { End, Ledger, Span }
+import ./model { Model, Signals }
+import /driver/settings { Scale }
+import ./watch { Watch }
+import ./zero { Zero }
+
+// After any status but `moving`, the motor stays off until it's given another command.
+//   obstructed  It stalled far from an end. Its position is kept.
+//   no_ripples  It was driven and nothing was heard, as with a broken wire. Its position is kept.
+//   overran     It ran past an end without stalling, as with a broken shaft. Its position is lost.
+//   off_target  It couldn't be brought to rest close enough to its angle.
+//   not_still   It couldn't be started, since it never read as still. Its position is kept.
+pub type Status = idle | moving | obstructed | no_ripples | overran | off_target | not_still
+
+type Goal = stay | reach(Int) | seat(End)
+
+// A small step ends before a ripple can be heard, so the count drifts. A move then goes by way of
+// an end stop, which renews the reference and calibrates the model. It does so at most once. Visits
+// are timed by the ledger's drift, since its uncertainty is so cautious that they'd be frequent.
+type Visit = not_yet | under_way | done
+
+// The shortest pulse moves a louver by a few ripples, so it can't be placed closer than this.
+const tolerance = 2
+const max_tries = 8
+
+// A motor is only started once it has been still for this many blocks, so that it's never reversed
+// while it turns, and so that each start can be measured.
+const blocks_to_settle = 3
+
+pub type Louver {
+  pub readonly ledger: Ledger,
+  pub readonly status: Status = :idle,
+  // The end that the motor is being driven toward.
+  pub readonly heading: End? = none,
+  goal: Goal = :stay,
+  // The tries that this command has had, toward each end.
+  tries: [Int; 2] = [0, 0],
+  visit: Visit = :not_yet,
+  // The end that it was heading for when it was obstructed, until a command next ends at a stop.
+  blocked_end: End? = none,
+  still_blocks: Int = 0,
+  // The blocks in a row that it has been moving with its motor off. A new command doesn't reset it.
+  waited_blocks: Size = 0,
+  zero: Zero = Zero.new(),
+  counter: Counter,
+  glide: Glide,
+  watch: Watch = Watch.new(),
+}
+
+pub fn Louver.new(ledger: Ledger, scale: Scale) -> Louver {
+  model = Model.new(scale.free_ripples, scale.block_seconds)
+  Louver { ledger, counter: Counter.new(model), glide: Glide.new(scale.coast) }
+}
+
+pub fn Louver.drive(self) -> Drive {
+  match @heading {
+    none => :off
+    some(:closed) => :closing
+    some(:open) => :opening
+  }
+}
+
+// Where the filter should listen next, in ripples a sample. That's the model's speed, within the
+// range in which ripples can be heard and the filter is stable.
+pub fn Louver.band_center(self, scale: Scale) -> F64 {
+  slowest = slowest_heard * scale.free_ripples / F64(block_size)
+  min(max(@counter.motion.ripples.abs() / F64(block_size), slowest), fastest_tuning)
+}
+
+// A move to either end drives into its stop, which renews the reference.
+pub fn Louver.move_to(edit self, target: Int, span: Span) {
+  @pursue(
+    if target == 0 {
+      :seat(:closed)
+    } else if target == span.travel {
+      :seat(:open)
+    } else {
+      :reach(target)
+    }
+  )
+}
+
+// With no position, this sweeps to the open stop and then to the closed one.
+pub fn Louver.home(edit self, span: Span) {
+  if @ledger.standing is :known {
+    @pursue(:seat(span.nearer_end(@ledger.position())))
+  } else if @status is not :moving {
+    // The count starts again from 0, so the sweep overruns once it has gone a whole travel.
+    @ledger = Ledger.unknown()
+    @pursue(:seat(:open))
+  }
+}
+
+pub fn Louver.forget(edit self) {
+  @ledger = Ledger.unknown()
+  @glide.abandon_coast()
+  @halt(:idle)
+}
+
+pub fn Louver.stop(edit self) { @halt(:idle) }
+
+fn Louver.pursue(edit self, goal: Goal) {
+  if goal != @goal {
+    @tries = [0, 0]
+
+    // A new angle needs the visit that's under way just as much as the old one did.
+    if not (@visit is :under_way and goal is :reach(_)) { @visit = :not_yet }
+  }
+
+  @goal = goal
+  @status = :moving
+}
+
+fn Louver.halt(edit self, status: Status) {
+  @heading = none
+  @goal = :stay
+  @visit = :not_yet
+  @waited_blocks = 0
+  @status = status
+}
+
+pub fn Louver.update(edit self, reading: Reading, scale: Scale) {
+  is_driven = @heading is not none
+  signals = @zero.correct(Signals {
+    volts: F64(reading.voltage_sum) * scale.volts_per_sum,
+    amps: F64(reading.current_sum) * scale.amps_per_sum,
+  })
+
+  tally = @counter.count(signals, reading.ripples, is_driven)
+  @ledger.record(tally)
+  @glide.follow(@counter.motion)
+  is_still = not is_driven and @counter.is_at_rest()
+  @still_blocks = if is_still { min(@still_blocks + 1, blocks_to_settle) } else { 0 }
+  if @heading is some(heading) {
+    match @watch.check(signals, @counter.motion, tally.observed != 0, scale) {
+      some(:stall) => @handle_stall(heading, scale.span)
+      some(:silence) => @halt(:no_ripples)
+      none => if @has_overrun(heading, scale.span) {
+        @ledger = Ledger.unknown()
+        @halt(:overran)
+      }
+    }
+  }
+
+  @steer(scale)
+  @waited_blocks = if @is_waiting() { @waited_blocks + 1 } else { 0 }
+  if @waited_blocks > scale.wait_blocks { @halt(:not_still) }
+}
+
+fn Louver.is_waiting(self) -> Bool { @status is :moving and @heading is none }
+
+fn Louver.handle_stall(edit self, heading: End, span: Span) {
+  @heading = none
+  match @ledger.judge_stall(heading, span) {
+    :obstruction => {
+      @blocked_end = heading
+      @halt(:obstructed)
+    }
+    :maybe_open_stop => @goal = :seat(:closed)
+    :end_stop => {
+      if @visit is :under_way {
+        @visit = :done
+        @tries = [0, 0]
+      }
+
+      if @goal == :seat(heading) {
+        @blocked_end = none
+        @halt(:idle)
+      }
+    }
+  }
+}
+
+// While a motor is held, the model may creep. That's left for the stall to settle.
+fn Louver.has_overrun(self, heading: End, span: Span) -> Bool {
+  not @watch.is_held()
+    and (@ledger.position() - span.position_of(heading)) * heading.sign > span.window
+}
+
+fn Louver.steer(edit self, scale: Scale) {
+  position = @ledger.position()
+  if @heading is some(heading) {
+    should_cut = match @goal {
+      :stay => true
+      :reach(_) if @visit is :under_way => false
+      :reach(target) =>
+        @glide.should_cut(heading, @aim((target - position) * heading.sign), scale.free_ripples)
+      :seat(end) => end != heading
+    }
+
+    if should_cut and @watch.is_open_circuit() {
+      // It only seemed to turn, and a short move is over before its silence would be noticed.
+      @halt(:no_ripples)
+    } else if should_cut {
+      @glide.start_coast(heading, position)
+      @heading = none
+    }
+  } else if @still_blocks == blocks_to_settle {
+    @glide.end_coast(position)
+    match @goal {
+      :stay => {}
+      :reach(target) => @approach(target - position, scale)
+      :seat(end) => @start(end)
+    }
+  }
+}
+
+// Pulses can jump to and fro across a target, so the later tries then aim a ripple short.
+fn Louver.aim(self, remaining: Int) -> Int {
+  is_hunting = @tries.sum() > max_tries / 2 and @tries.all(count => count > 0)
+  if is_hunting { remaining - 1 } else { remaining }
+}
+
+fn Louver.approach(edit self, distance: Int, scale: Scale) {
+  if @ledger.drift > scale.most_drift and @visit is not :done {
+    @visit = :under_way
+    @start(@end_to_visit(scale.span))
+  } else if distance.abs() <= tolerance {
+    @halt(:idle)
+  } else if @tries.sum() == max_tries {
+    @halt(:off_target)
+  } else {
+    heading = if distance > 0 { End.open } else { :closed }
+    @tries[Int(heading)] += 1
+    @start(heading)
+  }
+}
+
+// A louver that's told to back away from an obstruction mustn't be driven into it again.
+fn Louver.end_to_visit(self, span: Span) -> End {
+  match @blocked_end {
+    none => span.nearer_end(@ledger.position())
+    some(:closed) => :open
+    some(:open) => :closed
+  }
+}
+
+fn Louver.start(edit self, heading: End) {
+  @heading = heading
+  @watch = Watch.new()
+}
