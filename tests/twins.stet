@@ -1,0 +1,189 @@
+// Gives the driver and its plain version the same samples and commands, and compares every answer.
+
+import louvers { Angle, Bank, Settings, block_size }
+import random
+import ../simulator { Motor, Rig }
+import ./plain/bank { PlainBank }
+import ./wander { random_physics }
+
+// Settings that still suit the simulator. Some scale its time, which changes how many blocks a
+// start, a pulse, a stall and a wait may take.
+const kinds = [
+  Settings {},
+  Settings { travel: 300, open_degrees: 15.0, end_window: 30 },
+  Settings { travel: 300, open_degrees: 15.0, coast: 0.0, silence_time: 90ms },
+  Settings { travel: 300, sample_rate: 40_000.0, free_speed: 2640.0, stall_time: 20ms },
+  Settings { travel: 300, sample_rate: 100.0, free_speed: 6.6, stall_time: 4s, silence_time: 20s },
+  Settings { travel: 300, sample_rate: 5.0, free_speed: 0.33, stall_time: 60s, silence_time: 5m },
+]
+
+// Settings at the edges of what's allowed, under which garbage makes the largest counts.
+const odd_kinds = [
+  Settings { volts_per_count: 0.24, amps_per_count: 0.03, ripple_amps: 0.03, free_speed: 1250.0 },
+  Settings { travel: 1 << 53, coast: 1e17, ripple_amps: 0.001 },
+  Settings { travel: 11, stop_play: 0, end_window: 4, free_speed: 1.0 },
+]
+
+type Twins { bank: Bank, plain: PlainBank, settings: Settings }
+
+// `shares` says how far open each louver is. Some start with no position.
+fn twins_of(settings: Settings, shares: [F64], edit rng: random.Rng) -> Twins {
+  saved = shares.map(share => {
+    angle = Angle {
+      degrees: share * settings.open_degrees,
+      uncertainty: 0.01 * settings.open_degrees * rng.float(),
+    }
+
+    if rng.chance(0.2) { none } else { some(angle) }
+  })
+
+  Twins { bank: Bank.resume(settings, saved), plain: PlainBank.resume(settings, saved), settings }
+}
+
+// Now and then gives a louver a command, even if it's in the middle of another.
+fn Twins.command(edit self, motor: Size, edit rng: random.Rng) {
+  if not rng.chance(if @bank.status(motor) is :moving { 0.004 } else { 0.05 }) { return }
+  kind = rng.below(20)
+  if kind == 0 {
+    @bank.forget(motor)
+    @plain.forget(motor)
+  } else if kind <= 2 {
+    @bank.stop(motor)
+    @plain.stop(motor)
+  } else if kind > 3 and @bank.angle(motor) is some(now) {
+    open = @settings.open_degrees
+    reach = if kind < 14 { 30.0 * open / F64(@settings.travel) } else { open }
+    degrees = (now.degrees + reach * (2.0 * rng.float() - 1.0)).clamp(0.0, open)
+    @bank.move_to(motor, degrees)
+    @plain.move_to(motor, degrees)
+  } else {
+    @bank.home(motor)
+    @plain.home(motor)
+  }
+}
+
+// Runs one block and its commands, and describes the first answer that differs.
+fn Twins.run(edit self, currents: [i16], voltages: [i16], edit rng: random.Rng) -> Text? {
+  @bank.update(currents, voltages)
+  @plain.update(currents, voltages)
+  for motor in 0..@bank.size() {
+    if @difference(motor) is some(text) { return text }
+    @command(motor, edit rng)
+    if @difference(motor) is some(text) { return "after a command, {text}" }
+  }
+
+  none
+}
+
+fn Twins.difference(self, motor: Size) -> Text? {
+  (status, plain_status) = (@bank.status(motor).name, @plain.status(motor).name)
+  if status != plain_status { return "motor {motor} is {status}, and not {plain_status}" }
+  if @bank.drive(motor) != @plain.drive(motor) { return "motor {motor} has another drive" }
+  if @bank.count(motor) != @plain.count(motor) { return "motor {motor} has another count" }
+  none
+}
+
+// Simulates motors of any wear and offsets, which meet with obstructions, gusts and broken wires.
+pub fn simulated_difference(seed: Int, motors: Size, blocks: Size) -> Text? {
+  var rng = random.new(seed)
+  settings = kinds[rng.below(kinds.size)]
+  shares = List.filled_by(motors, _ => rng.float())
+  var twins = twins_of(settings, shares, edit rng)
+  var rig = Rig.new(shares.map(share => any_motor(F64(settings.travel), share, edit rng)))
+  for block in 0..blocks {
+    for edit motor in rig.motors { disturb(edit motor, edit rng) }
+    rig.run_block(motor => twins.bank.drive(motor))
+    if twins.run(rig.currents, rig.voltages, edit rng) is some(text) {
+      return "seed {seed}, block {block}: {text}"
+    }
+  }
+
+  none
+}
+
+fn any_motor(travel: F64, share: F64, edit rng: random.Rng) -> Motor {
+  var physics = random_physics(rng.float(), edit rng)
+  physics.travel = travel
+  physics.offset_amps = 0.18 * rng.float() - 0.09
+  physics.offset_volts = 1.44 * rng.float() - 0.72
+  Motor.new(physics, share * travel, rng.below(1 << 32))
+}
+
+fn disturb(edit motor: Motor, edit rng: random.Rng) {
+  match rng.below(4000) {
+    0 => motor.obstruct(motor.physics.travel * rng.float())
+    1 => motor.is_connected = false
+    2 => motor.physics.weight_amps = 2.0 * rng.float() - 1.0
+    3..=50 => {
+      motor.clear_obstruction()
+      motor.is_connected = true
+      motor.physics.weight_amps = 0.04
+    }
+    else => {}
+  }
+}
+
+// A spell of readings that no motor made: steady levels, a tone on the current, and noise.
+data Spell {
+  current: F64 = 0.0,
+  voltage: F64 = 0.0,
+  tone: F64 = 0.0,
+  pitch: F64 = 0.0,
+  noise: F64 = 0.0,
+}
+
+fn any_spell(edit rng: random.Rng) -> Spell {
+  if rng.chance(0.4) { return Spell {} }
+  Spell {
+    current: any_level(edit rng),
+    voltage: any_level(edit rng),
+    tone: any_level(edit rng),
+    pitch: 1.3 * rng.float(),
+    noise: any_level(edit rng) * rng.float(),
+  }
+}
+
+// Every order of magnitude is as likely, up to a little more than a converter can read.
+fn any_level(edit rng: random.Rng) -> F64 {
+  if rng.chance(0.2) { return 0.0 }
+  (if rng.chance(0.5) { 1.0 } else { -1.0 }) * F64(2.0).pow(4.0 + 12.0 * rng.float())
+}
+
+fn reading(level: F64, noise: F64, edit rng: random.Rng) -> i16 {
+  i16((level + noise * (rng.float() - 0.5)).to_int_clamped(-32_768, 32_767))
+}
+
+// The same as `simulated_difference`, for spells of garbage.
+pub fn garbage_difference(seed: Int, motors: Size, blocks: Size) -> Text? {
+  var rng = random.new(seed)
+  settings = if rng.chance(0.5) {
+    kinds[rng.below(kinds.size)]
+  } else {
+    odd_kinds[rng.below(odd_kinds.size)]
+  }
+
+  var twins = twins_of(settings, List.filled_by(motors, _ => rng.float()), edit rng)
+  var spells = List.filled(motors, Spell {}), currents = List<i16>(), voltages = List<i16>()
+  fickleness = 0.5 * rng.float().powi(4)
+  for block in 0..blocks {
+    for edit spell in spells {
+      if rng.chance(fickleness) { spell = any_spell(edit rng) }
+    }
+
+    currents.clear()
+    voltages.clear()
+    for at in block * block_size..(block + 1) * block_size {
+      for spell in spells {
+        current = spell.current + spell.tone * (spell.pitch * F64(at)).sin()
+        currents.push(reading(current, spell.noise, edit rng))
+        voltages.push(reading(spell.voltage, spell.noise, edit rng))
+      }
+    }
+
+    if twins.run(currents, voltages, edit rng) is some(text) {
+      return "seed {seed}, block {block}: {text}"
+    }
+  }
+
+  none
+}
