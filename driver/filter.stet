@@ -33,17 +33,31 @@ type Group {
   mean: [F32; lanes] = [0.0; lanes],
   low: [F32; lanes] = [0.0; lanes],
   band: [F32; lanes] = [0.0; lanes],
-  // Bit n says that at sample n the output had passed the threshold, and not yet fallen to zero.
-  crests: [u32; lanes] = [0; lanes],
+  // Bit n says that at sample n the output had fallen to zero, and not yet passed the threshold.
+  troughs: [u32; lanes] = [u32.max_value(); lanes],
   ripples: [u32; lanes] = [0; lanes],
   current_sum: [i32; lanes] = [0; lanes],
   voltage_sum: [i32; lanes] = [0; lanes],
 }
 
-pub type Filters { motors: Size, levels: Levels, groups: List<Group> }
+pub type Filters {
+  motors: Size,
+  levels: Levels,
+  groups: List<Group>,
+  // If the last group isn't full, its vectors reach past the end of a block, so they read a copy.
+  padded_currents: List<i16>,
+  padded_voltages: List<i16>,
+}
 
 pub fn Filters.new(motors: Size, levels: Levels) -> Filters {
-  Filters { motors, levels, groups: List.filled(motors.ceil_div(lanes), Group {}) }
+  padded_size = if motors % lanes == 0 { 0 } else { motors * block_size + lanes }
+  Filters {
+    motors,
+    levels,
+    groups: List.filled(motors.ceil_div(lanes), Group {}),
+    padded_currents: List.filled(padded_size, i16(0)),
+    padded_voltages: List.filled(padded_size, i16(0)),
+  }
 }
 
 // In ripples a sample. The filter would be unstable from about 0.23.
@@ -68,62 +82,104 @@ pub fn Filters.reading(self, motor: Size) -> Reading {
 pub fn Filters.run(edit self, currents: [i16], voltages: [i16]) {
   require currents.size == @motors * block_size, voltages.size == currents.size
 
-  for index in 0..@groups.size {
+  if @motors % lanes == 0 {
+    run_groups(edit @groups, currents, voltages, @motors, @levels)
+  } else {
+    @padded_currents[..currents.size].copy_from(currents)
+    @padded_voltages[..voltages.size].copy_from(voltages)
+    run_groups(edit @groups, @padded_currents, @padded_voltages, @motors, @levels)
+  }
+}
+
+// Each sample's work waits for the last sample's, so it takes three groups to keep a core busy.
+simd fn run_groups(
+  edit groups: [Group],
+  currents: [i16],
+  voltages: [i16],
+  stride: Size,
+  levels: Levels,
+) {
+  require voltages.size == currents.size
+
+  for index in 0..groups.size by 3 {
     first = index * lanes
-    if first + lanes <= @motors {
-      @groups[index].run(currents[first..], voltages[first..], @motors, @levels)
-    } else {
-      padded_currents = padded(currents, first, @motors)
-      padded_voltages = padded(voltages, first, @motors)
-      @groups[index].run(padded_currents, padded_voltages, lanes, @levels)
+    edit rest = groups[index..]
+    match rest.size {
+      1 => run_abreast<1>(edit rest, currents[first..], voltages[first..], stride, levels)
+      2 => run_abreast<2>(edit rest, currents[first..], voltages[first..], stride, levels)
+      else => run_abreast<3>(edit rest, currents[first..], voltages[first..], stride, levels)
     }
   }
 }
 
-// Copies out the samples of the last few motors, so that a whole vector can be loaded from them.
-fn padded(samples: [i16], first: Size, motors: Size) -> [i16; lanes * block_size] {
-  var out = [i16(0); lanes * block_size]
-  for moment in 0..block_size {
-    row = samples[moment * motors + first..(moment + 1) * motors]
-    out[moment * lanes..][..row.size].copy_from(row)
-  }
+// Filters the first `n` groups. A lane that has no motor filters whatever samples come next.
+inline fn run_abreast<n>(
+  edit groups: [Group],
+  currents: [i16],
+  voltages: [i16],
+  stride: Size,
+  levels: Levels,
+) {
+  require groups.size >= n, voltages.size == currents.size
 
-  out
-}
-
-simd fn Group.run(edit self, currents: [i16], voltages: [i16], stride: Size, levels: Levels) {
-  var tuning = @tuning, mean = copy @mean, low = copy @low, band = copy @band, crests = @crests
-  var current_sum = [i32(0); lanes], voltage_sum = [i32(0); lanes]
-  for moment in 0..block_size {
-    current = currents[moment * stride..][..lanes]
-    voltage = voltages[moment * stride..][..lanes]
+  // These are separate arrays, since a record of them is twice as slow without AVX-512.
+  // `level` is what the output has to be above to be on a crest.
+  var tuning = [[F32(0); lanes]; n], mean = copy tuning, low = copy tuning, band = copy tuning
+  var level = copy tuning, troughs = [[u32(0); lanes]; n]
+  var current_sum = [[i32(0); lanes]; n], voltage_sum = copy current_sum
+  for g in 0..n {
     for k in 0..lanes {
-      // A block of i16s can't overflow these sums, and `+%` spares the vector code a guard.
-      current_sum[k] = current_sum[k] +% i32(current[k])
-      voltage_sum[k] = voltage_sum[k] +% i32(voltage[k])
-
-      offset = F32(current[k]) - mean[k]
-      floored = if offset > -levels.clip { offset } else { -levels.clip }
-      clipped = if floored < levels.clip { floored } else { levels.clip }
-      mean[k] = levels.mean_rate.mul_add(clipped, mean[k])
-      low[k] = tuning[k].mul_add(band[k], low[k])
-      band[k] = tuning[k].mul_add((-damping).mul_add(band[k], clipped) - low[k], band[k])
-
-      level = if crests[k] >= 1 << 31 { F32(0) } else { levels.threshold }
-      crests[k] = (crests[k] >> 1) | (if band[k] > level { u32(1) << 31 } else { 0 })
+      tuning[g][k] = groups[g].tuning[k]
+      mean[g][k] = flushed(groups[g].mean[k])
+      low[g][k] = flushed(groups[g].low[k])
+      band[g][k] = flushed(groups[g].band[k])
+      level[g][k] = if groups[g].troughs[k] >= 1 << 31 { levels.threshold } else { 0.0 }
     }
   }
 
-  for k in 0..lanes {
-    @ripples[k] = ((crests[k] <<% 1) | (@crests[k] >> 31)) & ~crests[k]
-    @mean[k] = flushed(mean[k])
-    @low[k] = flushed(low[k])
-    @band[k] = flushed(band[k])
+  // `bit` marks the moment. A `for` would be unrolled, and then it's twice as slow to read memory.
+  var at: Size = 0, bit: u32 = 1
+  while bit != 0 {
+    currents_now = currents[at..][..n * lanes]
+    voltages_now = voltages[at..][..n * lanes]
+    for g in 0..n {
+      for k in 0..lanes {
+        // A block of i16s can't overflow these sums, and `+%` spares the vector code a guard.
+        current = i32(currents_now[g * lanes + k])
+        current_sum[g][k] = current_sum[g][k] +% current
+        voltage_sum[g][k] = voltage_sum[g][k] +% i32(voltages_now[g * lanes + k])
+
+        offset = F32(current) - mean[g][k]
+        floored = if offset > -levels.clip { offset } else { -levels.clip }
+        clipped = if floored < levels.clip { floored } else { levels.clip }
+        mean[g][k] = levels.mean_rate.mul_add(clipped, mean[g][k])
+        low[g][k] = tuning[g][k].mul_add(band[g][k], low[g][k])
+        high = (-damping).mul_add(band[g][k], clipped) - low[g][k]
+        band[g][k] = tuning[g][k].mul_add(high, band[g][k])
+
+        is_in_trough = not band[g][k] > level[g][k]
+        level[g][k] = if is_in_trough { levels.threshold } else { 0.0 }
+        if is_in_trough { troughs[g][k] |= bit }
+      }
+    }
+
+    at += stride
+    bit = bit <<% 1
   }
 
-  @crests = crests
-  @current_sum = current_sum
-  @voltage_sum = voltage_sum
+  for g in 0..n {
+    edit group = groups[g]
+    before = copy group.troughs
+    group.mean = mean[g]
+    group.low = low[g]
+    group.band = band[g]
+    group.troughs = troughs[g]
+    group.current_sum = current_sum[g]
+    group.voltage_sum = voltage_sum[g]
+    for k in 0..lanes {
+      group.ripples[k] = group.troughs[k] & ~((group.troughs[k] <<% 1) | (before[k] >> 31))
+    }
+  }
 }
 
 // With a silent input the state would decay into subnormal floats, which are many times slower.

@@ -31,7 +31,7 @@ test "it ignores mains hum, and ripples that are too faint" {
 }
 
 test "every motor gets the plain filter's answers, however many there are" (seed: u16) {
-  motors = each(0, 1, 15, 16, 17, 37)
+  motors = each(0, 1, 15, 16, 17, 37, 48, 49)
   loudness = each(40, 32_767)
   var rng = random.new(seed), filters = Filters.new(motors, levels)
   var plain = List.filled(motors, plain_filter.Filter.new())
