@@ -10,6 +10,7 @@ import ./driver/filter { Filters }
 import ./driver/ledger { Ledger }
 import ./driver/louver { Louver }
 import ./driver/settings as configuration { Scale }
+import ./driver/tracker { Tracker }
 
 pub type Settings = configuration.Settings
 pub type BadSetting = configuration.BadSetting
@@ -38,7 +39,7 @@ Refusal is Shown {
 }
 
 // Louvers of one kind, whose motors are sampled together. They're numbered from 0.
-pub type Bank { scale: Scale, filters: Filters, louvers: List<Louver> }
+pub type Bank { scale: Scale, filters: Filters, trackers: List<Tracker>, louvers: List<Louver> }
 
 // Starts with no positions, so each louver has to be homed.
 pub fn Bank.new(settings: Settings, motors: Size) -> Bank fails BadSetting {
@@ -53,7 +54,12 @@ pub fn Bank.resume(settings: Settings, saved: [Angle?]) -> Bank fails Refusal | 
 
 fn bank_of(scale: Scale, ledgers: [Ledger]) -> Bank {
   louvers = ledgers.map(books => Louver.new(books, scale))
-  Bank { scale, filters: Filters.new(louvers.size, scale.levels), louvers }
+  Bank {
+    scale,
+    filters: Filters.new(louvers.size, scale.levels),
+    trackers: List.filled(louvers.size, Tracker.new(scale)),
+    louvers,
+  }
 }
 
 fn ledger_of(saved: Angle?, scale: Scale) -> Ledger {
@@ -87,8 +93,11 @@ pub fn Bank.update(edit self, currents: [i16], voltages: [i16]) {
   @filters.run(currents, voltages)
   for motor in 0..@louvers.size {
     edit one = @louvers[motor]
-    one.update(@filters.reading(motor), @scale)
-    @filters.tune(motor, one.band_center(@scale))
+    one.update(
+      @trackers[motor].track(@filters.reading(motor), one.heading is not none, @scale),
+      @scale,
+    )
+    @filters.tune(motor, @trackers[motor].band_center(@scale))
   }
 }
 

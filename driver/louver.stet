@@ -1,14 +1,10 @@
-// Runs one louver: counts each block into its ledger, and decides what its bridge does next.
+// Runs one louver: enters what its motor did in its ledger, and decides what its bridge does next.
 
-import ./bridge { Drive, block_size }
-import ./counter { Counter, slowest_heard }
-import ./filter { Reading, fastest_tuning }
-import ./glide { Glide }
-import ./ledger { End, Ledger, Span }
-import ./model { Model }
+import ./bridge { Drive }
+import ./glide { Glide, Pace }
+import ./ledger { End, Ledger, Span, Tally }
 import ./settings { Scale }
-import ./watch { Watch }
-import ./zero { Zero }
+import ./watch { Alarm }
 
 // After any status but `moving`, the motor stays off until it's given another command.
 //   obstructed  It stalled far from an end. Its position is kept.
@@ -29,9 +25,15 @@ type Visit = not_yet | under_way | done
 const tolerance = 2
 const max_tries = 8
 
-// A motor is only started once it has been still for this many blocks, so that it's never reversed
-// while it turns, and so that each start can be measured.
-const blocks_to_settle = 3
+// What the signal processing makes of a motor. `is_settled` means that it's still enough to start.
+pub data Report {
+  tally: Tally,
+  pace: Pace,
+  alarm: Alarm?,
+  is_held: Bool,
+  is_open_circuit: Bool,
+  is_settled: Bool,
+}
 
 pub type Louver {
   pub readonly ledger: Ledger,
@@ -45,20 +47,15 @@ pub type Louver {
   visit: Visit = :not_yet,
   // The end that it was heading for when it was obstructed, until a command next ends at a stop.
   blocked_end: End? = none,
-  still_blocks: Int = 0,
   // The blocks in a row that it has been moving with its motor off. A new command doesn't reset it.
   waited_blocks: Size = 0,
-  zero: Zero = Zero.new(),
-  counter: Counter,
   glide: Glide,
-  watch: Watch = Watch.new(),
 }
   // A motor is only powered while a command is under way.
   claim @status is :moving or (@heading is none and @goal is :stay)
 
 pub fn Louver.new(ledger: Ledger, scale: Scale) -> Louver {
-  model = Model.new(scale.free_ripples, scale.block_seconds)
-  Louver { ledger, counter: Counter.new(model), glide: Glide.new(scale.coast) }
+  Louver { ledger, glide: Glide.new(scale.coast) }
 }
 
 pub fn Louver.drive(self) -> Drive {
@@ -67,13 +64,6 @@ pub fn Louver.drive(self) -> Drive {
     some(:closed) => :closing
     some(:open) => :opening
   }
-}
-
-// Where the filter should listen next, in ripples a sample. That's the model's speed, within the
-// range in which ripples can be heard and the filter is stable.
-pub fn Louver.band_center(self, scale: Scale) -> F64 {
-  slowest = slowest_heard * scale.free_ripples / F64(block_size)
-  min(max(@counter.motion.ripples.abs() / F64(block_size), slowest), fastest_tuning)
 }
 
 // A move to either end drives into its stop, which renews the reference.
@@ -131,30 +121,25 @@ fn Louver.halt(edit self, status: Status) {
   @status = status
 }
 
-pub fn Louver.update(edit self, reading: Reading, scale: Scale) {
+pub fn Louver.update(edit self, report: Report, scale: Scale) {
   claim follows(old self, self, scale.span)
   claim ends_in_line(old self, self, scale)
   claim waits_briefly(old self, self, scale)
 
-  is_driven = @heading is not none
-  signals = @zero.correct(scale.signals(reading))
-  tally = @counter.count(signals, reading.ripples, is_driven)
-  @ledger.record(tally)
-  @glide.follow(@counter.motion)
-  is_still = not is_driven and @counter.is_at_rest()
-  @still_blocks = if is_still { min(@still_blocks + 1, blocks_to_settle) } else { 0 }
+  @ledger.record(report.tally)
   if @heading is some(heading) {
-    match @watch.check(signals, @counter.motion, tally.observed != 0, scale) {
+    match report.alarm {
       some(:stall) => @handle_stall(heading, scale.span)
       some(:silence) => @halt(:no_ripples)
-      none => if @has_overrun(heading, scale.span) {
+      // While a motor is held, the model may creep. That's left for the stall to settle.
+      none => if not report.is_held and @has_overrun(heading, scale.span) {
         @ledger = Ledger.unknown()
         @halt(:overran)
       }
     }
   }
 
-  @steer(scale)
+  @steer(report, scale)
   @waited_blocks = if @is_waiting() { @waited_blocks + 1 } else { 0 }
   if @waited_blocks > scale.wait_blocks { @halt(:not_still) }
 }
@@ -194,10 +179,8 @@ fn Louver.handle_stall(edit self, heading: End, span: Span) {
   }
 }
 
-// While a motor is held, the model may creep. That's left for the stall to settle.
 fn Louver.has_overrun(self, heading: End, span: Span) -> Bool {
-  not @watch.is_held()
-    and (@ledger.position() - span.position_of(heading)) * heading.sign > span.window
+  (@ledger.position() - span.position_of(heading)) * heading.sign > span.window
 }
 
 // What one block may do to a louver, whatever its samples are.
@@ -239,25 +222,27 @@ pub spec fn waits_briefly(was: Louver, now: Louver, scale: Scale) -> Bool {
   }
 }
 
-fn Louver.steer(edit self, scale: Scale) {
+fn Louver.steer(edit self, report: Report, scale: Scale) {
   position = @ledger.position()
   if @heading is some(heading) {
     should_cut = match @goal {
       :stay => true
       :reach(_) if @visit is :under_way => false
-      :reach(target) =>
-        @glide.should_cut(heading, @aim((target - position) * heading.sign), scale.free_ripples)
+      :reach(target) => {
+        remaining = @aim((target - position) * heading.sign)
+        @glide.coast(heading).should_cut(report.pace, F64(remaining), scale.free_ripples)
+      }
       :seat(end) => end != heading
     }
 
-    if should_cut and @watch.is_open_circuit() {
+    if should_cut and report.is_open_circuit {
       // It only seemed to turn, and a short move is over before its silence would be noticed.
       @halt(:no_ripples)
     } else if should_cut {
-      @glide.start_coast(heading, position)
+      @glide.start_coast(heading, position, report.pace)
       @heading = none
     }
-  } else if @still_blocks == blocks_to_settle {
+  } else if report.is_settled {
     @glide.end_coast(position)
     match @goal {
       :stay => {}
@@ -303,5 +288,4 @@ fn Louver.start(edit self, heading: End) {
   proved require @status is :moving
 
   @heading = heading
-  @watch = Watch.new()
 }
