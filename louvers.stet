@@ -9,6 +9,7 @@ import ./driver/bridge
 import ./driver/filter { Filters }
 import ./driver/ledger { Ledger }
 import ./driver/louver { Louver }
+import ./driver/rows { lanes, lanes_where }
 import ./driver/settings as configuration { Scale }
 import ./driver/tracker { Tracker }
 
@@ -57,7 +58,10 @@ fn bank_of(scale: Scale, ledgers: [Ledger]) -> Bank {
   Bank {
     scale,
     filters: Filters.new(louvers.size, scale.levels),
-    trackers: List.filled(louvers.size, Tracker.new(scale)),
+    trackers: List.filled_by(
+      louvers.size.ceil_div(lanes),
+      row => Tracker.new(louvers.size - row * lanes, scale),
+    ),
     louvers,
   }
 }
@@ -82,7 +86,7 @@ pub fn Bank.size(self) -> Size { @louvers.size }
 pub fn Bank.update(edit self, currents: [i16], voltages: [i16]) {
   require currents.size == @size() * block_size, voltages.size == currents.size
   claim @size() == (old self).size()
-  claim every motor in 0..@size() {
+  tested claim every motor in 0..@size() {
     louver.follows(old @louvers[motor], @louvers[motor], @scale.span)
       and louver.ends_in_line(old @louvers[motor], @louvers[motor], @scale)
       and louver.waits_briefly(old @louvers[motor], @louvers[motor], @scale)
@@ -91,13 +95,16 @@ pub fn Bank.update(edit self, currents: [i16], voltages: [i16]) {
   claim never allocates
 
   @filters.run(currents, voltages)
-  for motor in 0..@louvers.size {
-    edit one = @louvers[motor]
-    one.update(
-      @trackers[motor].track(@filters.reading(motor), one.heading is not none, @scale),
-      @scale,
-    )
-    @filters.tune(motor, @trackers[motor].band_center(@scale))
+  @track()
+}
+
+simd fn Bank.track(edit self) {
+  for row in 0..@trackers.size {
+    edit tracker = @trackers[row]
+    edit louvers = @louvers[row * lanes..min((row + 1) * lanes, @louvers.size)]
+    driven = lanes_where(k => k < louvers.size and louvers[k].heading is not none)
+    @filters.tune(row, tracker.track(@filters.readings(row), driven, @scale))
+    for k in 0..louvers.size { louvers[k].update(tracker.report(k, @scale), @scale) }
   }
 }
 

@@ -5,9 +5,11 @@
 
 import math { tau }
 import ./bridge { block_size }
+import ./rows { Row }
 
-// Motors are filtered side by side, this many to a vector.
-const lanes = 16
+// Motors are filtered side by side, in groups of two rows, since the filter's floats are half as
+// wide.
+const lanes = 2 * rows.lanes
 
 // One over the band-pass filter's Q. The band is wide enough to follow a motor that's speeding up.
 const damping: F32 = 0.6
@@ -25,8 +27,12 @@ pub fn Levels.new(ripple: F64, top_speed: F64) -> Levels {
   }
 }
 
-// What one motor did in one block. Bit n of `ripples` is set if one ended at sample n.
-pub data Reading { ripples: u32, current_sum: i32, voltage_sum: i32 }
+// What a row of motors did in one block. Bit n of `ripples` is set if one ended at sample n.
+pub data Readings {
+  ripples: [u32; rows.lanes] = [0; rows.lanes],
+  current_sum: [i32; rows.lanes] = [0; rows.lanes],
+  voltage_sum: [i32; rows.lanes] = [0; rows.lanes],
+}
 
 type Group {
   tuning: [F32; lanes] = [0.0; lanes],
@@ -63,19 +69,23 @@ pub fn Filters.new(motors: Size, levels: Levels) -> Filters {
 // In ripples a sample. The filter would be unstable from about 0.23.
 pub const fastest_tuning = 0.2
 
-// Centers a motor's band on `speed`, in ripples a sample.
-pub fn Filters.tune(edit self, motor: Size, speed: F64) {
-  @groups[motor / lanes].tuning[motor % lanes] = F32(tau * speed)
+// Centers the bands of a row of motors on `speeds`, in ripples a sample.
+pub inline fn Filters.tune(edit self, row: Size, speeds: Row) {
+  edit tuning = @groups[row / 2].tuning[row % 2 * rows.lanes..]
+  for k in 0..rows.lanes { tuning[k] = F32(tau * speeds[k]) }
 }
 
-pub fn Filters.reading(self, motor: Size) -> Reading {
-  group = @groups[motor / lanes]
-  lane = motor % lanes
-  Reading {
-    ripples: group.ripples[lane],
-    current_sum: group.current_sum[lane],
-    voltage_sum: group.voltage_sum[lane],
+pub inline fn Filters.readings(self, row: Size) -> Readings {
+  group = @groups[row / 2]
+  first = row % 2 * rows.lanes
+  var readings = Readings {}
+  for k in 0..rows.lanes {
+    readings.ripples[k] = group.ripples[first + k]
+    readings.current_sum[k] = group.current_sum[first + k]
+    readings.voltage_sum[k] = group.voltage_sum[first + k]
   }
+
+  readings
 }
 
 // Filters one block, in which each moment has one sample for every motor.

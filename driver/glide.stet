@@ -2,6 +2,7 @@
 // so a coast's length goes as the square of the back-EMF that it starts from.
 
 import ./ledger { End }
+import ./rows { at_least, at_most }
 
 // A cut at less than this back-EMF ends a short pulse, while the motor is still speeding up.
 const pulse_emf = 0.5
@@ -11,7 +12,7 @@ pub data Pace { emf: F64 = 0.0, growth: F64 = 0.0 }
 
 pub inline fn Pace.next(self, emf: F64) -> Pace {
   // Growth is used to look a block ahead, so a glitch in the voltage mustn't count for much.
-  Pace { emf: emf.abs(), growth: (emf.abs() - @emf).clamp(0.0, 0.25) }
+  Pace { emf: emf.abs(), growth: at_most(at_least(emf.abs() - @emf, 0.0), 0.25) }
 }
 
 inline fn Pace.emf_now(self) -> F64 { @emf + 0.5 * @growth }

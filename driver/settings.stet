@@ -1,9 +1,8 @@
 // What the caller says about its hardware, and the same in the units that the driver works in.
 
 import ./bridge { block_size }
-import ./filter { Levels, Reading }
+import ./filter { Levels }
 import ./ledger { Span }
-import ./model { Signals }
 
 // Describes one kind of motor and louver. Distances are in ripples.
 pub data Settings {
@@ -142,13 +141,6 @@ fn most_drift_of(span: Span, open_degrees: F64) -> Size {
 
 fn check(name: Str, is_valid: Bool) {
   if not is_valid { fail BadSetting { name } }
-}
-
-pub fn Scale.signals(self, reading: Reading) -> Signals {
-  Signals {
-    volts: F64(reading.voltage_sum) * @volts_per_sum,
-    amps: F64(reading.current_sum) * @amps_per_sum,
-  }
 }
 
 pub fn Scale.degrees(self, ripples: Int) -> F64 { F64(ripples) / F64(@span.travel) * @open_degrees }

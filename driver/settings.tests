@@ -25,8 +25,8 @@ test refusal {
 
 test "a stalled motor's sums are one of each signal, and the travel is the open angle" {
   scale = Scale.new(Settings {})
-  signals = scale.signals(Reading { ripples: 0, current_sum: 32 * 3000, voltage_sum: 32 * 24_000 })
-  expect signals.amps.is_near(1.0, 1e-9) and signals.volts.is_near(1.0, 1e-9)
+  expect (32.0 * 3000.0 * scale.amps_per_sum).is_near(1.0, 1e-9)
+  expect (32.0 * 24_000.0 * scale.volts_per_sum).is_near(1.0, 1e-9)
   expect scale.degrees(1800) == 90.0 and scale.ripples(45.0) == 900.0
 }
 

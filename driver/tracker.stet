@@ -1,57 +1,92 @@
-// Works out what a motor did in each block, and reports it. The louver decides what that means.
+// Works out what a row of motors did in each block. Each one's louver decides what that means.
 
 import ./bridge { block_size }
 import ./counter { Counter, slowest_heard }
-import ./filter { Reading, fastest_tuning }
+import ./filter { Readings, fastest_tuning }
 import ./glide { Pace }
+import ./ledger { Tally }
 import ./louver { Report }
 import ./model { Model }
+import ./rows { Lane, Mask, Row, at_least, at_most, has, lanes, lanes_where, row_of, zeros }
 import ./settings { Scale }
 import ./watch { Watch }
-import ./zero { Zero }
-
-// A motor is only started once it has been still for this many blocks, so that it's never reversed
-// while it turns, and so that each start can be measured.
-const blocks_to_settle = 3
+import ./zero { Signals, Zero }
 
 pub type Tracker {
-  zero: Zero = Zero.new(),
-  counter: Counter,
+  zero: Zero,
+  counters: [Counter; lanes],
+  tallies: [Tally; lanes] = [Tally {}; lanes],
   watch: Watch = Watch.new(),
-  pace: Pace = Pace {},
-  still_blocks: Int = 0,
+  // Each motor's Pace.
+  emf: Row = zeros,
+  growth: Row = zeros,
+  // The lanes that have a motor.
+  motors: Mask,
+  // The motors that were still in each of the last three blocks. One is only started after that
+  // long, so that it's never reversed while it turns, and so that each start can be measured.
+  still: [Mask; 3] = [0; 3],
 }
 
-pub fn Tracker.new(scale: Scale) -> Tracker {
-  Tracker { counter: Counter.new(Model.new(scale.free_ripples, scale.block_seconds)) }
+pub fn Tracker.new(count: Size, scale: Scale) -> Tracker {
+  motors = lanes_where(k => k < count)
+  counter = Counter.new(Model.new(scale.free_ripples, scale.block_seconds))
+  Tracker { zero: Zero.new(motors), counters: [counter; lanes], motors }
 }
 
-pub fn Tracker.track(edit self, reading: Reading, is_driven: Bool, scale: Scale) -> Report {
-  signals = @zero.correct(scale.signals(reading))
-  tally = @counter.count(signals, reading.ripples, is_driven)
-  @pace = @pace.next(@counter.motion.emf)
-  is_still = not is_driven and @counter.is_at_rest()
-  @still_blocks = if is_still { min(@still_blocks + 1, blocks_to_settle) } else { 0 }
-  if not is_driven { @watch = Watch.new() }
-  alarm = if is_driven {
-    @watch.check(signals, @counter.motion, tally.observed != 0, scale)
-  } else {
-    none
+// Returns where the filters should listen next.
+pub inline fn Tracker.track(edit self, readings: Readings, driven: Mask, scale: Scale) -> Row {
+  signals = @zero.correct(signals_of(readings, @motors, scale))
+  for k in 0..lanes {
+    own = model.Signals { volts: signals.volts[k], amps: signals.amps[k] }
+    @tallies[k] = @counters[k].count(own, readings.ripples[k], has(driven, k))
   }
 
-  Report {
-    tally,
-    pace: @pace,
-    alarm,
-    is_held: @watch.is_held(),
-    is_open_circuit: @watch.is_open_circuit(),
-    is_settled: @still_blocks == blocks_to_settle,
+  emf = row_of(k => @counters[k].motion.emf)
+  for k in 0..lanes {
+    pace = @pace(k).next(emf[k])
+    @emf[k] = pace.emf
+    @growth[k] = pace.growth
+  }
+
+  @still = [lanes_where(k => @counters[k].is_at_rest()) & ~driven, @still[0], @still[1]]
+  @watch.check(signals, emf, driven, lanes_where(k => @tallies[k].observed != 0), scale)
+  row_of(k => band_center(@counters[k].motion.ripples, scale))
+}
+
+// Lanes that have no motor read as 0.
+inline fn signals_of(readings: Readings, motors: Mask, scale: Scale) -> Signals {
+  Signals {
+    volts: row_of(k => if has(motors, k) {
+      F64(readings.voltage_sum[k]) * scale.volts_per_sum
+    } else {
+      0.0
+    }),
+    amps: row_of(k => if has(motors, k) {
+      F64(readings.current_sum[k]) * scale.amps_per_sum
+    } else {
+      0.0
+    }),
   }
 }
 
-// Where the filter should listen next, in ripples a sample. That's the model's speed, within the
-// range in which ripples can be heard and the filter is stable.
-pub fn Tracker.band_center(self, scale: Scale) -> F64 {
+// The model's speed in ripples a sample, within the range in which ripples can be heard and the
+// filter is stable.
+inline fn band_center(ripples: F64, scale: Scale) -> F64 {
   slowest = slowest_heard * scale.free_ripples / F64(block_size)
-  min(max(@counter.motion.ripples.abs() / F64(block_size), slowest), fastest_tuning)
+  at_most(at_least(ripples.abs() / F64(block_size), slowest), fastest_tuning)
+}
+
+inline fn Tracker.pace(self, k: Lane) -> Pace { Pace { emf: @emf[k], growth: @growth[k] } }
+
+inline fn Tracker.settled(self) -> Mask { @still[0] & @still[1] & @still[2] }
+
+pub fn Tracker.report(self, k: Lane, scale: Scale) -> Report {
+  Report {
+    tally: @tallies[k],
+    pace: @pace(k),
+    alarm: @watch.alarm(k, scale),
+    is_held: @watch.is_held(k),
+    is_open_circuit: @watch.is_open_circuit(k),
+    is_settled: has(@settled(), k),
+  }
 }

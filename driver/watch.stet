@@ -1,53 +1,61 @@
 // Notices when a driven motor has stalled, or has stopped making ripples.
 
 import ./counter { slowest_heard }
-import ./model { Motion, Signals, signal_floor }
+import ./model { signal_floor }
+import ./rows { Lane, Mask, Row, at_least, has, lanes, lanes_where, zeros }
 import ./settings { Scale }
+import ./zero { Signals }
 
 pub type Alarm = stall | silence
 
-// A circuit is open if the motor has had its voltage, and has never drawn a current.
-type Circuit = untried | open | closed
-
-// One Watch covers one spell of driving. Its times are in seconds.
-pub type Watch { held: F64 = 0.0, silent: F64 = 0.0, circuit: Circuit = :untried }
+// Each lane covers one spell of driving, and starts again when its motor is off.
+pub type Watch {
+  // In seconds.
+  held: Row = zeros,
+  silent: Row = zeros,
+  // The motors that have had their voltage, and those that have drawn a current.
+  powered: Mask = 0,
+  conducting: Mask = 0,
+}
 
 pub fn Watch.new() -> Watch { Watch {} }
 
-pub fn Watch.is_held(self) -> Bool { @held > 0.0 }
+pub fn Watch.is_held(self, k: Lane) -> Bool { @held[k] > 0.0 }
 
-pub fn Watch.is_open_circuit(self) -> Bool { @circuit is :open }
+pub fn Watch.is_open_circuit(self, k: Lane) -> Bool { has(@powered & ~@conducting, k) }
 
-pub fn Watch.check(
-  edit self,
-  signals: Signals,
-  motion: Motion,
-  was_heard: Bool,
-  scale: Scale,
-) -> Alarm? {
-  if signals.amps.abs() >= signal_floor {
-    @circuit = :closed
-  } else if @circuit is :untried and is_powered(signals) {
-    @circuit = :open
-  }
-
-  if was_heard {
-    self = Watch { circuit: @circuit }
-    return none
-  }
-
-  // A block that looks free only winds the time back, so a glitch can't hide a stall for long.
-  step = if looks_held(signals, motion) { scale.block_seconds } else { -scale.block_seconds }
-  @held = max(@held + step, 0.0)
-  @silent += scale.block_seconds
-  if @held >= scale.stall_seconds { return :stall }
-  if @silent >= scale.silence_seconds { return :silence }
-  none
+pub inline fn Watch.alarm(self, k: Lane, scale: Scale) -> Alarm? {
+  if @is_stalled(k, scale) { :stall } else if @is_silent(k, scale) { :silence } else { none }
 }
 
-// On less than half its supply a motor may stop from friction alone, which says nothing of a stop.
-fn is_powered(signals: Signals) -> Bool { signals.volts.abs() >= 0.5 }
+inline fn Watch.is_stalled(self, k: Lane, scale: Scale) -> Bool { @held[k] >= scale.stall_seconds }
 
-fn looks_held(signals: Signals, motion: Motion) -> Bool {
-  is_powered(signals) and motion.emf * signals.volts.sign() < slowest_heard
+inline fn Watch.is_silent(self, k: Lane, scale: Scale) -> Bool {
+  @silent[k] >= scale.silence_seconds
+}
+
+pub inline fn Watch.check(
+  edit self,
+  signals: Signals,
+  emf: Row,
+  driven: Mask,
+  heard: Mask,
+  scale: Scale,
+) {
+  // On less than half its supply a motor may stop from friction alone, which says nothing of a
+  // stop.
+  powered = lanes_where(k => signals.volts[k].abs() >= 0.5)
+  @powered = driven & (@powered | powered)
+  @conducting = driven & (@conducting | lanes_where(k => signals.amps[k].abs() >= signal_floor))
+
+  unheard = driven & ~heard
+  for k in 0..lanes {
+    forward_emf = if signals.volts[k] < 0.0 { -emf[k] } else { emf[k] }
+    looks_held = has(powered, k) and forward_emf < slowest_heard
+
+    // A block that looks free only winds the time back, so a glitch can't hide a stall for long.
+    step = if looks_held { scale.block_seconds } else { -scale.block_seconds }
+    @held[k] = if has(unheard, k) { at_least(@held[k] + step, 0.0) } else { 0.0 }
+    @silent[k] = if has(unheard, k) { @silent[k] + scale.block_seconds } else { 0.0 }
+  }
 }

@@ -6,8 +6,9 @@ fn first_alarm(is_held_at: fn(Int) -> Bool) -> (Alarm, Int)? {
   var watch = Watch.new()
   for block in 1..1000 {
     amps = if is_held_at(block) { 1.0 } else { 0.1 }
-    alarm = watch.check(Signals { volts: 1.0, amps }, Motion { emf: 1.0 - amps }, false, scale)
-    if alarm is some(raised) { return (raised, block) }
+    signals = Signals { volts: [1.0; lanes], amps: [amps; lanes] }
+    watch.check(signals, [1.0 - amps; lanes], 1, 0, scale)
+    if watch.alarm(0, scale) is some(raised) { return (raised, block) }
   }
 
   none

@@ -1,10 +1,16 @@
-// Finds what one motor's converters read when it's at rest, and takes that off every reading.
+// Finds what each motor's converters read when it's at rest, and takes that off every reading.
 //
 // The first block is taken for the zero, so that there's one from the start. The first few steady
 // blocks then give a better one, which also mends it if the louver was turning after all. Then it's
 // fixed, since a zero that followed the readings would hide a louver that the wind turns slowly.
 
-import ./model { Signals, signal_floor }
+import hint
+import ./model { signal_floor }
+import ./rows { Lane, Mask, Row, has, lanes, only, row_of, zeros }
+
+// A block's means. `volts` is a share of the nominal supply, and `amps` of the nominal stall
+// current.
+pub data Signals { volts: Row = zeros, amps: Row = zeros }
 
 // A reading may be off by this share of the supply, or of the stall current.
 const largest_offset = 0.03
@@ -12,33 +18,49 @@ const largest_offset = 0.03
 const steady_blocks = 3
 
 pub type Zero {
-  offsets: Signals? = none,
+  offsets: Signals = Signals {},
   // The latest run of blocks that read alike.
-  run_mean: Signals = Signals { volts: 0.0, amps: 0.0 },
-  run_blocks: Int = 0,
+  run_mean: Signals = Signals {},
+  run_blocks: [u8; lanes] = [0; lanes],
+  // The lanes whose zero isn't fixed yet.
+  measuring: Mask,
 }
 
-pub fn Zero.new() -> Zero { Zero {} }
+pub fn Zero.new(motors: Mask) -> Zero { Zero { measuring: motors } }
 
-// Takes each block as it was read, and returns what the motor really did.
-pub fn Zero.correct(edit self, raw: Signals) -> Signals {
-  if @run_blocks < steady_blocks { @measure(raw) }
-  difference(raw, @offsets else panic("the first block sets them"))
+// Takes each block as it was read, and returns what the motors really did.
+pub inline fn Zero.correct(edit self, raw: Signals) -> Signals {
+  if @measuring != 0 { @measure(raw) }
+  Signals {
+    volts: row_of(k => raw.volts[k] - @offsets.volts[k]),
+    amps: row_of(k => raw.amps[k] - @offsets.amps[k]),
+  }
 }
 
 fn Zero.measure(edit self, raw: Signals) {
-  change = difference(raw, @run_mean)
-  is_steady = is_within(change, signal_floor) and is_within(raw, largest_offset + signal_floor)
-  @run_blocks = if is_steady { @run_blocks + 1 } else { 1 }
-  @run_mean.volts += change.volts / F64(@run_blocks)
-  @run_mean.amps += change.amps / F64(@run_blocks)
-  if @offsets is none or @run_blocks == steady_blocks { @offsets = @run_mean }
+  hint.no_inline()
+  for k in 0..lanes {
+    if has(@measuring, k) { @measure_lane(k, raw.volts[k], raw.amps[k]) }
+  }
 }
 
-fn difference(a: Signals, b: Signals) -> Signals {
-  Signals { volts: a.volts - b.volts, amps: a.amps - b.amps }
+fn Zero.measure_lane(edit self, k: Lane, volts: F64, amps: F64) {
+  is_first = @run_blocks[k] == 0
+  (volts_change, amps_change) = (volts - @run_mean.volts[k], amps - @run_mean.amps[k])
+  is_steady = are_within(volts_change, amps_change, signal_floor)
+    and are_within(volts, amps, largest_offset + signal_floor)
+  @run_blocks[k] = if is_steady { @run_blocks[k] + 1 } else { 1 }
+  @run_mean.volts[k] += volts_change / F64(@run_blocks[k])
+  @run_mean.amps[k] += amps_change / F64(@run_blocks[k])
+
+  is_fixed = @run_blocks[k] == steady_blocks
+  if is_fixed { @measuring &= ~only(k) }
+  if is_first or is_fixed {
+    @offsets.volts[k] = @run_mean.volts[k]
+    @offsets.amps[k] = @run_mean.amps[k]
+  }
 }
 
-fn is_within(signals: Signals, limit: F64) -> Bool {
-  signals.volts.abs() < limit and signals.amps.abs() < limit
+fn are_within(volts: F64, amps: F64, limit: F64) -> Bool {
+  volts.abs() < limit and amps.abs() < limit
 }

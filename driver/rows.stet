@@ -1,0 +1,40 @@
+// Motors are tracked side by side. Each has a *lane*, which is its place in a row of numbers or in
+// a mask, and a `for` over the lanes becomes vector instructions.
+
+pub const lanes = 8
+
+pub type Lane = Int where 0 <= it < lanes
+pub type Row = [F64; lanes]
+
+// A set of lanes, with a bit for each.
+pub type Mask = u8
+
+pub const zeros: Row = [0.0; lanes]
+
+pub inline fn has(mask: Mask, lane: Lane) -> Bool { (mask >> lane) & 1 != 0 }
+
+pub inline fn only(lane: Lane) -> Mask { Mask(1) << lane }
+
+pub inline fn lanes_where(is_in: fn(Lane) -> Bool) -> Mask {
+  var mask: Mask = 0
+  for k in 0..lanes {
+    mask |= if is_in(k) { only(k) } else { 0 }
+  }
+
+  mask
+}
+
+pub inline fn row_of(value_at: fn(Lane) -> F64) -> Row {
+  var row = zeros
+  for k in 0..lanes { row[k] = value_at(k) }
+  row
+}
+
+// `max` and `min` take several more instructions, to put NaNs and signed zeros in order.
+pub inline fn at_least(value: F64, low: F64) -> F64 {
+  if value > low { value } else { low }
+}
+
+pub inline fn at_most(value: F64, high: F64) -> F64 {
+  if value < high { value } else { high }
+}
