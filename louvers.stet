@@ -60,7 +60,7 @@ fn bank_of(scale: Scale, ledgers: [Ledger]) -> Bank {
     filters: Filters.new(louvers.size, scale.levels),
     trackers: List.filled_by(
       louvers.size.ceil_div(lanes),
-      row => Tracker.new(louvers.size - row * lanes, scale),
+      row => Tracker.new(louvers.size - row * lanes),
     ),
     louvers,
   }

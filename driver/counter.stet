@@ -5,7 +5,8 @@
 
 import ./bridge { block_size }
 import ./ledger { Tally }
-import ./model { Model, Motion, Signals }
+import ./model { Model, Motion }
+import ./rows { Lane, has, lanes, only }
 
 // Below this back-EMF, as a share of the supply, ripples are too faint and too close to mains hum.
 pub const slowest_heard = 0.25
@@ -47,7 +48,6 @@ fn Run.add(edit self, counted: F64, predicted: F64) -> F64? {
 }
 
 pub type Counter {
-  model: Model,
   // The model's travel since the last ripple that was tallied, and since the last one that the
   // filter found, whether or not it was believed.
   phase: F64 = 0.0,
@@ -66,32 +66,34 @@ pub type Counter {
   stray_share: F64 = 0.0,
   // The drift that hasn't been tallied. Unlike doubt, it's carried from one gap to the next.
   drift: F64 = 0.0,
-  // The latest block's motion.
-  pub readonly motion: Motion = Motion {},
 }
 
-pub fn Counter.new(model: Model) -> Counter { Counter { model } }
-
-pub fn Counter.is_at_rest(self) -> Bool { @model.phase is :at_rest }
+pub fn Counter.new() -> Counter { Counter {} }
 
 // Bit n of `found` is set if the filter found a ripple at the block's sample n.
-pub fn Counter.count(edit self, signals: Signals, found: u32, is_driven: Bool) -> Tally {
-  @motion = @model.advance(signals, is_driven)
+pub fn Counter.count(
+  edit self,
+  edit model: Model,
+  k: Lane,
+  motion: Motion,
+  found: u32,
+  is_driven: Bool,
+) -> Tally {
   var tally = Tally {}
-  if @is_at_rest() { return tally }
+  if not has(model.active, k) { return tally }
 
-  @phase += @motion.correction
-  is_listening = is_driven and @model.phase is :turning and @motion.emf.abs() >= slowest_heard
+  @phase += motion.correction[k]
+  is_listening = is_driven and has(model.turning(), k) and motion.emf[k].abs() >= slowest_heard
   var left = if is_listening { found } else { 0 }, elapsed = 0.0
   while left != 0 {
     at = F64(left.trailing_zeros()) / F64(block_size)
     left &= left - 1
-    @travel(at - elapsed)
+    @travel(k, motion, at - elapsed)
     elapsed = at
-    @consider_ripple(edit tally)
+    @consider_ripple(edit model, k, motion, edit tally)
   }
 
-  @travel(1.0 - elapsed)
+  @travel(k, motion, 1.0 - elapsed)
   if not is_listening { @streak = 0 }
 
   // A ripple that may still be heard isn't inferred until it's half a ripple overdue.
@@ -104,20 +106,26 @@ pub fn Counter.count(edit self, signals: Signals, found: u32, is_driven: Bool) -
   }
 
   @charge(@gap_doubt + jitter, edit tally)
-  @charge_drift(edit tally)
+  @charge_drift(motion.drift[k], edit tally)
   tally
 }
 
 // Moves on by a share of the latest block.
-fn Counter.travel(edit self, share: F64) {
-  @phase += share * @motion.ripples
-  @since_found += share * @motion.ripples
-  @gap_doubt += share * @motion.doubt
+fn Counter.travel(edit self, k: Lane, motion: Motion, share: F64) {
+  @phase += share * motion.ripples[k]
+  @since_found += share * motion.ripples[k]
+  @gap_doubt += share * motion.doubt[k]
 }
 
-fn Counter.consider_ripple(edit self, edit tally: Tally) {
-  direction = if @motion.emf > 0.0 { 1 } else { -1 }
-  is_in_streak = @measure_space(@since_found * F64(direction))
+fn Counter.consider_ripple(
+  edit self,
+  edit model: Model,
+  k: Lane,
+  motion: Motion,
+  edit tally: Tally,
+) {
+  direction = if motion.emf[k] > 0.0 { 1 } else { -1 }
+  is_in_streak = @measure_space(edit model, k, @since_found * F64(direction))
 
   whole = nearest(@phase)
   miss = @phase - F64(whole)
@@ -132,7 +140,7 @@ fn Counter.consider_ripple(edit self, edit tally: Tally) {
     @phase = (1.0 - pull) * miss
     counted = F64((@gap_inferred + whole) * direction)
     predicted = counted + pull * miss * F64(direction)
-    if @gaps.add(counted, predicted) is some(ratio) { @model.calibrate(ratio) }
+    if @gaps.add(counted, predicted) is some(ratio) { model.calibrate(only(k), [ratio; lanes]) }
   } else {
     // The filter's lag puts a ripple at another angle of the rotor when it turns the other way.
     reversal = if direction == @direction { 0.0 } else { 0.5 }
@@ -151,7 +159,7 @@ fn Counter.consider_ripple(edit self, edit tally: Tally) {
 // Takes the model's travel since the last ripple that was found, and says whether this one ends a
 // streak. On a worn commutator no three ripples in a row may be sound, so it passes over one that
 // comes too soon, and allows for a few that are missing.
-fn Counter.measure_space(edit self, space: F64) -> Bool {
+fn Counter.measure_space(edit self, edit model: Model, k: Lane, space: F64) -> Bool {
   if 0.0 <= space < shortest_space { return false }
   @since_found = 0.0
   whole = space.round_half_even()
@@ -161,7 +169,7 @@ fn Counter.measure_space(edit self, space: F64) -> Bool {
   }
 
   // A model that's far out can't hold a lock on such a motor, so it first learns from the spaces.
-  if @spaces.add(whole, space) is some(ratio) { @model.calibrate_roughly(ratio) }
+  if @spaces.add(whole, space) is some(ratio) { model.calibrate_roughly(only(k), [ratio; lanes]) }
   @streak = if space.is_near(whole, gate) { @streak + 1 } else { 0 }
   @streak >= streak_to_lock
 }
@@ -186,8 +194,8 @@ fn Counter.charge(edit self, doubt: F64, edit tally: Tally) {
 }
 
 // A count only drifts outside a lock.
-fn Counter.charge_drift(edit self, edit tally: Tally) {
-  if @gap_doubt > lock_limit { @drift += @motion.drift }
+fn Counter.charge_drift(edit self, drift: F64, edit tally: Tally) {
+  if @gap_doubt > lock_limit { @drift += drift }
   if @drift < 1.0 { return }
   whole = @drift.floor()
   tally.drift += nearest(whole)

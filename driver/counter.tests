@@ -1,8 +1,20 @@
+import ./model { Timing }
+import ./zero { Signals }
+
+// One motor, in the first lane.
+type Trial { free_ripples: F64, model: Model = Model.new(), counter: Counter = Counter.new() }
+
+fn Trial.count(edit self, volts: F64, amps: F64, found: u32, is_driven: Bool) -> Tally {
+  signals = Signals { volts: [volts; lanes], amps: [amps; lanes] }
+  timing = Timing { free_ripples: @free_ripples, block_seconds: 0.0032 }
+  motion = @model.advance(signals, u8(Int(is_driven)), timing)
+  @counter.count(edit @model, 0, motion, found, is_driven)
+}
+
 // A motor that turns at one ripple a block, by a model that's exact when `volts` is 0.9.
-fn count_blocks(edit counter: Counter, edit total: Tally, volts: F64, found: [u32]) {
+fn count_blocks(edit trial: Trial, edit total: Tally, volts: F64, found: [u32]) {
   for ripples in found {
-    signals = Signals { volts, amps: F64(0.1).copysign(volts) }
-    tally = counter.count(signals, ripples, true)
+    tally = trial.count(volts, F64(0.1).copysign(volts), ripples, true)
     total.observed += tally.observed
     total.inferred += tally.inferred
     total.doubt += tally.doubt
@@ -14,9 +26,9 @@ const stray: u32 = 1 << 24
 
 // Locks on to a steady ripple, and returns what the blocks after that add.
 fn tally_after_lock(volts: F64, found: [u32]) -> Tally {
-  var counter = Counter.new(Model.new(1.25, 0.0032)), before = Tally {}, after = Tally {}
-  count_blocks(edit counter, edit before, volts, List.filled(200, on_time))
-  count_blocks(edit counter, edit after, volts, found)
+  var trial = Trial { free_ripples: 1.25 }, before = Tally {}, after = Tally {}
+  count_blocks(edit trial, edit before, volts, List.filled(200, on_time))
+  count_blocks(edit trial, edit after, volts, found)
   after
 }
 
@@ -43,10 +55,10 @@ test "a long gap is filled in, and adds doubt" {
 }
 
 test "coasting is counted from the voltage, whatever the filter finds" {
-  var counter = Counter.new(Model.new(2.0, 0.0032)), inferred = 0
+  var trial = Trial { free_ripples: 2.0 }, inferred = 0
   for block in 0..20 {
     volts = -1.0 + F64(block) / 20.0
-    tally = counter.count(Signals { volts, amps: 0.0 }, on_time, false)
+    tally = trial.count(volts, 0.0, on_time, false)
     expect tally.observed == 0
     inferred += tally.inferred
   }

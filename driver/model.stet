@@ -3,187 +3,248 @@
 // model measures them as it goes, and keeps a bound on how wrong each may be.
 
 import ./pulse { Pulse }
-
-// A block's means. `volts` is a share of the nominal supply, and `amps` of the nominal stall
-// current.
-pub data Signals { volts: F64, amps: F64 }
+import ./rows { Lane, Mask, Row, at_most, has, lanes, lanes_where, row_of, zeros }
+import ./zero { Signals, signal_floor }
 
 // What the model makes of a block. `emf` is a share of the nominal supply, and the rest are
 // ripples. `doubt` bounds the error in `ripples`, and `drift` bounds it for a motor that only
-// changes with the weather. `correction` revises the blocks since the motor started.
+// changes with the weather. `correction` revises the blocks since the motor started. They're all 0
+// for a motor that's at rest.
 pub data Motion {
-  emf: F64 = 0.0,
-  ripples: F64 = 0.0,
-  doubt: F64 = 0.0,
-  drift: F64 = 0.0,
-  correction: F64 = 0.0,
+  emf: Row = zeros,
+  ripples: Row = zeros,
+  doubt: Row = zeros,
+  drift: Row = zeros,
+  correction: Row = zeros,
 }
 
-// Below this share of their nominal values, the signals may be only noise, or a zero that's out.
-pub const signal_floor = 0.01
 const offset_error = 0.003
 
-// A motor's constant as a multiple of its nominal value. It's within `tolerance` of 1, and within
-// `error` of `value`. Without measurements the error grows, by `aging` each second, which allows
-// for a motor that heats fast. One that only changes with the weather stays within `calm_error`.
-data Estimate { value: F64 = 1.0, error: F64, calm_error: F64, tolerance: F64, aging: F64 }
+// As a multiple of its nominal value, each of a motor's constants is within `tolerance` of 1.
+// Without measurements its error grows by `aging` each second, which allows for a motor that heats
+// fast.
+data Constant { tolerance: F64, aging: F64 }
 
-fn unmeasured(tolerance: F64, aging: F64) -> Estimate {
-  Estimate { error: tolerance, calm_error: tolerance, tolerance, aging }
+const gain_constant = Constant { tolerance: 0.12, aging: 0.02 / 60.0 }
+const resistance_constant = Constant { tolerance: 0.3, aging: 0.1 / 60.0 }
+
+// A constant is within `error` of `value`. One that only changes with the weather stays within
+// `calm_error`.
+data Estimate { value: Row = [1.0; lanes], error: Row, calm_error: Row }
+
+fn unmeasured(constant: Constant) -> Estimate {
+  Estimate { error: [constant.tolerance; lanes], calm_error: [constant.tolerance; lanes] }
 }
 
-const nominal_gain = unmeasured(0.12, 0.02 / 60.0)
-const nominal_resistance = unmeasured(0.3, 0.1 / 60.0)
+// The errors that each kind of measurement leaves, and the share of the way that an estimate moves
+// to it. A gain may have to last for hours, but a start or a pulse corrects its own travel with the
+// resistance that it finds.
+data Measurement { of: Constant, error: F64, calm_error: F64, weight: F64 }
 
-// The errors that each kind of measurement leaves. A gain may have to last for hours, but a start
-// or a pulse corrects its own travel with the resistance that it finds.
-table Measurement  | error: F64 | calm_error: F64 {
-  exact_gain       | 0.025      | 0.06
-  rough_gain       | 0.06       | 0.08
-  fine_resistance  | 0.15       | 0.03
-  rough_resistance | 0.15       | 0.08
+const exact_gain = Measurement { of: gain_constant, error: 0.025, calm_error: 0.06, weight: 0.5 }
+const rough_gain = Measurement { of: gain_constant, error: 0.06, calm_error: 0.08, weight: 0.5 }
+
+const fine_resistance = Measurement {
+  of: resistance_constant,
+  error: 0.15,
+  calm_error: 0.03,
+  weight: 1.0,
 }
 
-// Moves `weight` of the way to a measurement. One that's far out of tolerance is a glitch.
-fn Estimate.learn(edit self, measured: F64, kind: Measurement, weight: F64) {
-  if not (measured - 1.0).is_near(0.0, 1.5 * @tolerance) { return }
-  @value += weight * (measured - @value)
-  @error += weight * (kind.error - @error)
-  @calm_error += weight * (kind.calm_error - @calm_error)
+const rough_resistance = Measurement { ..fine_resistance, calm_error: 0.08 }
+
+// A measurement that's far out of tolerance is a glitch.
+inline fn Estimate.learn(edit self, chosen: Mask, measured: Row, kind: Measurement) {
+  for k in 0..lanes {
+    if has(chosen, k) and (measured[k] - 1.0).abs() <= 1.5 * kind.of.tolerance {
+      @value[k] += kind.weight * (measured[k] - @value[k])
+      @error[k] += kind.weight * (kind.error - @error[k])
+      @calm_error[k] += kind.weight * (kind.calm_error - @calm_error[k])
+    }
+  }
 }
 
-fn Estimate.age(edit self, seconds: F64) {
-  if @error < @tolerance + (@value - 1.0).abs() { @error += @aging * seconds }
+inline fn Estimate.age(edit self, constant: Constant, seconds: F64) {
+  for k in 0..lanes {
+    if @error[k] < constant.tolerance + (@value[k] - 1.0).abs() {
+      @error[k] += constant.aging * seconds
+    }
+  }
 }
 
 // Measures the resistance as a motor starts. Its speed then grows with the charge that has passed,
 // so volts = resistance * amps + k * charge. These are the sums for a least-squares fit of that.
 data Start {
-  charge: F64 = 0.0,
+  charge: Row = zeros,
+  blocks_rising: Row = zeros,
+  blocks: Row = zeros,
+  amps_amps: Row = zeros,
+  amps_charge: Row = zeros,
+  charge_charge: Row = zeros,
+  volts_amps: Row = zeros,
+  volts_charge: Row = zeros,
+  volts_volts: Row = zeros,
   // The block in which the current rises is left out, since the inductance distorts it.
-  has_risen: Bool = false,
-  blocks_rising: Int = 0,
-  blocks: Int = 0,
-  amps_amps: F64 = 0.0,
-  amps_charge: F64 = 0.0,
-  charge_charge: F64 = 0.0,
-  volts_amps: F64 = 0.0,
-  volts_charge: F64 = 0.0,
-  volts_volts: F64 = 0.0,
-}
-
-fn Start.add(edit self, signals: Signals) {
-  Signals { volts, amps } = signals
-  charge = @charge + 0.5 * amps
-  @charge += amps
-  if not @has_risen {
-    @has_risen = amps.abs() > 0.3
-    @blocks_rising += 1
-    return
-  }
-
-  @blocks += 1
-  @amps_amps += amps * amps
-  @amps_charge += amps * charge
-  @charge_charge += charge * charge
-  @volts_amps += volts * amps
-  @volts_charge += volts * charge
-  @volts_volts += volts * volts
-}
-
-// Returns none if the fit is poor, as it is when a brush bounces or the louver hits something.
-fn Start.resistance(self) -> F64? {
-  determinant = @amps_amps * @charge_charge - @amps_charge * @amps_charge
-  resistance = (@volts_amps * @charge_charge - @volts_charge * @amps_charge) / determinant
-  k = (@volts_charge * @amps_amps - @volts_amps * @amps_charge) / determinant
-  residue = @volts_volts - resistance * @volts_amps - k * @volts_charge
-  if residue < 1e-4 * @volts_volts { resistance } else { none }
+  risen: Mask = 0,
 }
 
 // A start is measured for this long, and for enough blocks to judge the fit.
 const start_seconds = 0.012
-const start_blocks = 4
+const start_blocks = 4.0
+
+// Starts again on the lanes that were at rest. Returns those that still have an inrush to measure,
+// which a motor that was already turning doesn't.
+inline fn Start.add(edit self, signals: Signals, woken: Mask) -> Mask {
+  Signals { volts, amps } = signals
+  risen = @risen & ~woken
+  inrush = lanes_where(k => amps[k].abs() >= signal_floor)
+    & (woken | lanes_where(k => @blocks_rising[k] < start_blocks))
+  for k in 0..lanes {
+    if has(woken, k) {
+      @charge[k] = 0.0
+      @blocks_rising[k] = 0.0
+    }
+
+    charge = @charge[k] + 0.5 * amps[k]
+    @charge[k] += amps[k]
+    has_risen = has(risen, k)
+    if not has_risen { @blocks_rising[k] += 1.0 }
+    @blocks[k] = if has_risen { @blocks[k] + 1.0 } else { 0.0 }
+    @amps_amps[k] = if has_risen { @amps_amps[k] + amps[k] * amps[k] } else { 0.0 }
+    @amps_charge[k] = if has_risen { @amps_charge[k] + amps[k] * charge } else { 0.0 }
+    @charge_charge[k] = if has_risen { @charge_charge[k] + charge * charge } else { 0.0 }
+    @volts_amps[k] = if has_risen { @volts_amps[k] + volts[k] * amps[k] } else { 0.0 }
+    @volts_charge[k] = if has_risen { @volts_charge[k] + volts[k] * charge } else { 0.0 }
+    @volts_volts[k] = if has_risen { @volts_volts[k] + volts[k] * volts[k] } else { 0.0 }
+  }
+
+  @risen = risen | lanes_where(k => amps[k].abs() > 0.3)
+  inrush
+}
+
+inline fn Start.is_complete(self, k: Lane, block_seconds: F64) -> Bool {
+  @blocks[k] >= start_blocks and @blocks[k] * block_seconds >= start_seconds
+}
+
+// Returns the resistances, and the lanes whose fit is good. It's poor when a brush bounces or the
+// louver hits something.
+inline fn Start.fit(self) -> (Row, Mask) {
+  var resistance = zeros, residue = zeros
+  for k in 0..lanes {
+    determinant = @amps_amps[k] * @charge_charge[k] - @amps_charge[k] * @amps_charge[k]
+    resistance[k] =
+      (@volts_amps[k] * @charge_charge[k] - @volts_charge[k] * @amps_charge[k]) / determinant
+    per_charge = (@volts_charge[k] * @amps_amps[k] - @volts_amps[k] * @amps_charge[k]) / determinant
+    residue[k] = @volts_volts[k] - resistance[k] * @volts_amps[k] - per_charge * @volts_charge[k]
+  }
+
+  (resistance, lanes_where(k => residue[k] < 1e-4 * @volts_volts[k]))
+}
+
+// `free_ripples` is the ripples in a block, for a nominal motor whose back-EMF is the whole supply.
+pub data Timing { free_ripples: F64, block_seconds: F64 }
 
 pub type Model {
-  // The ripples in a block, for a nominal motor whose back-EMF is the whole supply.
-  free_ripples: F64,
-  block_seconds: F64,
-  gain: Estimate = nominal_gain,
-  resistance: Estimate = nominal_resistance,
+  gain: Estimate = unmeasured(gain_constant),
+  resistance: Estimate = unmeasured(resistance_constant),
   start: Start = Start {},
   pulse: Pulse = Pulse.new(),
-  pub readonly phase: Phase = :at_rest,
+  // The motors that aren't at rest, and those of them whose start is being measured.
+  pub readonly active: Mask = 0,
+  starting: Mask = 0,
 }
 
-pub type Phase = at_rest | starting | turning
+pub fn Model.new() -> Model { Model {} }
 
-pub fn Model.new(free_ripples: F64, block_seconds: F64) -> Model {
-  Model { free_ripples, block_seconds }
-}
+pub inline fn Model.turning(self) -> Mask { @active & ~@starting }
 
-pub fn Model.advance(edit self, signals: Signals, is_driven: Bool) -> Motion {
-  @gain.age(@block_seconds)
-  @resistance.age(@block_seconds)
-  has_current = signals.amps.abs() >= signal_floor
-  if not has_current and signals.volts.abs() < signal_floor and not @pulse.is_reading_coast() {
-    @phase = :at_rest
-    return Motion {}
-  }
-
-  if @phase is :at_rest {
-    @start = Start {}
-    @pulse = Pulse.new()
-  }
-
-  scale = @free_ripples * @gain.value
-  emf = signals.volts - @resistance.value * signals.amps
-  emf_error = @resistance.error * signals.amps.abs() + offset_error
-  calm_emf_error = @resistance.calm_error * signals.amps.abs()
+pub inline fn Model.advance(edit self, signals: Signals, driven: Mask, timing: Timing) -> Motion {
+  Signals { volts, amps } = signals
+  @gain.age(gain_constant, timing.block_seconds)
+  @resistance.age(resistance_constant, timing.block_seconds)
+  with_current = lanes_where(k => amps[k].abs() >= signal_floor)
+  active = with_current | lanes_where(k => volts[k].abs() >= signal_floor) | @pulse.reading_coast()
+  woken = active & ~@active
+  @active = active
 
   // A driven motor that draws nothing has an open circuit, and the voltage is only the bridge's.
-  is_open_circuit = is_driven and not has_current
-  speed_error = if is_open_circuit { @gain.value } else { @gain.error }
-  calm_speed_error = if is_open_circuit { @gain.value } else { min(@gain.error, @gain.calm_error) }
-  doubt = @free_ripples * speed_error * emf.abs() + scale * emf_error
-  drift = @free_ripples * calm_speed_error * emf.abs() + scale * calm_emf_error
-  correction = scale * (@measure_start(signals) + @measure_pulse(signals, is_driven))
-  Motion { emf, ripples: scale * emf, doubt, drift, correction }
+  open_circuit = driven & ~with_current
+  scale = row_of(k => timing.free_ripples * @gain.value[k])
+  var motion = Motion {}
+  for k in 0..lanes {
+    is_active = has(active, k)
+    emf = if is_active { volts[k] - @resistance.value[k] * amps[k] } else { 0.0 }
+    emf_error = @resistance.error[k] * amps[k].abs() + offset_error
+    calm_emf_error = @resistance.calm_error[k] * amps[k].abs()
+    is_open = has(open_circuit, k)
+    speed_error = if is_open { @gain.value[k] } else { @gain.error[k] }
+    calm_speed_error = if is_open {
+      @gain.value[k]
+    } else {
+      at_most(@gain.error[k], @gain.calm_error[k])
+    }
+
+    doubt = timing.free_ripples * speed_error * emf.abs() + scale[k] * emf_error
+    drift = timing.free_ripples * calm_speed_error * emf.abs() + scale[k] * calm_emf_error
+    motion.emf[k] = emf
+    motion.ripples[k] = scale[k] * emf
+    motion.doubt[k] = if is_active { doubt } else { 0.0 }
+    motion.drift[k] = if is_active { drift } else { 0.0 }
+  }
+
+  @starting = (@starting & active) | woken
+  if @pulse.follow(active, woken) or @starting != 0 {
+    by_start = @measure_start(signals, woken, timing.block_seconds)
+    by_pulse = @measure_pulse(signals, woken, driven, timing.block_seconds)
+    motion.correction = row_of(k => scale[k] * (by_start[k] + by_pulse[k]))
+  }
+
+  motion
 }
 
 // Returns what a new resistance adds to the back-EMF of all the blocks since the motor was at rest.
-fn Model.measure_start(edit self, signals: Signals) -> F64 {
-  if @phase is :turning { return 0.0 }
+inline fn Model.measure_start(edit self, signals: Signals, woken: Mask, block_seconds: F64) -> Row {
+  if @starting == 0 { return zeros }
+  inrush = @start.add(signals, woken)
+  complete = @starting & lanes_where(k => @start.is_complete(k, block_seconds))
+  @starting &= inrush & ~complete
+  if complete == 0 { return zeros }
 
-  // There's nothing to measure without an inrush, as when the motor was already turning.
-  has_inrush = signals.amps.abs() >= signal_floor and @start.blocks_rising < start_blocks
-  @phase = if has_inrush { :starting } else { :turning }
-  @start.add(signals)
-  if @start.blocks < start_blocks or F64(@start.blocks) * @block_seconds < start_seconds {
-    return 0.0
-  }
-
-  @phase = :turning
-  before = @resistance.value
-  @resistance.learn(@start.resistance() else return 0.0, :rough_resistance, 1.0)
-  (before - @resistance.value) * @start.charge
+  before = copy @resistance.value
+  (measured, good) = @start.fit()
+  @resistance.learn(complete & good, measured, rough_resistance)
+  row_of(k => (before[k] - @resistance.value[k]) * @start.charge[k])
 }
 
 // The same for a pulse, early in its coast. Most of a pulse's voltage is the drop across the
 // winding, so a resistance that's a little out would miscount every small step in the same way.
-fn Model.measure_pulse(edit self, signals: Signals, is_driven: Bool) -> F64 {
-  measured = @pulse.add(signals.volts, signals.amps, is_driven, @block_seconds) else return 0.0
-  kind = if @pulse.has_clean_coast() { Measurement.fine_resistance } else { :rough_resistance }
-  before = @resistance.value
-  @resistance.learn(measured, kind, 1.0)
-  (before - @resistance.value) * @pulse.charge
+inline fn Model.measure_pulse(
+  edit self,
+  signals: Signals,
+  woken: Mask,
+  driven: Mask,
+  block_seconds: F64,
+) -> Row {
+  finished = @pulse.add(signals, woken, driven, block_seconds)
+  if finished == 0 { return zeros }
+
+  before = copy @resistance.value
+  measured = row_of(k => @pulse.resistance(k))
+  clean = @pulse.clean_coasts(signals.volts)
+  @resistance.learn(finished & clean, measured, fine_resistance)
+  @resistance.learn(finished & ~clean & @pulse.briefest(), measured, rough_resistance)
+  row_of(k => (before[k] - @resistance.value[k]) * @pulse.charge[k])
 }
 
 // Takes how many ripples were counted for certain, for each one that the model predicted.
-pub fn Model.calibrate(edit self, ratio: F64) { @gain.learn(@gain.value * ratio, :exact_gain, 0.5) }
+pub inline fn Model.calibrate(edit self, chosen: Mask, ratio: Row) {
+  @gain.learn(chosen, row_of(k => @gain.value[k] * ratio[k]), exact_gain)
+}
 
 // The same for a count that may have slipped, which is only used for want of a better one.
-pub fn Model.calibrate_roughly(edit self, ratio: F64) {
-  if @gain.error >= Measurement.rough_gain.error {
-    @gain.learn(@gain.value * ratio, :rough_gain, 0.5)
+pub inline fn Model.calibrate_roughly(edit self, chosen: Mask, ratio: Row) {
+  wanting = chosen & lanes_where(k => @gain.error[k] >= rough_gain.error)
+  if wanting != 0 {
+    @gain.learn(wanting, row_of(k => @gain.value[k] * ratio[k]), rough_gain)
   }
 }

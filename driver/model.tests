@@ -1,27 +1,25 @@
 import ../simulator { Motor, Physics }
 import ./bridge { Drive, block_size }
 
-type Trial {
-  motor: Motor,
-  model: Model = Model.new(660.0 * 0.0032, 0.0032),
-  position: F64 = 900.0,
-  doubt: F64 = 0.0,
-}
+// The trials use the first lane.
+const timing = Timing { free_ripples: 660.0 * 0.0032, block_seconds: 0.0032 }
+
+type Trial { motor: Motor, model: Model = Model.new(), position: F64 = 900.0, doubt: F64 = 0.0 }
 
 fn trial_of(physics: Physics) -> Trial { Trial { motor: Motor.new(physics, 900.0, 1) } }
 
 fn Trial.run(edit self, drive: Drive, blocks: Size) {
   for _ in 0..blocks {
-    var signals = Signals { volts: 0.0, amps: 0.0 }
+    var signals = Signals {}
     for _ in 0..block_size {
       sample = @motor.step(drive)
-      signals.volts += F64(sample.millivolts) / 24_000.0 / F64(block_size)
-      signals.amps += F64(sample.milliamps) / 3000.0 / F64(block_size)
+      signals.volts[0] += F64(sample.millivolts) / 24_000.0 / F64(block_size)
+      signals.amps[0] += F64(sample.milliamps) / 3000.0 / F64(block_size)
     }
 
-    motion = @model.advance(signals, drive is not :off)
-    @position += motion.ripples + motion.correction
-    @doubt += motion.doubt
+    motion = @model.advance(signals, Mask(Int(drive is not :off)), timing)
+    @position += motion.ripples[0] + motion.correction[0]
+    @doubt += motion.doubt[0]
   }
 }
 
@@ -29,7 +27,7 @@ test "a start measures the resistance of a cold or a hot winding" {
   ohms = each(5.8, 8.0, 10.2)
   var trial = trial_of(Physics { ohms })
   trial.run(each(Drive.opening, :closing), 6)
-  expect trial.model.resistance.value.is_near(ohms / 8.0, 0.06)
+  expect trial.model.resistance.value[0].is_near(ohms / 8.0, 0.06)
 }
 
 test "the model follows a start, a run and a coast to within its doubt" {
@@ -37,7 +35,7 @@ test "the model follows a start, a run and a coast to within its doubt" {
   var trial = trial_of(physics)
   trial.run(:opening, each(2, 50))
   trial.run(:off, 60)
-  expect trial.model.phase == :at_rest
+  expect trial.model.active == 0
   expect trial.position.is_near(trial.motor.position, trial.doubt)
   expect trial.doubt < 3.0 + 0.25 * (trial.motor.position - 900.0)
 }
@@ -54,13 +52,13 @@ test "a pulse whose coast hits something doesn't spoil the resistance" {
   trial.motor.obstruct(900.0 + F64(each(1..80)) / 5.0)
   trial.run(:opening, each(2, 4, 8))
   trial.run(:off, 60)
-  expect trial.model.resistance.value.is_near(1.0, Measurement.fine_resistance.error)
+  expect trial.model.resistance.value[0].is_near(1.0, fine_resistance.error)
 }
 
 test "a gust isn't taken for a pulse" {
   var trial = trial_of(Physics { weight_amps: 0.8 })
   trial.run(:off, 20)
-  expect trial.model.resistance.value == 1.0
+  expect trial.model.resistance.value[0] == 1.0
 }
 
 test "noise at rest moves nothing" {
@@ -70,9 +68,12 @@ test "noise at rest moves nothing" {
 }
 
 test "counted ripples teach the model its gain, which it trusts less as time passes" {
-  var model = Model.new(2.0, 1.0)
-  for _ in 0..10 { model.calibrate(1.1 / model.gain.value) }
-  expect model.gain.value.is_near(1.1, 0.001) and model.gain.error < 0.03
-  for _ in 0..3600 { _ = model.advance(Signals { volts: 0.0, amps: 0.0 }, false) }
-  expect model.gain.error.is_near(0.22, 0.001)
+  var model = Model.new()
+  for _ in 0..10 { model.calibrate(1, [1.1 / model.gain.value[0]; lanes]) }
+  expect model.gain.value[0].is_near(1.1, 0.001) and model.gain.error[0] < 0.03
+  for _ in 0..3600 {
+    _ = model.advance(Signals {}, 0, Timing { free_ripples: 2.0, block_seconds: 1.0 })
+  }
+
+  expect model.gain.error[0].is_near(0.22, 0.001)
 }

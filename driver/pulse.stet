@@ -4,6 +4,9 @@
 // coast shows both, with no current to cloud them. That gives the back-EMF all through the pulse,
 // and the rest of the voltage was the drop across the winding. The units are the model's.
 
+import ./rows { Lane, Mask, Row, has, lanes, lanes_where, row_of, zeros }
+import ./zero { Signals }
+
 // A longer drive isn't a pulse, since some of its ripples may have been counted.
 const longest_seconds = 0.036
 
@@ -13,65 +16,83 @@ const inrush_amps = 0.1
 // A coast that bends by more than this from one block to the next has hit something, or stopped.
 const most_bend = 0.005
 
-type Stage = driving | coasting | over
-
 pub type Pulse {
-  stage: Stage = :driving,
   // Sums over the drive, and the block in which its current dies. Over all of those, the voltage
   // across the winding's inductance comes to nothing.
-  blocks: Int = 0,
-  pub readonly charge: F64 = 0.0,
-  charge_sum: F64 = 0.0,
-  volts_sum: F64 = 0.0,
-  // The back-EMF in the next few blocks.
-  coast: [F64; 3] = [0.0; 3],
-  coast_blocks: Size = 0,
+  blocks: Row = zeros,
+  pub readonly charge: Row = zeros,
+  charge_sum: Row = zeros,
+  volts_sum: Row = zeros,
+  // The back-EMF in the first two blocks after that.
+  first: Row = zeros,
+  second: Row = zeros,
+  // The lanes whose next block is part of the drive, or is each of the three that follow it.
+  driving: Mask = 0,
+  coasting: [Mask; 3] = [0; 3],
 }
 
 pub fn Pulse.new() -> Pulse { Pulse {} }
 
-pub fn Pulse.is_reading_coast(self) -> Bool { @stage is :coasting }
+pub inline fn Pulse.reading_coast(self) -> Mask { @coasting[0] | @coasting[1] | @coasting[2] }
 
-// Takes each block since the motor was at rest. Returns the resistance once, if it can be told.
-pub fn Pulse.add(edit self, volts: F64, amps: F64, is_driven: Bool, block_seconds: F64) -> F64? {
-  match @stage {
-    :driving => {
-      @blocks += 1
-      @charge_sum += @charge + 0.5 * amps
-      @charge += amps
-      @volts_sum += volts
-      if F64(@blocks) * block_seconds > longest_seconds {
-        @stage = :over
-      } else if not is_driven and amps.abs() < inrush_amps {
-        @stage = if @charge.abs() < inrush_amps { :over } else { :coasting }
-      }
+// Keeps measuring the motors that are `active`, and starts again on those that were at rest.
+// Returns whether any lane needs this block.
+pub inline fn Pulse.follow(edit self, active: Mask, woken: Mask) -> Bool {
+  @driving = (@driving & active) | woken
+  @driving | @reading_coast() != 0
+}
+
+// Takes the next block. Returns the lanes in which it's the last, so that they can be measured.
+pub inline fn Pulse.add(
+  edit self,
+  signals: Signals,
+  woken: Mask,
+  driven: Mask,
+  block_seconds: F64,
+) -> Mask {
+  Signals { volts, amps } = signals
+  for k in 0..lanes {
+    if has(woken, k) {
+      @blocks[k] = 0.0
+      @charge[k] = 0.0
+      @charge_sum[k] = 0.0
+      @volts_sum[k] = 0.0
     }
-    :coasting => {
-      @coast[@coast_blocks] = volts
-      @coast_blocks += 1
-      if @coast_blocks == @coast.size {
-        @stage = :over
-        return @resistance()
-      }
+
+    if has(@driving, k) {
+      @blocks[k] += 1.0
+      @charge_sum[k] += @charge[k] + 0.5 * amps[k]
+      @charge[k] += amps[k]
+      @volts_sum[k] += volts[k]
     }
-    :over => {}
+
+    if has(@coasting[0], k) { @first[k] = volts[k] }
+    if has(@coasting[1], k) { @second[k] = volts[k] }
   }
 
-  none
+  short = @driving & lanes_where(k => @blocks[k] * block_seconds <= longest_seconds)
+  cut = short & ~driven & lanes_where(k => amps[k].abs() < inrush_amps)
+  finished = @coasting[2]
+  @driving = short & ~cut
+  @coasting = [cut & lanes_where(k => @charge[k].abs() >= inrush_amps), @coasting[0], @coasting[1]]
+  finished
 }
 
-pub fn Pulse.has_clean_coast(self) -> Bool {
-  [first, second, third] = @coast
-  third * @charge.sign() > most_bend and (first - second).is_near(second - third, most_bend)
+// `third` is the back-EMF in the last block.
+pub inline fn Pulse.clean_coasts(self, third: Row) -> Mask {
+  lanes_where(k => {
+    forward = if @charge[k] < 0.0 { -third[k] } else { third[k] }
+    forward > most_bend and (@first[k] - @second[k]).is_near(@second[k] - third[k], most_bend)
+  })
 }
 
-fn Pulse.resistance(self) -> F64? {
-  // One block of drive may hardly coast. It has so little back-EMF that a rough figure will do.
-  if @blocks > 2 and not @has_clean_coast() { return none }
+// One block of drive may hardly coast. It has so little back-EMF that a rough figure will do.
+pub inline fn Pulse.briefest(self) -> Mask { lanes_where(k => @blocks[k] <= 2.0) }
 
-  blocks = F64(@blocks)
-  slowing = @coast[0] - @coast[1]
-  emf_per_charge = (@coast[0] + slowing * (blocks + 0.5)) / @charge
-  emf_sum = emf_per_charge * @charge_sum - 0.5 * slowing * blocks * blocks
-  (@volts_sum - emf_sum) / @charge
+pub inline fn Pulse.resistance(self, k: Lane) -> F64 {
+  blocks = @blocks[k]
+  slowing = @first[k] - @second[k]
+  emf_per_charge = (@first[k] + slowing * (blocks + 0.5)) / @charge[k]
+  emf_sum = emf_per_charge * @charge_sum[k] - 0.5 * slowing * blocks * blocks
+  (@volts_sum[k] - emf_sum) / @charge[k]
 }

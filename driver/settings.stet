@@ -3,6 +3,7 @@
 import ./bridge { block_size }
 import ./filter { Levels }
 import ./ledger { Span }
+import ./model { Timing }
 
 // Describes one kind of motor and louver. Distances are in ripples.
 pub data Settings {
@@ -141,6 +142,10 @@ fn most_drift_of(span: Span, open_degrees: F64) -> Size {
 
 fn check(name: Str, is_valid: Bool) {
   if not is_valid { fail BadSetting { name } }
+}
+
+pub inline fn Scale.timing(self) -> Timing {
+  Timing { free_ripples: @free_ripples, block_seconds: @block_seconds }
 }
 
 pub fn Scale.degrees(self, ripples: Int) -> F64 { F64(ripples) / F64(@span.travel) * @open_degrees }

@@ -14,7 +14,8 @@ import ./zero { Signals, Zero }
 
 pub type Tracker {
   zero: Zero,
-  counters: [Counter; lanes],
+  model: Model = Model.new(),
+  counters: [Counter; lanes] = [Counter.new(); lanes],
   tallies: [Tally; lanes] = [Tally {}; lanes],
   watch: Watch = Watch.new(),
   // Each motor's Pace.
@@ -27,30 +28,28 @@ pub type Tracker {
   still: [Mask; 3] = [0; 3],
 }
 
-pub fn Tracker.new(count: Size, scale: Scale) -> Tracker {
+pub fn Tracker.new(count: Size) -> Tracker {
   motors = lanes_where(k => k < count)
-  counter = Counter.new(Model.new(scale.free_ripples, scale.block_seconds))
-  Tracker { zero: Zero.new(motors), counters: [counter; lanes], motors }
+  Tracker { zero: Zero.new(motors), motors }
 }
 
 // Returns where the filters should listen next.
 pub inline fn Tracker.track(edit self, readings: Readings, driven: Mask, scale: Scale) -> Row {
   signals = @zero.correct(signals_of(readings, @motors, scale))
+  motion = @model.advance(signals, driven, scale.timing())
   for k in 0..lanes {
-    own = model.Signals { volts: signals.volts[k], amps: signals.amps[k] }
-    @tallies[k] = @counters[k].count(own, readings.ripples[k], has(driven, k))
+    @tallies[k] = @counters[k].count(edit @model, k, motion, readings.ripples[k], has(driven, k))
   }
 
-  emf = row_of(k => @counters[k].motion.emf)
   for k in 0..lanes {
-    pace = @pace(k).next(emf[k])
+    pace = @pace(k).next(motion.emf[k])
     @emf[k] = pace.emf
     @growth[k] = pace.growth
   }
 
-  @still = [lanes_where(k => @counters[k].is_at_rest()) & ~driven, @still[0], @still[1]]
-  @watch.check(signals, emf, driven, lanes_where(k => @tallies[k].observed != 0), scale)
-  row_of(k => band_center(@counters[k].motion.ripples, scale))
+  @still = [~(@model.active | driven), @still[0], @still[1]]
+  @watch.check(signals, motion.emf, driven, lanes_where(k => @tallies[k].observed != 0), scale)
+  row_of(k => band_center(motion.ripples[k], scale))
 }
 
 // Lanes that have no motor read as 0.

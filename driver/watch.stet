@@ -1,10 +1,9 @@
 // Notices when a driven motor has stalled, or has stopped making ripples.
 
 import ./counter { slowest_heard }
-import ./model { signal_floor }
 import ./rows { Lane, Mask, Row, at_least, has, lanes, lanes_where, zeros }
 import ./settings { Scale }
-import ./zero { Signals }
+import ./zero { Signals, signal_floor }
 
 pub type Alarm = stall | silence
 
