@@ -6,7 +6,7 @@
 import ./bridge { block_size }
 import ./ledger { Tally }
 import ./model { Model, Motion }
-import ./rows { Lane, has, lanes, only }
+import ./rows { Lane, Mask, Row, has, lanes, lanes_where, row_of, zeros }
 
 // Below this back-EMF, as a share of the supply, ripples are too faint and too close to mains hum.
 pub const slowest_heard = 0.25
@@ -24,7 +24,7 @@ const stray_weight = 0.05
 const most_strays = 0.3
 
 // Outside a lock, a ripple is believed after this many even spaces in a row.
-const streak_to_lock = 3
+const streak_to_lock = 3.0
 const shortest_space = 0.65
 const longest_space = 4.0
 
@@ -35,173 +35,255 @@ const pull = 0.4
 const ripples_per_calibration = 24.0
 
 // Compares counted ripples with the model's travel.
-data Run { counted: F64 = 0.0, predicted: F64 = 0.0 }
+data Run { counted: Row = zeros, predicted: Row = zeros }
 
-// Once there are enough ripples, returns how many were counted for each that was predicted.
-fn Run.add(edit self, counted: F64, predicted: F64) -> F64? {
-  @counted += counted
-  @predicted += predicted
-  if @counted < ripples_per_calibration { return none }
-  ratio = @counted / @predicted
-  self = Run {}
-  ratio
+// Returns the lanes that now have enough ripples, and how many were counted for each that was
+// predicted.
+inline fn Run.add(edit self, chosen: Mask, counted: Row, predicted: Row) -> (Mask, Row) {
+  for k in 0..lanes {
+    if has(chosen, k) {
+      @counted[k] += counted[k]
+      @predicted[k] += predicted[k]
+    }
+  }
+
+  full = lanes_where(k => @counted[k] >= ripples_per_calibration)
+  ratio = row_of(k => @counted[k] / @predicted[k])
+  @clear(full)
+  (full, ratio)
 }
+
+inline fn Run.clear(edit self, chosen: Mask) {
+  for k in 0..lanes {
+    if has(chosen, k) {
+      @counted[k] = 0.0
+      @predicted[k] = 0.0
+    }
+  }
+}
+
+// What has been counted since each lane's Tally was last taken. These are whole numbers, kept as
+// floats to spare converting them. `moved` is the sum of the observed and inferred ripples.
+data Tallies { moved: Row = zeros, observed: Row = zeros, doubt: Row = zeros, drift: Row = zeros }
 
 pub type Counter {
   // The model's travel since the last ripple that was tallied, and since the last one that the
   // filter found, whether or not it was believed.
-  phase: F64 = 0.0,
-  since_found: F64 = 0.0,
-  streak: Int = 0,
+  phase: Row = zeros,
+  since_found: Row = zeros,
+  streak: Row = zeros,
   // The direction of the last ripple that was believed, or 0 if there's been none.
-  direction: Int = 0,
-  // The current gap's doubt, the whole ripples of it that were tallied, and the ripples inferred.
-  gap_doubt: F64 = 0.0,
-  gap_charged: Int = 0,
-  gap_inferred: Int = 0,
+  direction: Row = zeros,
+  // The current gap's doubt, which isn't in `tallies` until it ends, and its inferred ripples.
+  gap_doubt: Row = zeros,
+  gap_inferred: Row = zeros,
   // The gaps since the lock began, which are exact, and the spaces between found ripples.
   gaps: Run = Run {},
   spaces: Run = Run {},
   // The share of recent ripples in a lock that were out of place.
-  stray_share: F64 = 0.0,
+  stray_share: Row = zeros,
   // The drift that hasn't been tallied. Unlike doubt, it's carried from one gap to the next.
-  drift: F64 = 0.0,
+  drift: Row = zeros,
+  tallies: Tallies = Tallies {},
 }
 
 pub fn Counter.new() -> Counter { Counter {} }
 
-// Bit n of `found` is set if the filter found a ripple at the block's sample n.
-pub fn Counter.count(
-  edit self,
-  edit model: Model,
-  k: Lane,
-  motion: Motion,
-  found: u32,
-  is_driven: Bool,
-) -> Tally {
-  var tally = Tally {}
-  if not has(model.active, k) { return tally }
-
-  @phase += motion.correction[k]
-  is_listening = is_driven and has(model.turning(), k) and motion.emf[k].abs() >= slowest_heard
-  var left = if is_listening { found } else { 0 }, elapsed = 0.0
-  while left != 0 {
-    at = F64(left.trailing_zeros()) / F64(block_size)
-    left &= left - 1
-    @travel(k, motion, at - elapsed)
-    elapsed = at
-    @consider_ripple(edit model, k, motion, edit tally)
+// What has been counted since `take_tally` was last called.
+pub fn Counter.tally(self, k: Lane) -> Tally {
+  Tally {
+    observed: to_count(@tallies.observed[k]),
+    inferred: to_count(@tallies.moved[k] - @tallies.observed[k]),
+    doubt: to_count(@tallies.doubt[k] + @doubt_of_gap(k)),
+    drift: to_count(@tallies.drift[k]),
   }
+}
 
-  @travel(k, motion, 1.0 - elapsed)
-  if not is_listening { @streak = 0 }
-
-  // A ripple that may still be heard isn't inferred until it's half a ripple overdue.
-  patience = if is_listening { 1.5 } else { 0.5 }
-  if @phase.abs() > patience {
-    missed = nearest(@phase - (patience - 0.5).copysign(@phase))
-    tally.inferred += missed
-    @gap_inferred += missed
-    @phase -= F64(missed)
-  }
-
-  @charge(@gap_doubt + jitter, edit tally)
-  @charge_drift(motion.drift[k], edit tally)
+pub fn Counter.take_tally(edit self, k: Lane) -> Tally {
+  tally = @tally(k)
+  @tallies.moved[k] = 0.0
+  @tallies.observed[k] = 0.0
+  @tallies.doubt[k] = -@doubt_of_gap(k)
+  @tallies.drift[k] = 0.0
   tally
 }
 
-// Moves on by a share of the latest block.
-fn Counter.travel(edit self, k: Lane, motion: Motion, share: F64) {
-  @phase += share * motion.ripples[k]
-  @since_found += share * motion.ripples[k]
-  @gap_doubt += share * motion.doubt[k]
+// The whole ripples of doubt that the current gap has come to. In a lock there are none.
+fn Counter.doubt_of_gap(self, k: Lane) -> F64 { (@gap_doubt[k] + jitter).floor() }
+
+fn to_count(ripples: F64) -> Int {
+  ripples.to_int() else panic("a block's signals are finite and bounded")
 }
 
-fn Counter.consider_ripple(
+// Bit n of `found` is set if the filter found a ripple at the block's sample n. Returns the lanes
+// in which one was believed.
+pub inline fn Counter.count(
   edit self,
   edit model: Model,
-  k: Lane,
   motion: Motion,
-  edit tally: Tally,
-) {
-  direction = if motion.emf[k] > 0.0 { 1 } else { -1 }
-  is_in_streak = @measure_space(edit model, k, @since_found * F64(direction))
-
-  whole = nearest(@phase)
-  miss = @phase - F64(whole)
-  is_in_lock = direction == @direction and @gap_doubt <= lock_limit
-  is_believed = if is_in_lock { whole * direction > 0 and miss.abs() <= gate } else { is_in_streak }
-  if is_in_lock { @watch_for_slip(not is_believed, edit tally) }
-  if not is_believed { return }
-
-  tally.observed += direction
-  tally.inferred += whole - direction
-  if is_in_lock {
-    @phase = (1.0 - pull) * miss
-    counted = F64((@gap_inferred + whole) * direction)
-    predicted = counted + pull * miss * F64(direction)
-    if @gaps.add(counted, predicted) is some(ratio) { model.calibrate(only(k), [ratio; lanes]) }
-  } else {
-    // The filter's lag puts a ripple at another angle of the rotor when it turns the other way.
-    reversal = if direction == @direction { 0.0 } else { 0.5 }
-    @charge(@gap_doubt + jitter + miss.abs() + reversal, edit tally)
-    @drift += miss.abs()
-    @phase = 0.0
-    @gaps = Run {}
+  found: [u32; lanes],
+  driven: Mask,
+) -> Mask {
+  listening = driven & model.turning() & lanes_where(k => motion.emf[k].abs() >= slowest_heard)
+  direction = row_of(k => if motion.emf[k] > 0.0 { 1.0 } else { -1.0 })
+  var left = [u32(0); lanes], elapsed = zeros, heard: Mask = 0
+  for k in 0..lanes {
+    left[k] = if has(listening, k) { found[k] } else { 0 }
   }
 
-  @direction = direction
-  @gap_doubt = 0.0
-  @gap_charged = 0
-  @gap_inferred = 0
+  for k in 0..lanes { @phase[k] += motion.correction[k] }
+
+  // Each pass takes every lane to its next ripple, or to the end of the block if it has no more.
+  loop {
+    at = row_of(k => F64(i32(left[k].trailing_zeros())) / F64(block_size))
+    @travel(motion, row_of(k => at[k] - elapsed[k]))
+    elapsed = at
+    at_ripple = lanes_where(k => left[k] != 0)
+    if at_ripple == 0 { break }
+    heard |= @consider_ripple(edit model, at_ripple, direction)
+    for k in 0..lanes { left[k] &= left[k] -% 1 }
+  }
+
+  @infer(model.active, listening)
+  @charge_drift(motion.drift)
+  for k in 0..lanes {
+    if has(model.active & ~listening, k) { @streak[k] = 0.0 }
+  }
+
+  heard
 }
 
-// Takes the model's travel since the last ripple that was found, and says whether this one ends a
-// streak. On a worn commutator no three ripples in a row may be sound, so it passes over one that
-// comes too soon, and allows for a few that are missing.
-fn Counter.measure_space(edit self, edit model: Model, k: Lane, space: F64) -> Bool {
-  if 0.0 <= space < shortest_space { return false }
-  @since_found = 0.0
-  whole = space.round_half_even()
-  if not (1.0 <= whole <= longest_space) {
-    @streak = 0
-    return false
+// Moves on by a share of the latest block.
+inline fn Counter.travel(edit self, motion: Motion, share: Row) {
+  for k in 0..lanes {
+    @phase[k] += share[k] * motion.ripples[k]
+    @since_found[k] += share[k] * motion.ripples[k]
+    @gap_doubt[k] += share[k] * motion.doubt[k]
+  }
+}
+
+// Returns the lanes whose ripple is believed.
+inline fn Counter.consider_ripple(
+  edit self,
+  edit model: Model,
+  at_ripple: Mask,
+  direction: Row,
+) -> Mask {
+  in_streak = @measure_space(edit model, at_ripple, direction)
+  whole = row_of(k => @phase[k].round_half_even())
+  miss = row_of(k => @phase[k] - whole[k])
+  in_lock = lanes_where(
+    k => has(at_ripple, k) and direction[k] == @direction[k] and @gap_doubt[k] <= lock_limit
+  )
+  in_place =
+    lanes_where(k => has(in_lock, k) and whole[k] * direction[k] > 0.0 and miss[k].abs() <= gate)
+  @watch_for_slip(in_lock, in_place)
+
+  counted = row_of(k => (@gap_inferred[k] + whole[k]) * direction[k])
+  predicted = row_of(k => counted[k] + pull * miss[k] * direction[k])
+  (full, ratio) = @gaps.add(in_place, counted, predicted)
+  model.calibrate(full, ratio)
+  for k in 0..lanes {
+    if has(in_place, k) { @phase[k] = (1.0 - pull) * miss[k] }
   }
 
+  locking = in_streak & ~in_lock
+  if locking != 0 { @begin_lock(locking, direction, miss) }
+
+  believed = in_place | locking
+  for k in 0..lanes {
+    if has(believed, k) {
+      @tallies.moved[k] += whole[k]
+      @tallies.observed[k] += direction[k]
+      @gap_doubt[k] = 0.0
+      @gap_inferred[k] = 0.0
+    }
+  }
+
+  believed
+}
+
+inline fn Counter.begin_lock(edit self, chosen: Mask, direction: Row, miss: Row) {
+  @gaps.clear(chosen)
+  for k in 0..lanes {
+    // The filter's lag puts a ripple at another angle of the rotor when it turns the other way.
+    reversal = if direction[k] == @direction[k] { 0.0 } else { 0.5 }
+    if has(chosen, k) {
+      @tallies.doubt[k] += (@gap_doubt[k] + jitter + miss[k].abs() + reversal).floor()
+      @drift[k] += miss[k].abs()
+      @phase[k] = 0.0
+      @direction[k] = direction[k]
+    }
+  }
+}
+
+// Takes the model's travel since the last ripple that was found, and returns the lanes in which
+// this one ends a streak. On a worn commutator no three ripples in a row may be sound, so it passes
+// over one that comes too soon, and allows for a few that are missing.
+inline fn Counter.measure_space(
+  edit self,
+  edit model: Model,
+  at_ripple: Mask,
+  direction: Row,
+) -> Mask {
+  space = row_of(k => @since_found[k] * direction[k])
+  whole = row_of(k => space[k].round_half_even())
+  measured = at_ripple & ~lanes_where(k => 0.0 <= space[k] and space[k] < shortest_space)
+  plausible = lanes_where(k => has(measured, k) and 1.0 <= whole[k] and whole[k] <= longest_space)
+  even = lanes_where(k => has(plausible, k) and (space[k] - whole[k]).abs() <= gate)
+
   // A model that's far out can't hold a lock on such a motor, so it first learns from the spaces.
-  if @spaces.add(whole, space) is some(ratio) { model.calibrate_roughly(only(k), [ratio; lanes]) }
-  @streak = if space.is_near(whole, gate) { @streak + 1 } else { 0 }
-  @streak >= streak_to_lock
+  (full, ratio) = @spaces.add(plausible, whole, space)
+  model.calibrate_roughly(full, ratio)
+  for k in 0..lanes {
+    if has(measured, k) {
+      @since_found[k] = 0.0
+      @streak[k] = if has(even, k) { @streak[k] + 1.0 } else { 0.0 }
+    }
+  }
+
+  lanes_where(k => has(even, k) and @streak[k] >= streak_to_lock)
 }
 
 // A ruined commutator makes so many false ripples that a lock can slip, and still find enough of
 // them in place to hold. So while many are out of place, every few of those cost a ripple of doubt.
-fn Counter.watch_for_slip(edit self, is_stray: Bool, edit tally: Tally) {
-  @stray_share += stray_weight * (F64(Int(is_stray)) - @stray_share)
-  if @stray_share <= most_strays { return }
-  tally.doubt += 1
-  tally.drift += 1
-  @stray_share -= 2.0 * stray_weight
-  @gaps = Run {}
+inline fn Counter.watch_for_slip(edit self, in_lock: Mask, in_place: Mask) {
+  for k in 0..lanes {
+    strays = if has(in_place, k) { 0.0 } else { 1.0 }
+    if has(in_lock, k) { @stray_share[k] += stray_weight * (strays - @stray_share[k]) }
+  }
+
+  slipping = lanes_where(k => has(in_lock, k) and @stray_share[k] > most_strays)
+  if slipping == 0 { return }
+  @gaps.clear(slipping)
+  for k in 0..lanes {
+    if has(slipping, k) {
+      @tallies.doubt[k] += 1.0
+      @tallies.drift[k] += 1.0
+      @stray_share[k] -= 2.0 * stray_weight
+    }
+  }
 }
 
-// Tallies the whole ripples of `doubt` that this gap hasn't been charged yet.
-fn Counter.charge(edit self, doubt: F64, edit tally: Tally) {
-  if doubt < F64(@gap_charged + 1) { return }
-  whole = nearest(doubt.floor())
-  tally.doubt += whole - @gap_charged
-  @gap_charged = whole
+inline fn Counter.infer(edit self, active: Mask, listening: Mask) {
+  for k in 0..lanes {
+    // A ripple that may still be heard isn't inferred until it's half a ripple overdue.
+    patience = if has(listening, k) { 1.0 } else { 0.0 }
+    due = if @phase[k] > 0.0 { @phase[k] - patience } else { @phase[k] + patience }
+    is_overdue = has(active, k) and @phase[k].abs() > patience + 0.5
+    missed = if is_overdue { due.round_half_even() } else { 0.0 }
+    @tallies.moved[k] += missed
+    @gap_inferred[k] += missed
+    @phase[k] -= missed
+  }
 }
 
 // A count only drifts outside a lock.
-fn Counter.charge_drift(edit self, drift: F64, edit tally: Tally) {
-  if @gap_doubt > lock_limit { @drift += drift }
-  if @drift < 1.0 { return }
-  whole = @drift.floor()
-  tally.drift += nearest(whole)
-  @drift -= whole
-}
-
-fn nearest(ripples: F64) -> Int {
-  ripples.round_half_even().to_int() else panic("a block's signals are finite and bounded")
+inline fn Counter.charge_drift(edit self, drift: Row) {
+  for k in 0..lanes {
+    if @gap_doubt[k] > lock_limit { @drift[k] += drift[k] }
+    whole = @drift[k].floor()
+    @tallies.drift[k] += whole
+    @drift[k] -= whole
+  }
 }

@@ -8,7 +8,8 @@ fn Trial.count(edit self, volts: F64, amps: F64, found: u32, is_driven: Bool) ->
   signals = Signals { volts: [volts; lanes], amps: [amps; lanes] }
   timing = Timing { free_ripples: @free_ripples, block_seconds: 0.0032 }
   motion = @model.advance(signals, u8(Int(is_driven)), timing)
-  @counter.count(edit @model, 0, motion, found, is_driven)
+  _ = @counter.count(edit @model, motion, [found; lanes], u8(Int(is_driven)))
+  @counter.take_tally(0)
 }
 
 // A motor that turns at one ripple a block, by a model that's exact when `volts` is 0.9.

@@ -4,7 +4,6 @@ import ./bridge { block_size }
 import ./counter { Counter, slowest_heard }
 import ./filter { Readings, fastest_tuning }
 import ./glide { Pace }
-import ./ledger { Tally }
 import ./louver { Report }
 import ./model { Model }
 import ./rows { Lane, Mask, Row, at_least, at_most, has, lanes, lanes_where, row_of, zeros }
@@ -15,8 +14,7 @@ import ./zero { Signals, Zero }
 pub type Tracker {
   zero: Zero,
   model: Model = Model.new(),
-  counters: [Counter; lanes] = [Counter.new(); lanes],
-  tallies: [Tally; lanes] = [Tally {}; lanes],
+  counter: Counter = Counter.new(),
   watch: Watch = Watch.new(),
   // Each motor's Pace.
   emf: Row = zeros,
@@ -37,10 +35,7 @@ pub fn Tracker.new(count: Size) -> Tracker {
 pub inline fn Tracker.track(edit self, readings: Readings, driven: Mask, scale: Scale) -> Row {
   signals = @zero.correct(signals_of(readings, @motors, scale))
   motion = @model.advance(signals, driven, scale.timing())
-  for k in 0..lanes {
-    @tallies[k] = @counters[k].count(edit @model, k, motion, readings.ripples[k], has(driven, k))
-  }
-
+  heard = @counter.count(edit @model, motion, readings.ripples, driven)
   for k in 0..lanes {
     pace = @pace(k).next(motion.emf[k])
     @emf[k] = pace.emf
@@ -48,7 +43,7 @@ pub inline fn Tracker.track(edit self, readings: Readings, driven: Mask, scale: 
   }
 
   @still = [~(@model.active | driven), @still[0], @still[1]]
-  @watch.check(signals, motion.emf, driven, lanes_where(k => @tallies[k].observed != 0), scale)
+  @watch.check(signals, motion.emf, driven, heard, scale)
   row_of(k => band_center(motion.ripples[k], scale))
 }
 
@@ -79,9 +74,9 @@ inline fn Tracker.pace(self, k: Lane) -> Pace { Pace { emf: @emf[k], growth: @gr
 
 inline fn Tracker.settled(self) -> Mask { @still[0] & @still[1] & @still[2] }
 
-pub fn Tracker.report(self, k: Lane, scale: Scale) -> Report {
+pub fn Tracker.report(edit self, k: Lane, scale: Scale) -> Report {
   Report {
-    tally: @tallies[k],
+    tally: @counter.take_tally(k),
     pace: @pace(k),
     alarm: @watch.alarm(k, scale),
     is_held: @watch.is_held(k),
