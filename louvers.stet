@@ -9,7 +9,7 @@ import ./driver/bridge
 import ./driver/filter { Filters }
 import ./driver/ledger { Ledger }
 import ./driver/louver { Louver }
-import ./driver/rows { lanes, lanes_where }
+import ./driver/rows { lanes }
 import ./driver/settings as configuration { Scale }
 import ./driver/tracker { Tracker }
 
@@ -87,9 +87,11 @@ pub fn Bank.update(edit self, currents: [i16], voltages: [i16]) {
   require currents.size == @size() * block_size, voltages.size == currents.size
   claim @size() == (old self).size()
   tested claim every motor in 0..@size() {
-    louver.follows(old @louvers[motor], @louvers[motor], @scale.span)
-      and louver.ends_in_line(old @louvers[motor], @louvers[motor], @scale)
-      and louver.waits_briefly(old @louvers[motor], @louvers[motor], @scale)
+    was = (old self).caught_up(motor)
+    now = @caught_up(motor)
+    louver.follows(was, now, @scale.span)
+      and louver.ends_in_line(was, now, @scale)
+      and louver.waits_briefly(was, now, @scale)
   }
 
   claim never allocates
@@ -101,11 +103,32 @@ pub fn Bank.update(edit self, currents: [i16], voltages: [i16]) {
 simd fn Bank.track(edit self) {
   for row in 0..@trackers.size {
     edit tracker = @trackers[row]
-    edit louvers = @louvers[row * lanes..min((row + 1) * lanes, @louvers.size)]
-    driven = lanes_where(k => k < louvers.size and louvers[k].heading is not none)
-    @filters.tune(row, tracker.track(@filters.readings(row), driven, @scale))
-    for k in 0..louvers.size { louvers[k].update(tracker.report(k, @scale), @scale) }
+    var due = tracker.track(edit @filters, row, @scale)
+    while due != 0 {
+      k = due.trailing_zeros()
+      tracker.wake(k, edit @louvers[row * lanes + k], @scale)
+      due &= due - 1
+    }
   }
+}
+
+// The louver as it will be once it has caught up on the blocks that it's sleeping through.
+fn Bank.caught_up(self, motor: Size) -> Louver {
+  tracker = @trackers[motor / lanes]
+  var one = @louvers[motor]
+  one.catch_up(tracker.tally(motor % lanes), tracker.blocks_slept(motor % lanes))
+  one
+}
+
+// The same for its ledger alone.
+fn Bank.books(self, motor: Size) -> Ledger {
+  var books = @louvers[motor].ledger
+  books.record(@trackers[motor / lanes].tally(motor % lanes))
+  books
+}
+
+fn Bank.command(edit self, motor: Size, give: fn(edit Louver)) {
+  @trackers[motor / lanes].command(motor % lanes, edit @louvers[motor], @scale, give)
 }
 
 // What the motor's bridge should do until the next update.
@@ -131,14 +154,14 @@ pub fn Bank.count(self, motor: Size) -> Count? {
   }
 
   claim if result is some(count) {
-    kept = @louvers[motor].ledger
+    kept = @books(motor)
     count.reference == kept.reference
       and count.observed == kept.observed
       and count.inferred == kept.inferred
       and count.uncertainty == kept.uncertainty
   }
 
-  books = @louvers[motor].ledger
+  books = @books(motor)
   if books.standing is not :known { return none }
   Count {
     position: books.position(),
@@ -161,43 +184,46 @@ pub fn Bank.angle(self, motor: Size) -> Angle? {
 // other goes by way of an end stop if the louver may have drifted out of line.
 pub fn Bank.move_to(edit self, motor: Size, degrees: F64) fails Refusal {
   require motor < @size()
-  claim same_books(old self, self)
+  tested claim same_books(old self, self)
 
   if not (0.0 <= degrees <= @scale.open_degrees) { fail :angle_out_of_range }
   if @louvers[motor].ledger.standing is not :known { fail :position_unknown }
   target = @scale.ripples(degrees).round().to_int() else panic("it's within the travel")
-  @louvers[motor].move_to(target, @scale.span)
+  span = @scale.span
+  @command(motor, (edit one) => one.move_to(target, span))
 }
 
 // Drives to the nearer end stop, to renew the reference. If the position is unknown, it drives open
 // and then closed, and only accepts the two stalls as stops if they're a full travel apart.
 pub fn Bank.home(edit self, motor: Size) {
   require motor < @size()
-  claim same_books(old self, self)
+  tested claim same_books(old self, self)
 
-  @louvers[motor].home(@scale.span)
+  span = @scale.span
+  @command(motor, (edit one) => one.home(span))
 }
 
 // Switches the motor off and drops its position, as after the louver has been turned by hand.
 pub fn Bank.forget(edit self, motor: Size) {
   require motor < @size()
 
-  @louvers[motor].forget()
+  @command(motor, (edit one) => one.forget())
 }
 
 // Switches the motor off. Its coast is still counted.
 pub fn Bank.stop(edit self, motor: Size) {
   require motor < @size()
-  claim same_books(old self, self) and @drive(motor) is :off
+  tested claim same_books(old self, self)
+  claim @drive(motor) is :off
 
-  @louvers[motor].stop()
+  @command(motor, (edit one) => one.stop())
 }
 
 // Says that no louver has gained or lost a position, and that no position's count has changed.
 spec fn same_books(was: Bank, now: Bank) -> Bool {
   now.louvers.size == was.louvers.size and every motor in 0..now.louvers.size {
-    before = was.louvers[motor].ledger
-    after = now.louvers[motor].ledger
+    before = was.books(motor)
+    after = now.books(motor)
     after == before or (before.standing is not :known and after.standing is not :known)
   }
 }

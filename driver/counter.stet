@@ -99,6 +99,8 @@ pub fn Counter.tally(self, k: Lane) -> Tally {
   }
 }
 
+pub inline fn Counter.moved(self) -> Row { @tallies.moved }
+
 pub fn Counter.take_tally(edit self, k: Lane) -> Tally {
   tally = @tally(k)
   @tallies.moved[k] = 0.0

@@ -2,18 +2,25 @@
 // so a coast's length goes as the square of the back-EMF that it starts from.
 
 import ./ledger { End }
-import ./rows { at_least, at_most }
+import ./rows { Lane, Row, at_least, at_most, lanes, zeros }
 
 // A cut at less than this back-EMF ends a short pulse, while the motor is still speeding up.
 const pulse_emf = 0.5
 
 // The size of the back-EMF in the latest block, and how much that had grown.
-pub data Pace { emf: F64 = 0.0, growth: F64 = 0.0 }
+pub data Pace { emf: F64, growth: F64 }
 
-pub inline fn Pace.next(self, emf: F64) -> Pace {
-  // Growth is used to look a block ahead, so a glitch in the voltage mustn't count for much.
-  Pace { emf: emf.abs(), growth: at_most(at_least(emf.abs() - @emf, 0.0), 0.25) }
+pub data Paces { emf: Row = zeros, growth: Row = zeros }
+
+pub inline fn Paces.follow(edit self, emf: Row) {
+  for k in 0..lanes {
+    // Growth is used to look a block ahead, so a glitch in the voltage mustn't count for much.
+    @growth[k] = at_most(at_least(emf[k].abs() - @emf[k], 0.0), 0.25)
+    @emf[k] = emf[k].abs()
+  }
 }
+
+pub inline fn Paces.at(self, k: Lane) -> Pace { Pace { emf: @emf[k], growth: @growth[k] } }
 
 inline fn Pace.emf_now(self) -> F64 { @emf + 0.5 * @growth }
 
@@ -46,6 +53,8 @@ pub fn Glide.coast(self, heading: End) -> Coast {
 pub fn Glide.start_coast(edit self, heading: End, position: Int, pace: Pace) {
   @cut = Cut { heading, position, emf: pace.emf_now() }
 }
+
+pub fn Glide.is_coasting(self) -> Bool { @cut is not none }
 
 pub fn Glide.abandon_coast(edit self) { @cut = none }
 

@@ -4,6 +4,7 @@ import ./bridge { Drive }
 import ./glide { Glide, Pace }
 import ./ledger { End, Ledger, Span, Tally }
 import ./settings { Scale }
+import ./waker { Aim, Standby }
 import ./watch { Alarm }
 
 // After any status but `moving`, the motor stays off until it's given another command.
@@ -121,6 +122,28 @@ fn Louver.halt(edit self, status: Status) {
   @status = status
 }
 
+// Says what `update` has to be called for. In any other block it would only do as `catch_up` does.
+pub fn Louver.standby(self, scale: Scale) -> Standby {
+  heading = @heading else {
+    if @status is not :moving { return Standby { awaits_rest: @glide.is_coasting() } }
+    return Standby { awaits_rest: true, most_blocks: scale.wait_blocks - @waited_blocks }
+  }
+
+  driving = Standby { drive: @drive(), most_ripples: @room(heading, scale.span) }
+  match @goal {
+    :reach(_) if @visit is :under_way => driving
+    :reach(target) => Standby { ..driving, aim: @aim(heading, target) }
+    :seat(end) if end == heading => driving
+    :seat(_) | :stay => Standby { ..driving, most_blocks: 0 }
+  }
+}
+
+// Enters the blocks that it has slept through.
+pub fn Louver.catch_up(edit self, tally: Tally, blocks: Size) {
+  @ledger.record(tally)
+  if @is_waiting() { @waited_blocks += blocks }
+}
+
 pub fn Louver.update(edit self, report: Report, scale: Scale) {
   claim follows(old self, self, scale.span)
   claim ends_in_line(old self, self, scale)
@@ -132,7 +155,7 @@ pub fn Louver.update(edit self, report: Report, scale: Scale) {
       some(:stall) => @handle_stall(heading, scale.span)
       some(:silence) => @halt(:no_ripples)
       // While a motor is held, the model may creep. That's left for the stall to settle.
-      none => if not report.is_held and @has_overrun(heading, scale.span) {
+      none => if not report.is_held and @room(heading, scale.span) < 0 {
         @ledger = Ledger.unknown()
         @halt(:overran)
       }
@@ -179,8 +202,9 @@ fn Louver.handle_stall(edit self, heading: End, span: Span) {
   }
 }
 
-fn Louver.has_overrun(self, heading: End, span: Span) -> Bool {
-  (@ledger.position() - span.position_of(heading)) * heading.sign > span.window
+// How much further it can go without having overrun.
+fn Louver.room(self, heading: End, span: Span) -> Int {
+  span.window - (@ledger.position() - span.position_of(heading)) * heading.sign
 }
 
 // What one block may do to a louver, whatever its samples are.
@@ -229,8 +253,8 @@ fn Louver.steer(edit self, report: Report, scale: Scale) {
       :stay => true
       :reach(_) if @visit is :under_way => false
       :reach(target) => {
-        remaining = @aim((target - position) * heading.sign)
-        @glide.coast(heading).should_cut(report.pace, F64(remaining), scale.free_ripples)
+        aim = @aim(heading, target)
+        aim.coast.should_cut(report.pace, F64(aim.remaining), scale.free_ripples)
       }
       :seat(end) => end != heading
     }
@@ -253,9 +277,10 @@ fn Louver.steer(edit self, report: Report, scale: Scale) {
 }
 
 // Pulses can jump to and fro across a target, so the later tries then aim a ripple short.
-fn Louver.aim(self, remaining: Int) -> Int {
+fn Louver.aim(self, heading: End, target: Int) -> Aim {
+  remaining = (target - @ledger.position()) * heading.sign
   is_hunting = @tries.sum() > max_tries / 2 and @tries.all(count => count > 0)
-  if is_hunting { remaining - 1 } else { remaining }
+  Aim { remaining: remaining - Int(is_hunting), coast: @glide.coast(heading) }
 }
 
 fn Louver.approach(edit self, distance: Int, scale: Scale) {

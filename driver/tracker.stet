@@ -1,13 +1,16 @@
 // Works out what a row of motors did in each block. Each one's louver decides what that means.
 
+import hint
 import ./bridge { block_size }
 import ./counter { Counter, slowest_heard }
-import ./filter { Readings, fastest_tuning }
-import ./glide { Pace }
-import ./louver { Report }
+import ./filter { Filters, Readings, fastest_tuning }
+import ./glide { Paces }
+import ./ledger { Tally }
+import ./louver { Louver, Report }
 import ./model { Model }
 import ./rows { Lane, Mask, Row, at_least, at_most, has, lanes, lanes_where, row_of, zeros }
 import ./settings { Scale }
+import ./waker { Waker }
 import ./watch { Watch }
 import ./zero { Signals, Zero }
 
@@ -16,9 +19,8 @@ pub type Tracker {
   model: Model = Model.new(),
   counter: Counter = Counter.new(),
   watch: Watch = Watch.new(),
-  // Each motor's Pace.
-  emf: Row = zeros,
-  growth: Row = zeros,
+  waker: Waker = Waker.new(),
+  paces: Paces = Paces {},
   // The lanes that have a motor.
   motors: Mask,
   // The motors that were still in each of the last three blocks. One is only started after that
@@ -31,20 +33,19 @@ pub fn Tracker.new(count: Size) -> Tracker {
   Tracker { zero: Zero.new(motors), motors }
 }
 
-// Returns where the filters should listen next.
-pub inline fn Tracker.track(edit self, readings: Readings, driven: Mask, scale: Scale) -> Row {
+// Takes the block that `filters` has just run, and retunes them. Returns the louvers to wake.
+pub inline fn Tracker.track(edit self, edit filters: Filters, row: Size, scale: Scale) -> Mask {
+  readings = filters.readings(row)
+  driven = @waker.driven
   signals = @zero.correct(signals_of(readings, @motors, scale))
   motion = @model.advance(signals, driven, scale.timing())
+  filters.tune(row, row_of(k => band_center(motion.ripples[k], scale)))
   heard = @counter.count(edit @model, motion, readings.ripples, driven)
-  for k in 0..lanes {
-    pace = @pace(k).next(motion.emf[k])
-    @emf[k] = pace.emf
-    @growth[k] = pace.growth
-  }
-
+  @paces.follow(motion.emf)
   @still = [~(@model.active | driven), @still[0], @still[1]]
   @watch.check(signals, motion.emf, driven, heard, scale)
-  row_of(k => band_center(motion.ripples[k], scale))
+  due = @waker.check(@counter.moved(), @paces, @settled(), scale.free_ripples)
+  (due | @watch.alarmed(scale)) & @motors
 }
 
 // Lanes that have no motor read as 0.
@@ -70,17 +71,39 @@ inline fn band_center(ripples: F64, scale: Scale) -> F64 {
   at_most(at_least(ripples.abs() / F64(block_size), slowest), fastest_tuning)
 }
 
-inline fn Tracker.pace(self, k: Lane) -> Pace { Pace { emf: @emf[k], growth: @growth[k] } }
-
 inline fn Tracker.settled(self) -> Mask { @still[0] & @still[1] & @still[2] }
 
-pub fn Tracker.report(edit self, k: Lane, scale: Scale) -> Report {
-  Report {
+// What lane k's louver has yet to catch up on.
+pub fn Tracker.tally(self, k: Lane) -> Tally { @counter.tally(k) }
+
+pub fn Tracker.blocks_slept(self, k: Lane) -> Size { @waker.blocks[k] }
+
+// Lets lane k's louver decide on the latest block.
+pub fn Tracker.wake(edit self, k: Lane, edit louver: Louver, scale: Scale) {
+  hint.no_inline()
+  report = Report {
     tally: @counter.take_tally(k),
-    pace: @pace(k),
+    pace: @paces.at(k),
     alarm: @watch.alarm(k, scale),
     is_held: @watch.is_held(k),
     is_open_circuit: @watch.is_open_circuit(k),
     is_settled: has(@settled(), k),
   }
+
+  louver.catch_up(Tally {}, @blocks_slept(k) - 1)
+  louver.update(report, scale)
+  @waker.set(k, louver.standby(scale))
+}
+
+// Brings lane k's louver up to date for a command, which may change what it's woken for.
+pub fn Tracker.command(
+  edit self,
+  k: Lane,
+  edit louver: Louver,
+  scale: Scale,
+  give: fn(edit Louver),
+) {
+  louver.catch_up(@counter.take_tally(k), @blocks_slept(k))
+  give(edit louver)
+  @waker.set(k, louver.standby(scale))
 }

@@ -27,6 +27,10 @@ pub inline fn Watch.alarm(self, k: Lane, scale: Scale) -> Alarm? {
   if @is_stalled(k, scale) { :stall } else if @is_silent(k, scale) { :silence } else { none }
 }
 
+pub inline fn Watch.alarmed(self, scale: Scale) -> Mask {
+  lanes_where(k => @is_stalled(k, scale)) | lanes_where(k => @is_silent(k, scale))
+}
+
 inline fn Watch.is_stalled(self, k: Lane, scale: Scale) -> Bool { @held[k] >= scale.stall_seconds }
 
 inline fn Watch.is_silent(self, k: Lane, scale: Scale) -> Bool {

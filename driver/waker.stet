@@ -1,0 +1,81 @@
+// Finds the louvers that have something to decide. In most blocks a louver would only add to its
+// counts, so it sleeps, and catches up when it's woken.
+
+import ./bridge { Drive }
+import ./glide { Coast, Paces }
+import ./rows { Lane, Mask, Row, has, lanes, lanes_where, only, zeros }
+
+// A louver with this coast has to cut the power in time to stop `remaining` ripples further on.
+pub data Aim { remaining: Int, coast: Coast }
+
+// What a louver has to be woken for, besides an alarm. Waking it for nothing does no harm.
+pub data Standby {
+  drive: Drive = :off,
+  // How far it may be driven, and how many blocks it may sleep through.
+  most_ripples: Int = 0,
+  most_blocks: Size = longest_sleep,
+  aim: Aim? = none,
+  awaits_rest: Bool = false,
+}
+
+// The counter's tallies are floats. Taking them this often keeps them small enough to be exact.
+const longest_sleep = 1 << 20
+
+// A longer distance is shortened to this, since rounding it to a float might lengthen it.
+const longest_distance = 1 << 52
+
+// Holds a Standby for each lane.
+pub type Waker {
+  sign: Row = zeros,
+  most_ripples: Row = zeros,
+  remaining: Row = zeros,
+  reach: Row = zeros,
+  pulse_extra: Row = zeros,
+  most_blocks: [u32; lanes] = [longest_sleep; lanes],
+  // The blocks since each lane's Standby was set.
+  pub readonly blocks: [u32; lanes] = [0; lanes],
+  pub readonly driven: Mask = 0,
+  aiming: Mask = 0,
+  pub readonly awaiting_rest: Mask = 0,
+}
+
+pub fn Waker.new() -> Waker { Waker {} }
+
+pub inline fn Waker.set(edit self, k: Lane, standby: Standby) {
+  @sign[k] = F64(standby.drive.sign)
+  @most_ripples[k] = F64(min(standby.most_ripples, longest_distance))
+  @most_blocks[k] = u32(min(standby.most_blocks, longest_sleep))
+  @blocks[k] = 0
+  if standby.aim is some(aim) {
+    @remaining[k] = F64(min(aim.remaining, longest_distance))
+    @reach[k] = aim.coast.reach
+    @pulse_extra[k] = aim.coast.pulse_extra
+  }
+
+  @driven = with_lane(@driven, k, standby.drive is not :off)
+  @aiming = with_lane(@aiming, k, standby.aim is not none)
+  @awaiting_rest = with_lane(@awaiting_rest, k, standby.awaits_rest)
+}
+
+inline fn with_lane(mask: Mask, k: Lane, is_in: Bool) -> Mask {
+  (mask & ~only(k)) | (Mask(Int(is_in)) << k)
+}
+
+// Counts a block, and returns the lanes to wake. `moved` is their travel since they were set.
+pub inline fn Waker.check(
+  edit self,
+  moved: Row,
+  paces: Paces,
+  settled: Mask,
+  free_ripples: F64,
+) -> Mask {
+  for k in 0..lanes { @blocks[k] = @blocks[k] +% 1 }
+  overslept = lanes_where(k => @blocks[k] > @most_blocks[k])
+  too_far = lanes_where(k => moved[k] * @sign[k] > @most_ripples[k])
+  arriving = lanes_where(k => {
+    coast = Coast { reach: @reach[k], pulse_extra: @pulse_extra[k] }
+    coast.should_cut(paces.at(k), @remaining[k] - moved[k] * @sign[k], free_ripples)
+  })
+
+  overslept | (too_far & @driven) | (arriving & @aiming) | (settled & @awaiting_rest)
+}
