@@ -97,11 +97,13 @@ pub fn Bank.update(edit self, currents: [i16], voltages: [i16]) {
   claim never allocates
 
   @filters.run(currents, voltages)
-  @track()
+  @track(currents, voltages)
 }
 
-simd fn Bank.track(edit self) {
+simd fn Bank.track(edit self, currents: [i16], voltages: [i16]) {
   for row in 0..@trackers.size {
+    prefetch(currents, row)
+    prefetch(voltages, row)
     edit tracker = @trackers[row]
     var due = tracker.track(edit @filters, row, @scale)
     while due != 0 {
@@ -111,6 +113,19 @@ simd fn Bank.track(edit self) {
     }
   }
 }
+
+// Blocks often lie one after another, in a ring or a recording, and then this spares the filter
+// from waiting for memory. Two blocks on is still the next if currents and voltages alternate.
+// Otherwise it only wastes a little cache. Each row fetches its share, so that the fetches overlap
+// its work.
+inline fn prefetch(samples: [i16], row: Size) {
+  share = lanes * block_size
+  for at in 0..share by samples_per_cache_line {
+    samples.prefetch(2 * samples.size + row * share + at)
+  }
+}
+
+const samples_per_cache_line = 32
 
 // The louver as it will be once it has caught up on the blocks that it's sleeping through.
 fn Bank.caught_up(self, motor: Size) -> Louver {
