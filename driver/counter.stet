@@ -182,27 +182,33 @@ inline fn Counter.consider_ripple(
   @watch_for_slip(in_lock, in_place)
 
   counted = row_of(k => (@gap_inferred[k] + whole[k]) * direction[k])
-  predicted = row_of(k => counted[k] + pull * miss[k] * direction[k])
+  predicted = row_of(k => (pull * miss[k]).mul_add(direction[k], counted[k]))
   (full, ratio) = @gaps.add(in_place, counted, predicted)
   model.calibrate(full, ratio)
+
   for k in 0..lanes {
     if has(in_place, k) { @phase[k] = (1.0 - pull) * miss[k] }
   }
 
+  @believe(in_place, whole, direction)
   locking = in_streak & ~in_lock
-  if locking != 0 { @begin_lock(locking, direction, miss) }
+  if locking != 0 {
+    @begin_lock(locking, direction, miss)
+    @believe(locking, whole, direction)
+  }
 
-  believed = in_place | locking
+  in_place | locking
+}
+
+inline fn Counter.believe(edit self, chosen: Mask, whole: Row, direction: Row) {
   for k in 0..lanes {
-    if has(believed, k) {
+    if has(chosen, k) {
       @tallies.moved[k] += whole[k]
       @tallies.observed[k] += direction[k]
       @gap_doubt[k] = 0.0
       @gap_inferred[k] = 0.0
     }
   }
-
-  believed
 }
 
 inline fn Counter.begin_lock(edit self, chosen: Mask, direction: Row, miss: Row) {
@@ -230,15 +236,18 @@ inline fn Counter.measure_space(
 ) -> Mask {
   space = row_of(k => @since_found[k] * direction[k])
   whole = row_of(k => space[k].round_half_even())
-  measured = at_ripple & ~lanes_where(k => 0.0 <= space[k] and space[k] < shortest_space)
-  plausible = lanes_where(k => has(measured, k) and 1.0 <= whole[k] and whole[k] <= longest_space)
+  late = lanes_where(k => has(at_ripple, k) and space[k] >= shortest_space)
+  backward = lanes_where(k => has(at_ripple, k) and space[k] < 0.0)
+
+  // The longest space is even, so half a ripple more still rounds to it.
+  plausible = lanes_where(k => has(late, k) and space[k] <= longest_space + 0.5)
   even = lanes_where(k => has(plausible, k) and (space[k] - whole[k]).abs() <= gate)
 
   // A model that's far out can't hold a lock on such a motor, so it first learns from the spaces.
   (full, ratio) = @spaces.add(plausible, whole, space)
   model.calibrate_roughly(full, ratio)
   for k in 0..lanes {
-    if has(measured, k) {
+    if has(late, k) or has(backward, k) {
       @since_found[k] = 0.0
       @streak[k] = if has(even, k) { @streak[k] + 1.0 } else { 0.0 }
     }

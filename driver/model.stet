@@ -53,13 +53,14 @@ const fine_resistance = Measurement {
 
 const rough_resistance = Measurement { ..fine_resistance, calm_error: 0.08 }
 
-// A measurement that's far out of tolerance is a glitch.
+// A measurement that's far out of tolerance is a glitch. Each weight is a power of two, so fusing
+// its product with the sum changes no answer.
 inline fn Estimate.learn(edit self, chosen: Mask, measured: Row, kind: Measurement) {
   for k in 0..lanes {
     if has(chosen, k) and (measured[k] - 1.0).abs() <= 1.5 * kind.of.tolerance {
-      @value[k] += kind.weight * (measured[k] - @value[k])
-      @error[k] += kind.weight * (kind.error - @error[k])
-      @calm_error[k] += kind.weight * (kind.calm_error - @calm_error[k])
+      @value[k] = kind.weight.mul_add(measured[k] - @value[k], @value[k])
+      @error[k] = kind.weight.mul_add(kind.error - @error[k], @error[k])
+      @calm_error[k] = kind.weight.mul_add(kind.calm_error - @calm_error[k], @calm_error[k])
     }
   }
 }
@@ -243,7 +244,7 @@ pub inline fn Model.calibrate(edit self, chosen: Mask, ratio: Row) {
 
 // The same for a count that may have slipped, which is only used for want of a better one.
 pub inline fn Model.calibrate_roughly(edit self, chosen: Mask, ratio: Row) {
-  wanting = chosen & lanes_where(k => @gain.error[k] >= rough_gain.error)
+  wanting = lanes_where(k => has(chosen, k) and @gain.error[k] >= rough_gain.error)
   if wanting != 0 {
     @gain.learn(wanting, row_of(k => @gain.value[k] * ratio[k]), rough_gain)
   }
