@@ -4,7 +4,7 @@
 
 import ./pulse { Pulse }
 import ./rows { Lane, Mask, Row, at_most, has, lanes, lanes_where, row_of, zeros }
-import ./zero { Signals, signal_floor }
+import ./zero { Signals }
 
 // What the model makes of a block. `emf` is a share of the nominal supply, and the rest are
 // ripples. `doubt` bounds the error in `ripples`, and `drift` bounds it for a motor that only
@@ -98,8 +98,7 @@ const start_blocks = 4.0
 inline fn Start.add(edit self, signals: Signals, woken: Mask) -> Mask {
   Signals { volts, amps } = signals
   risen = @risen & ~woken
-  inrush = lanes_where(k => amps[k].abs() >= signal_floor)
-    & (woken | lanes_where(k => @blocks_rising[k] < start_blocks))
+  inrush = signals.with_current() & (woken | lanes_where(k => @blocks_rising[k] < start_blocks))
   for k in 0..lanes {
     if has(woken, k) {
       @charge[k] = 0.0
@@ -159,12 +158,17 @@ pub fn Model.new() -> Model { Model {} }
 
 pub inline fn Model.turning(self) -> Mask { @active & ~@starting }
 
+// This is all that `advance` does while every motor stays at rest.
+pub inline fn Model.age(edit self, seconds: F64) {
+  @gain.age(gain_constant, seconds)
+  @resistance.age(resistance_constant, seconds)
+}
+
 pub inline fn Model.advance(edit self, signals: Signals, driven: Mask, timing: Timing) -> Motion {
   Signals { volts, amps } = signals
-  @gain.age(gain_constant, timing.block_seconds)
-  @resistance.age(resistance_constant, timing.block_seconds)
-  with_current = lanes_where(k => amps[k].abs() >= signal_floor)
-  active = with_current | lanes_where(k => volts[k].abs() >= signal_floor) | @pulse.reading_coast()
+  @age(timing.block_seconds)
+  with_current = signals.with_current()
+  active = with_current | signals.with_voltage() | @pulse.reading_coast()
   woken = active & ~@active
   @active = active
 

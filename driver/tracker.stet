@@ -38,6 +38,11 @@ pub inline fn Tracker.track(edit self, edit filters: Filters, row: Size, scale: 
   readings = filters.readings(row)
   driven = @waker.driven
   signals = @zero.correct(signals_of(readings, @motors, scale))
+  if @is_idle() and signals.with_current() | signals.with_voltage() == 0 {
+    @model.age(scale.block_seconds)
+    return 0
+  }
+
   motion = @model.advance(signals, driven, scale.timing())
   filters.tune(row, row_of(k => band_center(motion.ripples[k], scale)))
   heard = @counter.count(edit @model, motion, readings.ripples, driven)
@@ -72,6 +77,9 @@ inline fn band_center(ripples: F64, scale: Scale) -> F64 {
 }
 
 inline fn Tracker.settled(self) -> Mask { @still[0] & @still[1] & @still[2] }
+
+// Once every motor has settled and no louver is waiting, a quiet block only ages the model.
+inline fn Tracker.is_idle(self) -> Bool { ~@settled() | @waker.driven | @waker.awaiting_rest == 0 }
 
 // What lane k's louver has yet to catch up on.
 pub fn Tracker.tally(self, k: Lane) -> Tally { @counter.tally(k) }

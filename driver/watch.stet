@@ -3,7 +3,7 @@
 import ./counter { slowest_heard }
 import ./rows { Lane, Mask, Row, at_least, has, lanes, lanes_where, zeros }
 import ./settings { Scale }
-import ./zero { Signals, signal_floor }
+import ./zero { Signals }
 
 pub type Alarm = stall | silence
 
@@ -49,7 +49,7 @@ pub inline fn Watch.check(
   // stop.
   powered = lanes_where(k => signals.volts[k].abs() >= 0.5)
   @powered = driven & (@powered | powered)
-  @conducting = driven & (@conducting | lanes_where(k => signals.amps[k].abs() >= signal_floor))
+  @conducting = driven & (@conducting | signals.with_current())
 
   unheard = driven & ~heard
   for k in 0..lanes {

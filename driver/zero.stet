@@ -5,14 +5,22 @@
 // fixed, since a zero that followed the readings would hide a louver that the wind turns slowly.
 
 import hint
-import ./rows { Lane, Mask, Row, has, lanes, only, row_of, zeros }
+import ./rows { Lane, Mask, Row, has, lanes, lanes_where, only, row_of, zeros }
 
 // A block's means. `volts` is a share of the nominal supply, and `amps` of the nominal stall
 // current.
 pub data Signals { volts: Row = zeros, amps: Row = zeros }
 
 // Below this share of their nominal values, the signals may be only noise, or a zero that's out.
-pub const signal_floor = 0.01
+const signal_floor = 0.01
+
+pub inline fn Signals.with_current(self) -> Mask {
+  lanes_where(k => @amps[k].abs() >= signal_floor)
+}
+
+pub inline fn Signals.with_voltage(self) -> Mask {
+  lanes_where(k => @volts[k].abs() >= signal_floor)
+}
 
 // A reading may be off by this share of the supply, or of the stall current.
 const largest_offset = 0.03
