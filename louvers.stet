@@ -151,7 +151,7 @@ pub fn Bank.drive(self, motor: Size) -> Drive {
   require motor < @size()
   claim @status(motor) is :moving or result is :off
 
-  @louvers[motor].drive()
+  @louvers[motor].drive
 }
 
 pub fn Bank.status(self, motor: Size) -> Status {

@@ -40,11 +40,10 @@ pub type Louver {
   pub readonly ledger: Ledger,
   pub readonly status: Status = :idle,
   pub readonly end_stops: Size = 0,
-  // The end that the motor is being driven toward.
-  pub readonly heading: End? = none,
+  pub readonly drive: Drive = :off,
   goal: Goal = :stay,
   // The tries that this command has had, toward each end.
-  tries: [Int; 2] = [0, 0],
+  tries: [u8; 2] = [0, 0],
   visit: Visit = :not_yet,
   // The end that it was heading for when it was obstructed, until a command next ends at a stop.
   blocked_end: End? = none,
@@ -53,18 +52,17 @@ pub type Louver {
   glide: Glide,
 }
   // A motor is only powered while a command is under way.
-  claim @status is :moving or (@heading is none and @goal is :stay)
+  claim @status is :moving or (@drive is :off and @goal is :stay)
 
 pub fn Louver.new(ledger: Ledger, scale: Scale) -> Louver {
   Louver { ledger, glide: Glide.new(scale.coast) }
 }
 
-pub fn Louver.drive(self) -> Drive {
-  match @heading {
-    none => :off
-    some(:closed) => :closing
-    some(:open) => :opening
-  }
+// The end that the motor is being driven toward.
+table heading_of(drive: Drive) -> End? {
+  :off     => none
+  :closing => :closed
+  :opening => :open
 }
 
 // A move to either end drives into its stop, which renews the reference.
@@ -115,7 +113,7 @@ fn Louver.pursue(edit self, goal: Goal) {
 }
 
 fn Louver.halt(edit self, status: Status) {
-  @heading = none
+  @drive = :off
   @goal = :stay
   @visit = :not_yet
   @waited_blocks = 0
@@ -124,12 +122,12 @@ fn Louver.halt(edit self, status: Status) {
 
 // Says what `update` has to be called for. In any other block it would only do as `catch_up` does.
 pub fn Louver.standby(self, scale: Scale) -> Standby {
-  heading = @heading else {
+  heading = heading_of(@drive) else {
     if @status is not :moving { return Standby { awaits_rest: @glide.is_coasting() } }
     return Standby { awaits_rest: true, most_blocks: scale.wait_blocks - @waited_blocks }
   }
 
-  driving = Standby { drive: @drive(), most_ripples: @room(heading, scale.span) }
+  driving = Standby { drive: @drive, most_ripples: @room(heading, scale.span) }
   match @goal {
     :reach(_) if @visit is :under_way => driving
     :reach(target) => Standby { ..driving, aim: @aim(heading, target) }
@@ -150,7 +148,7 @@ pub fn Louver.update(edit self, report: Report, scale: Scale) {
   claim waits_briefly(old self, self, scale)
 
   @ledger.record(report.tally)
-  if @heading is some(heading) {
+  if heading_of(@drive) is some(heading) {
     match report.alarm {
       some(:stall) => @handle_stall(heading, scale.span)
       some(:silence) => @halt(:no_ripples)
@@ -167,7 +165,7 @@ pub fn Louver.update(edit self, report: Report, scale: Scale) {
   if @waited_blocks > scale.wait_blocks { @halt(:not_still) }
 }
 
-fn Louver.is_waiting(self) -> Bool { @status is :moving and @heading is none }
+fn Louver.is_waiting(self) -> Bool { @status is :moving and @drive is :off }
 
 fn Louver.handle_stall(edit self, heading: End, span: Span) {
   proved require @status is :moving
@@ -175,12 +173,12 @@ fn Louver.handle_stall(edit self, heading: End, span: Span) {
   spec was = old @ledger
   spec miss = (was.position() - span.position_of(heading)).abs()
 
-  claim @heading is none
+  claim @drive is :off
   claim if was.standing is :known and (miss > was.uncertainty or miss > span.window) {
     @status is :obstructed and @ledger == was and @end_stops == old @end_stops
   }
 
-  @heading = none
+  @drive = :off
   match @ledger.judge_stall(heading, span) {
     :obstruction => {
       @blocked_end = heading
@@ -214,12 +212,12 @@ pub spec fn follows(was: Louver, now: Louver, span: Span) -> Bool {
   keeps_books = after.standing is :known
     and after.reference == before.reference
     and after.uncertainty >= before.uncertainty
-  is_seated = was.heading is some(end)
+  is_seated = heading_of(was.drive) is some(end)
     and after.standing is :known
     and after.reference == span.position_of(end)
     and after.observed == 0
     and after.inferred == 0
-    and now.heading is none
+    and now.drive is :off
 
   (if now.end_stops != was.end_stops {
     is_seated and now.status is not :obstructed
@@ -241,14 +239,14 @@ pub spec fn ends_in_line(was: Louver, now: Louver, scale: Scale) -> Bool {
 
 // Each block that leaves a louver moving with its motor off is counted, up to a limit.
 pub spec fn waits_briefly(was: Louver, now: Louver, scale: Scale) -> Bool {
-  if now.status is :moving and now.drive() is :off {
+  if now.status is :moving and now.drive is :off {
     was.waited_blocks < now.waited_blocks <= scale.wait_blocks
   }
 }
 
 fn Louver.steer(edit self, report: Report, scale: Scale) {
   position = @ledger.position()
-  if @heading is some(heading) {
+  if heading_of(@drive) is some(heading) {
     should_cut = match @goal {
       :stay => true
       :reach(_) if @visit is :under_way => false
@@ -264,7 +262,7 @@ fn Louver.steer(edit self, report: Report, scale: Scale) {
       @halt(:no_ripples)
     } else if should_cut {
       @glide.start_coast(heading, position, report.pace)
-      @heading = none
+      @drive = :off
     }
   } else if report.is_settled {
     @glide.end_coast(position)
@@ -312,5 +310,5 @@ fn Louver.end_to_visit(self, span: Span) -> End {
 fn Louver.start(edit self, heading: End) {
   proved require @status is :moving
 
-  @heading = heading
+  @drive = if heading is :open { :opening } else { :closing }
 }

@@ -4,7 +4,7 @@
 // coast shows both, with no current to cloud them. That gives the back-EMF all through the pulse,
 // and the rest of the voltage was the drop across the winding. The units are the model's.
 
-import ./rows { Lane, Mask, Row, has, lanes, lanes_where, row_of, zeros }
+import ./rows { Lane, Mask, Row, has, lanes, lanes_where, zeros }
 import ./zero { Signals }
 
 // A longer drive isn't a pulse, since some of its ripples may have been counted.
@@ -28,12 +28,14 @@ pub type Pulse {
   second: Row = zeros,
   // The lanes whose next block is part of the drive, or is each of the three that follow it.
   driving: Mask = 0,
-  coasting: [Mask; 3] = [0; 3],
+  at_first: Mask = 0,
+  at_second: Mask = 0,
+  at_third: Mask = 0,
 }
 
 pub fn Pulse.new() -> Pulse { Pulse {} }
 
-pub inline fn Pulse.reading_coast(self) -> Mask { @coasting[0] | @coasting[1] | @coasting[2] }
+pub inline fn Pulse.reading_coast(self) -> Mask { @at_first | @at_second | @at_third }
 
 // Keeps measuring the motors that are `active`, and starts again on those that were at rest.
 // Returns whether any lane needs this block.
@@ -66,15 +68,17 @@ pub inline fn Pulse.add(
       @volts_sum[k] += volts[k]
     }
 
-    if has(@coasting[0], k) { @first[k] = volts[k] }
-    if has(@coasting[1], k) { @second[k] = volts[k] }
+    if has(@at_first, k) { @first[k] = volts[k] }
+    if has(@at_second, k) { @second[k] = volts[k] }
   }
 
   short = @driving & lanes_where(k => @blocks[k] * block_seconds <= longest_seconds)
   cut = short & ~driven & lanes_where(k => amps[k].abs() < inrush_amps)
-  finished = @coasting[2]
+  finished = @at_third
   @driving = short & ~cut
-  @coasting = [cut & lanes_where(k => @charge[k].abs() >= inrush_amps), @coasting[0], @coasting[1]]
+  @at_third = @at_second
+  @at_second = @at_first
+  @at_first = cut & lanes_where(k => @charge[k].abs() >= inrush_amps)
   finished
 }
 
