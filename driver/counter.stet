@@ -135,17 +135,17 @@ pub inline fn Counter.count(
 
   for k in 0..lanes { @phase[k] += motion.correction[k] }
 
-  // Each pass takes every lane to its next ripple, or to the end of the block if it has no more.
-  loop {
+  var at_ripple = lanes_where(k => left[k] != 0)
+  while at_ripple != 0 {
     at = row_of(k => F64(i32(left[k].trailing_zeros())) / F64(block_size))
     @travel(motion, row_of(k => at[k] - elapsed[k]))
     elapsed = at
-    at_ripple = lanes_where(k => left[k] != 0)
-    if at_ripple == 0 { break }
-    heard |= @consider_ripple(edit model, at_ripple, direction)
     for k in 0..lanes { left[k] &= left[k] -% 1 }
+    heard |= @consider_ripple(edit model, at_ripple, direction)
+    at_ripple = lanes_where(k => left[k] != 0)
   }
 
+  @travel(motion, row_of(k => 1.0 - elapsed[k]))
   @infer(model.active, listening)
   @charge_drift(motion.drift)
   for k in 0..lanes {
