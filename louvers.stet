@@ -41,6 +41,10 @@ Refusal is Shown {
 
 // Louvers of one kind, whose motors are sampled together. They're numbered from 0.
 pub type Bank { scale: Scale, filters: Filters, trackers: List<Tracker>, louvers: List<Louver> }
+  // Each tracker is watching for what its louvers need to be woken for.
+  tested claim @trackers.size == @louvers.size.ceil_div(lanes) and every motor in 0..@louvers.size {
+    @trackers[motor / lanes].is_set_for(motor % lanes, @louvers[motor].standby(@scale))
+  }
 
 // Starts with no positions, so each louver has to be homed.
 pub fn Bank.new(settings: Settings, motors: Size) -> Bank fails BadSetting {

@@ -2,7 +2,7 @@
 
 import ./bridge { Drive }
 import ./glide { Glide, Pace }
-import ./ledger { End, Ledger, Span, Tally }
+import ./ledger { End, Ledger, Span, Tally, has_added }
 import ./settings { Scale }
 import ./waker { Aim, Standby }
 import ./watch { Alarm }
@@ -67,6 +67,8 @@ table heading_of(drive: Drive) -> End? {
 
 // A move to either end drives into its stop, which renews the reference.
 pub fn Louver.move_to(edit self, target: Int, span: Span) {
+  claim @ledger == old @ledger
+
   @pursue(
     if target == 0 {
       :seat(:closed)
@@ -80,6 +82,9 @@ pub fn Louver.move_to(edit self, target: Int, span: Span) {
 
 // With no position, this sweeps to the open stop and then to the closed one.
 pub fn Louver.home(edit self, span: Span) {
+  claim @ledger == old @ledger
+    or (old @ledger.standing is not :known and @ledger.standing is not :known)
+
   if @ledger.standing is :known {
     @pursue(:seat(span.nearer_end(@ledger.position())))
   } else if @status is not :moving {
@@ -95,7 +100,11 @@ pub fn Louver.forget(edit self) {
   @halt(:idle)
 }
 
-pub fn Louver.stop(edit self) { @halt(:idle) }
+pub fn Louver.stop(edit self) {
+  claim @ledger == old @ledger
+
+  @halt(:idle)
+}
 
 fn Louver.pursue(edit self, goal: Goal) {
   claim @waited_blocks == old @waited_blocks
@@ -138,6 +147,9 @@ pub fn Louver.standby(self, scale: Scale) -> Standby {
 
 // Enters the blocks that it has slept through.
 pub fn Louver.catch_up(edit self, tally: Tally, blocks: Size) {
+  claim has_added(old @ledger, tally, @ledger)
+  claim @status == old @status and @drive == old @drive
+
   @ledger.record(tally)
   if @is_waiting() { @waited_blocks += blocks }
 }
@@ -156,11 +168,14 @@ pub fn Louver.update(edit self, report: Report, scale: Scale) {
       none => if not report.is_held and @room(heading, scale.span) < 0 {
         @ledger = Ledger.unknown()
         @halt(:overran)
+      } else {
+        @steer(heading, report, scale)
       }
     }
+  } else if report.is_settled {
+    @resume(scale)
   }
 
-  @steer(report, scale)
   @waited_blocks = if @is_waiting() { @waited_blocks + 1 } else { 0 }
   if @waited_blocks > scale.wait_blocks { @halt(:not_still) }
 }
@@ -244,33 +259,34 @@ pub spec fn waits_briefly(was: Louver, now: Louver, scale: Scale) -> Bool {
   }
 }
 
-fn Louver.steer(edit self, report: Report, scale: Scale) {
-  position = @ledger.position()
-  if heading_of(@drive) is some(heading) {
-    should_cut = match @goal {
-      :stay => true
-      :reach(_) if @visit is :under_way => false
-      :reach(target) => {
-        aim = @aim(heading, target)
-        aim.coast.should_cut(report.pace, F64(aim.remaining), scale.free_ripples)
-      }
-      :seat(end) => end != heading
+fn Louver.steer(edit self, heading: End, report: Report, scale: Scale) {
+  should_cut = match @goal {
+    :stay => true
+    :reach(_) if @visit is :under_way => false
+    :reach(target) => {
+      aim = @aim(heading, target)
+      aim.coast.should_cut(report.pace, F64(aim.remaining), scale.free_ripples)
     }
+    :seat(end) => end != heading
+  }
 
-    if should_cut and report.is_open_circuit {
-      // It only seemed to turn, and a short move is over before its silence would be noticed.
-      @halt(:no_ripples)
-    } else if should_cut {
-      @glide.start_coast(heading, position, report.pace)
-      @drive = :off
-    }
-  } else if report.is_settled {
-    @glide.end_coast(position)
-    match @goal {
-      :stay => {}
-      :reach(target) => @approach(target - position, scale)
-      :seat(end) => @start(end)
-    }
+  if should_cut and report.is_open_circuit {
+    // It only seemed to turn, and a short move is over before its silence would be noticed.
+    @halt(:no_ripples)
+  } else if should_cut {
+    @glide.start_coast(heading, @ledger.position(), report.pace)
+    @drive = :off
+  }
+}
+
+// Goes on with the command, now that the louver is still.
+fn Louver.resume(edit self, scale: Scale) {
+  position = @ledger.position()
+  @glide.end_coast(position)
+  match @goal {
+    :stay => {}
+    :reach(target) => @approach(target - position, scale)
+    :seat(end) => @start(end)
   }
 }
 

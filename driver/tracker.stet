@@ -10,7 +10,7 @@ import ./louver { Louver, Report }
 import ./model { Model }
 import ./rows { Lane, Mask, Row, at_least, at_most, has, lanes, lanes_where, row_of, zeros }
 import ./settings { Scale }
-import ./waker { Waker }
+import ./waker { Standby, Waker }
 import ./watch { Watch }
 import ./zero { Signals, Zero }
 
@@ -85,6 +85,8 @@ inline fn Tracker.is_idle(self) -> Bool { ~@settled() | @waker.driven | @waker.a
 pub fn Tracker.tally(self, k: Lane) -> Tally { @counter.tally(k) }
 
 pub fn Tracker.blocks_slept(self, k: Lane) -> Size { @waker.blocks[k] }
+
+pub spec fn Tracker.is_set_for(self, k: Lane, standby: Standby) -> Bool { @waker.holds(k, standby) }
 
 // Lets lane k's louver decide on the latest block.
 pub fn Tracker.wake(edit self, k: Lane, edit louver: Louver, scale: Scale) {

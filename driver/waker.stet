@@ -57,6 +57,14 @@ pub inline fn Waker.set(edit self, k: Lane, standby: Standby) {
   @awaiting_rest = with_lane(@awaiting_rest, k, standby.awaits_rest)
 }
 
+// Says that lane k was set to `standby`, and hasn't slept for longer than that allows.
+pub spec fn Waker.holds(self, k: Lane, standby: Standby) -> Bool {
+  @blocks[k] <= @most_blocks[k] <= standby.most_blocks
+    and has(@driven, k) == (standby.drive is not :off)
+    and has(@aiming, k) == (standby.aim is not none)
+    and has(@awaiting_rest, k) == standby.awaits_rest
+}
+
 inline fn with_lane(mask: Mask, k: Lane, is_in: Bool) -> Mask {
   (mask & ~only(k)) | (Mask(Int(is_in)) << k)
 }
