@@ -135,14 +135,15 @@ pub inline fn Counter.count(
 
   for k in 0..lanes { @phase[k] += motion.correction[k] }
 
-  var at_ripple = lanes_where(k => left[k] != 0)
-  while at_ripple != 0 {
+  // Each pass takes every lane to its next ripple, or to the end of the block if it has no more.
+  for _ in 0..block_size {
+    at_ripple = lanes_where(k => left[k] != 0)
+    if at_ripple == 0 { break }
     at = row_of(k => F64(i32(left[k].trailing_zeros())) / F64(block_size))
     @travel(motion, row_of(k => at[k] - elapsed[k]))
     elapsed = at
     for k in 0..lanes { left[k] &= left[k] -% 1 }
     heard |= @consider_ripple(edit model, at_ripple, direction)
-    at_ripple = lanes_where(k => left[k] != 0)
   }
 
   @travel(motion, row_of(k => 1.0 - elapsed[k]))

@@ -148,8 +148,8 @@ inline fn run_abreast<n>(
   }
 
   // `bit` marks the moment. A `for` would be unrolled, and then it's twice as slow to read memory.
-  var at: Size = 0, bit: u32 = 1
-  while bit != 0 {
+  var at: Size = 0, bit = 1
+  while 0 < bit < 1 << block_size {
     currents_now = currents[at..][..n * lanes]
     voltages_now = voltages[at..][..n * lanes]
     for g in 0..n {
@@ -169,12 +169,12 @@ inline fn run_abreast<n>(
 
         is_in_trough = not band[g][k] > level[g][k]
         level[g][k] = if is_in_trough { levels.threshold } else { 0.0 }
-        if is_in_trough { troughs[g][k] |= bit }
+        if is_in_trough { troughs[g][k] |= u32(bit) }
       }
     }
 
     at += stride
-    bit = bit <<% 1
+    bit *= 2
   }
 
   for g in 0..n {
