@@ -1,6 +1,5 @@
 // Works out what a row of motors did in each block. Each one's louver decides what that means.
 
-import hint
 import ./bridge { block_size }
 import ./counter { Counter, slowest_heard }
 import ./filter { Filters, Readings, fastest_tuning }
@@ -90,7 +89,6 @@ pub spec fn Tracker.is_set_for(self, k: Lane, standby: Standby) -> Bool { @waker
 
 // Lets lane k's louver decide on the latest block.
 pub fn Tracker.wake(edit self, k: Lane, edit louver: Louver, scale: Scale) {
-  hint.no_inline()
   report = Report {
     tally: @counter.take_tally(k),
     pace: @paces.at(k),

@@ -4,8 +4,7 @@
 // blocks then give a better one, which also mends it if the louver was turning after all. Then it's
 // fixed, since a zero that followed the readings would hide a louver that the wind turns slowly.
 
-import hint
-import ./rows { Lane, Mask, Row, has, lanes, lanes_where, only, row_of, zeros }
+import ./rows { Lane, Mask, Row, lanes, lanes_where, only, row_of, zeros }
 
 // A block's means. `volts` is a share of the nominal supply, and `amps` of the nominal stall
 // current.
@@ -48,9 +47,11 @@ pub inline fn Zero.correct(edit self, raw: Signals) -> Signals {
 }
 
 fn Zero.measure(edit self, raw: Signals) {
-  hint.no_inline()
-  for k in 0..lanes {
-    if has(@measuring, k) { @measure_lane(k, raw.volts[k], raw.amps[k]) }
+  var left = @measuring
+  while left != 0 {
+    k = left.trailing_zeros()
+    @measure_lane(k, raw.volts[k], raw.amps[k])
+    left &= left - 1
   }
 }
 
