@@ -68,15 +68,22 @@ Within these limits, a louver is truly within its uncertainty of the angle that'
 ## What's proved
 For any samples at all:
 - The position in `count` is the last reference plus the signed totals of observed and inferred ripples.
-- A known position keeps its reference, and its uncertainty never shrinks, unless the driver has just found an end stop, or drops the position after an overrun or a `forget`. `move_to`, `home` and `stop` never change it.
-- A stall that's further from the end than the louver's uncertainty, or than `end_window`, is reported as an obstruction, cuts the power and leaves a known position as it was.
-- A motor is only powered while its status is `moving`, and only a command can give it that status.
-- A move to an angle only finishes as `idle` with its count within 2 ripples of its target, and with its estimated drift within the limit unless it has just visited a stop. Estimating the drift is only tested.
-- Only a fixed number of blocks in a row can leave a louver `moving` with its motor off. That they come to 4 seconds, and that repeating a command doesn't start them again, is only tested.
+- A motor is only powered while its status is `moving`.
 - `update` never allocates.
 
+A louver sleeps through the blocks in which it has nothing to decide, and its counts wait for it. These are proved of each step that it takes, whatever it's told about its motor:
+- A known position keeps its reference, and its uncertainty never shrinks, unless the louver has just found an end stop, or drops the position after an overrun or a `forget`. A move, a homing or a stop is given without changing it.
+- A stall that's further from the end than the louver's uncertainty, or than `end_window`, is reported as an obstruction, cuts the power and leaves a known position as it was.
+- Only a command can give it the status `moving`.
+- A move to an angle only finishes as `idle` with its count within 2 ripples of its target, and with its estimated drift within the limit unless it has just visited a stop. Estimating the drift is only tested.
+- When it's woken, it only stays `moving` with its motor off if the blocks that it has waited are within a fixed number. That they come to 4 seconds, and that repeating a command doesn't start them again, is only tested.
+
+**That the same holds of a whole Bank is only tested.** That takes in waking each louver in time, and the waiting counts that `count` and `angle` add, so it includes that the uncertainty they report never shrinks between two steps.
+
 ## What's only tested
-Finding and tallying ripples, noticing stalls, converting to degrees, finding the readings' zero, whether the uncertainty really covers the error, and whether a louver is truly within 1.5°. These are tested on the simulator, and **never on a real motor.** The vector filter is tested against a plain one.
+Finding and tallying ripples, noticing stalls, converting to degrees, finding the readings' zero, whether the uncertainty really covers the error, and whether a louver is truly within 1.5°. These are tested on the simulator, and **never on a real motor.**
+
+tests/plain/ holds a plain driver, which takes every step for one louver at a time. The real one is tested to give exactly its drives, statuses and counts after every block, on simulated louvers and on garbage. slow/twins.stet does that for 6,000 banks of 1 to 67 louvers.
 
 slow/soak.stet sends 2,000 random motors at each level of wear on 24 moves each, with resistance, magnets, supply and friction all varied. In that run, no error ever exceeded its uncertainty:
 
@@ -97,4 +104,13 @@ slow/days.stet takes 2,100 such motors at each level through a day of small step
 At wear 1, each commutator segment has one chance in four of being dead, and the same of making a false ripple. The worst such motors usually fault by failing to home.
 
 ## Speed
-Each sample takes about 15 operations, done for 16 motors at once. The rest runs once a ripple or once a block. In bench/main.stet, 48 moving motors at 10 kHz take about 2.8 ns a sample in all, or 0.13% of one Xeon core.
+Each sample takes about 16 operations, done for 16 motors at once. The model and the count run for 8 motors at once, and the rest only when a louver has something to decide. A Bank takes about 620 bytes a louver, and 130 more if their number isn't a multiple of 16.
+
+bench/facade.stet replays 40 seconds in which louvers home, follow the sun and close. On one core of an AMD EPYC (Zen 5), a block takes:
+
+| Louvers | With AVX-512 | With only AVX2 |
+|-|-|-|
+| 1 | 150 ns | 270 ns |
+| 48 | 550 ns | 1,400 ns |
+
+For 48 louvers at 10 kHz, that's 0.02% or 0.04% of the core. bench/main.stet times motors that are all turning. If you replay a recording that's too large for the caches, keep its blocks one after another in memory, since the driver fetches ahead. Time what `stet build` makes, as a development build uses no vectors.
