@@ -71,16 +71,27 @@ fn bank_of(scale: Scale, ledgers: [Ledger]) -> Bank {
 }
 
 fn ledger_of(saved: Angle?, scale: Scale) -> Ledger {
+  claim if succeeds and saved is some(angle) {
+    result.standing is :known and scale.degrees(result.uncertainty) >= angle.uncertainty >= 0.0
+  }
+
   angle = saved else return Ledger.unknown()
+  if not angle.uncertainty >= 0.0 { fail Refusal.angle_out_of_range }
 
   // A count can be a little past a stop, but never by more than the window.
   span = scale.span
   position = scale.ripples(angle.degrees).round().to_int(-span.window, span.travel + span.window)
     else fail Refusal.angle_out_of_range
-  uncertainty =
-    scale.ripples(angle.uncertainty).round().to_int(0, 1 << 53) else fail Refusal.angle_out_of_range
-  Ledger.known(position, max(uncertainty, span.at_stop))
+
+  // An angle that's between two ripples has just been moved, so its uncertainty has to cover that.
+  shift = (scale.degrees(position) - angle.degrees).abs()
+  degrees = if shift > float_noise { angle.uncertainty + shift } else { angle.uncertainty }
+  uncertainty = scale.uncertainty_covering(degrees) else fail Refusal.angle_out_of_range
+  Ledger.known(position, uncertainty)
 }
+
+// In degrees. An angle such as 1.35 is on a ripple, though its float may not quite be.
+const float_noise = 1e-9
 
 pub fn Bank.size(self) -> Size { @louvers.size }
 

@@ -46,6 +46,9 @@ BadSetting is Shown {
 // overdue, the rotor's angle at the reference, and doubt that hasn't yet come to a whole ripple.
 const counting_slack = 3
 
+// Angles are worked out in floats, which count exactly up to this.
+const most_ripples = 1 << 53
+
 // Every move has to end truly within this many degrees of its angle.
 const alignment = 1.5
 
@@ -126,8 +129,7 @@ fn span_of(settings: Settings) -> Span {
     result.travel == settings.travel and result.window == settings.end_window
   }
 
-  // Angles are worked out in floats, which count exactly up to 2^53.
-  check("travel", 0 < settings.travel <= 1 << 53)
+  check("travel", 0 < settings.travel <= most_ripples)
   check("stop_play", 0 <= settings.stop_play < settings.travel)
   at_stop = settings.stop_play + counting_slack
   check("end_window", at_stop < settings.end_window <= (settings.travel - 1) / 2)
@@ -151,3 +153,16 @@ pub inline fn Scale.timing(self) -> Timing {
 pub fn Scale.degrees(self, ripples: Int) -> F64 { F64(ripples) / F64(@span.travel) * @open_degrees }
 
 pub fn Scale.ripples(self, degrees: F64) -> F64 { degrees / @open_degrees * F64(@span.travel) }
+
+// The fewest ripples that read as at least `degrees`, and are no more certain than an end stop. A
+// `ceil` would add a ripple to some of the driver's own readings, each time that they were saved.
+pub fn Scale.uncertainty_covering(self, degrees: F64) -> Size? {
+  claim if result is some(ripples) { @degrees(ripples) >= degrees and ripples >= @span.at_stop }
+
+  nearest = try @ripples(degrees).round().to_int(0, most_ripples)
+  for ripples in max(nearest, @span.at_stop)..=most_ripples {
+    if @degrees(ripples) >= degrees { return ripples }
+  }
+
+  none
+}

@@ -19,8 +19,12 @@ pub fn PlainBank.resume(settings: Settings, saved: [Angle?]) -> PlainBank {
 
 fn ledger_of(saved: Angle?, scale: Scale) -> Ledger {
   angle = saved else return Ledger.unknown()
-  uncertainty = max(ripples_in(angle.uncertainty, scale), scale.span.at_stop)
-  Ledger.known(ripples_in(angle.degrees, scale), uncertainty)
+  position = ripples_in(angle.degrees, scale)
+  shift = (scale.degrees(position) - angle.degrees).abs()
+  degrees = angle.uncertainty + if shift > 1e-9 { shift } else { 0.0 }
+  var uncertainty = max(ripples_in(degrees, scale), scale.span.at_stop)
+  while scale.degrees(uncertainty) < degrees { uncertainty += 1 }
+  Ledger.known(position, uncertainty)
 }
 
 fn ripples_in(degrees: F64, scale: Scale) -> Int {

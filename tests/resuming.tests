@@ -1,0 +1,42 @@
+// Angles that were saved before a restart.
+
+import louvers { Angle, Bank, Refusal, Settings }
+
+fn resumed(saved: Angle, settings: Settings = Settings {}) -> Angle {
+  Bank.resume(settings, [saved]).angle(0) else panic("it was given a position")
+}
+
+fn uncertainty_after(degrees: F64, uncertainty: F64) -> Text {
+  resumed(Angle { degrees, uncertainty }).uncertainty.to_fixed(2)
+}
+
+test uncertainty_after {
+  45.0, 1.0   => "1.00"
+  45.0, 1.001 => "1.05"
+  45.0, 1.02  => "1.05"
+  45.0, 1.3   => "1.30"
+  45.0, 0.0   => "0.20"
+  45.0, -0.0  => "0.20"
+  1.35, 1.0   => "1.00"
+  45.02, 1.0  => "1.05"
+  44.98, 1.04 => "1.10"
+}
+
+test "an uncertainty that's negative, however slightly, or isn't a number of ripples is refused" {
+  uncertainty = each(-0.01, -1e-300, 1e300, F64.infinity(), F64.nan())
+  expect Bank.resume(Settings {}, [
+    Angle { degrees: 45.0, uncertainty },
+  ]) fails Refusal.angle_out_of_range
+}
+
+test "a resumed angle covers all that the saved one did, and another restart doesn't change it" (
+  place: u16,
+  doubt: u16,
+) {
+  settings = each(Settings {}, Settings { travel: 2999, open_degrees: 117.3 })
+  saved = Angle { degrees: 90.0 * F64(place) / 65_535.0, uncertainty: 0.2 + F64(doubt) / 1000.0 }
+  angle = resumed(saved, settings)
+  spare = angle.uncertainty - saved.uncertainty - (angle.degrees - saved.degrees).abs()
+  expect angle.uncertainty >= saved.uncertainty and -1e-9 <= spare <= 0.05 + 1e-9
+  expect resumed(angle, settings) == angle
+}
