@@ -42,8 +42,8 @@ Refusal is Shown {
 // Louvers of one kind, whose motors are sampled together. They're numbered from 0.
 pub type Bank { scale: Scale, filters: Filters, trackers: List<Tracker>, louvers: List<Louver> }
   // Each tracker is watching for what its louvers need to be woken for.
-  tested claim @trackers.size == @louvers.size.ceil_div(lanes) and every motor in 0..@louvers.size {
-    @trackers[motor / lanes].is_set_for(motor % lanes, @louvers[motor].standby(@scale))
+  claim @trackers.size == @louvers.size.ceil_div(lanes) and every motor in 0..@louvers.size {
+    @trackers[motor / lanes].watches(motor % lanes, @louvers[motor], @scale)
   }
 
 // Starts with no positions, so each louver has to be homed.
@@ -119,13 +119,9 @@ simd fn Bank.track(edit self, currents: [i16], voltages: [i16]) {
   for row in 0..@trackers.size {
     prefetch(currents, row)
     prefetch(voltages, row)
-    edit tracker = @trackers[row]
-    var due = tracker.track(edit @filters, row, @scale)
-    while due != 0 {
-      k = due.trailing_zeros()
-      tracker.wake(k, edit @louvers[row * lanes + k], @scale)
-      due &= due - 1
-    }
+    first = row * lanes
+    edit louvers = @louvers[first..min(first + lanes, @louvers.size)]
+    @trackers[row].update(edit @filters, row, edit louvers, @scale)
   }
 }
 

@@ -131,6 +131,8 @@ fn Louver.halt(edit self, status: Status) {
 
 // Says what `update` has to be called for. In any other block it would only do as `catch_up` does.
 pub fn Louver.standby(self, scale: Scale) -> Standby {
+  claim @is_safe_with(result, scale)
+
   heading = heading_of(@drive) else {
     if @status is not :moving { return Standby { awaits_rest: @glide.is_coasting() } }
     return Standby { awaits_rest: true, most_blocks: scale.wait_blocks - @waited_blocks }
@@ -143,6 +145,28 @@ pub fn Louver.standby(self, scale: Scale) -> Standby {
     :seat(end) if end == heading => driving
     :seat(_) | :stay => Standby { ..driving, most_blocks: 0 }
   }
+}
+
+// Says that `standby` names the louver's direction, and asks for it to be woken no later than it
+// would overrun, have to cut the power, be able to start, or have waited too long.
+pub spec fn Louver.is_safe_with(self, standby: Standby, scale: Scale) -> Bool {
+  position = @ledger.reference + @ledger.observed + @ledger.inferred
+  standby.drive == @drive
+    and if heading_of(@drive) is some(heading) {
+      to_end = (scale.span.position_of(heading) - position) * heading.sign
+      standby.most_ripples <= to_end + scale.span.window and match @goal {
+        :reach(target) => @visit is :under_way
+          or (standby.aim is some(aim)
+            and aim.remaining == (target - position) * heading.sign - Int(@is_hunting())
+            and identical(aim.coast, @glide.coast(heading)))
+        :seat(end) => end == heading or standby.most_blocks == 0
+        :stay => standby.most_blocks == 0
+      }
+    } else if @status is :moving {
+      standby.awaits_rest and @waited_blocks + standby.most_blocks <= scale.wait_blocks
+    } else {
+      standby.awaits_rest or not @glide.is_coasting()
+    }
 }
 
 // Enters the blocks that it has slept through.
@@ -290,11 +314,14 @@ fn Louver.resume(edit self, scale: Scale) {
   }
 }
 
-// Pulses can jump to and fro across a target, so the later tries then aim a ripple short.
 fn Louver.aim(self, heading: End, target: Int) -> Aim {
   remaining = (target - @ledger.position()) * heading.sign
-  is_hunting = @tries.sum() > max_tries / 2 and @tries.all(count => count > 0)
-  Aim { remaining: remaining - Int(is_hunting), coast: @glide.coast(heading) }
+  Aim { remaining: remaining - Int(@is_hunting()), coast: @glide.coast(heading) }
+}
+
+// Pulses can jump to and fro across a target, so the later tries then aim a ripple short.
+fn Louver.is_hunting(self) -> Bool {
+  @tries[0] > 0 and @tries[1] > 0 and Int(@tries[0]) + @tries[1] > max_tries / 2
 }
 
 fn Louver.approach(edit self, distance: Int, scale: Scale) {

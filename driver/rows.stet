@@ -16,6 +16,8 @@ pub inline fn has(mask: Mask, lane: Lane) -> Bool { (mask >> lane) & 1 != 0 }
 pub inline fn only(lane: Lane) -> Mask { Mask(1) << lane }
 
 pub inline fn lanes_where(is_in: fn(Lane) -> Bool) -> Mask {
+  claim every k in 0..lanes { has(result, k) == is_in(k) }
+
   var mask: Mask = 0
   for k in 0..lanes {
     mask |= if is_in(k) { only(k) } else { 0 }

@@ -9,7 +9,7 @@ import ./louver { Louver, Report }
 import ./model { Model }
 import ./rows { Lane, Mask, Row, at_least, at_most, has, lanes, lanes_where, row_of, zeros }
 import ./settings { Scale }
-import ./waker { Standby, Waker }
+import ./waker { Waker }
 import ./watch { Watch }
 import ./zero { Signals, Zero }
 
@@ -28,12 +28,23 @@ pub type Tracker {
 }
 
 pub fn Tracker.new(count: Size) -> Tracker {
+  claim every k in 0..min(count, lanes) {
+    has(result.motors, k)
+      and result.waker.blocks[k] == 0
+      and identical(result.waker.standbys[k], waker.Standby {})
+  }
+
   motors = lanes_where(k => k < count)
   Tracker { zero: Zero.new(motors), motors }
 }
 
 // Takes the block that `filters` has just run, and retunes them. Returns the louvers to wake.
 pub inline fn Tracker.track(edit self, edit filters: Filters, row: Size, scale: Scale) -> Mask {
+  claim @motors == old @motors and identical(@waker.standbys, old @waker.standbys)
+  claim every k in 0..lanes {
+    if has(@motors, k) and (old @waker).is_on_time(k) { has(result, k) or @waker.is_on_time(k) }
+  }
+
   readings = filters.readings(row)
   driven = @waker.driven
   signals = @zero.correct(signals_of(readings, @motors, scale))
@@ -50,6 +61,30 @@ pub inline fn Tracker.track(edit self, edit filters: Filters, row: Size, scale: 
   @watch.check(signals, motion.emf, driven, heard, scale)
   due = @waker.check(@counter.moved(), @paces, @settled(), scale.free_ripples)
   (due | @watch.alarmed(scale)) & @motors
+}
+
+// Tracks the block that `filters` has just run, and wakes the row's louvers if they need it.
+pub inline fn Tracker.update(
+  edit self,
+  edit filters: Filters,
+  row: Size,
+  edit louvers: [Louver],
+  scale: Scale,
+) {
+  proved require louvers.size <= lanes
+  proved require every k in 0..louvers.size { @watches(k, louvers[k], scale) }
+  claim every k in 0..louvers.size { @watches(k, louvers[k], scale) }
+
+  var due = @track(edit filters, row, scale)
+  spec tracked = self
+  while due != 0 {
+    invariant @motors == tracked.motors
+    invariant every k in 0..louvers.size { has(due, k) or @watches(k, louvers[k], scale) }
+
+    k = due.trailing_zeros()
+    @wake(k, edit louvers[k], scale)
+    due &= due - 1
+  }
 }
 
 // Lanes that have no motor read as 0.
@@ -85,10 +120,16 @@ pub fn Tracker.tally(self, k: Lane) -> Tally { @counter.tally(k) }
 
 pub fn Tracker.blocks_slept(self, k: Lane) -> Size { @waker.blocks[k] }
 
-pub spec fn Tracker.is_set_for(self, k: Lane, standby: Standby) -> Bool { @waker.holds(k, standby) }
+// Says that lane k is set to wake `louver` when it has to be, and isn't late.
+pub spec fn Tracker.watches(self, k: Lane, louver: Louver, scale: Scale) -> Bool {
+  has(@motors, k) and @waker.is_on_time(k) and louver.is_safe_with(@waker.standbys[k], scale)
+}
 
 // Lets lane k's louver decide on the latest block.
 pub fn Tracker.wake(edit self, k: Lane, edit louver: Louver, scale: Scale) {
+  claim if has(@motors, k) { @watches(k, louver, scale) }
+  claim @differs_only_at(k, old self)
+
   report = Report {
     tally: @counter.take_tally(k),
     pace: @paces.at(k),
@@ -114,4 +155,9 @@ pub fn Tracker.command(
   louver.catch_up(@counter.take_tally(k), @blocks_slept(k))
   give(edit louver)
   @waker.set(k, louver.standby(scale))
+}
+
+pub spec fn Tracker.differs_only_at(self, k: Lane, was: Tracker) -> Bool {
+  @motors == was.motors
+    and every other in 0..lanes { other == k or @waker.has_same_lane(was.waker, other) }
 }

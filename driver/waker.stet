@@ -37,11 +37,30 @@ pub type Waker {
   pub readonly driven: Mask = 0,
   aiming: Mask = 0,
   pub readonly awaiting_rest: Mask = 0,
+  pub readonly standbys: [ProofOnly<Standby>; lanes] = [proof_only(Standby {}); lanes],
 }
+  claim every k in 0..lanes {
+    standby = @standbys[k]
+    identical(@sign[k], F64(standby.drive.sign))
+      and identical(@most_ripples[k], F64(min(standby.most_ripples, longest_distance)))
+      and @most_blocks[k] == min(standby.most_blocks, longest_sleep)
+      and has(@driven, k) == (standby.drive is not :off)
+      and has(@aiming, k) == (standby.aim is not none)
+      and has(@awaiting_rest, k) == standby.awaits_rest
+      and if standby.aim is some(aim) {
+        identical(@remaining[k], F64(min(aim.remaining, longest_distance)))
+          and identical(@reach[k], aim.coast.reach)
+          and identical(@pulse_extra[k], aim.coast.pulse_extra)
+      }
+  }
 
 pub fn Waker.new() -> Waker { Waker {} }
 
 pub inline fn Waker.set(edit self, k: Lane, standby: Standby) {
+  claim identical(@standbys[k], standby) and @blocks[k] == 0
+  claim every other in 0..lanes { other == k or @has_same_lane(old self, other) }
+
+  @standbys[k] = proof_only(standby)
   @sign[k] = F64(standby.drive.sign)
   @most_ripples[k] = F64(min(standby.most_ripples, longest_distance))
   @most_blocks[k] = u32(min(standby.most_blocks, longest_sleep))
@@ -57,15 +76,20 @@ pub inline fn Waker.set(edit self, k: Lane, standby: Standby) {
   @awaiting_rest = with_lane(@awaiting_rest, k, standby.awaits_rest)
 }
 
-// Says that lane k was set to `standby`, and hasn't slept for longer than that allows.
-pub spec fn Waker.holds(self, k: Lane, standby: Standby) -> Bool {
-  @blocks[k] <= @most_blocks[k] <= standby.most_blocks
-    and has(@driven, k) == (standby.drive is not :off)
-    and has(@aiming, k) == (standby.aim is not none)
-    and has(@awaiting_rest, k) == standby.awaits_rest
+pub spec fn Waker.has_same_lane(self, other: Waker, k: Lane) -> Bool {
+  identical(@standbys[k], other.standbys[k]) and @blocks[k] == other.blocks[k]
+}
+
+// Says that lane k hasn't slept for longer than its Standby allows.
+pub spec fn Waker.is_on_time(self, k: Lane) -> Bool {
+  @blocks[k] <= min(@standbys[k].most_blocks, longest_sleep)
 }
 
 inline fn with_lane(mask: Mask, k: Lane, is_in: Bool) -> Mask {
+  claim every lane in 0..lanes {
+    has(result, lane) == if lane == k { is_in } else { has(mask, lane) }
+  }
+
   (mask & ~only(k)) | (Mask(Int(is_in)) << k)
 }
 
@@ -77,6 +101,13 @@ pub inline fn Waker.check(
   settled: Mask,
   free_ripples: F64,
 ) -> Mask {
+  claim identical(@standbys, old @standbys)
+  claim every k in 0..lanes {
+    if (old self).is_on_time(k) {
+      @blocks[k] == old @blocks[k] + 1 and (has(result, k) or @is_on_time(k))
+    }
+  }
+
   for k in 0..lanes { @blocks[k] = @blocks[k] +% 1 }
   overslept = lanes_where(k => @blocks[k] > @most_blocks[k])
   too_far = lanes_where(k => moved[k] * @sign[k] > @most_ripples[k])
