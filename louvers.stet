@@ -7,7 +7,7 @@ pub module
 
 import ./driver/bridge
 import ./driver/filter { Filters }
-import ./driver/ledger { Ledger }
+import ./driver/ledger { Books, Ledger }
 import ./driver/louver { Louver }
 import ./driver/rows { lanes }
 import ./driver/settings as configuration { Scale }
@@ -147,10 +147,18 @@ fn Bank.caught_up(self, motor: Size) -> Louver {
 }
 
 // The same for its ledger alone.
-fn Bank.books(self, motor: Size) -> Ledger {
-  var books = @louvers[motor].ledger
-  books.record(@trackers[motor / lanes].tally(motor % lanes))
-  books
+fn Bank.ledger(self, motor: Size) -> Ledger {
+  claim result.books() == @books(motor)
+
+  var ledger = @louvers[motor].ledger
+  ledger.record(@trackers[motor / lanes].tally(motor % lanes))
+  ledger
+}
+
+spec fn Bank.books(self, motor: Int) -> Books {
+  require 0 <= motor < @louvers.size
+
+  @trackers[motor / lanes].books(motor % lanes, @louvers[motor])
 }
 
 fn Bank.command(edit self, motor: Size, give: fn(edit Louver)) {
@@ -187,7 +195,7 @@ pub fn Bank.count(self, motor: Size) -> Count? {
       and count.uncertainty == kept.uncertainty
   }
 
-  books = @books(motor)
+  books = @ledger(motor)
   if books.standing is not :known { return none }
   Count {
     position: books.position(),
@@ -210,7 +218,7 @@ pub fn Bank.angle(self, motor: Size) -> Angle? {
 // other goes by way of an end stop if the louver may have drifted out of line.
 pub fn Bank.move_to(edit self, motor: Size, degrees: F64) fails Refusal {
   require motor < @size()
-  tested claim same_books(old self, self)
+  claim same_books(old self, self) and leaves_others_alone(old self, self, motor)
 
   if not (0.0 <= degrees <= @scale.open_degrees) { fail :angle_out_of_range }
   if @louvers[motor].ledger.standing is not :known { fail :position_unknown }
@@ -223,7 +231,7 @@ pub fn Bank.move_to(edit self, motor: Size, degrees: F64) fails Refusal {
 // and then closed, and only accepts the two stalls as stops if they're a full travel apart.
 pub fn Bank.home(edit self, motor: Size) {
   require motor < @size()
-  tested claim same_books(old self, self)
+  claim same_books(old self, self) and leaves_others_alone(old self, self, motor)
 
   span = @scale.span
   @command(motor, (edit one) => one.home(span))
@@ -232,6 +240,8 @@ pub fn Bank.home(edit self, motor: Size) {
 // Switches the motor off and drops its position, as after the louver has been turned by hand.
 pub fn Bank.forget(edit self, motor: Size) {
   require motor < @size()
+  claim leaves_others_alone(old self, self, motor)
+  claim @books(motor).standing is :unknown and @drive(motor) is :off
 
   @command(motor, (edit one) => one.forget())
 }
@@ -239,7 +249,7 @@ pub fn Bank.forget(edit self, motor: Size) {
 // Switches the motor off. Its coast is still counted.
 pub fn Bank.stop(edit self, motor: Size) {
   require motor < @size()
-  tested claim same_books(old self, self)
+  claim same_books(old self, self) and leaves_others_alone(old self, self, motor)
   claim @drive(motor) is :off
 
   @command(motor, (edit one) => one.stop())
@@ -252,4 +262,23 @@ spec fn same_books(was: Bank, now: Bank) -> Bool {
     after = now.books(motor)
     after == before or (before.standing is not :known and after.standing is not :known)
   }
+}
+
+// Says that every other louver reports what it did, and that all that tracks it is as it was.
+spec fn leaves_others_alone(was: Bank, now: Bank, motor: Size) -> Bool {
+  now.louvers.size == was.louvers.size
+    and identical(now.scale, was.scale)
+    and identical(now.filters, was.filters)
+    and (every other in 0..now.louvers.size {
+      other == motor
+        or (identical(now.louvers[other], was.louvers[other])
+          and now.books(other) == was.books(other))
+    })
+    and every row in 0..now.trackers.size {
+      if row == motor / lanes {
+        now.trackers[row].differs_only_at(motor % lanes, was.trackers[row])
+      } else {
+        identical(now.trackers[row], was.trackers[row])
+      }
+    }
 }

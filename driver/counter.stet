@@ -4,7 +4,7 @@
 // the model's doubt over the gap is small, rounding gives the exact count and costs no certainty.
 
 import ./bridge { block_size }
-import ./ledger { Tally }
+import ./ledger { Counts, Tally }
 import ./model { Model, Motion }
 import ./rows { Lane, Mask, Row, has, lanes, lanes_where, row_of, zeros }
 
@@ -91,17 +91,39 @@ pub fn Counter.new() -> Counter { Counter {} }
 
 // What has been counted since `take_tally` was last called.
 pub fn Counter.tally(self, k: Lane) -> Tally {
+  claim result.counts() == @waiting(k)
+
+  observed = to_count(@tallies.observed[k])
   Tally {
-    observed: to_count(@tallies.observed[k]),
-    inferred: to_count(@tallies.moved[k] - @tallies.observed[k]),
+    observed,
+    inferred: to_count(@tallies.moved[k]) - observed,
     doubt: to_count(@tallies.doubt[k] + @doubt_of_gap(k)),
     drift: to_count(@tallies.drift[k]),
   }
 }
 
+// The same for claims. It has a value even where `tally` would panic.
+pub spec fn Counter.waiting(self, k: Lane) -> Counts {
+  observed = count_of(@tallies.observed[k])
+  Counts {
+    observed,
+    inferred: count_of(@tallies.moved[k]) - observed,
+    doubt: count_of(@tallies.doubt[k] + @doubt_of_gap(k)),
+    drift: count_of(@tallies.drift[k]),
+  }
+}
+
+// A doubt that isn't a number is as large as can be.
+spec fn count_of(ripples: F64) -> Int {
+  if ripples.is_nan() { Int.max_value() } else { ripples.to_int_clamped() }
+}
+
 pub inline fn Counter.moved(self) -> Row { @tallies.moved }
 
 pub fn Counter.take_tally(edit self, k: Lane) -> Tally {
+  claim result.counts() == (old self).waiting(k) and @waiting(k) == Counts {}
+  claim @differs_only_at(k, old self)
+
   tally = @tally(k)
   @tallies.moved[k] = 0.0
   @tallies.observed[k] = 0.0
@@ -109,6 +131,15 @@ pub fn Counter.take_tally(edit self, k: Lane) -> Tally {
   @tallies.drift[k] = 0.0
   tally
 }
+
+// Says that nothing has changed but lane k's tallies.
+pub spec fn Counter.differs_only_at(self, k: Lane, was: Counter) -> Bool {
+  identical(self, Counter { ..was, tallies: @tallies }) and every other in 0..lanes {
+    other == k or identical(@tallies.at(other), was.tallies.at(other))
+  }
+}
+
+spec fn Tallies.at(self, k: Lane) -> [F64; 4] { [@moved[k], @observed[k], @doubt[k], @drift[k]] }
 
 // The whole ripples of doubt that the current gap has come to. In a lock there are none.
 fn Counter.doubt_of_gap(self, k: Lane) -> F64 { (@gap_doubt[k] + jitter).floor() }

@@ -45,8 +45,8 @@ pub fn Ledger.known(reference: Int, uncertainty: Size) -> Ledger {
 pub fn Ledger.position(self) -> Int { @reference + @observed + @inferred }
 
 pub fn Ledger.record(edit self, tally: Tally) {
-  claim has_added(old self, tally, self)
-  claim @position() == (old self).position() + tally.observed + tally.inferred
+  claim @books() == (old self).books().plus(tally.counts())
+  claim @books().position() == (old self).books().position() + tally.observed + tally.inferred
 
   @observed += tally.observed
   @inferred += tally.inferred
@@ -96,12 +96,41 @@ pub fn Ledger.judge_stall(edit self, heading: End, span: Span) -> Verdict {
   :end_stop
 }
 
-// Says that `now` is `was` with the tally added, and nothing else changed.
-pub spec fn has_added(was: Ledger, tally: Tally, now: Ledger) -> Bool {
-  now.standing == was.standing
-    and now.reference == was.reference
-    and now.observed == was.observed + tally.observed
-    and now.inferred == was.inferred + tally.inferred
-    and now.uncertainty == was.uncertainty + tally.doubt
-    and now.drift == was.drift + tally.drift
+// A Tally and a Ledger as claims see them, with numbers that can't overflow.
+pub spec data Counts { observed: Int = 0, inferred: Int = 0, doubt: Int = 0, drift: Int = 0 }
+
+pub spec data Books {
+  standing: Standing,
+  reference: Int,
+  observed: Int,
+  inferred: Int,
+  uncertainty: Int,
+  drift: Int,
 }
+
+pub spec fn Tally.counts(self) -> Counts {
+  Counts { observed: @observed, inferred: @inferred, doubt: @doubt, drift: @drift }
+}
+
+pub spec fn Ledger.books(self) -> Books {
+  Books {
+    standing: @standing,
+    reference: @reference,
+    observed: @observed,
+    inferred: @inferred,
+    uncertainty: @uncertainty,
+    drift: @drift,
+  }
+}
+
+pub spec fn Books.plus(self, counts: Counts) -> Books {
+  Books {
+    ..self,
+    observed: @observed + counts.observed,
+    inferred: @inferred + counts.inferred,
+    uncertainty: @uncertainty + counts.doubt,
+    drift: @drift + counts.drift,
+  }
+}
+
+pub spec fn Books.position(self) -> Int { @reference + @observed + @inferred }

@@ -2,7 +2,7 @@
 
 import ./bridge { Drive }
 import ./glide { Glide, Pace }
-import ./ledger { End, Ledger, Span, Tally, has_added }
+import ./ledger { End, Ledger, Span, Tally }
 import ./settings { Scale }
 import ./waker { Aim, Standby }
 import ./watch { Alarm }
@@ -150,7 +150,7 @@ pub fn Louver.standby(self, scale: Scale) -> Standby {
 // Says that `standby` names the louver's direction, and asks for it to be woken no later than it
 // would overrun, have to cut the power, be able to start, or have waited too long.
 pub spec fn Louver.is_safe_with(self, standby: Standby, scale: Scale) -> Bool {
-  position = @ledger.reference + @ledger.observed + @ledger.inferred
+  position = @ledger.books().position()
   standby.drive == @drive
     and if heading_of(@drive) is some(heading) {
       to_end = (scale.span.position_of(heading) - position) * heading.sign
@@ -171,7 +171,7 @@ pub spec fn Louver.is_safe_with(self, standby: Standby, scale: Scale) -> Bool {
 
 // Enters the blocks that it has slept through.
 pub fn Louver.catch_up(edit self, tally: Tally, blocks: Size) {
-  claim has_added(old @ledger, tally, @ledger)
+  claim @ledger.books() == (old @ledger).books().plus(tally.counts())
   claim @status == old @status and @drive == old @drive
 
   @ledger.record(tally)

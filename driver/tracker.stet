@@ -4,7 +4,7 @@ import ./bridge { block_size }
 import ./counter { Counter, slowest_heard }
 import ./filter { Filters, Readings, fastest_tuning }
 import ./glide { Paces }
-import ./ledger { Tally }
+import ./ledger { Books, Counts, Tally }
 import ./louver { Louver, Report }
 import ./model { Model }
 import ./rows { Lane, Mask, Row, at_least, at_most, has, lanes, lanes_where, row_of, zeros }
@@ -28,12 +28,6 @@ pub type Tracker {
 }
 
 pub fn Tracker.new(count: Size) -> Tracker {
-  claim every k in 0..min(count, lanes) {
-    has(result.motors, k)
-      and result.waker.blocks[k] == 0
-      and identical(result.waker.standbys[k], waker.Standby {})
-  }
-
   motors = lanes_where(k => k < count)
   Tracker { zero: Zero.new(motors), motors }
 }
@@ -120,6 +114,11 @@ pub fn Tracker.tally(self, k: Lane) -> Tally { @counter.tally(k) }
 
 pub fn Tracker.blocks_slept(self, k: Lane) -> Size { @waker.blocks[k] }
 
+// The books of lane k's louver, with the counts that are waiting for it.
+pub spec fn Tracker.books(self, k: Lane, louver: Louver) -> Books {
+  louver.ledger.books().plus(@counter.waiting(k))
+}
+
 // Says that lane k is set to wake `louver` when it has to be, and isn't late.
 pub spec fn Tracker.watches(self, k: Lane, louver: Louver, scale: Scale) -> Bool {
   has(@motors, k) and @waker.is_on_time(k) and louver.is_safe_with(@waker.standbys[k], scale)
@@ -157,7 +156,9 @@ pub fn Tracker.command(
   @waker.set(k, louver.standby(scale))
 }
 
+// Says that nothing has changed but lane k's tallies, and what it's woken for.
 pub spec fn Tracker.differs_only_at(self, k: Lane, was: Tracker) -> Bool {
-  @motors == was.motors
+  identical(self, Tracker { ..was, counter: @counter, waker: @waker })
+    and @counter.differs_only_at(k, was.counter)
     and every other in 0..lanes { other == k or @waker.has_same_lane(was.waker, other) }
 }
