@@ -18,6 +18,11 @@ pub data Motion {
   correction: Row = zeros,
 }
 
+// Says that no doubt or drift is negative. One that isn't a number is left for the tally to refuse.
+pub spec fn Motion.adds_no_certainty(self) -> Bool {
+  every k in 0..lanes { not @doubt[k] < 0.0 and not @drift[k] < 0.0 }
+}
+
 const offset_error = 0.003
 
 // As a multiple of its nominal value, each of a motor's constants is within `tolerance` of 1.
@@ -30,9 +35,19 @@ const resistance_constant = Constant { tolerance: 0.3, aging: 0.1 / 60.0 }
 
 // A constant is within `error` of `value`. One that only changes with the weather stays within
 // `calm_error`.
-data Estimate { value: Row = [1.0; lanes], error: Row, calm_error: Row }
+type Estimate { value: Row = [1.0; lanes], error: Row, calm_error: Row }
+  claim are_in_range(@value, @error, @calm_error)
+
+// No run of measurements can make an error negative, or a value change its sign.
+spec fn are_in_range(value: Row, error: Row, calm_error: Row) -> Bool {
+  every k in 0..lanes {
+    0.5 <= value[k] <= 1.5 and 0.0 <= error[k] <= 1e7 and 0.0 <= calm_error[k] <= 1.0
+  }
+}
 
 fn unmeasured(constant: Constant) -> Estimate {
+  proved require 0.0 <= constant.tolerance <= 0.3
+
   Estimate { error: [constant.tolerance; lanes], calm_error: [constant.tolerance; lanes] }
 }
 
@@ -56,7 +71,14 @@ const rough_resistance = Measurement { ..fine_resistance, calm_error: 0.08 }
 // A measurement that's far out of tolerance is a glitch. Each weight is a power of two, so fusing
 // its product with the sum changes no answer.
 inline fn Estimate.learn(edit self, chosen: Mask, measured: Row, kind: Measurement) {
+  proved require kind.weight == 0.5 or kind.weight == 1.0
+  proved require 0.0 <= kind.of.tolerance <= 0.3,
+    0.01 <= kind.error <= 0.5,
+    0.01 <= kind.calm_error <= 0.5
+
   for k in 0..lanes {
+    invariant are_in_range(@value, @error, @calm_error)
+
     if has(chosen, k) and (measured[k] - 1.0).abs() <= 1.5 * kind.of.tolerance {
       @value[k] = kind.weight.mul_add(measured[k] - @value[k], @value[k])
       @error[k] = kind.weight.mul_add(kind.error - @error[k], @error[k])
@@ -65,8 +87,12 @@ inline fn Estimate.learn(edit self, chosen: Mask, measured: Row, kind: Measureme
   }
 }
 
-inline fn Estimate.age(edit self, constant: Constant, seconds: F64) {
+inline fn Estimate.age(edit self, constant: Constant, seconds: BlockSeconds) {
+  proved require 0.0 <= constant.tolerance <= 0.3, 0.0 <= constant.aging <= 0.002
+
   for k in 0..lanes {
+    invariant are_in_range(@value, @error, @calm_error)
+
     if @error[k] < constant.tolerance + (@value[k] - 1.0).abs() {
       @error[k] += constant.aging * seconds
     }
@@ -142,7 +168,14 @@ inline fn Start.fit(self) -> (Row, Mask) {
 }
 
 // `free_ripples` is the ripples in a block, for a nominal motor whose back-EMF is the whole supply.
-pub data Timing { free_ripples: F64, block_seconds: F64 }
+pub data Timing { free_ripples: BlockRipples, block_seconds: BlockSeconds }
+
+// A ripple lasts at least 8 samples.
+pub type BlockRipples = F64 where 0.0 <= it <= 4.0
+
+// With no limit, an error could age so far in a block that rounding would hide its next
+// measurement.
+pub type BlockSeconds = F64 where 0.0 <= it <= 1e9
 
 pub type Model {
   gain: Estimate = unmeasured(gain_constant),
@@ -159,12 +192,14 @@ pub fn Model.new() -> Model { Model {} }
 pub inline fn Model.turning(self) -> Mask { @active & ~@starting }
 
 // This is all that `advance` does while every motor stays at rest.
-pub inline fn Model.age(edit self, seconds: F64) {
+pub inline fn Model.age(edit self, seconds: BlockSeconds) {
   @gain.age(gain_constant, seconds)
   @resistance.age(resistance_constant, seconds)
 }
 
 pub inline fn Model.advance(edit self, signals: Signals, driven: Mask, timing: Timing) -> Motion {
+  claim result.adds_no_certainty()
+
   Signals { volts, amps } = signals
   @age(timing.block_seconds)
   with_current = signals.with_current()
@@ -177,6 +212,8 @@ pub inline fn Model.advance(edit self, signals: Signals, driven: Mask, timing: T
   scale = row_of(k => timing.free_ripples * @gain.value[k])
   var motion = Motion {}
   for k in 0..lanes {
+    invariant motion.adds_no_certainty()
+
     is_active = has(active, k)
     emf = if is_active { volts[k] - @resistance.value[k] * amps[k] } else { 0.0 }
     emf_error = @resistance.error[k] * amps[k].abs() + offset_error

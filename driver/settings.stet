@@ -3,7 +3,7 @@
 import ./bridge { block_size }
 import ./filter { Levels }
 import ./ledger { Span }
-import ./model { Timing }
+import ./model { BlockRipples, BlockSeconds, Timing }
 
 // Describes one kind of motor and louver. Distances are in ripples.
 pub data Settings {
@@ -69,9 +69,9 @@ pub data Scale {
   most_drift: Size,
   levels: Levels,
   open_degrees: F64,
-  block_seconds: F64,
+  block_seconds: BlockSeconds,
   // The ripples in a block at the free speed.
-  free_ripples: F64,
+  free_ripples: BlockRipples,
   coast: F64,
   stall_seconds: F64,
   silence_seconds: F64,
@@ -99,7 +99,7 @@ pub fn Scale.new(settings: Settings) -> Scale {
   stall = settings.supply_volts / settings.ohms / settings.amps_per_count
   ripple = settings.ripple_amps / settings.amps_per_count
   block_seconds = F64(block_size) / settings.sample_rate
-  check("sample_rate", top_speed <= 1.0 / 8.0 and block_seconds.is_finite())
+  check("sample_rate", top_speed <= 1.0 / 8.0 and BlockSeconds.of(block_seconds) is not none)
   check("volts_per_count", 100.0 <= supply <= 24_000.0)
   check("amps_per_count", 100.0 <= stall <= 24_000.0)
   check("ripple_amps", 1.0 <= ripple < stall)
