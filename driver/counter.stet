@@ -86,6 +86,7 @@ pub type Counter {
   drift: Row = zeros,
   tallies: Tallies = Tallies {},
 }
+  claim every k in 0..lanes { not @gap_doubt[k] < 0.0 and not @drift[k] < 0.0 }
 
 pub fn Counter.new() -> Counter { Counter {} }
 
@@ -97,7 +98,7 @@ pub fn Counter.tally(self, k: Lane) -> Tally {
   Tally {
     observed,
     inferred: to_count(@tallies.moved[k]) - observed,
-    doubt: to_count(@tallies.doubt[k] + @doubt_of_gap(k)),
+    doubt: to_count(@doubt(k)),
     drift: to_count(@tallies.drift[k]),
   }
 }
@@ -108,7 +109,7 @@ pub spec fn Counter.waiting(self, k: Lane) -> Counts {
   Counts {
     observed,
     inferred: count_of(@tallies.moved[k]) - observed,
-    doubt: count_of(@tallies.doubt[k] + @doubt_of_gap(k)),
+    doubt: count_of(@doubt(k)),
     drift: count_of(@tallies.drift[k]),
   }
 }
@@ -141,6 +142,17 @@ pub spec fn Counter.differs_only_at(self, k: Lane, was: Counter) -> Bool {
 
 spec fn Tallies.at(self, k: Lane) -> [F64; 4] { [@moved[k], @observed[k], @doubt[k], @drift[k]] }
 
+// Says that no lane's doubt or drift has fallen since `was`.
+spec fn Counter.is_no_surer_than(self, was: Counter) -> Bool {
+  every k in 0..lanes {
+    has_grown(was.doubt(k), @doubt(k)) and has_grown(was.tallies.drift[k], @tallies.drift[k])
+  }
+}
+
+spec fn has_grown(was: F64, now: F64) -> Bool { now.is_nan() or was <= now }
+
+fn Counter.doubt(self, k: Lane) -> F64 { @tallies.doubt[k] + @doubt_of_gap(k) }
+
 // The whole ripples of doubt that the current gap has come to. In a lock there are none.
 fn Counter.doubt_of_gap(self, k: Lane) -> F64 { (@gap_doubt[k] + jitter).floor() }
 
@@ -157,6 +169,12 @@ pub inline fn Counter.count(
   found: [u32; lanes],
   driven: Mask,
 ) -> Mask {
+  proved require motion.adds_no_certainty()
+  claim every k in 0..lanes {
+    @waiting(k).doubt >= (old self).waiting(k).doubt
+      and @waiting(k).drift >= (old self).waiting(k).drift
+  }
+
   listening = driven & model.turning() & lanes_where(k => motion.emf[k].abs() >= slowest_heard)
   direction = row_of(k => if motion.emf[k] > 0.0 { 1.0 } else { -1.0 })
   var left = [u32(0); lanes], elapsed = zeros, heard: Mask = 0
@@ -168,9 +186,12 @@ pub inline fn Counter.count(
 
   // Each pass takes every lane to its next ripple, or to the end of the block if it has no more.
   for _ in 0..block_size {
+    invariant @is_no_surer_than(old self)
+    invariant every k in 0..lanes { 0.0 <= elapsed[k] <= next_at(left[k]) <= 1.0 }
+
     at_ripple = lanes_where(k => left[k] != 0)
     if at_ripple == 0 { break }
-    at = row_of(k => F64(i32(left[k].trailing_zeros())) / F64(block_size))
+    at = row_of(k => next_at(left[k]))
     @travel(motion, row_of(k => at[k] - elapsed[k]))
     elapsed = at
     for k in 0..lanes { left[k] &= left[k] -% 1 }
@@ -187,8 +208,15 @@ pub inline fn Counter.count(
   heard
 }
 
+// The share of the block that comes before the first of these ripples, or all of it if there's
+// none.
+inline fn next_at(ripples: u32) -> F64 { F64(i32(ripples.trailing_zeros())) / F64(block_size) }
+
 // Moves on by a share of the latest block.
 inline fn Counter.travel(edit self, motion: Motion, share: Row) {
+  proved require motion.adds_no_certainty(), every k in 0..lanes { share[k] >= 0.0 }
+  claim @is_no_surer_than(old self)
+
   for k in 0..lanes {
     @phase[k] += share[k] * motion.ripples[k]
     @since_found[k] += share[k] * motion.ripples[k]
@@ -203,6 +231,8 @@ inline fn Counter.consider_ripple(
   at_ripple: Mask,
   direction: Row,
 ) -> Mask {
+  claim @is_no_surer_than(old self)
+
   in_streak = @measure_space(edit model, at_ripple, direction)
   whole = row_of(k => @phase[k].round_half_even())
   miss = row_of(k => @phase[k] - whole[k])
@@ -223,16 +253,31 @@ inline fn Counter.consider_ripple(
   }
 
   @believe(in_place, whole, direction)
+  prove @is_no_surer_than(old self)
   locking = in_streak & ~in_lock
   if locking != 0 {
+    spec unlocked = self
     @begin_lock(locking, direction, miss)
     @believe(locking, whole, direction)
+    prove every k in 0..lanes {
+      if has(locking, k) {
+        @doubt_of_gap(k) == 0.0 and has_grown(@tallies.doubt[k], @doubt(k))
+      }
+    }
+
+    prove @is_no_surer_than(unlocked)
   }
 
   in_place | locking
 }
 
 inline fn Counter.believe(edit self, chosen: Mask, whole: Row, direction: Row) {
+  claim identical(@tallies.doubt, old @tallies.doubt)
+    and identical(@tallies.drift, old @tallies.drift)
+  claim every k in 0..lanes {
+    identical(@gap_doubt[k], if has(chosen, k) { 0.0 } else { old @gap_doubt[k] })
+  }
+
   for k in 0..lanes {
     if has(chosen, k) {
       @tallies.moved[k] += whole[k]
@@ -244,10 +289,18 @@ inline fn Counter.believe(edit self, chosen: Mask, whole: Row, direction: Row) {
 }
 
 inline fn Counter.begin_lock(edit self, chosen: Mask, direction: Row, miss: Row) {
+  claim identical(@gap_doubt, old @gap_doubt) and identical(@tallies.drift, old @tallies.drift)
+  claim every k in 0..lanes { @has_charged(old self, k, has(chosen, k)) }
+
   @gaps.clear(chosen)
   for k in 0..lanes {
+    invariant every lane in 0..lanes {
+      @has_charged(old self, lane, lane < k and has(chosen, lane))
+    }
+
     // The filter's lag puts a ripple at another angle of the rotor when it turns the other way.
     reversal = if direction[k] == @direction[k] { 0.0 } else { 0.5 }
+    proof charge_covers_gap(@tallies.doubt[k], @gap_doubt[k], miss[k], reversal)
     if has(chosen, k) {
       @tallies.doubt[k] += (@gap_doubt[k] + jitter + miss[k].abs() + reversal).floor()
       @drift[k] += miss[k].abs()
@@ -255,6 +308,25 @@ inline fn Counter.begin_lock(edit self, chosen: Mask, direction: Row, miss: Row)
       @direction[k] = direction[k]
     }
   }
+}
+
+// Says that lane k's tally has taken on all of its gap's doubt, or else hasn't changed.
+spec fn Counter.has_charged(self, was: Counter, k: Lane, is_chosen: Bool) -> Bool {
+  if is_chosen {
+    has_grown(was.doubt(k), @tallies.doubt[k])
+  } else {
+    identical(@tallies.doubt[k], was.tallies.doubt[k])
+  }
+}
+
+proof fn charge_covers_gap(tallied: F64, gap: F64, miss: F64, reversal: F64) {
+  require not gap < 0.0, reversal >= 0.0
+
+  spec charge = gap + jitter + miss.abs() + reversal
+  claim has_grown(tallied + (gap + jitter).floor(), tallied + charge.floor())
+
+  prove has_grown(gap + jitter, charge)
+  prove has_grown((gap + jitter).floor(), charge.floor())
 }
 
 // Takes the model's travel since the last ripple that was found, and returns the lanes in which
@@ -291,6 +363,8 @@ inline fn Counter.measure_space(
 // A ruined commutator makes so many false ripples that a lock can slip, and still find enough of
 // them in place to hold. So while many are out of place, every few of those cost a ripple of doubt.
 inline fn Counter.watch_for_slip(edit self, in_lock: Mask, in_place: Mask) {
+  claim @is_no_surer_than(old self)
+
   for k in 0..lanes {
     strays = if has(in_place, k) { 0.0 } else { 1.0 }
     if has(in_lock, k) { @stray_share[k] += stray_weight * (strays - @stray_share[k]) }
@@ -300,6 +374,8 @@ inline fn Counter.watch_for_slip(edit self, in_lock: Mask, in_place: Mask) {
   if slipping == 0 { return }
   @gaps.clear(slipping)
   for k in 0..lanes {
+    invariant @is_no_surer_than(old self)
+
     if has(slipping, k) {
       @tallies.doubt[k] += 1.0
       @tallies.drift[k] += 1.0
@@ -323,9 +399,15 @@ inline fn Counter.infer(edit self, active: Mask, listening: Mask) {
 
 // A count only drifts outside a lock.
 inline fn Counter.charge_drift(edit self, drift: Row) {
+  proved require every k in 0..lanes { not drift[k] < 0.0 }
+  claim @is_no_surer_than(old self)
+
   for k in 0..lanes {
+    invariant @is_no_surer_than(old self)
+
     if @gap_doubt[k] > lock_limit { @drift[k] += drift[k] }
     whole = @drift[k].floor()
+    prove not whole < 0.0 and not @drift[k] < whole
     @tallies.drift[k] += whole
     @drift[k] -= whole
   }
