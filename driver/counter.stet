@@ -3,10 +3,12 @@
 // A *gap* runs from one believed ripple to the next. A whole number of ripples fits in it, so while
 // the model's doubt over the gap is small, rounding gives the exact count and costs no certainty.
 
+part proofs/counter
+
 import ./bridge { block_size }
 import ./ledger { Counts, Tally }
 import ./model { Model, Motion }
-import ./rows { Lane, Mask, Row, has, lanes, lanes_where, row_of, zeros }
+import ./rows { Lane, Mask, Row, has, lanes, adds_exactly, lanes_where, row_of, zeros }
 
 // Below this back-EMF, as a share of the supply, ripples are too faint and too close to mains hum.
 pub const slowest_heard = 0.25
@@ -122,7 +124,7 @@ spec fn count_of(ripples: F64) -> Int {
 pub inline fn Counter.moved(self) -> Row { @tallies.moved }
 
 pub fn Counter.take_tally(edit self, k: Lane) -> Tally {
-  claim result.counts() == (old self).waiting(k) and @waiting(k) == Counts {}
+  claim result.counts() == (old self).waiting(k) and @waiting(k) == Counts {} and @is_exact(k)
   claim @differs_only_at(k, old self)
 
   tally = @tally(k)
@@ -142,14 +144,30 @@ pub spec fn Counter.differs_only_at(self, k: Lane, was: Counter) -> Bool {
 
 spec fn Tallies.at(self, k: Lane) -> [F64; 4] { [@moved[k], @observed[k], @doubt[k], @drift[k]] }
 
-// Says that no lane's doubt or drift has fallen since `was`.
-spec fn Counter.is_no_surer_than(self, was: Counter) -> Bool {
-  every k in 0..lanes {
-    has_grown(was.doubt(k), @doubt(k)) and has_grown(was.tallies.drift[k], @tallies.drift[k])
+// Says that lane k's position hasn't changed since `was`.
+pub spec fn Counter.has_stood_still(self, was: Counter, k: Lane) -> Bool {
+  is_same(was.tallies.moved[k], @tallies.moved[k])
+    and identical(was.tallies.observed[k], @tallies.observed[k])
+}
+
+spec fn is_same(was: F64, now: F64) -> Bool { now == was or (now.is_nan() and was.is_nan()) }
+
+// Says that lane k has observed at most this many ripples since `was`, if floats can count them.
+pub spec fn Counter.has_observed(self, was: Counter, k: Lane, most: Int) -> Bool {
+  is_within(was.tallies.observed[k], @tallies.observed[k], most)
+}
+
+spec fn is_within(was: F64, now: F64, most: Int) -> Bool {
+  opaque
+
+  if is_whole(was) and count_of(was).abs() <= 1 << 40 {
+    is_whole(now) and (count_of(now) - count_of(was)).abs() <= most
   }
 }
 
-spec fn has_grown(was: F64, now: F64) -> Bool { now.is_nan() or was <= now }
+pub spec fn Counter.is_exact(self, k: Lane) -> Bool { is_whole(@tallies.observed[k]) }
+
+spec fn is_whole(ripples: F64) -> Bool { ripples == F64(ripples.to_int_clamped()) }
 
 fn Counter.doubt(self, k: Lane) -> F64 { @tallies.doubt[k] + @doubt_of_gap(k) }
 
@@ -175,6 +193,13 @@ pub inline fn Counter.count(
       and @waiting(k).drift >= (old self).waiting(k).drift
   }
 
+  claim every k in 0..lanes {
+    @has_observed(old self, k, if has(driven, k) { block_size } else { 0 })
+  }
+
+  claim model.active == old model.active
+  claim every k in 0..lanes { has(model.active, k) or @has_stood_still(old self, k) }
+
   listening = driven & model.turning() & lanes_where(k => motion.emf[k].abs() >= slowest_heard)
   direction = row_of(k => if motion.emf[k] > 0.0 { 1.0 } else { -1.0 })
   var left = [u32(0); lanes], elapsed = zeros, heard: Mask = 0
@@ -185,9 +210,14 @@ pub inline fn Counter.count(
   for k in 0..lanes { @phase[k] += motion.correction[k] }
 
   // Each pass takes every lane to its next ripple, or to the end of the block if it has no more.
-  for _ in 0..block_size {
+  for pass in 0..block_size {
     invariant @is_no_surer_than(old self)
     invariant every k in 0..lanes { 0.0 <= elapsed[k] <= next_at(left[k]) <= 1.0 }
+    invariant model.active == old model.active
+    invariant every k in 0..lanes { @has_observed(old self, k, pass) }
+    invariant every k in 0..lanes {
+      has(listening, k) or (left[k] == 0 and @has_stood_still(old self, k))
+    }
 
     at_ripple = lanes_where(k => left[k] != 0)
     if at_ripple == 0 { break }
@@ -195,6 +225,13 @@ pub inline fn Counter.count(
     @travel(motion, row_of(k => at[k] - elapsed[k]))
     elapsed = at
     for k in 0..lanes { left[k] &= left[k] -% 1 }
+    prove every k in 0..lanes {
+      @has_observed(old self, k, pass + 1)
+        and is_within(old @tallies.observed[k], @tallies.observed[k] + direction[k], pass + 1)
+    } by {
+      one_more(old @tallies.observed[k], @tallies.observed[k], pass)
+    }
+
     heard |= @consider_ripple(edit model, at_ripple, direction)
   }
 
@@ -231,7 +268,9 @@ inline fn Counter.consider_ripple(
   at_ripple: Mask,
   direction: Row,
 ) -> Mask {
-  claim @is_no_surer_than(old self)
+  claim @is_no_surer_than(old self) and model.active == old model.active
+  claim every k in 0..lanes { @has_believed(old self, k, result, direction) }
+  claim every k in 0..lanes { has(at_ripple, k) or not has(result, k) }
 
   in_streak = @measure_space(edit model, at_ripple, direction)
   whole = row_of(k => @phase[k].round_half_even())
@@ -259,12 +298,6 @@ inline fn Counter.consider_ripple(
     spec unlocked = self
     @begin_lock(locking, direction, miss)
     @believe(locking, whole, direction)
-    prove every k in 0..lanes {
-      if has(locking, k) {
-        @doubt_of_gap(k) == 0.0 and has_grown(@tallies.doubt[k], @doubt(k))
-      }
-    }
-
     prove @is_no_surer_than(unlocked)
   }
 
@@ -272,10 +305,18 @@ inline fn Counter.consider_ripple(
 }
 
 inline fn Counter.believe(edit self, chosen: Mask, whole: Row, direction: Row) {
-  claim identical(@tallies.doubt, old @tallies.doubt)
-    and identical(@tallies.drift, old @tallies.drift)
+  claim identical(@tallies.drift, old @tallies.drift)
+  claim every k in 0..lanes { @has_believed(old self, k, chosen, direction) }
+
+  // This ends a gap, whose doubt is lost unless it's in a lock, or has been tallied.
   claim every k in 0..lanes {
-    identical(@gap_doubt[k], if has(chosen, k) { 0.0 } else { old @gap_doubt[k] })
+    if has(chosen, k) { has_grown(old @tallies.doubt[k], @doubt(k)) }
+  }
+
+  claim every k in 0..lanes {
+    if not has(chosen, k) or old @gap_doubt[k] <= lock_limit {
+      has_grown((old self).doubt(k), @doubt(k))
+    }
   }
 
   for k in 0..lanes {
@@ -310,25 +351,6 @@ inline fn Counter.begin_lock(edit self, chosen: Mask, direction: Row, miss: Row)
   }
 }
 
-// Says that lane k's tally has taken on all of its gap's doubt, or else hasn't changed.
-spec fn Counter.has_charged(self, was: Counter, k: Lane, is_chosen: Bool) -> Bool {
-  if is_chosen {
-    has_grown(was.doubt(k), @tallies.doubt[k])
-  } else {
-    identical(@tallies.doubt[k], was.tallies.doubt[k])
-  }
-}
-
-proof fn charge_covers_gap(tallied: F64, gap: F64, miss: F64, reversal: F64) {
-  require not gap < 0.0, reversal >= 0.0
-
-  spec charge = gap + jitter + miss.abs() + reversal
-  claim has_grown(tallied + (gap + jitter).floor(), tallied + charge.floor())
-
-  prove has_grown(gap + jitter, charge)
-  prove has_grown((gap + jitter).floor(), charge.floor())
-}
-
 // Takes the model's travel since the last ripple that was found, and returns the lanes in which
 // this one ends a streak. On a worn commutator no three ripples in a row may be sound, so it passes
 // over one that comes too soon, and allows for a few that are missing.
@@ -338,6 +360,8 @@ inline fn Counter.measure_space(
   at_ripple: Mask,
   direction: Row,
 ) -> Mask {
+  claim every k in 0..lanes { has(at_ripple, k) or not has(result, k) }
+
   space = row_of(k => @since_found[k] * direction[k])
   whole = row_of(k => space[k].round_half_even())
   late = lanes_where(k => has(at_ripple, k) and space[k] >= shortest_space)
@@ -385,6 +409,8 @@ inline fn Counter.watch_for_slip(edit self, in_lock: Mask, in_place: Mask) {
 }
 
 inline fn Counter.infer(edit self, active: Mask, listening: Mask) {
+  claim every k in 0..lanes { has(active, k) or @has_stood_still(old self, k) }
+
   for k in 0..lanes {
     // A ripple that may still be heard isn't inferred until it's half a ripple overdue.
     patience = if has(listening, k) { 1.0 } else { 0.0 }

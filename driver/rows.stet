@@ -40,3 +40,12 @@ pub inline fn at_least(value: F64, low: F64) -> F64 {
 pub inline fn at_most(value: F64, high: F64) -> F64 {
   if value < high { value } else { high }
 }
+
+// Whole numbers that are kept in floats add up exactly, while they're small enough.
+pub proof fn adds_exactly(x: F64, a: Int, b: Int) {
+  require a.abs() <= 1 << 52, b.abs() <= 1 << 52, x == F64(a)
+  claim x + F64(b) == F64(a + b)
+
+  prove x + F64(b) == F64(a) + F64(b)
+  prove F64(a) + F64(b) == F64(a + b)
+}
