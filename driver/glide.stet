@@ -39,6 +39,11 @@ pub inline fn Coast.should_cut(self, pace: Pace, remaining: F64, free_ripples: F
   2.0 * remaining <= @length(now) + @length(next) + next * free_ripples
 }
 
+// Says that a louver with this far to go should be driven for another block.
+pub spec fn is_short_of(remaining: Int, coast: Coast, pace: Pace, free_ripples: F64) -> Bool {
+  Int.of(remaining) is some(ripples) and not coast.should_cut(pace, F64(ripples), free_ripples)
+}
+
 data Cut { heading: End, position: Int, emf: F64 }
 
 // Learns how a louver coasts. It has a reach toward each end, since its weight helps one way.

@@ -1,8 +1,10 @@
 // Runs one louver: enters what its motor did in its ledger, and decides what its bridge does next.
 
+part rules
+
 import ./bridge { Drive }
-import ./glide { Glide, Pace }
-import ./ledger { End, Ledger, Span, Tally }
+import ./glide { Glide, Pace, is_short_of }
+import ./ledger { Books, Counts, End, Ledger, Span, Tally }
 import ./settings { Scale }
 import ./waker { Aim, Standby }
 import ./watch { Alarm }
@@ -28,7 +30,6 @@ const max_tries = 8
 
 // What the signal processing makes of a motor. `is_settled` means that it's still enough to start.
 pub data Report {
-  tally: Tally,
   pace: Pace,
   alarm: Alarm?,
   is_held: Bool,
@@ -52,7 +53,7 @@ pub type Louver {
   glide: Glide,
 }
   // A motor is only powered while a command is under way.
-  claim @status is :moving or (@drive is :off and @goal is :stay)
+  claim if @status is :moving { @goal is not :stay } else { @drive is :off and @goal is :stay }
 
 pub fn Louver.new(ledger: Ledger, scale: Scale) -> Louver {
   Louver { ledger, glide: Glide.new(scale.coast) }
@@ -107,6 +108,7 @@ pub fn Louver.stop(edit self) {
 }
 
 fn Louver.pursue(edit self, goal: Goal) {
+  proved require goal is not :stay
   claim @waited_blocks == old @waited_blocks
   claim if @visit is :done { old @visit is :done and goal == old @goal }
 
@@ -122,6 +124,8 @@ fn Louver.pursue(edit self, goal: Goal) {
 }
 
 fn Louver.halt(edit self, status: Status) {
+  proved require status is not :moving
+
   @drive = :off
   @goal = :stay
   @visit = :not_yet
@@ -160,7 +164,7 @@ pub spec fn Louver.is_safe_with(self, standby: Standby, scale: Scale) -> Bool {
             and aim.remaining == (target - position) * heading.sign - Int(@is_hunting())
             and identical(aim.coast, @glide.coast(heading)))
         :seat(end) => end == heading or standby.most_blocks == 0
-        :stay => standby.most_blocks == 0
+        :stay => false
       }
     } else if @status is :moving {
       standby.awaits_rest and @waited_blocks + standby.most_blocks <= scale.wait_blocks
@@ -171,19 +175,20 @@ pub spec fn Louver.is_safe_with(self, standby: Standby, scale: Scale) -> Bool {
 
 // Enters the blocks that it has slept through.
 pub fn Louver.catch_up(edit self, tally: Tally, blocks: Size) {
-  claim @ledger.books() == (old @ledger).books().plus(tally.counts())
-  claim @status == old @status and @drive == old @drive
+  claim identical(@state(), (old self).state().plus(tally.counts(), blocks))
 
   @ledger.record(tally)
   if @is_waiting() { @waited_blocks += blocks }
 }
 
+// Decides on the latest block, whose counts it has caught up on.
 pub fn Louver.update(edit self, report: Report, scale: Scale) {
+  claim Step { was: (old self).state(), report, now: @state() }.keeps_rules(scale)
+  claim Step { was: (old self).state(), report, now: @state() }.cuts_in_time(scale)
   claim follows(old self, self, scale.span)
   claim ends_in_line(old self, self, scale)
   claim waits_briefly(old self, self, scale)
 
-  @ledger.record(report.tally)
   if heading_of(@drive) is some(heading) {
     match report.alarm {
       some(:stall) => @handle_stall(heading, scale.span)

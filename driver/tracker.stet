@@ -129,18 +129,19 @@ pub fn Tracker.wake(edit self, k: Lane, edit louver: Louver, scale: Scale) {
   claim if has(@motors, k) { @watches(k, louver, scale) }
   claim @differs_only_at(k, old self)
 
-  report = Report {
-    tally: @counter.take_tally(k),
+  louver.catch_up(@counter.take_tally(k), @blocks_slept(k) - 1)
+  louver.update(@report(k, scale), scale)
+  @waker.set(k, louver.standby(scale))
+}
+
+inline fn Tracker.report(self, k: Lane, scale: Scale) -> Report {
+  Report {
     pace: @paces.at(k),
     alarm: @watch.alarm(k, scale),
     is_held: @watch.is_held(k),
     is_open_circuit: @watch.is_open_circuit(k),
     is_settled: has(@settled(), k),
   }
-
-  louver.catch_up(Tally {}, @blocks_slept(k) - 1)
-  louver.update(report, scale)
-  @waker.set(k, louver.standby(scale))
 }
 
 // Brings lane k's louver up to date for a command, which may change what it's woken for.

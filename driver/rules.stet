@@ -1,0 +1,132 @@
+// The rules that a louver keeps in every block, whatever its motor does.
+
+part of louver
+
+// A louver as the rules see it.
+pub spec type State {
+  pub readonly books: Books,
+  pub readonly status: Status,
+  pub readonly drive: Drive,
+  pub readonly end_stops: Int,
+  goal: Goal,
+  visit: Visit,
+  waited_blocks: Int,
+  is_hunting: Bool,
+  glide: Glide,
+}
+
+pub spec fn Louver.state(self) -> State {
+  State {
+    books: @ledger.books(),
+    status: @status,
+    drive: @drive,
+    end_stops: @end_stops,
+    goal: @goal,
+    visit: @visit,
+    waited_blocks: @waited_blocks,
+    is_hunting: @is_hunting(),
+    glide: @glide,
+  }
+}
+
+// The state after it has slept through some blocks, in which these ripples were counted.
+pub spec fn State.plus(self, counts: Counts, blocks: Int) -> State {
+  State {
+    ..self,
+    books: @books.plus(counts),
+    waited_blocks: @waited_blocks + if @is_waiting() { blocks } else { 0 },
+  }
+}
+
+spec fn State.is_waiting(self) -> Bool { @status is :moving and @drive is :off }
+
+// What a louver made of one block's report. `was` already has that block's counts in its books.
+pub spec data Step { was: State, report: Report, now: State }
+
+pub spec fn Step.keeps_rules(self, scale: Scale) -> Bool {
+  @keeps_books(scale.span) and @heeds_obstruction(scale.span) and @switches_safely()
+}
+
+// The end that it was being driven toward, if it stalled.
+pub spec fn Step.stalled_toward(self) -> End? {
+  if @report.alarm is some(:stall) { heading_of(@was.drive) } else { none }
+}
+
+// Says that the count puts it within both its uncertainty and the window of this end.
+spec fn State.is_near(self, end: End, span: Span) -> Bool {
+  miss = (@books.position() - span.position_of(end)).abs()
+  miss <= @books.uncertainty and miss <= span.window
+}
+
+// Says that it stalled near the end that it was heading for. With no position, that has to be the
+// second stall of a sweep.
+pub spec fn Step.is_end_stop(self, span: Span) -> Bool {
+  books = @was.books
+  @stalled_toward() is some(end)
+    and @was.is_near(end, span)
+    and (books.standing is :known or (books.standing is :provisional and end is :closed))
+}
+
+spec fn Step.is_past_window(self, span: Span) -> Bool {
+  heading_of(@was.drive) is some(end)
+    and (@was.books.position() - span.position_of(end)) * end.sign > span.window
+}
+
+// An end stop starts the books again, and an overrun drops them. Nothing else touches them.
+pub spec fn Step.keeps_books(self, span: Span) -> Bool {
+  if @is_end_stop(span) and @stalled_toward() is some(end) {
+    seated = Books {
+      standing: :known,
+      reference: span.position_of(end),
+      observed: 0,
+      inferred: 0,
+      uncertainty: span.at_stop,
+      drift: span.at_stop,
+    }
+
+    @now.books == seated and @now.end_stops == @was.end_stops + 1 and @now.status is not :obstructed
+  } else {
+    @now.end_stops == @was.end_stops
+      and if @was.books.standing is :known {
+        @now.books == @was.books
+          or (@is_past_window(span)
+            and @stalled_toward() is none
+            and @now.status is :overran
+            and @now.books.standing is :unknown)
+      } else {
+        @now.books.standing is not :known
+      }
+  }
+}
+
+// A stall far from the expected end is an obstruction. It cuts the power, and resets nothing.
+pub spec fn Step.heeds_obstruction(self, span: Span) -> Bool {
+  if @stalled_toward() is some(end)
+      and @was.books.standing is :known
+      and not @was.is_near(end, span) {
+    @now.status is :obstructed and @now.drive is :off and @now.books == @was.books
+  }
+}
+
+// Only a command sets a louver moving. Its motor is started once it's still and no sooner, is never
+// reversed, and is cut off on an alarm or if it's going the wrong way.
+pub spec fn Step.switches_safely(self) -> Bool {
+  (@was.status is :moving or @now.status == @was.status) and match heading_of(@was.drive) {
+    none => if @report.is_settled { not @now.is_waiting() } else { @now.drive is :off }
+    some(heading) => {
+      must_cut = @report.alarm is not none or (@was.goal is :seat(end) and end != heading)
+      @now.drive is :off or (@now.drive == @was.drive and not must_cut)
+    }
+  }
+}
+
+// The power is cut in the very block in which a louver overruns, or has to coast to its target.
+pub spec fn Step.cuts_in_time(self, scale: Scale) -> Bool {
+  if heading_of(@was.drive) is some(heading) and @now.drive is not :off {
+    (@report.is_held or not @is_past_window(scale.span))
+      and if @was.goal is :reach(target) and @was.visit is not :under_way {
+        remaining = (target - @was.books.position()) * heading.sign - Int(@was.is_hunting)
+        is_short_of(remaining, @was.glide.coast(heading), @report.pace, scale.free_ripples)
+      }
+  }
+}
