@@ -8,7 +8,7 @@ part proofs/counter
 import ./bridge { block_size }
 import ./ledger { Counts, Tally }
 import ./model { Model, Motion }
-import ./rows { Lane, Mask, Row, has, lanes, adds_exactly, lanes_where, row_of, zeros }
+import ./rows { Lane, Mask, Row, has, lanes, adds_exactly, count_of, lanes_where, row_of, zeros }
 
 // Below this back-EMF, as a share of the supply, ripples are too faint and too close to mains hum.
 pub const slowest_heard = 0.25
@@ -114,11 +114,6 @@ pub spec fn Counter.waiting(self, k: Lane) -> Counts {
     doubt: count_of(@doubt(k)),
     drift: count_of(@tallies.drift[k]),
   }
-}
-
-// A doubt that isn't a number is as large as can be.
-spec fn count_of(ripples: F64) -> Int {
-  if ripples.is_nan() { Int.max_value() } else { ripples.to_int_clamped() }
 }
 
 pub inline fn Counter.moved(self) -> Row { @tallies.moved }

@@ -41,6 +41,11 @@ pub inline fn at_most(value: F64, high: F64) -> F64 {
   if value < high { value } else { high }
 }
 
+// The ripples in a float, for claims. A doubt that isn't a number is as large as can be.
+pub spec fn count_of(ripples: F64) -> Int {
+  if ripples.is_nan() { Int.max_value() } else { ripples.to_int_clamped() }
+}
+
 // Whole numbers that are kept in floats add up exactly, while they're small enough.
 pub proof fn adds_exactly(x: F64, a: Int, b: Int) {
   require a.abs() <= 1 << 52, b.abs() <= 1 << 52, x == F64(a)

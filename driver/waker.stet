@@ -1,9 +1,13 @@
 // Finds the louvers that have something to decide. In most blocks a louver would only add to its
 // counts, so it sleeps, and catches up when it's woken.
 
+part proofs/waker
+
 import ./bridge { Drive }
-import ./glide { Coast, Paces }
-import ./rows { Lane, Mask, Row, has, lanes, lanes_where, only, zeros }
+import ./glide { Coast, Pace, Paces, is_short_of }
+import ./rows {
+  Lane, Mask, Row, adds_exactly, count_of, has, lanes, lanes_where, only, row_of, zeros,
+}
 
 // A louver with this coast has to cut the power in time to stop `remaining` ripples further on.
 pub data Aim { remaining: Int, coast: Coast }
@@ -16,6 +20,24 @@ pub data Standby {
   most_blocks: Size = longest_sleep,
   aim: Aim? = none,
   awaits_rest: Bool = false,
+}
+
+// Says that floats can compare its distances with a travel of `moved` ripples, with no rounding.
+pub spec fn Standby.is_exact(self, moved: Int) -> Bool {
+  moved.abs() < exact_distance
+    and @most_ripples.abs() < exact_distance
+    and if @aim is some(aim) { aim.remaining.abs() < exact_distance }
+}
+
+const exact_distance = 1 << 48
+
+// Says that a louver that has moved this far has neither gone too far nor come to its aim.
+pub spec fn Standby.has_room(self, moved: Int, pace: Pace, free_ripples: F64) -> Bool {
+  forward = moved * @drive.sign
+  (@drive is :off or forward <= @most_ripples)
+    and if @aim is some(aim) {
+      is_short_of(aim.remaining - forward, aim.coast, pace, free_ripples)
+    }
 }
 
 // The counter's tallies are floats. Taking them this often keeps them small enough to be exact.
@@ -108,12 +130,29 @@ pub inline fn Waker.check(
     }
   }
 
+  claim every k in 0..lanes {
+    if @standbys[k].awaits_rest and has(settled, k) { has(result, k) }
+  }
+
+  claim every k in 0..lanes {
+    if @standbys[k].is_exact(count_of(moved[k])) {
+      has(result, k) or @standbys[k].has_room(count_of(moved[k]), paces.at(k), free_ripples)
+    }
+  }
+
   for k in 0..lanes { @blocks[k] = @blocks[k] +% 1 }
+
+  // `moved` is whole already, but the prover can't follow that through the counter's rounding.
+  forward = row_of(k => moved[k].trunc() * @sign[k])
+  prove every k in 0..lanes { is_compared_exactly(@standbys[k], moved[k], forward[k]) } by {
+    compares_exactly(@standbys[k], moved[k])
+  }
+
   overslept = lanes_where(k => @blocks[k] > @most_blocks[k])
-  too_far = lanes_where(k => moved[k] * @sign[k] > @most_ripples[k])
+  too_far = lanes_where(k => forward[k] > @most_ripples[k])
   arriving = lanes_where(k => {
     coast = Coast { reach: @reach[k], pulse_extra: @pulse_extra[k] }
-    coast.should_cut(paces.at(k), @remaining[k] - moved[k] * @sign[k], free_ripples)
+    coast.should_cut(paces.at(k), @remaining[k] - forward[k], free_ripples)
   })
 
   overslept | (too_far & @driven) | (arriving & @aiming) | (settled & @awaiting_rest)
