@@ -8,10 +8,10 @@ pub module
 import ./driver/bridge
 import ./driver/filter { Filters }
 import ./driver/ledger { Books, Ledger }
-import ./driver/louver { Louver }
+import ./driver/louver { Block, Louver }
 import ./driver/rows { lanes }
 import ./driver/settings as configuration { Scale }
-import ./driver/tracker { Tracker }
+import ./driver/tracker { Tracker, block_of }
 
 pub type Settings = configuration.Settings
 pub type BadSetting = configuration.BadSetting
@@ -101,14 +101,7 @@ pub fn Bank.size(self) -> Size { @louvers.size }
 pub fn Bank.update(edit self, currents: [i16], voltages: [i16]) {
   require currents.size == @size() * block_size, voltages.size == currents.size
   claim @size() == (old self).size()
-  tested claim every motor in 0..@size() {
-    was = (old self).caught_up(motor)
-    now = @caught_up(motor)
-    louver.follows(was, now, @scale.span)
-      and louver.ends_in_line(was, now, @scale)
-      and louver.waits_briefly(was, now, @scale)
-  }
-
+  claim every motor in 0..@size() { @block_since(old self, motor).keeps_rules(@scale) }
   claim never allocates
 
   @filters.run(currents, voltages)
@@ -116,7 +109,32 @@ pub fn Bank.update(edit self, currents: [i16], voltages: [i16]) {
 }
 
 simd fn Bank.track(edit self, currents: [i16], voltages: [i16]) {
+  claim @louvers.size == old @louvers.size and identical(@scale, old @scale)
+  claim every motor in 0..@louvers.size { @block_since(old self, motor).keeps_rules(@scale) }
+
   for row in 0..@trackers.size {
+    invariant @louvers.size == old @louvers.size and @trackers.size == old @trackers.size
+    invariant every later in row..@trackers.size {
+      identical(@trackers[later], (old @trackers)[later])
+    }
+
+    invariant every motor in row * lanes..@louvers.size {
+      identical(@louvers[motor], (old @louvers)[motor])
+    }
+
+    invariant every motor in 0..min(row * lanes, @louvers.size) {
+      (r, k) = (motor / lanes, motor % lanes)
+      @trackers[r].watches(k, @louvers[motor], @scale)
+        and block_of(
+          k,
+          (old @trackers)[r],
+          (old @louvers)[motor],
+          @trackers[r],
+          @louvers[motor],
+          @scale,
+        ).keeps_rules(@scale)
+    }
+
     prefetch(currents, row)
     prefetch(voltages, row)
     first = row * lanes
@@ -138,15 +156,7 @@ inline fn prefetch(samples: [i16], row: Size) {
 
 const samples_per_cache_line = 32
 
-// The louver as it will be once it has caught up on the blocks that it's sleeping through.
-fn Bank.caught_up(self, motor: Size) -> Louver {
-  tracker = @trackers[motor / lanes]
-  var one = @louvers[motor]
-  one.catch_up(tracker.tally(motor % lanes), tracker.blocks_slept(motor % lanes))
-  one
-}
-
-// The same for its ledger alone.
+// The louver's ledger, with the counts that are waiting for it.
 fn Bank.ledger(self, motor: Size) -> Ledger {
   claim result.books() == @books(motor)
 
@@ -158,7 +168,15 @@ fn Bank.ledger(self, motor: Size) -> Ledger {
 spec fn Bank.books(self, motor: Int) -> Books {
   require 0 <= motor < @louvers.size
 
-  @trackers[motor / lanes].books(motor % lanes, @louvers[motor])
+  @trackers[motor / lanes].state(motor % lanes, @louvers[motor]).books
+}
+
+// What the update that made this Bank from `was` did to a louver.
+spec fn Bank.block_since(self, was: Bank, motor: Int) -> Block {
+  require 0 <= motor < @louvers.size, was.louvers.size == @louvers.size
+
+  (row, k) = (motor / lanes, motor % lanes)
+  block_of(k, was.trackers[row], was.louvers[motor], @trackers[row], @louvers[motor], @scale)
 }
 
 fn Bank.command(edit self, motor: Size, give: fn(edit Louver)) {

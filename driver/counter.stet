@@ -147,19 +147,8 @@ pub spec fn Counter.has_stood_still(self, was: Counter, k: Lane) -> Bool {
 
 spec fn is_same(was: F64, now: F64) -> Bool { now == was or (now.is_nan() and was.is_nan()) }
 
-// Says that lane k has observed at most this many ripples since `was`, if floats can count them.
-pub spec fn Counter.has_observed(self, was: Counter, k: Lane, most: Int) -> Bool {
-  is_within(was.tallies.observed[k], @tallies.observed[k], most)
-}
-
-spec fn is_within(was: F64, now: F64, most: Int) -> Bool {
-  opaque
-
-  if is_whole(was) and count_of(was).abs() <= 1 << 40 {
-    is_whole(now) and (count_of(now) - count_of(was)).abs() <= most
-  }
-}
-
+// Says that the ripples that lane k has observed are a whole number, as they are until there are
+// too many for a float.
 pub spec fn Counter.is_exact(self, k: Lane) -> Bool { is_whole(@tallies.observed[k]) }
 
 spec fn is_whole(ripples: F64) -> Bool { ripples == F64(ripples.to_int_clamped()) }
@@ -189,7 +178,11 @@ pub inline fn Counter.count(
   }
 
   claim every k in 0..lanes {
-    @has_observed(old self, k, if has(driven, k) { block_size } else { 0 })
+    before = (old self).waiting(k).observed
+    if (old self).is_exact(k) and before.abs() <= 1 << 40 {
+      @is_exact(k)
+        and (@waiting(k).observed - before).abs() <= if has(driven, k) { block_size } else { 0 }
+    }
   }
 
   claim model.active == old model.active

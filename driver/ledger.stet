@@ -112,6 +112,15 @@ pub spec fn Tally.counts(self) -> Counts {
   Counts { observed: @observed, inferred: @inferred, doubt: @doubt, drift: @drift }
 }
 
+pub spec fn Counts.minus(self, other: Counts) -> Counts {
+  Counts {
+    observed: @observed - other.observed,
+    inferred: @inferred - other.inferred,
+    doubt: @doubt - other.doubt,
+    drift: @drift - other.drift,
+  }
+}
+
 pub spec fn Ledger.books(self) -> Books {
   Books {
     standing: @standing,

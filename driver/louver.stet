@@ -2,7 +2,7 @@
 
 part rules
 
-import ./bridge { Drive }
+import ./bridge { Drive, block_size }
 import ./glide { Glide, Pace, is_short_of }
 import ./ledger { Books, Counts, End, Ledger, Span, Tally }
 import ./settings { Scale }
@@ -185,9 +185,6 @@ pub fn Louver.catch_up(edit self, tally: Tally, blocks: Size) {
 pub fn Louver.update(edit self, report: Report, scale: Scale) {
   claim Step { was: (old self).state(), report, now: @state() }.keeps_rules(scale)
   claim Step { was: (old self).state(), report, now: @state() }.cuts_in_time(scale)
-  claim follows(old self, self, scale.span)
-  claim ends_in_line(old self, self, scale)
-  claim waits_briefly(old self, self, scale)
 
   if heading_of(@drive) is some(heading) {
     match report.alarm {
@@ -247,45 +244,6 @@ fn Louver.handle_stall(edit self, heading: End, span: Span) {
 // How much further it can go without having overrun.
 fn Louver.room(self, heading: End, span: Span) -> Int {
   span.window - (@ledger.position() - span.position_of(heading)) * heading.sign
-}
-
-// What one block may do to a louver, whatever its samples are.
-pub spec fn follows(was: Louver, now: Louver, span: Span) -> Bool {
-  before = was.ledger
-  after = now.ledger
-  keeps_books = after.standing is :known
-    and after.reference == before.reference
-    and after.uncertainty >= before.uncertainty
-  is_seated = heading_of(was.drive) is some(end)
-    and after.standing is :known
-    and after.reference == span.position_of(end)
-    and after.observed == 0
-    and after.inferred == 0
-    and now.drive is :off
-
-  (if now.end_stops != was.end_stops {
-    is_seated and now.status is not :obstructed
-  } else if before.standing is :known {
-    keeps_books or (now.status is :overran and after.standing is :unknown)
-  } else {
-    after.standing is not :known
-  }) and (was.status is :moving or now.status == was.status)
-}
-
-// A move to an angle only ends idle at its target, and with little drift unless it has visited a
-// stop. Only reaching a stop counts as a visit.
-pub spec fn ends_in_line(was: Louver, now: Louver, scale: Scale) -> Bool {
-  (if was.goal is :reach(target) and now.status is :idle {
-    (now.ledger.position() - target).abs() <= 2
-      and (now.ledger.drift <= scale.most_drift or was.visit is :done)
-  }) and (if now.visit is :done { was.visit is :done or now.end_stops > was.end_stops })
-}
-
-// Each block that leaves a louver moving with its motor off is counted, up to a limit.
-pub spec fn waits_briefly(was: Louver, now: Louver, scale: Scale) -> Bool {
-  if now.status is :moving and now.drive is :off {
-    was.waited_blocks < now.waited_blocks <= scale.wait_blocks
-  }
 }
 
 fn Louver.steer(edit self, heading: End, report: Report, scale: Scale) {

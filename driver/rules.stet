@@ -44,7 +44,11 @@ spec fn State.is_waiting(self) -> Bool { @status is :moving and @drive is :off }
 pub spec data Step { was: State, report: Report, now: State }
 
 pub spec fn Step.keeps_rules(self, scale: Scale) -> Bool {
-  @keeps_books(scale.span) and @heeds_obstruction(scale.span) and @switches_safely()
+  @keeps_books(scale.span)
+    and @heeds_obstruction(scale.span)
+    and @switches_safely()
+    and @ends_in_line(scale)
+    and @waits_briefly(scale)
 }
 
 // The end that it was being driven toward, if it stalled.
@@ -120,6 +124,20 @@ pub spec fn Step.switches_safely(self) -> Bool {
   }
 }
 
+// A move to an angle only ends idle at its target, and with little drift unless it has visited a
+// stop. Only reaching a stop counts as a visit.
+pub spec fn Step.ends_in_line(self, scale: Scale) -> Bool {
+  (if @was.goal is :reach(target) and @now.status is :idle {
+    (@now.books.position() - target).abs() <= 2
+      and (@now.books.drift <= scale.most_drift or @was.visit is :done)
+  }) and (if @now.visit is :done { @was.visit is :done or @now.end_stops > @was.end_stops })
+}
+
+// Each block that leaves a louver moving with its motor off is counted, up to a limit.
+pub spec fn Step.waits_briefly(self, scale: Scale) -> Bool {
+  if @now.is_waiting() { @was.waited_blocks < @now.waited_blocks <= scale.wait_blocks }
+}
+
 // The power is cut in the very block in which a louver overruns, or has to coast to its target.
 pub spec fn Step.cuts_in_time(self, scale: Scale) -> Bool {
   if heading_of(@was.drive) is some(heading) and @now.drive is not :off {
@@ -128,5 +146,54 @@ pub spec fn Step.cuts_in_time(self, scale: Scale) -> Bool {
         remaining = (target - @was.books.position()) * heading.sign - Int(@was.is_hunting)
         is_short_of(remaining, @was.glide.coast(heading), @report.pace, scale.free_ripples)
       }
+  }
+}
+
+// All that one block did to a louver, asleep or awake. `counts` is what the counter found in it,
+// and `is_exact` says that the distances that the waker compared were small enough for floats.
+pub spec data Block { was: State, counts: Counts, report: Report, now: State, is_exact: Bool }
+
+pub spec fn Block.step(self) -> Step {
+  Step { was: @was.plus(@counts, 0), report: @report, now: @now }
+}
+
+pub spec fn Block.keeps_rules(self, scale: Scale) -> Bool {
+  is_plausible(@counts, @was.drive, @report)
+    and @step().keeps_rules(scale)
+    and if @is_exact { @step().cuts_in_time(scale) }
+}
+
+// No block takes away doubt or drift. A ripple is only observed in a driven motor, at most once a
+// sample, and a motor that reads as still doesn't move at all.
+pub spec fn is_plausible(counts: Counts, drive: Drive, report: Report) -> Bool {
+  counts.doubt >= 0
+    and counts.drift >= 0
+    and counts.observed.abs() <= (if drive is :off { 0 } else { block_size })
+    and if report.is_settled { counts.observed == 0 and counts.inferred == 0 }
+}
+
+// A louver keeps the rules by doing nothing, in any block that its Standby lets it sleep through.
+pub proof fn sleeps_safely(
+  louver: Louver,
+  standby: Standby,
+  waiting: Counts,
+  before: Int,
+  after: Int,
+  report: Report,
+  scale: Scale,
+) {
+  require louver.is_safe_with(standby, scale),
+    standby.lets_sleep(before, after, report.alarm is not none, report.is_settled)
+
+  spec moved = waiting.observed + waiting.inferred
+  spec step = Step {
+    was: louver.state().plus(waiting, before),
+    report,
+    now: louver.state().plus(waiting, after),
+  }
+
+  claim step.keeps_rules(scale)
+  claim if standby.drive is :off or standby.has_room(moved, report.pace, scale.free_ripples) {
+    step.cuts_in_time(scale)
   }
 }

@@ -1,11 +1,13 @@
 // Works out what a row of motors did in each block. Each one's louver decides what that means.
 
+part proofs/tracker
+
 import ./bridge { block_size }
 import ./counter { Counter, slowest_heard }
 import ./filter { Filters, Readings, fastest_tuning }
 import ./glide { Paces }
-import ./ledger { Books, Counts, Tally }
-import ./louver { Louver, Report }
+import ./ledger { Tally }
+import ./louver { Block, Louver, Report, State, Step, is_plausible, sleeps_safely }
 import ./model { Model }
 import ./rows { Lane, Mask, Row, at_least, at_most, has, lanes, lanes_where, row_of, zeros }
 import ./settings { Scale }
@@ -25,6 +27,8 @@ pub type Tracker {
   // The motors that were still in each of the last three blocks. One is only started after that
   // long, so that it's never reversed while it turns, and so that each start can be measured.
   still: [Mask; 3] = [0; 3],
+  // The counter as the latest block left it, before any louver took its tally.
+  counted: ProofOnly<Counter> = proof_only(Counter.new()),
 }
 
 pub fn Tracker.new(count: Size) -> Tracker {
@@ -36,7 +40,14 @@ pub fn Tracker.new(count: Size) -> Tracker {
 pub inline fn Tracker.track(edit self, edit filters: Filters, row: Size, scale: Scale) -> Mask {
   claim @motors == old @motors and identical(@waker.standbys, old @waker.standbys)
   claim every k in 0..lanes {
-    if has(@motors, k) and (old @waker).is_on_time(k) { has(result, k) or @waker.is_on_time(k) }
+    if (old self).is_in_order(k) {
+      @has_counted(old self, k, scale)
+        and if has(result, k) {
+          @waker.blocks[k] == old @waker.blocks[k] + 1
+        } else {
+          @is_in_order(k) and @may_sleep(old self, k, scale)
+        }
+    }
   }
 
   readings = filters.readings(row)
@@ -67,16 +78,55 @@ pub inline fn Tracker.update(
 ) {
   proved require louvers.size <= lanes
   proved require every k in 0..louvers.size { @watches(k, louvers[k], scale) }
-  claim every k in 0..louvers.size { @watches(k, louvers[k], scale) }
+  claim every k in 0..louvers.size {
+    @watches(k, louvers[k], scale)
+      and block_of(k, old self, (old louvers)[k], self, louvers[k], scale).keeps_rules(scale)
+  }
 
   var due = @track(edit filters, row, scale)
+  @counted = proof_only(@counter)
   spec tracked = self
+  prove every k in 0..louvers.size {
+    has(due, k) or is_done(k, old self, louvers[k], tracked, louvers[k], scale)
+  } by {
+    if not has(due, k) { is_done_asleep(k, old self, tracked, louvers[k], scale) }
+  }
+
   while due != 0 {
-    invariant @motors == tracked.motors
-    invariant every k in 0..louvers.size { has(due, k) or @watches(k, louvers[k], scale) }
+    invariant identical(self, Tracker { ..tracked, counter: @counter, waker: @waker })
+    invariant every k in 0..louvers.size {
+      if has(due, k) {
+        is_pending(k, old self, self, scale) and identical(louvers[k], (old louvers)[k])
+      } else {
+        is_done(k, old self, (old louvers)[k], self, louvers[k], scale)
+      }
+    }
 
     k = due.trailing_zeros()
+    spec asleep = self
+    spec sleepers = louvers
     @wake(k, edit louvers[k], scale)
+    proof is_done_awake(k, old self, asleep, self, sleepers[k], louvers[k], scale)
+    prove every other in 0..louvers.size {
+      other == k
+        or (is_pending(other, old self, self, scale) == is_pending(other, old self, asleep, scale)
+          and is_done(other, old self, (old louvers)[other], self, louvers[other], scale)
+            == is_done(other, old self, (old louvers)[other], asleep, louvers[other], scale))
+    } by {
+      if other != k {
+        is_undisturbed(
+          other,
+          k,
+          old self,
+          asleep,
+          self,
+          (old louvers)[other],
+          louvers[other],
+          scale,
+        )
+      }
+    }
+
     due &= due - 1
   }
 }
@@ -114,19 +164,46 @@ pub fn Tracker.tally(self, k: Lane) -> Tally { @counter.tally(k) }
 
 pub fn Tracker.blocks_slept(self, k: Lane) -> Size { @waker.blocks[k] }
 
-// The books of lane k's louver, with the counts that are waiting for it.
-pub spec fn Tracker.books(self, k: Lane, louver: Louver) -> Books {
-  louver.ledger.books().plus(@counter.waiting(k))
+// Lane k's louver, with the counts and the blocks that are waiting for it.
+pub spec fn Tracker.state(self, k: Lane, louver: Louver) -> State {
+  louver.state().plus(@counter.waiting(k), @waker.blocks[k])
 }
 
-// Says that lane k is set to wake `louver` when it has to be, and isn't late.
+// What the update that took a tracker from `was` to `now` did to lane k's louver.
+pub spec fn block_of(
+  k: Lane,
+  was: Tracker,
+  before: Louver,
+  now: Tracker,
+  after: Louver,
+  scale: Scale,
+) -> Block {
+  waiting = now.counted.waiting(k)
+  Block {
+    was: was.state(k, before),
+    counts: waiting.minus(was.counter.waiting(k)),
+    report: now.report(k, scale),
+    now: now.state(k, after),
+    is_exact: was.waker.standbys[k].is_exact(waiting.observed + waiting.inferred),
+  }
+}
+
+// Says that lane k is set to wake `louver` when it has to be.
 pub spec fn Tracker.watches(self, k: Lane, louver: Louver, scale: Scale) -> Bool {
-  has(@motors, k) and @waker.is_on_time(k) and louver.is_safe_with(@waker.standbys[k], scale)
+  @is_in_order(k) and louver.is_safe_with(@waker.standbys[k], scale)
+}
+
+// Says that lane k has a motor, isn't late, and has observed too few ripples for floats to round.
+spec fn Tracker.is_in_order(self, k: Lane) -> Bool {
+  has(@motors, k)
+    and @waker.is_on_time(k)
+    and @counter.is_exact(k)
+    and @counter.waiting(k).observed.abs() <= block_size * @waker.blocks[k]
 }
 
 // Lets lane k's louver decide on the latest block.
 pub fn Tracker.wake(edit self, k: Lane, edit louver: Louver, scale: Scale) {
-  claim if has(@motors, k) { @watches(k, louver, scale) }
+  claim @has_woken(old self, k, old louver, louver, scale)
   claim @differs_only_at(k, old self)
 
   louver.catch_up(@counter.take_tally(k), @blocks_slept(k) - 1)

@@ -22,6 +22,23 @@ pub data Standby {
   awaits_rest: Bool = false,
 }
 
+// Says that a louver may sleep through the block that takes it from `before` blocks to `after`, if
+// it has room. A block needn't be counted if the louver isn't waiting for anything.
+pub spec fn Standby.lets_sleep(
+  self,
+  before: Int,
+  after: Int,
+  is_alarmed: Bool,
+  is_settled: Bool,
+) -> Bool {
+  if @drive is :off and not @awaits_rest { return true }
+  0 <= before
+    and after == before + 1
+    and after <= @most_blocks
+    and not is_alarmed
+    and not (@awaits_rest and is_settled)
+}
+
 // Says that floats can compare its distances with a travel of `moved` ripples, with no rounding.
 pub spec fn Standby.is_exact(self, moved: Int) -> Bool {
   moved.abs() < exact_distance

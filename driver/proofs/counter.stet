@@ -53,3 +53,16 @@ proof fn one_more(was: F64, now: F64, most: Int) {
     adds_exactly(now, n, -1)
   }
 }
+
+// Says that lane k has observed at most this many ripples since `was`, if floats can count them.
+spec fn Counter.has_observed(self, was: Counter, k: Lane, most: Int) -> Bool {
+  is_within(was.tallies.observed[k], @tallies.observed[k], most)
+}
+
+spec fn is_within(was: F64, now: F64, most: Int) -> Bool {
+  opaque
+
+  if is_whole(was) and count_of(was).abs() <= 1 << 40 {
+    is_whole(now) and (count_of(now) - count_of(was)).abs() <= most
+  }
+}
