@@ -53,11 +53,23 @@ pub fn Bank.new(settings: Settings, motors: Size) -> Bank fails BadSetting {
 
 // Starts from angles that were saved while the louvers were at rest, or none for one that wasn't.
 pub fn Bank.resume(settings: Settings, saved: [Angle?]) -> Bank fails Refusal | BadSetting {
+  // A restart is no end stop, so it makes no louver more certain.
+  claim if succeeds {
+    result.size() == saved.size and every motor in 0..saved.size {
+      if saved[motor] is some(was) {
+        result.angle(motor) is some(now) and now.uncertainty >= was.uncertainty
+      }
+    }
+  }
+
   scale = Scale.new(settings)
   bank_of(scale, saved.map(angle => ledger_of(angle, scale)))
 }
 
 fn bank_of(scale: Scale, ledgers: [Ledger]) -> Bank {
+  claim identical(result.scale, scale) and result.louvers.size == ledgers.size
+  claim every motor in 0..ledgers.size { result.books(motor) == ledgers[motor].books() }
+
   louvers = ledgers.map(books => Louver.new(books, scale))
   Bank {
     scale,
@@ -102,6 +114,39 @@ pub fn Bank.update(edit self, currents: [i16], voltages: [i16]) {
   require currents.size == @size() * block_size, voltages.size == currents.size
   claim @size() == (old self).size()
   claim every motor in 0..@size() { @block_since(old self, motor).keeps_rules(@scale) }
+
+  // The uncertainty that the caller reads never shrinks, except at an end stop.
+  claim every motor in 0..@size() {
+    if (old self).angle(motor) is some(was) and @angle(motor) is some(now) {
+      now.uncertainty >= was.uncertainty
+        or @block_since(old self, motor).step().is_end_stop(@scale.span)
+    }
+  } by {
+    @scale.degrees_keep_order((old self).books(motor).uncertainty, @books(motor).uncertainty)
+  }
+
+  // A stall that's outside the window is an obstruction, and leaves the position as it was counted.
+  claim every motor in 0..@size() {
+    block = @block_since(old self, motor)
+    counted = (old self).books(motor).plus(block.counts)
+    drive = (old self).drive(motor)
+    end = if drive is :opening { @scale.span.travel } else { 0 }
+    has_stalled = drive is not :off and block.report.alarm is some(:stall)
+    is_far = counted.standing is :known and (counted.position() - end).abs() > @scale.span.window
+    if has_stalled and is_far {
+      @status(motor) is :obstructed and @drive(motor) is :off and @books(motor) == counted
+    }
+  }
+
+  // A louver that's switched off and reads as still keeps its position, whatever the others do.
+  claim every motor in 0..@size() {
+    (was, now) = ((old self).books(motor), @books(motor))
+    is_still = (old self).drive(motor) is :off and @block_since(old self, motor).report.is_settled
+    if was.standing is :known and is_still {
+      now.standing is :known and now.position() == was.position()
+    }
+  }
+
   claim never allocates
 
   @filters.run(currents, voltages)
@@ -165,6 +210,7 @@ fn Bank.ledger(self, motor: Size) -> Ledger {
   ledger
 }
 
+// The same for claims. It's what `count` reports.
 spec fn Bank.books(self, motor: Int) -> Books {
   require 0 <= motor < @louvers.size
 

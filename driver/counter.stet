@@ -90,7 +90,11 @@ pub type Counter {
 }
   claim every k in 0..lanes { not @gap_doubt[k] < 0.0 and not @drift[k] < 0.0 }
 
-pub fn Counter.new() -> Counter { Counter {} }
+pub fn Counter.new() -> Counter {
+  claim every k in 0..lanes { result.waiting(k) == Counts {} and result.is_exact(k) }
+
+  Counter {}
+}
 
 // What has been counted since `take_tally` was last called.
 pub fn Counter.tally(self, k: Lane) -> Tally {

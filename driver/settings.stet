@@ -79,7 +79,7 @@ pub data Scale {
   // These turn a block's sums into Signals.
   volts_per_sum: F64,
   amps_per_sum: F64,
-}
+} where span.travel > 0 and open_degrees.is_finite() and open_degrees > 0.0
 
 pub fn Scale.new(settings: Settings) -> Scale {
   for (name, value) in [
@@ -151,6 +151,11 @@ pub inline fn Scale.timing(self) -> Timing {
 }
 
 pub fn Scale.degrees(self, ripples: Int) -> F64 { F64(ripples) / F64(@span.travel) * @open_degrees }
+
+// Fewer ripples never read as more degrees.
+pub proof fn Scale.degrees_keep_order(self, few: Int, many: Int) {
+  claim if 0 <= few <= many <= Int.max_value() { @degrees(few) <= @degrees(many) }
+}
 
 pub fn Scale.ripples(self, degrees: F64) -> F64 { degrees / @open_degrees * F64(@span.travel) }
 
