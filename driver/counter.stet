@@ -42,6 +42,10 @@ data Run { counted: Row = zeros, predicted: Row = zeros }
 // Returns the lanes that now have enough ripples, and how many were counted for each that was
 // predicted.
 inline fn Run.add(edit self, chosen: Mask, counted: Row, predicted: Row) -> (Mask, Row) {
+  proved require @is_short()
+  claim @is_short() and @differs_only_in(chosen, old self)
+  claim every k in 0..lanes { has(chosen, k) or not has(result.0, k) }
+
   for k in 0..lanes {
     if has(chosen, k) {
       @counted[k] += counted[k]
@@ -56,6 +60,11 @@ inline fn Run.add(edit self, chosen: Mask, counted: Row, predicted: Row) -> (Mas
 }
 
 inline fn Run.clear(edit self, chosen: Mask) {
+  claim @differs_only_in(chosen, old self)
+  claim every k in 0..lanes {
+    if has(chosen, k) { @counted[k] == 0.0 }
+  }
+
   for k in 0..lanes {
     if has(chosen, k) {
       @counted[k] = 0.0
@@ -89,6 +98,7 @@ pub type Counter {
   tallies: Tallies = Tallies {},
 }
   claim every k in 0..lanes { not @gap_doubt[k] < 0.0 and not @drift[k] < 0.0 }
+  claim @gaps.is_short() and @spaces.is_short()
 
 pub fn Counter.new() -> Counter {
   claim every k in 0..lanes { result.waiting(k) == Counts {} and result.is_exact(k) }
@@ -260,7 +270,9 @@ inline fn Counter.consider_ripple(
   at_ripple: Mask,
   direction: Row,
 ) -> Mask {
-  claim @is_no_surer_than(old self) and model.active == old model.active
+  // One motor's ripple does nothing to another's count or model.
+  claim @differs_only_in(at_ripple, old self) and model.differs_only_in_gains(at_ripple, old model)
+  claim @is_no_surer_than(old self)
   claim every k in 0..lanes { @has_believed(old self, k, result, direction) }
   claim every k in 0..lanes { has(at_ripple, k) or not has(result, k) }
 
@@ -298,6 +310,7 @@ inline fn Counter.consider_ripple(
 
 inline fn Counter.believe(edit self, chosen: Mask, whole: Row, direction: Row) {
   claim identical(@tallies.drift, old @tallies.drift)
+  claim @differs_only_in(chosen, old self)
   claim every k in 0..lanes { @has_believed(old self, k, chosen, direction) }
 
   // This ends a gap, whose doubt is lost unless it's in a lock, or has been tallied.
@@ -322,6 +335,7 @@ inline fn Counter.believe(edit self, chosen: Mask, whole: Row, direction: Row) {
 }
 
 inline fn Counter.begin_lock(edit self, chosen: Mask, direction: Row, miss: Row) {
+  claim @differs_only_in(chosen, old self)
   claim identical(@gap_doubt, old @gap_doubt) and identical(@tallies.drift, old @tallies.drift)
   claim every k in 0..lanes { @has_charged(old self, k, has(chosen, k)) }
 
@@ -353,6 +367,7 @@ inline fn Counter.measure_space(
   direction: Row,
 ) -> Mask {
   claim every k in 0..lanes { has(at_ripple, k) or not has(result, k) }
+  claim @differs_only_in(at_ripple, old self) and model.differs_only_in_gains(at_ripple, old model)
 
   space = row_of(k => @since_found[k] * direction[k])
   whole = row_of(k => space[k].round_half_even())
@@ -379,7 +394,7 @@ inline fn Counter.measure_space(
 // A ruined commutator makes so many false ripples that a lock can slip, and still find enough of
 // them in place to hold. So while many are out of place, every few of those cost a ripple of doubt.
 inline fn Counter.watch_for_slip(edit self, in_lock: Mask, in_place: Mask) {
-  claim @is_no_surer_than(old self)
+  claim @is_no_surer_than(old self) and @differs_only_in(in_lock, old self)
 
   for k in 0..lanes {
     strays = if has(in_place, k) { 0.0 } else { 1.0 }

@@ -45,6 +45,8 @@ spec fn are_in_range(value: Row, error: Row, calm_error: Row) -> Bool {
   }
 }
 
+spec fn Estimate.at(self, k: Lane) -> [F64; 3] { [@value[k], @error[k], @calm_error[k]] }
+
 fn unmeasured(constant: Constant) -> Estimate {
   proved require 0.0 <= constant.tolerance <= 0.3
 
@@ -75,9 +77,13 @@ inline fn Estimate.learn(edit self, chosen: Mask, measured: Row, kind: Measureme
   proved require 0.0 <= kind.of.tolerance <= 0.3,
     0.01 <= kind.error <= 0.5,
     0.01 <= kind.calm_error <= 0.5
+  claim every k in 0..lanes { has(chosen, k) or identical(@at(k), (old self).at(k)) }
 
   for k in 0..lanes {
     invariant are_in_range(@value, @error, @calm_error)
+    invariant every lane in 0..lanes {
+      has(chosen, lane) or identical(@at(lane), (old self).at(lane))
+    }
 
     if has(chosen, k) and (measured[k] - 1.0).abs() <= 1.5 * kind.of.tolerance {
       @value[k] = kind.weight.mul_add(measured[k] - @value[k], @value[k])
@@ -189,6 +195,12 @@ pub type Model {
 
 pub fn Model.new() -> Model { Model {} }
 
+// Says that nothing has changed but the gains of the `chosen` lanes.
+pub spec fn Model.differs_only_in_gains(self, chosen: Mask, was: Model) -> Bool {
+  identical(self, Model { ..was, gain: @gain })
+    and every k in 0..lanes { has(chosen, k) or identical(@gain.at(k), was.gain.at(k)) }
+}
+
 pub inline fn Model.turning(self) -> Mask { @active & ~@starting }
 
 // This is all that `advance` does while every motor stays at rest.
@@ -280,11 +292,15 @@ inline fn Model.measure_pulse(
 
 // Takes how many ripples were counted for certain, for each one that the model predicted.
 pub inline fn Model.calibrate(edit self, chosen: Mask, ratio: Row) {
+  claim @differs_only_in_gains(chosen, old self)
+
   @gain.learn(chosen, row_of(k => @gain.value[k] * ratio[k]), exact_gain)
 }
 
 // The same for a count that may have slipped, which is only used for want of a better one.
 pub inline fn Model.calibrate_roughly(edit self, chosen: Mask, ratio: Row) {
+  claim @differs_only_in_gains(chosen, old self)
+
   wanting = lanes_where(k => has(chosen, k) and @gain.error[k] >= rough_gain.error)
   if wanting != 0 {
     @gain.learn(wanting, row_of(k => @gain.value[k] * ratio[k]), rough_gain)

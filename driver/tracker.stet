@@ -53,7 +53,7 @@ pub inline fn Tracker.track(edit self, edit filters: Filters, row: Size, scale: 
   readings = filters.readings(row)
   driven = @waker.driven
   signals = @zero.correct(signals_of(readings, @motors, scale))
-  if @is_idle() and signals.with_current() | signals.with_voltage() == 0 {
+  if @is_idle(signals) {
     @model.age(scale.block_seconds)
     return 0
   }
@@ -157,7 +157,16 @@ inline fn band_center(ripples: F64, scale: Scale) -> F64 {
 inline fn Tracker.settled(self) -> Mask { @still[0] & @still[1] & @still[2] }
 
 // Once every motor has settled and no louver is waiting, a quiet block only ages the model.
-inline fn Tracker.is_idle(self) -> Bool { ~@settled() | @waker.driven | @waker.awaiting_rest == 0 }
+inline fn Tracker.is_idle(self, signals: Signals) -> Bool {
+  // No motor is passed over because of what the others are doing.
+  claim result == every k in 0..lanes {
+    standby = @waker.standbys[k]
+    has(@settled(), k) and signals.is_quiet(k) and standby.drive is :off and not standby.awaits_rest
+  }
+
+  ~@settled() | @waker.driven | @waker.awaiting_rest == 0
+    and signals.with_current() | signals.with_voltage() == 0
+}
 
 // What lane k's louver has yet to catch up on.
 pub fn Tracker.tally(self, k: Lane) -> Tally { @counter.tally(k) }

@@ -21,6 +21,10 @@ pub inline fn Signals.with_voltage(self) -> Mask {
   lanes_where(k => @volts[k].abs() >= signal_floor)
 }
 
+pub spec fn Signals.is_quiet(self, k: Lane) -> Bool {
+  not @amps[k].abs() >= signal_floor and not @volts[k].abs() >= signal_floor
+}
+
 // A reading may be off by this share of the supply, or of the stall current.
 const largest_offset = 0.03
 

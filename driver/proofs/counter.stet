@@ -66,3 +66,38 @@ spec fn is_within(was: F64, now: F64, most: Int) -> Bool {
     is_whole(now) and (count_of(now) - count_of(was)).abs() <= most
   }
 }
+
+// Says that every lane that isn't `chosen` is exactly as it was.
+spec fn Counter.differs_only_in(self, chosen: Mask, was: Counter) -> Bool {
+  @gaps.differs_only_in(chosen, was.gaps)
+    and @spaces.differs_only_in(chosen, was.spaces)
+    and every k in 0..lanes {
+      has(chosen, k)
+        or (identical(@at(k), was.at(k)) and identical(@tallies.at(k), was.tallies.at(k)))
+    }
+}
+
+spec fn Counter.at(self, k: Lane) -> (F64, F64, F64, F64, F64, F64, F64, F64) {
+  (
+    @phase[k],
+    @since_found[k],
+    @streak[k],
+    @direction[k],
+    @gap_doubt[k],
+    @gap_inferred[k],
+    @stray_share[k],
+    @drift[k],
+  )
+}
+
+spec fn Run.differs_only_in(self, chosen: Mask, was: Run) -> Bool {
+  every k in 0..lanes {
+    has(chosen, k)
+      or (identical(@counted[k], was.counted[k]) and identical(@predicted[k], was.predicted[k]))
+  }
+}
+
+// A run is used up as soon as it's full, so it's never another lane's ripple that completes it.
+spec fn Run.is_short(self) -> Bool {
+  every k in 0..lanes { not @counted[k] >= ripples_per_calibration }
+}
