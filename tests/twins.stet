@@ -8,7 +8,7 @@ import ./wander { random_physics }
 
 // Settings that still suit the simulator. Some scale its time, which changes how many blocks a
 // start, a pulse, a stall and a wait may take.
-const kinds = [
+pub const kinds = [
   Settings {},
   Settings { travel: 300, open_degrees: 15.0, end_window: 30 },
   Settings { travel: 300, open_degrees: 15.0, coast: 0.0, silence_time: 90ms },
@@ -101,7 +101,7 @@ pub fn simulated_difference(seed: Int, motors: Size, blocks: Size) -> Text? {
   none
 }
 
-fn any_motor(travel: F64, share: F64, edit rng: random.Rng) -> Motor {
+pub fn any_motor(travel: F64, share: F64, edit rng: random.Rng) -> Motor {
   var physics = random_physics(rng.float(), edit rng)
   physics.travel = travel
   physics.offset_amps = 0.18 * rng.float() - 0.09
@@ -109,7 +109,7 @@ fn any_motor(travel: F64, share: F64, edit rng: random.Rng) -> Motor {
   Motor.new(physics, share * travel, rng.below(1 << 32))
 }
 
-fn disturb(edit motor: Motor, edit rng: random.Rng) {
+pub fn disturb(edit motor: Motor, edit rng: random.Rng) {
   match rng.below(4000) {
     0 => motor.obstruct(motor.physics.travel * rng.float())
     1 => motor.is_connected = false
@@ -124,7 +124,7 @@ fn disturb(edit motor: Motor, edit rng: random.Rng) {
 }
 
 // A spell of readings that no motor made: steady levels, a tone on the current, and noise.
-data Spell {
+pub data Spell {
   current: F64 = 0.0,
   voltage: F64 = 0.0,
   tone: F64 = 0.0,
@@ -132,7 +132,7 @@ data Spell {
   noise: F64 = 0.0,
 }
 
-fn any_spell(edit rng: random.Rng) -> Spell {
+pub fn any_spell(edit rng: random.Rng) -> Spell {
   if rng.chance(0.4) { return Spell {} }
   Spell {
     current: any_level(edit rng),
@@ -147,6 +147,12 @@ fn any_spell(edit rng: random.Rng) -> Spell {
 fn any_level(edit rng: random.Rng) -> F64 {
   if rng.chance(0.2) { return 0.0 }
   (if rng.chance(0.5) { 1.0 } else { -1.0 }) * F64(2.0).pow(4.0 + 12.0 * rng.float())
+}
+
+// The current and the voltage that it reads as, at sample number `at`.
+pub fn Spell.sample(self, at: Int, edit rng: random.Rng) -> (i16, i16) {
+  current = @current + @tone * (@pitch * F64(at)).sin()
+  (reading(current, @noise, edit rng), reading(@voltage, @noise, edit rng))
 }
 
 fn reading(level: F64, noise: F64, edit rng: random.Rng) -> i16 {
@@ -174,9 +180,9 @@ pub fn garbage_difference(seed: Int, motors: Size, blocks: Size) -> Text? {
     voltages.clear()
     for at in block * block_size..(block + 1) * block_size {
       for spell in spells {
-        current = spell.current + spell.tone * (spell.pitch * F64(at)).sin()
-        currents.push(reading(current, spell.noise, edit rng))
-        voltages.push(reading(spell.voltage, spell.noise, edit rng))
+        (current, voltage) = spell.sample(at, edit rng)
+        currents.push(current)
+        voltages.push(voltage)
       }
     }
 

@@ -1,0 +1,82 @@
+// Runs one louver twice, alone and among others, and expects the same reports after every block.
+// The others read as garbage and get their own commands, so their row is seldom idle when its own
+// is.
+
+import louvers { Angle, Bank, Count, Drive, Status, block_size }
+import random
+import ../simulator { Rig }
+import ./twins { Spell, any_motor, any_spell, disturb, kinds }
+
+type Command = forget | stop | home | move_to(F64)
+
+// An angle is a share of the travel.
+fn any_command(edit rng: random.Rng) -> Command {
+  match rng.below(12) {
+    0 => :forget
+    1 | 2 => :stop
+    3 => :home
+    else => :move_to(0.4 + 0.1 * rng.float())
+  }
+}
+
+fn Bank.obey(edit self, motor: Size, command: Command, open_degrees: F64) {
+  match command {
+    :forget => @forget(motor)
+    :stop => @stop(motor)
+    :move_to(share) if @angle(motor) is not none => @move_to(motor, share * open_degrees)
+    :home | :move_to(_) => @home(motor)
+  }
+}
+
+fn Bank.reports(self, motor: Size) -> (Status, Drive, Count?) {
+  (@status(motor), @drive(motor), @count(motor))
+}
+
+// Up to three rows, which reach into a second group of filters.
+type Motors = Int where 2 <= it <= 18
+
+test "nothing that the others read or are told changes what's reported for a louver" (
+  seed: u16,
+  motors: Motors,
+) {
+  set_time_limit(120s)
+  var rng = random.new(seed)
+  settings = kinds[rng.below(kinds.size)]
+  open = settings.open_degrees
+  chosen = rng.below(motors)
+  saved = some(Angle { degrees: 0.45 * open, uncertainty: 0.0 })
+  var alone = Bank.resume(settings, [saved])
+  var crowd = Bank.resume(settings, List.filled(motors, saved))
+  var rig = Rig.new([any_motor(F64(settings.travel), 0.45, edit rng)])
+  var spells = List.filled(motors, Spell {})
+  var currents = List.filled(motors * block_size, i16(0)), voltages = copy currents
+  for block in 0..400 {
+    disturb(edit rig.motors[0], edit rng)
+    rig.run_block(_ => alone.drive(0))
+    for motor in 0..motors {
+      if rng.chance(0.03) { spells[motor] = any_spell(edit rng) }
+      for at in 0..block_size {
+        (current, voltage) = if motor == chosen {
+          (rig.currents[at], rig.voltages[at])
+        } else {
+          spells[motor].sample(block * block_size + at, edit rng)
+        }
+
+        currents[at * motors + motor] = current
+        voltages[at * motors + motor] = voltage
+      }
+    }
+
+    alone.update(rig.currents, rig.voltages)
+    crowd.update(currents, voltages)
+    expect crowd.reports(chosen) == alone.reports(0)
+
+    for motor in 0..motors {
+      if not rng.chance(if crowd.status(motor) is :moving { 0.004 } else { 0.04 }) { continue }
+      command = any_command(edit rng)
+      crowd.obey(motor, command, open)
+      if motor == chosen { alone.obey(0, command, open) }
+      expect crowd.reports(chosen) == alone.reports(0)
+    }
+  }
+}
