@@ -58,7 +58,7 @@ pub spec fn Standby.has_room(self, moved: Int, pace: Pace, free_ripples: F64) ->
 }
 
 // The counter's tallies are floats. Taking them this often keeps them small enough to be exact.
-const longest_sleep = 1 << 20
+pub const longest_sleep = 1 << 20
 
 // A longer distance is shortened to this, since rounding it to a float might lengthen it.
 const longest_distance = 1 << 52

@@ -1,5 +1,7 @@
-// Compares the driver with its plain version, on as many banks of each kind as the argument says.
+// Compares the driver with its plain version, on as many banks of each kind as the argument says,
+// and through each kind of night.
 
+import ../tests/nights { Night, night_difference }
 import ../tests/twins { garbage_difference, simulated_difference }
 
 fn main() -> u8 {
@@ -14,6 +16,13 @@ fn main() -> u8 {
     }
   }
 
-  Console.print("{banks} banks of each kind gave the plain driver's answers")
+  for night in Night.all {
+    if night_difference(night) is some(text) {
+      Console.print("a {night.name} night, {text}")
+      return 1
+    }
+  }
+
+  Console.print("{banks} banks of each kind, and every night, gave the plain driver's answers")
   0
 }

@@ -24,7 +24,7 @@ const odd_kinds = [
   Settings { travel: 11, stop_play: 0, end_window: 4, free_speed: 1.0 },
 ]
 
-type Twins { bank: Bank, plain: PlainBank, settings: Settings }
+pub data Twins { bank: Bank, plain: PlainBank, settings: Settings }
 
 // `shares` says how far open each louver is. Some start with no position.
 fn twins_of(settings: Settings, shares: [F64], edit rng: random.Rng) -> Twins {
@@ -62,12 +62,21 @@ fn Twins.command(edit self, motor: Size, edit rng: random.Rng) {
   }
 }
 
-// Runs one block and its commands, and describes the first answer that differs.
-fn Twins.run(edit self, currents: [i16], voltages: [i16], edit rng: random.Rng) -> Text? {
+// Runs one block, and describes the first answer that differs.
+pub fn Twins.update(edit self, currents: [i16], voltages: [i16]) -> Text? {
   @bank.update(currents, voltages)
   @plain.update(currents, voltages)
   for motor in 0..@bank.size() {
     if @difference(motor) is some(text) { return text }
+  }
+
+  none
+}
+
+// The same, and then gives some commands.
+pub fn Twins.run(edit self, currents: [i16], voltages: [i16], edit rng: random.Rng) -> Text? {
+  if @update(currents, voltages) is some(text) { return text }
+  for motor in 0..@bank.size() {
     @command(motor, edit rng)
     if @difference(motor) is some(text) { return "after a command, {text}" }
   }
