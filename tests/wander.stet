@@ -45,10 +45,12 @@ pub fn wander(seed: Int, wear: F64, moves: Size) -> Outcome {
 
     if move % 12 == 0 { bank.home(0) } else { bank.move_to(0, target) }
     while bank.status(0) is :moving {
-      before = bank.count(0)
+      (before, truth_before) = (bank.count(0), rig.motors[0].position)
       rig.run_block(motor => bank.drive(motor))
       bank.update(rig.currents, rig.voltages)
-      if broken_rule(before, bank.count(0), rig.motors[0].position) is some(rule) {
+      (after, truth) = (bank.count(0), rig.motors[0].position)
+      broken = broken_rule(before, after, truth) else jump(before, after, truth_before, truth)
+      if broken is some(rule) {
         return Outcome { ..outcome, broken_rule: "seed {seed}, move {move}: {rule}" }
       }
     }
@@ -74,10 +76,22 @@ pub fn broken_rule(before: Count?, after: Count?, truth: F64) -> Str? {
     return "it's further out than its uncertainty"
   }
 
-  is_at_stop = truth <= 0.0 or truth >= 1800.0
-  if is_at_stop { return none }
+  if is_at_stop(truth) { return none }
   was = before else return "it gained a position away from a stop"
   if now.uncertainty < was.uncertainty { return "its uncertainty shrank away from a stop" }
   if now.reference != was.reference { return "its reference changed away from a stop" }
   none
 }
+
+// In ripples. A count may lag until a ripple is overdue, or a start is measured, and then catch up.
+const largest_jump = 4.0
+
+// A jump can hide within a wide uncertainty, so each block's count is compared with its true
+// travel.
+fn jump(before: Count?, after: Count?, truth_before: F64, truth: F64) -> Str? {
+  counted = F64((try after).position - (try before).position)
+  if is_at_stop(truth) or counted.is_near(truth - truth_before, largest_jump) { return none }
+  "its position jumped away from a stop"
+}
+
+fn is_at_stop(truth: F64) -> Bool { truth <= 0.0 or truth >= 1800.0 }
