@@ -283,6 +283,12 @@ pub fn Bank.angle(self, motor: Size) -> Angle? {
 pub fn Bank.move_to(edit self, motor: Size, degrees: F64) fails Refusal {
   require motor < @size()
   claim same_books(old self, self) and leaves_others_alone(old self, self, motor)
+  claim succeeds
+    == (0.0 <= degrees <= @scale.open_degrees and (old self).books(motor).standing is :known)
+  claim if succeeds { @status(motor) is :moving } else { identical(self, old self) }
+
+  // Only `update` starts a motor, since that has to wait until it's still.
+  claim @drive(motor) == (old self).drive(motor)
 
   if not (0.0 <= degrees <= @scale.open_degrees) { fail :angle_out_of_range }
   if @louvers[motor].ledger.standing is not :known { fail :position_unknown }
@@ -296,6 +302,7 @@ pub fn Bank.move_to(edit self, motor: Size, degrees: F64) fails Refusal {
 pub fn Bank.home(edit self, motor: Size) {
   require motor < @size()
   claim same_books(old self, self) and leaves_others_alone(old self, self, motor)
+  claim @status(motor) is :moving and @drive(motor) == (old self).drive(motor)
 
   span = @scale.span
   @command(motor, (edit one) => one.home(span))
