@@ -169,15 +169,9 @@ simd fn Bank.track(edit self, currents: [i16], voltages: [i16]) {
 
     invariant every motor in 0..min(row * lanes, @louvers.size) {
       (r, k) = (motor / lanes, motor % lanes)
-      @trackers[r].watches(k, @louvers[motor], @scale)
-        and block_of(
-          k,
-          (old @trackers)[r],
-          (old @louvers)[motor],
-          @trackers[r],
-          @louvers[motor],
-          @scale,
-        ).keeps_rules(@scale)
+      (before, after) = ((old @louvers)[motor], @louvers[motor])
+      block = block_of(k, (old @trackers)[r], before, @trackers[r], after, @scale)
+      @trackers[r].watches(k, after, @scale) and block.keeps_rules(@scale)
     }
 
     prefetch(currents, row)

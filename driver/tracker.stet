@@ -40,14 +40,7 @@ pub fn Tracker.new(count: Size) -> Tracker {
 pub inline fn Tracker.track(edit self, edit filters: Filters, row: Size, scale: Scale) -> Mask {
   claim @motors == old @motors and identical(@waker.standbys, old @waker.standbys)
   claim every k in 0..lanes {
-    if (old self).is_in_order(k) {
-      @has_counted(old self, k, scale)
-        and if has(result, k) {
-          @waker.blocks[k] == old @waker.blocks[k] + 1
-        } else {
-          @is_in_order(k) and @may_sleep(old self, k, scale)
-        }
-    }
+    if (old self).is_in_order(k) { @has_tracked(old self, k, has(result, k), scale) }
   }
 
   readings = filters.readings(row)
@@ -86,47 +79,15 @@ pub inline fn Tracker.update(
   var due = @track(edit filters, row, scale)
   @counted = proof_only(@counter)
   spec tracked = self
-  prove every k in 0..louvers.size {
-    has(due, k) or is_done(k, old self, louvers[k], tracked, louvers[k], scale)
-  } by {
-    if not has(due, k) { is_done_asleep(k, old self, tracked, louvers[k], scale) }
-  }
-
+  proof sleepers_are_done(due, old self, self, louvers, scale)
   while due != 0 {
     invariant identical(self, Tracker { ..tracked, counter: @counter, waker: @waker })
-    invariant every k in 0..louvers.size {
-      if has(due, k) {
-        is_pending(k, old self, self, scale) and identical(louvers[k], (old louvers)[k])
-      } else {
-        is_done(k, old self, (old louvers)[k], self, louvers[k], scale)
-      }
-    }
+    invariant are_pending_or_done(due, old self, old louvers, self, louvers, scale)
 
     k = due.trailing_zeros()
-    spec asleep = self
-    spec sleepers = louvers
+    spec (asleep, sleepers) = (self, louvers)
     @wake(k, edit louvers[k], scale)
-    proof is_done_awake(k, old self, asleep, self, sleepers[k], louvers[k], scale)
-    prove every other in 0..louvers.size {
-      other == k
-        or (is_pending(other, old self, self, scale) == is_pending(other, old self, asleep, scale)
-          and is_done(other, old self, (old louvers)[other], self, louvers[other], scale)
-            == is_done(other, old self, (old louvers)[other], asleep, louvers[other], scale))
-    } by {
-      if other != k {
-        is_undisturbed(
-          other,
-          k,
-          old self,
-          asleep,
-          self,
-          (old louvers)[other],
-          louvers[other],
-          scale,
-        )
-      }
-    }
-
+    proof one_more_is_done(k, due, old self, old louvers, asleep, sleepers, self, louvers, scale)
     due &= due - 1
   }
 }

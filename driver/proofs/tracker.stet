@@ -3,6 +3,15 @@
 
 part of tracker
 
+spec fn Tracker.has_tracked(self, was: Tracker, k: Lane, is_due: Bool, scale: Scale) -> Bool {
+  @has_counted(was, k, scale)
+    and if is_due {
+      @waker.blocks[k] == was.waker.blocks[k] + 1
+    } else {
+      @is_in_order(k) and @may_sleep(was, k, scale)
+    }
+}
+
 spec fn Tracker.has_counted(self, was: Tracker, k: Lane, scale: Scale) -> Bool {
   counts = @counter.waiting(k).minus(was.counter.waiting(k))
   is_plausible(counts, was.waker.standbys[k].drive, @report(k, scale))
@@ -52,6 +61,75 @@ spec fn is_done(
   scale: Scale,
 ) -> Bool {
   now.watches(k, after, scale) and block_of(k, was, before, now, after, scale).keeps_rules(scale)
+}
+
+spec fn are_pending_or_done(
+  due: Mask,
+  was: Tracker,
+  before: [Louver],
+  now: Tracker,
+  after: [Louver],
+  scale: Scale,
+) -> Bool {
+  after.size == before.size and after.size <= lanes and every k in 0..after.size {
+    if has(due, k) {
+      is_pending(k, was, now, scale) and identical(after[k], before[k])
+    } else {
+      is_done(k, was, before[k], now, after[k], scale)
+    }
+  }
+}
+
+proof fn sleepers_are_done(due: Mask, was: Tracker, now: Tracker, louvers: [Louver], scale: Scale) {
+  require louvers.size <= lanes,
+    identical(now.waker.standbys, was.waker.standbys),
+    identical(now.counted, now.counter)
+  require every k in 0..louvers.size {
+    was.watches(k, louvers[k], scale) and now.has_tracked(was, k, has(due, k), scale)
+  }
+
+  claim are_pending_or_done(due, was, louvers, now, louvers, scale)
+
+  prove every k in 0..louvers.size {
+    has(due, k) or is_done(k, was, louvers[k], now, louvers[k], scale)
+  } by {
+    if not has(due, k) { is_done_asleep(k, was, now, louvers[k], scale) }
+  }
+}
+
+proof fn one_more_is_done(
+  woken: Lane,
+  due: Mask,
+  was: Tracker,
+  before: [Louver],
+  asleep: Tracker,
+  sleepers: [Louver],
+  now: Tracker,
+  after: [Louver],
+  scale: Scale,
+) {
+  require are_pending_or_done(due, was, before, asleep, sleepers, scale)
+  require woken < after.size,
+    after.size == sleepers.size,
+    has(due, woken),
+    has(now.motors, woken),
+    was.watches(woken, before[woken], scale)
+  require now.has_woken(asleep, woken, sleepers[woken], after[woken], scale),
+    now.differs_only_at(woken, asleep)
+  require every k in 0..after.size { k == woken or identical(after[k], sleepers[k]) }
+  claim every k in 0..after.size {
+    if has(due, k) and k != woken {
+      is_pending(k, was, now, scale) and identical(after[k], before[k])
+    } else {
+      is_done(k, was, before[k], now, after[k], scale)
+    }
+  } by {
+    if k == woken {
+      is_done_awake(k, was, asleep, now, before[k], after[k], scale)
+    } else {
+      is_undisturbed(k, woken, was, asleep, now, before[k], after[k], scale)
+    }
+  }
 }
 
 proof fn is_done_asleep(k: Lane, was: Tracker, now: Tracker, louver: Louver, scale: Scale) {
