@@ -158,11 +158,6 @@ simd fn Bank.track(edit self, currents: [i16], voltages: [i16]) {
   claim every motor in 0..@louvers.size { @block_since(old self, motor).keeps_rules(@scale) }
 
   for row in 0..@trackers.size {
-    invariant @louvers.size == old @louvers.size and @trackers.size == old @trackers.size
-    invariant every later in row..@trackers.size {
-      identical(@trackers[later], (old @trackers)[later])
-    }
-
     invariant every motor in row * lanes..@louvers.size {
       identical(@louvers[motor], (old @louvers)[motor])
     }

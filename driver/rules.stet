@@ -171,29 +171,3 @@ pub spec fn is_plausible(counts: Counts, drive: Drive, report: Report) -> Bool {
     and counts.observed.abs() <= (if drive is :off { 0 } else { block_size })
     and if report.is_settled { counts.observed == 0 and counts.inferred == 0 }
 }
-
-// A louver keeps the rules by doing nothing, in any block that its Standby lets it sleep through.
-pub proof fn sleeps_safely(
-  louver: Louver,
-  standby: Standby,
-  waiting: Counts,
-  before: Int,
-  after: Int,
-  report: Report,
-  scale: Scale,
-) {
-  require louver.is_safe_with(standby, scale),
-    standby.lets_sleep(before, after, report.alarm is not none, report.is_settled)
-
-  spec moved = waiting.observed + waiting.inferred
-  spec step = Step {
-    was: louver.state().plus(waiting, before),
-    report,
-    now: louver.state().plus(waiting, after),
-  }
-
-  claim step.keeps_rules(scale)
-  claim if standby.drive is :off or standby.has_room(moved, report.pace, scale.free_ripples) {
-    step.cuts_in_time(scale)
-  }
-}

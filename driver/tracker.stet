@@ -7,7 +7,7 @@ import ./counter { Counter, slowest_heard }
 import ./filter { Filters, Readings, fastest_tuning }
 import ./glide { Paces }
 import ./ledger { Tally }
-import ./louver { Block, Louver, Report, State, Step, is_plausible, sleeps_safely }
+import ./louver { Block, Louver, Report, State, Step, is_plausible }
 import ./model { Model }
 import ./rows { Lane, Mask, Row, at_least, at_most, has, lanes, lanes_where, row_of, zeros }
 import ./settings { Scale }
@@ -78,10 +78,8 @@ pub inline fn Tracker.update(
 
   var due = @track(edit filters, row, scale)
   @counted = proof_only(@counter)
-  spec tracked = self
   proof sleepers_are_done(due, old self, self, louvers, scale)
   while due != 0 {
-    invariant identical(self, Tracker { ..tracked, counter: @counter, waker: @waker })
     invariant are_pending_or_done(due, old self, old louvers, self, louvers, scale)
 
     k = due.trailing_zeros()

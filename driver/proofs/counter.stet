@@ -28,7 +28,6 @@ proof fn charge_covers_gap(tallied: F64, gap: F64, miss: F64, reversal: F64) {
   claim has_grown(tallied + (gap + jitter).floor(), tallied + charge.floor())
 
   prove has_grown(gap + jitter, charge)
-  prove has_grown((gap + jitter).floor(), charge.floor())
 }
 
 // Says that lane k has observed one ripple since `was` if it's `heard`, and otherwise hasn't moved.

@@ -80,6 +80,7 @@ spec fn are_pending_or_done(
   }
 }
 
+// A louver keeps the rules by doing nothing, in any block that its Standby lets it sleep through.
 proof fn sleepers_are_done(due: Mask, was: Tracker, now: Tracker, louvers: [Louver], scale: Scale) {
   require louvers.size <= lanes,
     identical(now.waker.standbys, was.waker.standbys),
@@ -92,8 +93,6 @@ proof fn sleepers_are_done(due: Mask, was: Tracker, now: Tracker, louvers: [Louv
 
   prove every k in 0..louvers.size {
     has(due, k) or is_done(k, was, louvers[k], now, louvers[k], scale)
-  } by {
-    if not has(due, k) { is_done_asleep(k, was, now, louvers[k], scale) }
   }
 }
 
@@ -132,27 +131,6 @@ proof fn one_more_is_done(
   }
 }
 
-proof fn is_done_asleep(k: Lane, was: Tracker, now: Tracker, louver: Louver, scale: Scale) {
-  require was.watches(k, louver, scale), identical(now.waker.standbys, was.waker.standbys)
-  require identical(now.counted, now.counter)
-  require now.has_counted(was, k, scale), now.is_in_order(k), now.may_sleep(was, k, scale)
-  claim is_done(k, was, louver, now, louver, scale)
-
-  sleeps_safely(
-    louver,
-    was.waker.standbys[k],
-    now.counter.waiting(k),
-    was.waker.blocks[k],
-    now.waker.blocks[k],
-    now.report(k, scale),
-    scale,
-  )
-  prove identical(
-    block_of(k, was, louver, now, louver, scale).step().was,
-    louver.state().plus(now.counter.waiting(k), was.waker.blocks[k]),
-  )
-}
-
 proof fn is_done_awake(
   k: Lane,
   was: Tracker,
@@ -188,7 +166,6 @@ proof fn is_undisturbed(
   claim is_done(k, was, before, now, after, scale) == is_done(k, was, before, asleep, after, scale)
 
   prove now.counter.waiting(k) == asleep.counter.waiting(k)
-  prove identical(now.report(k, scale), asleep.report(k, scale))
   prove identical(
     block_of(k, was, before, now, after, scale),
     block_of(k, was, before, asleep, after, scale),
