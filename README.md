@@ -34,7 +34,7 @@ For a row of 36 louvers and an obstruction, run `stet build demo/main.stet -o tm
 | Call | What it does |
 |-|-|
 | `Bank.new(settings, motors)` | Starts with no positions. driver/settings.stet explains each setting. |
-| `Bank.resume(settings, angles)` | Starts from angles that you saved while the louvers were at rest. |
+| `Bank.resume(settings, angles)` | Starts from angles that you saved while the louvers were at rest. An uncertainty is rounded up to whole ripples. |
 | `update(currents, voltages)` | Takes the next 32 samples of every motor, interleaved. Keep calling it while the motors are off, so that coasting is counted. The louvers have to be at rest for the first block. |
 | `drive(motor)` | Says how to set the bridge: `opening`, `closing` or `off`, which must leave the terminals open. |
 | `move_to(motor, degrees)` | Starts a move. A move to either end drives into the stop, which renews the reference. Any other may visit a stop on its way. |
@@ -58,7 +58,7 @@ A motor isn't started until it reads as still. Whatever the readings are, a comm
 ## Limits
 Within these limits, a louver is truly within its uncertainty of the angle that's reported. **The one exception is something that blocks it too near an end to be told from the stop,** which means within both its uncertainty and `end_window`. That's taken for the stop.
 
-- **Wear.** The promises are for a sound commutator. A worn one can fool the driver into counting too many or too few ripples on every turn, and then the angle can be out by more than 1.5°, and by more than its uncertainty. That's rare up to a wear of 0.5, and happens to about 1 motor in 50 at a wear of 1.
+- **Wear.** The promises are for a sound commutator. A worn one can fool the driver into counting too many or too few ripples on every turn, and then the angle can be out by more than 1.5°, and by more than its uncertainty. That's rare up to a wear of 0.5, and happens to about 1 motor in 40 at a wear of 1.
 - **Step size.** There's no smallest step, but a louver that's within 2 ripples (0.1°) of its angle stays where it is. Steps under 0.25° keep in line too, but can take about 15 visits a day.
 - **The motor.** It has to be within the tolerances that its settings give. To keep within 1.5°, its free speed mustn't change by more than about 4% from one visit to the next. If it coasts twice as far as `coast` says, one of its first steps may very rarely end as `off_target`.
 - **The readings.** Their error is measured once, and mustn't then move by more than 0.3%. If it moves by 1%, a still louver's angle runs away and its commands end as `not_still`, until you make a new Bank and home it.
@@ -66,24 +66,44 @@ Within these limits, a louver is truly within its uncertainty of the angle that'
 - **Other settings.** To keep within 1.5°, both that angle and `end_window` have to be at least 19 ripples more than `stop_play`. A window of less than 1.5° makes visits more frequent.
 
 ## What's proved
-For any samples at all:
+These hold of a whole Bank, for any samples and commands, and whether a louver is awake or sleeping through blocks in which it has nothing to decide. driver/rules.stet states the rules for a block. They say nothing of a call that panics.
+
+**The position**
 - The position in `count` is the last reference plus the signed totals of observed and inferred ripples.
-- A motor is only powered while its status is `moving`.
-- `update` never allocates.
+- In each block, a known position's totals, uncertainty and drift change by exactly what the counter found. The only exceptions are an end stop, which starts them again, and an overrun, which drops the position.
+- The counter observes at most one ripple for each sample, and none while the motor is off. A louver that's off and reads as still keeps its position. **How much it infers in a moving motor is only tested.**
 
-A louver sleeps through the blocks in which it has nothing to decide, and its counts wait for it. These are proved of each step that it takes, whatever it's told about its motor:
-- A known position keeps its reference, and its uncertainty never shrinks, unless the louver has just found an end stop, or drops the position after an overrun or a `forget`. A move, a homing or a stop is given without changing it.
-- A stall that's further from the end than the louver's uncertainty, or than `end_window`, is reported as an obstruction, cuts the power and leaves a known position as it was.
-- Only a command can give it the status `moving`.
-- A move to an angle only finishes as `idle` with its count within 2 ripples of its target, and with its estimated drift within the limit unless it has just visited a stop. Estimating the drift is only tested.
-- When it's woken, it only stays `moving` with its motor off if the blocks that it has waited are within a fixed number. That they come to 4 seconds, and that repeating a command doesn't start them again, is only tested.
+**The uncertainty**
+- The uncertainty in `count` and `angle` never shrinks, except at an end stop. Nor does the estimated drift.
+- `move_to`, `home` and `stop` change neither of those, nor a known position.
+- `resume` never reports less uncertainty than was saved, since it checks that on every call. That it also covers the rounding of the angle is only tested.
 
-**That the same holds of a whole Bank is only tested.** That takes in waking each louver in time, and the waiting counts that `count` and `angle` add, so it includes that the uncertainty they report never shrinks between two steps.
+**Stalls.** These start from a stall that has been noticed. Noticing it is only tested.
+- A stall is an end stop only if the louver was heading for that end, and is within both its uncertainty and `end_window` of it. Nothing else renews the reference.
+- With a known position, any other stall is reported as an obstruction, cuts the power and leaves the position as it was counted.
+
+**The motor**
+- A motor is only powered while its status is `moving`, and only a command can give it that status.
+- It's only started in a block in which it reads as still, and is never reversed without being switched off.
+- It's switched off in the very block in which a stall or a silence is noticed.
+- The same goes for an overrun, unless the motor seems to be held, and for the block in which it has to start coasting to its target. Those two are proved for distances of under 2^48 ripples. Predicting the coast is only tested.
+- A move to an angle only finishes as `idle` with its count within 2 ripples of its target, and with its estimated drift within the limit unless it has just visited a stop. That the estimate is large enough is only tested, and so is that a move ever finishes.
+- A louver only stays `moving` with its motor off if the blocks that it has waited are within a fixed number. That they come to 4 seconds, and that repeating a command doesn't start them again, is only tested.
+- `move_to` is accepted exactly when its angle is in range and the position is known. A refusal changes nothing.
+
+**Other motors**
+- A command, including `forget`, changes nothing of any other louver's. Nor does waking one.
+- When the counter weighs one motor's ripple, it changes no other's count or model. A row of motors only counts as idle if every one of them is off, still and quiet.
+- **The whole rule, that one motor's signals never change what's reported for another, is only tested.** The proofs leave out the filter, the rest of the model, and that skipping an idle row gives the same answers as not skipping it.
+
+`update` is also proved never to allocate.
 
 ## What's only tested
-Finding and tallying ripples, noticing stalls, converting to degrees, finding the readings' zero, whether the uncertainty really covers the error, and whether a louver is truly within 1.5°. These are tested on the simulator, and **never on a real motor.**
+Finding ripples and counting the right number, noticing stalls and stillness, converting to degrees, finding the readings' zero, whether the uncertainty really covers the error, whether a louver is truly within 1.5°, and that no samples cause a panic. These are tested on the simulator, and **never on a real motor.** There, away from a stop, no block's count has been more than 4 ripples from how far the louver really went.
 
-tests/plain/ holds a plain driver, which takes every step for one louver at a time. The real one is tested to give exactly its drives, statuses and counts after every block, on simulated louvers and on garbage. slow/twins.stet does that for 6,000 banks of 1 to 67 louvers.
+tests/neighbors.tests runs a louver alone, and again among others that read garbage and get their own commands. It has to report the same after every block.
+
+tests/plain/ holds a plain driver, which takes every step for one louver at a time. The real one is tested to give exactly its drives, statuses and counts after every block, on simulated louvers and on garbage. slow/twins.stet does that for 6,000 banks of 1 to 67 louvers, and through four nights of 1.3 million blocks, which outlast a louver's longest sleep.
 
 slow/soak.stet sends 2,000 random motors at each level of wear on 24 moves each, with resistance, magnets, supply and friction all varied. In that run, no error ever exceeded its uncertainty:
 
@@ -99,7 +119,7 @@ slow/days.stet takes 2,100 such motors at each level through a day of small step
 |-|-|-|
 | 0 | 0 | 1.22° |
 | 0.5 | 1 | 1.20° |
-| 1 | 46 | 1.49° |
+| 1 | 52 | 1.41° |
 
 At wear 1, each commutator segment has one chance in four of being dead, and the same of making a false ripple. The worst such motors usually fault by failing to home.
 
