@@ -1,6 +1,7 @@
 // Angles that were saved before a restart.
 
 import louvers { Angle, Bank, Refusal, Settings }
+import ./site { site_at }
 
 fn resumed(saved: Angle, settings: Settings = Settings {}) -> Angle {
   Bank.resume(settings, [saved]).angle(0) else panic("it was given a position")
@@ -39,4 +40,16 @@ test "a resumed angle covers all that the saved one did, and another restart doe
   spare = angle.uncertainty - saved.uncertainty - (angle.degrees - saved.degrees).abs()
   expect angle.uncertainty >= saved.uncertainty and -1e-9 <= spare <= 0.05 + 1e-9
   expect resumed(angle, settings) == angle
+}
+
+test "a louver that was frozen shut, and told to open all night, can be resumed" {
+  set_time_limit(120s)
+  var site = site_at(0.0)
+  site.rig.motors[0].obstruct(5.0)
+  for _ in 0..400 {
+    site.bank.move_to(0, 90.0)
+    site.settle()
+    saved = site.bank.angle(0) else panic("an obstruction keeps the position")
+    expect resumed(saved) == saved
+  }
 }
