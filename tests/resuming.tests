@@ -53,3 +53,14 @@ test "a louver that was frozen shut, and told to open all night, can be resumed"
     expect resumed(saved) == saved
   }
 }
+
+test "an angle is resumed if the louver could be within its uncertainty of it" (
+  place: u16,
+  error: i16,
+) {
+  // A louver may halt a ripple beyond either stop.
+  truth = each(-1, 1801, Int(place) % 1801)
+  saved = Angle { degrees: F64(truth + error) / 20.0, uncertainty: F64(Int(error).abs()) / 20.0 }
+
+  expect resumed(saved).degrees.is_near(saved.degrees, 1e-9)
+}
