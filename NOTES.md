@@ -22,6 +22,6 @@
 - An obstructed louver doesn't back away by itself.
 - A louver that's driven more than `end_window` past an end has overrun, and loses its position.
 - If a position is so wrong that the real stop looks like an obstruction, only `forget` and then `home` mend it.
-- A saved angle is rounded to the nearest ripple. Its uncertainty grows by as much as that moved it, is rounded up, and is never less than an end stop leaves. A negative one is refused.
+- A saved angle is rounded to the nearest ripple. Its uncertainty grows by as much as that moved it, is rounded up, and is never less than an end stop leaves. A negative one is refused. So is an angle that's more than `end_window` past an end, unless its uncertainty reaches back to the stop.
 - A sample rate is refused if a block would last over 10^9 seconds.
 - A motor's number out of range, or a block of the wrong size, is the caller's bug, and panics.

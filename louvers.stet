@@ -90,15 +90,17 @@ fn ledger_of(saved: Angle?, scale: Scale) -> Ledger {
   angle = saved else return Ledger.unknown()
   if not angle.uncertainty >= 0.0 { fail Refusal.angle_out_of_range }
 
-  // A count can be a little past a stop, but never by more than the window.
-  span = scale.span
-  position = scale.ripples(angle.degrees).round().to_int(-span.window, span.travel + span.window)
-    else fail Refusal.angle_out_of_range
+  position = scale.ripples(angle.degrees).round().to_int() else fail Refusal.angle_out_of_range
 
   // An angle that's between two ripples has just been moved, so its uncertainty has to cover that.
   shift = (scale.degrees(position) - angle.degrees).abs()
   degrees = if shift > float_noise { angle.uncertainty + shift } else { angle.uncertainty }
   uncertainty = scale.uncertainty_covering(degrees) else fail Refusal.angle_out_of_range
+
+  // A count can be past a stop by as much as the window, or further if it's that uncertain.
+  span = scale.span
+  leeway = max(span.window, uncertainty + span.at_stop)
+  if not (-leeway <= position <= span.travel + leeway) { fail Refusal.angle_out_of_range }
   Ledger.known(position, uncertainty)
 }
 
