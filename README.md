@@ -63,6 +63,7 @@ Within these limits, a louver is truly within its uncertainty of the angle that'
 - **The motor.** It has to be within the tolerances that its settings give. To keep within 1.5°, its free speed mustn't change by more than about 4% from one visit to the next. If it coasts twice as far as `coast` says, one of its first steps may very rarely end as `off_target`.
 - **The readings.** Their error is measured once, and mustn't then move by more than 0.3%. If it moves by 1%, a still louver's angle runs away and its commands end as `not_still`, until you make a new Bank and home it.
 - **The wind.** A louver that it turns is counted, unless it creeps at under 1% of the free speed. The gears are expected to hold it.
+- **A broken wire.** It hides any coast or gust until it's mended. So one that breaks in a coast can leave a louver `idle` and out by that coast, which its uncertainty only covers once the next move has ended as `no_ripples`. If the coast was longer than `end_window`, `forget` the position and `home`.
 - **Other settings.** To keep within 1.5°, both that angle and `end_window` have to be at least 19 ripples more than `stop_play`. A window of less than 1.5° makes visits more frequent.
 
 ## What's proved

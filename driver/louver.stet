@@ -258,7 +258,7 @@ fn Louver.steer(edit self, heading: End, report: Report, scale: Scale) {
   }
 
   if should_cut and report.is_open_circuit {
-    // It only seemed to turn, and a short move is over before its silence would be noticed.
+    // It never turned, and the shortest move is over before its silence would be noticed.
     @halt(:no_ripples)
   } else if should_cut {
     @glide.start_coast(heading, @ledger.position(), report.pace)

@@ -23,6 +23,15 @@ pub spec fn Motion.adds_no_certainty(self) -> Bool {
   every k in 0..lanes { not @doubt[k] < 0.0 and not @drift[k] < 0.0 }
 }
 
+// Takes the `chosen` motors to be standing still, with the same doubt as if they were turning.
+pub inline fn Motion.halted(self, chosen: Mask) -> Motion {
+  Motion {
+    ..self,
+    emf: row_of(k => if has(chosen, k) { 0.0 } else { @emf[k] }),
+    ripples: row_of(k => if has(chosen, k) { 0.0 } else { @ripples[k] }),
+  }
+}
+
 const offset_error = 0.003
 
 // As a multiple of its nominal value, each of a motor's constants is within `tolerance` of 1.

@@ -51,12 +51,13 @@ pub inline fn Tracker.track(edit self, edit filters: Filters, row: Size, scale: 
     return 0
   }
 
-  motion = @model.advance(signals, driven, scale.timing())
-  filters.tune(row, row_of(k => band_center(motion.ripples[k], scale)))
+  apparent = @model.advance(signals, driven, scale.timing())
+  motion = apparent.halted(@watch.disconnected(signals, readings.ripples, driven, scale))
+  filters.tune(row, row_of(k => band_center(apparent.ripples[k], scale)))
   heard = @counter.count(edit @model, motion, readings.ripples, driven)
   @paces.follow(motion.emf)
   @still = [~(@model.active | driven), @still[0], @still[1]]
-  @watch.check(signals, motion.emf, driven, heard, scale)
+  @watch.check(signals, apparent.emf, driven, heard, scale)
   due = @waker.check(@counter.moved(), @paces, @settled(), scale.free_ripples)
   (due | @watch.alarmed(scale)) & @motors
 }

@@ -23,6 +23,19 @@ pub fn Watch.is_held(self, k: Lane) -> Bool { @held[k] > 0.0 }
 
 pub fn Watch.is_open_circuit(self, k: Lane) -> Bool { has(@powered & ~@conducting, k) }
 
+// The motors whose voltage is only the bridge's, since their circuit is open. One that has drawn a
+// current may be coasting, or have no load, so it's given as long as a stall to be heard.
+pub inline fn Watch.disconnected(
+  self,
+  signals: Signals,
+  found: [u32; lanes],
+  driven: Mask,
+  scale: Scale,
+) -> Mask {
+  unheard = lanes_where(k => @silent[k] >= scale.stall_seconds) & lanes_where(k => found[k] == 0)
+  driven & ~signals.with_current() & (~@conducting | unheard)
+}
+
 pub inline fn Watch.alarm(self, k: Lane, scale: Scale) -> Alarm? {
   if @is_stalled(k, scale) { :stall } else if @is_silent(k, scale) { :silence } else { none }
 }

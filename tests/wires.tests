@@ -1,7 +1,7 @@
 // Motors whose wires break, and are mended.
 
 import random
-import ../simulator { Motor }
+import ../simulator { Motor, Physics }
 import ./site { site_at, site_of }
 import ./wander { random_physics }
 
@@ -29,28 +29,39 @@ test "the uncertainty covers a coast that a broken wire hid" {
   expect site.bank.status(0) == :no_ripples and site.error() <= F64(site.count().uncertainty)
 }
 
+// No motor coasts further than this, in ripples.
+fn longest_coast(physics: Physics) -> F64 {
+  speed = physics.supply_volts / physics.volts_per_speed
+  slowing = physics.acceleration_per_amp * (physics.friction_amps - physics.weight_amps)
+  speed * speed / (2.0 * slowing)
+}
+
 test "wherever a wire breaks, the louver finds its way once it's mended" (seed: u16) {
   set_time_limit(120s)
   var rng = random.new(seed)
   start = 1800.0 * rng.float()
-  var site = site_of([Motor.new(random_physics(0.0, edit rng), start, seed)])
-  target = (start / 20.0 + 30.0 * (2.0 * rng.float() - 1.0).powi(3)).clamp(0.0, 90.0)
-  site.bank.move_to(0, target)
+  physics = random_physics(0.0, edit rng)
+  var site = site_of([Motor.new(physics, start, seed)])
+  site.bank.move_to(0, (start / 20.0 + 30.0 * (2.0 * rng.float() - 1.0).powi(3)).clamp(0.0, 90.0))
   site.run(rng.below(each(10, 100)))
   site.rig.motors[0].is_connected = false
   site.settle()
+  expect site.bank.status(0) is (:idle | :no_ripples)
 
-  // The caller tries again, a few times.
-  for _ in 0..rng.below(3) {
-    before = site.count().position
+  // A wire that breaks in a coast can't be noticed until the motor is next driven.
+  target = if site.true_degrees() < 45.0 { 60.0 } else { 30.0 }
+  before = site.count().position
+  for _ in 0..=rng.below(3) {
     site.bank.move_to(0, target)
     site.settle()
-    expect site.count().position == before
+    expect site.bank.status(0) == :no_ripples and site.error() <= F64(site.count().uncertainty)
+
+    // A ripple that was overdue when the wire broke may still be entered.
+    expect (site.count().position - before).abs() <= 1
   }
 
-  expect site.bank.status(0) is (:idle | :no_ripples)
-  expect site.error() <= F64(site.count().uncertainty)
-
+  // Nothing shows how far it coasted, so a longer coast can put its stop outside the window.
+  if longest_coast(physics) > 60.0 { return }
   site.rig.motors[0].is_connected = true
   site.bank.move_to(0, target)
   site.settle()

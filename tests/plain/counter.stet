@@ -66,8 +66,10 @@ pub type Counter {
   stray_share: F64 = 0.0,
   // The drift that hasn't been tallied. Unlike doubt, it's carried from one gap to the next.
   drift: F64 = 0.0,
-  // The latest block's motion.
+  // The latest block's motion, and what it seemed to be, which differs if the motor is
+  // disconnected.
   pub readonly motion: Motion = Motion {},
+  pub readonly apparent: Motion = Motion {},
 }
 
 pub fn Counter.new(model: Model) -> Counter { Counter { model } }
@@ -75,8 +77,16 @@ pub fn Counter.new(model: Model) -> Counter { Counter { model } }
 pub fn Counter.is_at_rest(self) -> Bool { @model.phase is :at_rest }
 
 // Bit n of `found` is set if the filter found a ripple at the block's sample n.
-pub fn Counter.count(edit self, signals: Signals, found: u32, is_driven: Bool) -> Tally {
+pub fn Counter.count(
+  edit self,
+  signals: Signals,
+  found: u32,
+  is_driven: Bool,
+  is_disconnected: Bool,
+) -> Tally {
   @motion = @model.advance(signals, is_driven)
+  @apparent = @motion
+  if is_disconnected { @motion = Motion { ..@motion, emf: 0.0, ripples: 0.0 } }
   var tally = Tally {}
   if @is_at_rest() { return tally }
 

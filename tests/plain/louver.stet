@@ -70,7 +70,7 @@ pub fn Louver.drive(self) -> Drive {
 // range in which ripples can be heard and the filter is stable.
 pub fn Louver.band_center(self, scale: Scale) -> F64 {
   slowest = slowest_heard * scale.free_ripples / F64(block_size)
-  min(max(@counter.motion.ripples.abs() / F64(block_size), slowest), fastest_tuning)
+  min(max(@counter.apparent.ripples.abs() / F64(block_size), slowest), fastest_tuning)
 }
 
 // A move to either end drives into its stop, which renews the reference.
@@ -132,13 +132,14 @@ pub fn Louver.update(edit self, reading: Reading, scale: Scale) {
     amps: F64(reading.current_sum) * scale.amps_per_sum,
   })
 
-  tally = @counter.count(signals, reading.ripples, is_driven)
+  is_disconnected = is_driven and @watch.is_disconnected(signals, reading.ripples, scale)
+  tally = @counter.count(signals, reading.ripples, is_driven, is_disconnected)
   @ledger.record(tally)
   @glide.follow(@counter.motion)
   is_still = not is_driven and @counter.is_at_rest()
   @still_blocks = if is_still { min(@still_blocks + 1, blocks_to_settle) } else { 0 }
   if @heading is some(heading) {
-    match @watch.check(signals, @counter.motion, tally.observed != 0, scale) {
+    match @watch.check(signals, @counter.apparent.emf, tally.observed != 0, scale) {
       some(:stall) => @handle_stall(heading, scale.span)
       some(:silence) => @halt(:no_ripples)
       none => if @has_overrun(heading, scale.span) {
@@ -195,7 +196,7 @@ fn Louver.steer(edit self, scale: Scale) {
     }
 
     if should_cut and @watch.is_open_circuit() {
-      // It only seemed to turn, and a short move is over before its silence would be noticed.
+      // It never turned, and the shortest move is over before its silence would be noticed.
       @halt(:no_ripples)
     } else if should_cut {
       @glide.start_coast(heading, position)

@@ -1,7 +1,7 @@
 // Notices when a driven motor has stalled, or has stopped making ripples.
 
 import ./counter { slowest_heard }
-import ./model { Motion, Signals, signal_floor }
+import ./model { Signals, signal_floor }
 import /driver/settings { Scale }
 
 pub type Alarm = stall | silence
@@ -18,13 +18,14 @@ pub fn Watch.is_held(self) -> Bool { @held > 0.0 }
 
 pub fn Watch.is_open_circuit(self) -> Bool { @circuit is :open }
 
-pub fn Watch.check(
-  edit self,
-  signals: Signals,
-  motion: Motion,
-  was_heard: Bool,
-  scale: Scale,
-) -> Alarm? {
+// Says that a driven motor's voltage is only the bridge's. One that has drawn a current may be
+// coasting, or have no load, so it's given as long as a stall to be heard.
+pub fn Watch.is_disconnected(self, signals: Signals, found: u32, scale: Scale) -> Bool {
+  is_unheard = @silent >= scale.stall_seconds and found == 0
+  signals.amps.abs() < signal_floor and (@circuit is not :closed or is_unheard)
+}
+
+pub fn Watch.check(edit self, signals: Signals, emf: F64, was_heard: Bool, scale: Scale) -> Alarm? {
   if signals.amps.abs() >= signal_floor {
     @circuit = :closed
   } else if @circuit is :untried and is_powered(signals) {
@@ -37,7 +38,7 @@ pub fn Watch.check(
   }
 
   // A block that looks free only winds the time back, so a glitch can't hide a stall for long.
-  step = if looks_held(signals, motion) { scale.block_seconds } else { -scale.block_seconds }
+  step = if looks_held(signals, emf) { scale.block_seconds } else { -scale.block_seconds }
   @held = max(@held + step, 0.0)
   @silent += scale.block_seconds
   if @held >= scale.stall_seconds { return :stall }
@@ -48,6 +49,6 @@ pub fn Watch.check(
 // On less than half its supply a motor may stop from friction alone, which says nothing of a stop.
 fn is_powered(signals: Signals) -> Bool { signals.volts.abs() >= 0.5 }
 
-fn looks_held(signals: Signals, motion: Motion) -> Bool {
-  is_powered(signals) and motion.emf * signals.volts.sign() < slowest_heard
+fn looks_held(signals: Signals, emf: F64) -> Bool {
+  is_powered(signals) and emf * signals.volts.sign() < slowest_heard
 }
