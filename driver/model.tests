@@ -1,4 +1,6 @@
+import random
 import ../simulator { Motor, Physics }
+import ../tests/wander { random_physics }
 import ./bridge { Drive, block_size }
 
 // The trials use the first lane.
@@ -28,6 +30,16 @@ test "a start measures the resistance of a cold or a hot winding" {
   var trial = trial_of(Physics { ohms })
   trial.run(each(Drive.opening, :closing), 6)
   expect trial.model.resistance.value[0].is_near(ohms / 8.0, 0.06)
+}
+
+test "every free start of a sound motor measures its resistance" (seed: u16) {
+  var rng = random.new(seed)
+  physics = Physics { ..random_physics(0.0, edit rng), friction_amps: 0.25 + 0.75 * rng.float() }
+  var trial = Trial { motor: Motor.new(physics, 900.0 + rng.float(), seed) }
+  trial.run(each(Drive.opening, :closing), 6)
+  resistance = trial.model.resistance
+  expect resistance.error[0].is_near(rough_resistance.error, 0.001)
+  expect resistance.value[0].is_near(physics.ohms / 8.0, rough_resistance.error)
 }
 
 test "the model follows a start, a run and a coast to within its doubt" {

@@ -1,7 +1,9 @@
 // Sound motors at the edges of what their settings allow, before anything has been measured.
 
+import random
 import ../simulator { Motor, Physics }
-import ./site { site_of }
+import ./site { Site, site_of }
+import ./wander { random_physics }
 
 test "a cold, fast motor with some friction arrives on its first move, and so does a hot, slow one" {
   (ohms, free_speed, supply_volts) = each((5.7, 730.0, 24.0), (10.3, 590.0, 21.0))
@@ -17,4 +19,35 @@ test "a cold, fast motor with some friction arrives on its first move, and so do
   site.bank.move_to(0, 60.0)
   site.settle()
   expect site.bank.status(0) == :idle and site.true_degrees().is_near(60.0, 0.3)
+}
+
+// A motor with each constant nearly as far out as it may be, and any friction up to a third of its
+// stall current.
+fn extreme_physics(edit rng: random.Rng) -> Physics {
+  Physics {
+    ..random_physics(0.0, edit rng),
+    ohms: each(5.61, 10.39),
+    volts_per_speed: 24.0 / each(582.0, 738.0),
+    supply_volts: each(21.0, 27.0),
+    friction_amps: 0.25 + 0.75 * rng.float(),
+  }
+}
+
+// Rules 4 and 7 in NOTES.md.
+fn Site.arrives_at(edit self, degrees: F64) {
+  @bank.move_to(0, degrees)
+  while @bank.status(0) is :moving {
+    @run(1)
+    expect @error() <= F64(@count().uncertainty)
+  }
+
+  expect @bank.status(0) is (:idle | :off_target) and @true_degrees().is_near(degrees, 1.5)
+}
+
+test "any motor at the edges of its tolerances makes its first two moves" (seed: u16) {
+  set_time_limit(120s)
+  var rng = random.new(seed)
+  var site = site_of([Motor.new(extreme_physics(edit rng), 900.0 + rng.float(), seed)])
+  site.arrives_at(55.0)
+  site.arrives_at(45.0)
 }
