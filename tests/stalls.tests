@@ -102,3 +102,19 @@ test "a louver that runs past its end is stopped, and its position is lost" {
   site.settle()
   expect site.bank.status(0) == :overran and site.bank.angle(0) is none
 }
+
+test "a louver that keeps being sent against an obstruction keeps its angle, and then gets past" {
+  var site = site_at(45.0)
+  site.rig.motors[0].obstruct(1000.0)
+  for _ in 0..30 {
+    site.bank.move_to(0, 90.0)
+    site.settle()
+    expect site.bank.status(0) == :obstructed
+  }
+
+  expect site.error() < 30.0
+  site.rig.motors[0].clear_obstruction()
+  site.bank.move_to(0, 90.0)
+  site.settle()
+  expect site.bank.status(0) == :idle and site.count().reference == 1800
+}
