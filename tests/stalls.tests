@@ -1,6 +1,8 @@
 import louvers { Angle, Bank, Count, Settings }
-import ../simulator { Physics }
-import ./site { site_at }
+import random
+import ../simulator { Motor, Physics }
+import ./site { site_at, site_of }
+import ./wander { random_physics }
 
 test "an end stop becomes the reference, and takes away the doubt" {
   var site = site_at(45.0, Physics { wear: 1.0, ohms: each(6.0, 10.0) })
@@ -117,4 +119,22 @@ test "a louver that keeps being sent against an obstruction keeps its angle, and
   site.bank.move_to(0, 90.0)
   site.settle()
   expect site.bank.status(0) == :idle and site.count().reference == 1800
+}
+
+test "pushing at an obstruction hardly moves any sound motor's count" (seed: u16) {
+  var rng = random.new(seed)
+  var site = site_of([Motor.new(random_physics(0.0, edit rng), 900.0, seed)])
+  (sign, end) = each((1.0, 90.0), (-1.0, 0.0))
+  site.rig.motors[0].obstruct(900.0 + sign * (1.0 + 50.0 * rng.float()))
+  site.bank.move_to(0, end)
+  site.settle()
+  before = site.count().position
+  for _ in 0..10 {
+    site.bank.move_to(0, end)
+    site.settle()
+    expect site.bank.status(0) == :obstructed
+  }
+
+  // It mustn't creep toward the end at all, or the obstruction would come to pass for the stop.
+  expect -20.0 <= F64(site.count().position - before) * sign <= 1.0
 }
