@@ -167,9 +167,15 @@ inline fn Start.is_complete(self, k: Lane, block_seconds: F64) -> Bool {
   @blocks[k] >= start_blocks and @blocks[k] * block_seconds >= start_seconds
 }
 
+// A motor whose current hasn't fallen isn't gaining speed, but is pressing on something. The fit
+// would take what that gave for resistance. By now it has no back-EMF, so Ohm's law is enough.
+inline fn Start.is_held(self, k: Lane, last: Signals) -> Bool {
+  last.volts[k].abs() * @amps_amps[k] <= last.amps[k].abs() * @volts_amps[k]
+}
+
 // Returns the resistances, and the lanes whose fit is good. It's poor when a brush bounces or the
-// louver hits something.
-inline fn Start.fit(self) -> (Row, Mask) {
+// louver hits something. `last` is the latest block.
+inline fn Start.fit(self, last: Signals) -> (Row, Mask) {
   var resistance = zeros, residue = zeros
   for k in 0..lanes {
     determinant = @amps_amps[k] * @charge_charge[k] - @amps_charge[k] * @amps_charge[k]
@@ -177,6 +183,7 @@ inline fn Start.fit(self) -> (Row, Mask) {
       (@volts_amps[k] * @charge_charge[k] - @volts_charge[k] * @amps_charge[k]) / determinant
     per_charge = (@volts_charge[k] * @amps_amps[k] - @volts_amps[k] * @amps_charge[k]) / determinant
     residue[k] = @volts_volts[k] - resistance[k] * @volts_amps[k] - per_charge * @volts_charge[k]
+    if @is_held(k, last) { resistance[k] = last.volts[k] / last.amps[k] }
   }
 
   (resistance, lanes_where(k => residue[k] < 1e-4 * @volts_volts[k]))
@@ -274,7 +281,7 @@ inline fn Model.measure_start(edit self, signals: Signals, woken: Mask, block_se
   if complete == 0 { return zeros }
 
   before = copy @resistance.value
-  (measured, good) = @start.fit()
+  (measured, good) = @start.fit(signals)
   @resistance.learn(complete & good, measured, rough_resistance)
   row_of(k => (before[k] - @resistance.value[k]) * @start.charge[k])
 }

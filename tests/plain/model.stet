@@ -92,12 +92,16 @@ fn Start.add(edit self, signals: Signals) {
 }
 
 // Returns none if the fit is poor, as it is when a brush bounces or the louver hits something.
-fn Start.resistance(self) -> F64? {
+fn Start.resistance(self, last: Signals) -> F64? {
   determinant = @amps_amps * @charge_charge - @amps_charge * @amps_charge
   resistance = (@volts_amps * @charge_charge - @volts_charge * @amps_charge) / determinant
   k = (@volts_charge * @amps_amps - @volts_amps * @amps_charge) / determinant
   residue = @volts_volts - resistance * @volts_amps - k * @volts_charge
-  if residue < 1e-4 * @volts_volts { resistance } else { none }
+  if not residue < 1e-4 * @volts_volts { return none }
+
+  // A motor whose current hasn't fallen is pressing on something, and has no back-EMF by now.
+  is_held = last.volts.abs() * @amps_amps <= last.amps.abs() * @volts_amps
+  if is_held { last.volts / last.amps } else { resistance }
 }
 
 // A start is measured for this long, and for enough blocks to judge the fit.
@@ -164,7 +168,7 @@ fn Model.measure_start(edit self, signals: Signals) -> F64 {
 
   @phase = :turning
   before = @resistance.value
-  @resistance.learn(@start.resistance() else return 0.0, :rough_resistance, 1.0)
+  @resistance.learn(@start.resistance(signals) else return 0.0, :rough_resistance, 1.0)
   (before - @resistance.value) * @start.charge
 }
 
