@@ -3,7 +3,7 @@
 // model measures them as it goes, and keeps a bound on how wrong each may be.
 
 import ./pulse { Pulse }
-import ./rows { Lane, Mask, Row, at_most, has, lanes, lanes_where, row_of, zeros }
+import ./rows { Lane, Mask, Row, at_least, at_most, has, lanes, lanes_where, row_of, zeros }
 import ./zero { Signals }
 
 // What the model makes of a block. `emf` is a share of the nominal supply, and the rest are
@@ -134,6 +134,10 @@ data Start {
 const start_seconds = 0.012
 const start_blocks = 4.0
 
+// The share of the voltage's square that a good fit may leave unexplained. The fit leaves friction
+// out, which accounts for nearly this much in a stiff louver.
+const most_residue = 7e-4
+
 // Starts again on the lanes that were at rest. Returns those that still have an inrush to measure,
 // which a motor that was already turning doesn't.
 inline fn Start.add(edit self, signals: Signals, woken: Mask) -> Mask {
@@ -186,7 +190,7 @@ inline fn Start.fit(self, last: Signals) -> (Row, Mask) {
     if @is_held(k, last) { resistance[k] = last.volts[k] / last.amps[k] }
   }
 
-  (resistance, lanes_where(k => residue[k] < 1e-4 * @volts_volts[k]))
+  (resistance, lanes_where(k => residue[k] < most_residue * @volts_volts[k]))
 }
 
 // `free_ripples` is the ripples in a block, for a nominal motor whose back-EMF is the whole supply.
@@ -313,12 +317,18 @@ pub inline fn Model.calibrate(edit self, chosen: Mask, ratio: Row) {
   @gain.learn(chosen, row_of(k => @gain.value[k] * ratio[k]), exact_gain)
 }
 
-// The same for a count that may have slipped, which is only used for want of a better one.
+// The resistance's error can make a gain seem far out of tolerance. If that were dropped as a
+// glitch, the model would never come near enough to hold a lock, so it's cut down to this.
+const widest_rough_gain = 1.4 * gain_constant.tolerance
+
+// Calibrates on a count that may have slipped, which is only used for want of a better one.
 pub inline fn Model.calibrate_roughly(edit self, chosen: Mask, ratio: Row) {
   claim @differs_only_in_gains(chosen, old self)
 
   wanting = lanes_where(k => has(chosen, k) and @gain.error[k] >= rough_gain.error)
   if wanting != 0 {
-    @gain.learn(wanting, row_of(k => @gain.value[k] * ratio[k]), rough_gain)
+    (low, high) = (1.0 - widest_rough_gain, 1.0 + widest_rough_gain)
+    measured = row_of(k => at_most(at_least(@gain.value[k] * ratio[k], low), high))
+    @gain.learn(wanting, measured, rough_gain)
   }
 }

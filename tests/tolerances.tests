@@ -44,10 +44,18 @@ fn Site.arrives_at(edit self, degrees: F64) {
   expect @bank.status(0) is (:idle | :off_target) and @true_degrees().is_near(degrees, 1.5)
 }
 
-test "any motor at the edges of its tolerances makes its first two moves" (seed: u16) {
-  set_time_limit(120s)
+fn makes_two_moves(seed: Int) {
   var rng = random.new(seed)
   var site = site_of([Motor.new(extreme_physics(edit rng), 900.0 + rng.float(), seed)])
   site.arrives_at(55.0)
   site.arrives_at(45.0)
 }
+
+test "any motor at the edges of its tolerances makes its first two moves" (seed: u16) {
+  set_time_limit(120s)
+  makes_two_moves(seed)
+}
+
+// The first once went unmeasured, and the second was measured high enough to put its gain out of
+// tolerance.
+test "so do two that a long search found" { makes_two_moves(each(2783, 25_483)) }

@@ -97,7 +97,7 @@ fn Start.resistance(self, last: Signals) -> F64? {
   resistance = (@volts_amps * @charge_charge - @volts_charge * @amps_charge) / determinant
   k = (@volts_charge * @amps_amps - @volts_amps * @amps_charge) / determinant
   residue = @volts_volts - resistance * @volts_amps - k * @volts_charge
-  if not residue < 1e-4 * @volts_volts { return none }
+  if not residue < 7e-4 * @volts_volts { return none }
 
   // A motor whose current hasn't fallen is pressing on something, and has no back-EMF by now.
   is_held = last.volts.abs() * @amps_amps <= last.amps.abs() * @volts_amps
@@ -185,9 +185,11 @@ fn Model.measure_pulse(edit self, signals: Signals, is_driven: Bool) -> F64 {
 // Takes how many ripples were counted for certain, for each one that the model predicted.
 pub fn Model.calibrate(edit self, ratio: F64) { @gain.learn(@gain.value * ratio, :exact_gain, 0.5) }
 
-// The same for a count that may have slipped, which is only used for want of a better one.
+// The same for a count that may have slipped, which is only used for want of a better one. The
+// resistance's error can make it seem far out of tolerance, so it's cut down and not dropped.
 pub fn Model.calibrate_roughly(edit self, ratio: F64) {
   if @gain.error >= Measurement.rough_gain.error {
-    @gain.learn(@gain.value * ratio, :rough_gain, 0.5)
+    widest = 1.4 * @gain.tolerance
+    @gain.learn((@gain.value * ratio).clamp(1.0 - widest, 1.0 + widest), :rough_gain, 0.5)
   }
 }
