@@ -59,3 +59,10 @@ test "any motor at the edges of its tolerances makes its first two moves" (seed:
 // The first once went unmeasured, and the second was measured high enough to put its gain out of
 // tolerance.
 test "so do two that a long search found" { makes_two_moves(each(2783, 25_483)) }
+
+test "a hot motor on a high supply knows a stop that it meets as it starts" {
+  var site = site_of([Motor.new(Physics { ohms: 10.3, supply_volts: 27.0 }, 3.0, 1)])
+  site.bank.home(0)
+  site.settle()
+  expect site.bank.status(0) == :idle and site.error() <= 2.0
+}
