@@ -66,3 +66,15 @@ test "a hot motor on a high supply knows a stop that it meets as it starts" {
   site.settle()
   expect site.bank.status(0) == :idle and site.error() <= 2.0
 }
+
+test "any of them is switched off within 100 ms of starting toward something close" (seed: u16) {
+  var rng = random.new(seed)
+  (physics, gap) = (extreme_physics(edit rng), 0.1 + 5.0 * rng.float())
+  is_stop = each(true, false)
+  var site = site_of([Motor.new(physics, if is_stop { gap } else { 900.0 }, seed)])
+  if not is_stop { site.rig.motors[0].obstruct(900.0 - gap) }
+  site.bank.move_to(0, 0.0)
+  site.run(3 + 31)
+  expect site.bank.status(0) == if is_stop { :idle } else { :obstructed }
+  expect site.error() <= F64(site.count().uncertainty)
+}
