@@ -18,7 +18,7 @@
 - A move ends within 2 ripples of its target. After 8 tries it gives up, as `off_target`. A visit to a stop starts the tries again.
 - A new angle doesn't interrupt a visit that's under way. `stop` does, and the next move then makes it.
 - A motor is never started or reversed until it has been still for three blocks.
-- A stall is `stall_time` at less than a quarter of the free speed, with no ripple heard, on at least half the supply. So a load that slows a motor that much counts as one.
+- A stall is `stall_time` at less than a quarter of the free speed, with no ripple heard, on at least half the supply. So a load that slows a motor that much counts as one. A supply above the nominal one raises that speed in proportion.
 - A driven motor that draws no current is taken to stand still, though its uncertainty grows as if it ran. If it was running, that starts once it has been unheard for `stall_time`.
 - An obstructed louver doesn't back away by itself.
 - A louver that's driven more than `end_window` past an end has overrun, and loses its position.

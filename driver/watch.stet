@@ -67,7 +67,11 @@ pub inline fn Watch.check(
   unheard = driven & ~heard
   for k in 0..lanes {
     forward_emf = if signals.volts[k] < 0.0 { -emf[k] } else { emf[k] }
-    looks_held = has(powered, k) and forward_emf < slowest_heard
+
+    // A hot winding that hasn't been measured seems to leave a share of the voltage as back-EMF, so
+    // a high supply raises the limit.
+    limit = slowest_heard * at_least(signals.volts[k].abs(), 1.0)
+    looks_held = has(powered, k) and forward_emf < limit
 
     // A block that looks free only winds the time back, so a glitch can't hide a stall for long.
     step = if looks_held { scale.block_seconds } else { -scale.block_seconds }

@@ -50,5 +50,5 @@ pub fn Watch.check(edit self, signals: Signals, emf: F64, was_heard: Bool, scale
 fn is_powered(signals: Signals) -> Bool { signals.volts.abs() >= 0.5 }
 
 fn looks_held(signals: Signals, emf: F64) -> Bool {
-  is_powered(signals) and emf * signals.volts.sign() < slowest_heard
+  is_powered(signals) and emf * signals.volts.sign() < slowest_heard * max(signals.volts.abs(), 1.0)
 }
