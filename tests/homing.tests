@@ -83,3 +83,11 @@ test "forgetting a position during a coast doesn't spoil later moves" {
     expect site.true_degrees() < 20.5
   }
 }
+
+test "a louver homes though each of its stops is as far out as stop_play allows" {
+  var site = site_at(45.0, Physics { travel: 1820.0 })
+  site.bank = Bank.new(Settings { stop_play: 10 }, 1)
+  site.bank.home(0)
+  site.settle()
+  expect site.bank.status(0) == :idle and site.count().reference == 0
+}
