@@ -129,6 +129,9 @@ fn span_of(settings: Settings) -> Span {
     result.travel == settings.travel and result.window == settings.end_window
   }
 
+  // Wherever two halts at the stops are within their play, the second is near enough to the first.
+  claim if succeeds { 2 * settings.stop_play < result.at_stop < result.window }
+
   check("travel", 0 < settings.travel <= most_ripples)
   check("stop_play", 0 <= settings.stop_play < settings.travel)
   at_stop = settings.stop_play + counting_slack

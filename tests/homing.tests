@@ -91,3 +91,25 @@ test "a louver homes though each of its stops is as far out as stop_play allows"
   site.settle()
   expect site.bank.status(0) == :idle and site.count().reference == 0
 }
+
+type Play = Int where 1 <= it <= 20
+
+test "a stop is known for one wherever it is within its play" (stop_play: Play) {
+  set_time_limit(120s)
+  (play, side) = (F64(stop_play), each(-1.0, 1.0))
+  var site = site_at(10.0, Physics { travel: 300.0 + side * 2.0 * play })
+  site.bank = Bank.new(Settings { travel: 300, open_degrees: 15.0, stop_play }, 1)
+  site.bank.home(0)
+  site.settle()
+  expect site.bank.status(0) == :idle
+
+  // The open stop then halts it at one edge of its play, and at the other.
+  for travel in [300.0 + side * 2.0 * play, 300.0] {
+    site.rig.motors[0].physics.travel = travel
+    for degrees in [15.0, 10.0] {
+      site.bank.move_to(0, degrees)
+      site.settle()
+      expect site.bank.status(0) == :idle
+    }
+  }
+}
