@@ -64,7 +64,7 @@ Within these limits, a louver is truly within its uncertainty of the angle that'
 - **The readings.** Their error is measured once, and mustn't then move by more than 0.3%. If it moves by 1%, a still louver's angle runs away and its commands end as `not_still`, until you make a new Bank and home it.
 - **The wind.** A louver that it turns is counted, unless it creeps at under 1% of the free speed. The gears are expected to hold it.
 - **A broken wire.** It hides any coast or gust until it's mended. So one that breaks in a coast can leave a louver `idle` and out by that coast, which its uncertainty only covers once the next move has ended as `no_ripples`. If the coast was longer than `end_window`, `forget` the position and `home`.
-- **Other settings.** To keep within 1.5°, both that angle and `end_window` have to be at least 19 ripples more than `stop_play`. A window of less than 1.5° makes visits more frequent.
+- **Other settings.** To keep within 1.5°, that angle has to be at least 19 ripples more than `stop_play`, and `end_window` at least 19 more than twice `stop_play`. A window of less than 1.5° makes visits more frequent.
 
 ## What's proved
 These hold of a whole Bank, for any samples and commands, and whether a louver is awake or sleeping through blocks in which it has nothing to decide. driver/rules.stet states the rules for a block. They say nothing of a call that panics.

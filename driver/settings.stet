@@ -28,7 +28,7 @@ pub data Settings {
   // How far from its nominal place the louver may come to a halt at a stop.
   stop_play: Int = 1,
   // A stall that's further than this from an end is always an obstruction. It has to be more than
-  // `stop_play` + 3, and less than half of `travel`.
+  // 3 and than 2 * `stop_play` + 2, and less than half of `travel`.
   end_window: Int = 60,
   // How long a motor has to be held to count as stalled. It has to outlast the inrush.
   stall_time: Duration = 50ms,
@@ -134,7 +134,9 @@ fn span_of(settings: Settings) -> Span {
 
   check("travel", 0 < settings.travel <= most_ripples)
   check("stop_play", 0 <= settings.stop_play < settings.travel)
-  at_stop = settings.stop_play + counting_slack
+
+  // The reference may be taken at one edge of the play, and the next halt come at the other.
+  at_stop = settings.stop_play + max(counting_slack, settings.stop_play + 2)
   check("end_window", at_stop < settings.end_window <= (settings.travel - 1) / 2)
   Span { travel: settings.travel, at_stop, window: settings.end_window }
 }

@@ -20,6 +20,8 @@ test refusal {
   Settings { travel: 0 }                           => "travel"
   Settings { stop_play: Int.max_value() }          => "stop_play"
   Settings { end_window: 4 }                       => "end_window"
+  Settings { stop_play: 28 }                       => none
+  Settings { stop_play: 29 }                       => "end_window"
   Settings { end_window: 899 }                     => none
   Settings { end_window: 900 }                     => "end_window"
 }
