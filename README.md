@@ -89,6 +89,7 @@ These hold of a whole Bank, for any samples and commands, and whether a louver i
 - It's switched off in the very block in which a stall or a silence is noticed.
 - The same goes for an overrun, unless the motor seems to be held, and for the block in which it has to start coasting to its target. Those two are proved for distances of under 2^48 ripples. Predicting the coast is only tested.
 - A move to an angle only finishes as `idle` with its count within 2 ripples of its target, and with its estimated drift within the limit unless it has just visited a stop. That the estimate is large enough is only tested, and so is that a move ever finishes.
+- A move keeps the target that `move_to` gave it until another command. One that's heading for an end, as `home` is, only finishes as `idle` at that end stop.
 - A louver only stays `moving` with its motor off if the blocks that it has waited are within a fixed number. That they come to 4 seconds, and that repeating a command doesn't start them again, is only tested.
 - `move_to` is accepted exactly when its angle is in range and the position is known. A refusal changes nothing.
 

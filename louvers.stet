@@ -10,7 +10,7 @@ import ./driver/filter { Filters }
 import ./driver/ledger { Books, Ledger }
 import ./driver/louver { Block, Louver }
 import ./driver/rows { lanes }
-import ./driver/settings as configuration { Scale }
+import ./driver/settings as configuration { Scale, is_as_set }
 import ./driver/tracker { Tracker, block_of }
 
 pub type Settings = configuration.Settings
@@ -48,11 +48,15 @@ pub type Bank { scale: Scale, filters: Filters, trackers: List<Tracker>, louvers
 
 // Starts with no positions, so each louver has to be homed.
 pub fn Bank.new(settings: Settings, motors: Size) -> Bank fails BadSetting {
+  claim if succeeds { is_as_set(result.scale.span, settings) }
+
   bank_of(Scale.new(settings), List.filled(motors, Ledger.unknown()))
 }
 
 // Starts from angles that were saved while the louvers were at rest, or none for one that wasn't.
 pub fn Bank.resume(settings: Settings, saved: [Angle?]) -> Bank fails Refusal | BadSetting {
+  claim if succeeds { is_as_set(result.scale.span, settings) }
+
   // A restart is no end stop, so it makes no louver more certain.
   claim if succeeds {
     result.size() == saved.size and every motor in 0..saved.size {
@@ -277,6 +281,10 @@ pub fn Bank.move_to(edit self, motor: Size, degrees: F64) fails Refusal {
   claim succeeds
     == (0.0 <= degrees <= @scale.open_degrees and (old self).books(motor).standing is :known)
   claim if succeeds { @status(motor) is :moving } else { identical(self, old self) }
+  claim if succeeds {
+    @scale.ripples(degrees).round().to_int() is some(nearest)
+      and @louvers[motor].is_bound_for(nearest, @scale.span)
+  }
 
   // Only `update` starts a motor, since that has to wait until it's still.
   claim @drive(motor) == (old self).drive(motor)

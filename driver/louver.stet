@@ -68,7 +68,7 @@ table heading_of(drive: Drive) -> End? {
 
 // A move to either end drives into its stop, which renews the reference.
 pub fn Louver.move_to(edit self, target: Int, span: Span) {
-  claim @ledger == old @ledger
+  claim @ledger == old @ledger and @is_bound_for(target, span)
 
   @pursue(
     if target == 0 {
@@ -79,6 +79,14 @@ pub fn Louver.move_to(edit self, target: Int, span: Span) {
       :reach(target)
     }
   )
+}
+
+pub spec fn Louver.is_bound_for(self, target: Int, span: Span) -> Bool {
+  match @goal {
+    :stay => false
+    :reach(position) => position == target and position != 0 and position != span.travel
+    :seat(end) => span.position_of(end) == target
+  }
 }
 
 // With no position, this sweeps to the open stop and then to the closed one.

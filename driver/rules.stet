@@ -47,6 +47,7 @@ pub spec fn Step.keeps_rules(self, scale: Scale) -> Bool {
   @keeps_books(scale.span)
     and @heeds_obstruction(scale.span)
     and @switches_safely()
+    and @keeps_goal(scale.span)
     and @ends_in_line(scale)
     and @waits_briefly(scale)
 }
@@ -122,6 +123,16 @@ pub spec fn Step.switches_safely(self) -> Bool {
       @now.drive is :off or (@now.drive == @was.drive and not must_cut)
     }
   }
+}
+
+// A louver never changes where it's going, except to turn back in a sweep. One that's sent to a
+// stop only ends idle by reaching it.
+pub spec fn Step.keeps_goal(self, span: Span) -> Bool {
+  turns_back = @was.books.standing is not :known and @now.goal == :seat(:closed)
+  (if @now.status is :moving { @now.goal == @was.goal or turns_back })
+    and (if @was.goal is :seat(end) and @now.status is :idle {
+      @is_end_stop(span) and @stalled_toward() == end
+    })
 }
 
 // A move to an angle only ends idle at its target, and with little drift unless it has visited a

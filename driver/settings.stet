@@ -82,6 +82,8 @@ pub data Scale {
 } where span.travel > 0 and open_degrees.is_finite() and open_degrees > 0.0
 
 pub fn Scale.new(settings: Settings) -> Scale {
+  claim if succeeds { is_as_set(result.span, settings) }
+
   for (name, value) in [
     ("sample_rate", settings.sample_rate),
     ("volts_per_count", settings.volts_per_count),
@@ -124,10 +126,12 @@ pub fn Scale.new(settings: Settings) -> Scale {
   }
 }
 
+pub spec fn is_as_set(span: Span, settings: Settings) -> Bool {
+  span.travel == settings.travel and span.window == settings.end_window
+}
+
 fn span_of(settings: Settings) -> Span {
-  claim if succeeds {
-    result.travel == settings.travel and result.window == settings.end_window
-  }
+  claim if succeeds { is_as_set(result, settings) }
 
   // Wherever two halts at the stops are within their play, the second is near enough to the first.
   claim if succeeds { 2 * settings.stop_play < result.at_stop < result.window }
