@@ -78,3 +78,20 @@ test "any of them is switched off within 100 ms of starting toward something clo
   expect site.bank.status(0) == if is_stop { :idle } else { :obstructed }
   expect site.error() <= F64(site.count().uncertainty)
 }
+
+test "a slow, stiff louver on a low supply stays in line after a visit to its stop" {
+  physics = Physics {
+    ohms: 9.3,
+    volts_per_speed: 24.0 / 590.0,
+    supply_volts: 21.0,
+    friction_amps: 1.05,
+    acceleration_per_amp: 24_000.0,
+  }
+
+  var site = site_of([Motor.new(physics, 900.0, 1)])
+  for degrees in [30.0, 0.0, 30.0, 90.0, 50.0] {
+    site.bank.move_to(0, degrees)
+    site.settle()
+    expect site.bank.status(0) == :idle and site.true_degrees().is_near(degrees, 1.5)
+  }
+}
