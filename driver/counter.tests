@@ -39,6 +39,20 @@ test "steady ripples are observed with the voltage's sign, even if the model beg
   expect tally_after_lock(-volts, List.filled(500, on_time)) == Tally { observed: -500 }
 }
 
+// As far as a gain that is within its range can make up for.
+type Percent = Int where -14 <= it <= 20
+
+test "a calibrated model that's then thrown out soon counts every steady ripple again" (
+  change: Percent,
+) {
+  var trial = Trial { free_ripples: 1.25 }, before = Tally {}, after = Tally {}
+  volts = 0.9 + 0.008 * F64(change)
+  count_blocks(edit trial, edit before, 0.9, List.filled(200, on_time))
+  count_blocks(edit trial, edit before, volts, List.filled(200, on_time))
+  count_blocks(edit trial, edit after, volts, List.filled(500, on_time))
+  expect after == Tally { observed: 500 }
+}
+
 test "a few missed ripples are inferred, at no cost in certainty" {
   found = [on_time, 0, on_time, 0, 0, 0, on_time]
   expect tally_after_lock(0.9, found) == Tally { observed: 3, inferred: 4 }
