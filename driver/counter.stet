@@ -380,7 +380,7 @@ inline fn Counter.measure_space(
 
   // A model that's far out can't hold a lock on such a motor, so it first learns from the spaces.
   (full, ratio) = @spaces.add(plausible, whole, space)
-  model.calibrate_roughly(full, ratio)
+  model.calibrate_roughly(full, ratio, lanes_where(k => @streak[k] >= ripples_per_calibration))
   for k in 0..lanes {
     if has(late, k) or has(backward, k) {
       @since_found[k] = 0.0

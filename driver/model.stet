@@ -321,11 +321,14 @@ pub inline fn Model.calibrate(edit self, chosen: Mask, ratio: Row) {
 // glitch, the model would never come near enough to hold a lock, so it's cut down to this.
 const widest_rough_gain = 1.4 * gain_constant.tolerance
 
-// Calibrates on a count that may have slipped, which is only used for want of a better one.
-pub inline fn Model.calibrate_roughly(edit self, chosen: Mask, ratio: Row) {
+// Calibrates on a count that may have slipped, which is only used for want of a better one. That
+// includes when `steady` ripples show the gain to be out, as a new resistance can leave it.
+pub inline fn Model.calibrate_roughly(edit self, chosen: Mask, ratio: Row, steady: Mask) {
   claim @differs_only_in_gains(chosen, old self)
 
-  wanting = lanes_where(k => has(chosen, k) and @gain.error[k] >= rough_gain.error)
+  unsure = lanes_where(k => @gain.error[k] >= rough_gain.error)
+  refuted = steady & lanes_where(k => (ratio[k] - 1.0).abs() > rough_gain.error)
+  wanting = chosen & (unsure | refuted)
   if wanting != 0 {
     (low, high) = (1.0 - widest_rough_gain, 1.0 + widest_rough_gain)
     measured = row_of(k => at_most(at_least(@gain.value[k] * ratio[k], low), high))

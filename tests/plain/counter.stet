@@ -171,7 +171,10 @@ fn Counter.measure_space(edit self, space: F64) -> Bool {
   }
 
   // A model that's far out can't hold a lock on such a motor, so it first learns from the spaces.
-  if @spaces.add(whole, space) is some(ratio) { @model.calibrate_roughly(ratio) }
+  if @spaces.add(whole, space) is some(ratio) {
+    @model.calibrate_roughly(ratio, F64(@streak) >= ripples_per_calibration)
+  }
+
   @streak = if space.is_near(whole, gate) { @streak + 1 } else { 0 }
   @streak >= streak_to_lock
 }

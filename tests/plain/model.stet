@@ -187,8 +187,9 @@ pub fn Model.calibrate(edit self, ratio: F64) { @gain.learn(@gain.value * ratio,
 
 // The same for a count that may have slipped, which is only used for want of a better one. The
 // resistance's error can make it seem far out of tolerance, so it's cut down and not dropped.
-pub fn Model.calibrate_roughly(edit self, ratio: F64) {
-  if @gain.error >= Measurement.rough_gain.error {
+pub fn Model.calibrate_roughly(edit self, ratio: F64, is_steady: Bool) {
+  rough_error = Measurement.rough_gain.error
+  if @gain.error >= rough_error or (is_steady and (ratio - 1.0).abs() > rough_error) {
     widest = 1.4 * @gain.tolerance
     @gain.learn((@gain.value * ratio).clamp(1.0 - widest, 1.0 + widest), :rough_gain, 0.5)
   }
