@@ -1,5 +1,12 @@
 # Notes
 
+## Open questions
+1. **Should something that blocks a louver within 3° of an end pass for the stop?** Today it can, since small steps make the uncertainty that wide. A block 2.5° from closed leaves every later move 2.5° out, reported as `idle` and ±0.4°, and both real stops then read as obstructions until `forget` and `home`. Judging by the drift would narrow that to about 1.3°, but a worn motor could then miss its real stop.
+2. **Should a louver that keeps being sent to a blocked end visit the other stop?** Today it doesn't, and each try moves its count back a little, so after some 150 tries its real stop reads as an obstruction. A visit would mend that, but would swing the louver fully the other way about every eighth try.
+3. **Is it enough that worn motors are outside the promises?** The spec names worn contacts. At a wear of 1, about 1 motor in 40 faults or ends out of line, sometimes by more than its uncertainty. Charging every motor more doubt would cover more of them, at the cost of more visits.
+4. **Should the readings' zero follow them?** Today it's fixed, so a change of 1% makes a still louver's angle run away at 20° a minute. Following it would hide more of a creep in the wind, and up to 20° a minute of that already goes uncounted, with no growth in the uncertainty.
+5. **Which motors have to work?** No setting describes inductance or inertia, and README.md's limits give the range that does. A wider one needs a finer model of the start and of the shortest pulse.
+
 ## Rules that must always hold
 1. A louver's position is its last reference plus the signed total of the ripples observed and inferred since.
 2. Its uncertainty never shrinks unless it reaches an end stop.
@@ -7,8 +14,8 @@
 4. A louver really is within its uncertainty of the angle that's reported, within the limits in README.md. The one exception is something that blocks it too near an end to be told from the stop.
 5. A stalled motor is switched off, and one that's obstructed stays off until it's told to move.
 6. One motor's signals never change what's reported for another.
-7. A sound louver with nothing in its way ends every move truly within 1.5° of its angle, and never reports `obstructed` or `overran`.
-8. A louver that stands still keeps its angle.
+7. A sound louver with nothing in its way ends every move truly within 1.5° of its angle, and never reports `obstructed` or `overran`, within the same limits.
+8. A louver that stands still keeps its angle, within the limits in README.md.
 9. No command stays `moving` for ever without powering its motor. One that can't get its motor started ends in a fault within 5 seconds, with the motor off, if `silence_time` is under a second.
 
 ## Other rules

@@ -56,13 +56,15 @@ Each motor's current and voltage may each read steadily high or low, by up to 3%
 A motor isn't started until it reads as still. Whatever the readings are, a command that has waited 4 seconds for that ends as `not_still`. One whose motor then draws no current ends in a fault within `silence_time`, usually `no_ripples`.
 
 ## Limits
-Within these limits, a louver is truly within its uncertainty of the angle that's reported. **The one exception is something that blocks it too near an end to be told from the stop,** which means within both its uncertainty and `end_window`. That's taken for the stop.
+Within these limits, a louver is truly within its uncertainty of the angle that's reported. **The one exception is something that blocks it too near an end to be told from the stop,** which means within both its uncertainty and `end_window`. That's taken for the stop, and the angle is then out by that much until you `forget` it and `home`.
 
 - **Wear.** The promises are for a sound commutator. A worn one can fool the driver into counting too many or too few ripples on every turn, and then the angle can be out by more than 1.5°, and by more than its uncertainty. That's rare up to a wear of 0.5, and happens to about 1 motor in 40 at a wear of 1.
 - **Step size.** There's no smallest step, but a louver that's within 2 ripples (0.1°) of its angle stays where it is. Steps under 0.25° keep in line too, but can take about 15 visits a day.
 - **The motor.** It has to be within the tolerances that its settings give. To keep within 1.5°, its free speed mustn't change by more than about 4% from one visit to the next. If it coasts twice as far as `coast` says, one of its first steps may very rarely end as `off_target`.
+- **Its speed of response.** No setting describes this. The promises are for a winding whose L/R is under about 0.5 ms, and a motor that gains most of its speed in 6 to 30 ms and coasts up to about 100 ripples. With more inductance, more inertia or less friction, small steps often end as `off_target`, and from an L/R of 1 ms long moves can fail too. A quicker motor can be slightly outside its uncertainty as it meets a stop.
+- **Stalls.** The count can creep while a motor is held. With a `stall_time` of several hundred milliseconds, that can very rarely make a stop read as an obstruction. Each try against an obstruction also moves the count back by about 0.02°, and at worst 0.07°, so don't retry without limit.
 - **The readings.** Their error is measured once, and mustn't then move by more than 0.3%. If it moves by 1%, a still louver's angle runs away and its commands end as `not_still`, until you make a new Bank and home it.
-- **The wind.** A louver that it turns is counted, unless it creeps at under 1% of the free speed. The gears are expected to hold it.
+- **The wind.** A louver that it turns is counted, unless it creeps at under 1% of the free speed, or spins so fast that its voltage can't be read. A gust during a move can leave it out of line, or make a later step end as `off_target`. The gears are expected to hold it.
 - **A broken wire.** It hides any coast or gust until it's mended. So one that breaks in a coast can leave a louver `idle` and out by that coast, which its uncertainty only covers once the next move has ended as `no_ripples`. If the coast was longer than `end_window`, `forget` the position and `home`.
 - **Other settings.** To keep within 1.5°, that angle has to be at least 19 ripples more than `stop_play`, and `end_window` at least 19 more than twice `stop_play`. A window of less than 1.5° makes visits more frequent.
 
@@ -119,9 +121,9 @@ slow/days.stet takes 2,100 such motors at each level through a day of small step
 
 | Wear | Days that failed | Furthest out on the others |
 |-|-|-|
-| 0 | 0 | 1.22° |
-| 0.5 | 1 | 1.20° |
-| 1 | 52 | 1.41° |
+| 0 | 0 | 1.30° |
+| 0.5 | 1 | 1.26° |
+| 1 | 57 | 1.33° |
 
 At wear 1, each commutator segment has one chance in four of being dead, and the same of making a false ripple. The worst such motors usually fault by failing to home.
 
@@ -132,7 +134,7 @@ bench/facade.stet replays 40 seconds in which louvers home, follow the sun and c
 
 | Louvers | With AVX-512 | With only AVX2 |
 |-|-|-|
-| 1 | 150 ns | 270 ns |
-| 48 | 550 ns | 1,400 ns |
+| 1 | 170 ns | 290 ns |
+| 48 | 580 ns | 1,400 ns |
 
 For 48 louvers at 10 kHz, that's 0.02% or 0.04% of the core. bench/main.stet times motors that are all turning. If you replay a recording that's too large for the caches, keep its blocks one after another in memory, since the driver fetches ahead. Time what `stet build` makes, as a development build uses no vectors.
