@@ -1,6 +1,6 @@
 // A driver wired to simulated louvers, for the other tests to use.
 
-import louvers { Angle, Bank, Count, Settings }
+import louvers { Angle, Bank, Count, Settings, Status }
 import ../simulator { Motor, Physics, Rig }
 
 // This is more than twice what the slowest sweep takes.
@@ -45,6 +45,22 @@ pub fn Site.finish(edit self) {
   panic("the louver never finished")
 }
 
+// Sends the first louver to an angle, and returns how that ends.
+pub fn Site.send_to(edit self, degrees: F64) -> Status {
+  @bank.move_to(0, degrees)
+  @settle()
+  @bank.status(0)
+}
+
+pub fn Site.reaches(edit self, degrees: F64) {
+  expect @send_to(degrees) == :idle and @true_degrees().is_near(degrees, 1.5)
+}
+
+pub fn Site.reaches_stop(edit self, end: F64) {
+  expect @send_to(end) == :idle
+  expect @true_degrees().is_near(end, 0.05) and @degrees().is_near(end, 0.2)
+}
+
 pub fn Site.is_settled(self, motor: Size) -> Bool {
   @bank.status(motor) is not :moving and @rig.motors[motor].speed == 0.0
 }
@@ -52,6 +68,8 @@ pub fn Site.is_settled(self, motor: Size) -> Bool {
 pub fn Site.count(self, motor: Size = 0) -> Count {
   @bank.count(motor) else panic("the position is unknown")
 }
+
+pub fn Site.degrees(self) -> F64 { F64(@count().position) / 20.0 }
 
 pub fn Site.true_degrees(self, motor: Size = 0) -> F64 { @rig.motors[motor].position / 20.0 }
 
