@@ -1,6 +1,11 @@
 // Controllers that keep sending a louver against the same obstruction.
 
-import ./site { site_at }
+import louvers { Angle, Bank, Settings }
+import random
+import ../simulator { Motor }
+import ./day { steps }
+import ./site { Site, site_at, site_of }
+import ./wander { random_physics }
 
 test "a thousand tries end at the same obstruction, and the stop is found once it's cleared" {
   set_time_limit(120s)
@@ -24,4 +29,70 @@ test "a thousand tries end at the same obstruction, and the stop is found once i
   site.rig.motors[0].clear_obstruction()
   site.reaches_stop(end)
   site.reaches(45.0)
+}
+
+// A louver that has just been obstructed on its way to `end`, by something at `thing`.
+data Blocked { site: Site, thing: F64, end: F64 }
+
+// The thing is from 1.5° to 30° short of either end, and the louver starts within 3° of it.
+fn any_blocked(seed: Int, wear: F64, edit rng: random.Rng) -> Blocked {
+  (end, inward) = if rng.chance(0.5) { (0.0, 1.0) } else { (90.0, -1.0) }
+  thing = end + inward * 1.5 * F64(20.0).pow(rng.float())
+  degrees = thing + inward * (0.01 + 3.0 * rng.float())
+  var site = site_of([Motor.new(random_physics(wear, edit rng), degrees * 20.0, seed)])
+  site.bank = Bank.resume(Settings {}, [Angle { degrees, uncertainty: 0.2 }])
+  site.rig.motors[0].obstruct(thing * 20.0)
+  expect site.send_to(end) == :obstructed
+  Blocked { site, thing, end }
+}
+
+// The angle that's this much nearer to the end than the thing is.
+fn Blocked.beyond(self, degrees: F64) -> F64 { @thing + degrees * (@end - @thing).sign() }
+
+test "no tries move a blocked louver or its angle, whatever its motor and its commands" (
+  seed: u16,
+) {
+  set_time_limit(120s)
+  var rng = random.new(seed)
+  var blocked = any_blocked(seed, F64(seed % 3) / 2.0, edit rng)
+  first = blocked.site.count()
+  for _ in 0..30 {
+    target = if rng.chance(0.5) { blocked.end } else { blocked.beyond(0.5 + 0.9 * rng.float()) }
+    edit site = blocked.site
+    if rng.chance(0.3) { site.bank.home(0) } else { site.bank.move_to(0, target) }
+    site.finish()
+    expect site.bank.status(0) == :obstructed and site.count().reference == first.reference
+    expect (site.count().position - first.position).abs() <= 3
+    expect site.error() <= F64(site.count().uncertainty)
+    site.run(rng.below(2) * 10)
+  }
+}
+
+test "nor do tries that are held for a long time" (seed: u16) {
+  set_time_limit(120s)
+  var rng = random.new(seed)
+  var site = site_of([Motor.new(random_physics(0.0, edit rng), 900.0, seed)])
+  site.bank =
+    Bank.resume(Settings { stall_time: 400ms }, [Angle { degrees: 45.0, uncertainty: 0.2 }])
+  site.rig.motors[0].obstruct(890.0)
+  expect site.send_to(0.0) == :obstructed
+  first = site.degrees()
+  for _ in 0..8 {
+    expect site.send_to(0.0) == :obstructed and site.degrees().is_near(first, 0.15)
+  }
+}
+
+test "an obstruction is still one after the louver has been elsewhere" (seed: u16) {
+  set_time_limit(120s)
+  var rng = random.new(seed)
+  var blocked = any_blocked(seed, 0.0, edit rng)
+  for _ in 0..3 {
+    (near, far) = (blocked.beyond(-1.0), blocked.beyond(-2.0 - 4.0 * rng.float()))
+    for degrees in steps(near, far, 0.5 + rng.float()) { blocked.site.reaches(degrees) }
+    expect blocked.site.send_to(blocked.end) == :obstructed
+    expect blocked.site.error() <= F64(blocked.site.count().uncertainty)
+  }
+
+  blocked.site.rig.motors[0].clear_obstruction()
+  blocked.site.reaches_stop(blocked.end)
 }
