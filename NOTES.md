@@ -2,10 +2,9 @@
 
 ## Open questions
 1. **Should something that blocks a louver within 3° of an end pass for the stop?** Today it can, since small steps make the uncertainty that wide. A block 2.5° from closed leaves every later move 2.5° out, reported as `idle` and ±0.4°, and both real stops then read as obstructions until `forget` and `home`. Judging by the drift would narrow that to about 1.3°, but a worn motor could then miss its real stop.
-2. **Should a louver that keeps being sent to a blocked end visit the other stop?** Today it doesn't, and each try moves its count back a little, so after some 150 tries its real stop reads as an obstruction. A visit would mend that, but would swing the louver fully the other way about every eighth try.
-3. **Is it enough that worn motors are outside the promises?** The spec names worn contacts. At a wear of 1, about 1 motor in 40 faults or ends out of line, sometimes by more than its uncertainty. Charging every motor more doubt would cover more of them, at the cost of more visits.
-4. **Should the readings' zero follow them?** Today it's fixed, so a change of 1% makes a still louver's angle run away at 20° a minute. Following it would hide more of a creep in the wind, and up to 20° a minute of that already goes uncounted, with no growth in the uncertainty.
-5. **Which motors have to work?** No setting describes inductance or inertia, and README.md's limits give the range that does. A wider one needs a finer model of the start and of the shortest pulse.
+2. **Is it enough that worn motors are outside the promises?** The spec names worn contacts. At a wear of 1, about 1 motor in 40 faults or ends out of line, sometimes by more than its uncertainty. Charging every motor more doubt would cover more of them, at the cost of more visits.
+3. **Should the readings' zero follow them?** Today it's fixed, so a change of 1% makes a still louver's angle run away at 20° a minute. Following it would hide more of a creep in the wind, and up to 20° a minute of that already goes uncounted, with no growth in the uncertainty.
+4. **Which motors have to work?** No setting describes inductance or inertia, and README.md's limits give the range that does. A wider one needs a finer model of the start and of the shortest pulse.
 
 ## Rules that must always hold
 1. A louver's position is its last reference plus the signed total of the ripples observed and inferred since.
@@ -17,6 +16,7 @@
 7. A sound louver with nothing in its way ends every move truly within 1.5° of its angle, and never reports `obstructed` or `overran`, within the same limits.
 8. A louver that stands still keeps its angle, within the limits in README.md.
 9. No command stays `moving` for ever without powering its motor. One that can't get its motor started ends in a fault within 5 seconds, with the motor off, if `silence_time` is under a second.
+10. No number of tries turns an obstruction into an end stop.
 
 ## Other rules
 - A stall is an end stop only if the louver was heading for that end, and its position is within both its uncertainty and `end_window` of it.
@@ -28,6 +28,8 @@
 - A stall is `stall_time` at less than a quarter of the free speed, with no ripple heard, on at least half the supply. So a load that slows a motor that much counts as one. A supply above the nominal one raises that speed in proportion.
 - A driven motor that draws no current is taken to stand still, though its uncertainty grows as if it ran. If it was running, that starts once it has been unheard for `stall_time`.
 - An obstructed louver doesn't back away by itself.
+- When a try ends at the same obstruction, the ripples that it seemed to gain or lose are taken back as inferred ones, and added to the uncertainty. That isn't a reset under rule 3, since the reference and the observed ripples stay.
+- A louver remembers what obstructed it on the way to each end, until it reaches that stop or loses its position.
 - A louver that's driven more than `end_window` past an end has overrun, and loses its position.
 - If a position is so wrong that the real stop looks like an obstruction, only `forget` and then `home` mend it.
 - A saved angle is rounded to the nearest ripple. Its uncertainty grows by as much as that moved it, is rounded up, and is never less than an end stop leaves. A negative one is refused. So is an angle that's more than `end_window` past an end, unless its uncertainty reaches back to the stop.

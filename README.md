@@ -50,6 +50,11 @@ A sound louver ends every move truly within 1.5° of its angle, and you needn't 
 - **After a restart.** The first move visits a stop if the saved uncertainty is over 1.3°.
 - **With something in the way.** A visit that meets it ends as `obstructed`, even if it lies beyond the angle that was asked for. Later visits go to the other stop, until a command next ends at a stop.
 
+## Trying again
+You can retry an obstructed move as often as you like. A try that gets no more than **8 ripples (0.4°)** further has met the same obstruction. It ends as `obstructed`, at the angle where the first one did, and only the uncertainty grows. If the louver has backed away in between, a stall that's more than 8 ripples sooner is a new obstruction, at the angle that was counted.
+
+A louver that's sent past an obstruction tries that way before it visits any stop. And until it has reached that end, a stall short of it is only the stop if it's over 8 ripples past every obstruction that was met on the way, and nearer to the end than to any of them.
+
 ## Readings that are off zero
 Each motor's current and voltage may each read steadily high or low, by up to 3% of the stall current and of the supply. That's 90 and 720 counts by default. The driver measures this from the first blocks that a Bank is given, so **make the Bank while the louvers are at rest, with their bridges off.** You can give commands at once.
 
@@ -62,7 +67,8 @@ Within these limits, a louver is truly within its uncertainty of the angle that'
 - **Step size.** There's no smallest step, but a louver that's within 2 ripples (0.1°) of its angle stays where it is. Steps under 0.25° keep in line too, but can take about 15 visits a day.
 - **The motor.** It has to be within the tolerances that its settings give. To keep within 1.5°, its free speed mustn't change by more than about 4% from one visit to the next. If it coasts twice as far as `coast` says, one of its first steps may very rarely end as `off_target`.
 - **Its speed of response.** No setting describes this. The promises are for a winding whose L/R is under about 0.5 ms, and a motor that gains most of its speed in 6 to 30 ms and coasts up to about 100 ripples. With more inductance, more inertia or less friction, small steps often end as `off_target`, and from an L/R of 1 ms long moves can fail too. A quicker motor can be slightly outside its uncertainty as it meets a stop.
-- **Stalls.** The count can creep while a motor is held. With a `stall_time` of several hundred milliseconds, that can very rarely make a stop read as an obstruction. Each try against an obstruction also moves the count back by about 0.02°, and at worst 0.07°, so don't retry without limit.
+- **Stalls.** The count can creep while a motor is held. With a `stall_time` of several hundred milliseconds, that can very rarely make a stop read as an obstruction.
+- **Retries.** Something that gives way by 0.4° or less at each try isn't followed, though the uncertainty covers it. That, or a count that has drifted halfway to an old obstruction, can make the real stop read as `obstructed`, until the louver has been to its other stop. A saved angle doesn't record obstructions, so after `resume` each one is met for the first time.
 - **The readings.** Their error is measured once, and mustn't then move by more than 0.3%. If it moves by 1%, a still louver's angle runs away and its commands end as `not_still`, until you make a new Bank and home it.
 - **The wind.** A louver that it turns is counted, unless it creeps at under 1% of the free speed, or spins so fast that its voltage can't be read. A gust during a move can leave it out of line, or make a later step end as `off_target`. The gears are expected to hold it.
 - **A broken wire.** It hides any coast or gust until it's mended. So one that breaks in a coast can leave a louver `idle` and out by that coast, which its uncertainty only covers once the next move has ended as `no_ripples`. If the coast was longer than `end_window`, `forget` the position and `home`.
@@ -73,7 +79,7 @@ These hold of a whole Bank, for any samples and commands, and whether a louver i
 
 **The position**
 - The position in `count` is the last reference plus the signed totals of observed and inferred ripples.
-- In each block, a known position's totals, uncertainty and drift change by exactly what the counter found. The only exceptions are an end stop, which starts them again, and an overrun, which drops the position.
+- In each block, a known position's totals, uncertainty and drift change by exactly what the counter found. The only exceptions are an end stop, which starts them again, an overrun, which drops the position, and meeting the same obstruction again.
 - The counter observes at most one ripple for each sample, and none while the motor is off. A louver that's off and reads as still keeps its position. **How much it infers in a moving motor is only tested.**
 
 **The uncertainty**
@@ -83,7 +89,8 @@ These hold of a whole Bank, for any samples and commands, and whether a louver i
 
 **Stalls.** These start from a stall that has been noticed. Noticing it is only tested.
 - A stall is an end stop only if the louver was heading for that end, and is within both its uncertainty and `end_window` of it. Nothing else renews the reference.
-- With a known position, any other stall is reported as an obstruction, cuts the power and leaves the position as it was counted.
+- With a known position, any other stall is reported as an obstruction, cuts the power and keeps the reference. It leaves the position as it was counted, unless it's the same obstruction again. Then the position is the one that the last try left, and the uncertainty grows by the difference.
+- A stall short of the end that gets no further than an earlier obstruction is never the stop, whatever the uncertainty, until that end has been reached or the position is lost. That a louver which hasn't moved is counted as getting no further is only tested.
 
 **The motor**
 - A motor is only powered while its status is `moving`, and only a command can give it that status.

@@ -7,7 +7,7 @@ pub module
 
 import ./driver/bridge
 import ./driver/filter { Filters }
-import ./driver/ledger { Books, Ledger }
+import ./driver/ledger { Books, End, Ledger }
 import ./driver/louver { Block, Louver }
 import ./driver/rows { lanes }
 import ./driver/settings as configuration { Scale, is_as_set }
@@ -131,7 +131,8 @@ pub fn Bank.update(edit self, currents: [i16], voltages: [i16]) {
     @scale.degrees_keep_order((old self).books(motor).uncertainty, @books(motor).uncertainty)
   }
 
-  // A stall that's outside the window is an obstruction, and leaves the position as it was counted.
+  // A stall that's outside the window is an obstruction. It leaves the position as it was counted,
+  // unless it's the same obstruction again.
   claim every motor in 0..@size() {
     block = @block_since(old self, motor)
     counted = (old self).books(motor).plus(block.counts)
@@ -140,7 +141,21 @@ pub fn Bank.update(edit self, currents: [i16], voltages: [i16]) {
     has_stalled = drive is not :off and block.report.alarm is some(:stall)
     is_far = counted.standing is :known and (counted.position() - end).abs() > @scale.span.window
     if has_stalled and is_far {
-      @status(motor) is :obstructed and @drive(motor) is :off and @books(motor) == counted
+      heading = if drive is :opening { End.open } else { :closed }
+      @status(motor) is :obstructed
+        and @drive(motor) is :off
+        and @books(motor).has_met_obstruction(counted, heading, block.was.started_at, @scale.span)
+    }
+  }
+
+  // However uncertain a louver is, a try that gets no further than an obstruction isn't the stop.
+  claim every motor in 0..@size() {
+    step = @block_since(old self, motor).step()
+    counted = step.was.books
+    if step.stalled_toward() is some(end) and counted.obstructions[Int(end)] is some(met) {
+      if counted.standing is :known and counted.gap_to(end, @scale.span) >= max(met.least_gap, 1) {
+        @status(motor) is :obstructed and @books(motor).reference == counted.reference
+      }
     }
   }
 

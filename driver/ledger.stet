@@ -14,6 +14,11 @@ pub fn Span.position_of(self, end: End) -> Int {
   if end is :open { @travel } else { 0 }
 }
 
+// How far `position` is short of `end`. It's negative past the end.
+pub fn Span.gap_to(self, end: End, position: Int) -> Int {
+  (@position_of(end) - position) * end.sign
+}
+
 pub fn Span.nearer_end(self, position: Int) -> End {
   if position <= @travel / 2 { :closed } else { :open }
 }
@@ -26,6 +31,12 @@ pub type Standing = unknown | provisional | known
 
 pub type Verdict = end_stop | maybe_open_stop | obstruction
 
+// How far short of an end a louver was when it was last obstructed, and the least that has been.
+pub data Obstruction { gap: Int, least_gap: Int }
+
+// In ripples. A try that ends this near an obstruction can't be told from one that got no further.
+pub const same_place = 8
+
 pub type Ledger {
   pub readonly standing: Standing = :unknown,
   pub readonly reference: Int = 0,
@@ -34,7 +45,10 @@ pub type Ledger {
   pub readonly uncertainty: Size = 0,
   // How far out a sound louver can be, if its motor only changes with the weather.
   pub readonly drift: Size = 0,
+  // What it has met on its way to each end, since it last reached that end.
+  obstructions: [Obstruction?; 2] = [none, none],
 }
+  claim @standing is :known or @obstructions == [none, none]
 
 pub fn Ledger.unknown() -> Ledger { Ledger {} }
 
@@ -54,18 +68,28 @@ pub fn Ledger.record(edit self, tally: Tally) {
   @drift += tally.drift
 }
 
-// Decides what stopped a louver that stalled on its way to `heading`.
-pub fn Ledger.judge_stall(edit self, heading: End, span: Span) -> Verdict {
+// Says that the louver has to get past the last thing that it met on its way to `heading`, in order
+// to reach `target`.
+pub fn Ledger.is_blocked(self, heading: End, target: Int, span: Span) -> Bool {
+  @obstructions[Int(heading)] is some(met)
+    and span.gap_to(heading, target) < met.gap <= span.gap_to(heading, @position()) + same_place
+}
+
+// Decides what stopped a louver that was driven from `start` toward `heading`, and stalled.
+pub fn Ledger.judge_stall(edit self, heading: End, start: Int, span: Span) -> Verdict {
   spec was = old self
   spec end = if heading is :open { span.travel } else { 0 }
   spec miss = (was.reference + was.observed + was.inferred - end).abs()
   spec is_near = miss <= was.uncertainty and miss <= span.window
 
   claim if was.standing is :known {
-    result == if is_near { :end_stop } else { :obstruction }
+    result == if was.books().is_at_stop(heading, span) { :end_stop } else { :obstruction }
   }
 
-  claim if result is :obstruction { self == was }
+  claim if result is :obstruction {
+    @books().has_met_obstruction(was.books(), heading, start, span)
+  }
+
   claim if result is :end_stop {
     @standing is :known
       and @reference == end
@@ -79,9 +103,16 @@ pub fn Ledger.judge_stall(edit self, heading: End, span: Span) -> Verdict {
     (@standing is :known) == (was.standing is :provisional and heading is :closed and is_near)
   }
 
-  // However uncertain it has become, no stall makes a known position jump far, or lose it.
+  // However uncertain it has become, no stall makes a known position jump far, or lose it. One that
+  // is put back at an obstruction is put near where it's counted, or near where it started.
   claim if was.standing is :known {
-    @standing is :known and (@position() - was.position()).abs() <= span.window
+    jump = (@position() - was.position()).abs()
+    @standing is :known
+      and if result is :end_stop {
+        jump <= span.window
+      } else {
+        jump <= same_place or (@position() - start).abs() <= same_place
+      }
   }
 
   reference = span.position_of(heading)
@@ -90,10 +121,40 @@ pub fn Ledger.judge_stall(edit self, heading: End, span: Span) -> Verdict {
     return :maybe_open_stop
   }
 
-  distance = (@position() - reference).abs()
-  if @standing is :unknown or distance > min(@uncertainty, span.window) { return :obstruction }
-  self = Ledger.known(reference, span.at_stop)
+  gap = span.gap_to(heading, @position())
+  if @standing is :unknown or not @could_be_stop(heading, gap, span) {
+    if @standing is :known and gap > 0 { @meet_obstruction(heading, start, span) }
+    return :obstruction
+  }
+
+  @obstructions[Int(heading)] = none
+  self = Ledger { ..Ledger.known(reference, span.at_stop), obstructions: @obstructions }
   :end_stop
+}
+
+// Every try adds to the uncertainty, so that alone would let an obstruction pass for the stop. And
+// a count that has drifted since may seem to be past one, so it has to be nearer to the end too.
+fn Ledger.could_be_stop(self, heading: End, gap: Int, span: Span) -> Bool {
+  if gap.abs() > min(@uncertainty, span.window) { return false }
+  met = @obstructions[Int(heading)] else return true
+  gap <= 0 or met.least_gap - gap > max(same_place, gap)
+}
+
+// A count creeps while its motor is held, mostly backward. So if this is the same obstruction as
+// last time, what has been inferred since is taken back. It may have been real, and so adds doubt.
+fn Ledger.meet_obstruction(edit self, heading: End, start: Int, span: Span) {
+  proved require @standing is :known
+
+  gap = span.gap_to(heading, @position())
+  met = @obstructions[Int(heading)] else Obstruction { gap, least_gap: gap }
+  advance = met.gap - gap
+  has_stayed = (met.gap - span.gap_to(heading, start)).abs() <= same_place
+  if advance <= same_place and (has_stayed or advance >= -same_place) {
+    @record(Tally { inferred: -advance * heading.sign, doubt: advance.abs(), drift: advance.abs() })
+    @obstructions[Int(heading)] = met
+  } else {
+    @obstructions[Int(heading)] = Obstruction { gap, least_gap: min(gap, met.least_gap) }
+  }
 }
 
 // A Tally and a Ledger as claims see them, with numbers that can't overflow.
@@ -106,6 +167,7 @@ pub spec data Books {
   inferred: Int,
   uncertainty: Int,
   drift: Int,
+  obstructions: [Obstruction?; 2],
 }
 
 pub spec fn Tally.counts(self) -> Counts {
@@ -129,6 +191,7 @@ pub spec fn Ledger.books(self) -> Books {
     inferred: @inferred,
     uncertainty: @uncertainty,
     drift: @drift,
+    obstructions: @obstructions,
   }
 }
 
@@ -143,3 +206,48 @@ pub spec fn Books.plus(self, counts: Counts) -> Books {
 }
 
 pub spec fn Books.position(self) -> Int { @reference + @observed + @inferred }
+
+pub spec fn Books.gap_to(self, end: End, span: Span) -> Int {
+  if end is :open { span.travel - @position() } else { @position() }
+}
+
+// Says that a stall here is this end's stop. It's within both the uncertainty and the window. If
+// it's short of the end, it's also clearly past every obstruction, and nearer the end than any.
+pub spec fn Books.is_at_stop(self, end: End, span: Span) -> Bool {
+  gap = @gap_to(end, span)
+  gap.abs() <= @uncertainty
+    and gap.abs() <= span.window
+    and if gap > 0 and @obstructions[Int(end)] is some(met) {
+      gap < met.least_gap - same_place and 2 * gap < met.least_gap
+    }
+}
+
+// Says that a try from `start` has ended short of `end`, at the obstruction that it last met there.
+// One that never left it may have been counted as going backward.
+pub spec fn Books.is_at_same_obstruction(self, end: End, start: Int, span: Span) -> Bool {
+  gap = @gap_to(end, span)
+  start_gap = if end is :open { span.travel - start } else { start }
+  @obstructions[Int(end)] is some(met)
+    and gap > 0
+    and gap >= met.gap - same_place
+    and (gap <= met.gap + same_place or (start_gap - met.gap).abs() <= same_place)
+}
+
+// Says what an obstruction does to the books that were `was`. One that's short of the end is
+// remembered. The same one again leaves the position where it did before, and the uncertainty grows
+// by the difference. Any other leaves the position as it was counted.
+pub spec fn Books.has_met_obstruction(self, was: Books, end: End, start: Int, span: Span) -> Bool {
+  if was.standing is not :known or was.gap_to(end, span) <= 0 { return self == was }
+  gap = @gap_to(end, span)
+  shift = @position() - was.position()
+  counted = was.plus(Counts { inferred: shift, doubt: shift.abs(), drift: shift.abs() })
+  self == Books { ..counted, obstructions: @obstructions }
+    and @obstructions[1 - Int(end)] == was.obstructions[1 - Int(end)]
+    and @obstructions[Int(end)] is some(now)
+    and now.gap == gap
+    and match was.obstructions[Int(end)] {
+      some(met) if was.is_at_same_obstruction(end, start, span) => now == met
+      some(met) => shift == 0 and now.least_gap == min(gap, met.least_gap)
+      none => shift == 0 and now.least_gap == gap
+    }
+}

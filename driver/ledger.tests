@@ -9,7 +9,7 @@ test "the position is the reference plus both signed totals" {
 
 fn verdict_at(position: Int, uncertainty: Size, heading: End) -> Verdict {
   var ledger = Ledger.known(position, uncertainty)
-  ledger.judge_stall(heading, span)
+  ledger.judge_stall(heading, 900, span)
 }
 
 test verdict_at {
@@ -25,12 +25,41 @@ test verdict_at {
 
 test "a first position takes two stalls that are a full travel apart" {
   var ledger = Ledger.unknown()
-  expect ledger.judge_stall(:closed, span) == :obstruction
-  expect ledger.judge_stall(:open, span) == :maybe_open_stop
+  expect ledger.judge_stall(:closed, 900, span) == :obstruction
+  expect ledger.judge_stall(:open, 900, span) == :maybe_open_stop
   ledger.record(Tally { observed: -900 })
-  expect ledger.judge_stall(:closed, span) == :obstruction
+  expect ledger.judge_stall(:closed, 900, span) == :obstruction
   expect ledger.standing == :provisional
   ledger.record(Tally { observed: -898 })
-  expect ledger.judge_stall(:closed, span) == :end_stop
+  expect ledger.judge_stall(:closed, 900, span) == :end_stop
   expect ledger == Ledger.known(0, 4)
+}
+
+// Stalls a very uncertain louver at each position in turn, on its way to the closed stop. It goes
+// back to the middle before each, unless it `stays`. Returns the last verdict and the position.
+fn after_stalls(positions: [Int], stays: Bool) -> (Verdict, Int) {
+  var ledger = Ledger.known(900, 4), verdict = Verdict.obstruction
+  for position in positions {
+    start = if stays { ledger.position() } else { 900 }
+    ledger.record(Tally { inferred: position - ledger.position() })
+    verdict = ledger.judge_stall(:closed, start, span)
+    ledger.record(Tally { doubt: 100 })
+  }
+
+  (verdict, ledger.position())
+}
+
+test after_stalls {
+  [50, 42], true       => (:obstruction, 50)
+  [50, 41], true       => (:obstruction, 41)
+  [50, 90], true       => (:obstruction, 50)
+  [50, 58], false      => (:obstruction, 50)
+  [50, 59], false      => (:obstruction, 59)
+  [50, 25], false      => (:obstruction, 25)
+  [50, 24], false      => (:end_stop, 0)
+  [50, 600, 50], false => (:obstruction, 50)
+  [50, 0, 50], false   => (:end_stop, 0)
+  [10, 2], true        => (:obstruction, 10)
+  [10, 1], true        => (:end_stop, 0)
+  [6, 0], true         => (:end_stop, 0)
 }

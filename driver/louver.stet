@@ -46,6 +46,8 @@ pub type Louver {
   // The tries that this command has had, toward each end.
   tries: [u8; 2] = [0, 0],
   visit: Visit = :not_yet,
+  // Where it was when its motor was last started.
+  started_at: Int = 0,
   // The end that it was heading for when it was obstructed, until a command next ends at a stop.
   blocked_end: End? = none,
   // The blocks in a row that it has been moving with its motor off. A new command doesn't reset it.
@@ -224,11 +226,11 @@ fn Louver.handle_stall(edit self, heading: End, span: Span) {
 
   claim @drive is :off
   claim if was.standing is :known and (miss > was.uncertainty or miss > span.window) {
-    @status is :obstructed and @ledger == was and @end_stops == old @end_stops
+    @status is :obstructed and @ledger.reference == was.reference and @end_stops == old @end_stops
   }
 
   @drive = :off
-  match @ledger.judge_stall(heading, span) {
+  match @ledger.judge_stall(heading, @started_at, span) {
     :obstruction => {
       @blocked_end = heading
       @halt(:obstructed)
@@ -251,7 +253,7 @@ fn Louver.handle_stall(edit self, heading: End, span: Span) {
 
 // How much further it can go without having overrun.
 fn Louver.room(self, heading: End, span: Span) -> Int {
-  span.window - (@ledger.position() - span.position_of(heading)) * heading.sign
+  span.window + span.gap_to(heading, @ledger.position())
 }
 
 fn Louver.steer(edit self, heading: End, report: Report, scale: Scale) {
@@ -276,11 +278,10 @@ fn Louver.steer(edit self, heading: End, report: Report, scale: Scale) {
 
 // Goes on with the command, now that the louver is still.
 fn Louver.resume(edit self, scale: Scale) {
-  position = @ledger.position()
-  @glide.end_coast(position)
+  @glide.end_coast(@ledger.position())
   match @goal {
     :stay => {}
-    :reach(target) => @approach(target - position, scale)
+    :reach(target) => @approach(target, scale)
     :seat(end) => @start(end)
   }
 }
@@ -295,10 +296,17 @@ fn Louver.is_hunting(self) -> Bool {
   @tries[0] > 0 and @tries[1] > 0 and Int(@tries[0]) + @tries[1] > max_tries / 2
 }
 
-fn Louver.approach(edit self, distance: Int, scale: Scale) {
+fn Louver.approach(edit self, target: Int, scale: Scale) {
   proved require @status is :moving
 
-  if @ledger.drift > scale.most_drift and @visit is not :done {
+  distance = target - @ledger.position()
+  heading = if distance > 0 { End.open } else { :closed }
+
+  // Tries against an obstruction add drift. A visit for that waits until it has got past.
+  is_retry = @tries.sum() < max_tries
+    and distance.abs() > tolerance
+    and @ledger.is_blocked(heading, target, scale.span)
+  if @ledger.drift > scale.most_drift and @visit is not :done and not is_retry {
     @visit = :under_way
     @start(@end_to_visit(scale.span))
   } else if distance.abs() <= tolerance {
@@ -306,7 +314,6 @@ fn Louver.approach(edit self, distance: Int, scale: Scale) {
   } else if @tries.sum() == max_tries {
     @halt(:off_target)
   } else {
-    heading = if distance > 0 { End.open } else { :closed }
     @tries[Int(heading)] += 1
     @start(heading)
   }
@@ -324,5 +331,6 @@ fn Louver.end_to_visit(self, span: Span) -> End {
 fn Louver.start(edit self, heading: End) {
   proved require @status is :moving
 
+  @started_at = @ledger.position()
   @drive = if heading is :open { :opening } else { :closing }
 }

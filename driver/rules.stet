@@ -8,6 +8,7 @@ pub spec type State {
   pub readonly status: Status,
   pub readonly drive: Drive,
   pub readonly end_stops: Int,
+  pub readonly started_at: Int,
   goal: Goal,
   visit: Visit,
   waited_blocks: Int,
@@ -21,6 +22,7 @@ pub spec fn Louver.state(self) -> State {
     status: @status,
     drive: @drive,
     end_stops: @end_stops,
+    started_at: @started_at,
     goal: @goal,
     visit: @visit,
     waited_blocks: @waited_blocks,
@@ -47,6 +49,7 @@ pub spec fn Step.keeps_rules(self, scale: Scale) -> Bool {
   @keeps_books(scale.span)
     and @heeds_obstruction(scale.span)
     and @switches_safely()
+    and @marks_start()
     and @keeps_goal(scale.span)
     and @ends_in_line(scale)
     and @waits_briefly(scale)
@@ -57,18 +60,12 @@ pub spec fn Step.stalled_toward(self) -> End? {
   if @report.alarm is some(:stall) { heading_of(@was.drive) } else { none }
 }
 
-// Says that the count puts it within both its uncertainty and the window of this end.
-spec fn State.is_near(self, end: End, span: Span) -> Bool {
-  miss = (@books.position() - span.position_of(end)).abs()
-  miss <= @books.uncertainty and miss <= span.window
-}
-
 // Says that it stalled near the end that it was heading for. With no position, that has to be the
 // second stall of a sweep.
 pub spec fn Step.is_end_stop(self, span: Span) -> Bool {
   books = @was.books
   @stalled_toward() is some(end)
-    and @was.is_near(end, span)
+    and books.is_at_stop(end, span)
     and (books.standing is :known or (books.standing is :provisional and end is :closed))
 }
 
@@ -77,7 +74,8 @@ spec fn Step.is_past_window(self, span: Span) -> Bool {
     and (@was.books.position() - span.position_of(end)) * end.sign > span.window
 }
 
-// An end stop starts the books again, and an overrun drops them. Nothing else touches them.
+// An end stop starts the books again, and an overrun drops them. Nothing else touches them but an
+// obstruction.
 pub spec fn Step.keeps_books(self, span: Span) -> Bool {
   if @is_end_stop(span) and @stalled_toward() is some(end) {
     seated = Books {
@@ -87,6 +85,11 @@ pub spec fn Step.keeps_books(self, span: Span) -> Bool {
       inferred: 0,
       uncertainty: span.at_stop,
       drift: span.at_stop,
+      obstructions: if end is :open {
+        [@was.books.obstructions[0], none]
+      } else {
+        [none, @was.books.obstructions[1]]
+      },
     }
 
     @now.books == seated and @now.end_stops == @was.end_stops + 1 and @now.status is not :obstructed
@@ -94,22 +97,22 @@ pub spec fn Step.keeps_books(self, span: Span) -> Bool {
     @now.end_stops == @was.end_stops
       and if @was.books.standing is :known {
         @now.books == @was.books
-          or (@is_past_window(span)
-            and @stalled_toward() is none
-            and @now.status is :overran
-            and @now.books.standing is :unknown)
+          or @stalled_toward() is not none
+          or (@is_past_window(span) and @now.status is :overran and @now.books.standing is :unknown)
       } else {
         @now.books.standing is not :known
       }
   }
 }
 
-// A stall far from the expected end is an obstruction. It cuts the power, and resets nothing.
+// Any stall but the stop is an obstruction. It cuts the power, and never renews the reference.
 pub spec fn Step.heeds_obstruction(self, span: Span) -> Bool {
   if @stalled_toward() is some(end)
       and @was.books.standing is :known
-      and not @was.is_near(end, span) {
-    @now.status is :obstructed and @now.drive is :off and @now.books == @was.books
+      and not @was.books.is_at_stop(end, span) {
+    @now.status is :obstructed
+      and @now.drive is :off
+      and @now.books.has_met_obstruction(@was.books, end, @was.started_at, span)
   }
 }
 
@@ -122,6 +125,13 @@ pub spec fn Step.switches_safely(self) -> Bool {
       must_cut = @report.alarm is not none or (@was.goal is :seat(end) and end != heading)
       @now.drive is :off or (@now.drive == @was.drive and not must_cut)
     }
+  }
+}
+
+// A try's start is where the louver was when its motor was switched on.
+pub spec fn Step.marks_start(self) -> Bool {
+  if @now.drive is not :off {
+    @now.started_at == if @was.drive is :off { @was.books.position() } else { @was.started_at }
   }
 }
 

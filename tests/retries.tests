@@ -31,7 +31,7 @@ test "a thousand tries end at the same obstruction, and the stop is found once i
   site.reaches(45.0)
 }
 
-// A louver that has just been obstructed on its way to `end`, by something at `thing`.
+// A louver that has just been obstructed on its way to `end`, by something that it puts at `thing`.
 data Blocked { site: Site, thing: F64, end: F64 }
 
 // The thing is from 1.5° to 30° short of either end, and the louver starts within 3° of it.
@@ -43,7 +43,7 @@ fn any_blocked(seed: Int, wear: F64, edit rng: random.Rng) -> Blocked {
   site.bank = Bank.resume(Settings {}, [Angle { degrees, uncertainty: 0.2 }])
   site.rig.motors[0].obstruct(thing * 20.0)
   expect site.send_to(end) == :obstructed
-  Blocked { site, thing, end }
+  Blocked { thing: site.degrees(), site, end }
 }
 
 // The angle that's this much nearer to the end than the thing is.
@@ -95,4 +95,15 @@ test "an obstruction is still one after the louver has been elsewhere" (seed: u1
 
   blocked.site.rig.motors[0].clear_obstruction()
   blocked.site.reaches_stop(blocked.end)
+}
+
+test "a thing that gives way is followed, or covered by the uncertainty, and isn't the stop" {
+  step = each(0.1, 0.3, 0.6, 1.0)
+  var site = site_at(10.0), thing = 5.0
+  while thing >= 2.0 {
+    site.rig.motors[0].obstruct(thing * 20.0)
+    expect site.send_to(0.0) == :obstructed and site.error() <= F64(site.count().uncertainty)
+    if step > 0.5 { expect site.degrees().is_near(thing, 0.2) }
+    thing -= step
+  }
 }

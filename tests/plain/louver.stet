@@ -42,6 +42,7 @@ pub type Louver {
   // The tries that this command has had, toward each end.
   tries: [Int; 2] = [0, 0],
   visit: Visit = :not_yet,
+  started_at: Int = 0,
   // The end that it was heading for when it was obstructed, until a command next ends at a stop.
   blocked_end: End? = none,
   still_blocks: Int = 0,
@@ -158,7 +159,7 @@ fn Louver.is_waiting(self) -> Bool { @status is :moving and @heading is none }
 
 fn Louver.handle_stall(edit self, heading: End, span: Span) {
   @heading = none
-  match @ledger.judge_stall(heading, span) {
+  match @ledger.judge_stall(heading, @started_at, span) {
     :obstruction => {
       @blocked_end = heading
       @halt(:obstructed)
@@ -219,7 +220,12 @@ fn Louver.aim(self, remaining: Int) -> Int {
 }
 
 fn Louver.approach(edit self, distance: Int, scale: Scale) {
-  if @ledger.drift > scale.most_drift and @visit is not :done {
+  heading = if distance > 0 { End.open } else { :closed }
+
+  // A move that has to get past an obstruction tries that before it visits a stop.
+  is_blocked = @ledger.is_blocked(heading, @ledger.position() + distance, scale.span)
+  is_retry = is_blocked and @tries.sum() < max_tries and distance.abs() > tolerance
+  if @ledger.drift > scale.most_drift and @visit is not :done and not is_retry {
     @visit = :under_way
     @start(@end_to_visit(scale.span))
   } else if distance.abs() <= tolerance {
@@ -227,7 +233,6 @@ fn Louver.approach(edit self, distance: Int, scale: Scale) {
   } else if @tries.sum() == max_tries {
     @halt(:off_target)
   } else {
-    heading = if distance > 0 { End.open } else { :closed }
     @tries[Int(heading)] += 1
     @start(heading)
   }
@@ -244,5 +249,6 @@ fn Louver.end_to_visit(self, span: Span) -> End {
 
 fn Louver.start(edit self, heading: End) {
   @heading = heading
+  @started_at = @ledger.position()
   @watch = Watch.new()
 }
