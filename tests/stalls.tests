@@ -138,3 +138,27 @@ test "pushing at an obstruction hardly moves any sound motor's count" (seed: u16
   // It mustn't creep toward the end at all, or the obstruction would come to pass for the stop.
   expect -20.0 <= F64(site.count().position - before) * sign <= 1.0
 }
+
+test "the real stop mends a false one" {
+  (degrees, thing, end) = each((10.0, 2.5, 0.0), (80.0, 87.5, 90.0))
+  var site = site_at(degrees)
+  site.bank = Bank.resume(Settings {}, [Angle { degrees, uncertainty: 3.0 }])
+  site.rig.motors[0].obstruct(thing * 20.0)
+  expect site.send_to(end) == :idle
+
+  site.rig.motors[0].clear_obstruction()
+  expect site.send_to(45.0) == :idle
+  site.reaches_stop(end)
+  site.reaches(45.0)
+}
+
+test "a wrongly saved louver knows its stop if it comes a little late, but not early or far late" {
+  var late = site_at(47.0), early = site_at(43.0), far = site_at(50.0)
+  saved = Bank.resume(Settings {}, [Angle { degrees: 45.0, uncertainty: 0.2 }])
+  late.bank = saved
+  early.bank = saved
+  far.bank = saved
+  late.reaches_stop(0.0)
+  expect early.send_to(0.0) == :obstructed and early.degrees().is_near(2.0, 0.2)
+  expect far.send_to(0.0) == :overran
+}
