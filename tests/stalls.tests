@@ -162,3 +162,15 @@ test "a wrongly saved louver knows its stop if it comes a little late, but not e
   expect early.send_to(0.0) == :obstructed and early.degrees().is_near(2.0, 0.2)
   expect far.send_to(0.0) == :overran
 }
+
+// In ripples. The rest of the window is left for the error in the count.
+type Lateness = Int where 0 <= it <= 50
+
+test "any sound motor takes a stop that comes late for the stop" (seed: u16, late_by: Lateness) {
+  var rng = random.new(seed)
+  (degrees, end, inward) = each((5.0, 0.0, 1), (85.0, 90.0, -1))
+  position = degrees * 20.0 + F64(inward * late_by)
+  var site = site_of([Motor.new(random_physics(0.0, edit rng), position, seed)])
+  site.bank = Bank.resume(Settings {}, [Angle { degrees, uncertainty: 0.2 }])
+  site.reaches_stop(end)
+}
