@@ -1,10 +1,9 @@
 # Notes
 
 ## Open questions
-1. **Should something that blocks a louver within 3° of an end pass for the stop?** Today it can, since small steps make the uncertainty that wide. A block 2.5° from closed leaves every later move 2.5° out, reported as `idle` and ±0.4°, and both real stops then read as obstructions until `forget` and `home`. Judging by the drift would narrow that to about 1.3°, but a worn motor could then miss its real stop.
-2. **Is it enough that worn motors are outside the promises?** The spec names worn contacts. At a wear of 1, about 1 motor in 40 faults or ends out of line, sometimes by more than its uncertainty. Charging every motor more doubt would cover more of them, at the cost of more visits.
-3. **Should the readings' zero follow them?** Today it's fixed, so a change of 1% makes a still louver's angle run away at 20° a minute. Following it would hide more of a creep in the wind, and up to 20° a minute of that already goes uncounted, with no growth in the uncertainty.
-4. **Which motors have to work?** No setting describes inductance or inertia, and README.md's limits give the range that does. A wider one needs a finer model of the start and of the shortest pulse.
+1. **Is it enough that worn motors are outside the promises?** The spec names worn contacts. At a wear of 1, about 1 motor in 40 faults or ends out of line, sometimes by more than its uncertainty. Charging every motor more doubt would cover more of them, at the cost of more visits.
+2. **Should the readings' zero follow them?** Today it's fixed, so a change of 1% makes a still louver's angle run away at 20° a minute. Following it would hide more of a creep in the wind, and up to 20° a minute of that already goes uncounted, with no growth in the uncertainty.
+3. **Which motors have to work?** No setting describes inductance or inertia, and README.md's limits give the range that does. A wider one needs a finer model of the start and of the shortest pulse.
 
 ## Rules that must always hold
 1. A louver's position is its last reference plus the signed total of the ripples observed and inferred since.
@@ -19,7 +18,8 @@
 10. No number of tries turns an obstruction into an end stop.
 
 ## Other rules
-- A stall is an end stop only if the louver was heading for that end, and its position is within both its uncertainty and `end_window` of it.
+- A stall is an end stop only if the louver was heading for that end, and its position is within `end_window` of it. Short of the end, or in a sweep, it also has to be within its uncertainty.
+- A stall that's counted at or past the end is the stop even if an obstruction was met just before it.
 - A louver has no position until it has stalled open and then closed, a full travel apart, unless the caller passes in one that it saved. At power-on, one stall could be anything.
 - Coasting means that the bridge is open. No current flows, so those ripples are all inferred, from the voltage that the motor makes.
 - A move ends within 2 ripples of its target. After 8 tries it gives up, as `off_target`. A visit to a stop starts the tries again.
@@ -31,7 +31,7 @@
 - When a try ends at the same obstruction, the ripples that it seemed to gain or lose are taken back as inferred ones, and added to the uncertainty. That isn't a reset under rule 3, since the reference and the observed ripples stay.
 - A louver remembers what obstructed it on the way to each end, until it reaches that stop or loses its position.
 - A louver that's driven more than `end_window` past an end has overrun, and loses its position.
-- If a position is so wrong that the real stop looks like an obstruction, only `forget` and then `home` mend it.
+- If a position is so wrong that one stop looks like an obstruction, the other stop mends it. If it's out by more than `end_window`, only `forget` and then `home` do.
 - A saved angle is rounded to the nearest ripple. Its uncertainty grows by as much as that moved it, is rounded up, and is never less than an end stop leaves. A negative one is refused. So is an angle that's more than `end_window` past an end, unless its uncertainty reaches back to the stop.
 - A sample rate is refused if a block would last over 10^9 seconds.
 - A motor's number out of range, or a block of the wrong size, is the caller's bug, and panics.

@@ -61,7 +61,7 @@ Each motor's current and voltage may each read steadily high or low, by up to 3%
 A motor isn't started until it reads as still. Whatever the readings are, a command that has waited 4 seconds for that ends as `not_still`. One whose motor then draws no current ends in a fault within `silence_time`, usually `no_ripples`.
 
 ## Limits
-Within these limits, a louver is truly within its uncertainty of the angle that's reported. **The one exception is something that blocks it too near an end to be told from the stop,** which means within both its uncertainty and `end_window`. That's taken for the stop, and the angle is then out by that much until you `forget` it and `home`.
+Within these limits, a louver is truly within its uncertainty of the angle that's reported. **The one exception is something that blocks it too near an end to be told from the stop,** which means within both its uncertainty and `end_window` when it's first met. That's taken for the stop, and the angle is then out by that much until the thing is cleared and the louver next goes to that stop. Until then, its other stop may read as `obstructed`.
 
 - **Wear.** The promises are for a sound commutator. A worn one can fool the driver into counting too many or too few ripples on every turn, and then the angle can be out by more than 1.5°, and by more than its uncertainty. That's rare up to a wear of 0.5, and happens to about 1 motor in 40 at a wear of 1.
 - **Step size.** There's no smallest step, but a louver that's within 2 ripples (0.1°) of its angle stays where it is. Steps under 0.25° keep in line too, but can take about 15 visits a day.
@@ -88,7 +88,8 @@ These hold of a whole Bank, for any samples and commands, and whether a louver i
 - `resume` never reports less uncertainty than was saved, since it checks that on every call. That it also covers the rounding of the angle is only tested.
 
 **Stalls.** These start from a stall that has been noticed. Noticing it is only tested.
-- A stall is an end stop only if the louver was heading for that end, and is within both its uncertainty and `end_window` of it. Nothing else renews the reference.
+- A stall is an end stop only if the louver was heading for that end, and is within `end_window` of it. Short of the end, it has to be within its uncertainty too. Nothing else renews the reference.
+- With a known position, a stall at the end, or past it by no more than `end_window`, is always the stop.
 - With a known position, any other stall is reported as an obstruction, cuts the power and keeps the reference. It leaves the position as it was counted, unless it's the same obstruction again. Then the position is the one that the last try left, and the uncertainty grows by the difference.
 - A stall short of the end that gets no further than an earlier obstruction is never the stop, whatever the uncertainty, until that end has been reached or the position is lost. That a louver which hasn't moved is counted as getting no further is only tested.
 

@@ -159,16 +159,6 @@ pub fn Bank.update(edit self, currents: [i16], voltages: [i16]) {
     }
   }
 
-  // Nothing can be in the way beyond a stop, so a stall there, within the window, mends the position.
-  claim every motor in 0..@size() {
-    step = @block_since(old self, motor).step()
-    if step.stalled_toward() is some(end) and step.was.books.standing is :known {
-      if -@scale.span.window <= step.was.books.gap_to(end, @scale.span) <= 0 {
-        @status(motor) is not :obstructed and @books(motor).gap_to(end, @scale.span) == 0
-      }
-    }
-  }
-
   // A louver that's switched off and reads as still keeps its position, whatever the others do.
   claim every motor in 0..@size() {
     (was, now) = ((old self).books(motor), @books(motor))

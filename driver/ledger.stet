@@ -132,12 +132,15 @@ pub fn Ledger.judge_stall(edit self, heading: End, start: Int, span: Span) -> Ve
   :end_stop
 }
 
-// Every try adds to the uncertainty, so that alone would let an obstruction pass for the stop. And
-// a count that has drifted since may seem to be past one, so it has to be nearer to the end too.
 fn Ledger.could_be_stop(self, heading: End, gap: Int, span: Span) -> Bool {
+  // Nothing can be in the way beyond a stop.
+  if @standing is :known and gap <= 0 { return -gap <= span.window }
   if gap.abs() > min(@uncertainty, span.window) { return false }
+
+  // Every try adds to the uncertainty, so that alone would let an obstruction pass for the stop. A
+  // count that has drifted since may seem to be past one, so it has to be nearer to the end too.
   met = @obstructions[Int(heading)] else return true
-  gap <= 0 or met.least_gap - gap > max(same_place, gap)
+  met.least_gap - gap > max(same_place, gap)
 }
 
 // A count creeps while its motor is held, mostly backward. So if this is the same obstruction as
@@ -211,12 +214,13 @@ pub spec fn Books.gap_to(self, end: End, span: Span) -> Int {
   if end is :open { span.travel - @position() } else { @position() }
 }
 
-// Says that a stall here is this end's stop. It's within both the uncertainty and the window. If
-// it's short of the end, it's also clearly past every obstruction, and nearer the end than any.
+// Says that a stall here is this end's stop. It's within the window, and within the uncertainty
+// unless a known position is past the end. If it's short of the end, it's also clearly past every
+// obstruction, and nearer to the end than to any.
 pub spec fn Books.is_at_stop(self, end: End, span: Span) -> Bool {
   gap = @gap_to(end, span)
-  gap.abs() <= @uncertainty
-    and gap.abs() <= span.window
+  gap.abs() <= span.window
+    and (gap.abs() <= @uncertainty or (@standing is :known and gap < 0))
     and if gap > 0 and @obstructions[Int(end)] is some(met) {
       gap < met.least_gap - same_place and 2 * gap < met.least_gap
     }

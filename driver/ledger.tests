@@ -13,14 +13,17 @@ fn verdict_at(position: Int, uncertainty: Size, heading: End) -> Verdict {
 }
 
 test verdict_at {
-  10, 10, :closed   => :end_stop
-  -10, 10, :closed  => :end_stop
-  11, 10, :closed   => :obstruction
-  -11, 10, :closed  => :obstruction
-  0, 10, :open      => :obstruction
-  1790, 10, :open   => :end_stop
-  60, 5000, :closed => :end_stop
-  61, 5000, :closed => :obstruction
+  10, 10, :closed    => :end_stop
+  -10, 10, :closed   => :end_stop
+  11, 10, :closed    => :obstruction
+  -11, 10, :closed   => :end_stop
+  -60, 4, :closed    => :end_stop
+  -61, 5000, :closed => :obstruction
+  1860, 4, :open     => :end_stop
+  0, 10, :open       => :obstruction
+  1790, 10, :open    => :end_stop
+  60, 5000, :closed  => :end_stop
+  61, 5000, :closed  => :obstruction
 }
 
 test "a first position takes two stalls that are a full travel apart" {
@@ -30,7 +33,9 @@ test "a first position takes two stalls that are a full travel apart" {
   ledger.record(Tally { observed: -900 })
   expect ledger.judge_stall(:closed, 900, span) == :obstruction
   expect ledger.standing == :provisional
-  ledger.record(Tally { observed: -898 })
+  ledger.record(Tally { observed: -905 })
+  expect ledger.judge_stall(:closed, 900, span) == :obstruction
+  ledger.record(Tally { observed: 7 })
   expect ledger.judge_stall(:closed, 900, span) == :end_stop
   expect ledger == Ledger.known(0, 4)
 }

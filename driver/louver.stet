@@ -222,10 +222,10 @@ fn Louver.handle_stall(edit self, heading: End, span: Span) {
   proved require @status is :moving
 
   spec was = old @ledger
-  spec miss = (was.position() - span.position_of(heading)).abs()
+  spec gap = was.books().gap_to(heading, span)
 
   claim @drive is :off
-  claim if was.standing is :known and (miss > was.uncertainty or miss > span.window) {
+  claim if was.standing is :known and (gap > was.uncertainty or gap.abs() > span.window) {
     @status is :obstructed and @ledger.reference == was.reference and @end_stops == old @end_stops
   }
 

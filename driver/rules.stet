@@ -48,6 +48,7 @@ pub spec data Step { was: State, report: Report, now: State }
 pub spec fn Step.keeps_rules(self, scale: Scale) -> Bool {
   @keeps_books(scale.span)
     and @heeds_obstruction(scale.span)
+    and @knows_late_stop(scale.span)
     and @switches_safely()
     and @marks_start()
     and @keeps_goal(scale.span)
@@ -113,6 +114,15 @@ pub spec fn Step.heeds_obstruction(self, span: Span) -> Bool {
     @now.status is :obstructed
       and @now.drive is :off
       and @now.books.has_met_obstruction(@was.books, end, @was.started_at, span)
+  }
+}
+
+// Nothing can be in the way beyond a stop, so a stall there, within the window, mends the position.
+pub spec fn Step.knows_late_stop(self, span: Span) -> Bool {
+  if @stalled_toward() is some(end)
+      and @was.books.standing is :known
+      and -span.window <= @was.books.gap_to(end, span) <= 0 {
+    @now.status is not :obstructed and @now.books.gap_to(end, span) == 0
   }
 }
 
