@@ -26,3 +26,8 @@ test "a sound motor's uncertainty stays small" {
   var site = site_at(10.0)
   expect site.send_to(70.0) == :idle and site.count().uncertainty < 12
 }
+
+test "any worn motor is within its uncertainty, on long moves and small steps" (seed: u16) {
+  set_time_limit(120s)
+  expect run_errands(seed, each(0.5, 1.0), 5).broken_rule == none
+}
