@@ -1,15 +1,14 @@
 # Notes
 
 ## Open questions
-1. **Is it enough that worn motors are outside the promises?** The spec names worn contacts. At a wear of 1, about 1 motor in 40 faults or ends out of line, sometimes by more than its uncertainty. Charging every motor more doubt would cover more of them, at the cost of more visits.
-2. **Should the readings' zero follow them?** Today it's fixed, so a change of 1% makes a still louver's angle run away at 20° a minute. Following it would hide more of a creep in the wind, and up to 20° a minute of that already goes uncounted, with no growth in the uncertainty.
-3. **Which motors have to work?** No setting describes inductance or inertia, and README.md's limits give the range that does. A wider one needs a finer model of the start and of the shortest pulse.
+1. **Should the readings' zero follow them?** Today it's fixed, so a change of 1% makes a still louver's angle run away at 20° a minute. Following it would hide more of a creep in the wind, and up to 20° a minute of that already goes uncounted, with no growth in the uncertainty.
+2. **Which motors have to work?** No setting describes inductance or inertia, and README.md's limits give the range that does. A wider one needs a finer model of the start and of the shortest pulse.
 
 ## Rules that must always hold
 1. A louver's position is its last reference plus the signed total of the ripples observed and inferred since.
 2. Its uncertainty never shrinks unless it reaches an end stop.
 3. A stall far from an expected end is an obstruction, and never resets the position.
-4. A louver really is within its uncertainty of the angle that's reported, within the limits in README.md. The one exception is something that blocks it too near an end to be told from the stop.
+4. A louver, sound or worn, really is within its uncertainty of the angle that's reported, within the limits in README.md. The one exception is something that blocks it too near an end to be told from the stop.
 5. A stalled motor is switched off, and one that's obstructed stays off until it's told to move.
 6. One motor's signals never change what's reported for another.
 7. A sound louver with nothing in its way ends every move truly within 1.5° of its angle, and never reports `obstructed` or `overran`, within the same limits.
@@ -21,6 +20,7 @@
 - A stall is an end stop only if the louver was heading for that end, and its position is within `end_window` of it. Short of the end, or in a sweep, it also has to be within its uncertainty.
 - A stall that's counted at or past the end is the stop even if an obstruction was met just before it.
 - A louver has no position until it has stalled open and then closed, a full travel apart, unless the caller passes in one that it saved. At power-on, one stall could be anything.
+- A worn motor's extra uncertainty doesn't make it visit a stop any sooner.
 - Coasting means that the bridge is open. No current flows, so those ripples are all inferred, from the voltage that the motor makes.
 - A move ends within 2 ripples of its target. After 8 tries it gives up, as `off_target`. A visit to a stop starts the tries again.
 - A new angle doesn't interrupt a visit that's under way. `stop` does, and the next move then makes it.

@@ -55,6 +55,9 @@ You can retry an obstructed move as often as you like. A try that gets no more t
 
 A louver that's sent past an obstruction tries that way before it visits any stop. And until it has reached that end, a stall short of it is only the stop if it's over 8 ripples past every obstruction that was met on the way, and nearer to the end than to any of them.
 
+## Worn motors
+A worn commutator can make five or seven ripples in a turn of six, and the readings can't settle whether such a count is right. So there's one cautious rule. **While over 6% of a motor's recent ripples are more than a fifth of a ripple early or late, its uncertainty grows by 40% of all that it travels.** That's 24° on a move of 60°, and an end stop takes it away. It applies to most motors at a wear of 1, though few of them are really out. Very noisy readings, or the lowest sample rate, can bring it on briefly in a sound one.
+
 ## Readings that are off zero
 Each motor's current and voltage may each read steadily high or low, by up to 3% of the stall current and of the supply. That's 90 and 720 counts by default. The driver measures this from the first blocks that a Bank is given, so **make the Bank while the louvers are at rest, with their bridges off.** You can give commands at once.
 
@@ -63,7 +66,7 @@ A motor isn't started until it reads as still. Whatever the readings are, a comm
 ## Limits
 Within these limits, a louver is truly within its uncertainty of the angle that's reported. **The one exception is something that blocks it too near an end to be told from the stop,** which means within both its uncertainty and `end_window` when it's first met. That's taken for the stop, and the angle is then out by that much until the thing is cleared and the louver next goes to that stop. Until then, its other stop may read as `obstructed`.
 
-- **Wear.** The promises are for a sound commutator. A worn one can fool the driver into counting too many or too few ripples on every turn, and then the angle can be out by more than 1.5°, and by more than its uncertainty. That's rare up to a wear of 0.5, and happens to about 1 motor in 40 at a wear of 1.
+- **Wear.** A motor with a wear of up to 1 keeps within its uncertainty, but may fault or end more than 1.5° out. It takes a few uneven ripples to show the wear, and until then about 1 such motor in 100,000 is a ripple or two outside its uncertainty. And if its count is far out, a thing that's further from the end than `end_window` can be counted as near it, and pass for the stop.
 - **Step size.** There's no smallest step, but a louver that's within 2 ripples (0.1°) of its angle stays where it is. Steps under 0.25° keep in line too, but can take about 15 visits a day.
 - **The motor.** It has to be within the tolerances that its settings give. To keep within 1.5°, its free speed mustn't change by more than about 4% from one visit to the next. If it coasts twice as far as `coast` says, one of its first steps may very rarely end as `off_target`.
 - **Its speed of response.** No setting describes this. The promises are for a winding whose L/R is under about 0.5 ms, and a motor that gains most of its speed in 6 to 30 ms and coasts up to about 100 ripples. With more inductance, more inertia or less friction, small steps often end as `off_target`, and from an L/R of 1 ms long moves can fail too. A quicker motor can be slightly outside its uncertainty as it meets a stop.

@@ -36,6 +36,17 @@ const pull = 0.4
 
 const ripples_per_calibration = 24.0
 
+// A worn commutator can make five or seven ripples in a turn of six, and a lock and the model will
+// agree with them. But they're never evenly spaced. So while too many spaces are this far from one
+// ripple, each ripple of travel costs `worn_doubt`. The worst counts are out by about a quarter.
+const uneven_gate = 0.2
+const uneven_weight = 0.02
+const most_uneven = 0.06
+const worn_doubt = 0.4
+
+// Even a sound motor's first few ripples are uneven, while the filter settles.
+const settling_ripples = 3.0
+
 // Compares counted ripples with the model's travel.
 data Run { counted: Row = zeros, predicted: Row = zeros }
 
@@ -95,9 +106,15 @@ pub type Counter {
   stray_share: Row = zeros,
   // The drift that hasn't been tallied. Unlike doubt, it's carried from one gap to the next.
   drift: Row = zeros,
+  // The ripples found since it began to listen, the share of recent ones that were uneven, and the
+  // doubt for that which hasn't been tallied.
+  spell: Row = zeros,
+  uneven_share: Row = zeros,
+  wear_doubt: Row = zeros,
   tallies: Tallies = Tallies {},
 }
   claim every k in 0..lanes { not @gap_doubt[k] < 0.0 and not @drift[k] < 0.0 }
+  claim every k in 0..lanes { not @wear_doubt[k] < 0.0 }
   claim @gaps.is_short() and @spaces.is_short()
 
 pub fn Counter.new() -> Counter {
@@ -240,8 +257,12 @@ pub inline fn Counter.count(
   @travel(motion, row_of(k => 1.0 - elapsed[k]))
   @infer(model.active, listening)
   @charge_drift(motion.drift)
+  @charge_wear(motion.ripples)
   for k in 0..lanes {
-    if has(model.active & ~listening, k) { @streak[k] = 0.0 }
+    if has(model.active & ~listening, k) {
+      @streak[k] = 0.0
+      @spell[k] = 0.0
+    }
   }
 
   heard
@@ -276,6 +297,7 @@ inline fn Counter.consider_ripple(
   claim every k in 0..lanes { @has_believed(old self, k, result, direction) }
   claim every k in 0..lanes { has(at_ripple, k) or not has(result, k) }
 
+  @watch_for_wear(at_ripple, direction)
   in_streak = @measure_space(edit model, at_ripple, direction)
   whole = row_of(k => @phase[k].round_half_even())
   miss = row_of(k => @phase[k] - whole[k])
@@ -412,6 +434,34 @@ inline fn Counter.watch_for_slip(edit self, in_lock: Mask, in_place: Mask) {
       @tallies.drift[k] += 1.0
       @stray_share[k] -= 2.0 * stray_weight
     }
+  }
+}
+
+inline fn Counter.watch_for_wear(edit self, at_ripple: Mask, direction: Row) {
+  claim @differs_only_in(at_ripple, old self)
+
+  for k in 0..lanes {
+    uneven = if (@since_found[k] * direction[k] - 1.0).abs() > uneven_gate { 1.0 } else { 0.0 }
+    if has(at_ripple, k) and @spell[k] >= settling_ripples {
+      @uneven_share[k] += uneven_weight * (uneven - @uneven_share[k])
+    }
+
+    if has(at_ripple, k) { @spell[k] += 1.0 }
+  }
+}
+
+// Travel that isn't heard is charged too, since the model was calibrated on the same ripples.
+inline fn Counter.charge_wear(edit self, ripples: Row) {
+  claim @is_no_surer_than(old self)
+
+  for k in 0..lanes {
+    invariant @is_no_surer_than(old self)
+
+    if @uneven_share[k] > most_uneven { @wear_doubt[k] += worn_doubt * ripples[k].abs() }
+    whole = @wear_doubt[k].floor()
+    prove not whole < 0.0 and not @wear_doubt[k] < whole
+    @tallies.doubt[k] += whole
+    @wear_doubt[k] -= whole
   }
 }
 

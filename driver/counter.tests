@@ -80,3 +80,10 @@ test "coasting is counted from the voltage, whatever the filter finds" {
 
   expect inferred == -21
 }
+
+test "ripples that are often missed cost doubt, until they have been even for a while" {
+  worn = List.filled_by(120, block => if block % 6 == 0 { 0 } else { on_time })
+  doubt = tally_after_lock(0.9, worn).doubt
+  expect 35 <= doubt <= 48
+  expect tally_after_lock(0.9, worn + List.filled(1000, on_time)).doubt <= doubt + 25
+}

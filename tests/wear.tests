@@ -1,5 +1,7 @@
+import random
 import ../simulator { Motor, Physics }
 import ./site { Site, site_at, site_of }
+import ./wander { random_physics }
 
 fn Site.is_honest_on_way_to(edit self, degrees: F64) {
   @bank.move_to(0, degrees)
@@ -25,6 +27,12 @@ test "so does that of a slow one, whose wrong count suits its settings" {
 test "a sound motor's uncertainty stays small" {
   var site = site_at(10.0)
   expect site.send_to(70.0) == :idle and site.count().uncertainty < 12
+}
+
+test "no sound motor is taken for a worn one" (seed: u16) {
+  var rng = random.new(seed)
+  var site = site_of([Motor.new(random_physics(0.0, edit rng), 200.0, seed)])
+  expect site.send_to(30.0) == :idle and site.count().uncertainty < 30
 }
 
 test "any worn motor is within its uncertainty, on long moves and small steps" (seed: u16) {

@@ -76,8 +76,8 @@ spec fn Counter.differs_only_in(self, chosen: Mask, was: Counter) -> Bool {
     }
 }
 
-spec fn Counter.at(self, k: Lane) -> (F64, F64, F64, F64, F64, F64, F64, F64) {
-  (
+spec fn Counter.at(self, k: Lane) -> [F64; 11] {
+  [
     @phase[k],
     @since_found[k],
     @streak[k],
@@ -86,7 +86,10 @@ spec fn Counter.at(self, k: Lane) -> (F64, F64, F64, F64, F64, F64, F64, F64) {
     @gap_inferred[k],
     @stray_share[k],
     @drift[k],
-  )
+    @spell[k],
+    @uneven_share[k],
+    @wear_doubt[k],
+  ]
 }
 
 spec fn Run.differs_only_in(self, chosen: Mask, was: Run) -> Bool {

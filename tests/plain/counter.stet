@@ -33,6 +33,15 @@ const pull = 0.4
 
 const ripples_per_calibration = 24.0
 
+// While too many spaces are this far from one ripple, each ripple of travel costs `worn_doubt`.
+const uneven_gate = 0.2
+const uneven_weight = 0.02
+const most_uneven = 0.06
+const worn_doubt = 0.4
+
+// The first few ripples that it listens to say nothing of wear.
+const settling_ripples = 3
+
 // Compares counted ripples with the model's travel.
 data Run { counted: F64 = 0.0, predicted: F64 = 0.0 }
 
@@ -66,6 +75,11 @@ pub type Counter {
   stray_share: F64 = 0.0,
   // The drift that hasn't been tallied. Unlike doubt, it's carried from one gap to the next.
   drift: F64 = 0.0,
+  // The ripples found since it began to listen, the share of recent ones that were uneven, and the
+  // doubt for that which hasn't been tallied.
+  spell: Int = 0,
+  uneven_share: F64 = 0.0,
+  wear_doubt: F64 = 0.0,
   // The latest block's motion, and what it seemed to be, which differs if the motor is
   // disconnected.
   pub readonly motion: Motion = Motion {},
@@ -102,7 +116,10 @@ pub fn Counter.count(
   }
 
   @travel(1.0 - elapsed)
-  if not is_listening { @streak = 0 }
+  if not is_listening {
+    @streak = 0
+    @spell = 0
+  }
 
   // A ripple that may still be heard isn't inferred until it's half a ripple overdue.
   patience = if is_listening { 1.5 } else { 0.5 }
@@ -115,6 +132,7 @@ pub fn Counter.count(
 
   @charge(@gap_doubt + jitter, edit tally)
   @charge_drift(edit tally)
+  @charge_wear(edit tally)
   tally
 }
 
@@ -127,6 +145,7 @@ fn Counter.travel(edit self, share: F64) {
 
 fn Counter.consider_ripple(edit self, edit tally: Tally) {
   direction = if @motion.emf > 0.0 { 1 } else { -1 }
+  @watch_for_wear(@since_found * F64(direction))
   is_in_streak = @measure_space(@since_found * F64(direction))
 
   whole = nearest(@phase)
@@ -188,6 +207,21 @@ fn Counter.watch_for_slip(edit self, is_stray: Bool, edit tally: Tally) {
   tally.drift += 1
   @stray_share -= 2.0 * stray_weight
   @gaps = Run {}
+}
+
+fn Counter.watch_for_wear(edit self, space: F64) {
+  @spell += 1
+  if @spell <= settling_ripples { return }
+  is_uneven = (space - 1.0).abs() > uneven_gate
+  @uneven_share += uneven_weight * (F64(Int(is_uneven)) - @uneven_share)
+}
+
+fn Counter.charge_wear(edit self, edit tally: Tally) {
+  if @uneven_share <= most_uneven { return }
+  @wear_doubt += worn_doubt * @motion.ripples.abs()
+  whole = @wear_doubt.floor()
+  tally.doubt += nearest(whole)
+  @wear_doubt -= whole
 }
 
 // Tallies the whole ripples of `doubt` that this gap hasn't been charged yet.
