@@ -1,8 +1,9 @@
 // A louver whose readings drift with the day's heat.
 
 import louvers { Angle, Bank, Settings, block_size }
+import random
 import ../simulator { Motor, Rig }
-import ./wander { broken_rule }
+import ./wander { broken_rule, random_physics }
 
 // A resting louver's block is repeated this many times, to spare the simulator.
 const repeats = 50
@@ -73,4 +74,24 @@ pub fn Heat.move_to(edit self, degrees: F64) -> Text? {
   }
 
   "sent to {degrees}°, {@bank.status(0).name} at {@truth().to_fixed(2)}°"
+}
+
+// Any sound motor, with any errors in its readings, which drift either way at up to the limit. It
+// rests for `pause` hours between its moves. Returns the first rule that it breaks.
+pub fn drifting_day(seed: Int, settings: Settings, hours: F64, pause: F64) -> Text? {
+  var rng = random.new(seed)
+  var physics = random_physics(0.0, edit rng)
+  physics.offset_amps = 0.18 * rng.float() - 0.09
+  physics.offset_volts = 1.44 * rng.float() - 0.72
+  var heat = Heat.new(Motor.new(physics, 1800.0 * rng.float(), seed), settings)
+  heat.amps_rate = (0.06 * rng.float() - 0.03).clamp(-0.01, 0.01)
+  heat.volts_rate = (0.06 * rng.float() - 0.03).clamp(-0.01, 0.01)
+  while heat.hours < hours {
+    reach = if rng.chance(0.7) { 2.0 } else { 90.0 }
+    degrees = (heat.truth() + reach * (2.0 * rng.float() - 1.0)).clamp(0.0, 90.0)
+    if heat.move_to(degrees) is some(rule) { return rule }
+    if pause > 0.0 and heat.rest(pause) is some(rule) { return rule }
+  }
+
+  none
 }

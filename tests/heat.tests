@@ -39,3 +39,20 @@ test "a light gust is still counted after the readings have drifted" {
   expect heat.bank.status(0) == :idle and heat.truth().is_near(39.0, 0.5)
   expect heat.truth().is_near(angle.degrees, min(angle.uncertainty, 1.5))
 }
+
+// The simulator's time is scaled, so that an hour takes a tenth of the blocks.
+const tenfold = Settings {
+  sample_rate: 1000.0,
+  free_speed: 66.0,
+  stall_time: 500ms,
+  silence_time: 5s,
+}
+
+// Each run is long, so slow/heat.stet tries more of them, in real time.
+type Seed = Int where 0 <= it < 6
+
+test "no drift within the limit does any harm, however seldom the louver rests" (seed: Seed) {
+  set_time_limit(120s)
+  pause = [0.0, 0.01, 0.7][seed % 3]
+  expect drifting_day(seed, tenfold, 1.5, pause) == none
+}
