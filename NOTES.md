@@ -1,8 +1,7 @@
 # Notes
 
 ## Open questions
-1. **Should the readings' zero follow them?** Today it's fixed, so a change of 1% makes a still louver's angle run away at 20° a minute. Following it would hide more of a creep in the wind, and up to 20° a minute of that already goes uncounted, with no growth in the uncertainty.
-2. **Which motors have to work?** No setting describes inductance or inertia, and README.md's limits give the range that does. A wider one needs a finer model of the start and of the shortest pulse.
+1. **Which motors have to work?** No setting describes inductance or inertia, and README.md's limits give the range that does. A wider one needs a finer model of the start and of the shortest pulse.
 
 ## Rules that must always hold
 1. A louver's position is its last reference plus the signed total of the ripples observed and inferred since.
@@ -24,6 +23,7 @@
 - Coasting means that the bridge is open. No current flows, so those ripples are all inferred, from the voltage that the motor makes.
 - A move ends within 2 ripples of its target. After 8 tries it gives up, as `off_target`. A visit to a stop starts the tries again.
 - A new angle doesn't interrupt a visit that's under way. `stop` does, and the next move then makes it.
+- A reading's zero moves by at most 2% an hour, and only while its motor is off and reads as still.
 - A motor is never started or reversed until it has been still for three blocks.
 - A stall is `stall_time` at less than a quarter of the free speed, with no ripple heard, on at least half the supply. So a load that slows a motor that much counts as one. A supply above the nominal one raises that speed in proportion.
 - A driven motor that draws no current is taken to stand still, though its uncertainty grows as if it ran. If it was running, that starts once it has been unheard for `stall_time`.

@@ -59,7 +59,9 @@ A louver that's sent past an obstruction tries that way before it visits any sto
 A worn commutator can make five or seven ripples in a turn of six, and the readings can't settle whether such a count is right. So there's one cautious rule. **While over 6% of a motor's recent ripples are more than a fifth of a ripple early or late, its uncertainty grows by 40% of all that it travels.** That's 24° on a move of 60°, and an end stop takes it away. It applies to most motors at a wear of 1, though few of them are really out. Very noisy readings, or the lowest sample rate, can bring it on briefly in a sound one.
 
 ## Readings that are off zero
-Each motor's current and voltage may each read steadily high or low, by up to 3% of the stall current and of the supply. That's 90 and 720 counts by default. The driver measures this from the first blocks that a Bank is given, so **make the Bank while the louvers are at rest, with their bridges off.** You can give commands at once.
+Each motor's current and voltage may each read high or low, by up to 3% of the stall current and of the supply. That's 90 and 720 counts by default. The driver measures this from the first blocks that a Bank is given, so **make the Bank while the louvers are at rest, with their bridges off.** You can give commands at once.
+
+Within that 3%, each error may drift by up to 1% an hour, either way. The driver follows it whenever a louver is still, even for the moment between two moves.
 
 A motor isn't started until it reads as still. Whatever the readings are, a command that has waited 4 seconds for that ends as `not_still`. One whose motor then draws no current ends in a fault within `silence_time`, usually `no_ripples`.
 
@@ -72,7 +74,7 @@ Within these limits, a louver is truly within its uncertainty of the angle that'
 - **Its speed of response.** No setting describes this. The promises are for a winding whose L/R is under about 0.5 ms, and a motor that gains most of its speed in 6 to 30 ms and coasts up to about 100 ripples. With more inductance, more inertia or less friction, small steps often end as `off_target`, and from an L/R of 1 ms long moves can fail too. A quicker motor can be slightly outside its uncertainty as it meets a stop.
 - **Stalls.** The count can creep while a motor is held. With a `stall_time` of several hundred milliseconds, that can very rarely make a stop read as an obstruction.
 - **Retries.** Something that gives way by 0.4° or less at each try isn't followed, though the uncertainty covers it. That, or a count that has drifted halfway to an old obstruction, can make the real stop read as `obstructed`, until the louver has been to its other stop. A saved angle doesn't record obstructions, so after `resume` each one is met for the first time.
-- **The readings.** Their error is measured once, and mustn't then move by more than 0.3%. If it moves by 1%, a still louver's angle runs away and its commands end as `not_still`, until you make a new Bank and home it.
+- **The readings.** Their error mustn't change faster than 1% an hour, or by more than 0.3% within one move. If it gets 1% ahead of the driver, a still louver's angle runs away and its commands end as `not_still`, until you make a new Bank and home it.
 - **The wind.** A louver that it turns is counted, unless it creeps at under 1% of the free speed, or spins so fast that its voltage can't be read. A gust during a move can leave it out of line, or make a later step end as `off_target`. The gears are expected to hold it.
 - **A broken wire.** It hides any coast or gust until it's mended. So one that breaks in a coast can leave a louver `idle` and out by that coast, which its uncertainty only covers once the next move has ended as `no_ripples`. If the coast was longer than `end_window`, `forget` the position and `home`.
 - **Other settings.** To keep within 1.5°, that angle has to be at least 19 ripples more than `stop_play`, and `end_window` at least 19 more than twice `stop_play`. A window of less than 1.5° makes visits more frequent.

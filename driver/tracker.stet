@@ -48,6 +48,7 @@ pub inline fn Tracker.track(edit self, edit filters: Filters, row: Size, scale: 
   signals = @zero.correct(signals_of(readings, @motors, scale))
   if @is_idle(signals) {
     @model.age(scale.block_seconds)
+    @zero.follow(signals, @settled(), scale.block_seconds)
     return 0
   }
 
@@ -57,6 +58,7 @@ pub inline fn Tracker.track(edit self, edit filters: Filters, row: Size, scale: 
   heard = @counter.count(edit @model, motion, readings.ripples, driven)
   @paces.follow(motion.emf)
   @still = [~(@model.active | driven), @still[0], @still[1]]
+  @zero.follow(signals, @settled(), scale.block_seconds)
   @watch.check(signals, apparent.emf, driven, heard, scale)
   due = @waker.check(@counter.moved(), @paces, @settled(), scale.free_ripples)
   (due | @watch.alarmed(scale)) & @motors
@@ -116,7 +118,8 @@ inline fn band_center(ripples: F64, scale: Scale) -> F64 {
 
 inline fn Tracker.settled(self) -> Mask { @still[0] & @still[1] & @still[2] }
 
-// Once every motor has settled and no louver is waiting, a quiet block only ages the model.
+// Once every motor has settled and no louver is waiting, a quiet block only ages the model and
+// moves the zero.
 inline fn Tracker.is_idle(self, signals: Signals) -> Bool {
   // No motor is passed over because of what the others are doing.
   claim result == every k in 0..lanes {

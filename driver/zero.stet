@@ -1,10 +1,10 @@
 // Finds what each motor's converters read when it's at rest, and takes that off every reading.
 //
 // The first block is taken for the zero, so that there's one from the start. The first few steady
-// blocks then give a better one, which also mends it if the louver was turning after all. Then it's
-// fixed, since a zero that followed the readings would hide a louver that the wind turns slowly.
+// blocks then give a better one, which also mends it if the louver was turning after all. From then
+// on it follows a still motor's readings, but so slowly that it can't hide a gust.
 
-import ./rows { Lane, Mask, Row, lanes, lanes_where, only, row_of, zeros }
+import ./rows { Lane, Mask, Row, at_least, at_most, has, lanes, lanes_where, only, row_of, zeros }
 
 // A block's means. `volts` is a share of the nominal supply, and `amps` of the nominal stall
 // current.
@@ -28,6 +28,10 @@ pub spec fn Signals.is_quiet(self, k: Lane) -> Bool {
 // A reading may be off by this share of the supply, or of the stall current.
 const largest_offset = 0.03
 
+// In the same shares, each second. A reading may drift by 1% an hour, and the zero can go twice as
+// fast, so that it keeps up through the noise.
+const fastest_drift = 0.02 / 3600.0
+
 const steady_blocks = 3
 
 pub type Zero {
@@ -35,8 +39,10 @@ pub type Zero {
   // The latest run of blocks that read alike.
   run_mean: Signals = Signals {},
   run_blocks: [u8; lanes] = [0; lanes],
-  // The lanes whose zero isn't fixed yet.
+  // The lanes that haven't had enough of those yet.
   measuring: Mask,
+  // How far each zero may move, for the time since it last did. So it keeps up with a busy motor.
+  leeway: Row = zeros,
 }
 
 pub fn Zero.new(motors: Mask) -> Zero { Zero { measuring: motors } }
@@ -47,6 +53,17 @@ pub inline fn Zero.correct(edit self, raw: Signals) -> Signals {
   Signals {
     volts: row_of(k => raw.volts[k] - @offsets.volts[k]),
     amps: row_of(k => raw.amps[k] - @offsets.amps[k]),
+  }
+}
+
+// Takes each block as it was corrected. What's left in the `settled` lanes is drift and noise.
+pub inline fn Zero.follow(edit self, signals: Signals, settled: Mask, block_seconds: F64) {
+  for k in 0..lanes {
+    leeway = @leeway[k] + fastest_drift * block_seconds
+    most = if has(settled, k) { leeway } else { 0.0 }
+    @offsets.volts[k] += at_most(at_least(signals.volts[k], -most), most)
+    @offsets.amps[k] += at_most(at_least(signals.amps[k], -most), most)
+    @leeway[k] = leeway - most
   }
 }
 
@@ -68,9 +85,9 @@ fn Zero.measure_lane(edit self, k: Lane, volts: F64, amps: F64) {
   @run_mean.volts[k] += volts_change / F64(@run_blocks[k])
   @run_mean.amps[k] += amps_change / F64(@run_blocks[k])
 
-  is_fixed = @run_blocks[k] == steady_blocks
-  if is_fixed { @measuring &= ~only(k) }
-  if is_first or is_fixed {
+  is_measured = @run_blocks[k] == steady_blocks
+  if is_measured { @measuring &= ~only(k) }
+  if is_first or is_measured {
     @offsets.volts[k] = @run_mean.volts[k]
     @offsets.amps[k] = @run_mean.amps[k]
   }

@@ -139,6 +139,7 @@ pub fn Louver.update(edit self, reading: Reading, scale: Scale) {
   @glide.follow(@counter.motion)
   is_still = not is_driven and @counter.is_at_rest()
   @still_blocks = if is_still { min(@still_blocks + 1, blocks_to_settle) } else { 0 }
+  @zero.follow(signals, @still_blocks == blocks_to_settle, scale.block_seconds)
   if @heading is some(heading) {
     match @watch.check(signals, @counter.apparent.emf, tally.observed != 0, scale) {
       some(:stall) => @handle_stall(heading, scale.span)

@@ -1,13 +1,16 @@
 // Finds what one motor's converters read when it's at rest, and takes that off every reading.
 //
 // The first block is taken for the zero, so that there's one from the start. The first few steady
-// blocks then give a better one, which also mends it if the louver was turning after all. Then it's
-// fixed, since a zero that followed the readings would hide a louver that the wind turns slowly.
+// blocks then give a better one, which also mends it if the louver was turning after all. From then
+// on it follows a still motor's readings, but so slowly that it can't hide a gust.
 
 import ./model { Signals, signal_floor }
 
 // A reading may be off by this share of the supply, or of the stall current.
 const largest_offset = 0.03
+
+// The zero moves by at most this much each second.
+const fastest_drift = 0.02 / 3600.0
 
 const steady_blocks = 3
 
@@ -16,6 +19,8 @@ pub type Zero {
   // The latest run of blocks that read alike.
   run_mean: Signals = Signals { volts: 0.0, amps: 0.0 },
   run_blocks: Int = 0,
+  // How far it may move, for the time since it last did.
+  leeway: F64 = 0.0,
 }
 
 pub fn Zero.new() -> Zero { Zero {} }
@@ -24,6 +29,16 @@ pub fn Zero.new() -> Zero { Zero {} }
 pub fn Zero.correct(edit self, raw: Signals) -> Signals {
   if @run_blocks < steady_blocks { @measure(raw) }
   difference(raw, @offsets else panic("the first block sets them"))
+}
+
+// Takes each block as it was corrected.
+pub fn Zero.follow(edit self, signals: Signals, is_settled: Bool, block_seconds: F64) {
+  @leeway += fastest_drift * block_seconds
+  if not is_settled { return }
+  edit offsets = @offsets else panic("the first block sets them")
+  offsets.volts += signals.volts.clamp(-@leeway, @leeway)
+  offsets.amps += signals.amps.clamp(-@leeway, @leeway)
+  @leeway = 0.0
 }
 
 fn Zero.measure(edit self, raw: Signals) {
