@@ -116,7 +116,7 @@ These hold of a whole Bank, for any samples and commands, and whether a louver i
 `update` is also proved never to allocate.
 
 ## What's only tested
-Finding ripples and counting the right number, noticing stalls and stillness, converting to degrees, finding the readings' zero, whether the uncertainty really covers the error, whether a louver is truly within 1.5°, and that no samples cause a panic. These are tested on the simulator, and **never on a real motor.** There, away from a stop, no block's count has been more than 4 ripples from how far the louver really went.
+Finding ripples and counting the right number, noticing stalls and stillness, converting to degrees, finding the readings' zero, whether the uncertainty really covers the error, whether a louver is truly within 1.5°, and that no samples cause a panic. These are tested on the simulator, and **never on a real motor.** There, away from a stop, no block's count has been more than 4 ripples from how far the louver really went, except to put it back at an earlier obstruction.
 
 tests/neighbors.tests runs a louver alone, and again among others that read garbage and get their own commands. It has to report the same after every block.
 

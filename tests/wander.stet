@@ -28,7 +28,7 @@ pub fn random_physics(wear: F64, edit rng: random.Rng) -> Physics {
 
 // It starts with no position, and homes on every twelfth move. It ends early if that gives it none.
 pub fn wander(seed: Int, wear: F64, moves: Size) -> Outcome {
-  var rng = random.new(seed), outcome = Outcome {}
+  var rng = random.new(seed), outcome = Outcome {}, obstructed_at = List<Int>()
   physics = random_physics(wear, edit rng)
   var rig = Rig.new([Motor.new(physics, 1800.0 * rng.float(), seed)])
   var bank = Bank.new(Settings {}, 1)
@@ -49,7 +49,10 @@ pub fn wander(seed: Int, wear: F64, moves: Size) -> Outcome {
       rig.run_block(motor => bank.drive(motor))
       bank.update(rig.currents, rig.voltages)
       (after, truth) = (bank.count(0), rig.motors[0].position)
-      broken = broken_rule(before, after, truth) else jump(before, after, truth_before, truth)
+      is_put_back =
+        bank.status(0) is :obstructed and after is some(count) and obstructed_at.has(count.position)
+      most = largest_jump + if is_put_back { same_place } else { 0.0 }
+      broken = broken_rule(before, after, truth) else jump(before, after, truth_before, truth, most)
       if broken is some(rule) {
         return Outcome { ..outcome, broken_rule: "seed {seed}, move {move}: {rule}" }
       }
@@ -58,6 +61,7 @@ pub fn wander(seed: Int, wear: F64, moves: Size) -> Outcome {
     status = bank.status(0)
     if status is not :idle and not (is_blocked and status is :obstructed) { outcome.faults += 1 }
     count = bank.count(0) else break
+    if status is :obstructed { obstructed_at.push(count.position) }
     outcome.moves += 1
     outcome.error += (F64(count.position) - rig.motors[0].position).abs()
     outcome.uncertainty += count.uncertainty
@@ -86,11 +90,14 @@ pub fn broken_rule(before: Count?, after: Count?, truth: F64) -> Str? {
 // In ripples. A count may lag until a ripple is overdue, or a start is measured, and then catch up.
 const largest_jump = 4.0
 
+// A thing that's this near an earlier one is taken for the same, and the count is put back there.
+const same_place = 8.0
+
 // A jump can hide within a wide uncertainty, so each block's count is compared with its true
 // travel.
-fn jump(before: Count?, after: Count?, truth_before: F64, truth: F64) -> Str? {
+fn jump(before: Count?, after: Count?, truth_before: F64, truth: F64, most: F64) -> Str? {
   counted = F64((try after).position - (try before).position)
-  if is_at_stop(truth) or counted.is_near(truth - truth_before, largest_jump) { return none }
+  if is_at_stop(truth) or counted.is_near(truth - truth_before, most) { return none }
   "its position jumped away from a stop"
 }
 
