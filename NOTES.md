@@ -1,7 +1,8 @@
 # Notes
 
 ## Open questions
-1. **Which motors have to work?** No setting describes inductance or inertia, and README.md's limits give the range that does. A wider one needs a finer model of the start and of the shortest pulse.
+1. **Should a saved angle carry its obstructions?** Today it doesn't. Retries widen the uncertainty, so a controller that restarts between them can have something within 3° of an end pass for the stop. Mending that means adding to what callers save.
+2. **Is a worn motor's uncertainty too wide to use?** The rule covers about a quarter of motors at a wear of 0.5, and two thirds at a wear of 1, though only about 1 in 40 of the latter is really out. For all of them, anything that's first met within 3° of an end is likely to pass for the stop.
 
 ## Rules that must always hold
 1. A louver's position is its last reference plus the signed total of the ripples observed and inferred since.
@@ -31,7 +32,7 @@
 - When a try ends at the same obstruction, the ripples that it seemed to gain or lose are taken back as inferred ones, and added to the uncertainty. That isn't a reset under rule 3, since the reference and the observed ripples stay.
 - A louver remembers what obstructed it on the way to each end, until it reaches that stop or loses its position.
 - A louver that's driven more than `end_window` past an end has overrun, and loses its position.
-- If a position is so wrong that one stop looks like an obstruction, the other stop mends it. If it's out by more than `end_window`, only `forget` and then `home` do.
+- If a position is so wrong that one stop looks like an obstruction, the other stop mends it, or is overrun if it's out by more than `end_window`. `forget` and then `home` always mend it.
 - A saved angle is rounded to the nearest ripple. Its uncertainty grows by as much as that moved it, is rounded up, and is never less than an end stop leaves. A negative one is refused. So is an angle that's more than `end_window` past an end, unless its uncertainty reaches back to the stop.
 - A sample rate is refused if a block would last over 10^9 seconds.
 - A motor's number out of range, or a block of the wrong size, is the caller's bug, and panics.

@@ -116,7 +116,7 @@ These hold of a whole Bank, for any samples and commands, and whether a louver i
 `update` is also proved never to allocate.
 
 ## What's only tested
-Finding ripples and counting the right number, noticing stalls and stillness, converting to degrees, finding the readings' zero, whether the uncertainty really covers the error, whether a louver is truly within 1.5°, and that no samples cause a panic. These are tested on the simulator, and **never on a real motor.** There, away from a stop, no block's count has been more than 4 ripples from how far the louver really went, except to put it back at an earlier obstruction.
+Finding ripples and counting the right number, noticing stalls and stillness, converting to degrees, finding and following the readings' zero, noticing wear, whether the uncertainty really covers the error, whether a louver is truly within 1.5°, and that no samples cause a panic. These are tested on the simulator, and **never on a real motor.** There, away from a stop, no block's count has been more than 4 ripples from how far the louver really went, except to put it back at an earlier obstruction.
 
 tests/neighbors.tests runs a louver alone, and again among others that read garbage and get their own commands. It has to report the same after every block.
 
@@ -127,8 +127,8 @@ slow/soak.stet sends 2,000 random motors at each level of wear on 24 moves each,
 | Wear | Mean error | Mean uncertainty | Motors with a fault |
 |-|-|-|-|
 | 0 | 0.06° | 1.0° | 0 |
-| 0.5 | 0.06° | 1.1° | 2 |
-| 1 | 0.06° | 1.1° | 50 |
+| 0.5 | 0.06° | 9.4° | 2 |
+| 1 | 0.06° | 20.7° | 52 |
 
 slow/days.stet takes 2,100 such motors at each level through a day of small steps, from a saved angle. A day fails on any fault, any move that ends over 1.5° out, or any error beyond the uncertainty:
 
@@ -136,18 +136,20 @@ slow/days.stet takes 2,100 such motors at each level through a day of small step
 |-|-|-|
 | 0 | 0 | 1.30° |
 | 0.5 | 1 | 1.26° |
-| 1 | 57 | 1.33° |
+| 1 | 58 | 1.33° |
+
+None of those failed for its uncertainty. Nor did any of the 20,000 motors at each level that slow/wear.stet sends on steps and long moves, carrying on after faults. slow/heat.stet runs 130 sound motors for 3 to 100 hours each while their readings drift, and none broke a rule.
 
 At wear 1, each commutator segment has one chance in four of being dead, and the same of making a false ripple. The worst such motors usually fault by failing to home.
 
 ## Speed
-Each sample takes about 16 operations, done for 16 motors at once. The model and the count run for 8 motors at once, and the rest only when a louver has something to decide. A Bank takes about 620 bytes a louver, and 130 more if their number isn't a multiple of 16.
+Each sample takes about 16 operations, done for 16 motors at once. The model and the count run for 8 motors at once, and the rest only when a louver has something to decide. A Bank takes about 690 bytes a louver, and 130 more if their number isn't a multiple of 16.
 
 bench/facade.stet replays 40 seconds in which louvers home, follow the sun and close. On one core of an AMD EPYC (Zen 5), a block takes:
 
 | Louvers | With AVX-512 | With only AVX2 |
 |-|-|-|
-| 1 | 170 ns | 290 ns |
-| 48 | 580 ns | 1,400 ns |
+| 1 | 170 ns | 300 ns |
+| 48 | 650 ns | 1,500 ns |
 
-For 48 louvers at 10 kHz, that's 0.02% or 0.04% of the core. bench/main.stet times motors that are all turning. If you replay a recording that's too large for the caches, keep its blocks one after another in memory, since the driver fetches ahead. Time what `stet build` makes, as a development build uses no vectors.
+For 48 louvers at 10 kHz, that's 0.02% or 0.05% of the core. bench/main.stet times motors that are all turning. If you replay a recording that's too large for the caches, keep its blocks one after another in memory, since the driver fetches ahead. Time what `stet build` makes, as a development build uses no vectors.
