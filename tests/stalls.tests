@@ -127,16 +127,17 @@ test "pushing at an obstruction hardly moves any sound motor's count" (seed: u16
   (sign, end) = each((1.0, 90.0), (-1.0, 0.0))
   site.rig.motors[0].obstruct(900.0 + sign * (1.0 + 50.0 * rng.float()))
   site.bank.move_to(0, end)
-  site.settle()
-  before = site.count().position
+  site.finish()
+  first = site.count().position
   for _ in 0..10 {
-    site.bank.move_to(0, end)
-    site.settle()
-    expect site.bank.status(0) == :obstructed
-  }
+    // It springs back a little once the power is cut.
+    site.run(15)
+    expect -4.0 <= F64(site.count().position - first) * sign <= 1.0
 
-  // It mustn't creep toward the end at all, or the obstruction would come to pass for the stop.
-  expect -20.0 <= F64(site.count().position - before) * sign <= 1.0
+    site.bank.move_to(0, end)
+    site.finish()
+    expect site.bank.status(0) == :obstructed and site.count().position == first
+  }
 }
 
 test "the real stop mends a false one" {
