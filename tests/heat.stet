@@ -69,7 +69,8 @@ pub fn Heat.move_to(edit self, degrees: F64) -> Text? {
   }
 
   is_end = degrees == 0.0 or degrees == 90.0
-  if @bank.status(0) is :idle and @truth().is_near(degrees, if is_end { 0.05 } else { 1.5 }) {
+  truth = @truth().clamp(0.0, 90.0)  // A strong motor presses a little way into the stop.
+  if @bank.status(0) is :idle and truth.is_near(degrees, if is_end { 0.05 } else { 1.5 }) {
     return none
   }
 

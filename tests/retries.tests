@@ -34,27 +34,44 @@ test "a thousand tries end at the same obstruction, and the stop is found once i
 // A louver that has just been obstructed on its way to `end`, by something that it puts at `thing`.
 data Blocked { site: Site, thing: F64, end: F64 }
 
-// The thing is from 1.5° to 30° short of either end, and the louver starts within 3° of it.
-fn any_blocked(seed: Int, wear: F64, edit rng: random.Rng) -> Blocked {
+// The thing is from 1.5° to 30° short of either end, and the louver starts within 3° of it. Returns
+// none if it passes for the stop when it's first met, which only a worn motor's uncertainty allows.
+fn any_blocked(seed: Int, wear: F64, edit rng: random.Rng) -> Blocked? {
   (end, inward) = if rng.chance(0.5) { (0.0, 1.0) } else { (90.0, -1.0) }
   thing = end + inward * 1.5 * F64(20.0).pow(rng.float())
   degrees = thing + inward * (0.01 + 3.0 * rng.float())
   var site = site_of([Motor.new(random_physics(wear, edit rng), degrees * 20.0, seed)])
   site.bank = Bank.resume(Settings {}, [Angle { degrees, uncertainty: 0.2 }])
   site.rig.motors[0].obstruct(thing * 20.0)
-  expect site.send_to(end) == :obstructed
+  site.bank.move_to(0, end)
+  var last = site.count()
+  while site.bank.status(0) is :moving {
+    last = site.count()
+    site.run(1)
+  }
+
+  if wear > 0.0 and site.bank.status(0) is :idle {
+    // The block in which it stalls may add a ripple to either.
+    expect (F64(last.position) - end * 20.0).abs() <= F64(min(last.uncertainty, 60) + 2)
+    return none
+  }
+
+  site.settle()
+  expect site.bank.status(0) == :obstructed
   Blocked { thing: site.degrees(), site, end }
 }
 
 // The angle that's this much nearer to the end than the thing is.
-fn Blocked.beyond(self, degrees: F64) -> F64 { @thing + degrees * (@end - @thing).sign() }
+fn Blocked.beyond(self, degrees: F64) -> F64 {
+  (@thing + degrees * (@end - @thing).sign()).clamp(0.0, 90.0)
+}
 
 test "no tries move a blocked louver or its angle, whatever its motor and its commands" (
   seed: u16,
 ) {
   set_time_limit(120s)
   var rng = random.new(seed)
-  var blocked = any_blocked(seed, F64(seed % 3) / 2.0, edit rng)
+  var blocked = any_blocked(seed, F64(seed % 3) / 2.0, edit rng) else return
   first = blocked.site.count()
   for _ in 0..30 {
     target = if rng.chance(0.5) { blocked.end } else { blocked.beyond(0.5 + 0.9 * rng.float()) }
@@ -85,7 +102,7 @@ test "nor do tries that are held for a long time" (seed: u16) {
 test "an obstruction is still one after the louver has been elsewhere" (seed: u16) {
   set_time_limit(120s)
   var rng = random.new(seed)
-  var blocked = any_blocked(seed, 0.0, edit rng)
+  var blocked = any_blocked(seed, 0.0, edit rng) else panic("it's sound")
   for _ in 0..3 {
     (near, far) = (blocked.beyond(-1.0), blocked.beyond(-2.0 - 4.0 * rng.float()))
     for degrees in steps(near, far, 0.5 + rng.float()) { blocked.site.reaches(degrees) }

@@ -58,7 +58,9 @@ pub fn Site.reaches(edit self, degrees: F64) {
 
 pub fn Site.reaches_stop(edit self, end: F64) {
   expect @send_to(end) == :idle
-  expect @true_degrees().is_near(end, 0.05) and @degrees().is_near(end, 0.2)
+
+  // A strong motor presses a little way into the stop.
+  expect @true_degrees().clamp(0.0, 90.0).is_near(end, 0.05) and @degrees().is_near(end, 0.2)
 }
 
 pub fn Site.is_settled(self, motor: Size) -> Bool {
