@@ -1,8 +1,7 @@
 # Notes
 
 ## Open questions
-1. **Should a saved angle carry its obstructions?** Today it doesn't. Retries widen the uncertainty, so a controller that restarts between them can have something within 3° of an end pass for the stop. Mending that means adding to what callers save.
-2. **Is a worn motor's uncertainty too wide to use?** The rule covers about a quarter of motors at a wear of 0.5, and two thirds at a wear of 1, though only about 1 in 40 of the latter is really out. For all of them, anything that's first met within 3° of an end is likely to pass for the stop.
+1. **Should a louver that failed to home be measured?** Today it is. With no position it remembers no obstruction, and it can't tell a short travel from something that lies near a stop. So an installer has to see that the row is clear.
 
 ## Rules that must always hold
 1. A louver's position is its last reference plus the signed total of the ripples observed and inferred since.
@@ -14,12 +13,16 @@
 7. A sound louver with nothing in its way ends every move truly within 1.5° of its angle, and never reports `obstructed` or `overran`, within the same limits.
 8. A louver that stands still keeps its angle, within the limits in README.md.
 9. No command stays `moving` for ever without powering its motor. One that can't get its motor started ends in a fault within 5 seconds, with the motor off, if `silence_time` is under a second.
-10. No number of tries turns an obstruction into an end stop.
+10. No number of tries, or restarts from all that was saved, turns an obstruction into an end stop.
+11. While the driver runs, a louver's travel changes only when a measurement of it succeeds.
+12. Saving a louver and starting it again never changes its travel, angle, uncertainty or obstructions.
+
+Rules 4 and 7 hold whatever a louver's travel is.
 
 ## Other rules
 - A stall is an end stop only if the louver was heading for that end, and its position is within `end_window` of it. Short of the end, or in a sweep, it also has to be within its uncertainty.
 - A stall that's counted at or past the end is the stop even if an obstruction was met just before it.
-- A louver has no position until it has stalled open and then closed, a full travel apart, unless the caller passes in one that it saved. At power-on, one stall could be anything.
+- A louver has no position until it has stalled open and then closed, a full travel apart, unless it's measured, or the caller passes in one that it saved. At power-on, one stall could be anything.
 - A worn motor's extra uncertainty doesn't make it visit a stop any sooner.
 - Coasting means that the bridge is open. No current flows, so those ripples are all inferred, from the voltage that the motor makes.
 - A move ends within 2 ripples of its target. After 8 tries it gives up, as `off_target`. A visit to a stop starts the tries again.
@@ -34,5 +37,13 @@
 - A louver that's driven more than `end_window` past an end has overrun, and loses its position.
 - If a position is so wrong that one stop looks like an obstruction, the other stop mends it, or is overrun if it's out by more than `end_window`. `forget` and then `home` always mend it.
 - A saved angle is rounded to the nearest ripple. Its uncertainty grows by as much as that moved it, is rounded up, and is never less than an end stop leaves. A negative one is refused. So is an angle that's more than `end_window` past an end, unless its uncertainty reaches back to the stop.
+- A measured travel is the mean of the three sweeps, to the nearest ripple. What the count crept while the motor was held is left out of each.
+- Its error is taken to be the most that any sweep may have drifted, plus the furthest that any is from the mean, plus twice `stop_play`.
+- A measurement whose sweeps disagree, or can't be trusted, still makes all three before it ends as `unmeasured`.
+- `measure` takes the place of a move or a homing that's under way, and cuts the power at once.
+- A louver is only saved while it has no command and reads as still.
+- A saved louver also keeps which end its visits avoid, so that it can back away from an obstruction after a restart.
+- A saved obstruction is refused without an angle, at or past the end that it blocks, further past the other end than an angle may be, or if its least gap is more than its gap. A travel's error is refused if it's negative or more than the travel.
+- A louver whose count is so far past an end that a restart would refuse it is saved with no position.
 - A sample rate is refused if a block would last over 10^9 seconds.
 - A motor's number out of range, or a block of the wrong size, is the caller's bug, and panics.
