@@ -7,11 +7,12 @@ pub module
 
 import ./driver/bridge
 import ./driver/filter { Filters }
-import ./driver/ledger { Books, End, Ledger }
+import ./driver/ledger { Books, End, Ledger, Span }
 import ./driver/louver { Block, Louver }
 import ./driver/rows { lanes }
 import ./driver/settings as configuration { Scale, is_as_set }
 import ./driver/tracker { Tracker, block_of }
+import ./driver/waker { Standby }
 
 pub type Settings = configuration.Settings
 pub type BadSetting = configuration.BadSetting
@@ -28,13 +29,17 @@ pub data Angle { degrees: F64, uncertainty: F64 }
 // the louver was at `reference`.
 pub data Count { position: Int, reference: Int, observed: Int, inferred: Int, uncertainty: Int }
 
-pub type Refusal = position_unknown | angle_out_of_range
+// What a louver can be started from. Its stops are within `travel_error` ripples of `travel` apart.
+pub data Saved { travel: Int, travel_error: Int = 6, angle: Angle? = none }
+
+pub type Refusal = position_unknown | angle_out_of_range | travel_out_of_range
 
 Refusal is Shown {
   fn text(self) -> Text {
     match self {
       :position_unknown => "the louver's position isn't known until it has been homed"
       :angle_out_of_range => "the angle is outside the louver's travel"
+      :travel_out_of_range => "the travel, or its error, is outside what the settings allow"
     }
   }
 }
@@ -48,14 +53,16 @@ pub type Bank { scale: Scale, filters: Filters, trackers: List<Tracker>, louvers
 
 // Starts with no positions, so each louver has to be homed.
 pub fn Bank.new(settings: Settings, motors: Size) -> Bank fails BadSetting {
-  claim if succeeds { is_as_set(result.scale.span, settings) }
+  claim if succeeds { is_as_set(result.scale.nominal, settings) }
 
-  bank_of(Scale.new(settings), List.filled(motors, Ledger.unknown()))
+  scale = Scale.new(settings)
+  bank_of(scale, List.filled(motors, Louver.new(scale.nominal, Ledger.unknown(), scale)))
 }
 
 // Starts from angles that were saved while the louvers were at rest, or none for one that wasn't.
+// Each has the nominal travel.
 pub fn Bank.resume(settings: Settings, saved: [Angle?]) -> Bank fails Refusal | BadSetting {
-  claim if succeeds { is_as_set(result.scale.span, settings) }
+  claim if succeeds { is_as_set(result.scale.nominal, settings) }
 
   // A restart is no end stop, so it makes no louver more certain.
   claim if succeeds {
@@ -66,15 +73,33 @@ pub fn Bank.resume(settings: Settings, saved: [Angle?]) -> Bank fails Refusal | 
     }
   }
 
-  scale = Scale.new(settings)
-  bank_of(scale, saved.map(angle => ledger_of(angle, scale)))
+  nominal = Saved { travel: settings.travel, travel_error: 0 }
+  Bank.restore(settings, saved.map(angle => Saved { ..nominal, angle }))
 }
 
-fn bank_of(scale: Scale, ledgers: [Ledger]) -> Bank {
-  claim identical(result.scale, scale) and result.louvers.size == ledgers.size
-  claim every motor in 0..ledgers.size { result.books(motor) == ledgers[motor].books() }
+// Starts each louver with its own travel, and its angle if it has one.
+pub fn Bank.restore(settings: Settings, saved: [Saved]) -> Bank fails Refusal | BadSetting {
+  claim if succeeds { is_as_set(result.scale.nominal, settings) }
+  claim if succeeds {
+    result.size() == saved.size and every motor in 0..saved.size {
+      result.travel(motor) == saved[motor].travel
+        and if saved[motor].angle is some(was) {
+          result.angle(motor) is some(now) and now.uncertainty >= was.uncertainty
+        }
+    }
+  }
 
-  louvers = ledgers.map(books => Louver.new(books, scale))
+  scale = Scale.new(settings)
+  bank_of(scale, saved.map(one => louver_of(one, scale)))
+}
+
+fn bank_of(scale: Scale, take louvers: List<Louver>) -> Bank {
+  proved require every one in louvers { one.is_safe_with(Standby {}, scale) }
+  claim identical(result.scale, scale) and identical(result.louvers, old louvers)
+  claim every motor in 0..result.louvers.size {
+    result.books(motor) == result.louvers[motor].ledger.books()
+  }
+
   Bank {
     scale,
     filters: Filters.new(louvers.size, scale.levels),
@@ -86,23 +111,29 @@ fn bank_of(scale: Scale, ledgers: [Ledger]) -> Bank {
   }
 }
 
-fn ledger_of(saved: Angle?, scale: Scale) -> Ledger {
+fn louver_of(saved: Saved, scale: Scale) -> Louver {
+  span = scale.span_with(saved.travel, saved.travel_error) else fail Refusal.travel_out_of_range
+  Louver.new(span, ledger_of(saved.angle, span, scale), scale)
+}
+
+fn ledger_of(saved: Angle?, span: Span, scale: Scale) -> Ledger {
   claim if succeeds and saved is some(angle) {
-    result.standing is :known and scale.degrees(result.uncertainty) >= angle.uncertainty >= 0.0
+    result.standing is :known
+      and scale.degrees(result.uncertainty, span) >= angle.uncertainty >= 0.0
   }
 
   angle = saved else return Ledger.unknown()
   if not angle.uncertainty >= 0.0 { fail Refusal.angle_out_of_range }
 
-  position = scale.ripples(angle.degrees).round().to_int() else fail Refusal.angle_out_of_range
+  position =
+    scale.ripples(angle.degrees, span).round().to_int() else fail Refusal.angle_out_of_range
 
   // An angle that's between two ripples has just been moved, so its uncertainty has to cover that.
-  shift = (scale.degrees(position) - angle.degrees).abs()
+  shift = (scale.degrees(position, span) - angle.degrees).abs()
   degrees = if shift > float_noise { angle.uncertainty + shift } else { angle.uncertainty }
-  uncertainty = scale.uncertainty_covering(degrees) else fail Refusal.angle_out_of_range
+  uncertainty = scale.uncertainty_covering(degrees, span) else fail Refusal.angle_out_of_range
 
   // A count can be past a stop by as much as the window, or further if it's that uncertain.
-  span = scale.span
   leeway = max(span.window, uncertainty + span.at_stop)
   if not (-leeway <= position <= span.travel + leeway) { fail Refusal.angle_out_of_range }
   Ledger.known(position, uncertainty)
@@ -124,11 +155,14 @@ pub fn Bank.update(edit self, currents: [i16], voltages: [i16]) {
   // The uncertainty that the caller reads never shrinks, except at an end stop.
   claim every motor in 0..@size() {
     if (old self).angle(motor) is some(was) and @angle(motor) is some(now) {
-      now.uncertainty >= was.uncertainty
-        or @block_since(old self, motor).step().is_end_stop(@scale.span)
+      now.uncertainty >= was.uncertainty or @block_since(old self, motor).step().is_end_stop()
     }
   } by {
-    @scale.degrees_keep_order((old self).books(motor).uncertainty, @books(motor).uncertainty)
+    @scale.degrees_keep_order(
+      (old self).books(motor).uncertainty,
+      @books(motor).uncertainty,
+      @louvers[motor].span,
+    )
   }
 
   // A stall that's outside the window is an obstruction. It leaves the position as it was counted,
@@ -136,15 +170,15 @@ pub fn Bank.update(edit self, currents: [i16], voltages: [i16]) {
   claim every motor in 0..@size() {
     block = @block_since(old self, motor)
     counted = (old self).books(motor).plus(block.counts)
-    drive = (old self).drive(motor)
-    end = if drive is :opening { @scale.span.travel } else { 0 }
+    (drive, span) = ((old self).drive(motor), block.was.span)
+    end = if drive is :opening { span.travel } else { 0 }
     has_stalled = drive is not :off and block.report.alarm is some(:stall)
-    is_far = counted.standing is :known and (counted.position() - end).abs() > @scale.span.window
+    is_far = counted.standing is :known and (counted.position() - end).abs() > span.window
     if has_stalled and is_far {
       heading = if drive is :opening { End.open } else { :closed }
       @status(motor) is :obstructed
         and @drive(motor) is :off
-        and @books(motor).has_met_obstruction(counted, heading, block.was.started_at, @scale.span)
+        and @books(motor).has_met_obstruction(counted, heading, block.was.started_at, span)
     }
   }
 
@@ -153,7 +187,8 @@ pub fn Bank.update(edit self, currents: [i16], voltages: [i16]) {
     step = @block_since(old self, motor).step()
     counted = step.was.books
     if step.stalled_toward() is some(end) and counted.obstructions[Int(end)] is some(met) {
-      if counted.standing is :known and counted.gap_to(end, @scale.span) >= max(met.least_gap, 1) {
+      if counted.standing is :known
+          and counted.gap_to(end, step.was.span) >= max(met.least_gap, 1) {
         @status(motor) is :obstructed and @books(motor).reference == counted.reference
       }
     }
@@ -285,7 +320,18 @@ pub fn Bank.angle(self, motor: Size) -> Angle? {
   require motor < @size()
 
   count = try @count(motor)
-  Angle { degrees: @scale.degrees(count.position), uncertainty: @scale.degrees(count.uncertainty) }
+  span = @louvers[motor].span
+  Angle {
+    degrees: @scale.degrees(count.position, span),
+    uncertainty: @scale.degrees(count.uncertainty, span),
+  }
+}
+
+// The ripples from its closed stop, which is 0 degrees, to its open one, which is `open_degrees`.
+pub fn Bank.travel(self, motor: Size) -> Size {
+  require motor < @size()
+
+  @louvers[motor].span.travel
 }
 
 // Starts a move, in place of any that's under way. A move to either end renews the reference. Any
@@ -297,8 +343,8 @@ pub fn Bank.move_to(edit self, motor: Size, degrees: F64) fails Refusal {
     == (0.0 <= degrees <= @scale.open_degrees and (old self).books(motor).standing is :known)
   claim if succeeds { @status(motor) is :moving } else { identical(self, old self) }
   claim if succeeds {
-    @scale.ripples(degrees).round().to_int() is some(nearest)
-      and @louvers[motor].is_bound_for(nearest, @scale.span)
+    @scale.ripples(degrees, @louvers[motor].span).round().to_int() is some(nearest)
+      and @louvers[motor].is_bound_for(nearest)
   }
 
   // Only `update` starts a motor, since that has to wait until it's still.
@@ -306,9 +352,9 @@ pub fn Bank.move_to(edit self, motor: Size, degrees: F64) fails Refusal {
 
   if not (0.0 <= degrees <= @scale.open_degrees) { fail :angle_out_of_range }
   if @louvers[motor].ledger.standing is not :known { fail :position_unknown }
-  target = @scale.ripples(degrees).round().to_int() else panic("it's within the travel")
-  span = @scale.span
-  @command(motor, (edit one) => one.move_to(target, span))
+  target = @scale.ripples(degrees, @louvers[motor].span).round().to_int()
+    else panic("it's within the travel")
+  @command(motor, (edit one) => one.move_to(target))
 }
 
 // Drives to the nearer end stop, to renew the reference. If the position is unknown, it drives open
@@ -318,14 +364,13 @@ pub fn Bank.home(edit self, motor: Size) {
   claim same_books(old self, self) and leaves_others_alone(old self, self, motor)
   claim @status(motor) is :moving and @drive(motor) == (old self).drive(motor)
 
-  span = @scale.span
-  @command(motor, (edit one) => one.home(span))
+  @command(motor, (edit one) => one.home())
 }
 
 // Switches the motor off and drops its position, as after the louver has been turned by hand.
 pub fn Bank.forget(edit self, motor: Size) {
   require motor < @size()
-  claim leaves_others_alone(old self, self, motor)
+  claim same_spans(old self, self) and leaves_others_alone(old self, self, motor)
   claim @books(motor).standing is :unknown and @drive(motor) is :off
 
   @command(motor, (edit one) => one.forget())
@@ -340,9 +385,14 @@ pub fn Bank.stop(edit self, motor: Size) {
   @command(motor, (edit one) => one.stop())
 }
 
-// Says that no louver has gained or lost a position, and that no position's count has changed.
+spec fn same_spans(was: Bank, now: Bank) -> Bool {
+  now.louvers.size == was.louvers.size
+    and every motor in 0..now.louvers.size { now.louvers[motor].span == was.louvers[motor].span }
+}
+
+// Says that no louver has gained or lost a position, and that no travel or position has changed.
 spec fn same_books(was: Bank, now: Bank) -> Bool {
-  now.louvers.size == was.louvers.size and every motor in 0..now.louvers.size {
+  same_spans(was, now) and every motor in 0..now.louvers.size {
     before = was.books(motor)
     after = now.books(motor)
     after == before or (before.standing is not :known and after.standing is not :known)

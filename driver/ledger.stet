@@ -6,9 +6,13 @@ pub table End | sign: Int {
   open        | 1
 }
 
-// All in ripples. `at_stop` is the uncertainty that's left just after an end stop, and `window` is
-// the furthest that a stall can be from an end and still be taken for it.
-pub data Span { travel: Size, at_stop: Size, window: Size }
+// One louver's stops, in ripples. They're within `travel_error` of `travel` apart. `at_stop` is how
+// far out a count can be just after an end stop, and `window` is the furthest that a stall can be
+// from an end and still be taken for it.
+pub data Span { travel: Size, travel_error: Size = 0, at_stop: Size, window: Size } where travel > 0
+
+// What an end stop leaves. It covers the travel's error, though that only shows further on.
+pub fn Span.least_uncertainty(self) -> Size { @at_stop + @travel_error }
 
 pub fn Span.position_of(self, end: End) -> Int {
   if end is :open { @travel } else { 0 }
@@ -56,6 +60,11 @@ pub fn Ledger.known(reference: Int, uncertainty: Size) -> Ledger {
   Ledger { standing: :known, reference, uncertainty, drift: uncertainty }
 }
 
+// The books of a louver that has just reached an end stop.
+pub fn Ledger.seated(end: End, span: Span) -> Ledger {
+  Ledger { ..Ledger.known(span.position_of(end), span.least_uncertainty()), drift: span.at_stop }
+}
+
 pub fn Ledger.position(self) -> Int { @reference + @observed + @inferred }
 
 pub fn Ledger.record(edit self, tally: Tally) {
@@ -95,7 +104,7 @@ pub fn Ledger.judge_stall(edit self, heading: End, start: Int, span: Span) -> Ve
       and @reference == end
       and @observed == 0
       and @inferred == 0
-      and @uncertainty == span.at_stop
+      and @uncertainty == span.at_stop + span.travel_error
   }
 
   // Only the second of two stalls, a full travel apart, gives a louver its first position.
@@ -117,7 +126,7 @@ pub fn Ledger.judge_stall(edit self, heading: End, start: Int, span: Span) -> Ve
 
   reference = span.position_of(heading)
   if @standing is not :known and heading is :open {
-    self = Ledger { standing: :provisional, reference, uncertainty: span.at_stop }
+    self = Ledger { standing: :provisional, reference, uncertainty: span.least_uncertainty() }
     return :maybe_open_stop
   }
 
@@ -128,7 +137,7 @@ pub fn Ledger.judge_stall(edit self, heading: End, start: Int, span: Span) -> Ve
   }
 
   @obstructions[Int(heading)] = none
-  self = Ledger { ..Ledger.known(reference, span.at_stop), obstructions: @obstructions }
+  self = Ledger { ..Ledger.seated(heading, span), obstructions: @obstructions }
   :end_stop
 }
 

@@ -38,6 +38,7 @@ pub data Report {
 }
 
 pub type Louver {
+  pub readonly span: Span,
   pub readonly ledger: Ledger,
   pub readonly status: Status = :idle,
   pub readonly end_stops: Size = 0,
@@ -57,8 +58,8 @@ pub type Louver {
   // A motor is only powered while a command is under way.
   claim if @status is :moving { @goal is not :stay } else { @drive is :off and @goal is :stay }
 
-pub fn Louver.new(ledger: Ledger, scale: Scale) -> Louver {
-  Louver { ledger, glide: Glide.new(scale.coast) }
+pub fn Louver.new(span: Span, ledger: Ledger, scale: Scale) -> Louver {
+  Louver { span, ledger, glide: Glide.new(scale.coast) }
 }
 
 // The end that the motor is being driven toward.
@@ -69,13 +70,13 @@ table heading_of(drive: Drive) -> End? {
 }
 
 // A move to either end drives into its stop, which renews the reference.
-pub fn Louver.move_to(edit self, target: Int, span: Span) {
-  claim @ledger == old @ledger and @is_bound_for(target, span)
+pub fn Louver.move_to(edit self, target: Int) {
+  claim @ledger == old @ledger and @is_bound_for(target)
 
   @pursue(
     if target == 0 {
       :seat(:closed)
-    } else if target == span.travel {
+    } else if target == @span.travel {
       :seat(:open)
     } else {
       :reach(target)
@@ -83,21 +84,21 @@ pub fn Louver.move_to(edit self, target: Int, span: Span) {
   )
 }
 
-pub spec fn Louver.is_bound_for(self, target: Int, span: Span) -> Bool {
+pub spec fn Louver.is_bound_for(self, target: Int) -> Bool {
   match @goal {
     :stay => false
-    :reach(position) => position == target and position != 0 and position != span.travel
-    :seat(end) => span.position_of(end) == target
+    :reach(position) => position == target and position != 0 and position != @span.travel
+    :seat(end) => @span.position_of(end) == target
   }
 }
 
 // With no position, this sweeps to the open stop and then to the closed one.
-pub fn Louver.home(edit self, span: Span) {
+pub fn Louver.home(edit self) {
   claim @ledger == old @ledger
     or (old @ledger.standing is not :known and @ledger.standing is not :known)
 
   if @ledger.standing is :known {
-    @pursue(:seat(span.nearer_end(@ledger.position())))
+    @pursue(:seat(@span.nearer_end(@ledger.position())))
   } else if @status is not :moving {
     // The count starts again from 0, so the sweep overruns once it has gone a whole travel.
     @ledger = Ledger.unknown()
@@ -152,7 +153,7 @@ pub fn Louver.standby(self, scale: Scale) -> Standby {
     return Standby { awaits_rest: true, most_blocks: scale.wait_blocks - @waited_blocks }
   }
 
-  driving = Standby { drive: @drive, most_ripples: @room(heading, scale.span) }
+  driving = Standby { drive: @drive, most_ripples: @room(heading) }
   match @goal {
     :reach(_) if @visit is :under_way => driving
     :reach(target) => Standby { ..driving, aim: @aim(heading, target) }
@@ -167,8 +168,8 @@ pub spec fn Louver.is_safe_with(self, standby: Standby, scale: Scale) -> Bool {
   position = @ledger.books().position()
   standby.drive == @drive
     and if heading_of(@drive) is some(heading) {
-      to_end = (scale.span.position_of(heading) - position) * heading.sign
-      standby.most_ripples <= to_end + scale.span.window and match @goal {
+      to_end = (@span.position_of(heading) - position) * heading.sign
+      standby.most_ripples <= to_end + @span.window and match @goal {
         :reach(target) => @visit is :under_way
           or (standby.aim is some(aim)
             and aim.remaining == (target - position) * heading.sign - Int(@is_hunting())
@@ -198,10 +199,10 @@ pub fn Louver.update(edit self, report: Report, scale: Scale) {
 
   if heading_of(@drive) is some(heading) {
     match report.alarm {
-      some(:stall) => @handle_stall(heading, scale.span)
+      some(:stall) => @handle_stall(heading)
       some(:silence) => @halt(:no_ripples)
       // While a motor is held, the model may creep. That's left for the stall to settle.
-      none => if not report.is_held and @room(heading, scale.span) < 0 {
+      none => if not report.is_held and @room(heading) < 0 {
         @ledger = Ledger.unknown()
         @halt(:overran)
       } else {
@@ -218,19 +219,19 @@ pub fn Louver.update(edit self, report: Report, scale: Scale) {
 
 fn Louver.is_waiting(self) -> Bool { @status is :moving and @drive is :off }
 
-fn Louver.handle_stall(edit self, heading: End, span: Span) {
+fn Louver.handle_stall(edit self, heading: End) {
   proved require @status is :moving
 
   spec was = old @ledger
-  spec gap = was.books().gap_to(heading, span)
+  spec gap = was.books().gap_to(heading, old @span)
 
   claim @drive is :off
-  claim if was.standing is :known and (gap > was.uncertainty or gap.abs() > span.window) {
+  claim if was.standing is :known and (gap > was.uncertainty or gap.abs() > @span.window) {
     @status is :obstructed and @ledger.reference == was.reference and @end_stops == old @end_stops
   }
 
   @drive = :off
-  match @ledger.judge_stall(heading, @started_at, span) {
+  match @ledger.judge_stall(heading, @started_at, @span) {
     :obstruction => {
       @blocked_end = heading
       @halt(:obstructed)
@@ -252,8 +253,8 @@ fn Louver.handle_stall(edit self, heading: End, span: Span) {
 }
 
 // How much further it can go without having overrun.
-fn Louver.room(self, heading: End, span: Span) -> Int {
-  span.window + span.gap_to(heading, @ledger.position())
+fn Louver.room(self, heading: End) -> Int {
+  @span.window + @span.gap_to(heading, @ledger.position())
 }
 
 fn Louver.steer(edit self, heading: End, report: Report, scale: Scale) {
@@ -305,10 +306,11 @@ fn Louver.approach(edit self, target: Int, scale: Scale) {
   // Tries against an obstruction add drift. A visit for that waits until it has got past.
   is_retry = @tries.sum() < max_tries
     and distance.abs() > tolerance
-    and @ledger.is_blocked(heading, target, scale.span)
-  if @ledger.drift > scale.most_drift and @visit is not :done and not is_retry {
+    and @ledger.is_blocked(heading, target, @span)
+  most_drift = scale.most_drift(@span, target - @ledger.reference)
+  if @ledger.drift > most_drift and @visit is not :done and not is_retry {
     @visit = :under_way
-    @start(@end_to_visit(scale.span))
+    @start(@end_to_visit())
   } else if distance.abs() <= tolerance {
     @halt(:idle)
   } else if @tries.sum() == max_tries {
@@ -320,9 +322,9 @@ fn Louver.approach(edit self, target: Int, scale: Scale) {
 }
 
 // A louver that's told to back away from an obstruction mustn't be driven into it again.
-fn Louver.end_to_visit(self, span: Span) -> End {
+fn Louver.end_to_visit(self) -> End {
   match @blocked_end {
-    none => span.nearer_end(@ledger.position())
+    none => @span.nearer_end(@ledger.position())
     some(:closed) => :open
     some(:open) => :closed
   }

@@ -4,6 +4,7 @@ part of louver
 
 // A louver as the rules see it.
 pub spec type State {
+  pub readonly span: Span,
   pub readonly books: Books,
   pub readonly status: Status,
   pub readonly drive: Drive,
@@ -18,6 +19,7 @@ pub spec type State {
 
 pub spec fn Louver.state(self) -> State {
   State {
+    span: @span,
     books: @ledger.books(),
     status: @status,
     drive: @drive,
@@ -46,12 +48,13 @@ spec fn State.is_waiting(self) -> Bool { @status is :moving and @drive is :off }
 pub spec data Step { was: State, report: Report, now: State }
 
 pub spec fn Step.keeps_rules(self, scale: Scale) -> Bool {
-  @keeps_books(scale.span)
-    and @heeds_obstruction(scale.span)
-    and @knows_late_stop(scale.span)
+  @now.span == @was.span
+    and @keeps_books()
+    and @heeds_obstruction()
+    and @knows_late_stop()
     and @switches_safely()
     and @marks_start()
-    and @keeps_goal(scale.span)
+    and @keeps_goal()
     and @ends_in_line(scale)
     and @waits_briefly(scale)
 }
@@ -63,29 +66,29 @@ pub spec fn Step.stalled_toward(self) -> End? {
 
 // Says that it stalled near the end that it was heading for. With no position, that has to be the
 // second stall of a sweep.
-pub spec fn Step.is_end_stop(self, span: Span) -> Bool {
+pub spec fn Step.is_end_stop(self) -> Bool {
   books = @was.books
   @stalled_toward() is some(end)
-    and books.is_at_stop(end, span)
+    and books.is_at_stop(end, @was.span)
     and (books.standing is :known or (books.standing is :provisional and end is :closed))
 }
 
-spec fn Step.is_past_window(self, span: Span) -> Bool {
+spec fn Step.is_past_window(self) -> Bool {
   heading_of(@was.drive) is some(end)
-    and (@was.books.position() - span.position_of(end)) * end.sign > span.window
+    and (@was.books.position() - @was.span.position_of(end)) * end.sign > @was.span.window
 }
 
 // An end stop starts the books again, and an overrun drops them. Nothing else touches them but an
 // obstruction.
-pub spec fn Step.keeps_books(self, span: Span) -> Bool {
-  if @is_end_stop(span) and @stalled_toward() is some(end) {
+pub spec fn Step.keeps_books(self) -> Bool {
+  if @is_end_stop() and @stalled_toward() is some(end) {
     seated = Books {
       standing: :known,
-      reference: span.position_of(end),
+      reference: @was.span.position_of(end),
       observed: 0,
       inferred: 0,
-      uncertainty: span.at_stop,
-      drift: span.at_stop,
+      uncertainty: @was.span.at_stop + @was.span.travel_error,
+      drift: @was.span.at_stop,
       obstructions: if end is :open {
         [@was.books.obstructions[0], none]
       } else {
@@ -99,7 +102,7 @@ pub spec fn Step.keeps_books(self, span: Span) -> Bool {
       and if @was.books.standing is :known {
         @now.books == @was.books
           or @stalled_toward() is not none
-          or (@is_past_window(span) and @now.status is :overran and @now.books.standing is :unknown)
+          or (@is_past_window() and @now.status is :overran and @now.books.standing is :unknown)
       } else {
         @now.books.standing is not :known
       }
@@ -107,22 +110,22 @@ pub spec fn Step.keeps_books(self, span: Span) -> Bool {
 }
 
 // Any stall but the stop is an obstruction. It cuts the power, and never renews the reference.
-pub spec fn Step.heeds_obstruction(self, span: Span) -> Bool {
+pub spec fn Step.heeds_obstruction(self) -> Bool {
   if @stalled_toward() is some(end)
       and @was.books.standing is :known
-      and not @was.books.is_at_stop(end, span) {
+      and not @was.books.is_at_stop(end, @was.span) {
     @now.status is :obstructed
       and @now.drive is :off
-      and @now.books.has_met_obstruction(@was.books, end, @was.started_at, span)
+      and @now.books.has_met_obstruction(@was.books, end, @was.started_at, @was.span)
   }
 }
 
 // Nothing can be in the way beyond a stop, so a stall there, within the window, mends the position.
-pub spec fn Step.knows_late_stop(self, span: Span) -> Bool {
+pub spec fn Step.knows_late_stop(self) -> Bool {
   if @stalled_toward() is some(end)
       and @was.books.standing is :known
-      and -span.window <= @was.books.gap_to(end, span) <= 0 {
-    @now.status is not :obstructed and @now.books.gap_to(end, span) == 0
+      and -@was.span.window <= @was.books.gap_to(end, @was.span) <= 0 {
+    @now.status is not :obstructed and @now.books.gap_to(end, @was.span) == 0
   }
 }
 
@@ -147,11 +150,11 @@ pub spec fn Step.marks_start(self) -> Bool {
 
 // A louver never changes where it's going, except to turn back in a sweep. One that's sent to a
 // stop only ends idle by reaching it.
-pub spec fn Step.keeps_goal(self, span: Span) -> Bool {
+pub spec fn Step.keeps_goal(self) -> Bool {
   turns_back = @was.books.standing is not :known and @now.goal == :seat(:closed)
   (if @now.status is :moving { @now.goal == @was.goal or turns_back })
     and (if @was.goal is :seat(end) and @now.status is :idle {
-      @is_end_stop(span) and @stalled_toward() == end
+      @is_end_stop() and @stalled_toward() == end
     })
 }
 
@@ -160,7 +163,8 @@ pub spec fn Step.keeps_goal(self, span: Span) -> Bool {
 pub spec fn Step.ends_in_line(self, scale: Scale) -> Bool {
   (if @was.goal is :reach(target) and @now.status is :idle {
     (@now.books.position() - target).abs() <= 2
-      and (@now.books.drift <= scale.most_drift or @was.visit is :done)
+      and (@now.books.drift <= scale.most_drift(@was.span, target - @was.books.reference)
+        or @was.visit is :done)
   }) and (if @now.visit is :done { @was.visit is :done or @now.end_stops > @was.end_stops })
 }
 
@@ -172,7 +176,7 @@ pub spec fn Step.waits_briefly(self, scale: Scale) -> Bool {
 // The power is cut in the very block in which a louver overruns, or has to coast to its target.
 pub spec fn Step.cuts_in_time(self, scale: Scale) -> Bool {
   if heading_of(@was.drive) is some(heading) and @now.drive is not :off {
-    (@report.is_held or not @is_past_window(scale.span))
+    (@report.is_held or not @is_past_window())
       and if @was.goal is :reach(target) and @was.visit is not :under_way {
         remaining = (target - @was.books.position()) * heading.sign - Int(@was.is_hunting)
         is_short_of(remaining, @was.glide.coast(heading), @report.pace, scale.free_ripples)

@@ -20,8 +20,11 @@ pub data Settings {
   free_speed: F64 = 660.0,
   // The ripple's amplitude at working speed. It has to be at least one count.
   ripple_amps: F64 = 0.02,
-  // From the closed stop, which is 0 degrees, to the open one.
+  // From the closed stop, which is 0 degrees, to the open one. Each louver starts with this nominal
+  // travel, until it's measured or given its own.
   travel: Int = 1800,
+  // How far a louver's own travel may be from that, as a share of it, from 0 to 0.25.
+  travel_tolerance: F64 = 0.05,
   open_degrees: F64 = 90.0,
   // A first guess at how far the motor would coast from `free_speed`. The driver learns the rest.
   coast: F64 = 32.0,
@@ -64,9 +67,10 @@ const least_drift = 12
 const wait_seconds = 4.0
 
 pub data Scale {
-  span: Span,
-  // With more drift than this, a louver visits a stop before it goes to an angle.
-  most_drift: Size,
+  // What each louver starts with, and the range that its own travel has to be in.
+  nominal: Span,
+  shortest_travel: Size,
+  longest_travel: Size,
   levels: Levels,
   open_degrees: F64,
   block_seconds: BlockSeconds,
@@ -79,10 +83,10 @@ pub data Scale {
   // These turn a block's sums into Signals.
   volts_per_sum: F64,
   amps_per_sum: F64,
-} where span.travel > 0 and open_degrees.is_finite() and open_degrees > 0.0
+} where open_degrees.is_finite() and open_degrees > 0.0
 
 pub fn Scale.new(settings: Settings) -> Scale {
-  claim if succeeds { is_as_set(result.span, settings) }
+  claim if succeeds { is_as_set(result.nominal, settings) }
 
   for (name, value) in [
     ("sample_rate", settings.sample_rate),
@@ -108,11 +112,14 @@ pub fn Scale.new(settings: Settings) -> Scale {
   check("coast", settings.coast.is_finite() and settings.coast >= 0.0)
   check("stall_time", settings.stall_time > 0s)
   check("silence_time", settings.silence_time > settings.stall_time)
+  check("travel_tolerance", 0.0 <= settings.travel_tolerance <= 0.25)
 
-  span = span_of(settings)
+  nominal = span_of(settings)
+  leeway = ripples_within(settings.travel_tolerance, nominal.travel)
   Scale {
-    span,
-    most_drift: most_drift_of(span, settings.open_degrees),
+    nominal,
+    shortest_travel: max(nominal.travel - leeway, 2 * nominal.window + 1),
+    longest_travel: min(nominal.travel + leeway, most_ripples),
     levels: Levels.new(ripple, top_speed),
     open_degrees: settings.open_degrees,
     block_seconds,
@@ -145,10 +152,11 @@ fn span_of(settings: Settings) -> Span {
   Span { travel: settings.travel, at_stop, window: settings.end_window }
 }
 
-// A louver has to stay in line, and close enough that it will know a stop when it meets one.
-fn most_drift_of(span: Span, open_degrees: F64) -> Size {
-  allowed = (alignment * F64(span.travel) / open_degrees).to_int_clamped(0, span.window)
-  max(allowed - landing_slack, span.at_stop + least_drift)
+// The most ripples that are within this share of a travel. The product alone can fall just short of
+// a whole number, as 0.145 * 200 does, and would then leave out the edge.
+fn ripples_within(share: F64, travel: Size) -> Size {
+  nearest = (share * F64(travel)).round().to_int(0, travel) else panic("the share is from 0 to 1")
+  if F64(nearest) / F64(travel) <= share { nearest } else { nearest - 1 }
 }
 
 fn check(name: Str, is_valid: Bool) {
@@ -159,23 +167,50 @@ pub inline fn Scale.timing(self) -> Timing {
   Timing { free_ripples: @free_ripples, block_seconds: @block_seconds }
 }
 
-pub fn Scale.degrees(self, ripples: Int) -> F64 { F64(ripples) / F64(@span.travel) * @open_degrees }
+// The span of a louver with its own travel, or none if that isn't allowed.
+pub fn Scale.span_with(self, travel: Int, travel_error: Int) -> Span? {
+  if not (@shortest_travel <= travel <= @longest_travel and 0 <= travel_error <= travel) {
+    return none
+  }
 
-// Fewer ripples never read as more degrees.
-pub proof fn Scale.degrees_keep_order(self, few: Int, many: Int) {
-  claim if 0 <= few <= many <= Int.max_value() { @degrees(few) <= @degrees(many) }
+  Span { ..@nominal, travel, travel_error }
 }
 
-pub fn Scale.ripples(self, degrees: F64) -> F64 { degrees / @open_degrees * F64(@span.travel) }
+// With more drift than this, a louver visits a stop before it goes to an angle that's `distance`
+// from its reference. It has to stay in line, though the travel's error grows with that distance,
+// and close enough that it will know a stop when it meets one.
+pub fn Scale.most_drift(self, span: Span, distance: Int) -> Int {
+  allowed = (alignment * F64(span.travel) / @open_degrees).to_int_clamped(0, span.window)
+  stretch = F64(span.travel_error) * F64(distance).abs() / F64(span.travel)
+  max(
+    allowed - landing_slack - stretch.round().to_int_clamped(0, allowed),
+    span.at_stop + least_drift,
+  )
+}
+
+pub fn Scale.degrees(self, ripples: Int, span: Span) -> F64 {
+  F64(ripples) / F64(span.travel) * @open_degrees
+}
+
+// Fewer ripples never read as more degrees.
+pub proof fn Scale.degrees_keep_order(self, few: Int, many: Int, span: Span) {
+  claim if 0 <= few <= many <= Int.max_value() { @degrees(few, span) <= @degrees(many, span) }
+}
+
+pub fn Scale.ripples(self, degrees: F64, span: Span) -> F64 {
+  degrees / @open_degrees * F64(span.travel)
+}
 
 // The fewest ripples that read as at least `degrees`, and are no more certain than an end stop. A
 // `ceil` would add a ripple to some of the driver's own readings, each time that they were saved.
-pub fn Scale.uncertainty_covering(self, degrees: F64) -> Size? {
-  claim if result is some(ripples) { @degrees(ripples) >= degrees and ripples >= @span.at_stop }
+pub fn Scale.uncertainty_covering(self, degrees: F64, span: Span) -> Size? {
+  claim if result is some(ripples) {
+    @degrees(ripples, span) >= degrees and ripples >= span.at_stop + span.travel_error
+  }
 
-  nearest = try @ripples(degrees).round().to_int(0, most_ripples)
-  for ripples in max(nearest, @span.at_stop)..=most_ripples {
-    if @degrees(ripples) >= degrees { return ripples }
+  nearest = try @ripples(degrees, span).round().to_int(0, most_ripples)
+  for ripples in max(nearest, span.least_uncertainty())..=most_ripples {
+    if @degrees(ripples, span) >= degrees { return ripples }
   }
 
   none

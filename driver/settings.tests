@@ -18,6 +18,10 @@ test refusal {
   Settings { stall_time: 0s }                      => "stall_time"
   Settings { silence_time: 50ms }                  => "silence_time"
   Settings { travel: 0 }                           => "travel"
+  Settings { travel_tolerance: 0.25 }              => none
+  Settings { travel_tolerance: 0.26 }              => "travel_tolerance"
+  Settings { travel_tolerance: -0.01 }             => "travel_tolerance"
+  Settings { travel_tolerance: F64.nan() }         => "travel_tolerance"
   Settings { stop_play: Int.max_value() }          => "stop_play"
   Settings { end_window: 4 }                       => "end_window"
   Settings { stop_play: 28 }                       => none
@@ -30,14 +34,53 @@ test "a stalled motor's sums are one of each signal, and the travel is the open 
   scale = Scale.new(Settings {})
   expect (32.0 * 3000.0 * scale.amps_per_sum).is_near(1.0, 1e-9)
   expect (32.0 * 24_000.0 * scale.volts_per_sum).is_near(1.0, 1e-9)
-  expect scale.degrees(1800) == 90.0 and scale.ripples(45.0) == 900.0
+  expect scale.degrees(1800, scale.nominal) == 90.0 and scale.ripples(45.0, scale.nominal) == 900.0
 }
 
-fn drift_allowed(settings: Settings) -> Int { Scale.new(settings).most_drift }
+fn drift_allowed(settings: Settings) -> Int {
+  scale = Scale.new(settings)
+  scale.most_drift(scale.nominal, settings.travel)
+}
 
 test drift_allowed {
   Settings {}                  => 26
   Settings { end_window: 200 } => 26
   Settings { travel: 18_000 }  => 56
   Settings { travel: 300 }     => 16
+}
+
+fn own_drift_allowed(travel: Int, travel_error: Int, distance: Int) -> Int {
+  scale = Scale.new(Settings {})
+  scale.most_drift(scale.span_with(travel, travel_error) else panic("it's allowed"), distance)
+}
+
+test own_drift_allowed {
+  1710, 0, 900   => 24
+  1800, 6, 0     => 26
+  1800, 6, -900  => 23
+  1800, 6, 1800  => 20
+  1800, 60, 1800 => 16
+}
+
+fn allowed_travels(settings: Settings) -> (Int, Int) {
+  scale = Scale.new(settings)
+  (scale.shortest_travel, scale.longest_travel)
+}
+
+test allowed_travels {
+  Settings {}                                       => (1710, 1890)
+  Settings { travel_tolerance: 0.0 }                => (1800, 1800)
+  Settings { travel_tolerance: 0.15 }               => (1530, 2070)
+  Settings { travel: 1819 }                         => (1729, 1909)
+  Settings { travel: 200, travel_tolerance: 0.145 } => (171, 229)
+  Settings { end_window: 880 }                      => (1761, 1890)
+}
+
+type Permille = Int where 0 <= it <= 250
+
+test "a tolerance takes in its edges, and no more" (permille: Permille, extra: u16) {
+  travel = 200 + each(Int(extra), 200 * Int(extra))
+  leeway = travel * permille / 1000
+  settings = Settings { travel, travel_tolerance: F64(permille) / 1000.0 }
+  expect allowed_travels(settings) == (travel - leeway, travel + leeway)
 }

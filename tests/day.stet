@@ -18,6 +18,8 @@ pub fn steps(first: F64, last: F64, step: F64) -> List<F64> {
   List.filled_by(count, done => first + (last - first) * F64(done + 1) / F64(count))
 }
 
+pub fn true_degrees(motor: Motor) -> F64 { 90.0 * motor.position / motor.physics.travel }
+
 // A random motor opens or closes by 80°, in even steps of 0.25° to 4°.
 pub fn even_day(seed: Int, wear: F64, pause: Size = 0) -> Day {
   var rng = random.new(seed)
@@ -61,7 +63,7 @@ pub fn follow(edit bank: Bank, edit rig: Rig, angles: [F64], pause: Size = 0) ->
 
     day.visits = visits.max() else 0
     for motor in 0..bank.size() {
-      truth = rig.motors[motor].position / 20.0
+      truth = true_degrees(rig.motors[motor])
       day.worst_degrees = max(day.worst_degrees, (truth - angle).abs())
       if not has_arrived(bank, motor, angle, truth) {
         status = bank.status(motor).name
@@ -86,9 +88,13 @@ fn finish(edit bank: Bank, edit rig: Rig, edit visits: [Int]) -> Text? {
     rig.run_block(motor => bank.drive(motor))
     bank.update(rig.currents, rig.voltages)
     for motor, (count, was) in before {
-      truth = rig.motors[motor].position
-      if broken_rule(count, bank.count(motor), truth) is some(rule) { return rule }
-      if 0.0 < was < 1800.0 and not (0.0 < truth < 1800.0) { visits[motor] += 1 }
+      (now, travel) = (rig.motors[motor].position, rig.motors[motor].physics.travel)
+      if 0.0 < was < travel and not (0.0 < now < travel) { visits[motor] += 1 }
+
+      // The driver's travel stands for the true one, so the truth is put in proportion to it.
+      own_travel = F64(bank.travel(motor))
+      truth = now * (own_travel / travel)
+      if broken_rule(count, bank.count(motor), truth, own_travel) is some(rule) { return rule }
     }
   }
 

@@ -45,7 +45,7 @@ test "a sweep that meets no stop gives up after a full travel" {
   var site = new_site(0.0, Physics { travel: 1e9 })
   site.bank.home(0)
   site.settle()
-  expect site.bank.status(0) == :overran and site.true_degrees() < 96.0
+  expect site.bank.status(0) == :overran and site.rig.motors[0].position < 1920.0
 }
 
 test "a louver with a position homes to the nearer stop" {

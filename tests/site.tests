@@ -2,6 +2,7 @@
 
 import louvers { Angle, Bank, Count, Settings, Status }
 import ../simulator { Motor, Physics, Rig }
+import ./day { true_degrees }
 
 // This is more than twice what the slowest sweep takes.
 const most_blocks = 6000
@@ -71,9 +72,13 @@ pub fn Site.count(self, motor: Size = 0) -> Count {
   @bank.count(motor) else panic("the position is unknown")
 }
 
-pub fn Site.degrees(self) -> F64 { F64(@count().position) / 20.0 }
+pub fn Site.angle(self, motor: Size = 0) -> Angle {
+  @bank.angle(motor) else panic("the position is unknown")
+}
 
-pub fn Site.true_degrees(self, motor: Size = 0) -> F64 { @rig.motors[motor].position / 20.0 }
+pub fn Site.degrees(self) -> F64 { @angle().degrees }
+
+pub fn Site.true_degrees(self, motor: Size = 0) -> F64 { true_degrees(@rig.motors[motor]) }
 
 // How many ripples the driver's position is from the truth.
 pub fn Site.error(self, motor: Size = 0) -> F64 {

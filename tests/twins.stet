@@ -1,7 +1,8 @@
 // Gives the driver and its plain version the same samples and commands, and compares every answer.
 
-import louvers { Angle, Bank, Settings, block_size }
+import louvers { Angle, Bank, Saved, Settings, block_size }
 import random
+import /driver/settings { Scale }
 import ../simulator { Motor, Rig }
 import ./plain/bank { PlainBank }
 import ./wander { random_physics }
@@ -26,18 +27,26 @@ const odd_kinds = [
 
 pub data Twins { bank: Bank, plain: PlainBank, settings: Settings }
 
-// `shares` says how far open each louver is. Some start with no position.
+// `shares` says how far open each louver is. Some start with no position, and some with their own
+// travel.
 fn twins_of(settings: Settings, shares: [F64], edit rng: random.Rng) -> Twins {
+  scale = Scale.new(settings)
   saved = shares.map(share => {
     angle = Angle {
       degrees: share * settings.open_degrees,
       uncertainty: 0.01 * settings.open_degrees * rng.float(),
     }
 
-    if rng.chance(0.2) { none } else { some(angle) }
+    (travel, travel_error) = if rng.chance(0.5) {
+      (settings.travel, 0)
+    } else {
+      (rng.between(scale.shortest_travel, scale.longest_travel), rng.below(10))
+    }
+
+    Saved { travel, travel_error, angle: if rng.chance(0.2) { none } else { some(angle) } }
   })
 
-  Twins { bank: Bank.resume(settings, saved), plain: PlainBank.resume(settings, saved), settings }
+  Twins { bank: Bank.restore(settings, saved), plain: PlainBank.restore(settings, saved), settings }
 }
 
 // Now and then gives a louver a command, even if it's in the middle of another.
@@ -89,6 +98,7 @@ fn Twins.difference(self, motor: Size) -> Text? {
   if status != plain_status { return "motor {motor} is {status}, and not {plain_status}" }
   if @bank.drive(motor) != @plain.drive(motor) { return "motor {motor} has another drive" }
   if @bank.count(motor) != @plain.count(motor) { return "motor {motor} has another count" }
+  if @bank.travel(motor) != @plain.travel(motor) { return "motor {motor} has another travel" }
   none
 }
 
@@ -98,7 +108,10 @@ pub fn simulated_difference(seed: Int, motors: Size, blocks: Size) -> Text? {
   settings = kinds[rng.below(kinds.size)]
   shares = List.filled_by(motors, _ => rng.float())
   var twins = twins_of(settings, shares, edit rng)
-  var rig = Rig.new(shares.map(share => any_motor(F64(settings.travel), share, edit rng)))
+  var rig = Rig.new(List.filled_by(motors, motor => {
+    any_motor(F64(twins.bank.travel(motor)), shares[motor], edit rng)
+  }))
+
   for block in 0..blocks {
     for edit motor in rig.motors { disturb(edit motor, edit rng) }
     rig.run_block(motor => twins.bank.drive(motor))

@@ -70,7 +70,7 @@ pub fn wander(seed: Int, wear: F64, moves: Size) -> Outcome {
   outcome
 }
 
-pub fn broken_rule(before: Count?, after: Count?, truth: F64) -> Str? {
+pub fn broken_rule(before: Count?, after: Count?, truth: F64, travel: F64 = 1800.0) -> Str? {
   now = try after
   if now.position != now.reference + now.observed + now.inferred {
     return "the totals don't add up"
@@ -80,7 +80,7 @@ pub fn broken_rule(before: Count?, after: Count?, truth: F64) -> Str? {
     return "it's further out than its uncertainty"
   }
 
-  if is_at_stop(truth) { return none }
+  if is_at_stop(truth, travel) { return none }
   was = before else return "it gained a position away from a stop"
   if now.uncertainty < was.uncertainty { return "its uncertainty shrank away from a stop" }
   if now.reference != was.reference { return "its reference changed away from a stop" }
@@ -97,8 +97,8 @@ const same_place = 8.0
 // travel.
 fn jump(before: Count?, after: Count?, truth_before: F64, truth: F64, most: F64) -> Str? {
   counted = F64((try after).position - (try before).position)
-  if is_at_stop(truth) or counted.is_near(truth - truth_before, most) { return none }
+  if is_at_stop(truth, 1800.0) or counted.is_near(truth - truth_before, most) { return none }
   "its position jumped away from a stop"
 }
 
-fn is_at_stop(truth: F64) -> Bool { truth <= 0.0 or truth >= 1800.0 }
+fn is_at_stop(truth: F64, travel: F64) -> Bool { truth <= 0.0 or truth >= travel }

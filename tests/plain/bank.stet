@@ -1,8 +1,8 @@
 // The driver at its plainest, which runs every step for one louver at a time. The real one has to
 // give exactly these answers, so change a rule here first.
 
-import louvers { Angle, Count, Drive, Refusal, Settings, block_size }
-import /driver/ledger { Ledger }
+import louvers { Angle, Count, Drive, Refusal, Saved, Settings, block_size }
+import /driver/ledger { Ledger, Span }
 import /driver/settings { Scale }
 import ./filter { Filter }
 import ./louver { Louver, Status }
@@ -12,23 +12,32 @@ data Channel { louver: Louver, filter: Filter = Filter.new(), band_center: F64 =
 pub type PlainBank { scale: Scale, channels: List<Channel> }
 
 pub fn PlainBank.resume(settings: Settings, saved: [Angle?]) -> PlainBank {
+  nominal = Saved { travel: settings.travel, travel_error: 0 }
+  PlainBank.restore(settings, saved.map(angle => Saved { ..nominal, angle }))
+}
+
+pub fn PlainBank.restore(settings: Settings, saved: [Saved]) -> PlainBank {
   scale = Scale.new(settings)
-  channels = saved.map(angle => Channel { louver: Louver.new(ledger_of(angle, scale), scale) })
+  channels = saved.map(one => {
+    span = Span { ..scale.nominal, travel: one.travel, travel_error: one.travel_error }
+    Channel { louver: Louver.new(span, ledger_of(one.angle, span, scale), scale) }
+  })
+
   PlainBank { scale, channels }
 }
 
-fn ledger_of(saved: Angle?, scale: Scale) -> Ledger {
+fn ledger_of(saved: Angle?, span: Span, scale: Scale) -> Ledger {
   angle = saved else return Ledger.unknown()
-  position = ripples_in(angle.degrees, scale)
-  shift = (scale.degrees(position) - angle.degrees).abs()
+  position = ripples_in(angle.degrees, span, scale)
+  shift = (scale.degrees(position, span) - angle.degrees).abs()
   degrees = angle.uncertainty + if shift > 1e-9 { shift } else { 0.0 }
-  var uncertainty = max(ripples_in(degrees, scale), scale.span.at_stop)
-  while scale.degrees(uncertainty) < degrees { uncertainty += 1 }
+  var uncertainty = max(ripples_in(degrees, span, scale), span.at_stop + span.travel_error)
+  while scale.degrees(uncertainty, span) < degrees { uncertainty += 1 }
   Ledger.known(position, uncertainty)
 }
 
-fn ripples_in(degrees: F64, scale: Scale) -> Int {
-  scale.ripples(degrees).round().to_int() else panic("the tests' angles are finite")
+fn ripples_in(degrees: F64, span: Span, scale: Scale) -> Int {
+  scale.ripples(degrees, span).round().to_int() else panic("the tests' angles are finite")
 }
 
 pub fn PlainBank.update(edit self, currents: [i16], voltages: [i16]) {
@@ -51,6 +60,8 @@ pub fn PlainBank.drive(self, motor: Size) -> Drive { @channels[motor].louver.dri
 
 pub fn PlainBank.status(self, motor: Size) -> Status { @channels[motor].louver.status }
 
+pub fn PlainBank.travel(self, motor: Size) -> Size { @channels[motor].louver.span.travel }
+
 pub fn PlainBank.count(self, motor: Size) -> Count? {
   books = @channels[motor].louver.ledger
   if books.standing is not :known { return none }
@@ -66,10 +77,11 @@ pub fn PlainBank.count(self, motor: Size) -> Count? {
 pub fn PlainBank.move_to(edit self, motor: Size, degrees: F64) fails Refusal {
   if not (0.0 <= degrees <= @scale.open_degrees) { fail :angle_out_of_range }
   if @count(motor) is none { fail :position_unknown }
-  @channels[motor].louver.move_to(ripples_in(degrees, @scale), @scale.span)
+  edit louver = @channels[motor].louver
+  louver.move_to(ripples_in(degrees, louver.span, @scale))
 }
 
-pub fn PlainBank.home(edit self, motor: Size) { @channels[motor].louver.home(@scale.span) }
+pub fn PlainBank.home(edit self, motor: Size) { @channels[motor].louver.home() }
 
 pub fn PlainBank.forget(edit self, motor: Size) { @channels[motor].louver.forget() }
 

@@ -34,6 +34,7 @@ const max_tries = 8
 const blocks_to_settle = 3
 
 pub type Louver {
+  pub readonly span: Span,
   pub readonly ledger: Ledger,
   pub readonly status: Status = :idle,
   // The end that the motor is being driven toward.
@@ -54,9 +55,9 @@ pub type Louver {
   watch: Watch = Watch.new(),
 }
 
-pub fn Louver.new(ledger: Ledger, scale: Scale) -> Louver {
+pub fn Louver.new(span: Span, ledger: Ledger, scale: Scale) -> Louver {
   model = Model.new(scale.free_ripples, scale.block_seconds)
-  Louver { ledger, counter: Counter.new(model), glide: Glide.new(scale.coast) }
+  Louver { span, ledger, counter: Counter.new(model), glide: Glide.new(scale.coast) }
 }
 
 pub fn Louver.drive(self) -> Drive {
@@ -75,11 +76,11 @@ pub fn Louver.band_center(self, scale: Scale) -> F64 {
 }
 
 // A move to either end drives into its stop, which renews the reference.
-pub fn Louver.move_to(edit self, target: Int, span: Span) {
+pub fn Louver.move_to(edit self, target: Int) {
   @pursue(
     if target == 0 {
       :seat(:closed)
-    } else if target == span.travel {
+    } else if target == @span.travel {
       :seat(:open)
     } else {
       :reach(target)
@@ -88,9 +89,9 @@ pub fn Louver.move_to(edit self, target: Int, span: Span) {
 }
 
 // With no position, this sweeps to the open stop and then to the closed one.
-pub fn Louver.home(edit self, span: Span) {
+pub fn Louver.home(edit self) {
   if @ledger.standing is :known {
-    @pursue(:seat(span.nearer_end(@ledger.position())))
+    @pursue(:seat(@span.nearer_end(@ledger.position())))
   } else if @status is not :moving {
     // The count starts again from 0, so the sweep overruns once it has gone a whole travel.
     @ledger = Ledger.unknown()
@@ -142,9 +143,9 @@ pub fn Louver.update(edit self, reading: Reading, scale: Scale) {
   @zero.follow(signals, @still_blocks == blocks_to_settle, scale.block_seconds)
   if @heading is some(heading) {
     match @watch.check(signals, @counter.apparent.emf, tally.observed != 0, scale) {
-      some(:stall) => @handle_stall(heading, scale.span)
+      some(:stall) => @handle_stall(heading)
       some(:silence) => @halt(:no_ripples)
-      none => if @has_overrun(heading, scale.span) {
+      none => if @has_overrun(heading) {
         @ledger = Ledger.unknown()
         @halt(:overran)
       }
@@ -158,9 +159,9 @@ pub fn Louver.update(edit self, reading: Reading, scale: Scale) {
 
 fn Louver.is_waiting(self) -> Bool { @status is :moving and @heading is none }
 
-fn Louver.handle_stall(edit self, heading: End, span: Span) {
+fn Louver.handle_stall(edit self, heading: End) {
   @heading = none
-  match @ledger.judge_stall(heading, @started_at, span) {
+  match @ledger.judge_stall(heading, @started_at, @span) {
     :obstruction => {
       @blocked_end = heading
       @halt(:obstructed)
@@ -181,9 +182,9 @@ fn Louver.handle_stall(edit self, heading: End, span: Span) {
 }
 
 // While a motor is held, the model may creep. That's left for the stall to settle.
-fn Louver.has_overrun(self, heading: End, span: Span) -> Bool {
+fn Louver.has_overrun(self, heading: End) -> Bool {
   not @watch.is_held()
-    and (@ledger.position() - span.position_of(heading)) * heading.sign > span.window
+    and (@ledger.position() - @span.position_of(heading)) * heading.sign > @span.window
 }
 
 fn Louver.steer(edit self, scale: Scale) {
@@ -224,11 +225,12 @@ fn Louver.approach(edit self, distance: Int, scale: Scale) {
   heading = if distance > 0 { End.open } else { :closed }
 
   // A move that has to get past an obstruction tries that before it visits a stop.
-  is_blocked = @ledger.is_blocked(heading, @ledger.position() + distance, scale.span)
+  is_blocked = @ledger.is_blocked(heading, @ledger.position() + distance, @span)
   is_retry = is_blocked and @tries.sum() < max_tries and distance.abs() > tolerance
-  if @ledger.drift > scale.most_drift and @visit is not :done and not is_retry {
+  most_drift = scale.most_drift(@span, @ledger.position() + distance - @ledger.reference)
+  if @ledger.drift > most_drift and @visit is not :done and not is_retry {
     @visit = :under_way
-    @start(@end_to_visit(scale.span))
+    @start(@end_to_visit())
   } else if distance.abs() <= tolerance {
     @halt(:idle)
   } else if @tries.sum() == max_tries {
@@ -240,9 +242,9 @@ fn Louver.approach(edit self, distance: Int, scale: Scale) {
 }
 
 // A louver that's told to back away from an obstruction mustn't be driven into it again.
-fn Louver.end_to_visit(self, span: Span) -> End {
+fn Louver.end_to_visit(self) -> End {
   match @blocked_end {
-    none => span.nearer_end(@ledger.position())
+    none => @span.nearer_end(@ledger.position())
     some(:closed) => :open
     some(:open) => :closed
   }
