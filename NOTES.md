@@ -42,7 +42,7 @@ Rules 4 and 7 hold whatever a louver's travel is.
 - A measurement whose sweeps disagree, or can't be trusted, still makes all three before it ends as `unmeasured`.
 - `measure` takes the place of a move or a homing that's under way, and cuts the power at once.
 - A louver is only saved while it has no command and reads as still.
-- A saved louver also keeps which end its visits avoid, so that it can back away from an obstruction after a restart.
+- A saved louver also keeps which end its visits avoid, so that it can back away from an obstruction after a restart. And it keeps its winding's resistance, as a first guess, which is refused outside 0.5 to 1.5 times `ohms`.
 - A saved obstruction is refused without an angle, at or past the end that it blocks, further past the other end than an angle may be, or if its least gap is more than its gap. A travel's error is refused if it's negative or more than the travel.
 - A louver whose count is so far past an end that a restart would refuse it is saved with no position.
 - A sample rate is refused if a block would last over 10^9 seconds.

@@ -5,10 +5,12 @@
 
 pub module
 
+import json { Json }
 import ./driver/bridge
 import ./driver/filter { Filters }
-import ./driver/ledger { Books, End, Ledger, Span }
+import ./driver/ledger { Books, Ledger, Span }
 import ./driver/louver { Block, Louver }
+import ./driver/model { Resistance }
 import ./driver/rows { lanes }
 import ./driver/settings as configuration { Scale, is_as_set }
 import ./driver/tracker { Tracker, block_of }
@@ -17,6 +19,8 @@ import ./driver/waker { Standby }
 pub type Settings = configuration.Settings
 pub type BadSetting = configuration.BadSetting
 pub type Drive = bridge.Drive
+pub type End = ledger.End
+pub type Obstruction = ledger.Obstruction
 pub type Status = louver.Status
 
 // The samples of each motor that one call of `update` takes.
@@ -29,10 +33,30 @@ pub data Angle { degrees: F64, uncertainty: F64 }
 // the louver was at `reference`.
 pub data Count { position: Int, reference: Int, observed: Int, inferred: Int, uncertainty: Int }
 
-// What a louver can be started from. Its stops are within `travel_error` ripples of `travel` apart.
-pub data Saved { travel: Int, travel_error: Int = 6, angle: Angle? = none }
+// All that a louver keeps over a restart. For one that was never saved, give just what you know.
+pub data Saved {
+  // In ripples. Its stops are within `travel_error` of `travel` apart.
+  travel: Int,
+  travel_error: Int = 6,
+  angle: Angle? = none,
+  // What it has met on its way to each end, and the end that its visits keep away from.
+  toward_closed: Obstruction? = none,
+  toward_open: Obstruction? = none,
+  blocked_end: End? = none,
+  // The winding's, as a multiple of `ohms`. Without it, a try after a restart can creep so far that
+  // it seems to get past an obstruction.
+  resistance: F64 = 1.0,
+}
 
-pub type Refusal = position_unknown | angle_out_of_range | travel_out_of_range
+Saved is Json { is_saved = true }
+
+pub type Refusal =
+  | position_unknown
+  | angle_out_of_range
+  | travel_out_of_range
+  | impossible_obstruction
+  | resistance_out_of_range
+  | not_at_rest
 
 Refusal is Shown {
   fn text(self) -> Text {
@@ -40,6 +64,9 @@ Refusal is Shown {
       :position_unknown => "the louver's position isn't known until it has been homed"
       :angle_out_of_range => "the angle is outside the louver's travel"
       :travel_out_of_range => "the travel, or its error, is outside what the settings allow"
+      :impossible_obstruction => "the louver can't have met the obstruction that was saved"
+      :resistance_out_of_range => "the resistance isn't from 0.5 to 1.5 times the nominal one"
+      :not_at_rest => "the louver can't be saved until it has come to rest"
     }
   }
 }
@@ -56,7 +83,8 @@ pub fn Bank.new(settings: Settings, motors: Size) -> Bank fails BadSetting {
   claim if succeeds { is_as_set(result.scale.nominal, settings) }
 
   scale = Scale.new(settings)
-  bank_of(scale, List.filled(motors, Louver.new(scale.nominal, Ledger.unknown(), scale)))
+  louvers = List.filled(motors, Louver.new(scale.nominal, Ledger.unknown(), scale))
+  bank_of(scale, louvers, List<Resistance>.filled(motors, 1.0))
 }
 
 // Starts from angles that were saved while the louvers were at rest, or none for one that wasn't.
@@ -77,12 +105,14 @@ pub fn Bank.resume(settings: Settings, saved: [Angle?]) -> Bank fails Refusal | 
   Bank.restore(settings, saved.map(angle => Saved { ..nominal, angle }))
 }
 
-// Starts each louver with its own travel, and its angle if it has one.
+// Starts each louver from what `save` gave for it, or from a travel that you know.
 pub fn Bank.restore(settings: Settings, saved: [Saved]) -> Bank fails Refusal | BadSetting {
   claim if succeeds { is_as_set(result.scale.nominal, settings) }
   claim if succeeds {
     result.size() == saved.size and every motor in 0..saved.size {
       result.travel(motor) == saved[motor].travel
+        and result.books(motor).obstructions
+          == [saved[motor].toward_closed, saved[motor].toward_open]
         and if saved[motor].angle is some(was) {
           result.angle(motor) is some(now) and now.uncertainty >= was.uncertainty
         }
@@ -90,10 +120,12 @@ pub fn Bank.restore(settings: Settings, saved: [Saved]) -> Bank fails Refusal | 
   }
 
   scale = Scale.new(settings)
-  bank_of(scale, saved.map(one => louver_of(one, scale)))
+  louvers = saved.map(one => louver_of(one, scale))
+  bank_of(scale, louvers, saved.map(one => resistance_of(one)))
 }
 
-fn bank_of(scale: Scale, take louvers: List<Louver>) -> Bank {
+fn bank_of(scale: Scale, take louvers: List<Louver>, resistances: [Resistance]) -> Bank {
+  proved require resistances.size == louvers.size
   proved require every one in louvers { one.is_safe_with(Standby {}, scale) }
   claim identical(result.scale, scale) and identical(result.louvers, old louvers)
   claim every motor in 0..result.louvers.size {
@@ -105,7 +137,7 @@ fn bank_of(scale: Scale, take louvers: List<Louver>) -> Bank {
     filters: Filters.new(louvers.size, scale.levels),
     trackers: List.filled_by(
       louvers.size.ceil_div(lanes),
-      row => Tracker.new(louvers.size - row * lanes),
+      row => Tracker.new(resistances[row * lanes..]),
     ),
     louvers,
   }
@@ -113,16 +145,25 @@ fn bank_of(scale: Scale, take louvers: List<Louver>) -> Bank {
 
 fn louver_of(saved: Saved, scale: Scale) -> Louver {
   span = scale.span_with(saved.travel, saved.travel_error) else fail Refusal.travel_out_of_range
-  Louver.new(span, ledger_of(saved.angle, span, scale), scale)
+  Louver.new(span, ledger_of(saved, span, scale), scale, saved.blocked_end)
 }
 
-fn ledger_of(saved: Angle?, span: Span, scale: Scale) -> Ledger {
-  claim if succeeds and saved is some(angle) {
+fn resistance_of(saved: Saved) -> Resistance {
+  Resistance.of(saved.resistance) else fail Refusal.resistance_out_of_range
+}
+
+fn ledger_of(saved: Saved, span: Span, scale: Scale) -> Ledger {
+  claim if succeeds and saved.angle is some(angle) {
     result.standing is :known
       and scale.degrees(result.uncertainty, span) >= angle.uncertainty >= 0.0
   }
 
-  angle = saved else return Ledger.unknown()
+  obstructions = [saved.toward_closed, saved.toward_open]
+  angle = saved.angle else {
+    if obstructions != [none, none] { fail Refusal.impossible_obstruction }
+    return Ledger.unknown()
+  }
+
   if not angle.uncertainty >= 0.0 { fail Refusal.angle_out_of_range }
 
   position =
@@ -132,11 +173,10 @@ fn ledger_of(saved: Angle?, span: Span, scale: Scale) -> Ledger {
   shift = (scale.degrees(position, span) - angle.degrees).abs()
   degrees = if shift > float_noise { angle.uncertainty + shift } else { angle.uncertainty }
   uncertainty = scale.uncertainty_covering(degrees, span) else fail Refusal.angle_out_of_range
-
-  // A count can be past a stop by as much as the window, or further if it's that uncertain.
-  leeway = max(span.window, uncertainty + span.at_stop)
-  if not (-leeway <= position <= span.travel + leeway) { fail Refusal.angle_out_of_range }
-  Ledger.known(position, uncertainty)
+  books = Ledger.known(position, uncertainty, obstructions)
+  if not books.is_within_reach(position, span) { fail Refusal.angle_out_of_range }
+  if not books.has_possible_obstructions(span) { fail Refusal.impossible_obstruction }
+  books
 }
 
 // In degrees. An angle such as 1.35 is on a ripple, though its float may not quite be.
@@ -250,9 +290,9 @@ const samples_per_cache_line = 32
 fn Bank.ledger(self, motor: Size) -> Ledger {
   claim result.books() == @books(motor)
 
-  var ledger = @louvers[motor].ledger
-  ledger.record(@trackers[motor / lanes].tally(motor % lanes))
-  ledger
+  var books = @louvers[motor].ledger
+  books.record(@trackers[motor / lanes].tally(motor % lanes))
+  books
 }
 
 // The same for claims. It's what `count` reports.
@@ -332,6 +372,44 @@ pub fn Bank.travel(self, motor: Size) -> Size {
   require motor < @size()
 
   @louvers[motor].span.travel
+}
+
+// Says that it has no command, and that its motor has stopped coasting or springing back.
+pub fn Bank.is_at_rest(self, motor: Size) -> Bool {
+  require motor < @size()
+
+  @status(motor) is not :moving and not @trackers[motor / lanes].is_active(motor % lanes)
+}
+
+// Returns what `restore` needs to start a louver as it is now. It's refused unless it's at rest.
+pub fn Bank.save(self, motor: Size) -> Saved fails Refusal {
+  require motor < @size()
+  claim succeeds == @is_at_rest(motor)
+  claim if succeeds {
+    result.travel == @travel(motor)
+      and if result.angle is not none {
+        identical(result.angle, @angle(motor))
+          and [result.toward_closed, result.toward_open] == @books(motor).obstructions
+      }
+  }
+
+  if not @is_at_rest(motor) { fail :not_at_rest }
+  (books, span) = (@ledger(motor), @louvers[motor].span)
+  resistance = @trackers[motor / lanes].resistance(motor % lanes)
+  bare = Saved { travel: span.travel, travel_error: span.travel_error, resistance }
+
+  // A count that has run far past an end is wrong, and `restore` would refuse the whole row for it.
+  if not (books.is_within_reach(books.position(), span) and books.has_possible_obstructions(span)) {
+    return bare
+  }
+
+  Saved {
+    ..bare,
+    angle: @angle(motor),
+    toward_closed: books.obstructions[Int(End.closed)],
+    toward_open: books.obstructions[Int(End.open)],
+    blocked_end: @louvers[motor].blocked_end,
+  }
 }
 
 // Starts a move, in place of any that's under way. A move to either end renews the reference. Any

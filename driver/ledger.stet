@@ -50,14 +50,18 @@ pub type Ledger {
   // How far out a sound louver can be, if its motor only changes with the weather.
   pub readonly drift: Size = 0,
   // What it has met on its way to each end, since it last reached that end.
-  obstructions: [Obstruction?; 2] = [none, none],
+  pub readonly obstructions: [Obstruction?; 2] = [none, none],
 }
   claim @standing is :known or @obstructions == [none, none]
 
 pub fn Ledger.unknown() -> Ledger { Ledger {} }
 
-pub fn Ledger.known(reference: Int, uncertainty: Size) -> Ledger {
-  Ledger { standing: :known, reference, uncertainty, drift: uncertainty }
+pub fn Ledger.known(
+  reference: Int,
+  uncertainty: Size,
+  obstructions: [Obstruction?; 2] = [none, none],
+) -> Ledger {
+  Ledger { standing: :known, reference, uncertainty, drift: uncertainty, obstructions }
 }
 
 // The books of a louver that has just reached an end stop.
@@ -66,6 +70,21 @@ pub fn Ledger.seated(end: End, span: Span) -> Ledger {
 }
 
 pub fn Ledger.position(self) -> Int { @reference + @observed + @inferred }
+
+// A count can be past a stop by as much as the window, or further if it's that uncertain.
+pub fn Ledger.is_within_reach(self, position: Int, span: Span) -> Bool {
+  leeway = max(span.window, @uncertainty + span.at_stop)
+  -leeway <= position <= span.travel + leeway
+}
+
+// Says that each obstruction is short of the end that it blocks, and where the louver could be.
+// The reach is the same past either end, so a gap is tested as a position is.
+pub fn Ledger.has_possible_obstructions(self, span: Span) -> Bool {
+  @obstructions.all(obstruction => {
+    met = obstruction else return true
+    0 < met.least_gap <= met.gap and @is_within_reach(met.gap, span)
+  })
+}
 
 pub fn Ledger.record(edit self, tally: Tally) {
   claim @books() == (old self).books().plus(tally.counts())

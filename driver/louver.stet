@@ -50,7 +50,7 @@ pub type Louver {
   // Where it was when its motor was last started.
   started_at: Int = 0,
   // The end that it was heading for when it was obstructed, until a command next ends at a stop.
-  blocked_end: End? = none,
+  pub readonly blocked_end: End? = none,
   // The blocks in a row that it has been moving with its motor off. A new command doesn't reset it.
   waited_blocks: Size = 0,
   glide: Glide,
@@ -58,8 +58,8 @@ pub type Louver {
   // A motor is only powered while a command is under way.
   claim if @status is :moving { @goal is not :stay } else { @drive is :off and @goal is :stay }
 
-pub fn Louver.new(span: Span, ledger: Ledger, scale: Scale) -> Louver {
-  Louver { span, ledger, glide: Glide.new(scale.coast) }
+pub fn Louver.new(span: Span, ledger: Ledger, scale: Scale, blocked_end: End? = none) -> Louver {
+  Louver { span, ledger, blocked_end, glide: Glide.new(scale.coast) }
 }
 
 // The end that the motor is being driven toward.

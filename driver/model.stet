@@ -205,7 +205,7 @@ pub type BlockSeconds = F64 where 0.0 <= it <= 1e9
 
 pub type Model {
   gain: Estimate = unmeasured(gain_constant),
-  resistance: Estimate = unmeasured(resistance_constant),
+  resistance: Estimate,
   start: Start = Start {},
   pulse: Pulse = Pulse.new(),
   // The motors that aren't at rest, and those of them whose start is being measured.
@@ -213,7 +213,16 @@ pub type Model {
   starting: Mask = 0,
 }
 
-pub fn Model.new() -> Model { Model {} }
+// A winding's resistance, as a multiple of the nominal one.
+pub type Resistance = F64 where 0.5 <= it <= 1.5
+
+// A resistance from before a restart is only a guess, since the winding may have warmed or cooled.
+pub fn Model.new(resistance: [Resistance; lanes] = [1.0; lanes]) -> Model {
+  error = row_of(k => resistance_constant.tolerance + (resistance[k] - 1.0).abs())
+  Model { resistance: Estimate { value: row_of(k => resistance[k]), error, calm_error: error } }
+}
+
+pub fn Model.resistance_at(self, k: Lane) -> Resistance { @resistance.value[k] }
 
 // Says that nothing has changed but the gains of the `chosen` lanes.
 pub spec fn Model.differs_only_in_gains(self, chosen: Mask, was: Model) -> Bool {

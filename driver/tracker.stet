@@ -8,7 +8,7 @@ import ./filter { Filters, Readings, fastest_tuning }
 import ./glide { Paces }
 import ./ledger { Tally }
 import ./louver { Block, Louver, Report, State, Step, is_plausible }
-import ./model { Model }
+import ./model { Model, Resistance }
 import ./rows { Lane, Mask, Row, at_least, at_most, has, lanes, lanes_where, row_of, zeros }
 import ./settings { Scale }
 import ./waker { Waker }
@@ -17,7 +17,7 @@ import ./zero { Signals, Zero }
 
 pub type Tracker {
   zero: Zero,
-  model: Model = Model.new(),
+  model: Model,
   counter: Counter = Counter.new(),
   watch: Watch = Watch.new(),
   waker: Waker = Waker.new(),
@@ -31,9 +31,12 @@ pub type Tracker {
   counted: ProofOnly<Counter> = proof_only(Counter.new()),
 }
 
-pub fn Tracker.new(count: Size) -> Tracker {
-  motors = lanes_where(k => k < count)
-  Tracker { zero: Zero.new(motors), motors }
+// Tracks the first `lanes` motors, or all of them if there are fewer.
+pub fn Tracker.new(resistances: [Resistance]) -> Tracker {
+  motors = lanes_where(k => k < resistances.size)
+  var row: [Resistance; lanes] = [1.0; lanes]
+  for k, resistance in resistances.first_items(lanes) { row[k] = resistance }
+  Tracker { zero: Zero.new(motors), model: Model.new(row), motors }
 }
 
 // Takes the block that `filters` has just run, and retunes them. Returns the louvers to wake.
@@ -130,6 +133,11 @@ inline fn Tracker.is_idle(self, signals: Signals) -> Bool {
   ~@settled() | @waker.driven | @waker.awaiting_rest == 0
     and signals.with_current() | signals.with_voltage() == 0
 }
+
+// Says that lane k's motor showed a current or a speed in the latest block.
+pub fn Tracker.is_active(self, k: Lane) -> Bool { has(@model.active, k) }
+
+pub fn Tracker.resistance(self, k: Lane) -> Resistance { @model.resistance_at(k) }
 
 // What lane k's louver has yet to catch up on.
 pub fn Tracker.tally(self, k: Lane) -> Tally { @counter.tally(k) }

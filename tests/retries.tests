@@ -85,6 +85,32 @@ test "no tries move a blocked louver or its angle, whatever its motor and its co
   }
 }
 
+fn restart_after_each_try(seed: Int) {
+  var rng = random.new(seed)
+  var blocked = any_blocked(seed, F64(seed % 3) / 2.0, edit rng) else return
+  first = blocked.site.count()
+  for _ in 0..30 {
+    target = if rng.chance(0.5) { blocked.end } else { blocked.beyond(0.5 + 0.9 * rng.float()) }
+    edit site = blocked.site
+    site.restart()
+    if rng.chance(0.3) { site.bank.home(0) } else { site.bank.move_to(0, target) }
+    site.finish()
+    expect site.bank.status(0) == :obstructed
+      and (site.count().position - first.position).abs() <= 3
+    expect site.error() <= F64(site.count().uncertainty)
+  }
+}
+
+test "nor do tries with a restart after each" (seed: u16) {
+  set_time_limit(120s)
+  restart_after_each_try(seed)
+}
+
+// Its brush bounces as it starts, so that try can't measure the resistance.
+test "a restarted motor whose winding is hot doesn't creep past its obstruction" {
+  restart_after_each_try(17)
+}
+
 test "nor do tries that are held for a long time" (seed: u16) {
   set_time_limit(120s)
   var rng = random.new(seed)

@@ -1,6 +1,7 @@
 // A driver wired to simulated louvers, for the other tests to use.
 
-import louvers { Angle, Bank, Count, Settings, Status }
+import json
+import louvers { Angle, Bank, Count, Saved, Settings, Status }
 import ../simulator { Motor, Physics, Rig }
 import ./day { true_degrees }
 
@@ -62,6 +63,22 @@ pub fn Site.reaches_stop(edit self, end: F64) {
 
   // A strong motor presses a little way into the stop.
   expect @true_degrees().clamp(0.0, 90.0).is_near(end, 0.05) and @degrees().is_near(end, 0.2)
+}
+
+// Waits until every louver is at rest, saves them as text, and starts a new driver from that.
+pub fn Site.restart(edit self, settings: Settings = Settings {}) {
+  while any motor in 0..@bank.size() { not @bank.is_at_rest(motor) } { @run(1) }
+  before = @reports()
+  text = json.encode(List.filled_by(@bank.size(), motor => @bank.save(motor)))
+  @bank = Bank.restore(settings, json.decode<List<Saved>>(text))
+  expect @reports() == before
+}
+
+fn Site.reports(self) -> List<(Size, Angle?, Saved)> {
+  List.filled_by(
+    @bank.size(),
+    motor => (@bank.travel(motor), @bank.angle(motor), @bank.save(motor)),
+  )
 }
 
 pub fn Site.is_settled(self, motor: Size) -> Bool {

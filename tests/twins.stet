@@ -1,6 +1,6 @@
 // Gives the driver and its plain version the same samples and commands, and compares every answer.
 
-import louvers { Angle, Bank, Saved, Settings, block_size }
+import louvers { Angle, Bank, Obstruction, Saved, Settings, block_size }
 import random
 import /driver/settings { Scale }
 import ../simulator { Motor, Rig }
@@ -27,8 +27,8 @@ const odd_kinds = [
 
 pub data Twins { bank: Bank, plain: PlainBank, settings: Settings }
 
-// `shares` says how far open each louver is. Some start with no position, and some with their own
-// travel.
+// `shares` says how far open each louver is. Some start with no position, some with their own
+// travel, and some with an obstruction.
 fn twins_of(settings: Settings, shares: [F64], edit rng: random.Rng) -> Twins {
   scale = Scale.new(settings)
   saved = shares.map(share => {
@@ -43,7 +43,11 @@ fn twins_of(settings: Settings, shares: [F64], edit rng: random.Rng) -> Twins {
       (rng.between(scale.shortest_travel, scale.longest_travel), rng.below(10))
     }
 
-    Saved { travel, travel_error, angle: if rng.chance(0.2) { none } else { some(angle) } }
+    bare = Saved { travel, travel_error, resistance: 0.5 + rng.float() }
+    if rng.chance(0.2) { return bare }
+    if rng.chance(0.7) { return Saved { ..bare, angle } }
+    met = Obstruction { gap: rng.between(1, travel), least_gap: 1 }
+    Saved { ..bare, angle, toward_closed: met, blocked_end: :closed }
   })
 
   Twins { bank: Bank.restore(settings, saved), plain: PlainBank.restore(settings, saved), settings }

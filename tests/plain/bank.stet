@@ -20,20 +20,20 @@ pub fn PlainBank.restore(settings: Settings, saved: [Saved]) -> PlainBank {
   scale = Scale.new(settings)
   channels = saved.map(one => {
     span = Span { ..scale.nominal, travel: one.travel, travel_error: one.travel_error }
-    Channel { louver: Louver.new(span, ledger_of(one.angle, span, scale), scale) }
+    Channel { louver: Louver.new(span, ledger_of(one, span, scale), one, scale) }
   })
 
   PlainBank { scale, channels }
 }
 
-fn ledger_of(saved: Angle?, span: Span, scale: Scale) -> Ledger {
-  angle = saved else return Ledger.unknown()
+fn ledger_of(saved: Saved, span: Span, scale: Scale) -> Ledger {
+  angle = saved.angle else return Ledger.unknown()
   position = ripples_in(angle.degrees, span, scale)
   shift = (scale.degrees(position, span) - angle.degrees).abs()
   degrees = angle.uncertainty + if shift > 1e-9 { shift } else { 0.0 }
   var uncertainty = max(ripples_in(degrees, span, scale), span.at_stop + span.travel_error)
   while scale.degrees(uncertainty, span) < degrees { uncertainty += 1 }
-  Ledger.known(position, uncertainty)
+  Ledger.known(position, uncertainty, [saved.toward_closed, saved.toward_open])
 }
 
 fn ripples_in(degrees: F64, span: Span, scale: Scale) -> Int {

@@ -1,5 +1,6 @@
 // Runs one louver: counts each block into its ledger, and decides what its bridge does next.
 
+import louvers { Saved }
 import /driver/bridge { Drive, block_size }
 import ./counter { Counter, slowest_heard }
 import ./filter { Reading, fastest_tuning }
@@ -55,9 +56,15 @@ pub type Louver {
   watch: Watch = Watch.new(),
 }
 
-pub fn Louver.new(span: Span, ledger: Ledger, scale: Scale) -> Louver {
-  model = Model.new(scale.free_ripples, scale.block_seconds)
-  Louver { span, ledger, counter: Counter.new(model), glide: Glide.new(scale.coast) }
+pub fn Louver.new(span: Span, ledger: Ledger, saved: Saved, scale: Scale) -> Louver {
+  model = Model.new(scale.free_ripples, scale.block_seconds, saved.resistance)
+  Louver {
+    span,
+    ledger,
+    blocked_end: saved.blocked_end,
+    counter: Counter.new(model),
+    glide: Glide.new(scale.coast),
+  }
 }
 
 pub fn Louver.drive(self) -> Drive {

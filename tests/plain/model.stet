@@ -113,7 +113,7 @@ pub type Model {
   free_ripples: F64,
   block_seconds: F64,
   gain: Estimate = nominal_gain,
-  resistance: Estimate = nominal_resistance,
+  resistance: Estimate,
   start: Start = Start {},
   pulse: Pulse = Pulse.new(),
   pub readonly phase: Phase = :at_rest,
@@ -121,8 +121,10 @@ pub type Model {
 
 pub type Phase = at_rest | starting | turning
 
-pub fn Model.new(free_ripples: F64, block_seconds: F64) -> Model {
-  Model { free_ripples, block_seconds }
+pub fn Model.new(free_ripples: F64, block_seconds: F64, saved_resistance: F64) -> Model {
+  error = nominal_resistance.tolerance + (saved_resistance - 1.0).abs()
+  resistance = Estimate { ..nominal_resistance, value: saved_resistance, error, calm_error: error }
+  Model { free_ripples, block_seconds, resistance }
 }
 
 pub fn Model.advance(edit self, signals: Signals, is_driven: Bool) -> Motion {
