@@ -9,7 +9,7 @@ import json { Json }
 import ./driver/bridge
 import ./driver/filter { Filters }
 import ./driver/ledger { Books, Ledger, Span }
-import ./driver/louver { Block, Louver }
+import ./driver/louver { Block, Louver, State }
 import ./driver/model { Resistance }
 import ./driver/rows { lanes }
 import ./driver/settings as configuration { Scale, is_as_set }
@@ -57,6 +57,7 @@ pub type Refusal =
   | impossible_obstruction
   | resistance_out_of_range
   | not_at_rest
+  | obstruction_remembered
 
 Refusal is Shown {
   fn text(self) -> Text {
@@ -67,6 +68,7 @@ Refusal is Shown {
       :impossible_obstruction => "the louver can't have met the obstruction that was saved"
       :resistance_out_of_range => "the resistance isn't from 0.5 to 1.5 times the nominal one"
       :not_at_rest => "the louver can't be saved until it has come to rest"
+      :obstruction_remembered => "the louver can't be measured while it remembers an obstruction"
     }
   }
 }
@@ -299,7 +301,13 @@ fn Bank.ledger(self, motor: Size) -> Ledger {
 spec fn Bank.books(self, motor: Int) -> Books {
   require 0 <= motor < @louvers.size
 
-  @trackers[motor / lanes].state(motor % lanes, @louvers[motor]).books
+  @state(motor).books
+}
+
+spec fn Bank.state(self, motor: Int) -> State {
+  require 0 <= motor < @louvers.size
+
+  @trackers[motor / lanes].state(motor % lanes, @louvers[motor])
 }
 
 // What the update that made this Bank from `was` did to a louver.
@@ -436,13 +444,45 @@ pub fn Bank.move_to(edit self, motor: Size, degrees: F64) fails Refusal {
 }
 
 // Drives to the nearer end stop, to renew the reference. If the position is unknown, it drives open
-// and then closed, and only accepts the two stalls as stops if they're a full travel apart.
+// and then closed, and only accepts the two stalls as stops if they're a full travel apart. A
+// louver that's being measured carries on.
 pub fn Bank.home(edit self, motor: Size) {
   require motor < @size()
   claim same_books(old self, self) and leaves_others_alone(old self, self, motor)
   claim @status(motor) is :moving and @drive(motor) == (old self).drive(motor)
+  claim if (old @louvers)[motor].survey is not none {
+    identical(@state(motor), (old self).state(motor))
+  }
 
   @command(motor, (edit one) => one.home())
+}
+
+// Drops the position, drives open, closed, open and closed, and counts the three sweeps between
+// those stalls. If they agree on a travel that's allowed, the louver takes it, and ends idle at the
+// closed stop. Otherwise it ends in a fault, with no position and the travel that it had.
+pub fn Bank.measure(edit self, motor: Size) fails Refusal {
+  require motor < @size()
+  claim same_spans(old self, self) and leaves_others_alone(old self, self, motor)
+  claim succeeds == ((old self).books(motor).obstructions == [none, none])
+  claim if succeeds {
+    @status(motor) is :moving
+      and @books(motor).standing is :unknown
+      and @louvers[motor].survey is not none
+  } else {
+    identical(self, old self)
+  }
+
+  // A measurement that's under way carries on, and only `update` starts a motor.
+  claim if (old @louvers)[motor].survey is not none {
+    identical(@state(motor), (old self).state(motor))
+  }
+
+  claim @drive(motor) is :off or @drive(motor) == (old self).drive(motor)
+
+  // The obstruction could be taken for the stop, and would be forgotten with the position.
+  if @louvers[motor].ledger.remembers_obstruction() { fail :obstruction_remembered }
+  scale = @scale
+  @command(motor, (edit one) => one.measure(scale))
 }
 
 // Switches the motor off and drops its position, as after the louver has been turned by hand.

@@ -54,7 +54,7 @@ pub type Ledger {
 }
   claim @standing is :known or @obstructions == [none, none]
 
-pub fn Ledger.unknown() -> Ledger { Ledger {} }
+pub fn Ledger.unknown(reference: Int = 0) -> Ledger { Ledger { reference } }
 
 pub fn Ledger.known(
   reference: Int,
@@ -85,6 +85,8 @@ pub fn Ledger.has_possible_obstructions(self, span: Span) -> Bool {
     0 < met.least_gap <= met.gap and @is_within_reach(met.gap, span)
   })
 }
+
+pub fn Ledger.remembers_obstruction(self) -> Bool { @obstructions != [none, none] }
 
 pub fn Ledger.record(edit self, tally: Tally) {
   claim @books() == (old self).books().plus(tally.counts())

@@ -6,6 +6,7 @@ import ./bridge { Drive, block_size }
 import ./glide { Glide, Pace, is_short_of }
 import ./ledger { Books, Counts, End, Ledger, Span, Tally }
 import ./settings { Scale }
+import ./survey { Survey, Sweep }
 import ./waker { Aim, Standby }
 import ./watch { Alarm }
 
@@ -15,7 +16,16 @@ import ./watch { Alarm }
 //   overran     It ran past an end without stalling, as with a broken shaft. Its position is lost.
 //   off_target  It couldn't be brought to rest close enough to its angle.
 //   not_still   It couldn't be started, since it never read as still. Its position is kept.
-pub type Status = idle | moving | obstructed | no_ripples | overran | off_target | not_still
+//   unmeasured  Its sweeps gave no travel that's allowed and can be trusted. It has no position.
+pub type Status =
+  | idle
+  | moving
+  | obstructed
+  | no_ripples
+  | overran
+  | off_target
+  | not_still
+  | unmeasured
 
 type Goal = stay | reach(Int) | seat(End)
 
@@ -32,6 +42,7 @@ const max_tries = 8
 pub data Report {
   pace: Pace,
   alarm: Alarm?,
+  forward_emf: F64,
   is_held: Bool,
   is_open_circuit: Bool,
   is_settled: Bool,
@@ -54,9 +65,20 @@ pub type Louver {
   // The blocks in a row that it has been moving with its motor off. A new command doesn't reset it.
   waited_blocks: Size = 0,
   glide: Glide,
+  // While it's being measured, its goal is the stop that it's sweeping to.
+  pub readonly survey: Survey? = none,
 }
   // A motor is only powered while a command is under way.
   claim if @status is :moving { @goal is not :stay } else { @drive is :off and @goal is :stay }
+
+  // A louver that's being measured has no position. It goes open, closed, open and closed.
+  claim if @survey is some(survey) {
+    heading = if survey.stalls % 2 == 0 { End.open } else { :closed }
+    @ledger.standing is :unknown
+      and survey.stalls <= 3
+      and @goal == :seat(heading)
+      and (@drive is :off or @drive.sign == heading.sign)
+  }
 
 pub fn Louver.new(span: Span, ledger: Ledger, scale: Scale, blocked_end: End? = none) -> Louver {
   Louver { span, ledger, blocked_end, glide: Glide.new(scale.coast) }
@@ -71,6 +93,7 @@ table heading_of(drive: Drive) -> End? {
 
 // A move to either end drives into its stop, which renews the reference.
 pub fn Louver.move_to(edit self, target: Int) {
+  proved require @ledger.standing is :known
   claim @ledger == old @ledger and @is_bound_for(target)
 
   @pursue(
@@ -104,6 +127,24 @@ pub fn Louver.home(edit self) {
     @ledger = Ledger.unknown()
     @pursue(:seat(:open))
   }
+}
+
+// Drops the position, and starts to sweep between the stops, unless it's doing that already.
+pub fn Louver.measure(edit self, scale: Scale) {
+  if @survey is not none { return }
+
+  // If it's being driven, a stall before it could turn round would be taken for the first stop.
+  @drive = :off
+  @glide.abandon_coast()
+  @pursue(:seat(:open))
+  @sweep_to(:open, Survey.new(), scale)
+}
+
+// The count starts the longest travel short of the end, so that the usual rule finds an overrun.
+fn Louver.sweep_to(edit self, end: End, survey: Survey, scale: Scale) {
+  @ledger = Ledger.unknown(@span.position_of(end) - end.sign * scale.longest_travel)
+  @goal = :seat(end)
+  @survey = survey
 }
 
 pub fn Louver.forget(edit self) {
@@ -140,6 +181,7 @@ fn Louver.halt(edit self, status: Status) {
   @drive = :off
   @goal = :stay
   @visit = :not_yet
+  @survey = none
   @waited_blocks = 0
   @status = status
 }
@@ -199,7 +241,10 @@ pub fn Louver.update(edit self, report: Report, scale: Scale) {
 
   if heading_of(@drive) is some(heading) {
     match report.alarm {
-      some(:stall) => @handle_stall(heading)
+      some(:stall) => match @survey {
+        none => @handle_stall(heading)
+        some(survey) => @end_sweep(heading, survey, report, scale)
+      }
       some(:silence) => @halt(:no_ripples)
       // While a motor is held, the model may creep. That's left for the stall to settle.
       none => if not report.is_held and @room(heading) < 0 {
@@ -220,7 +265,7 @@ pub fn Louver.update(edit self, report: Report, scale: Scale) {
 fn Louver.is_waiting(self) -> Bool { @status is :moving and @drive is :off }
 
 fn Louver.handle_stall(edit self, heading: End) {
-  proved require @status is :moving
+  proved require @status is :moving and @survey is none
 
   spec was = old @ledger
   spec gap = was.books().gap_to(heading, old @span)
@@ -248,6 +293,29 @@ fn Louver.handle_stall(edit self, heading: End) {
         @blocked_end = none
         @halt(:idle)
       }
+    }
+  }
+}
+
+fn Louver.end_sweep(edit self, heading: End, take survey: Survey, report: Report, scale: Scale) {
+  // A motor that's held has no back-EMF. What it seems to have is the model's error, by which the
+  // count has crept all through the stall.
+  blocks_held = scale.stall_seconds / scale.block_seconds
+  creep = (report.forward_emf * scale.free_ripples * blocks_held).round().to_int()
+    else panic("a block's signals are finite and bounded")
+  count = (@ledger.position() - @ledger.reference) * heading.sign - creep
+
+  @drive = :off
+  match survey.add(Sweep { count, drift: @ledger.drift }, scale) {
+    :go_on => @sweep_to(if heading is :open { :closed } else { :open }, survey, scale)
+    :too_short => @halt(:obstructed)
+    :inconclusive => @halt(:unmeasured)
+    :measured(span) => {
+      @halt(:idle)
+      @span = span
+      @ledger = Ledger.seated(:closed, span)
+      @end_stops += 1
+      @blocked_end = none
     }
   }
 }

@@ -10,6 +10,7 @@ pub spec type State {
   pub readonly drive: Drive,
   pub readonly end_stops: Int,
   pub readonly started_at: Int,
+  pub readonly survey: Survey?,
   goal: Goal,
   visit: Visit,
   waited_blocks: Int,
@@ -25,6 +26,7 @@ pub spec fn Louver.state(self) -> State {
     drive: @drive,
     end_stops: @end_stops,
     started_at: @started_at,
+    survey: @survey,
     goal: @goal,
     visit: @visit,
     waited_blocks: @waited_blocks,

@@ -71,6 +71,7 @@ pub data Scale {
   nominal: Span,
   shortest_travel: Size,
   longest_travel: Size,
+  stop_play: Size,
   levels: Levels,
   open_degrees: F64,
   block_seconds: BlockSeconds,
@@ -120,6 +121,7 @@ pub fn Scale.new(settings: Settings) -> Scale {
     nominal,
     shortest_travel: max(nominal.travel - leeway, 2 * nominal.window + 1),
     longest_travel: min(nominal.travel + leeway, most_ripples),
+    stop_play: settings.stop_play,
     levels: Levels.new(ripple, top_speed),
     open_degrees: settings.open_degrees,
     block_seconds,

@@ -195,6 +195,7 @@ inline fn Tracker.report(self, k: Lane, scale: Scale) -> Report {
   Report {
     pace: @paces.at(k),
     alarm: @watch.alarm(k, scale),
+    forward_emf: @watch.forward_emf[k],
     is_held: @watch.is_held(k),
     is_open_circuit: @watch.is_open_circuit(k),
     is_settled: has(@settled(), k),

@@ -12,6 +12,8 @@ pub type Watch {
   // In seconds.
   held: Row = zeros,
   silent: Row = zeros,
+  // The latest back-EMF, in the direction that the motor is driven.
+  pub readonly forward_emf: Row = zeros,
   // The motors that have had their voltage, and those that have drawn a current.
   powered: Mask = 0,
   conducting: Mask = 0,
@@ -67,6 +69,7 @@ pub inline fn Watch.check(
   unheard = driven & ~heard
   for k in 0..lanes {
     forward_emf = if signals.volts[k] < 0.0 { -emf[k] } else { emf[k] }
+    @forward_emf[k] = forward_emf
 
     // A hot winding that hasn't been measured seems to leave a share of the voltage as back-EMF, so
     // a high supply raises the limit.

@@ -7,14 +7,15 @@ import random
 import ../simulator { Rig }
 import ./twins { Spell, any_motor, any_spell, disturb, kinds }
 
-type Command = forget | stop | home | move_to(F64)
+type Command = forget | stop | home | measure | move_to(F64)
 
 // An angle is a share of the travel.
 fn any_command(edit rng: random.Rng) -> Command {
-  match rng.below(12) {
+  match rng.below(13) {
     0 => :forget
     1 | 2 => :stop
     3 => :home
+    4 => :measure
     else => :move_to(0.4 + 0.1 * rng.float())
   }
 }
@@ -23,13 +24,14 @@ fn Bank.obey(edit self, motor: Size, command: Command, open_degrees: F64) {
   match command {
     :forget => @forget(motor)
     :stop => @stop(motor)
+    :measure => @measure(motor) catch :obstruction_remembered {}
     :move_to(share) if @angle(motor) is not none => @move_to(motor, share * open_degrees)
     :home | :move_to(_) => @home(motor)
   }
 }
 
-fn Bank.reports(self, motor: Size) -> (Status, Drive, Count?) {
-  (@status(motor), @drive(motor), @count(motor))
+fn Bank.reports(self, motor: Size) -> (Status, Drive, Count?, Size) {
+  (@status(motor), @drive(motor), @count(motor), @travel(motor))
 }
 
 // Up to three rows, which reach into a second group of filters.

@@ -20,9 +20,15 @@ test "a hundred tries with a restart after each end at the same obstruction" {
   }
 
   site.restart()
+  saved = site.bank.save(0)
+  expect site.bank.measure(0) fails Refusal.obstruction_remembered
+  site.run(20)
+  expect site.bank.save(0) == saved and site.bank.status(0) == :idle
+
   site.rig.motors[0].clear_obstruction()
   site.reaches_stop(end)
   expect site.bank.travel(0) == 1800
+  expect site.measure() == :idle and site.is_measured_well()
 }
 
 test "a restarted louver backs away from an obstruction, and doesn't visit the stop behind it" {

@@ -5,7 +5,7 @@ import louvers { Angle, Bank, Count, Saved, Settings, Status }
 import ../simulator { Motor, Physics, Rig }
 import ./day { true_degrees }
 
-// This is more than twice what the slowest sweep takes.
+// This is more than twice what the slowest sweep takes, and just under 20 seconds.
 const most_blocks = 6000
 
 pub data Site { bank: Bank, rig: Rig }
@@ -63,6 +63,21 @@ pub fn Site.reaches_stop(edit self, end: F64) {
 
   // A strong motor presses a little way into the stop.
   expect @true_degrees().clamp(0.0, 90.0).is_near(end, 0.05) and @degrees().is_near(end, 0.2)
+}
+
+// Says that it's at the closed stop, with a travel that's within 6 ripples of the true one.
+pub fn Site.is_measured_well(self, motor: Size = 0) -> Bool {
+  @bank.status(motor) is :idle
+    and @true_degrees(motor) <= 0.05
+    and @angle(motor).degrees.is_near(0.0, 0.2)
+    and @rig.motors[motor].physics.travel.is_near(F64(@bank.travel(motor)), 6.0)
+}
+
+// Tells the first louver to measure itself, and returns how that ends.
+pub fn Site.measure(edit self) -> Status {
+  @bank.measure(0)
+  @finish()
+  @bank.status(0)
 }
 
 // Waits until every louver is at rest, saves them as text, and starts a new driver from that.

@@ -56,8 +56,12 @@ fn twins_of(settings: Settings, shares: [F64], edit rng: random.Rng) -> Twins {
 // Now and then gives a louver a command, even if it's in the middle of another.
 fn Twins.command(edit self, motor: Size, edit rng: random.Rng) {
   if not rng.chance(if @bank.status(motor) is :moving { 0.004 } else { 0.05 }) { return }
-  kind = rng.below(20)
-  if kind == 0 {
+  kind = rng.below(22)
+  if kind >= 20 {
+    // If only one of them refuses, their answers will differ.
+    @bank.measure(motor) catch _ {}
+    @plain.measure(motor) catch _ {}
+  } else if kind == 0 {
     @bank.forget(motor)
     @plain.forget(motor)
   } else if kind <= 2 {

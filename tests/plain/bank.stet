@@ -83,6 +83,12 @@ pub fn PlainBank.move_to(edit self, motor: Size, degrees: F64) fails Refusal {
 
 pub fn PlainBank.home(edit self, motor: Size) { @channels[motor].louver.home() }
 
+pub fn PlainBank.measure(edit self, motor: Size) fails Refusal {
+  edit louver = @channels[motor].louver
+  if louver.ledger.obstructions.any(met => met is not none) { fail :obstruction_remembered }
+  louver.measure()
+}
+
 pub fn PlainBank.forget(edit self, motor: Size) { @channels[motor].louver.forget() }
 
 pub fn PlainBank.stop(edit self, motor: Size) { @channels[motor].louver.stop() }

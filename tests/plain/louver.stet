@@ -17,7 +17,16 @@ import ./zero { Zero }
 //   overran     It ran past an end without stalling, as with a broken shaft. Its position is lost.
 //   off_target  It couldn't be brought to rest close enough to its angle.
 //   not_still   It couldn't be started, since it never read as still. Its position is kept.
-pub type Status = idle | moving | obstructed | no_ripples | overran | off_target | not_still
+//   unmeasured  Its sweeps gave no travel that's allowed and can be trusted. It has no position.
+pub type Status =
+  | idle
+  | moving
+  | obstructed
+  | no_ripples
+  | overran
+  | off_target
+  | not_still
+  | unmeasured
 
 type Goal = stay | reach(Int) | seat(End)
 
@@ -33,6 +42,8 @@ const max_tries = 8
 // A motor is only started once it has been still for this many blocks, so that it's never reversed
 // while it turns, and so that each start can be measured.
 const blocks_to_settle = 3
+
+data Leg { count: Int, drift: Int }
 
 pub type Louver {
   pub readonly span: Span,
@@ -50,6 +61,8 @@ pub type Louver {
   still_blocks: Int = 0,
   // The blocks in a row that it has been moving with its motor off. A new command doesn't reset it.
   waited_blocks: Size = 0,
+  // While it's being measured, what was counted on the way to each stall so far.
+  legs: List<Leg>? = none,
   zero: Zero = Zero.new(),
   counter: Counter,
   glide: Glide,
@@ -106,6 +119,15 @@ pub fn Louver.home(edit self) {
   }
 }
 
+pub fn Louver.measure(edit self) {
+  if @legs is not none { return }
+  @ledger = Ledger.unknown()
+  @glide.abandon_coast()
+  @heading = none
+  @pursue(:seat(:open))
+  @legs = List<Leg>()
+}
+
 pub fn Louver.forget(edit self) {
   @ledger = Ledger.unknown()
   @glide.abandon_coast()
@@ -130,6 +152,7 @@ fn Louver.halt(edit self, status: Status) {
   @heading = none
   @goal = :stay
   @visit = :not_yet
+  @legs = none
   @waited_blocks = 0
   @status = status
 }
@@ -150,9 +173,10 @@ pub fn Louver.update(edit self, reading: Reading, scale: Scale) {
   @zero.follow(signals, @still_blocks == blocks_to_settle, scale.block_seconds)
   if @heading is some(heading) {
     match @watch.check(signals, @counter.apparent.emf, tally.observed != 0, scale) {
+      some(:stall) if @legs is not none => @end_leg(heading, signals, scale)
       some(:stall) => @handle_stall(heading)
       some(:silence) => @halt(:no_ripples)
-      none => if @has_overrun(heading) {
+      none => if @has_overrun(heading, scale) {
         @ledger = Ledger.unknown()
         @halt(:overran)
       }
@@ -188,10 +212,45 @@ fn Louver.handle_stall(edit self, heading: End) {
   }
 }
 
+fn Louver.end_leg(edit self, heading: End, signals: Signals, scale: Scale) {
+  emf = if signals.volts < 0.0 { -@counter.apparent.emf } else { @counter.apparent.emf }
+  creep = (emf * scale.free_ripples * (scale.stall_seconds / scale.block_seconds)).round()
+  count = @ledger.position() * heading.sign - (creep.to_int() else panic("it's bounded"))
+  legs = (@legs else panic("it's being measured")) + [Leg { count, drift: @ledger.drift }]
+  @heading = none
+  @ledger = Ledger.unknown()
+  if legs.size > 1 and count < scale.shortest_travel {
+    @halt(:obstructed)
+  } else if legs.size < 4 {
+    @goal = :seat(if legs.size == 2 { :open } else { :closed })
+    @legs = legs
+  } else if measured_span(legs[1..], scale) is some(span) {
+    @span = span
+    @ledger = Ledger.seated(:closed, span)
+    @blocked_end = none
+    @halt(:idle)
+  } else {
+    @halt(:unmeasured)
+  }
+}
+
+fn measured_span(sweeps: [Leg], scale: Scale) -> Span? {
+  if sweeps.any(one => sweeps.any(other => one.count - other.count > 8)) { return none }
+  travel = try sweeps.sum(sweep => sweep.count).mul_div(1, 3, :half_even)
+  spread = try sweeps.map(sweep => (sweep.count - travel).abs()).max()
+  drift = try sweeps.map(sweep => sweep.drift).max()
+  scale.span_with(travel, spread + drift + 2 * scale.stop_play)
+}
+
 // While a motor is held, the model may creep. That's left for the stall to settle.
-fn Louver.has_overrun(self, heading: End) -> Bool {
-  not @watch.is_held()
-    and (@ledger.position() - @span.position_of(heading)) * heading.sign > @span.window
+fn Louver.has_overrun(self, heading: End, scale: Scale) -> Bool {
+  beyond = if @legs is none {
+    (@ledger.position() - @span.position_of(heading)) * heading.sign
+  } else {
+    @ledger.position() * heading.sign - scale.longest_travel
+  }
+
+  not @watch.is_held() and beyond > @span.window
 }
 
 fn Louver.steer(edit self, scale: Scale) {

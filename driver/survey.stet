@@ -1,0 +1,44 @@
+// Works out a louver's travel from three sweeps between its stops.
+
+import ./ledger { Span }
+import ./settings { Scale }
+
+// The ripples from one stall to the next, and how far that count may have drifted.
+pub data Sweep { count: Int, drift: Size }
+
+const sweeps_needed = 3
+
+// In ripples. Sweeps that differ by more weren't all between the same two stops.
+const agreement = 8
+
+// A measurement that's under way. Its first stall only marks where the first sweep starts.
+pub type Survey {
+  pub readonly stalls: Size = 0,
+  pub readonly sweeps: [Sweep; sweeps_needed] = [Sweep { count: 0, drift: 0 }; sweeps_needed],
+}
+
+pub type Finding = go_on | too_short | inconclusive | measured(Span)
+
+pub fn Survey.new() -> Survey { Survey {} }
+
+// Takes what was counted on the way to the latest stall.
+pub fn Survey.add(edit self, sweep: Sweep, scale: Scale) -> Finding {
+  @stalls += 1
+  if @stalls == 1 { return :go_on }
+  if sweep.count < scale.shortest_travel { return :too_short }
+  @sweeps[@stalls - 2] = sweep
+  if @stalls <= sweeps_needed { return :go_on }
+  if span_from(@sweeps, scale) is some(span) { :measured(span) } else { :inconclusive }
+}
+
+fn span_from(sweeps: [Sweep; sweeps_needed], scale: Scale) -> Span? {
+  [a, b, c] = sweeps
+  (least, most) = (min(a.count, min(b.count, c.count)), max(a.count, max(b.count, c.count)))
+  if most - least > agreement { return none }
+
+  // This is the mean, to the nearest ripple. Any of the sweeps may be the true one, and each end of
+  // it may have been anywhere in its stop's play.
+  travel = (a.count + b.count + c.count + 1) / sweeps_needed
+  drift = max(a.drift, max(b.drift, c.drift))
+  scale.span_with(travel, max(most - travel, travel - least) + drift + 2 * scale.stop_play)
+}

@@ -1,0 +1,186 @@
+// Louvers that measure their own travel.
+
+import louvers { Bank, Refusal, Settings, Status }
+import ../simulator { Motor, Physics, Rig }
+import ./day { follow, steps }
+import ./site { Site, site_at }
+
+const blocks_a_second = 312
+
+fn new_site(travel: F64, settings: Settings = Settings {}) -> Site {
+  Site { bank: Bank.new(settings, 1), rig: Rig.new([Motor.new(Physics { travel }, 900.0, 1)]) }
+}
+
+fn measured_site() -> Site {
+  var site = new_site(1850.0)
+  expect site.measure() == :idle and site.is_measured_well()
+  site
+}
+
+fn Site.has_failed(self) -> Bool {
+  @bank.angle(0) is none and @bank.drive(0) is :off and @bank.travel(0) == 1800
+}
+
+fn Site.homes(edit self) {
+  @bank.home(0)
+  @finish()
+  expect @is_measured_well()
+}
+
+test "a louver that can't be homed is measured, and then goes by its own travel" {
+  (travel, fault) = each((1850.0, Status.obstructed), (1730.0, :obstructed), (1870.0, :overran))
+  var site = new_site(travel)
+  site.bank.home(0)
+  site.settle()
+  expect site.bank.status(0) == fault and site.has_failed()
+
+  expect site.measure() == :idle and site.is_measured_well()
+  measured = site.bank.travel(0)
+  site.reaches(45.0)
+  expect site.true_degrees().is_near(site.degrees(), site.angle().uncertainty)
+  site.reaches_stop(90.0)
+  site.bank.forget(0)
+  site.homes()
+  expect site.bank.travel(0) == measured
+}
+
+test "a row of 48 louvers is measured at once, and then follows the sun" {
+  set_time_limit(300s)
+  row = List.filled_by(48, n => Motor.new(Physics { travel: F64(1730 + 3 * n) }, 900.0, n))
+  var site = Site { bank: Bank.new(Settings {}, 48), rig: Rig.new(row) }
+  for motor in 0..48 { site.bank.measure(motor) }
+  site.settle()
+  for motor in 0..48 { expect site.is_measured_well(motor) }
+
+  day = follow(edit site.bank, edit site.rig, steps(0.0, 80.0, 0.5))
+  expect day.broken_rule is none and day.visits <= 10
+}
+
+test "a travel that isn't allowed ends in a fault, until the tolerance is widened" {
+  (travel, fault) = each((1600.0, Status.obstructed), (1920.0, :unmeasured), (2000.0, :overran))
+  var site = new_site(travel)
+  expect site.measure() == fault and site.has_failed()
+
+  site = new_site(travel, Settings { travel_tolerance: 0.15 })
+  expect site.measure() == :idle and site.is_measured_well()
+}
+
+test "a sweep overruns just past the window beyond the longest travel, whatever its own travel" {
+  var site = measured_site()
+  measured = site.bank.travel(0)
+  site.rig.motors[0].physics.travel = 1e9
+  expect site.measure() == :overran and site.rig.motors[0].position.is_near(1952.0, 4.0)
+  expect site.bank.angle(0) is none and site.bank.travel(0) == measured
+}
+
+// Runs until the motor has been switched off for that many stalls.
+fn Site.run_to_stall(edit self, stalls: Size) {
+  for _ in 0..stalls {
+    while @bank.drive(0) is :off { @run(1) }
+    while @bank.drive(0) is not :off { @run(1) }
+  }
+}
+
+test "something that's in the way of one sweep spoils the measurement" {
+  var site = new_site(1850.0)
+  site.rig.motors[0].obstruct(1810.0)
+  site.bank.measure(0)
+  site.run_to_stall(1)
+  site.rig.motors[0].clear_obstruction()
+  site.finish()
+  expect site.bank.status(0) == :unmeasured and site.has_failed()
+  expect site.measure() == :idle and site.is_measured_well()
+}
+
+test "something that's too thin to spoil it is covered by the uncertainty" {
+  stall = each(0..4)
+  var site = new_site(1850.0)
+  site.bank.measure(0)
+  site.run_to_stall(stall)
+  site.run(100)
+  site.rig.motors[0].obstruct(if stall % 2 == 0 { 1843.0 } else { 7.0 })
+  site.run_to_stall(1)
+  site.rig.motors[0].clear_obstruction()
+  site.settle()
+  expect site.bank.status(0) == :idle and (site.bank.travel(0) - 1850).abs() <= 6
+  expect follow(edit site.bank, edit site.rig, [88.0, 3.0]).broken_rule is none
+}
+
+test "a sweep that's far too short ends the measurement at once" {
+  var site = new_site(1850.0)
+  site.rig.motors[0].obstruct(600.0)
+  site.bank.measure(0)
+  site.run_to_stall(2)
+  expect site.bank.status(0) == :obstructed and site.has_failed()
+}
+
+test "a broken wire ends a measurement as it does a move" {
+  var site = new_site(1850.0)
+  site.bank.measure(0)
+  site.run(5 * blocks_a_second)
+  site.rig.motors[0].is_connected = false
+  site.finish()
+  expect site.bank.status(0) == :no_ripples and site.has_failed()
+}
+
+test "a measurement that's given up leaves no position, and the travel as it was" {
+  var site = measured_site()
+  measured = site.bank.travel(0)
+  site.bank.measure(0)
+  site.run(5 * blocks_a_second)
+  expect site.bank.status(0) == :moving and site.bank.angle(0) is none
+  expect site.bank.move_to(0, 45.0) fails Refusal.position_unknown
+
+  if each(true, false) { site.bank.stop(0) } else { site.bank.forget(0) }
+  site.settle()
+  expect site.bank.status(0) == :idle and site.bank.angle(0) is none
+  site.homes()
+  expect site.bank.travel(0) == measured
+}
+
+test "a louver that's told to measure or to home carries on measuring" {
+  is_homing = each(false, true)
+  var site = measured_site()
+  site.rig.motors[0].physics.travel = 1820.0
+  site.bank.measure(0)
+  for _ in 0..20 {
+    site.run(blocks_a_second)
+    if site.bank.status(0) is not :moving { break }
+    if is_homing { site.bank.home(0) } else { site.bank.measure(0) }
+  }
+
+  expect site.is_measured_well()
+}
+
+test "a measurement can take the place of a move, even as that's about to stall" {
+  end = each(0.0, 90.0)
+  var site = site_at(if end == 0.0 { 1.0 } else { 89.0 })
+  site.bank.move_to(0, end)
+  var ahead = copy site
+  ahead.run(each(1, 20))
+  while ahead.bank.status(0) is :moving {
+    site.run(1)
+    ahead.run(1)
+  }
+
+  expect site.measure() == :idle and site.is_measured_well()
+}
+
+test "a louver that has been told to forget an obstruction can be measured" {
+  var site = site_at(45.0)
+  site.rig.motors[0].obstruct(600.0)
+  expect site.send_to(0.0) == :obstructed
+  site.rig.motors[0].clear_obstruction()
+  site.reaches_stop(90.0)
+  expect site.bank.measure(0) fails Refusal.obstruction_remembered
+  site.bank.forget(0)
+  expect site.measure() == :idle and site.is_measured_well()
+}
+
+test "a measured louver is the same after a thousand restarts" {
+  var site = measured_site()
+  site.reaches(60.0)
+  for _ in 0..1000 { site.restart() }
+  expect site.true_degrees().is_near(site.degrees(), site.angle().uncertainty)
+  site.reaches_stop(90.0)
+}
