@@ -39,6 +39,7 @@ Rules 4 and 7 hold whatever a louver's travel is.
 - A saved angle is rounded to the nearest ripple. Its uncertainty grows by as much as that moved it, is rounded up, and is never less than an end stop leaves. A negative one is refused. So is an angle that's more than `end_window` past an end, unless its uncertainty reaches back to the stop.
 - A measured travel is the mean of the three sweeps, to the nearest ripple. What the count crept while the motor was held is left out of each.
 - Its error is taken to be the most that any sweep may have drifted, plus the furthest that any is from the mean, plus twice `stop_play`.
+- A sweep can't be trusted if it adds more uncertainty than a tenth of its count.
 - A measurement whose sweeps disagree, or can't be trusted, still makes all three before it ends as `unmeasured`.
 - `measure` takes the place of a move or a homing that's under way, and cuts the power at once.
 - A louver is only saved while it has no command and reads as still.

@@ -297,7 +297,7 @@ fn Louver.handle_stall(edit self, heading: End) {
   }
 }
 
-fn Louver.end_sweep(edit self, heading: End, take survey: Survey, report: Report, scale: Scale) {
+fn Louver.end_sweep(edit self, heading: End, so_far: Survey, report: Report, scale: Scale) {
   // A motor that's held has no back-EMF. What it seems to have is the model's error, by which the
   // count has crept all through the stall.
   blocks_held = scale.stall_seconds / scale.block_seconds
@@ -306,7 +306,9 @@ fn Louver.end_sweep(edit self, heading: End, take survey: Survey, report: Report
   count = (@ledger.position() - @ledger.reference) * heading.sign - creep
 
   @drive = :off
-  match survey.add(Sweep { count, drift: @ledger.drift }, scale) {
+  sweep = Sweep { count, uncertainty: @ledger.uncertainty, drift: @ledger.drift }
+  var survey = so_far
+  match survey.add(sweep, scale) {
     :go_on => @sweep_to(if heading is :open { :closed } else { :open }, survey, scale)
     :too_short => @halt(:obstructed)
     :inconclusive => @halt(:unmeasured)

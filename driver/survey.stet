@@ -3,8 +3,8 @@
 import ./ledger { Span }
 import ./settings { Scale }
 
-// The ripples from one stall to the next, and how far that count may have drifted.
-pub data Sweep { count: Int, drift: Size }
+// The ripples from one stall to the next, and the uncertainty and drift that they added.
+pub data Sweep { count: Int = 0, uncertainty: Size = 0, drift: Size = 0 }
 
 const sweeps_needed = 3
 
@@ -14,7 +14,7 @@ const agreement = 8
 // A measurement that's under way. Its first stall only marks where the first sweep starts.
 pub type Survey {
   pub readonly stalls: Size = 0,
-  pub readonly sweeps: [Sweep; sweeps_needed] = [Sweep { count: 0, drift: 0 }; sweeps_needed],
+  pub readonly sweeps: [Sweep; sweeps_needed] = [Sweep {}; sweeps_needed],
 }
 
 pub type Finding = go_on | too_short | inconclusive | measured(Span)
@@ -34,7 +34,7 @@ pub fn Survey.add(edit self, sweep: Sweep, scale: Scale) -> Finding {
 fn span_from(sweeps: [Sweep; sweeps_needed], scale: Scale) -> Span? {
   [a, b, c] = sweeps
   (least, most) = (min(a.count, min(b.count, c.count)), max(a.count, max(b.count, c.count)))
-  if most - least > agreement { return none }
+  if most - least > agreement or not sweeps.all(sweep => sweep.is_trusted()) { return none }
 
   // This is the mean, to the nearest ripple. Any of the sweeps may be the true one, and each end of
   // it may have been anywhere in its stop's play.
@@ -42,3 +42,7 @@ fn span_from(sweeps: [Sweep; sweeps_needed], scale: Scale) -> Span? {
   drift = max(a.drift, max(b.drift, c.drift))
   scale.span_with(travel, max(most - travel, travel - least) + drift + 2 * scale.stop_play)
 }
+
+// A worn motor can miscount every sweep alike. It gains this much uncertainty if its ripples are
+// uneven for a quarter of the way.
+fn Sweep.is_trusted(self) -> Bool { @uncertainty <= @count / 10 }

@@ -22,3 +22,16 @@ test finding {
   [1892, 1889, 1890] => "1890 ± 5"
   [1891, 1891, 1890] => "inconclusive"
 }
+
+test "no sweep may be uncertain by more than a tenth of its count" {
+  (doubtful, uncertainty) = (each(0..4), each(180, 181))
+  scale = Scale.new(Settings {})
+  var survey = Survey.new(), found = Finding.go_on
+  for stall in 0..4 {
+    sweep = Sweep { count: 1800, uncertainty: if stall == doubtful { uncertainty } else { 0 } }
+    found = survey.add(sweep, scale)
+  }
+
+  // The way to the first stall isn't a sweep.
+  expect (found is :measured(_)) == (uncertainty == 180 or doubtful == 0)
+}

@@ -43,7 +43,7 @@ const max_tries = 8
 // while it turns, and so that each start can be measured.
 const blocks_to_settle = 3
 
-data Leg { count: Int, drift: Int }
+data Leg { count: Int, uncertainty: Int, drift: Int }
 
 pub type Louver {
   pub readonly span: Span,
@@ -216,7 +216,8 @@ fn Louver.end_leg(edit self, heading: End, signals: Signals, scale: Scale) {
   emf = if signals.volts < 0.0 { -@counter.apparent.emf } else { @counter.apparent.emf }
   creep = (emf * scale.free_ripples * (scale.stall_seconds / scale.block_seconds)).round()
   count = @ledger.position() * heading.sign - (creep.to_int() else panic("it's bounded"))
-  legs = (@legs else panic("it's being measured")) + [Leg { count, drift: @ledger.drift }]
+  leg = Leg { count, uncertainty: @ledger.uncertainty, drift: @ledger.drift }
+  legs = (@legs else panic("it's being measured")) + [leg]
   @heading = none
   @ledger = Ledger.unknown()
   if legs.size > 1 and count < scale.shortest_travel {
@@ -236,6 +237,7 @@ fn Louver.end_leg(edit self, heading: End, signals: Signals, scale: Scale) {
 
 fn measured_span(sweeps: [Leg], scale: Scale) -> Span? {
   if sweeps.any(one => sweeps.any(other => one.count - other.count > 8)) { return none }
+  if sweeps.any(sweep => 10 * sweep.uncertainty > sweep.count) { return none }
   travel = try sweeps.sum(sweep => sweep.count).mul_div(1, 3, :half_even)
   spread = try sweeps.map(sweep => (sweep.count - travel).abs()).max()
   drift = try sweeps.map(sweep => sweep.drift).max()
