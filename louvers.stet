@@ -80,6 +80,9 @@ pub type Bank { scale: Scale, filters: Filters, trackers: List<Tracker>, louvers
     @trackers[motor / lanes].watches(motor % lanes, @louvers[motor], @scale)
   }
 
+  // However a louver came by its travel, it's one that the settings allow.
+  claim every one in @louvers { @scale.allows(one.span) }
+
 // Starts with no positions, so each louver has to be homed.
 pub fn Bank.new(settings: Settings, motors: Size) -> Bank fails BadSetting {
   claim if succeeds { is_as_set(result.scale.nominal, settings) }
@@ -128,7 +131,10 @@ pub fn Bank.restore(settings: Settings, saved: [Saved]) -> Bank fails Refusal | 
 
 fn bank_of(scale: Scale, take louvers: List<Louver>, resistances: [Resistance]) -> Bank {
   proved require resistances.size == louvers.size
-  proved require every one in louvers { one.is_safe_with(Standby {}, scale) }
+  proved require every one in louvers {
+    one.is_safe_with(Standby {}, scale) and scale.allows(one.span)
+  }
+
   claim identical(result.scale, scale) and identical(result.louvers, old louvers)
   claim every motor in 0..result.louvers.size {
     result.books(motor) == result.louvers[motor].ledger.books()
@@ -245,6 +251,17 @@ pub fn Bank.update(edit self, currents: [i16], voltages: [i16]) {
     }
   }
 
+  // A travel only changes as a measurement ends, idle at the closed stop. Until then, and after any
+  // other end to it, the louver has no position.
+  claim every motor in 0..@size() {
+    if (old @louvers)[motor].survey is not none and @status(motor) is :idle {
+      @books(motor).standing is :known and @books(motor).position() == 0
+    } else {
+      @travel(motor) == (old self).travel(motor)
+        and if (old @louvers)[motor].survey is not none { @books(motor).standing is not :known }
+    }
+  }
+
   claim never allocates
 
   @filters.run(currents, voltages)
@@ -264,7 +281,9 @@ simd fn Bank.track(edit self, currents: [i16], voltages: [i16]) {
       (r, k) = (motor / lanes, motor % lanes)
       (before, after) = ((old @louvers)[motor], @louvers[motor])
       block = block_of(k, (old @trackers)[r], before, @trackers[r], after, @scale)
-      @trackers[r].watches(k, after, @scale) and block.keeps_rules(@scale)
+      @trackers[r].watches(k, after, @scale)
+        and block.keeps_rules(@scale)
+        and @scale.allows(after.span)
     }
 
     prefetch(currents, row)

@@ -71,13 +71,12 @@ pub type Louver {
   // A motor is only powered while a command is under way.
   claim if @status is :moving { @goal is not :stay } else { @drive is :off and @goal is :stay }
 
-  // A louver that's being measured has no position. It goes open, closed, open and closed.
+  // A louver that's being measured has no position, and is only driven the way of its sweep.
   claim if @survey is some(survey) {
-    heading = if survey.stalls % 2 == 0 { End.open } else { :closed }
     @ledger.standing is :unknown
       and survey.stalls <= 3
-      and @goal == :seat(heading)
-      and (@drive is :off or @drive.sign == heading.sign)
+      and @goal == :seat(survey.heading())
+      and (@drive is :off or heading_of(@drive) == survey.heading())
   }
 
 pub fn Louver.new(span: Span, ledger: Ledger, scale: Scale, blocked_end: End? = none) -> Louver {
@@ -137,11 +136,14 @@ pub fn Louver.measure(edit self, scale: Scale) {
   @drive = :off
   @glide.abandon_coast()
   @pursue(:seat(:open))
-  @sweep_to(:open, Survey.new(), scale)
+  @sweep_to(Survey.new(), scale)
 }
 
 // The count starts the longest travel short of the end, so that the usual rule finds an overrun.
-fn Louver.sweep_to(edit self, end: End, survey: Survey, scale: Scale) {
+fn Louver.sweep_to(edit self, survey: Survey, scale: Scale) {
+  proved require @status is :moving and @drive is :off and survey.stalls <= 3
+
+  end = survey.heading()
   @ledger = Ledger.unknown(@span.position_of(end) - end.sign * scale.longest_travel)
   @goal = :seat(end)
   @survey = survey
@@ -160,7 +162,7 @@ pub fn Louver.stop(edit self) {
 }
 
 fn Louver.pursue(edit self, goal: Goal) {
-  proved require goal is not :stay
+  proved require goal is not :stay and @survey is none
   claim @waited_blocks == old @waited_blocks
   claim if @visit is :done { old @visit is :done and goal == old @goal }
 
@@ -298,6 +300,8 @@ fn Louver.handle_stall(edit self, heading: End) {
 }
 
 fn Louver.end_sweep(edit self, heading: End, so_far: Survey, report: Report, scale: Scale) {
+  proved require @survey == so_far
+
   // A motor that's held has no back-EMF. What it seems to have is the model's error, by which the
   // count has crept all through the stall.
   blocks_held = scale.stall_seconds / scale.block_seconds
@@ -309,7 +313,7 @@ fn Louver.end_sweep(edit self, heading: End, so_far: Survey, report: Report, sca
   sweep = Sweep { count, uncertainty: @ledger.uncertainty, drift: @ledger.drift }
   var survey = so_far
   match survey.add(sweep, scale) {
-    :go_on => @sweep_to(if heading is :open { :closed } else { :open }, survey, scale)
+    :go_on => @sweep_to(survey, scale)
     :too_short => @halt(:obstructed)
     :inconclusive => @halt(:unmeasured)
     :measured(span) => {
@@ -368,7 +372,7 @@ fn Louver.is_hunting(self) -> Bool {
 }
 
 fn Louver.approach(edit self, target: Int, scale: Scale) {
-  proved require @status is :moving
+  proved require @status is :moving and @survey is none
 
   distance = target - @ledger.position()
   heading = if distance > 0 { End.open } else { :closed }
@@ -401,7 +405,7 @@ fn Louver.end_to_visit(self) -> End {
 }
 
 fn Louver.start(edit self, heading: End) {
-  proved require @status is :moving
+  proved require @status is :moving and (@survey is none or @goal == :seat(heading))
 
   @started_at = @ledger.position()
   @drive = if heading is :open { :opening } else { :closing }

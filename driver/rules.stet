@@ -50,7 +50,7 @@ spec fn State.is_waiting(self) -> Bool { @status is :moving and @drive is :off }
 pub spec data Step { was: State, report: Report, now: State }
 
 pub spec fn Step.keeps_rules(self, scale: Scale) -> Bool {
-  @now.span == @was.span
+  @keeps_travel(scale)
     and @keeps_books()
     and @heeds_obstruction()
     and @knows_late_stop()
@@ -80,17 +80,36 @@ spec fn Step.is_past_window(self) -> Bool {
     and (@was.books.position() - @was.span.position_of(end)) * end.sign > @was.span.window
 }
 
-// An end stop starts the books again, and an overrun drops them. Nothing else touches them but an
-// obstruction.
+// Says that a measurement has just succeeded, which it can only do at its fourth stall.
+pub spec fn Step.is_measured(self) -> Bool {
+  @was.survey is some(survey)
+    and survey.stalls == 3
+    and @stalled_toward() is some(:closed)
+    and @now.status is :idle
+}
+
+// Only a measurement that succeeds changes a travel, and only a command starts one. It goes on for
+// as long as the louver is moving, and counts each stall once.
+pub spec fn Step.keeps_travel(self, scale: Scale) -> Bool {
+  (if @is_measured() { scale.allows(@now.span) } else { @now.span == @was.span })
+    and match @now.survey {
+      none => @was.survey is none or @now.status is not :moving
+      some(now) => @was.survey is some(was)
+        and if @stalled_toward() is none { now == was } else { now.stalls == was.stalls + 1 }
+    }
+}
+
+// An end stop or a measurement starts the books again, and an overrun drops them. Nothing else
+// touches them but an obstruction.
 pub spec fn Step.keeps_books(self) -> Bool {
-  if @is_end_stop() and @stalled_toward() is some(end) {
+  if (@is_end_stop() or @is_measured()) and @stalled_toward() is some(end) {
     seated = Books {
       standing: :known,
-      reference: @was.span.position_of(end),
+      reference: @now.span.position_of(end),
       observed: 0,
       inferred: 0,
-      uncertainty: @was.span.at_stop + @was.span.travel_error,
-      drift: @was.span.at_stop,
+      uncertainty: @now.span.at_stop + @now.span.travel_error,
+      drift: @now.span.at_stop,
       obstructions: if end is :open {
         [@was.books.obstructions[0], none]
       } else {
@@ -153,10 +172,11 @@ pub spec fn Step.marks_start(self) -> Bool {
 // A louver never changes where it's going, except to turn back in a sweep. One that's sent to a
 // stop only ends idle by reaching it.
 pub spec fn Step.keeps_goal(self) -> Bool {
-  turns_back = @was.books.standing is not :known and @now.goal == :seat(:closed)
+  turns_back = @was.books.standing is not :known
+    and (@now.goal == :seat(:closed) or (@was.survey is not none and @now.goal == :seat(:open)))
   (if @now.status is :moving { @now.goal == @was.goal or turns_back })
     and (if @was.goal is :seat(end) and @now.status is :idle {
-      @is_end_stop() and @stalled_toward() == end
+      (@is_end_stop() or @is_measured()) and @stalled_toward() == end
     })
 }
 
@@ -165,8 +185,8 @@ pub spec fn Step.keeps_goal(self) -> Bool {
 pub spec fn Step.ends_in_line(self, scale: Scale) -> Bool {
   (if @was.goal is :reach(target) and @now.status is :idle {
     (@now.books.position() - target).abs() <= 2
-      and (@now.books.drift <= scale.most_drift(@was.span, target - @was.books.reference)
-        or @was.visit is :done)
+      and Int.of(target - @was.books.reference) is some(distance)
+      and (@now.books.drift <= scale.most_drift(@was.span, distance) or @was.visit is :done)
   }) and (if @now.visit is :done { @was.visit is :done or @now.end_stops > @was.end_stops })
 }
 

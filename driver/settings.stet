@@ -87,7 +87,11 @@ pub data Scale {
 } where open_degrees.is_finite() and open_degrees > 0.0
 
 pub fn Scale.new(settings: Settings) -> Scale {
-  claim if succeeds { is_as_set(result.nominal, settings) }
+  claim if succeeds {
+    is_as_set(result.nominal, settings) and result.allows(result.nominal)
+  }
+
+  claim if succeeds { result.shortest_travel > 2 * settings.end_window }
 
   for (name, value) in [
     ("sample_rate", settings.sample_rate),
@@ -167,6 +171,13 @@ fn check(name: Str, is_valid: Bool) {
 
 pub inline fn Scale.timing(self) -> Timing {
   Timing { free_ripples: @free_ripples, block_seconds: @block_seconds }
+}
+
+// Says that a louver's travel is in range, and that it judges its stops as the settings say.
+pub spec fn Scale.allows(self, span: Span) -> Bool {
+  @shortest_travel <= span.travel <= @longest_travel
+    and span.window == @nominal.window
+    and span.at_stop == @nominal.at_stop
 }
 
 // The span of a louver with its own travel, or none if that isn't allowed.

@@ -1,6 +1,6 @@
 // Works out a louver's travel from three sweeps between its stops.
 
-import ./ledger { Span }
+import ./ledger { End, Span }
 import ./settings { Scale }
 
 // The ripples from one stall to the next, and the uncertainty and drift that they added.
@@ -21,8 +21,29 @@ pub type Finding = go_on | too_short | inconclusive | measured(Span)
 
 pub fn Survey.new() -> Survey { Survey {} }
 
+// It goes open, closed, open and closed.
+pub fn Survey.heading(self) -> End {
+  if @stalls % 2 == 0 { :open } else { :closed }
+}
+
 // Takes what was counted on the way to the latest stall.
 pub fn Survey.add(edit self, sweep: Sweep, scale: Scale) -> Finding {
+  proved require @stalls <= sweeps_needed
+
+  spec counts = [old @sweeps[0].count, old @sweeps[1].count, sweep.count]
+
+  claim @stalls == old @stalls + 1
+  claim (result is :too_short) == (old @stalls > 0 and sweep.count < scale.shortest_travel)
+  claim (result is :go_on) == (@stalls < 4 and result is not :too_short)
+
+  // A travel is only taken from three counts that agree, and its error reaches each of them.
+  claim if result is :measured(span) {
+    scale.allows(span) and every i in 0..3 {
+      (counts[i] - span.travel).abs() <= min(span.travel_error, 5)
+        and every j in 0..3 { counts[i] - counts[j] <= 8 }
+    }
+  }
+
   @stalls += 1
   if @stalls == 1 { return :go_on }
   if sweep.count < scale.shortest_travel { return :too_short }

@@ -6,12 +6,12 @@ import ./bridge { block_size }
 import ./counter { Counter, slowest_heard }
 import ./filter { Filters, Readings, fastest_tuning }
 import ./glide { Paces }
-import ./ledger { Tally }
+import ./ledger { Counts, Tally }
 import ./louver { Block, Louver, Report, State, Step, is_plausible }
 import ./model { Model, Resistance }
 import ./rows { Lane, Mask, Row, at_least, at_most, has, lanes, lanes_where, row_of, zeros }
 import ./settings { Scale }
-import ./waker { Waker }
+import ./waker { Standby, Waker }
 import ./watch { Watch }
 import ./zero { Signals, Zero }
 
@@ -33,6 +33,12 @@ pub type Tracker {
 
 // Tracks the first `lanes` motors, or all of them if there are fewer.
 pub fn Tracker.new(resistances: [Resistance]) -> Tracker {
+  claim every k in 0..lanes {
+    result.counter.waiting(k) == Counts {}
+      and identical(result.waker.standbys[k], Standby {})
+      and if k < resistances.size { result.is_in_order(k) }
+  }
+
   motors = lanes_where(k => k < resistances.size)
   var row: [Resistance; lanes] = [1.0; lanes]
   for k, resistance in resistances.first_items(lanes) { row[k] = resistance }
