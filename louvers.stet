@@ -469,9 +469,8 @@ pub fn Bank.home(edit self, motor: Size) {
   require motor < @size()
   claim same_books(old self, self) and leaves_others_alone(old self, self, motor)
   claim @status(motor) is :moving and @drive(motor) == (old self).drive(motor)
-  claim if (old @louvers)[motor].survey is not none {
-    identical(@state(motor), (old self).state(motor))
-  }
+  claim @louvers[motor].survey == (old @louvers)[motor].survey
+  claim if @louvers[motor].survey is not none { identical(@state(motor), (old self).state(motor)) }
 
   @command(motor, (edit one) => one.home())
 }
@@ -509,6 +508,7 @@ pub fn Bank.forget(edit self, motor: Size) {
   require motor < @size()
   claim same_spans(old self, self) and leaves_others_alone(old self, self, motor)
   claim @books(motor).standing is :unknown and @drive(motor) is :off
+  claim @louvers[motor].survey is none
 
   @command(motor, (edit one) => one.forget())
 }
@@ -517,7 +517,7 @@ pub fn Bank.forget(edit self, motor: Size) {
 pub fn Bank.stop(edit self, motor: Size) {
   require motor < @size()
   claim same_books(old self, self) and leaves_others_alone(old self, self, motor)
-  claim @drive(motor) is :off
+  claim @drive(motor) is :off and @louvers[motor].survey is none
 
   @command(motor, (edit one) => one.stop())
 }

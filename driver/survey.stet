@@ -36,6 +36,13 @@ pub fn Survey.add(edit self, sweep: Sweep, scale: Scale) -> Finding {
   claim (result is :too_short) == (old @stalls > 0 and sweep.count < scale.shortest_travel)
   claim (result is :go_on) == (@stalls < 4 and result is not :too_short)
 
+  // It keeps the first two sweeps as they were counted.
+  claim if result is :go_on {
+    every i in 0..2 {
+      @sweeps[i] == if @stalls == i + 2 { sweep } else { old @sweeps[i] }
+    }
+  }
+
   // A travel is only taken from three counts that agree, and its error reaches each of them.
   claim if result is :measured(span) {
     scale.allows(span) and every i in 0..3 {
