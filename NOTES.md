@@ -1,7 +1,8 @@
 # Notes
 
 ## Open questions
-1. **Should a louver that failed to home be measured?** Today it is. With no position it remembers no obstruction, and it can't tell a short travel from something that lies near a stop. So an installer has to see that the row is clear.
+1. **Should a louver whose homing was just obstructed be measured?** Today it is, as the installer needs. With no position it remembers no obstruction, and can't tell a short travel from something that lies near a stop. So someone has to see that the row is clear.
+2. **Does the rule for a worn motor's sweeps refuse too many?** It refuses about 3 in 10 motors at a wear of 0.5, and 8 in 10 at a wear of 1, though only about 1 in 4,000 of the latter would get a wrong travel. Such a louver can still be given a travel that's known.
 
 ## Rules that must always hold
 1. A louver's position is its last reference plus the signed total of the ripples observed and inferred since.

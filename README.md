@@ -34,19 +34,76 @@ For a row of 36 louvers and an obstruction, run `stet build demo/main.stet -o tm
 | Call | What it does |
 |-|-|
 | `Bank.new(settings, motors)` | Starts with no positions. driver/settings.stet explains each setting. |
-| `Bank.resume(settings, angles)` | Starts from angles that you saved while the louvers were at rest. An uncertainty is rounded up to whole ripples. |
+| `Bank.restore(settings, saved)` | Starts from what `save` gave for each louver, or from travels that you know. An uncertainty is rounded up to whole ripples. |
+| `Bank.resume(settings, angles)` | The same from angles alone, with the nominal travel and no obstructions. |
 | `update(currents, voltages)` | Takes the next 32 samples of every motor, interleaved. Keep calling it while the motors are off, so that coasting is counted. The louvers have to be at rest for the first block. |
 | `drive(motor)` | Says how to set the bridge: `opening`, `closing` or `off`, which must leave the terminals open. |
 | `move_to(motor, degrees)` | Starts a move. A move to either end drives into the stop, which renews the reference. Any other may visit a stop on its way. |
 | `home(motor)` | Drives to the nearer stop. With no position, it sweeps to both. |
+| `measure(motor)` | Drops the position, and finds the louver's own travel. |
 | `stop(motor)`, `forget(motor)` | Both cut the power, and `forget` drops the position too. |
-| `status(motor)` | `moving`, `idle`, or a fault: `obstructed`, `no_ripples`, `overran`, `off_target` or `not_still`. |
+| `status(motor)` | `moving`, `idle`, or a fault: `obstructed`, `no_ripples`, `overran`, `off_target`, `not_still` or `unmeasured`. |
 | `angle(motor)`, `count(motor)` | The position and its uncertainty, in degrees or in ripples, or none if it's unknown. |
+| `travel(motor)` | The ripples from its closed stop, which is 0°, to its open one, which is `open_degrees`. |
+| `save(motor)`, `is_at_rest(motor)` | Plain values to start it again from. `save` is refused until it has no command and has stopped coasting. |
+
+## Installing a row
+No two louvers have their stops exactly as far apart, and one that's more than about 10 ripples from the nominal `travel` can't be homed. So measure each row once, and start it from what you saved after that:
+
+```stet
+import io
+import json
+import facade/louvers { Bank, Saved, Settings }
+import facade/louvers/simulator { Motor, Physics, Rig }
+
+fn main() {
+  var rig = Rig.new([1750.0, 1850.0].map(travel => Motor.new(Physics { travel }, 900.0, 1)))
+
+  // Measure the row, once you've seen that nothing is in its way.
+  var bank = Bank.new(Settings {}, 2)
+  for motor in 0..bank.size() { bank.measure(motor) }
+  run(edit bank, edit rig)
+  for motor in 0..bank.size() {
+    // One that isn't idle has kept its old travel. Clear or mend it, and measure it again.
+    Console.print("louver {motor} is {bank.status(motor).name}, with travel {bank.travel(motor)}")
+  }
+
+  // Save it now, and again whenever it has moved, since an old angle would be wrong.
+  io.save("row.json", json.encode(List.filled_by(bank.size(), motor => bank.save(motor))))
+
+  // Start it again.
+  bank = Bank.restore(Settings {}, json.decode<List<Saved>>(io.read("row.json")))
+  for motor in 0..bank.size() { bank.move_to(motor, 45.0) }
+  run(edit bank, edit rig)
+}
+
+fn run(edit bank: Bank, edit rig: Rig) {
+  while any motor in 0..bank.size() { not bank.is_at_rest(motor) } {
+    rig.run_block(motor => bank.drive(motor))
+    bank.update(rig.currents, rig.voltages)
+  }
+}
+```
+
+**Measuring** drives a louver open, closed, open and closed, which takes about 12 seconds, and counts the three sweeps between those stalls. Meanwhile it's `moving`, has no angle and refuses moves. `measure` and `home` let it carry on, and `stop` and `forget` give it up. A travel is *allowed* if it's within `travel_tolerance` of the nominal one (5% by default), edges included, and is more than twice `end_window`.
+
+| It ends as | If |
+|-|-|
+| `idle`, at the closed stop | The counts are within 8 ripples of each other, and their mean is allowed. That's now its travel, which is within 6 ripples of the truth with the default settings. |
+| `obstructed` | A sweep stalls short of the shortest allowed travel. |
+| `overran` | It runs more than `end_window` beyond the longest. |
+| `unmeasured` | The counts disagree, or their mean is too long. Or **a sweep added more uncertainty than a tenth of its count,** as it does if the rule for worn motors is on for a quarter of the way. |
+
+The other faults apply as ever. Any end but the first leaves no position, and the travel as it was. A louver that remembers an obstruction refuses to be measured until it has reached that stop, or been told to `forget`. Measuring also bounds the travel's error, usually at about 7 ripples (0.35°), and the louver's uncertainty includes that from then on.
+
+**Saving** keeps a louver's travel and its error, its angle and uncertainty, and the obstructions that it remembers. A restart changes none of them. It also keeps the winding's resistance, so that a try after a restart counts as well as one before it. `restore` refuses a travel that isn't allowed, and other values that make no sense. If a louver may have moved since it was saved, restore just its `travel` and `travel_error`, and home it.
+
+**A travel that you know** goes in as `Saved { travel: 1850 }`, with or without an `angle`. **It has to be within 6 ripples of the truth,** or within the `travel_error` that you give with it. An angle's uncertainty has to include that error as well as its own.
 
 ## Keeping in line
 A sound louver ends every move truly within 1.5° of its angle, and you needn't watch its uncertainty for that. A small step is over before a ripple can be heard, so the driver keeps a second, less cautious estimate of how far the count may have drifted. When that passes 1.3°, the move goes by way of the nearer end stop. The louver is `moving` until it's at its angle, and no move makes more than one visit.
 
-- **How often.** An 80° day in steps of 0.25° to 1° takes about 4 visits, or 7 with minutes between the steps, counting the night. In tests it was never more than 10 for a sound motor with steps of 0.25° or more. Long moves need about one visit in a dozen.
+- **How often.** An 80° day in steps of 0.25° to 1° takes about 4 visits, or 7 with minutes between the steps, counting the night. In tests it was never more than 10 for a sound motor with steps of 0.25° or more and the nominal travel. A shorter travel or a larger error in it takes a few more, and about 1 day in 250 took 11 to 13 at a measured 1712. Long moves need about one visit in a dozen.
 - **After a restart.** The first move visits a stop if the saved uncertainty is over 1.3°.
 - **With something in the way.** A visit that meets it ends as `obstructed`, even if it lies beyond the angle that was asked for. Later visits go to the other stop, until a command next ends at a stop.
 
@@ -68,19 +125,28 @@ A motor isn't started until it reads as still. Whatever the readings are, a comm
 ## Limits
 Within these limits, a louver is truly within its uncertainty of the angle that's reported. **The one exception is something that blocks it too near an end to be told from the stop,** which means within both its uncertainty and `end_window` when it's first met. That's taken for the stop, and the angle is then out by that much until the thing is cleared and the louver next goes to that stop. Until then, its other stop may read as `obstructed`.
 
+- **Measuring.** Something that lies near a stop for a whole measurement can't be told from the stop. That's anywhere that leaves an allowed travel, so up to 9° from an end by default. The travel is then short by that much, until the thing is cleared and the louver is measured again. A travel comes out a ripple or two long, since the louver presses into each stop, so one at the very top of the tolerance may end as `unmeasured`. So may a sound louver whose sweep is less than ten times what its start and stall leave uncertain: about 200 ripples by default, or 750 with a `stall_time` of 400 ms.
 - **Wear.** A motor with a wear of up to 1 keeps within its uncertainty, but may fault or end more than 1.5° out. It takes a few uneven ripples to show the wear, and until then about 1 such motor in 100,000 is a ripple or two outside its uncertainty. And if its count is far out, a thing that's further from the end than `end_window` can be counted as near it, and pass for the stop.
 - **Step size.** There's no smallest step, but a louver that's within 2 ripples (0.1°) of its angle stays where it is. Steps under 0.25° keep in line too, but can take about 15 visits a day.
 - **The motor.** It has to be within the tolerances that its settings give. To keep within 1.5°, its free speed mustn't change by more than about 4% from one visit to the next. If it coasts twice as far as `coast` says, one of its first steps may very rarely end as `off_target`.
 - **Its speed of response.** No setting describes this. The promises are for a winding whose L/R is under about 0.5 ms, and a motor that gains most of its speed in 6 to 30 ms and coasts up to about 100 ripples. With more inductance, more inertia or less friction, small steps often end as `off_target`, and from an L/R of 1 ms long moves can fail too. A quicker motor can be slightly outside its uncertainty as it meets a stop.
 - **Stalls.** The count can creep while a motor is held. With a `stall_time` of several hundred milliseconds, that can very rarely make a stop read as an obstruction.
-- **Retries.** Something that gives way by 0.4° or less at each try isn't followed, though the uncertainty covers it. That, or a count that has drifted halfway to an old obstruction, can make the real stop read as `obstructed`, until the louver has been to its other stop. A saved angle doesn't record obstructions, so after `resume` each one is met for the first time.
+- **Retries.** Something that gives way by 0.4° or less at each try isn't followed, though the uncertainty covers it. That, or a count that has drifted halfway to an old obstruction, can make the real stop read as `obstructed`, until the louver has been to its other stop. `restore` keeps obstructions, but an angle alone doesn't, so after `resume` each one is met for the first time.
 - **The readings.** Their error mustn't change faster than 1% an hour, or by more than 0.3% within one move. If it gets 1% ahead of the driver, a still louver's angle runs away and its commands end as `not_still`, until you make a new Bank and home it.
 - **The wind.** A louver that it turns is counted, unless it creeps at under 1% of the free speed, or spins so fast that its voltage can't be read. A gust during a move can leave it out of line, or make a later step end as `off_target`. The gears are expected to hold it.
 - **A broken wire.** It hides any coast or gust until it's mended. So one that breaks in a coast can leave a louver `idle` and out by that coast, which its uncertainty only covers once the next move has ended as `no_ripples`. If the coast was longer than `end_window`, `forget` the position and `home`.
-- **Other settings.** To keep within 1.5°, that angle has to be at least 19 ripples more than `stop_play`, and `end_window` at least 19 more than twice `stop_play`. A window of less than 1.5° makes visits more frequent.
+- **Other settings.** To keep within 1.5°, that angle has to be at least 19 ripples more than `stop_play`, and `end_window` at least 19 more than twice `stop_play`. For a louver with its own travel, add to both as much as that travel is really out, which is up to about 4 ripples for a sound one that was measured. A window of less than 1.5° makes visits more frequent.
 
 ## What's proved
 These hold of a whole Bank, for any samples and commands, and whether a louver is awake or sleeping through blocks in which it has nothing to decide. driver/rules.stet states the rules for a block. They say nothing of a call that panics.
+
+**The travel**
+- A louver's travel only changes at the fourth stall of a measurement that ends `idle` at the closed stop. No command changes it, and only `measure` starts a measurement.
+- It's always between the shortest and the longest allowed, and more than twice `end_window`. That those two are right for `travel_tolerance` is only tested.
+- The function that weighs a measurement's counts only gives a travel if all three are within 8 ripples of each other, and that travel is within 5 of each. **Making those counts, accepting good ones, acting on its answer and the rule for a worn motor's sweeps are only tested.**
+- A louver has no position while it's being measured, or after that ends in any other way. `measure` and `home` then change nothing of its state.
+- `measure` is accepted exactly when the louver remembers no obstruction. A refusal changes nothing.
+- `save` gives the travel that's reported, and with any angle that it gives, the reported angle and the obstructions. `restore` starts with the travel and obstructions that it's given. **That the angle and uncertainty come back exactly is only tested,** and so is which values are refused.
 
 **The position**
 - The position in `count` is the last reference plus the signed totals of observed and inferred ripples.
@@ -90,10 +156,10 @@ These hold of a whole Bank, for any samples and commands, and whether a louver i
 **The uncertainty**
 - The uncertainty in `count` and `angle` never shrinks, except at an end stop. Nor does the estimated drift.
 - `move_to`, `home` and `stop` change neither of those, nor a known position.
-- `resume` never reports less uncertainty than was saved, since it checks that on every call. That it also covers the rounding of the angle is only tested.
+- `restore` and `resume` never report less uncertainty than was saved, since they check that on every call. That it also covers the rounding of the angle is only tested.
 
 **Stalls.** These start from a stall that has been noticed. Noticing it is only tested.
-- A stall is an end stop only if the louver was heading for that end, and is within `end_window` of it. Short of the end, it has to be within its uncertainty too. Nothing else renews the reference.
+- A stall is an end stop only if the louver was heading for that end, and is within `end_window` of it. Short of the end, it has to be within its uncertainty too. Nothing else renews the reference, but for a measurement that succeeds.
 - With a known position, a stall at the end, or past it by no more than `end_window`, is always the stop.
 - With a known position, any other stall is reported as an obstruction, cuts the power and keeps the reference. It leaves the position as it was counted, unless it's the same obstruction again. Then the position is the one that the last try left, and the uncertainty grows by the difference.
 - A stall short of the end that gets no further than an earlier obstruction is never the stop, whatever the uncertainty, until that end has been reached or the position is lost. That a louver which hasn't moved is counted as getting no further is only tested.
@@ -104,7 +170,7 @@ These hold of a whole Bank, for any samples and commands, and whether a louver i
 - It's switched off in the very block in which a stall or a silence is noticed.
 - The same goes for an overrun, unless the motor seems to be held, and for the block in which it has to start coasting to its target. Those two are proved for distances of under 2^48 ripples. Predicting the coast is only tested.
 - A move to an angle only finishes as `idle` with its count within 2 ripples of its target, and with its estimated drift within the limit unless it has just visited a stop. That the estimate is large enough is only tested, and so is that a move ever finishes.
-- A move keeps the target that `move_to` gave it until another command. One that's heading for an end, as `home` is, only finishes as `idle` at that end stop.
+- A move keeps the target that `move_to` gave it until another command. One that's heading for an end, as `home` is, only finishes as `idle` at that end stop. A homing sweep or a measurement finishes at the closed one.
 - A louver only stays `moving` with its motor off if the blocks that it has waited are within a fixed number. That they come to 4 seconds, and that repeating a command doesn't start them again, is only tested.
 - `move_to` is accepted exactly when its angle is in range and the position is known. A refusal changes nothing.
 
@@ -120,7 +186,7 @@ Finding ripples and counting the right number, noticing stalls and stillness, co
 
 tests/neighbors.tests runs a louver alone, and again among others that read garbage and get their own commands. It has to report the same after every block.
 
-tests/plain/ holds a plain driver, which takes every step for one louver at a time. The real one is tested to give exactly its drives, statuses and counts after every block, on simulated louvers and on garbage. slow/twins.stet does that for 6,000 banks of 1 to 67 louvers, and through four nights of 1.3 million blocks, which outlast a louver's longest sleep.
+tests/plain/ holds a plain driver, which takes every step for one louver at a time. The real one is tested to give exactly its drives, statuses, counts and travels after every block, on simulated louvers and on garbage. slow/twins.stet does that for 6,000 banks of 1 to 67 louvers, and through four nights of 1.3 million blocks, which outlast a louver's longest sleep.
 
 slow/soak.stet sends 2,000 random motors at each level of wear on 24 moves each, with resistance, magnets, supply and friction all varied. In that run, no error ever exceeded its uncertainty:
 
@@ -140,10 +206,18 @@ slow/days.stet takes 2,100 such motors at each level through a day of small step
 
 None of those failed for its uncertainty. Nor did any of the 20,000 motors at each level that slow/wear.stet sends on steps and long moves, carrying on after faults. slow/heat.stet runs 130 sound motors for 3 to 100 hours each while their readings drift, and none broke a rule.
 
+slow/surveys.stet measures 20,000 such motors at each level, with true travels from 1716 to 1884, and takes a tenth of them through a day from what was saved:
+
+| Wear | Measured | Travel furthest out, in ripples | Days that failed | Move furthest out |
+|-|-|-|-|-|
+| 0 | 20,000 | 4.1 | 0 | 1.14° |
+| 0.5 | 14,357 | 4.0 | 0 | 1.20° |
+| 1 | 3,956 | 4.0 | 0 | 0.95° |
+
 At wear 1, each commutator segment has one chance in four of being dead, and the same of making a false ripple. The worst such motors usually fault by failing to home.
 
 ## Speed
-Each sample takes about 16 operations, done for 16 motors at once. The model and the count run for 8 motors at once, and the rest only when a louver has something to decide. A Bank takes about 690 bytes a louver, and 130 more if their number isn't a multiple of 16.
+Each sample takes about 16 operations, done for 16 motors at once. The model and the count run for 8 motors at once, and the rest only when a louver has something to decide. A Bank takes about 800 bytes a louver, and 130 more if their number isn't a multiple of 16.
 
 bench/facade.stet replays 40 seconds in which louvers home, follow the sun and close. On one core of an AMD EPYC (Zen 5), a block takes:
 
