@@ -1,8 +1,8 @@
 # Notes
 
 ## Open questions
-1. **Should a louver whose homing was just obstructed be measured?** Today it is, as the installer needs. With no position it remembers no obstruction, and can't tell a short travel from something that lies near a stop. So someone has to see that the row is clear.
-2. **Does the rule for a worn motor's sweeps refuse too many?** It refuses about 3 in 10 motors at a wear of 0.5, and 8 in 10 at a wear of 1, though only about 1 in 4,000 of the latter would get a wrong travel. Such a louver can still be given a travel that's known.
+1. **Is it right that a louver waits for its turn even when no other is starting?** Today it does, so that rule 6 holds. A queue would start a lone louver at once, but one motor's further tries would then delay the others.
+2. **May being held back put off a fault beyond rule 9's 5 seconds?** Today it may, by one hold at most, since being held back isn't a fault and a broken wire can't be found until it's powered. That takes a hold and a `silence_time` that come to over a second, as with 48 louvers and a limit under 6. The rest of the rule is kept, so time that's spent held back counts toward the 4 seconds after which a louver that isn't still ends as `not_still`.
 
 ## Rules that must always hold
 1. A louver's position is its last reference plus the signed total of the ripples observed and inferred since.
@@ -13,10 +13,13 @@
 6. One motor's signals never change what's reported for another.
 7. A sound louver with nothing in its way ends every move truly within 1.5° of its angle, and never reports `obstructed` or `overran`, within the same limits.
 8. A louver that stands still keeps its angle, within the limits in README.md.
-9. No command stays `moving` for ever without powering its motor. One that can't get its motor started ends in a fault within 5 seconds, with the motor off, if `silence_time` is under a second.
+9. No command stays `moving` for ever without powering its motor. One that can't get its motor started ends in a fault within 5 seconds, with the motor off, if `silence_time` is under a second. Only a louver that's still, and is being held back for its turn, may take longer, by that one hold.
 10. No number of tries, or restarts from all that was saved, turns an obstruction into an end stop.
 11. While the driver runs, a louver's travel changes only when a measurement of it succeeds.
 12. Saving a louver and starting it again never changes its travel, angle, uncertainty or obstructions.
+13. However the louvers are commanded, no more motors of a bank start together than `most_starts`. Starts are together if they're all less than 50 ms apart.
+14. A louver that's ready to start is held back for at most 50 ms, rounded up to whole blocks, for each lot of `most_starts` louvers in its bank. That's no fault, and uses up no try. Switching off is never held back.
+15. With no `most_starts`, or one that's at least the number of louvers, none is ever held back.
 
 Rules 4 and 7 hold whatever a louver's travel is.
 
@@ -30,6 +33,8 @@ Rules 4 and 7 hold whatever a louver's travel is.
 - A new angle doesn't interrupt a visit that's under way. `stop` does, and the next move then makes it.
 - A reading's zero moves by at most 2% an hour, and only while its motor is off and reads as still.
 - A motor is never started or reversed until it has been still for three blocks.
+- Under a limit on starts, a new Bank's first turn comes after 50 ms, so that it isn't together with the last starts of a Bank that it replaces.
+- A louver that's held back decides where to go when its turn comes, so a visit isn't under way until then. One that needs no start finishes without waiting for its turn.
 - A stall is `stall_time` at less than a quarter of the free speed, with no ripple heard, on at least half the supply. So a load that slows a motor that much counts as one. A supply above the nominal one raises that speed in proportion.
 - A driven motor that draws no current is taken to stand still, though its uncertainty grows as if it ran. If it was running, that starts once it has been unheard for `stall_time`.
 - An obstructed louver doesn't back away by itself.
@@ -42,6 +47,7 @@ Rules 4 and 7 hold whatever a louver's travel is.
 - Its error is taken to be the most that any sweep may have drifted, plus the furthest that any is from the mean, plus twice `stop_play`.
 - A sweep can't be trusted if it adds more uncertainty than a tenth of its count.
 - A measurement whose sweeps disagree, or can't be trusted, still makes all three before it ends as `unmeasured`.
+- A louver whose homing was just obstructed may be measured, since with no position it remembers no obstruction.
 - `measure` takes the place of a move or a homing that's under way, and cuts the power at once.
 - A louver is only saved while it has no command and reads as still.
 - A saved louver also keeps which end its visits avoid, so that it can back away from an obstruction after a restart. And it keeps its winding's resistance, as a first guess, which is refused outside 0.5 to 1.5 times `ohms`.
