@@ -3,6 +3,7 @@
 ## Open questions
 1. **Is it right that a louver waits for its turn even when no other is starting?** Today it does, so that rule 6 holds. A queue would start a lone louver at once, but one motor's further tries would then delay the others.
 2. **May being held back put off a fault beyond rule 9's 5 seconds?** Today it may, by one hold at most, since being held back isn't a fault and a broken wire can't be found until it's powered. That takes a hold and a `silence_time` that come to over a second, as with 48 louvers and a limit under 6. The rest of the rule is kept, so time that's spent held back counts toward the 4 seconds after which a louver that isn't still ends as `not_still`.
+3. **With a limit of the whole bank, may a motor that starts twice in 50 ms count once?** Today it does. With no limit, 48 louvers on 1° steps make up to 94 starts in 16 blocks, so a limit of 48 can't both change nothing and allow only 48 starts. Under any smaller limit, every start counts.
 
 ## Rules that must always hold
 1. A louver's position is its last reference plus the signed total of the ripples observed and inferred since.

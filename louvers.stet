@@ -11,7 +11,8 @@ import ./driver/filter { Filters }
 import ./driver/ledger { Books, Ledger, Span }
 import ./driver/louver { Block, Louver, State }
 import ./driver/model { Resistance }
-import ./driver/rows { lanes }
+import ./driver/rota { Rota }
+import ./driver/rows { lanes, lanes_where }
 import ./driver/settings as configuration { Scale, is_as_set }
 import ./driver/tracker { Tracker, block_of }
 import ./driver/waker { Standby }
@@ -74,7 +75,13 @@ Refusal is Shown {
 }
 
 // Louvers of one kind, whose motors are sampled together. They're numbered from 0.
-pub type Bank { scale: Scale, filters: Filters, trackers: List<Tracker>, louvers: List<Louver> }
+pub type Bank {
+  scale: Scale,
+  rota: Rota,
+  filters: Filters,
+  trackers: List<Tracker>,
+  louvers: List<Louver>,
+}
   // Each tracker is watching for what its louvers need to be woken for.
   claim @trackers.size == @louvers.size.ceil_div(lanes) and every motor in 0..@louvers.size {
     @trackers[motor / lanes].watches(motor % lanes, @louvers[motor], @scale)
@@ -142,6 +149,7 @@ fn bank_of(scale: Scale, take louvers: List<Louver>, resistances: [Resistance]) 
 
   Bank {
     scale,
+    rota: Rota.new(louvers.size, scale.lot_size, scale.lot_blocks),
     filters: Filters.new(louvers.size, scale.levels),
     trackers: List.filled_by(
       louvers.size.ceil_div(lanes),
@@ -264,6 +272,7 @@ pub fn Bank.update(edit self, currents: [i16], voltages: [i16]) {
 
   claim never allocates
 
+  @rota = @rota.next()
   @filters.run(currents, voltages)
   @track(currents, voltages)
 }
@@ -289,8 +298,9 @@ simd fn Bank.track(edit self, currents: [i16], voltages: [i16]) {
     prefetch(currents, row)
     prefetch(voltages, row)
     first = row * lanes
+    turns = lanes_where(k => @rota.lets_start(first + k))
     edit louvers = @louvers[first..min(first + lanes, @louvers.size)]
-    @trackers[row].update(edit @filters, row, edit louvers, @scale)
+    @trackers[row].update(edit @filters, row, edit louvers, turns, @scale)
   }
 }
 

@@ -38,7 +38,8 @@ type Visit = not_yet | under_way | done
 const tolerance = 2
 const max_tries = 8
 
-// What the signal processing makes of a motor. `is_settled` means that it's still enough to start.
+// What the signal processing makes of a motor. `is_settled` means that it's still enough to start,
+// and `has_turn` that the limit on starts would let it.
 pub data Report {
   pace: Pace,
   alarm: Alarm?,
@@ -46,6 +47,7 @@ pub data Report {
   is_held: Bool,
   is_open_circuit: Bool,
   is_settled: Bool,
+  has_turn: Bool,
 }
 
 pub type Louver {
@@ -257,7 +259,7 @@ pub fn Louver.update(edit self, report: Report, scale: Scale) {
       }
     }
   } else if report.is_settled {
-    @resume(scale)
+    @resume(report.has_turn, scale)
   }
 
   @waited_blocks = if @is_waiting() { @waited_blocks + 1 } else { 0 }
@@ -351,13 +353,14 @@ fn Louver.steer(edit self, heading: End, report: Report, scale: Scale) {
   }
 }
 
-// Goes on with the command, now that the louver is still.
-fn Louver.resume(edit self, scale: Scale) {
+// Goes on with the command, now that the louver is still. A start has to wait for its turn, and
+// nothing is settled about it until then, since the command may change.
+fn Louver.resume(edit self, has_turn: Bool, scale: Scale) {
   @glide.end_coast(@ledger.position())
   match @goal {
     :stay => {}
-    :reach(target) => @approach(target, scale)
-    :seat(end) => @start(end)
+    :reach(target) => @approach(target, has_turn, scale)
+    :seat(end) => if has_turn { @start(end) }
   }
 }
 
@@ -371,7 +374,7 @@ fn Louver.is_hunting(self) -> Bool {
   @tries[0] > 0 and @tries[1] > 0 and Int(@tries[0]) + @tries[1] > max_tries / 2
 }
 
-fn Louver.approach(edit self, target: Int, scale: Scale) {
+fn Louver.approach(edit self, target: Int, has_turn: Bool, scale: Scale) {
   proved require @status is :moving and @survey is none
 
   distance = target - @ledger.position()
@@ -383,13 +386,14 @@ fn Louver.approach(edit self, target: Int, scale: Scale) {
     and @ledger.is_blocked(heading, target, @span)
   most_drift = scale.most_drift(@span, target - @ledger.reference)
   if @ledger.drift > most_drift and @visit is not :done and not is_retry {
+    if not has_turn { return }
     @visit = :under_way
     @start(@end_to_visit())
   } else if distance.abs() <= tolerance {
     @halt(:idle)
   } else if @tries.sum() == max_tries {
     @halt(:off_target)
-  } else {
+  } else if has_turn {
     @tries[Int(heading)] += 1
     @start(heading)
   }

@@ -4,6 +4,7 @@ import ./bridge { block_size }
 import ./filter { Levels }
 import ./ledger { Span }
 import ./model { BlockRipples, BlockSeconds, Timing }
+import ./rota { Positive }
 
 // Describes one kind of motor and louver. Distances are in ripples.
 pub data Settings {
@@ -37,6 +38,9 @@ pub data Settings {
   stall_time: Duration = 50ms,
   // How long a motor may be driven without a ripple. It has to be longer than `stall_time`.
   silence_time: Duration = 500ms,
+  // The most motors of a bank that may be switched on less than 50 ms apart, or none for no limit.
+  // It has to be at least 1.
+  most_starts: Int? = none,
 }
 
 pub data BadSetting { name: Text }
@@ -66,6 +70,9 @@ const least_drift = 12
 // `silence_time` more to notice, and by default the two come to less than 5 seconds.
 const wait_seconds = 4.0
 
+// Starts that are less than 50 ms apart are together. This is exact as a float, where 0.05 isn't.
+const lots_a_second = 20.0
+
 pub data Scale {
   // What each louver starts with, and the range that its own travel has to be in.
   nominal: Span,
@@ -81,6 +88,9 @@ pub data Scale {
   stall_seconds: F64,
   silence_seconds: F64,
   wait_blocks: Size,
+  // The motors that may start together, and the blocks by which other starts have to be apart.
+  lot_size: Positive,
+  lot_blocks: Positive,
   // These turn a block's sums into Signals.
   volts_per_sum: F64,
   amps_per_sum: F64,
@@ -118,9 +128,12 @@ pub fn Scale.new(settings: Settings) -> Scale {
   check("stall_time", settings.stall_time > 0s)
   check("silence_time", settings.silence_time > settings.stall_time)
   check("travel_tolerance", 0.0 <= settings.travel_tolerance <= 0.25)
+  most_starts = settings.most_starts else Size.largest()
+  check("most_starts", most_starts >= 1)
 
   nominal = span_of(settings)
   leeway = ripples_within(settings.travel_tolerance, nominal.travel)
+  blocks_a_lot = settings.sample_rate / (lots_a_second * F64(block_size))
   Scale {
     nominal,
     shortest_travel: max(nominal.travel - leeway, 2 * nominal.window + 1),
@@ -134,6 +147,8 @@ pub fn Scale.new(settings: Settings) -> Scale {
     stall_seconds: settings.stall_time.float_seconds(),
     silence_seconds: settings.silence_time.float_seconds(),
     wait_blocks: (wait_seconds / block_seconds).to_int_clamped(0, 1 << 53),
+    lot_size: min(most_starts, Size.largest()),
+    lot_blocks: blocks_a_lot.ceil().to_int_clamped(1, 1 << 53),
     volts_per_sum: 1.0 / (supply * F64(block_size)),
     amps_per_sum: 1.0 / (stall * F64(block_size)),
   }

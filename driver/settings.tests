@@ -28,6 +28,10 @@ test refusal {
   Settings { stop_play: 29 }                       => "end_window"
   Settings { end_window: 899 }                     => none
   Settings { end_window: 900 }                     => "end_window"
+  Settings { most_starts: 1 }                      => none
+  Settings { most_starts: Int.max_value() }        => none
+  Settings { most_starts: 0 }                      => "most_starts"
+  Settings { most_starts: -1 }                     => "most_starts"
 }
 
 test "a stalled motor's sums are one of each signal, and the travel is the open angle" {
@@ -35,6 +39,20 @@ test "a stalled motor's sums are one of each signal, and the travel is the open 
   expect (32.0 * 3000.0 * scale.amps_per_sum).is_near(1.0, 1e-9)
   expect (32.0 * 24_000.0 * scale.volts_per_sum).is_near(1.0, 1e-9)
   expect scale.degrees(1800, scale.nominal) == 90.0 and scale.ripples(45.0, scale.nominal) == 900.0
+}
+
+fn lot_blocks(sample_rate: F64) -> Int {
+  Scale.new(Settings { sample_rate, free_speed: 0.1 }).lot_blocks
+}
+
+test lot_blocks {
+  10_000.0          => 16
+  5.0               => 1
+  640.0             => 1
+  641.0             => 2
+  6400.0            => 10
+  6400.000000000001 => 11
+  48_000.0          => 75
 }
 
 fn drift_allowed(settings: Settings) -> Int {

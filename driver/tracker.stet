@@ -27,6 +27,8 @@ pub type Tracker {
   // The motors that were still in each of the last three blocks. One is only started after that
   // long, so that it's never reversed while it turns, and so that each start can be measured.
   still: [Mask; 3] = [0; 3],
+  // The motors whose turn it was to start, in the latest block.
+  turns: Mask = 0,
   // The counter as the latest block left it, before any louver took its tally.
   counted: ProofOnly<Counter> = proof_only(Counter.new()),
 }
@@ -74,11 +76,13 @@ pub inline fn Tracker.track(edit self, edit filters: Filters, row: Size, scale: 
 }
 
 // Tracks the block that `filters` has just run, and wakes the row's louvers if they need it.
+// Only those in `turns` may start.
 pub inline fn Tracker.update(
   edit self,
   edit filters: Filters,
   row: Size,
   edit louvers: [Louver],
+  turns: Mask,
   scale: Scale,
 ) {
   proved require louvers.size <= lanes
@@ -89,6 +93,7 @@ pub inline fn Tracker.update(
   }
 
   var due = @track(edit filters, row, scale)
+  @turns = turns
   @counted = proof_only(@counter)
   proof sleepers_are_done(due, old self, self, louvers, scale)
   while due != 0 {
@@ -205,6 +210,7 @@ inline fn Tracker.report(self, k: Lane, scale: Scale) -> Report {
     is_held: @watch.is_held(k),
     is_open_circuit: @watch.is_open_circuit(k),
     is_settled: has(@settled(), k),
+    has_turn: has(@turns, k),
   }
 }
 
