@@ -15,7 +15,7 @@ import ./watch { Alarm }
 //   no_ripples  It was driven and nothing was heard, as with a broken wire. Its position is kept.
 //   overran     It ran past an end without stalling, as with a broken shaft. Its position is lost.
 //   off_target  It couldn't be brought to rest close enough to its angle.
-//   not_still   It couldn't be started, since it never read as still. Its position is kept.
+//   not_still   It couldn't be started, since it didn't stay still. Its position is kept.
 //   unmeasured  Its sweeps gave no travel that's allowed and can be trusted. It has no position.
 pub type Status =
   | idle
@@ -196,7 +196,7 @@ pub fn Louver.standby(self, scale: Scale) -> Standby {
 
   heading = heading_of(@drive) else {
     if @status is not :moving { return Standby { awaits_rest: @glide.is_coasting() } }
-    return Standby { awaits_rest: true, most_blocks: scale.wait_blocks - @waited_blocks }
+    return Standby { awaits_rest: true, most_blocks: max(scale.wait_blocks - @waited_blocks, 0) }
   }
 
   driving = Standby { drive: @drive, most_ripples: @room(heading) }
@@ -224,7 +224,7 @@ pub spec fn Louver.is_safe_with(self, standby: Standby, scale: Scale) -> Bool {
         :stay => false
       }
     } else if @status is :moving {
-      standby.awaits_rest and @waited_blocks + standby.most_blocks <= scale.wait_blocks
+      standby.awaits_rest and standby.most_blocks <= max(scale.wait_blocks - @waited_blocks, 0)
     } else {
       standby.awaits_rest or not @glide.is_coasting()
     }
@@ -263,7 +263,9 @@ pub fn Louver.update(edit self, report: Report, scale: Scale) {
   }
 
   @waited_blocks = if @is_waiting() { @waited_blocks + 1 } else { 0 }
-  if @waited_blocks > scale.wait_blocks { @halt(:not_still) }
+
+  // One that's still is only waiting for its turn, which is no fault however long it takes.
+  if @waited_blocks > scale.wait_blocks and not report.is_settled { @halt(:not_still) }
 }
 
 fn Louver.is_waiting(self) -> Bool { @status is :moving and @drive is :off }

@@ -1,0 +1,130 @@
+// Louvers that are held back for their turn to start. Their readings are made up, and no motor
+// draws a current.
+
+import louvers { Angle, Bank, Drive, Saved, Settings, block_size }
+
+const four_seconds = 1250
+const five_seconds = 1562
+const lot_blocks = 16
+
+// Louvers at 45° that start one at a time. The last has just had its turn.
+fn bank_of(motors: Size) -> Bank {
+  saved = List.filled(motors, some(Angle { degrees: 45.0, uncertainty: 0.2 }))
+  var bank = Bank.resume(Settings { most_starts: 1 }, saved)
+  bank.read(motors * lot_blocks)
+  bank
+}
+
+// A gust turns every louver.
+fn Bank.read(edit self, blocks: Size, is_gusty: Bool = false) {
+  currents = List.filled(@size() * block_size, i16(0))
+  voltages = List.filled(@size() * block_size, i16(if is_gusty { 500 } else { 0 }))
+  for _ in 0..blocks { @update(currents, voltages) }
+}
+
+fn Bank.is_held_back(self, motor: Size) -> Bool {
+  @status(motor) is :moving and @drive(motor) is :off
+}
+
+test "a hold of over 5 seconds is no fault, and uses up no try" {
+  var bank = bank_of(100)
+  match each(0..4) {
+    0 => bank.move_to(99, 60.0)
+    1 => bank.move_to(99, 90.0)
+    2 => bank.home(99)
+    else => bank.measure(99)
+  }
+
+  bank.read(100 * lot_blocks - 1)
+  expect bank.is_held_back(99)
+  bank.read(1)
+  expect bank.drive(99) != :off
+}
+
+test "a louver that needs no start doesn't wait for its turn" {
+  var bank = bank_of(48)
+  bank.move_to(47, 45.05)
+  bank.read(1)
+  expect bank.status(47) == :idle
+}
+
+test "a louver that's held back makes the visit that its latest angle needs, and no other" {
+  // Its travel's error calls for a visit before a long move, but not before a short one.
+  saved = Saved { travel: 1800, angle: Angle { degrees: 20.0, uncertainty: 1.25 } }
+  (first, latest, drive) = each((85.0, 21.0, Drive.opening), (21.0, 85.0, :closing))
+  var bank = Bank.restore(Settings { most_starts: 1 }, [saved, saved])
+  bank.move_to(1, first)
+  bank.read(2 * lot_blocks - 1)
+  expect bank.is_held_back(1)
+  bank.move_to(1, latest)
+  bank.read(1)
+  expect bank.drive(1) == drive
+
+  // A visit would carry on, whatever the angle.
+  bank.move_to(1, 20.0)
+  bank.read(1)
+  expect bank.drive(1) == if drive is :closing { Drive.closing } else { :off }
+}
+
+test "a gust that passes only costs a louver its turn, even if the next is after 4 seconds" {
+  var bank = bank_of(48)
+  bank.move_to(47, 60.0)
+  bank.read(3 * four_seconds / 4, is_gusty: true)
+  bank.read(2 * 48 * lot_blocks - 3 * four_seconds / 4 - 1)
+  expect bank.is_held_back(47)
+  bank.read(1)
+  expect bank.drive(47) == :opening
+}
+
+test "a hold doesn't put off the fault of a louver that isn't still" {
+  var bank = bank_of(100)
+  bank.move_to(99, 60.0)
+  calm = each(0, 700, four_seconds, 1500)
+  bank.read(calm)
+  bank.read(max(four_seconds - calm, 0), is_gusty: true)
+  expect bank.is_held_back(99)
+  bank.read(1, is_gusty: true)
+  expect bank.status(99) == :not_still
+}
+
+test "a louver that's still at all times but its turn ends in a fault within 5 seconds" {
+  var bank = bank_of(8)
+  for block in 1..=five_seconds {
+    if block == 1 or bank.status(7) is :moving { bank.move_to(7, 60.0) }
+    bank.read(1, is_gusty: block % (8 * lot_blocks) == 0)
+    expect bank.drive(7) == :off
+  }
+
+  expect bank.status(7) == :not_still
+}
+
+test "every broken wire in a row of 48 is found within 5 seconds" {
+  var bank = bank_of(48)
+  for motor in 0..48 { bank.move_to(motor, 60.0) }
+  currents = List.filled(48 * block_size, i16(0))
+  for _ in 0..five_seconds {
+    voltages = List.filled_by(currents.size, at => i16(24_000 * bank.drive(at % 48).sign))
+    bank.update(currents, voltages)
+  }
+
+  for motor in 0..48 { expect bank.status(motor) == :no_ripples }
+}
+
+test "a new bank starts nothing in its first 50 ms" {
+  var bank = Bank.new(Settings { most_starts: 1 }, 2)
+  bank.home(0)
+  bank.read(lot_blocks - 1)
+  expect bank.is_held_back(0)
+  bank.read(1)
+  expect bank.drive(0) == :opening
+}
+
+test "a louver that's alone under a limit of 1 can be started again at once" {
+  var bank = bank_of(1)
+  for _ in 0..3 {
+    bank.move_to(0, 60.0)
+    bank.read(1)
+    expect bank.drive(0) == :opening
+    bank.stop(0)
+  }
+}
