@@ -1,5 +1,5 @@
 // Compares the driver with its plain version, on as many banks of each kind as the argument says,
-// and through each kind of night.
+// on half as many again with a limit on starts, and through each kind of night.
 
 import ../tests/nights { Night, night_difference }
 import ../tests/twins { garbage_difference, simulated_difference }
@@ -12,6 +12,17 @@ fn main() -> u8 {
       simulated_difference(seed, motors, 2000) else garbage_difference(seed, motors, 1000)
     if difference is some(text) {
       Console.print("{motors} motors, {text}")
+      return 1
+    }
+  }
+
+  for seed in banks..banks + banks / 2 {
+    motors = 1 + seed * 7 % 67
+    limit = 1 + seed / 2 % (if seed % 2 == 0 { 3 } else { motors })
+    difference = simulated_difference(seed, motors, 2000, limit)
+      else garbage_difference(seed, motors, 2000, limit)
+    if difference is some(text) {
+      Console.print("{motors} motors in lots of {limit}, {text}")
       return 1
     }
   }

@@ -1,8 +1,9 @@
 // Runs one louver twice, alone and among others, and expects the same reports after every block.
 // The others read as garbage and get their own commands, so their row is seldom idle when its own
-// is.
+// is. Under a limit on starts, its number and the bank's size set its turn, so it's then run among
+// louvers that do nothing, in place of alone.
 
-import louvers { Angle, Bank, Count, Drive, Status, block_size }
+import louvers { Angle, Bank, Count, Drive, Settings, Status, block_size }
 import random
 import ../simulator { Rig }
 import ./twins { Spell, any_motor, any_spell, disturb, kinds }
@@ -34,6 +35,14 @@ fn Bank.reports(self, motor: Size) -> (Status, Drive, Count?, Size) {
   (@status(motor), @drive(motor), @count(motor), @travel(motor))
 }
 
+fn among_zeros(samples: [i16], motor: Size, motors: Size) -> List<i16> {
+  List.filled_by(motors * block_size, at => if at % motors == motor {
+    samples[at / motors]
+  } else {
+    0
+  })
+}
+
 // Up to three rows, which reach into a second group of filters.
 type Motors = Int where 2 <= it <= 18
 
@@ -42,19 +51,29 @@ test "nothing that the others read or are told changes what's reported for a lou
   motors: Motors,
 ) {
   set_time_limit(120s)
+  compare(seed, motors, none)
+}
+
+test "nor does it under a limit on starts" (seed: u16, motors: Motors) {
+  set_time_limit(120s)
+  compare(seed, motors, 1 + seed % (motors - 1))
+}
+
+fn compare(seed: Int, motors: Motors, most_starts: Int?) {
   var rng = random.new(seed)
-  settings = kinds[rng.below(kinds.size)]
+  settings = Settings { ..kinds[rng.below(kinds.size)], most_starts }
   open = settings.open_degrees
   chosen = rng.below(motors)
   saved = some(Angle { degrees: 0.45 * open, uncertainty: 0.0 })
-  var alone = Bank.resume(settings, [saved])
+  (own, size) = if most_starts is none { (0, 1) } else { (chosen, motors) }
+  var alone = Bank.resume(settings, List.filled(size, saved))
   var crowd = Bank.resume(settings, List.filled(motors, saved))
   var rig = Rig.new([any_motor(F64(settings.travel), 0.45, edit rng)])
   var spells = List.filled(motors, Spell {})
   var currents = List.filled(motors * block_size, i16(0)), voltages = copy currents
   for block in 0..400 {
     disturb(edit rig.motors[0], edit rng)
-    rig.run_block(_ => alone.drive(0))
+    rig.run_block(_ => alone.drive(own))
     for motor in 0..motors {
       if rng.chance(0.03) { spells[motor] = any_spell(edit rng) }
       for at in 0..block_size {
@@ -69,16 +88,16 @@ test "nothing that the others read or are told changes what's reported for a lou
       }
     }
 
-    alone.update(rig.currents, rig.voltages)
+    alone.update(among_zeros(rig.currents, own, size), among_zeros(rig.voltages, own, size))
     crowd.update(currents, voltages)
-    expect crowd.reports(chosen) == alone.reports(0)
+    expect crowd.reports(chosen) == alone.reports(own)
 
     for motor in 0..motors {
       if not rng.chance(if crowd.status(motor) is :moving { 0.004 } else { 0.04 }) { continue }
       command = any_command(edit rng)
       crowd.obey(motor, command, open)
-      if motor == chosen { alone.obey(0, command, open) }
-      expect crowd.reports(chosen) == alone.reports(0)
+      if motor == chosen { alone.obey(own, command, open) }
+      expect crowd.reports(chosen) == alone.reports(own)
     }
   }
 }

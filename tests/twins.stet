@@ -25,7 +25,14 @@ const odd_kinds = [
   Settings { travel: 11, stop_play: 0, end_window: 4, free_speed: 1.0 },
 ]
 
-pub data Twins { bank: Bank, plain: PlainBank, settings: Settings }
+// `blocks` is how many have been run, and `starts` has the block of each start so far.
+pub data Twins {
+  bank: Bank,
+  plain: PlainBank,
+  settings: Settings,
+  blocks: Int = 0,
+  starts: List<Int> = [],
+}
 
 // `shares` says how far open each louver is. Some start with no position, some with their own
 // travel, and some with an obstruction.
@@ -81,13 +88,26 @@ fn Twins.command(edit self, motor: Size, edit rng: random.Rng) {
 
 // Runs one block, and describes the first answer that differs.
 pub fn Twins.update(edit self, currents: [i16], voltages: [i16]) -> Text? {
+  before = List.filled_by(@bank.size(), motor => @bank.drive(motor))
   @bank.update(currents, voltages)
   @plain.update(currents, voltages)
   for motor in 0..@bank.size() {
     if @difference(motor) is some(text) { return text }
   }
 
-  none
+  @blocks += 1
+  for motor, was in before {
+    if @bank.drive(motor) is not :off and @bank.drive(motor) != was { @starts.push(@blocks) }
+  }
+
+  if @has_too_many_starts() { "too many motors started together" } else { none }
+}
+
+fn Twins.has_too_many_starts(self) -> Bool {
+  limit = @settings.most_starts else return false
+  if limit >= @bank.size() or limit >= @starts.size { return false }
+  blocks = @blocks - @starts[@starts.size - 1 - limit]
+  F64(blocks * block_size) / @settings.sample_rate < 0.05
 }
 
 // The same, and then gives some commands.
@@ -111,9 +131,14 @@ fn Twins.difference(self, motor: Size) -> Text? {
 }
 
 // Simulates motors of any wear and offsets, which meet with obstructions, gusts and broken wires.
-pub fn simulated_difference(seed: Int, motors: Size, blocks: Size) -> Text? {
+pub fn simulated_difference(
+  seed: Int,
+  motors: Size,
+  blocks: Size,
+  most_starts: Int? = none,
+) -> Text? {
   var rng = random.new(seed)
-  settings = kinds[rng.below(kinds.size)]
+  settings = Settings { ..kinds[rng.below(kinds.size)], most_starts }
   shares = List.filled_by(motors, _ => rng.float())
   var twins = twins_of(settings, shares, edit rng)
   var rig = Rig.new(List.filled_by(motors, motor => {
@@ -190,14 +215,20 @@ fn reading(level: F64, noise: F64, edit rng: random.Rng) -> i16 {
 }
 
 // The same as `simulated_difference`, for spells of garbage.
-pub fn garbage_difference(seed: Int, motors: Size, blocks: Size) -> Text? {
+pub fn garbage_difference(
+  seed: Int,
+  motors: Size,
+  blocks: Size,
+  most_starts: Int? = none,
+) -> Text? {
   var rng = random.new(seed)
-  settings = if rng.chance(0.5) {
+  kind = if rng.chance(0.5) {
     kinds[rng.below(kinds.size)]
   } else {
     odd_kinds[rng.below(odd_kinds.size)]
   }
 
+  settings = Settings { ..kind, most_starts }
   var twins = twins_of(settings, List.filled_by(motors, _ => rng.float()), edit rng)
   var spells = List.filled(motors, Spell {}), currents = List<i16>(), voltages = List<i16>()
   fickleness = 0.5 * rng.float().powi(4)

@@ -9,7 +9,7 @@ import ./louver { Louver, Status }
 
 data Channel { louver: Louver, filter: Filter = Filter.new(), band_center: F64 = 0.0 }
 
-pub type PlainBank { scale: Scale, channels: List<Channel> }
+pub type PlainBank { settings: Settings, scale: Scale, channels: List<Channel>, blocks: Int = 0 }
 
 pub fn PlainBank.resume(settings: Settings, saved: [Angle?]) -> PlainBank {
   nominal = Saved { travel: settings.travel, travel_error: 0 }
@@ -23,7 +23,7 @@ pub fn PlainBank.restore(settings: Settings, saved: [Saved]) -> PlainBank {
     Channel { louver: Louver.new(span, ledger_of(one, span, scale), one, scale) }
   })
 
-  PlainBank { scale, channels }
+  PlainBank { settings, scale, channels }
 }
 
 fn ledger_of(saved: Saved, span: Span, scale: Scale) -> Ledger {
@@ -42,6 +42,7 @@ fn ripples_in(degrees: F64, span: Span, scale: Scale) -> Int {
 
 pub fn PlainBank.update(edit self, currents: [i16], voltages: [i16]) {
   motors = @channels.size
+  @blocks += 1
   for motor in 0..motors {
     var own_currents = [i16(0); block_size], own_voltages = [i16(0); block_size]
     for at in 0..block_size {
@@ -49,11 +50,22 @@ pub fn PlainBank.update(edit self, currents: [i16], voltages: [i16]) {
       own_voltages[at] = voltages[at * motors + motor]
     }
 
+    has_turn = @has_turn(motor)
     edit one = @channels[motor]
     reading = one.filter.run(@scale.levels, one.band_center, own_currents, own_voltages)
-    one.louver.update(reading, @scale)
+    one.louver.update(reading, has_turn, @scale)
     one.band_center = one.louver.band_center(@scale)
   }
+}
+
+// A lot starts every 50 ms, rounded up to whole blocks, unless the limit covers the whole bank.
+fn PlainBank.has_turn(self, motor: Size) -> Bool {
+  limit = @settings.most_starts else return true
+  if limit >= @channels.size { return true }
+  var gap = 1
+  while F64(1000 * gap * block_size) < 50.0 * @settings.sample_rate { gap += 1 }
+  round = gap * @channels.size.ceil_div(limit)
+  @blocks % round == gap * (motor / limit + 1) % round
 }
 
 pub fn PlainBank.drive(self, motor: Size) -> Drive { @channels[motor].louver.drive() }

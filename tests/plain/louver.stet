@@ -157,7 +157,7 @@ fn Louver.halt(edit self, status: Status) {
   @status = status
 }
 
-pub fn Louver.update(edit self, reading: Reading, scale: Scale) {
+pub fn Louver.update(edit self, reading: Reading, has_turn: Bool, scale: Scale) {
   is_driven = @heading is not none
   signals = @zero.correct(Signals {
     volts: F64(reading.voltage_sum) * scale.volts_per_sum,
@@ -183,9 +183,14 @@ pub fn Louver.update(edit self, reading: Reading, scale: Scale) {
     }
   }
 
+  // A start that's out of turn is undone, with all that was decided for it.
+  before = (@heading, @visit, @tries, @started_at)
   @steer(scale)
+  is_held_back = not is_driven and @heading is not none and not has_turn
+  if is_held_back { (@heading, @visit, @tries, @started_at) = before }
+
   @waited_blocks = if @is_waiting() { @waited_blocks + 1 } else { 0 }
-  if @waited_blocks > scale.wait_blocks { @halt(:not_still) }
+  if @waited_blocks > scale.wait_blocks and not is_held_back { @halt(:not_still) }
 }
 
 fn Louver.is_waiting(self) -> Bool { @status is :moving and @heading is none }
