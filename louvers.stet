@@ -90,9 +90,15 @@ pub type Bank {
   // However a louver came by its travel, it's one that the settings allow.
   claim every one in @louvers { @scale.allows(one.span) }
 
+  // Every louver is in a lot, and the lots are as large and as far apart as the settings say.
+  claim @rota.lot_size == @scale.lot_size
+    and @rota.gap == @scale.lot_blocks
+    and @rota.lots == @louvers.size.ceil_div(@scale.lot_size)
+
 // Starts with no positions, so each louver has to be homed.
 pub fn Bank.new(settings: Settings, motors: Size) -> Bank fails BadSetting {
   claim if succeeds { is_as_set(result.scale.nominal, settings) }
+  claim if succeeds { result.scale.limits_starts_as(settings) }
 
   scale = Scale.new(settings)
   louvers = List.filled(motors, Louver.new(scale.nominal, Ledger.unknown(), scale))
@@ -103,6 +109,7 @@ pub fn Bank.new(settings: Settings, motors: Size) -> Bank fails BadSetting {
 // Each has the nominal travel.
 pub fn Bank.resume(settings: Settings, saved: [Angle?]) -> Bank fails Refusal | BadSetting {
   claim if succeeds { is_as_set(result.scale.nominal, settings) }
+  claim if succeeds { result.scale.limits_starts_as(settings) }
 
   // A restart is no end stop, so it makes no louver more certain.
   claim if succeeds {
@@ -120,6 +127,7 @@ pub fn Bank.resume(settings: Settings, saved: [Angle?]) -> Bank fails Refusal | 
 // Starts each louver from what `save` gave for it, or from a travel that you know.
 pub fn Bank.restore(settings: Settings, saved: [Saved]) -> Bank fails Refusal | BadSetting {
   claim if succeeds { is_as_set(result.scale.nominal, settings) }
+  claim if succeeds { result.scale.limits_starts_as(settings) }
   claim if succeeds {
     result.size() == saved.size and every motor in 0..saved.size {
       result.travel(motor) == saved[motor].travel
@@ -270,6 +278,18 @@ pub fn Bank.update(edit self, currents: [i16], voltages: [i16]) {
     }
   }
 
+  // A motor is only switched on in its turn, and one that's still doesn't wait beyond that. The
+  // rota proves how few have a turn together, and how soon each one's comes.
+  claim @rota == (old @rota).next()
+  claim every motor in 0..@size() {
+    is_still = (old self).drive(motor) is :off and @block_since(old self, motor).report.is_settled
+    if not @rota.lets_start(motor) {
+      @drive(motor) is :off or @drive(motor) == (old self).drive(motor)
+    } else if is_still {
+      @drive(motor) is not :off or @status(motor) is not :moving
+    }
+  }
+
   claim never allocates
 
   @rota = @rota.next()
@@ -278,8 +298,11 @@ pub fn Bank.update(edit self, currents: [i16], voltages: [i16]) {
 }
 
 simd fn Bank.track(edit self, currents: [i16], voltages: [i16]) {
-  claim @louvers.size == old @louvers.size and identical(@scale, old @scale)
+  claim @louvers.size == old @louvers.size and identical(@scale, old @scale) and @rota == old @rota
   claim every motor in 0..@louvers.size { @block_since(old self, motor).keeps_rules(@scale) }
+  claim every motor in 0..@louvers.size {
+    @block_since(old self, motor).report.has_turn == @rota.lets_start(motor)
+  }
 
   for row in 0..@trackers.size {
     invariant every motor in row * lanes..@louvers.size {
@@ -292,6 +315,7 @@ simd fn Bank.track(edit self, currents: [i16], voltages: [i16]) {
       block = block_of(k, (old @trackers)[r], before, @trackers[r], after, @scale)
       @trackers[r].watches(k, after, @scale)
         and block.keeps_rules(@scale)
+        and block.report.has_turn == @rota.lets_start(motor)
         and @scale.allows(after.span)
     }
 
@@ -550,6 +574,7 @@ spec fn same_books(was: Bank, now: Bank) -> Bool {
 spec fn leaves_others_alone(was: Bank, now: Bank, motor: Size) -> Bool {
   now.louvers.size == was.louvers.size
     and identical(now.scale, was.scale)
+    and now.rota == was.rota
     and identical(now.filters, was.filters)
     and (every other in 0..now.louvers.size {
       other == motor

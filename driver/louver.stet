@@ -264,8 +264,9 @@ pub fn Louver.update(edit self, report: Report, scale: Scale) {
 
   @waited_blocks = if @is_waiting() { @waited_blocks + 1 } else { 0 }
 
-  // One that's still is only waiting for its turn, which is no fault however long it takes.
-  if @waited_blocks > scale.wait_blocks and not report.is_settled { @halt(:not_still) }
+  // Waiting for its turn is no fault, however long that takes.
+  is_held_back = report.is_settled and not report.has_turn
+  if @waited_blocks > scale.wait_blocks and not is_held_back { @halt(:not_still) }
 }
 
 fn Louver.is_waiting(self) -> Bool { @status is :moving and @drive is :off }

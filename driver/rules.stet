@@ -12,6 +12,7 @@ pub spec type State {
   pub readonly started_at: Int,
   pub readonly survey: Survey?,
   goal: Goal,
+  tries: [u8; 2],
   visit: Visit,
   waited_blocks: Int,
   is_hunting: Bool,
@@ -28,6 +29,7 @@ pub spec fn Louver.state(self) -> State {
     started_at: @started_at,
     survey: @survey,
     goal: @goal,
+    tries: @tries,
     visit: @visit,
     waited_blocks: @waited_blocks,
     is_hunting: @is_hunting(),
@@ -59,6 +61,7 @@ pub spec fn Step.keeps_rules(self, scale: Scale) -> Bool {
     and @keeps_goal()
     and @ends_in_line(scale)
     and @waits_briefly(scale)
+    and @waits_for_free()
 }
 
 // The end that it was being driven toward, if it stalled.
@@ -150,11 +153,15 @@ pub spec fn Step.knows_late_stop(self) -> Bool {
   }
 }
 
-// Only a command sets a louver moving. Its motor is started once it's still and no sooner, is never
-// reversed, and is cut off on an alarm or if it's going the wrong way.
+// Only a command sets a louver moving. Its motor is started once it's still and has its turn, and
+// no sooner. It's never reversed, and is cut off on an alarm or if it's going the wrong way.
 pub spec fn Step.switches_safely(self) -> Bool {
   (@was.status is :moving or @now.status == @was.status) and match heading_of(@was.drive) {
-    none => if @report.is_settled { not @now.is_waiting() } else { @now.drive is :off }
+    none => if @report.is_settled and @report.has_turn {
+      not @now.is_waiting()
+    } else {
+      @now.drive is :off
+    }
     some(heading) => {
       must_cut = @report.alarm is not none or (@was.goal is :seat(end) and end != heading)
       @now.drive is :off or (@now.drive == @was.drive and not must_cut)
@@ -190,9 +197,24 @@ pub spec fn Step.ends_in_line(self, scale: Scale) -> Bool {
   }) and (if @now.visit is :done { @was.visit is :done or @now.end_stops > @was.end_stops })
 }
 
-// Each block that leaves a louver moving with its motor off is counted, up to a limit.
+// Each block that leaves a louver moving with its motor off is counted, up to a limit. Past that,
+// it has to be still, and so only waiting for its turn.
 pub spec fn Step.waits_briefly(self, scale: Scale) -> Bool {
-  if @now.is_waiting() { @was.waited_blocks < @now.waited_blocks <= scale.wait_blocks }
+  if @now.is_waiting() {
+    @was.waited_blocks < @now.waited_blocks
+      and (@now.waited_blocks <= scale.wait_blocks or (@report.is_settled and not @report.has_turn))
+  }
+}
+
+// Waiting uses up no try and begins no visit. The only fault of a louver that's still is that it
+// has had all its tries.
+pub spec fn Step.waits_for_free(self) -> Bool {
+  if @was.is_waiting() {
+    (if @now.is_waiting() { @now.tries == @was.tries and @now.visit == @was.visit })
+      and if @report.is_settled and @now.status is not (:moving | :idle) {
+        @now.status is :off_target and @was.tries[0] + @was.tries[1] == max_tries
+      }
+  }
 }
 
 // The power is cut in the very block in which a louver overruns, or has to coast to its target.

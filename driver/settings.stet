@@ -102,6 +102,7 @@ pub fn Scale.new(settings: Settings) -> Scale {
   }
 
   claim if succeeds { result.shortest_travel > 2 * settings.end_window }
+  claim if succeeds { result.limits_starts_as(settings) }
 
   for (name, value) in [
     ("sample_rate", settings.sample_rate),
@@ -156,6 +157,11 @@ pub fn Scale.new(settings: Settings) -> Scale {
 
 pub spec fn is_as_set(span: Span, settings: Settings) -> Bool {
   span.travel == settings.travel and span.window == settings.end_window
+}
+
+// A limit that's more than any Bank's size is as good as none.
+pub spec fn Scale.limits_starts_as(self, settings: Settings) -> Bool {
+  @lot_size == min(settings.most_starts else Size.largest(), Size.largest())
 }
 
 fn span_of(settings: Settings) -> Span {

@@ -87,6 +87,7 @@ pub inline fn Tracker.update(
 ) {
   proved require louvers.size <= lanes
   proved require every k in 0..louvers.size { @watches(k, louvers[k], scale) }
+  claim every k in 0..lanes { @report(k, scale).has_turn == has(turns, k) }
   claim every k in 0..louvers.size {
     @watches(k, louvers[k], scale)
       and block_of(k, old self, (old louvers)[k], self, louvers[k], scale).keeps_rules(scale)
@@ -97,6 +98,7 @@ pub inline fn Tracker.update(
   @counted = proof_only(@counter)
   proof sleepers_are_done(due, old self, self, louvers, scale)
   while due != 0 {
+    invariant @turns == turns
     invariant are_pending_or_done(due, old self, old louvers, self, louvers, scale)
 
     k = due.trailing_zeros()
