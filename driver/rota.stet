@@ -51,10 +51,8 @@ pub proof fn Rota.leaves_none_out(self, motor: Size) {
   claim any blocks in 1..=@lots * @gap { @after(blocks).lets_start(motor) }
 
   (lot, next) = (motor / @lot_size, @next())
-  prove lot < @lots
   ahead = if lot >= next.lot { lot - next.lot } else { lot + @lots - next.lot }
   next.comes_round(ahead, next.wait + ahead * @gap)
-  prove ahead * @gap <= (@lots - 1) * @gap
   prove @after(1 + next.wait + ahead * @gap).lets_start(motor)
 }
 

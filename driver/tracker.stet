@@ -99,6 +99,8 @@ pub inline fn Tracker.update(
   proof sleepers_are_done(due, old self, self, louvers, scale)
   while due != 0 {
     invariant @turns == turns
+
+    // Each louver is either still due, or has kept the rules for this block.
     invariant are_pending_or_done(due, old self, old louvers, self, louvers, scale)
 
     k = due.trailing_zeros()
