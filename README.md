@@ -100,6 +100,27 @@ The other faults apply as ever. Any end but the first leaves no position, and th
 
 **A travel that you know** goes in as `Saved { travel: 1850 }`, with or without an `angle`. **It has to be within 6 ripples of the truth,** or within the `travel_error` that you give with it. An angle's uncertainty has to include that error as well as its own.
 
+## Choosing a supply
+A motor draws nearly 3 A as it starts and 0.4 A once it's running, so 48 that start together draw 137 A. With `Settings { most_starts: 6 }`, no more than 6 of a Bank's motors are switched on less than 50 ms apart, whether for a command, a further try, a visit or a sweep. By default there's no limit, and one that's at least the number of louvers changes nothing. A limit under 1 is refused.
+
+**To choose the limit,** allow for the whole row running, and see how many starts the rest of the supply covers, rounding down:
+
+    most_starts = (supply's amps - louvers × running amps) / (starting amps - running amps)
+
+For 48 louvers on 36 A, that's (36 - 19.2) / 2.6, so 6. The starting current is the supply's voltage over the resistance of a cold winding. If a motor takes as long as 30 ms to gain most of its speed, add a quarter to that, since one lot is still speeding up as the next starts. Each Bank keeps its own limit, so Banks that share a supply each need their own share of it.
+
+**The limit doesn't cover what motors draw when they stall.** A stalled motor draws its full starting current for `stall_time`, at an obstruction and at every end stop, so whenever it homes, visits, sweeps or goes to an end. Any number can stall at once, even if they started apart. The supply has to ride through that, or limit its current.
+
+**What it costs.** The louvers are split by number into lots of `most_starts`, which take turns 50 ms apart, rounded up to whole blocks. A louver waits for its lot's turn before every start, even if no other is moving, so that none depends on what another does. Meanwhile it's `moving` with its motor off, and takes commands as ever. That's no fault, and uses up no try. Switching off never waits. For 48 of the simulator's motors:
+
+| `most_starts` | Peak from 10° to 45° | Longest hold | All there within |
+|-|-|-|-|
+| none | 138 A | none | 1.3 s |
+| 12 | 49 A | 0.20 s | 1.5 s |
+| 6 | 34 A | 0.41 s | 1.7 s |
+| 2 | 24 A | 1.23 s | 2.5 s |
+| 1 | 12 A | 2.46 s | 3.7 s |
+
 ## Keeping in line
 A sound louver ends every move truly within 1.5° of its angle, and you needn't watch its uncertainty for that. A small step is over before a ripple can be heard, so the driver keeps a second, less cautious estimate of how far the count may have drifted. When that passes 1.3°, the move goes by way of the nearer end stop. The louver is `moving` until it's at its angle, and no move makes more than one visit.
 
@@ -120,7 +141,7 @@ Each motor's current and voltage may each read high or low, by up to 3% of the s
 
 Within that 3%, each error may drift by up to 1% an hour, either way. The driver follows it whenever a louver is still, even for the moment between two moves.
 
-A motor isn't started until it reads as still. Whatever the readings are, a command that has waited 4 seconds for that ends as `not_still`. One whose motor then draws no current ends in a fault within `silence_time`, usually `no_ripples`.
+A motor isn't started until it reads as still. Whatever the readings are, a command that has waited 4 seconds for that ends as `not_still`. One whose motor then draws no current ends in a fault within `silence_time`, usually `no_ripples`. Under a limit on starts, time that's spent held back counts toward those 4 seconds, but the fault only comes in a block in which the louver isn't still. One that's still waits for its turn, so a fault can come that much later.
 
 ## Limits
 Within these limits, a louver is truly within its uncertainty of the angle that's reported. **The one exception is something that blocks it too near an end to be told from the stop,** which means within both its uncertainty and `end_window` when it's first met. That's taken for the stop, and the angle is then out by that much until the thing is cleared and the louver next goes to that stop. Until then, its other stop may read as `obstructed`.
@@ -171,8 +192,15 @@ These hold of a whole Bank, for any samples and commands, and whether a louver i
 - The same goes for an overrun, unless the motor seems to be held, and for the block in which it has to start coasting to its target. Those two are proved for distances of under 2^48 ripples. Predicting the coast is only tested.
 - A move to an angle only finishes as `idle` with its count within 2 ripples of its target, and with its estimated drift within the limit unless it has just visited a stop. That the estimate is large enough is only tested, and so is that a move ever finishes.
 - A move keeps the target that `move_to` gave it until another command. One that's heading for an end, as `home` is, only finishes as `idle` at that end stop. A homing sweep or a measurement finishes at the closed one.
-- A louver only stays `moving` with its motor off if the blocks that it has waited are within a fixed number. That they come to 4 seconds, and that repeating a command doesn't start them again, is only tested.
+- A louver only stays `moving` with its motor off if the blocks that it has waited are within a fixed number, or it's still and it isn't its turn. That they come to 4 seconds, and that repeating a command doesn't start them again, is only tested.
 - `move_to` is accepted exactly when its angle is in range and the position is known. A refusal changes nothing.
+
+**Starting together**
+- A motor is only switched on by `update`, in its lot's turn. The turns come at the same blocks, whatever the commands and readings are.
+- If `most_starts` is less than the number of louvers, no more than that many have a turn together, and turns are a fixed number of blocks apart. **That this number is 50 ms, rounded up, is only tested.**
+- Each louver's turn comes within that many blocks for each lot. If it's waiting and still then, it's started or its command ends.
+- Waiting uses up no try, and the only fault of a louver that's waiting and still is to have had all its tries.
+- The rules above for switching off hold whoever's turn it is. **That no limit, or one of the whole bank, gives the answers that it always did is only tested,** and so is the current that a row draws.
 
 **Other motors**
 - A command, including `forget`, changes nothing of any other louver's. Nor does waking one.
@@ -184,9 +212,9 @@ These hold of a whole Bank, for any samples and commands, and whether a louver i
 ## What's only tested
 Finding ripples and counting the right number, noticing stalls and stillness, converting to degrees, finding and following the readings' zero, noticing wear, whether the uncertainty really covers the error, whether a louver is truly within 1.5°, and that no samples cause a panic. These are tested on the simulator, and **never on a real motor.** There, away from a stop, no block's count has been more than 4 ripples from how far the louver really went, except to put it back at an earlier obstruction.
 
-tests/neighbors.tests runs a louver alone, and again among others that read garbage and get their own commands. It has to report the same after every block.
+tests/neighbors.tests runs a louver alone, and again among others that read garbage and get their own commands. It has to report the same after every block. Under a limit on starts, it's compared with the same louver among others that do nothing.
 
-tests/plain/ holds a plain driver, which takes every step for one louver at a time. The real one is tested to give exactly its drives, statuses, counts and travels after every block, on simulated louvers and on garbage. slow/twins.stet does that for 6,000 banks of 1 to 67 louvers, and through four nights of 1.3 million blocks, which outlast a louver's longest sleep.
+tests/plain/ holds a plain driver, which takes every step for one louver at a time. The real one is tested to give exactly its drives, statuses, counts and travels after every block, on simulated louvers and on garbage. slow/twins.stet does that for 6,000 banks of 1 to 67 louvers, for 3,000 more with a limit on starts, and through four nights of 1.3 million blocks, which outlast a louver's longest sleep.
 
 slow/soak.stet sends 2,000 random motors at each level of wear on 24 moves each, with resistance, magnets, supply and friction all varied. In that run, no error ever exceeded its uncertainty:
 
@@ -204,7 +232,7 @@ slow/days.stet takes 2,100 such motors at each level through a day of small step
 | 0.5 | 1 | 1.26° |
 | 1 | 58 | 1.33° |
 
-None of those failed for its uncertainty. Nor did any of the 20,000 motors at each level that slow/wear.stet sends on steps and long moves, carrying on after faults. slow/heat.stet runs 130 sound motors for 3 to 100 hours each while their readings drift, and none broke a rule.
+None of those failed for its uncertainty. Nor did any of the 20,000 motors at each level that slow/wear.stet sends on steps and long moves, carrying on after faults. slow/heat.stet runs 130 sound motors for 3 to 100 hours each while their readings drift, and none broke a rule. Nor did any of the 2,000 that slow/lots.stet takes through a day under a limit on starts.
 
 slow/surveys.stet measures 20,000 such motors at each level, with true travels from 1716 to 1884, and takes a tenth of them through a day from what was saved:
 
@@ -226,4 +254,4 @@ bench/facade.stet replays 40 seconds in which louvers home, follow the sun and c
 | 1 | 170 ns | 300 ns |
 | 48 | 650 ns | 1,500 ns |
 
-For 48 louvers at 10 kHz, that's 0.02% or 0.05% of the core. bench/main.stet times motors that are all turning. If you replay a recording that's too large for the caches, keep its blocks one after another in memory, since the driver fetches ahead. Time what `stet build` makes, as a development build uses no vectors.
+Those are with no limit on starts. For 48 louvers at 10 kHz, that's 0.02% or 0.05% of the core. bench/main.stet times motors that are all turning. If you replay a recording that's too large for the caches, keep its blocks one after another in memory, since the driver fetches ahead. Time what `stet build` makes, as a development build uses no vectors.

@@ -486,7 +486,7 @@ pub fn Bank.move_to(edit self, motor: Size, degrees: F64) fails Refusal {
       and @louvers[motor].is_bound_for(nearest)
   }
 
-  // Only `update` starts a motor, since that has to wait until it's still.
+  // Only `update` starts a motor, since that has to wait until it's still and has its turn.
   claim @drive(motor) == (old self).drive(motor)
 
   if not (0.0 <= degrees <= @scale.open_degrees) { fail :angle_out_of_range }
