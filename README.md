@@ -159,7 +159,9 @@ Within these limits, a louver is truly within its uncertainty of the angle that'
 - **Other settings.** To keep within 1.5°, that angle has to be at least 19 ripples more than `stop_play`, and `end_window` at least 19 more than twice `stop_play`. For a louver with its own travel, add to both as much as that travel is really out, which is up to about 4 ripples for a sound one that was measured. A window of less than 1.5° makes visits more frequent.
 
 ## What's proved
-These hold of a whole Bank, for any samples and commands, and whether a louver is awake or sleeping through blocks in which it has nothing to decide. driver/rules.stet states the rules for a block. They say nothing of a call that panics.
+These hold of a whole Bank, for any samples and commands. driver/rules.stet states the rules for a block. They say nothing of a call that panics.
+
+**Every position and distance here is the one that the driver counted, and "still" means that it reads as still.** That those match the real louver is only tested. A count that has crept far enough can make an obstruction pass for the stop, or the stop for an obstruction, as it does after many moves that `stop` cuts short (see REVIEWS.md).
 
 **The travel**
 - A louver's travel only changes at the fourth stall of a measurement that ends `idle` at the closed stop. No command changes it, and only `measure` starts a measurement.
@@ -172,7 +174,7 @@ These hold of a whole Bank, for any samples and commands, and whether a louver i
 **The position**
 - The position in `count` is the last reference plus the signed totals of observed and inferred ripples.
 - In each block, a known position's totals, uncertainty and drift change by exactly what the counter found. The only exceptions are an end stop, which starts them again, an overrun, which drops the position, and meeting the same obstruction again.
-- The counter observes at most one ripple for each sample, and none while the motor is off. A louver that's off and reads as still keeps its position. **How much it infers in a moving motor is only tested.**
+- The counter observes at most one ripple for each sample, and none while the motor is off. A louver that's off and still keeps its position. **How much it infers in a moving motor is only tested.**
 
 **The uncertainty**
 - The uncertainty in `count` and `angle` never shrinks, except at an end stop. Nor does the estimated drift.
@@ -182,30 +184,30 @@ These hold of a whole Bank, for any samples and commands, and whether a louver i
 **Stalls.** These start from a stall that has been noticed. Noticing it is only tested.
 - A stall is an end stop only if the louver was heading for that end, and is within `end_window` of it. Short of the end, it has to be within its uncertainty too. Nothing else renews the reference, but for a measurement that succeeds.
 - With a known position, a stall at the end, or past it by no more than `end_window`, is always the stop.
-- With a known position, any other stall is reported as an obstruction, cuts the power and keeps the reference. It leaves the position as it was counted, unless it's the same obstruction again. Then the position is the one that the last try left, and the uncertainty grows by the difference.
-- A stall short of the end that gets no further than an earlier obstruction is never the stop, whatever the uncertainty, until that end has been reached or the position is lost. That a louver which hasn't moved is counted as getting no further is only tested.
+- With a known position, a stall that isn't taken for the stop is reported as an obstruction, cuts the power and keeps the reference. It leaves the position as it was counted, unless it's the same obstruction again. Then the position is the one that the last try left, and the uncertainty grows by the difference.
+- A stall short of the end that gets no further than an earlier obstruction is never the stop, whatever the uncertainty, until that end has been reached or the position is lost.
 
 **The motor**
 - A motor is only powered while its status is `moving`, and only a command can give it that status.
-- It's only started in a block in which it reads as still, and is never reversed without being switched off.
+- It's only started in a block in which it's still, and is never reversed without being switched off.
 - It's switched off in the very block in which a stall or a silence is noticed.
 - The same goes for an overrun, unless the motor seems to be held, and for the block in which it has to start coasting to its target. Those two are proved for distances of under 2^48 ripples. Predicting the coast is only tested.
-- A move to an angle only finishes as `idle` with its count within 2 ripples of its target, and with its estimated drift within the limit unless it has just visited a stop. That the estimate is large enough is only tested, and so is that a move ever finishes.
-- A move keeps the target that `move_to` gave it until another command. One that's heading for an end, as `home` is, only finishes as `idle` at that end stop. A homing sweep or a measurement finishes at the closed one.
-- A louver only stays `moving` with its motor off if the blocks that it has waited are within a fixed number, or it's still and it isn't its turn. That they come to 4 seconds, and that repeating a command doesn't start them again, is only tested.
+- A move to an angle only finishes as `idle` within 2 ripples of its target. By then it has visited a stop, or its estimated drift is within a limit. That the estimate and the limit keep it within 1.5° is only tested, and so is that a move ever finishes.
+- A move keeps the target that `move_to` gave it until another command. A move to an end only finishes as `idle` at that end stop, and a measurement at the closed one. **Where `home` sends a louver is only tested.**
+- A louver only stays `moving` with its motor off for a fixed time, unless it's still and is waiting for its turn. That this time is 4 seconds, and that repeating a command doesn't start it again, is only tested.
 - `move_to` is accepted exactly when its angle is in range and the position is known. A refusal changes nothing.
 
 **Starting together**
 - A motor is only switched on by `update`, in its lot's turn. The turns come at the same blocks, whatever the commands and readings are.
-- If `most_starts` is less than the number of louvers, no more than that many have a turn together, and turns are a fixed number of blocks apart. **That this number is 50 ms, rounded up, is only tested.**
-- Each louver's turn comes within that many blocks for each lot. If it's waiting and still then, it's started or its command ends.
-- Waiting uses up no try, and the only fault of a louver that's waiting and still is to have had all its tries.
+- If `most_starts` is less than the number of louvers, no more than that many start in one turn, and there's a fixed gap between turns. **That the gap is 50 ms, rounded up to whole blocks, is only tested.**
+- A louver never waits longer for its next turn than one gap for each lot. If it's waiting and still then, it's started or its command ends.
+- Waiting uses up no try. While a waiting louver is still, it can only fault by having had all its tries. Its wait does count toward `not_still`, if it then moves.
 - The rules above for switching off hold whoever's turn it is. **That no limit, or one of the whole bank, gives the answers that it always did is only tested,** and so is the current that a row draws.
 
 **Other motors**
-- A command, including `forget`, changes nothing of any other louver's. Nor does waking one.
-- When the counter weighs one motor's ripple, it changes no other's count or model. A row of motors only counts as idle if every one of them is off, still and quiet.
-- **The whole rule, that one motor's signals never change what's reported for another, is only tested.** The proofs leave out the filter, the rest of the model, and that skipping an idle row gives the same answers as not skipping it.
+- A command, including `forget`, changes nothing of any other louver's. Nor does what the driver decides for one louver in a block.
+- When the counter weighs one motor's ripple, it changes no other's count or model. The driver only skips its work on a group of motors if every one of them is off, still and quiet.
+- **The whole rule, that one motor's signals never change what's reported for another, is only tested.** The proofs leave out the filter, the rest of the model, and that skipping a group gives the same answers as not skipping it.
 
 `update` is also proved never to allocate.
 
