@@ -39,3 +39,10 @@ test "a sound louver whose travel is far from the nominal one doesn't home" {
   var trial = unmeasured(0.0, 1750.0, 0)
   expect trial.home() == :obstructed and not trial.has_position()
 }
+
+test "any louver that homes stays within its uncertainty, whatever its wear and travel" (
+  seed: u16,
+) {
+  set_time_limit(120s)
+  _ = home_any(seed, each(0.0, 0.3, 1.0))
+}
