@@ -4,6 +4,7 @@
 1. **Is it right that a louver waits for its turn even when no other is starting?** Today it does, so that rule 6 holds. A queue would start a lone louver at once, but one motor's further tries would then delay the others.
 2. **May being held back put off a fault beyond rule 9's 5 seconds?** Today it may, by one hold at most, since being held back isn't a fault and a broken wire can't be found until it's powered. That takes a hold and a `silence_time` that come to over a second, as with 48 louvers and a limit under 6. The rest of the rule is kept, so time that's spent held back counts toward the 4 seconds after which a louver that isn't still ends as `not_still`.
 3. **With a limit of the whole bank, may a motor that starts twice in 50 ms count once?** Today it does. With no limit, 48 louvers on 1° steps make up to 94 starts in 16 blocks, so a limit of 48 can't both change nothing and allow only 48 starts. Under any smaller limit, every start counts.
+4. **May a sound louver that's a few ripples off the nominal travel come out of homing less certain than it did?** Today it does, though the ticket says that sound ones home as today. It still homes, but at 4 to 14 ripples off it would break rule 4 with the uncertainty that it had. One with the nominal travel is unchanged.
 
 ## Rules that must always hold
 1. A louver's position is its last reference plus the signed total of the ripples observed and inferred since.
@@ -28,7 +29,8 @@ Rules 4 and 7 hold whatever a louver's travel is.
 - A stall is an end stop only if the louver was heading for that end, and its position is within `end_window` of it. Short of the end, or in a sweep, it also has to be within its uncertainty.
 - A stall that's counted at or past the end is the stop even if an obstruction was met just before it.
 - A louver has no position until it has stalled open and then closed, a full travel apart, unless it's measured, or the caller passes in one that it saved. At power-on, one stall could be anything.
-- A worn motor's extra uncertainty doesn't make it visit a stop any sooner.
+- A worn motor's extra uncertainty doesn't make it visit a stop any sooner, but the error that homing gives its travel does.
+- The error that homing gives a travel is never more than that travel. Homing again doesn't change it, and only a measurement replaces it.
 - Coasting means that the bridge is open. No current flows, so those ripples are all inferred, from the voltage that the motor makes.
 - A move ends within 2 ripples of its target. After 8 tries it gives up, as `off_target`. A visit to a stop starts the tries again.
 - A new angle doesn't interrupt a visit that's under way. `stop` does, and the next move then makes it.

@@ -35,7 +35,7 @@ For a row of 36 louvers and an obstruction, run `stet build demo/main.stet -o tm
 |-|-|
 | `Bank.new(settings, motors)` | Starts with no positions. driver/settings.stet explains each setting. |
 | `Bank.restore(settings, saved)` | Starts from what `save` gave for each louver, or from travels that you know. An uncertainty is rounded up to whole ripples. |
-| `Bank.resume(settings, angles)` | The same from angles alone, with the nominal travel and no obstructions. |
+| `Bank.resume(settings, angles)` | The same from angles alone, with no obstructions. The travel is taken to be exactly the nominal one. |
 | `update(currents, voltages)` | Takes the next 32 samples of every motor, interleaved. Keep calling it while the motors are off, so that coasting is counted. The louvers have to be at rest for the first block. |
 | `drive(motor)` | Says how to set the bridge: `opening`, `closing` or `off`, which must leave the terminals open. |
 | `move_to(motor, degrees)` | Starts a move. A move to either end drives into the stop, which renews the reference. Any other may visit a stop on its way. |
@@ -48,7 +48,7 @@ For a row of 36 louvers and an obstruction, run `stet build demo/main.stet -o tm
 | `save(motor)`, `is_at_rest(motor)` | Plain values to start it again from. `save` is refused until it has no command and has stopped coasting. |
 
 ## Installing a row
-No two louvers have their stops exactly as far apart, and one that's more than about 10 ripples from the nominal `travel` can't be homed. So measure each row once, and start it from what you saved after that:
+No two louvers have their stops exactly as far apart, and a sound one that's more than about 10 ripples from the nominal `travel` can't be homed. So measure each row once, and start it from what you saved after that:
 
 ```stet
 import io
@@ -95,6 +95,8 @@ fn run(edit bank: Bank, edit rig: Rig) {
 | `unmeasured` | The counts disagree, or their mean is too long. Or **a sweep added more uncertainty than a tenth of its count,** as it does if the rule for worn motors is on for a quarter of the way. |
 
 The other faults apply as ever. Any end but the first leaves no position, and the travel as it was. A louver that remembers an obstruction refuses to be measured until it has reached that stop, or been told to `forget`. Measuring also bounds the travel's error, usually at about 7 ripples (0.35°), and the louver's uncertainty includes that from then on.
+
+**Homing a louver that was never measured** keeps the nominal travel, and counts just one sweep. **If the rule for worn motors was on at any time in that sweep, the travel's error becomes the count's distance from the nominal travel, plus all the uncertainty that the sweep ended with.** That can be 40°. It's part of the louver's uncertainty from then on, at the stops too, until it's measured or you give it a travel. A sound louver only gets an error if it counts over 2 ripples short or over 4 long, and then it's that distance plus the few ripples that the count may have drifted. A travel that was measured or supplied keeps its own error.
 
 **Saving** keeps a louver's travel and its error, its angle and uncertainty, and the obstructions that it remembers. A restart changes none of them. It also keeps the winding's resistance, so that a try after a restart counts as well as one before it. `restore` refuses a travel that isn't allowed, and other values that make no sense. If a louver may have moved since it was saved, restore just its `travel` and `travel_error`, and home it.
 
@@ -165,6 +167,7 @@ These hold of a whole Bank, for any samples and commands. driver/rules.stet stat
 
 **The travel**
 - A louver's travel only changes at the fourth stall of a measurement that ends `idle` at the closed stop. No command changes it, and only `measure` starts a measurement.
+- Its error only changes then, or as a louver with the nominal travel and no error gets its position by homing. If the motor showed wear, the error is then at least the sweep's uncertainty, up to the whole travel. **Noticing the wear, and that the error covers the true travel, are only tested.**
 - It's always between the shortest and the longest allowed, and more than twice `end_window`. That those two are right for `travel_tolerance` is only tested.
 - The function that weighs a measurement's counts only gives a travel if all three are within 8 ripples of each other, and that travel is within 5 of each. **Making those counts, accepting good ones, acting on its answer and the rule for a worn motor's sweeps are only tested.**
 - A louver has no position while it's being measured, or after that ends in any other way. `measure` and `home` then change nothing of its state.

@@ -149,6 +149,9 @@ pub spec fn Counter.waiting(self, k: Lane) -> Counts {
 
 pub inline fn Counter.moved(self) -> Row { @tallies.moved }
 
+// The lanes whose travel is being charged for wear.
+pub inline fn Counter.worn(self) -> Mask { lanes_where(k => @uneven_share[k] > most_uneven) }
+
 pub fn Counter.take_tally(edit self, k: Lane) -> Tally {
   claim result.counts() == (old self).waiting(k) and @waiting(k) == Counts {} and @is_exact(k)
   claim @differs_only_at(k, old self)

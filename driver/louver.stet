@@ -38,14 +38,16 @@ type Visit = not_yet | under_way | done
 const tolerance = 2
 const max_tries = 8
 
-// What the signal processing makes of a motor. `is_settled` means that it's still enough to start,
-// and `has_turn` that the limit on starts would let it.
+// What the signal processing makes of a motor. `is_worn` means that it has shown wear since it was
+// started, `is_settled` that it's still enough to start, and `has_turn` that the limit on starts
+// would let it.
 pub data Report {
   pace: Pace,
   alarm: Alarm?,
   forward_emf: F64,
   is_held: Bool,
   is_open_circuit: Bool,
+  is_worn: Bool,
   is_settled: Bool,
   has_turn: Bool,
 }
@@ -246,7 +248,7 @@ pub fn Louver.update(edit self, report: Report, scale: Scale) {
   if heading_of(@drive) is some(heading) {
     match report.alarm {
       some(:stall) => match @survey {
-        none => @handle_stall(heading)
+        none => @handle_stall(heading, report, scale)
         some(survey) => @end_sweep(heading, survey, report, scale)
       }
       some(:silence) => @halt(:no_ripples)
@@ -271,7 +273,7 @@ pub fn Louver.update(edit self, report: Report, scale: Scale) {
 
 fn Louver.is_waiting(self) -> Bool { @status is :moving and @drive is :off }
 
-fn Louver.handle_stall(edit self, heading: End) {
+fn Louver.handle_stall(edit self, heading: End, report: Report, scale: Scale) {
   proved require @status is :moving and @survey is none
 
   spec was = old @ledger
@@ -283,6 +285,8 @@ fn Louver.handle_stall(edit self, heading: End) {
   }
 
   @drive = :off
+  checks_travel = @ledger.standing is :provisional and @span == scale.nominal
+  homing_sweep = if checks_travel { some(@sweep(heading, report, scale)) } else { none }
   match @ledger.judge_stall(heading, @started_at, @span) {
     :obstruction => {
       @blocked_end = heading
@@ -290,6 +294,11 @@ fn Louver.handle_stall(edit self, heading: End) {
     }
     :maybe_open_stop => @goal = :seat(:closed)
     :end_stop => {
+      if homing_sweep is some(sweep) {
+        @span = sweep.check_travel(@span, report.is_worn)
+        @ledger = Ledger.seated(heading, @span)
+      }
+
       @end_stops += 1
       if @visit is :under_way {
         @visit = :done
@@ -307,17 +316,9 @@ fn Louver.handle_stall(edit self, heading: End) {
 fn Louver.end_sweep(edit self, heading: End, so_far: Survey, report: Report, scale: Scale) {
   proved require @survey == so_far
 
-  // A motor that's held has no back-EMF. What it seems to have is the model's error, by which the
-  // count has crept all through the stall.
-  blocks_held = scale.stall_seconds / scale.block_seconds
-  creep = (report.forward_emf * scale.free_ripples * blocks_held).round().to_int()
-    else panic("a block's signals are finite and bounded")
-  count = (@ledger.position() - @ledger.reference) * heading.sign - creep
-
   @drive = :off
-  sweep = Sweep { count, uncertainty: @ledger.uncertainty, drift: @ledger.drift }
   var survey = so_far
-  match survey.add(sweep, scale) {
+  match survey.add(@sweep(heading, report, scale), scale) {
     :go_on => @sweep_to(survey, scale)
     :too_short => @halt(:obstructed)
     :inconclusive => @halt(:unmeasured)
@@ -329,6 +330,17 @@ fn Louver.end_sweep(edit self, heading: End, so_far: Survey, report: Report, sca
       @blocked_end = none
     }
   }
+}
+
+// What was counted on the way to a stall.
+fn Louver.sweep(self, heading: End, report: Report, scale: Scale) -> Sweep {
+  // A motor that's held has no back-EMF. What it seems to have is the model's error, by which the
+  // count has crept all through the stall.
+  blocks_held = scale.stall_seconds / scale.block_seconds
+  creep = (report.forward_emf * scale.free_ripples * blocks_held).round().to_int()
+    else panic("a block's signals are finite and bounded")
+  count = (@ledger.position() - @ledger.reference) * heading.sign - creep
+  Sweep { count, uncertainty: @ledger.uncertainty, drift: @ledger.drift }
 }
 
 // How much further it can go without having overrun.

@@ -94,12 +94,24 @@ pub spec fn Step.is_measured(self) -> Bool {
 // Only a measurement that succeeds changes a travel, and only a command starts one. It goes on for
 // as long as the louver is moving, and counts each stall once.
 pub spec fn Step.keeps_travel(self, scale: Scale) -> Bool {
-  (if @is_measured() { scale.allows(@now.span) } else { @now.span == @was.span })
+  (if @is_measured() { scale.allows(@now.span) } else { @keeps_span(scale) })
     and match @now.survey {
       none => @was.survey is none or @now.status is not :moving
       some(now) => @was.survey is some(was)
         and if @stalled_toward() is none { now == was } else { now.stalls == was.stalls + 1 }
     }
+}
+
+// Homing gives the nominal travel an error if the motor is worn, and may if it isn't. That error
+// stays until the louver is measured, and a restart accepts it.
+spec fn Step.keeps_span(self, scale: Scale) -> Bool {
+  if @is_end_stop() and @was.books.standing is :provisional and @was.span == scale.nominal {
+    least = if @report.is_worn { min(@was.books.uncertainty, @was.span.travel) } else { 0 }
+    @now.span == Span { ..@was.span, travel_error: @now.span.travel_error }
+      and least <= @now.span.travel_error <= @now.span.travel
+  } else {
+    @now.span == @was.span
+  }
 }
 
 // An end stop or a measurement starts the books again, and an overrun drops them. Nothing else

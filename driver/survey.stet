@@ -1,4 +1,4 @@
-// Works out a louver's travel from three sweeps between its stops.
+// Works out a louver's travel from three sweeps between its stops, or its error from just one.
 
 import ./ledger { End, Span }
 import ./settings { Scale }
@@ -74,3 +74,19 @@ fn span_from(sweeps: [Sweep; sweeps_needed], scale: Scale) -> Span? {
 // A worn motor can miscount every sweep alike. It gains this much uncertainty if its ripples are
 // uneven for a quarter of the way.
 fn Sweep.is_trusted(self) -> Bool { @uncertainty <= @count / 10 }
+
+// In ripples. A sweep counts at least this much more than the travel, since the louver presses into
+// each stop.
+const pressed_in = 1
+
+// What a homing sweep leaves of a travel that nobody has measured or supplied. Its error is all
+// that the sweep leaves open, unless the motor is sound and the difference is one that any stop
+// covers.
+pub fn Sweep.check_travel(self, nominal: Span, is_worn: Bool) -> Span {
+  miss = (@count - pressed_in - nominal.travel).abs()
+  if miss < nominal.at_stop and not is_worn { return nominal }
+
+  // An error of the whole travel already covers every angle.
+  error = miss + if is_worn { @uncertainty } else { @drift }
+  Span { ..nominal, travel_error: min(error, nominal.travel) }
+}

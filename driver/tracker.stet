@@ -71,6 +71,7 @@ pub inline fn Tracker.track(edit self, edit filters: Filters, row: Size, scale: 
   @still = [~(@model.active | driven), @still[0], @still[1]]
   @zero.follow(signals, @settled(), scale.block_seconds)
   @watch.check(signals, apparent.emf, driven, heard, scale)
+  @watch.note_wear(@counter.worn(), driven)
   due = @waker.check(@counter.moved(), @paces, @settled(), scale.free_ripples)
   (due | @watch.alarmed(scale)) & @motors
 }
@@ -213,6 +214,7 @@ inline fn Tracker.report(self, k: Lane, scale: Scale) -> Report {
     forward_emf: @watch.forward_emf[k],
     is_held: @watch.is_held(k),
     is_open_circuit: @watch.is_open_circuit(k),
+    is_worn: @watch.is_worn(k),
     is_settled: has(@settled(), k),
     has_turn: has(@turns, k),
   }

@@ -17,6 +17,8 @@ pub type Watch {
   // The motors that have had their voltage, and those that have drawn a current.
   powered: Mask = 0,
   conducting: Mask = 0,
+  // Those whose ripples have shown wear.
+  worn: Mask = 0,
 }
 
 pub fn Watch.new() -> Watch { Watch {} }
@@ -24,6 +26,12 @@ pub fn Watch.new() -> Watch { Watch {} }
 pub fn Watch.is_held(self, k: Lane) -> Bool { @held[k] > 0.0 }
 
 pub fn Watch.is_open_circuit(self, k: Lane) -> Bool { has(@powered & ~@conducting, k) }
+
+pub fn Watch.is_worn(self, k: Lane) -> Bool { has(@worn, k) }
+
+pub inline fn Watch.note_wear(edit self, worn: Mask, driven: Mask) {
+  @worn = driven & (@worn | worn)
+}
 
 // The motors whose voltage is only the bridge's, since their circuit is open. One that has drawn a
 // current may be coasting, or have no load, so it's given as long as a stall to be heard.

@@ -90,6 +90,8 @@ pub fn Counter.new(model: Model) -> Counter { Counter { model } }
 
 pub fn Counter.is_at_rest(self) -> Bool { @model.phase is :at_rest }
 
+pub fn Counter.is_worn(self) -> Bool { @uneven_share > most_uneven }
+
 // Bit n of `found` is set if the filter found a ripple at the block's sample n.
 pub fn Counter.count(
   edit self,
@@ -217,7 +219,7 @@ fn Counter.watch_for_wear(edit self, space: F64) {
 }
 
 fn Counter.charge_wear(edit self, edit tally: Tally) {
-  if @uneven_share <= most_uneven { return }
+  if not @is_worn() { return }
   @wear_doubt += worn_doubt * @motion.ripples.abs()
   whole = @wear_doubt.floor()
   tally.doubt += nearest(whole)

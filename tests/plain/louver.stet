@@ -56,6 +56,8 @@ pub type Louver {
   tries: [Int; 2] = [0, 0],
   visit: Visit = :not_yet,
   started_at: Int = 0,
+  // Whether its motor has shown wear since it was started.
+  is_worn: Bool = false,
   // The end that it was heading for when it was obstructed, until a command next ends at a stop.
   blocked_end: End? = none,
   still_blocks: Int = 0,
@@ -171,10 +173,11 @@ pub fn Louver.update(edit self, reading: Reading, has_turn: Bool, scale: Scale) 
   is_still = not is_driven and @counter.is_at_rest()
   @still_blocks = if is_still { min(@still_blocks + 1, blocks_to_settle) } else { 0 }
   @zero.follow(signals, @still_blocks == blocks_to_settle, scale.block_seconds)
+  @is_worn = is_driven and (@is_worn or @counter.is_worn())
   if @heading is some(heading) {
     match @watch.check(signals, @counter.apparent.emf, tally.observed != 0, scale) {
       some(:stall) if @legs is not none => @end_leg(heading, signals, scale)
-      some(:stall) => @handle_stall(heading)
+      some(:stall) => @handle_stall(heading, signals, scale)
       some(:silence) => @halt(:no_ripples)
       none => if @has_overrun(heading, scale) {
         @ledger = Ledger.unknown()
@@ -195,7 +198,8 @@ pub fn Louver.update(edit self, reading: Reading, has_turn: Bool, scale: Scale) 
 
 fn Louver.is_waiting(self) -> Bool { @status is :moving and @heading is none }
 
-fn Louver.handle_stall(edit self, heading: End) {
+fn Louver.handle_stall(edit self, heading: End, signals: Signals, scale: Scale) {
+  was = @ledger
   @heading = none
   match @ledger.judge_stall(heading, @started_at, @span) {
     :obstruction => {
@@ -204,6 +208,10 @@ fn Louver.handle_stall(edit self, heading: End) {
     }
     :maybe_open_stop => @goal = :seat(:closed)
     :end_stop => {
+      if was.standing is not :known and @span == scale.nominal {
+        @check_travel(@span.travel - was.position() - @creep(signals, scale), was)
+      }
+
       if @visit is :under_way {
         @visit = :done
         @tries = [0, 0]
@@ -217,10 +225,26 @@ fn Louver.handle_stall(edit self, heading: End) {
   }
 }
 
-fn Louver.end_leg(edit self, heading: End, signals: Signals, scale: Scale) {
+fn Louver.check_travel(edit self, count: Int, sweep: Ledger) {
+  miss = (count - (@span.travel + 1)).abs()
+  if @is_worn {
+    @span.travel_error = min(miss + sweep.uncertainty, @span.travel)
+  } else if miss >= @span.at_stop {
+    @span.travel_error = min(miss + sweep.drift, @span.travel)
+  }
+
+  @ledger = Ledger.seated(:closed, @span)
+}
+
+// How far the count has crept in a stall.
+fn Louver.creep(self, signals: Signals, scale: Scale) -> Int {
   emf = if signals.volts < 0.0 { -@counter.apparent.emf } else { @counter.apparent.emf }
   creep = (emf * scale.free_ripples * (scale.stall_seconds / scale.block_seconds)).round()
-  count = @ledger.position() * heading.sign - (creep.to_int() else panic("it's bounded"))
+  creep.to_int() else panic("it's bounded")
+}
+
+fn Louver.end_leg(edit self, heading: End, signals: Signals, scale: Scale) {
+  count = @ledger.position() * heading.sign - @creep(signals, scale)
   leg = Leg { count, uncertainty: @ledger.uncertainty, drift: @ledger.drift }
   legs = (@legs else panic("it's being measured")) + [leg]
   @heading = none
