@@ -22,6 +22,19 @@ pub fn new_trial(take motor: Motor) -> Trial {
   Trial { bank: Bank.new(Settings {}, 1), rig: Rig.new([motor]) }
 }
 
+// A louver that starts from its true angle, and has had a rest.
+pub fn trial_at(
+  degrees: F64,
+  physics: Physics = Physics {},
+  seed: Int = 0,
+  settings: Settings = Settings {},
+) -> Trial {
+  bank = Bank.resume(settings, [Angle { degrees, uncertainty: 0.2 }])
+  var trial = Trial { bank, rig: Rig.new([Motor.new(physics, degrees * 20.0, seed)]), settings }
+  trial.run(100)
+  trial
+}
+
 pub fn Trial.run(edit self, blocks: Size) {
   for _ in 0..blocks {
     @rig.run_block(motor => @bank.drive(motor))

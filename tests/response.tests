@@ -1,0 +1,19 @@
+// Sound motors from all over README.md's limits, and the quickest and stiffest of them.
+
+import ../simulator { Physics }
+import ./day { steps }
+import ./trial { trial_at }
+
+test "a quick motor with a stiff louver keeps in line through a day" {
+  set_time_limit(120s)
+  quick = Physics { ohms: 10.0, acceleration_per_amp: 40_000.0, friction_amps: 0.65 }
+  (physics, step) = each(
+    (Physics { ..quick, ohms: 9.0, weight_amps: 0.3 }, 0.5),
+    (Physics { ..quick, friction_amps: 0.8 }, 1.0),
+    (Physics { ..quick, acceleration_per_amp: 30_000.0, supply_volts: 21.0 }, 1.0),
+  )
+
+  var trial = trial_at(5.0, physics, each(0..40))
+  for degrees in steps(5.0, 85.0, step) { trial.reaches(degrees) }
+  expect trial.has_arrived(85.0)
+}
