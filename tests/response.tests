@@ -1,4 +1,4 @@
-// Sound motors from all over README.md's limits, and the quickest and stiffest of them.
+// Sound motors that gain their speed quickly, and turn stiff louvers.
 
 import ../simulator { Physics }
 import ./day { steps }
@@ -16,4 +16,11 @@ test "a quick motor with a stiff louver keeps in line through a day" {
   var trial = trial_at(5.0, physics, each(0..40))
   for degrees in steps(5.0, 85.0, step) { trial.reaches(degrees) }
   expect trial.has_arrived(85.0)
+}
+
+test "so does any quick motor with any stiff louver" (seed: u16) {
+  set_time_limit(120s)
+  day = quick_day(seed)
+  expect day.broken_rule == none
+  expect day.visits <= 20
 }
