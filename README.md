@@ -126,7 +126,8 @@ For 48 louvers on 36 A, that's (36 - 19.2) / 2.6, so 6. The starting current is 
 ## Keeping in line
 A sound louver ends every move truly within 1.5° of its angle, and you needn't watch its uncertainty for that. A small step is over before a ripple can be heard, so the driver keeps a second, less cautious estimate of how far the count may have drifted. When that passes 1.3°, the move goes by way of the nearer end stop. The louver is `moving` until it's at its angle, and no move makes more than one visit.
 
-- **How often.** An 80° day in steps of 0.25° to 1° takes about 4 visits, or 7 with minutes between the steps, counting the night. In tests it was never more than 10 for a sound motor with steps of 0.25° or more and the nominal travel. A shorter travel or a larger error in it takes a few more, and about 1 day in 250 took 11 to 13 at a measured 1712. Long moves need about one visit in a dozen.
+- **How often.** An 80° day in steps of 0.25° to 1° takes about 4 visits, or 7 with minutes between the steps, counting the night. In tests it was hardly ever more than 10 for a sound motor with a friction of up to 0.65 A, steps of 0.25° or more and the nominal travel. A shorter travel or a larger error in it takes a few more, and about 1 day in 250 took 11 to 13 at a measured 1712. Long moves need about one visit in a dozen.
+- **With a quick motor and a stiff louver.** Their starts are harder to measure, so the driver trusts its count less. For a motor that gains most of its speed in 6 to 10 ms, against 0.5 to 1 A of friction, such a day takes about 5 visits, and in tests it was never more than 18. A slow motor that's as stiff can take as many.
 - **After a restart.** The first move visits a stop if the saved uncertainty is over 1.3°.
 - **With something in the way.** A visit that meets it ends as `obstructed`, even if it lies beyond the angle that was asked for. Later visits go to the other stop, until a command next ends at a stop.
 
@@ -152,7 +153,7 @@ Within these limits, a louver is truly within its uncertainty of the angle that'
 - **Wear.** A motor with a wear of up to 1 keeps within its uncertainty, but may fault or end more than 1.5° out. It takes a few uneven ripples to show the wear, and until then about 1 such motor in 100,000 is a ripple or two outside its uncertainty. And if its count is far out, a thing that's further from the end than `end_window` can be counted as near it, and pass for the stop.
 - **Step size.** There's no smallest step, but a louver that's within 2 ripples (0.1°) of its angle stays where it is. Steps under 0.25° keep in line too, but can take about 15 visits a day.
 - **The motor.** It has to be within the tolerances that its settings give. To keep within 1.5°, its free speed mustn't change by more than about 4% from one visit to the next. If it coasts twice as far as `coast` says, one of its first steps may very rarely end as `off_target`.
-- **Its speed of response.** No setting describes this. The promises are for a winding whose L/R is under about 0.5 ms, and a motor that gains most of its speed in 6 to 30 ms and coasts up to about 100 ripples. With more inductance, more inertia or less friction, small steps often end as `off_target`, and from an L/R of 1 ms long moves can fail too. A quicker motor can be slightly outside its uncertainty as it meets a stop.
+- **Its speed of response.** No setting describes this. The promises are for a winding whose L/R is under about 0.5 ms, and a motor that gains most of its speed in 6 to 30 ms and coasts up to about 100 ripples. Near those edges, up to 1 day in 100 has a step that ends as `off_target`, still in line, though hardly ever for a quick motor with a stiff louver. With more inductance, more inertia or less friction, small steps often do, and from an L/R of 1 ms long moves can fail too. A quicker motor can be slightly outside its uncertainty as it meets a stop.
 - **Stalls.** The count can creep while a motor is held. With a `stall_time` of several hundred milliseconds, that can very rarely make a stop read as an obstruction.
 - **Retries.** Something that gives way by 0.4° or less at each try isn't followed, though the uncertainty covers it. That, or a count that has drifted halfway to an old obstruction, can make the real stop read as `obstructed`, until the louver has been to its other stop. `restore` keeps obstructions, but an angle alone doesn't, so after `resume` each one is met for the first time.
 - **The readings.** Their error mustn't change faster than 1% an hour, or by more than 0.3% within one move. If it gets 1% ahead of the driver, a still louver's angle runs away and its commands end as `not_still`, until you make a new Bank and home it.
@@ -238,6 +239,8 @@ slow/days.stet takes 2,100 such motors at each level through a day of small step
 | 1 | 58 | 1.33° |
 
 None of those failed for its uncertainty. Nor did any of the 20,000 motors at each level that slow/wear.stet sends on steps and long moves, carrying on after faults. slow/heat.stet runs 130 sound motors for 3 to 100 hours each while their readings drift, and none broke a rule. Nor did any of the 2,000 that slow/lots.stet takes through a day under a limit on starts.
+
+slow/response.stet takes 20,000 quick motors with stiff louvers through a day, from all over the limits above. None was outside its uncertainty or more than 1.33° out, and one step ended as `off_target`. slow/sweeps.stet homes 10,000 unmeasured motors at each of four levels of wear, with travels up to 200 ripples off the nominal one, and none that homed was then outside its uncertainty.
 
 slow/surveys.stet measures 20,000 such motors at each level, with true travels from 1716 to 1884, and takes a tenth of them through a day from what was saved:
 

@@ -79,6 +79,13 @@ const fine_resistance = Measurement {
 
 const rough_resistance = Measurement { ..fine_resistance, calm_error: 0.08 }
 
+// A stiff louver's starts are harder to fit, above all from a stop, so they're averaged. It draws
+// so much current that its gain takes on the resistance's error too, and its briefest pulse may be
+// over before its coast can be read.
+const stiff_resistance = Measurement { ..fine_resistance, calm_error: 0.12, weight: 0.5 }
+const stiff_gain = Measurement { ..exact_gain, error: 0.05 }
+const blind_resistance = Measurement { ..fine_resistance, error: 0.3, calm_error: 0.2 }
+
 // A measurement that's far out of tolerance is a glitch. Each weight is a power of two, so fusing
 // its product with the sum changes no answer.
 inline fn Estimate.learn(edit self, chosen: Mask, measured: Row, kind: Measurement) {
@@ -126,6 +133,11 @@ data Start {
   volts_amps: Row = zeros,
   volts_charge: Row = zeros,
   volts_volts: Row = zeros,
+  // These are for a second fit, in which friction takes the speed away as time passes.
+  time_amps: Row = zeros,
+  time_charge: Row = zeros,
+  time_volts: Row = zeros,
+  time_time: Row = zeros,
   // The block in which the current rises is left out, since the inductance distorts it.
   risen: Mask = 0,
 }
@@ -137,6 +149,13 @@ const start_blocks = 4.0
 // The share of the voltage's square that a good fit may leave unexplained. The fit leaves friction
 // out, which accounts for nearly this much in a stiff louver.
 const most_residue = 7e-4
+
+// Leaving friction out steadies the fit, but puts a quick, stiff motor's resistance up to a quarter
+// too high. The second fit shows that *bias*, and all but this much of it is taken off.
+const most_bias = 0.05
+
+// A fit isn't `good` when a brush bounces or the louver hits something.
+data Fit { resistance: Row = zeros, bias: Row = zeros, good: Mask = 0 }
 
 // Starts again on the lanes that were at rest. Returns those that still have an inrush to measure,
 // which a motor that was already turning doesn't.
@@ -161,6 +180,12 @@ inline fn Start.add(edit self, signals: Signals, woken: Mask) -> Mask {
     @volts_amps[k] = if has_risen { @volts_amps[k] + volts[k] * amps[k] } else { 0.0 }
     @volts_charge[k] = if has_risen { @volts_charge[k] + volts[k] * charge } else { 0.0 }
     @volts_volts[k] = if has_risen { @volts_volts[k] + volts[k] * volts[k] } else { 0.0 }
+
+    time = @blocks_rising[k] + @blocks[k] - 0.5
+    @time_amps[k] = if has_risen { @time_amps[k] + time * amps[k] } else { 0.0 }
+    @time_charge[k] = if has_risen { @time_charge[k] + time * charge } else { 0.0 }
+    @time_volts[k] = if has_risen { @time_volts[k] + time * volts[k] } else { 0.0 }
+    @time_time[k] = if has_risen { @time_time[k] + time * time } else { 0.0 }
   }
 
   @risen = risen | lanes_where(k => amps[k].abs() > 0.3)
@@ -177,20 +202,51 @@ inline fn Start.is_held(self, k: Lane, last: Signals) -> Bool {
   last.volts[k].abs() * @amps_amps[k] <= last.amps[k].abs() * @volts_amps[k]
 }
 
-// Returns the resistances, and the lanes whose fit is good. It's poor when a brush bounces or the
-// louver hits something. `last` is the latest block.
-inline fn Start.fit(self, last: Signals) -> (Row, Mask) {
-  var resistance = zeros, residue = zeros
+// Fits a quantity to the current and the charge, from the sums of its products with each.
+inline fn Start.solve(self, k: Lane, by_amps: F64, by_charge: F64) -> (F64, F64) {
+  determinant = @amps_amps[k] * @charge_charge[k] - @amps_charge[k] * @amps_charge[k]
+  (
+    (by_amps * @charge_charge[k] - by_charge * @amps_charge[k]) / determinant,
+    (by_charge * @amps_amps[k] - by_amps * @amps_charge[k]) / determinant,
+  )
+}
+
+// `last` is the latest block.
+inline fn Start.fit(self, last: Signals) -> Fit {
+  var fit = Fit {}, residue = zeros
   for k in 0..lanes {
-    determinant = @amps_amps[k] * @charge_charge[k] - @amps_charge[k] * @amps_charge[k]
-    resistance[k] =
-      (@volts_amps[k] * @charge_charge[k] - @volts_charge[k] * @amps_charge[k]) / determinant
-    per_charge = (@volts_charge[k] * @amps_amps[k] - @volts_amps[k] * @amps_charge[k]) / determinant
-    residue[k] = @volts_volts[k] - resistance[k] * @volts_amps[k] - per_charge * @volts_charge[k]
-    if @is_held(k, last) { resistance[k] = last.volts[k] / last.amps[k] }
+    (resistance, per_charge) = @solve(k, @volts_amps[k], @volts_charge[k])
+    residue[k] = @volts_volts[k] - resistance * @volts_amps[k] - per_charge * @volts_charge[k]
+
+    // Friction is fitted to what the current and the charge leave of the voltage, and of the time.
+    (time_per_amp, time_per_charge) = @solve(k, @time_amps[k], @time_charge[k])
+    volts_left = @time_volts[k] - resistance * @time_amps[k] - per_charge * @time_charge[k]
+    time_left = @time_time[k] - time_per_amp * @time_amps[k] - time_per_charge * @time_charge[k]
+    fit.bias[k] = time_per_amp * volts_left / time_left
+    fit.resistance[k] = resistance - at_least(fit.bias[k] - most_bias, 0.0)
+    if @is_held(k, last) {
+      fit.bias[k] = 0.0
+      fit.resistance[k] = last.volts[k] / last.amps[k]
+    }
   }
 
-  (resistance, lanes_where(k => residue[k] < most_residue * @volts_volts[k]))
+  fit.good = lanes_where(k => residue[k] < most_residue * @volts_volts[k])
+  fit
+}
+
+// What the starts have shown of each louver's friction. Until its first, it's in neither set.
+data Loads { stiff: Mask = 0, supple: Mask = 0, was_unbiased: Mask = 0 }
+
+// Ripples can hide the bias for many starts, and a stop can reverse it for one. So a louver is
+// stiff from a start that shows more than this, until two in a row show none at all.
+const stiff_bias = 0.1
+
+inline fn Loads.judge(edit self, chosen: Mask, bias: Row) {
+  unbiased = chosen & lanes_where(k => bias[k] < 0.0)
+  @stiff |= chosen & lanes_where(k => bias[k] > stiff_bias)
+  @stiff &= ~(unbiased & @was_unbiased)
+  @supple = (@supple | chosen) & ~@stiff
+  @was_unbiased = (@was_unbiased & ~chosen) | unbiased
 }
 
 // `free_ripples` is the ripples in a block, for a nominal motor whose back-EMF is the whole supply.
@@ -208,6 +264,7 @@ pub type Model {
   resistance: Estimate,
   start: Start = Start {},
   pulse: Pulse = Pulse.new(),
+  loads: Loads = Loads {},
   // The motors that aren't at rest, and those of them whose start is being measured.
   pub readonly active: Mask = 0,
   starting: Mask = 0,
@@ -294,8 +351,11 @@ inline fn Model.measure_start(edit self, signals: Signals, woken: Mask, block_se
   if complete == 0 { return zeros }
 
   before = copy @resistance.value
-  (measured, good) = @start.fit(signals)
-  @resistance.learn(complete & good, measured, rough_resistance)
+  fit = @start.fit(signals)
+  good = complete & fit.good
+  @resistance.learn(good & ~@loads.stiff, fit.resistance, rough_resistance)
+  @resistance.learn(good & @loads.stiff, fit.resistance, stiff_resistance)
+  @loads.judge(good, fit.bias)
   row_of(k => (before[k] - @resistance.value[k]) * @start.charge[k])
 }
 
@@ -315,7 +375,12 @@ inline fn Model.measure_pulse(
   measured = row_of(k => @pulse.resistance(k))
   clean = @pulse.clean_coasts(signals.volts)
   @resistance.learn(finished & clean, measured, fine_resistance)
-  @resistance.learn(finished & ~clean & @pulse.briefest(), measured, rough_resistance)
+
+  // The back-EMF of a coast that wasn't read passes for resistance, so this may be far too high.
+  brief = finished & ~clean & @pulse.briefest()
+  capped = row_of(k => at_most(measured[k], 1.0 + resistance_constant.tolerance))
+  @resistance.learn(brief & @loads.supple, measured, rough_resistance)
+  @resistance.learn(brief & ~@loads.supple, capped, blind_resistance)
   row_of(k => (before[k] - @resistance.value[k]) * @pulse.charge[k])
 }
 
@@ -323,7 +388,10 @@ inline fn Model.measure_pulse(
 pub inline fn Model.calibrate(edit self, chosen: Mask, ratio: Row) {
   claim @differs_only_in_gains(chosen, old self)
 
-  @gain.learn(chosen, row_of(k => @gain.value[k] * ratio[k]), exact_gain)
+  measured = row_of(k => @gain.value[k] * ratio[k])
+  stiff = chosen & @loads.stiff
+  @gain.learn(chosen & ~stiff, measured, exact_gain)
+  if stiff != 0 { @gain.learn(stiff, measured, stiff_gain) }
 }
 
 // The resistance's error can make a gain seem far out of tolerance. If that were dropped as a

@@ -42,6 +42,13 @@ test "every free start of a sound motor measures its resistance" (seed: u16) {
   expect resistance.value[0].is_near(physics.ohms / 8.0, rough_resistance.error)
 }
 
+test "friction doesn't pass for resistance in a quick motor, which is marked as stiff" {
+  physics = Physics { ohms: 10.0, acceleration_per_amp: 40_000.0, friction_amps: each(0.65, 1.0) }
+  var trial = trial_of(physics)
+  trial.run(each(Drive.opening, :closing), 6)
+  expect trial.model.loads.stiff == 1 and trial.model.resistance.value[0].is_near(1.25, 0.08)
+}
+
 test "the model follows a start, a run and a coast to within its doubt" {
   physics = Physics { ohms: each(5.8, 10.2), volts_per_speed: 24.0 / each(590.0, 660.0, 730.0) }
   var trial = trial_of(physics)

@@ -42,6 +42,9 @@ table Measurement  | error: F64 | calm_error: F64 {
   rough_gain       | 0.06       | 0.08
   fine_resistance  | 0.15       | 0.03
   rough_resistance | 0.15       | 0.08
+  stiff_gain       | 0.05       | 0.06
+  stiff_resistance | 0.15       | 0.12
+  blind_resistance | 0.3        | 0.2
 }
 
 // Moves `weight` of the way to a measurement. One that's far out of tolerance is a glitch.
@@ -70,6 +73,10 @@ data Start {
   volts_amps: F64 = 0.0,
   volts_charge: F64 = 0.0,
   volts_volts: F64 = 0.0,
+  time_amps: F64 = 0.0,
+  time_charge: F64 = 0.0,
+  time_volts: F64 = 0.0,
+  time_time: F64 = 0.0,
 }
 
 fn Start.add(edit self, signals: Signals) {
@@ -89,10 +96,17 @@ fn Start.add(edit self, signals: Signals) {
   @volts_amps += volts * amps
   @volts_charge += volts * charge
   @volts_volts += volts * volts
+
+  time = F64(@blocks_rising + @blocks) - 0.5
+  @time_amps += time * amps
+  @time_charge += time * charge
+  @time_volts += time * volts
+  @time_time += time * time
 }
 
-// Returns none if the fit is poor, as it is when a brush bounces or the louver hits something.
-fn Start.resistance(self, last: Signals) -> F64? {
+// Returns the resistance, and how much lower a fit with friction put it. Returns none if the fit is
+// poor, as it is when a brush bounces or the louver hits something.
+fn Start.fit(self, last: Signals) -> (F64, F64)? {
   determinant = @amps_amps * @charge_charge - @amps_charge * @amps_charge
   resistance = (@volts_amps * @charge_charge - @volts_charge * @amps_charge) / determinant
   k = (@volts_charge * @amps_amps - @volts_amps * @amps_charge) / determinant
@@ -101,7 +115,14 @@ fn Start.resistance(self, last: Signals) -> F64? {
 
   // A motor whose current hasn't fallen is pressing on something, and has no back-EMF by now.
   is_held = last.volts.abs() * @amps_amps <= last.amps.abs() * @volts_amps
-  if is_held { last.volts / last.amps } else { resistance }
+  if is_held { return (last.volts / last.amps, 0.0) }
+
+  time_per_amp = (@time_amps * @charge_charge - @time_charge * @amps_charge) / determinant
+  time_per_charge = (@time_charge * @amps_amps - @time_amps * @amps_charge) / determinant
+  volts_left = @time_volts - resistance * @time_amps - k * @time_charge
+  time_left = @time_time - time_per_amp * @time_amps - time_per_charge * @time_charge
+  bias = time_per_amp * volts_left / time_left
+  (if bias > 0.05 { resistance - (bias - 0.05) } else { resistance }, bias)
 }
 
 // A start is measured for this long, and for enough blocks to judge the fit.
@@ -116,8 +137,13 @@ pub type Model {
   resistance: Estimate,
   start: Start = Start {},
   pulse: Pulse = Pulse.new(),
+  load: Load = :unknown,
+  last_bias: F64 = 0.0,
   pub readonly phase: Phase = :at_rest,
 }
+
+// What the starts have shown of the louver's friction.
+type Load = unknown | supple | stiff
 
 pub type Phase = at_rest | starting | turning
 
@@ -170,7 +196,16 @@ fn Model.measure_start(edit self, signals: Signals) -> F64 {
 
   @phase = :turning
   before = @resistance.value
-  @resistance.learn(@start.resistance(signals) else return 0.0, :rough_resistance, 1.0)
+  (measured, bias) = @start.fit(signals) else return 0.0
+  if @load is :stiff {
+    @resistance.learn(measured, :stiff_resistance, 0.5)
+  } else {
+    @resistance.learn(measured, :rough_resistance, 1.0)
+  }
+
+  is_stiff = bias > 0.1 or (@load is :stiff and not (bias < 0.0 and @last_bias < 0.0))
+  @load = if is_stiff { :stiff } else { :supple }
+  @last_bias = bias
   (before - @resistance.value) * @start.charge
 }
 
@@ -178,14 +213,22 @@ fn Model.measure_start(edit self, signals: Signals) -> F64 {
 // winding, so a resistance that's a little out would miscount every small step in the same way.
 fn Model.measure_pulse(edit self, signals: Signals, is_driven: Bool) -> F64 {
   measured = @pulse.add(signals.volts, signals.amps, is_driven, @block_seconds) else return 0.0
-  kind = if @pulse.has_clean_coast() { Measurement.fine_resistance } else { :rough_resistance }
   before = @resistance.value
-  @resistance.learn(measured, kind, 1.0)
+  if @pulse.has_clean_coast() {
+    @resistance.learn(measured, :fine_resistance, 1.0)
+  } else if @load is :supple {
+    @resistance.learn(measured, :rough_resistance, 1.0)
+  } else {
+    @resistance.learn(if measured < 1.3 { measured } else { 1.3 }, :blind_resistance, 1.0)
+  }
+
   (before - @resistance.value) * @pulse.charge
 }
 
 // Takes how many ripples were counted for certain, for each one that the model predicted.
-pub fn Model.calibrate(edit self, ratio: F64) { @gain.learn(@gain.value * ratio, :exact_gain, 0.5) }
+pub fn Model.calibrate(edit self, ratio: F64) {
+  @gain.learn(@gain.value * ratio, if @load is :stiff { :stiff_gain } else { :exact_gain }, 0.5)
+}
 
 // The same for a count that may have slipped, which is only used for want of a better one. The
 // resistance's error can make it seem far out of tolerance, so it's cut down and not dropped.
