@@ -74,6 +74,40 @@ pub fn Trial.reaches(edit self, degrees: F64) {
   @check(@has_arrived(degrees), "it didn't reach {degrees}°")
 }
 
+// Starts a move, and stops it after this many blocks. Returns the status that it had by then.
+pub fn Trial.tap(edit self, blocks: Size, degrees: F64 = 90.0) -> Status {
+  if not @has_position() { return @bank.status(0) }
+  @bank.move_to(0, degrees)
+  @run(blocks)
+  status = @bank.status(0)
+  @bank.stop(0)
+  @run(50)
+  status
+}
+
+// Sends a sound louver that has nothing in its way. If it has given up its position, or does so now,
+// it's homed and sent again.
+pub fn Trial.recovers_to(edit self, degrees: F64) {
+  @check_unhindered(@send_to(degrees))
+  if not @has_position() {
+    @check(@home() is :idle, "it didn't home")
+    _ = @send_to(degrees)
+  }
+
+  @check(@has_arrived(degrees), "it didn't reach {degrees}°")
+}
+
+pub fn Trial.check_unhindered(self, status: Status) {
+  @check(status is not (:obstructed | :overran), "it said {status.name} with nothing in its way")
+}
+
+// Sends it to an end that something is blocking.
+pub fn Trial.is_kept_from(edit self, end: F64) {
+  status = @send_to(end)
+  has_given_up = not @has_position() and status is not :overran
+  @check(status is :obstructed or has_given_up, "it wasn't obstructed")
+}
+
 // Saves the first louver as text, and starts a new driver from that.
 pub fn Trial.restart(edit self) {
   _ = @settle()
