@@ -61,3 +61,19 @@ test "a few taps between finished moves never cost the position" {
     trial.reaches(if round % 2 == 0 { 45.0 } else { 20.0 })
   }
 }
+
+test "however its moves are cut short, an obstruction never becomes an end stop" (seed: u16) {
+  set_time_limit(120s)
+  _ = inch_against(seed, 150.0)
+}
+
+test "and a sound louver with nothing in its way never says obstructed or overran" (seed: u16) {
+  set_time_limit(120s)
+  _ = inch_freely(seed, 150.0)
+}
+
+test "a few taps don't cost any sound louver its position, whatever is in its way" (seed: u16) {
+  set_time_limit(120s)
+  expect inch_freely(seed, 5.0)
+  expect inch_against(seed, 5.0)
+}
