@@ -5,23 +5,25 @@
 2. **May being held back put off a fault beyond rule 9's 5 seconds?** Today it may, by one hold at most, since being held back isn't a fault and a broken wire can't be found until it's powered. That takes a hold and a `silence_time` that come to over a second, as with 48 louvers and a limit under 6. The rest of the rule is kept, so time that's spent held back counts toward the 4 seconds after which a louver that isn't still ends as `not_still`.
 3. **With a limit of the whole bank, may a motor that starts twice in 50 ms count once?** Today it does. With no limit, 48 louvers on 1° steps make up to 94 starts in 16 blocks, so a limit of 48 can't both change nothing and allow only 48 starts. Under any smaller limit, every start counts.
 4. **May a sound louver that's a few ripples off the nominal travel come out of homing less certain than it did?** Today it does, though the ticket says that sound ones home as today. It still homes, but at 4 to 14 ripples off it would break rule 4 with the uncertainty that it had. One with the nominal travel is unchanged.
+5. **May a few taps cost the position when a stall could be either the stop or an obstruction?** Today they may, though the ticket says never, since rules 7 and 10 outrank that. It takes a new obstruction that's within the estimated drift of the end, as one 2° from it can be if the driver is restarted after each tap.
 
 ## Rules that must always hold
 1. A louver's position is its last reference plus the signed total of the ripples observed and inferred since.
 2. Its uncertainty never shrinks unless it reaches an end stop.
-3. A stall far from an expected end is an obstruction, and never resets the position.
+3. A stall far from an expected end is an obstruction, and never resets the position. After taps, far means further than they may have put the count out.
 4. A louver, sound or worn, really is within its uncertainty of the angle that's reported, within the limits in README.md. The one exception is something that blocks it too near an end to be told from the stop.
 5. A stalled motor is switched off, and one that's obstructed stays off until it's told to move.
 6. One motor's signals never change what's reported for another.
-7. A sound louver with nothing in its way ends every move truly within 1.5° of its angle, and never reports `obstructed` or `overran`, within the same limits.
+7. A sound louver with nothing in its way ends every move truly within 1.5° of its angle, and never reports `obstructed` or `overran`, within the same limits. However its moves are cut short, the worst that it does is to give up its position, as `lost_track`.
 8. A louver that stands still keeps its angle, within the limits in README.md.
 9. No command stays `moving` for ever without powering its motor. One that can't get its motor started ends in a fault within 5 seconds, with the motor off, if `silence_time` is under a second. Only a louver that's still, and is being held back for its turn, may take longer, by that one hold.
-10. No number of tries, or restarts from all that was saved, turns an obstruction into an end stop.
+10. No number of tries, however they're cut short, or of restarts from all that was saved, turns an obstruction into an end stop.
 11. While the driver runs, a louver's travel changes only when a measurement of it succeeds.
-12. Saving a louver and starting it again never changes its travel, angle, uncertainty or obstructions.
+12. Saving a louver and starting it again never changes its travel, angle, uncertainty, obstructions or taps.
 13. However the louvers are commanded, no more motors of a bank start together than `most_starts`. Starts are together if they're all less than 50 ms apart.
 14. A louver that's ready to start is held back for at most 50 ms, rounded up to whole blocks, for each lot of `most_starts` louvers in its bank. That's no fault, and uses up no try. Switching off is never held back.
 15. With no `most_starts`, or one that's at least the number of louvers, none is ever held back.
+16. Retries that are left to finish never cost the position. Nor do a few taps between finished moves, but for question 5.
 
 Rules 4 and 7 hold whatever a louver's travel is.
 
@@ -44,6 +46,8 @@ Rules 4 and 7 hold whatever a louver's travel is.
 - When a try ends at the same obstruction, the ripples that it seemed to gain or lose are taken back as inferred ones, and added to the uncertainty. That isn't a reset under rule 3, since the reference and the observed ripples stay.
 - A louver remembers what obstructed it on the way to each end, until it reaches that stop or loses its position.
 - A louver that's driven more than `end_window` past an end has overrun, and loses its position.
+- An overrun reads as `lost_track` if taps could account for it, so after many a broken shaft is only reported by the homing that follows.
+- A move that ends `idle` or `off_target` clears any number of taps, since its drift has been checked. One that ends `obstructed` only clears up to 8, and other faults clear none.
 - If a position is so wrong that one stop looks like an obstruction, the other stop mends it, or is overrun if it's out by more than `end_window`. `forget` and then `home` always mend it.
 - A saved angle is rounded to the nearest ripple. Its uncertainty grows by as much as that moved it, is rounded up, and is never less than an end stop leaves. A negative one is refused. So is an angle that's more than `end_window` past an end, unless its uncertainty reaches back to the stop.
 - A measured travel is the mean of the three sweeps, to the nearest ripple. What the count crept while the motor was held is left out of each.
@@ -55,6 +59,7 @@ Rules 4 and 7 hold whatever a louver's travel is.
 - A louver is only saved while it has no command and reads as still.
 - A saved louver also keeps which end its visits avoid, so that it can back away from an obstruction after a restart. And it keeps its winding's resistance, as a first guess, which is refused outside 0.5 to 1.5 times `ohms`.
 - A saved obstruction is refused without an angle, at or past the end that it blocks, further past the other end than an angle may be, or if its least gap is more than its gap. A travel's error is refused if it's negative or more than the travel.
+- Saved taps are refused if they've added more uncertainty than the angle has, and are dropped if there's no angle.
 - A louver whose count is so far past an end that a restart would refuse it is saved with no position.
 - A sample rate is refused if a block would last over 10^9 seconds.
 - A motor's number out of range, or a block of the wrong size, is the caller's bug, and panics.

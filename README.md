@@ -35,14 +35,14 @@ For a row of 36 louvers and an obstruction, run `stet build demo/main.stet -o tm
 |-|-|
 | `Bank.new(settings, motors)` | Starts with no positions. driver/settings.stet explains each setting. |
 | `Bank.restore(settings, saved)` | Starts from what `save` gave for each louver, or from travels that you know. An uncertainty is rounded up to whole ripples. |
-| `Bank.resume(settings, angles)` | The same from angles alone, with no obstructions. The travel is taken to be exactly the nominal one. |
+| `Bank.resume(settings, angles)` | The same from angles alone, with no obstructions or taps. The travel is taken to be exactly the nominal one. |
 | `update(currents, voltages)` | Takes the next 32 samples of every motor, interleaved. Keep calling it while the motors are off, so that coasting is counted. The louvers have to be at rest for the first block. |
 | `drive(motor)` | Says how to set the bridge: `opening`, `closing` or `off`, which must leave the terminals open. |
 | `move_to(motor, degrees)` | Starts a move. A move to either end drives into the stop, which renews the reference. Any other may visit a stop on its way. |
 | `home(motor)` | Drives to the nearer stop. With no position, it sweeps to both. |
 | `measure(motor)` | Drops the position, and finds the louver's own travel. |
 | `stop(motor)`, `forget(motor)` | Both cut the power, and `forget` drops the position too. |
-| `status(motor)` | `moving`, `idle`, or a fault: `obstructed`, `no_ripples`, `overran`, `off_target`, `not_still` or `unmeasured`. |
+| `status(motor)` | `moving`, `idle`, or a fault: `obstructed`, `no_ripples`, `overran`, `off_target`, `not_still`, `unmeasured` or `lost_track`. |
 | `angle(motor)`, `count(motor)` | The position and its uncertainty, in degrees or in ripples, or none if it's unknown. |
 | `travel(motor)` | The ripples from its closed stop, which is 0°, to its open one, which is `open_degrees`. |
 | `save(motor)`, `is_at_rest(motor)` | Plain values to start it again from. `save` is refused until it has no command and has stopped coasting. |
@@ -98,7 +98,7 @@ The other faults apply as ever. Any end but the first leaves no position, and th
 
 **Homing a louver that was never measured** keeps the nominal travel, and counts just one sweep. **If the rule for worn motors was on at any time in that sweep, the travel's error becomes the count's distance from the nominal travel, plus all the uncertainty that the sweep ended with.** That can be 40°. It's part of the louver's uncertainty from then on, at the stops too, until it's measured or you give it a travel. A sound louver only gets an error if it counts over 2 ripples short or over 4 long, and then it's that distance plus the few ripples that the count may have drifted. A travel that was measured or supplied keeps its own error.
 
-**Saving** keeps a louver's travel and its error, its angle and uncertainty, and the obstructions that it remembers. A restart changes none of them. It also keeps the winding's resistance, so that a try after a restart counts as well as one before it. `restore` refuses a travel that isn't allowed, and other values that make no sense. If a louver may have moved since it was saved, restore just its `travel` and `travel_error`, and home it.
+**Saving** keeps a louver's travel and its error, its angle and uncertainty, and the obstructions and taps that it remembers. A restart changes none of them. It also keeps the winding's resistance, so that a try after a restart counts as well as one before it. `restore` refuses a travel that isn't allowed, and other values that make no sense. If a louver may have moved since it was saved, restore just its `travel` and `travel_error`, and home it.
 
 **A travel that you know** goes in as `Saved { travel: 1850 }`, with or without an `angle`. **It has to be within 6 ripples of the truth,** or within the `travel_error` that you give with it. An angle's uncertainty has to include that error as well as its own.
 
@@ -136,6 +136,16 @@ You can retry an obstructed move as often as you like. A try that gets no more t
 
 A louver that's sent past an obstruction tries that way before it visits any stop. And until it has reached that end, a stall short of it is only the stop if it's over 8 ripples past every obstruction that was met on the way, and nearer to the end than to any of them.
 
+## Inching
+You can cut a move short with `stop`, or with a new angle that's less far. The count creeps a little each time, and no stall or visit checks it. Such a try is a **tap** if it had gone no more than 4 ripples (0.2°), or if the louver was already due to visit a stop. Each tap adds a ripple to the uncertainty, besides what it counted.
+
+**The limit is 8 taps since a move last finished.** After more, the louver can't tell a stop from an obstruction. It keeps its angle until it stalls or overruns within its uncertainty of an end, and then it ends as **`lost_track`**, with no position. Nothing is jammed or broken: `home` finds it again. A move that finishes before then, with no need of a stop, starts the taps again.
+
+With 8 or fewer, stops and obstructions are found as ever, but for three things:
+- What taps added to the uncertainty without moving doesn't help a stall to pass for the stop, beyond 4 ripples of it.
+- Each tap adds 2 ripples to the 8 within which a retry has met the same obstruction.
+- If a stall is neither the stop nor the same obstruction, but the count may have drifted as far as the end, it ends as `lost_track`. So does an overrun that's within that drift.
+
 ## Worn motors
 A worn commutator can make five or seven ripples in a turn of six, and the readings can't settle whether such a count is right. So there's one cautious rule. **While over 6% of a motor's recent ripples are more than a fifth of a ripple early or late, its uncertainty grows by 40% of all that it travels.** That's 24° on a move of 60°, and an end stop takes it away. It applies to most motors at a wear of 1, though few of them are really out. Very noisy readings, or the lowest sample rate, can bring it on briefly in a sound one.
 
@@ -155,7 +165,8 @@ Within these limits, a louver is truly within its uncertainty of the angle that'
 - **The motor.** It has to be within the tolerances that its settings give. To keep within 1.5°, its free speed mustn't change by more than about 4% from one visit to the next. If it coasts twice as far as `coast` says, one of its first steps may very rarely end as `off_target`.
 - **Its speed of response.** No setting describes this. The promises are for a winding whose L/R is under about 0.5 ms, and a motor that gains most of its speed in 6 to 30 ms and coasts up to about 100 ripples. Near those edges, up to 1 day in 100 has a step that ends as `off_target`, still in line, though hardly ever for a quick motor with a stiff louver. With more inductance, more inertia or less friction, small steps often do, and from an L/R of 1 ms long moves can fail too. A quicker motor can be slightly outside its uncertainty as it meets a stop.
 - **Stalls.** The count can creep while a motor is held. With a `stall_time` of several hundred milliseconds, that can very rarely make a stop read as an obstruction.
-- **Retries.** Something that gives way by 0.4° or less at each try isn't followed, though the uncertainty covers it. That, or a count that has drifted halfway to an old obstruction, can make the real stop read as `obstructed`, until the louver has been to its other stop. `restore` keeps obstructions, but an angle alone doesn't, so after `resume` each one is met for the first time.
+- **Retries.** Something that gives way by 0.4° or less at each try isn't followed, though the uncertainty covers it. That, or a count that has drifted halfway to an old obstruction, can make the real stop read as `obstructed`, until the louver has been to its other stop. `restore` keeps obstructions and taps, but an angle alone doesn't, so after `resume` each one is met for the first time.
+- **Inching.** A few taps can creep a count by up to 1°, so something that's under 2° from an end may still pass for the stop. After a tap, wait a tenth of a second before you save and restart, since a louver can read as at rest for a moment as it springs back.
 - **The readings.** Their error mustn't change faster than 1% an hour, or by more than 0.3% within one move. If it gets 1% ahead of the driver, a still louver's angle runs away and its commands end as `not_still`, until you make a new Bank and home it.
 - **The wind.** A louver that it turns is counted, unless it creeps at under 1% of the free speed, or spins so fast that its voltage can't be read. A gust during a move can leave it out of line, or make a later step end as `off_target`. The gears are expected to hold it.
 - **A broken wire.** It hides any coast or gust until it's mended. So one that breaks in a coast can leave a louver `idle` and out by that coast, which its uncertainty only covers once the next move has ended as `no_ripples`. If the coast was longer than `end_window`, `forget` the position and `home`.
@@ -164,7 +175,7 @@ Within these limits, a louver is truly within its uncertainty of the angle that'
 ## What's proved
 These hold of a whole Bank, for any samples and commands. driver/rules.stet states the rules for a block. They say nothing of a call that panics.
 
-**Every position and distance here is the one that the driver counted, and "still" means that it reads as still.** That those match the real louver is only tested. A count that has crept far enough can make an obstruction pass for the stop, or the stop for an obstruction, as it does after many moves that `stop` cuts short (see REVIEWS.md).
+**Every position and distance here is the one that the driver counted, and "still" means that it reads as still.** That those match the real louver is only tested.
 
 **The travel**
 - A louver's travel only changes at the fourth stall of a measurement that ends `idle` at the closed stop. No command changes it, and only `measure` starts a measurement.
@@ -173,23 +184,28 @@ These hold of a whole Bank, for any samples and commands. driver/rules.stet stat
 - The function that weighs a measurement's counts only gives a travel if all three are within 8 ripples of each other, and that travel is within 5 of each. **Making those counts, accepting good ones, acting on its answer and the rule for a worn motor's sweeps are only tested.**
 - A louver has no position while it's being measured, or after that ends in any other way. `measure` and `home` then change nothing of its state.
 - `measure` is accepted exactly when the louver remembers no obstruction. A refusal changes nothing.
-- `save` gives the travel that's reported, and with any angle that it gives, the reported angle and the obstructions. `restore` starts with the travel and obstructions that it's given. **That the angle and uncertainty come back exactly is only tested,** and so is which values are refused.
+- `save` gives the travel that's reported, and with any angle that it gives, the reported angle, the obstructions and the taps. `restore` starts with the travel and obstructions that it's given, and the taps if there's an angle. **That the angle and uncertainty come back exactly is only tested,** and so is which values are refused.
 
 **The position**
 - The position in `count` is the last reference plus the signed totals of observed and inferred ripples.
-- In each block, a known position's totals, uncertainty and drift change by exactly what the counter found. The only exceptions are an end stop, which starts them again, an overrun, which drops the position, and meeting the same obstruction again.
+- In each block, a known position's totals, uncertainty and drift change by exactly what the counter found. The only exceptions are an end stop, which starts them again, an overrun or `lost_track`, which drop the position, meeting the same obstruction again, and the ripple of uncertainty and drift that a tap adds.
 - The counter observes at most one ripple for each sample, and none while the motor is off. A louver that's off and still keeps its position. **How much it infers in a moving motor is only tested.**
 
 **The uncertainty**
 - The uncertainty in `count` and `angle` never shrinks, except at an end stop. Nor does the estimated drift.
-- `move_to`, `home` and `stop` change neither of those, nor a known position.
+- `move_to` and `home` change neither of those, nor a known position. Nor does `stop`, but for a tap's ripple.
 - `restore` and `resume` never report less uncertainty than was saved, since they check that on every call. That it also covers the rounding of the angle is only tested.
 
 **Stalls.** These start from a stall that has been noticed. Noticing it is only tested.
 - A stall is an end stop only if the louver was heading for that end, and is within `end_window` of it. Short of the end, it has to be within its uncertainty too. Nothing else renews the reference, but for a measurement that succeeds.
-- With a known position, a stall at the end, or past it by no more than `end_window`, is always the stop.
-- With a known position, a stall that isn't taken for the stop is reported as an obstruction, cuts the power and keeps the reference. It leaves the position as it was counted, unless it's the same obstruction again. Then the position is the one that the last try left, and the uncertainty grows by the difference.
+- With a known position and no more than 8 taps, a stall at the end, or past it by no more than `end_window`, is always the stop.
+- With a known position, a stall that isn't taken for the stop, and that taps haven't left unclear, is reported as an obstruction, cuts the power and keeps the reference. It leaves the position as it was counted, unless it's the same obstruction again. Then the position is the one that the last try left, and the uncertainty grows by the difference.
 - A stall short of the end that gets no further than an earlier obstruction is never the stop, whatever the uncertainty, until that end has been reached or the position is lost.
+
+**Taps. Which tries count as taps is only tested,** and so is that 8 can't creep too far.
+- After more than 8, no stall renews the reference. One that's within the uncertainty of the end, or past it, ends as `lost_track` with no position, and any other as `obstructed`.
+- A louver only ends as `lost_track` if it has had a tap since it was last at a stop.
+- Taps are only cleared by a stop, by a move that finishes, or with the position.
 
 **The motor**
 - A motor is only powered while its status is `moving`, and only a command can give it that status.
@@ -240,7 +256,7 @@ slow/days.stet takes 2,100 such motors at each level through a day of small step
 
 None of those failed for its uncertainty. Nor did any of the 20,000 motors at each level that slow/wear.stet sends on steps and long moves, carrying on after faults. slow/heat.stet runs 130 sound motors for 3 to 100 hours each while their readings drift, and none broke a rule. Nor did any of the 2,000 that slow/lots.stet takes through a day under a limit on starts.
 
-slow/response.stet takes 20,000 quick motors with stiff louvers through a day, from all over the limits above. None was outside its uncertainty or more than 1.33° out, and one step ended as `off_target`. slow/sweeps.stet homes 10,000 unmeasured motors at each of four levels of wear, with travels up to 200 ripples off the nominal one, and none that homed was then outside its uncertainty.
+slow/inching.stet inches 40,000 sound motors from all over the limits above, half of them against something that's 2° to 20° from an end. None broke a rule, and none lost its position to a few taps. slow/response.stet takes 20,000 quick motors with stiff louvers through a day, from all over the same limits. None was outside its uncertainty or more than 1.33° out, and one step ended as `off_target`. slow/sweeps.stet homes 10,000 unmeasured motors at each of four levels of wear, with travels up to 200 ripples off the nominal one, and none that homed was then outside its uncertainty.
 
 slow/surveys.stet measures 20,000 such motors at each level, with true travels from 1716 to 1884, and takes a tenth of them through a day from what was saved:
 

@@ -8,7 +8,7 @@ pub module
 import json { Json }
 import ./driver/bridge
 import ./driver/filter { Filters }
-import ./driver/ledger { Books, Ledger, Span }
+import ./driver/ledger { Books, Ledger, Span, most_taps }
 import ./driver/louver { Block, Louver, State }
 import ./driver/model { Resistance }
 import ./driver/rota { Rota }
@@ -21,6 +21,7 @@ pub type Settings = configuration.Settings
 pub type BadSetting = configuration.BadSetting
 pub type Drive = bridge.Drive
 pub type End = ledger.End
+pub type Inching = ledger.Inching
 pub type Obstruction = ledger.Obstruction
 pub type Status = louver.Status
 
@@ -47,6 +48,8 @@ pub data Saved {
   // The winding's, as a multiple of `ohms`. Without it, a try after a restart can creep so far that
   // it seems to get past an obstruction.
   resistance: F64 = 1.0,
+  // The tries that were cut short. Without them, taps between restarts could hide an obstruction.
+  inching: Inching = Inching {},
 }
 
 Saved is Json { is_saved = true }
@@ -56,6 +59,7 @@ pub type Refusal =
   | angle_out_of_range
   | travel_out_of_range
   | impossible_obstruction
+  | impossible_inching
   | resistance_out_of_range
   | not_at_rest
   | obstruction_remembered
@@ -67,6 +71,7 @@ Refusal is Shown {
       :angle_out_of_range => "the angle is outside the louver's travel"
       :travel_out_of_range => "the travel, or its error, is outside what the settings allow"
       :impossible_obstruction => "the louver can't have met the obstruction that was saved"
+      :impossible_inching => "the louver's taps can't have added more uncertainty than it has"
       :resistance_out_of_range => "the resistance isn't from 0.5 to 1.5 times the nominal one"
       :not_at_rest => "the louver can't be saved until it has come to rest"
       :obstruction_remembered => "the louver can't be measured while it remembers an obstruction"
@@ -134,7 +139,9 @@ pub fn Bank.restore(settings: Settings, saved: [Saved]) -> Bank fails Refusal | 
         and result.books(motor).obstructions
           == [saved[motor].toward_closed, saved[motor].toward_open]
         and if saved[motor].angle is some(was) {
-          result.angle(motor) is some(now) and now.uncertainty >= was.uncertainty
+          result.books(motor).inching == saved[motor].inching
+            and result.angle(motor) is some(now)
+            and now.uncertainty >= was.uncertainty
         }
     }
   }
@@ -197,7 +204,8 @@ fn ledger_of(saved: Saved, span: Span, scale: Scale) -> Ledger {
   shift = (scale.degrees(position, span) - angle.degrees).abs()
   degrees = if shift > float_noise { angle.uncertainty + shift } else { angle.uncertainty }
   uncertainty = scale.uncertainty_covering(degrees, span) else fail Refusal.angle_out_of_range
-  books = Ledger.known(position, uncertainty, obstructions)
+  if saved.inching.doubt > uncertainty { fail Refusal.impossible_inching }
+  books = Ledger.known(position, uncertainty, obstructions, saved.inching)
   if not books.is_within_reach(position, span) { fail Refusal.angle_out_of_range }
   if not books.has_possible_obstructions(span) { fail Refusal.impossible_obstruction }
   books
@@ -230,7 +238,7 @@ pub fn Bank.update(edit self, currents: [i16], voltages: [i16]) {
   }
 
   // A stall that's outside the window is an obstruction. It leaves the position as it was counted,
-  // unless it's the same obstruction again.
+  // unless it's the same obstruction again, or taps have left it unclear.
   claim every motor in 0..@size() {
     block = @block_since(old self, motor)
     counted = (old self).books(motor).plus(block.counts)
@@ -238,7 +246,7 @@ pub fn Bank.update(edit self, currents: [i16], voltages: [i16]) {
     end = if drive is :opening { span.travel } else { 0 }
     has_stalled = drive is not :off and block.report.alarm is some(:stall)
     is_far = counted.standing is :known and (counted.position() - end).abs() > span.window
-    if has_stalled and is_far {
+    if has_stalled and is_far and not block.step().is_unclear_stall() {
       heading = if drive is :opening { End.open } else { :closed }
       @status(motor) is :obstructed
         and @drive(motor) is :off
@@ -253,7 +261,22 @@ pub fn Bank.update(edit self, currents: [i16], voltages: [i16]) {
     if step.stalled_toward() is some(end) and counted.obstructions[Int(end)] is some(met) {
       if counted.standing is :known
           and counted.gap_to(end, step.was.span) >= max(met.least_gap, 1) {
+        (@status(motor) is :obstructed and @books(motor).reference == counted.reference)
+          or (@status(motor) is :lost_track and step.is_unclear_stall())
+      }
+    }
+  }
+
+  // After many taps, nothing that a louver meets becomes its reference. And it only reports an
+  // obstruction that's further from the end than its count can be out.
+  claim every motor in 0..@size() {
+    step = @block_since(old self, motor).step()
+    counted = step.was.books
+    if counted.inching.taps > most_taps and step.stalled_toward() is some(end) {
+      if counted.gap_to(end, step.was.span) > counted.uncertainty {
         @status(motor) is :obstructed and @books(motor).reference == counted.reference
+      } else {
+        @status(motor) is :lost_track and @angle(motor) is none
       }
     }
   }
@@ -451,6 +474,7 @@ pub fn Bank.save(self, motor: Size) -> Saved fails Refusal {
       and if result.angle is not none {
         identical(result.angle, @angle(motor))
           and [result.toward_closed, result.toward_open] == @books(motor).obstructions
+          and result.inching == @books(motor).inching
       }
   }
 
@@ -470,6 +494,7 @@ pub fn Bank.save(self, motor: Size) -> Saved fails Refusal {
     toward_closed: books.obstructions[Int(End.closed)],
     toward_open: books.obstructions[Int(End.open)],
     blocked_end: @louvers[motor].blocked_end,
+    inching: books.inching,
   }
 }
 
@@ -547,13 +572,16 @@ pub fn Bank.forget(edit self, motor: Size) {
   @command(motor, (edit one) => one.forget())
 }
 
-// Switches the motor off. Its coast is still counted.
+// Switches the motor off. Its coast is still counted. Cutting too many moves short costs the
+// position.
 pub fn Bank.stop(edit self, motor: Size) {
   require motor < @size()
-  claim same_books(old self, self) and leaves_others_alone(old self, self, motor)
+  claim same_spans(old self, self) and leaves_others_alone(old self, self, motor)
+  claim @books(motor).differs_only_by_taps((old self).books(motor))
   claim @drive(motor) is :off and @louvers[motor].survey is none
 
-  @command(motor, (edit one) => one.stop())
+  scale = @scale
+  @command(motor, (edit one) => one.stop(scale))
 }
 
 spec fn same_spans(was: Bank, now: Bank) -> Bool {

@@ -41,6 +41,21 @@ pub data Obstruction { gap: Int, least_gap: Int }
 // In ripples. A try that ends this near an obstruction can't be told from one that got no further.
 pub const same_place = 8
 
+// A *tap* is a try that a command cut short, before a stall or a visit could check its count.
+// `taps` counts those since a move last finished. `doubt` is the uncertainty that they've added
+// since the last end stop, while the louver may have been pressing on something.
+pub data Inching { taps: Size = 0, doubt: Size = 0 }
+
+// After more taps than this, no stall can be taken for a stop.
+pub const most_taps = 8
+
+// In ripples. A count creeps against a real stop too, so this much of that doubt still allows for
+// it.
+const tap_leeway = 4
+
+// How near an obstruction a try has to end to have met it again. Each tap can creep 2 ripples.
+fn Inching.same_place(self) -> Size { same_place + 2 * min(@taps, most_taps) }
+
 pub type Ledger {
   pub readonly standing: Standing = :unknown,
   pub readonly reference: Int = 0,
@@ -51,8 +66,9 @@ pub type Ledger {
   pub readonly drift: Size = 0,
   // What it has met on its way to each end, since it last reached that end.
   pub readonly obstructions: [Obstruction?; 2] = [none, none],
+  pub readonly inching: Inching = Inching {},
 }
-  claim @standing is :known or @obstructions == [none, none]
+  claim @standing is :known or (@obstructions == [none, none] and @inching == Inching {})
 
 pub fn Ledger.unknown(reference: Int = 0) -> Ledger { Ledger { reference } }
 
@@ -60,8 +76,9 @@ pub fn Ledger.known(
   reference: Int,
   uncertainty: Size,
   obstructions: [Obstruction?; 2] = [none, none],
+  inching: Inching = Inching {},
 ) -> Ledger {
-  Ledger { standing: :known, reference, uncertainty, drift: uncertainty, obstructions }
+  Ledger { standing: :known, reference, uncertainty, drift: uncertainty, obstructions, inching }
 }
 
 // The books of a louver that has just reached an end stop.
@@ -96,6 +113,35 @@ pub fn Ledger.record(edit self, tally: Tally) {
   @inferred += tally.inferred
   @uncertainty += tally.doubt
   @drift += tally.drift
+}
+
+// `doubt` is what the tap added. Each costs a ripple more, since a stop's spring can fool the
+// model, and a restart drops what hasn't come to a whole ripple. Past the limit, taps needn't be
+// counted.
+pub fn Ledger.add_tap(edit self, doubt: Size) {
+  proved require @standing is :known
+
+  @record(Tally { doubt: 1, drift: 1 })
+  @inching = Inching { taps: min(@inching.taps, most_taps) + 1, doubt: @inching.doubt + doubt + 1 }
+}
+
+pub fn Ledger.clear_taps(edit self) { @inching.taps = 0 }
+
+// Says that taps may have put the count so far out that the louver is really at this end.
+pub fn Ledger.could_taps_hide(self, end: End, span: Span) -> Bool {
+  gap = span.gap_to(end, @position())
+  if @inching.taps > most_taps { return gap <= @uncertainty }
+  @inching != Inching {} and gap.abs() <= @drift
+}
+
+// Says that after its taps, a stall here can't be told to be either the stop or an obstruction.
+pub fn Ledger.is_stall_unclear(self, heading: End, start: Int, span: Span) -> Bool {
+  claim result == @books().is_stall_unclear(heading, start, span)
+
+  gap = span.gap_to(heading, @position())
+  @could_taps_hide(heading, span)
+    and not @could_be_stop(heading, gap, span)
+    and not (@inching.taps <= most_taps and @is_same_obstruction(heading, start, span))
 }
 
 // Says that the louver has to get past the last thing that it met on its way to `heading`, in order
@@ -141,7 +187,7 @@ pub fn Ledger.judge_stall(edit self, heading: End, start: Int, span: Span) -> Ve
       and if result is :end_stop {
         jump <= span.window
       } else {
-        jump <= same_place or (@position() - start).abs() <= same_place
+        jump <= was.inching.same_place() or (@position() - start).abs() <= same_place
       }
   }
 
@@ -163,14 +209,27 @@ pub fn Ledger.judge_stall(edit self, heading: End, start: Int, span: Span) -> Ve
 }
 
 fn Ledger.could_be_stop(self, heading: End, gap: Int, span: Span) -> Bool {
+  if @inching.taps > most_taps { return false }
+
   // Nothing can be in the way beyond a stop.
   if @standing is :known and gap <= 0 { return -gap <= span.window }
-  if gap.abs() > min(@uncertainty, span.window) { return false }
+
+  // Taps against an obstruction mustn't bring it within the uncertainty of the end.
+  uncertainty = @uncertainty - max(@inching.doubt - tap_leeway, 0)
+  if gap.abs() > min(uncertainty, span.window) { return false }
 
   // Every try adds to the uncertainty, so that alone would let an obstruction pass for the stop. A
   // count that has drifted since may seem to be past one, so it has to be nearer to the end too.
   met = @obstructions[Int(heading)] else return true
   met.least_gap - gap > max(same_place, gap)
+}
+
+fn Ledger.is_same_obstruction(self, heading: End, start: Int, span: Span) -> Bool {
+  met = @obstructions[Int(heading)] else return false
+  gap = span.gap_to(heading, @position())
+  (advance, near) = (met.gap - gap, @inching.same_place())
+  has_stayed = (met.gap - span.gap_to(heading, start)).abs() <= same_place
+  gap > 0 and advance <= near and (has_stayed or advance >= -near)
 }
 
 // A count creeps while its motor is held, mostly backward. So if this is the same obstruction as
@@ -181,13 +240,14 @@ fn Ledger.meet_obstruction(edit self, heading: End, start: Int, span: Span) {
   gap = span.gap_to(heading, @position())
   met = @obstructions[Int(heading)] else Obstruction { gap, least_gap: gap }
   advance = met.gap - gap
-  has_stayed = (met.gap - span.gap_to(heading, start)).abs() <= same_place
-  if advance <= same_place and (has_stayed or advance >= -same_place) {
+  if @is_same_obstruction(heading, start, span) {
     @record(Tally { inferred: -advance * heading.sign, doubt: advance.abs(), drift: advance.abs() })
-    @obstructions[Int(heading)] = met
   } else {
     @obstructions[Int(heading)] = Obstruction { gap, least_gap: min(gap, met.least_gap) }
   }
+
+  // The move has finished, though an obstruction can't make up for too many taps.
+  if @inching.taps <= most_taps { @clear_taps() }
 }
 
 // A Tally and a Ledger as claims see them, with numbers that can't overflow.
@@ -201,6 +261,7 @@ pub spec data Books {
   uncertainty: Int,
   drift: Int,
   obstructions: [Obstruction?; 2],
+  inching: Inching,
 }
 
 pub spec fn Tally.counts(self) -> Counts {
@@ -225,6 +286,7 @@ pub spec fn Ledger.books(self) -> Books {
     uncertainty: @uncertainty,
     drift: @drift,
     obstructions: @obstructions,
+    inching: @inching,
   }
 }
 
@@ -238,6 +300,13 @@ pub spec fn Books.plus(self, counts: Counts) -> Books {
   }
 }
 
+// Says that these are the books that were `was`, but for what a tap adds or a finished move clears.
+pub spec fn Books.differs_only_by_taps(self, was: Books) -> Bool {
+  cost = Int(@inching.doubt > was.inching.doubt)
+  self == Books { ..was.plus(Counts { doubt: cost, drift: cost }), inching: @inching }
+    and @inching.doubt >= was.inching.doubt
+}
+
 pub spec fn Books.position(self) -> Int { @reference + @observed + @inferred }
 
 pub spec fn Books.gap_to(self, end: End, span: Span) -> Int {
@@ -246,11 +315,13 @@ pub spec fn Books.gap_to(self, end: End, span: Span) -> Int {
 
 // Says that a stall here is this end's stop. It's within the window, and within the uncertainty
 // unless a known position is past the end. If it's short of the end, it's also clearly past every
-// obstruction, and nearer to the end than to any.
+// obstruction, and nearer to the end than to any. It has had few taps, whose doubt hardly counts.
 pub spec fn Books.is_at_stop(self, end: End, span: Span) -> Bool {
   gap = @gap_to(end, span)
   gap.abs() <= span.window
-    and (gap.abs() <= @uncertainty or (@standing is :known and gap < 0))
+    and @inching.taps <= most_taps
+    and (gap.abs() <= min(@uncertainty, @uncertainty + tap_leeway - @inching.doubt)
+      or (@standing is :known and gap <= 0))
     and if gap > 0 and @obstructions[Int(end)] is some(met) {
       gap < met.least_gap - same_place and 2 * gap < met.least_gap
     }
@@ -261,10 +332,23 @@ pub spec fn Books.is_at_stop(self, end: End, span: Span) -> Bool {
 pub spec fn Books.is_at_same_obstruction(self, end: End, start: Int, span: Span) -> Bool {
   gap = @gap_to(end, span)
   start_gap = if end is :open { span.travel - start } else { start }
+  near = same_place + 2 * min(@inching.taps, most_taps)
   @obstructions[Int(end)] is some(met)
     and gap > 0
-    and gap >= met.gap - same_place
-    and (gap <= met.gap + same_place or (start_gap - met.gap).abs() <= same_place)
+    and gap >= met.gap - near
+    and (gap <= met.gap + near or (start_gap - met.gap).abs() <= same_place)
+}
+
+// Says that a stall here is neither this end's stop nor clearly anything else. After many taps,
+// that's anywhere that the uncertainty reaches the end from. After a few, the drift has to reach
+// it.
+pub spec fn Books.is_stall_unclear(self, end: End, start: Int, span: Span) -> Bool {
+  gap = @gap_to(end, span)
+  if @inching.taps > most_taps { return gap <= @uncertainty }
+  @inching != Inching {}
+    and gap.abs() <= @drift
+    and not @is_at_stop(end, span)
+    and not @is_at_same_obstruction(end, start, span)
 }
 
 // Says what an obstruction does to the books that were `was`. One that's short of the end is
@@ -275,7 +359,13 @@ pub spec fn Books.has_met_obstruction(self, was: Books, end: End, start: Int, sp
   gap = @gap_to(end, span)
   shift = @position() - was.position()
   counted = was.plus(Counts { inferred: shift, doubt: shift.abs(), drift: shift.abs() })
-  self == Books { ..counted, obstructions: @obstructions }
+  inching = if was.inching.taps > most_taps {
+    was.inching
+  } else {
+    Inching { ..was.inching, taps: 0 }
+  }
+
+  self == Books { ..counted, obstructions: @obstructions, inching }
     and @obstructions[1 - Int(end)] == was.obstructions[1 - Int(end)]
     and @obstructions[Int(end)] is some(now)
     and now.gap == gap

@@ -4,7 +4,7 @@ part rules
 
 import ./bridge { Drive, block_size }
 import ./glide { Glide, Pace, is_short_of }
-import ./ledger { Books, Counts, End, Ledger, Span, Tally }
+import ./ledger { Books, Counts, End, Inching, Ledger, Span, Tally, most_taps }
 import ./settings { Scale }
 import ./survey { Survey, Sweep }
 import ./waker { Aim, Standby }
@@ -17,6 +17,7 @@ import ./watch { Alarm }
 //   off_target  It couldn't be brought to rest close enough to its angle.
 //   not_still   It couldn't be started, since it didn't stay still. Its position is kept.
 //   unmeasured  Its sweeps gave no travel that's allowed and can be trusted. It has no position.
+//   lost_track  After too many tries were cut short, it couldn't tell a stop. Its position is lost.
 pub type Status =
   | idle
   | moving
@@ -26,6 +27,7 @@ pub type Status =
   | off_target
   | not_still
   | unmeasured
+  | lost_track
 
 type Goal = stay | reach(Int) | seat(End)
 
@@ -37,6 +39,9 @@ type Visit = not_yet | under_way | done
 // The shortest pulse moves a louver by a few ripples, so it can't be placed closer than this.
 const tolerance = 2
 const max_tries = 8
+
+// In ripples. A count that has gone no further in a try may only have crept, with its motor held.
+const most_creep = 4
 
 // What the signal processing makes of a motor. `is_worn` means that it has shown wear since it was
 // started, `is_settled` that it's still enough to start, and `has_turn` that the limit on starts
@@ -62,8 +67,11 @@ pub type Louver {
   // The tries that this command has had, toward each end.
   tries: [u8; 2] = [0, 0],
   visit: Visit = :not_yet,
-  // Where it was when its motor was last started.
+  // Its position and uncertainty when its motor was last started.
   started_at: Int = 0,
+  started_uncertainty: Size = 0,
+  // Says that a command has since sent it less far than it was going.
+  is_shortened: Bool = false,
   // The end that it was heading for when it was obstructed, until a command next ends at a stop.
   pub readonly blocked_end: End? = none,
   // The blocks in a row that it has been moving with its motor off. A new command doesn't reset it.
@@ -159,10 +167,22 @@ pub fn Louver.forget(edit self) {
   @halt(:idle)
 }
 
-pub fn Louver.stop(edit self) {
-  claim @ledger == old @ledger
+pub fn Louver.stop(edit self, scale: Scale) {
+  claim @ledger.books().differs_only_by_taps((old @ledger).books())
 
+  if heading_of(@drive) is some(heading) { @cut_short(heading, scale) }
   @halt(:idle)
+}
+
+// Notes a try that a command is ending early. It's no tap if the louver clearly moved and is still
+// in line, since it's then no worse off than after a step.
+fn Louver.cut_short(edit self, heading: End, scale: Scale) {
+  if @ledger.standing is not :known { return }
+  if (@ledger.position() - @started_at) * heading.sign <= most_creep {
+    @ledger.add_tap(@ledger.uncertainty - @started_uncertainty)
+  } else if @ledger.drift > scale.most_drift(@span, 0) {
+    @ledger.add_tap(0)
+  }
 }
 
 fn Louver.pursue(edit self, goal: Goal) {
@@ -177,8 +197,17 @@ fn Louver.pursue(edit self, goal: Goal) {
     if not (@visit is :under_way and goal is :reach(_)) { @visit = :not_yet }
   }
 
+  if (@target_of(goal) - @target_of(@goal)) * @drive.sign < 0 { @is_shortened = true }
   @goal = goal
   @status = :moving
+}
+
+fn Louver.target_of(self, goal: Goal) -> Int {
+  match goal {
+    :stay => @ledger.position()
+    :reach(target) => target
+    :seat(end) => @span.position_of(end)
+  }
 }
 
 fn Louver.halt(edit self, status: Status) {
@@ -190,6 +219,13 @@ fn Louver.halt(edit self, status: Status) {
   @survey = none
   @waited_blocks = 0
   @status = status
+}
+
+fn Louver.lose_position(edit self, status: Status) {
+  proved require status is not :moving
+
+  @halt(status)
+  @ledger = Ledger.unknown()
 }
 
 // Says what `update` has to be called for. In any other block it would only do as `catch_up` does.
@@ -248,14 +284,14 @@ pub fn Louver.update(edit self, report: Report, scale: Scale) {
   if heading_of(@drive) is some(heading) {
     match report.alarm {
       some(:stall) => match @survey {
+        none if @ledger.is_stall_unclear(heading, @started_at, @span) => @lose_position(:lost_track)
         none => @handle_stall(heading, report, scale)
         some(survey) => @end_sweep(heading, survey, report, scale)
       }
       some(:silence) => @halt(:no_ripples)
       // While a motor is held, the model may creep. That's left for the stall to settle.
       none => if not report.is_held and @room(heading) < 0 {
-        @ledger = Ledger.unknown()
-        @halt(:overran)
+        @lose_position(if @ledger.could_taps_hide(heading, @span) { :lost_track } else { :overran })
       } else {
         @steer(heading, report, scale)
       }
@@ -363,6 +399,7 @@ fn Louver.steer(edit self, heading: End, report: Report, scale: Scale) {
     // It never turned, and the shortest move is over before its silence would be noticed.
     @halt(:no_ripples)
   } else if should_cut {
+    if @is_shortened { @cut_short(heading, scale) }
     @glide.start_coast(heading, @ledger.position(), report.pace)
     @drive = :off
   }
@@ -405,8 +442,10 @@ fn Louver.approach(edit self, target: Int, has_turn: Bool, scale: Scale) {
     @visit = :under_way
     @start(@end_to_visit())
   } else if distance.abs() <= tolerance {
+    @ledger.clear_taps()
     @halt(:idle)
   } else if @tries.sum() == max_tries {
+    @ledger.clear_taps()
     @halt(:off_target)
   } else if has_turn {
     @tries[Int(heading)] += 1
@@ -427,5 +466,7 @@ fn Louver.start(edit self, heading: End) {
   proved require @status is :moving and (@survey is none or @goal == :seat(heading))
 
   @started_at = @ledger.position()
+  @started_uncertainty = @ledger.uncertainty
+  @is_shortened = false
   @drive = if heading is :open { :opening } else { :closing }
 }

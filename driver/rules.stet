@@ -56,6 +56,7 @@ pub spec fn Step.keeps_rules(self, scale: Scale) -> Bool {
     and @keeps_books()
     and @heeds_obstruction()
     and @knows_late_stop()
+    and @heeds_taps()
     and @switches_safely()
     and @marks_start()
     and @keeps_goal()
@@ -114,8 +115,8 @@ spec fn Step.keeps_span(self, scale: Scale) -> Bool {
   }
 }
 
-// An end stop or a measurement starts the books again, and an overrun drops them. Nothing else
-// touches them but an obstruction.
+// An end stop or a measurement starts the books again, and an overrun or an unclear stall drops
+// them. Nothing else touches them but an obstruction, and the count of taps.
 pub spec fn Step.keeps_books(self) -> Bool {
   if (@is_end_stop() or @is_measured()) and @stalled_toward() is some(end) {
     seated = Books {
@@ -130,26 +131,48 @@ pub spec fn Step.keeps_books(self) -> Bool {
       } else {
         [none, @was.books.obstructions[1]]
       },
+      inching: Inching {},
     }
 
     @now.books == seated and @now.end_stops == @was.end_stops + 1 and @now.status is not :obstructed
   } else {
     @now.end_stops == @was.end_stops
       and if @was.books.standing is :known {
-        @now.books == @was.books
+        @now.books.differs_only_by_taps(@was.books)
           or @stalled_toward() is not none
-          or (@is_past_window() and @now.status is :overran and @now.books.standing is :unknown)
+          or (@is_past_window()
+            and @now.status is (:overran | :lost_track)
+            and @now.books.standing is :unknown)
       } else {
         @now.books.standing is not :known
       }
   }
 }
 
-// Any stall but the stop is an obstruction. It cuts the power, and never renews the reference.
+pub spec fn Step.is_unclear_stall(self) -> Bool {
+  @stalled_toward() is some(end) and @was.books.is_stall_unclear(end, @was.started_at, @was.span)
+}
+
+// Only a louver that has been tapped loses track, and it does at any stall that's unclear. Short of
+// a stall, a move has to finish for its taps to be cleared.
+pub spec fn Step.heeds_taps(self) -> Bool {
+  (was, now) = (@was.books.inching, @now.books.inching)
+  (if @is_unclear_stall() { @now.status is :lost_track })
+    and (if @was.status is :moving and @now.status is :lost_track {
+      was != Inching {} and @now.books.standing is :unknown
+    })
+    and if @stalled_toward() is none and @now.books.standing is :known {
+      now.taps >= min(was.taps, most_taps + 1) or @now.status is (:idle | :off_target)
+    }
+}
+
+// Any other stall but the stop is an obstruction. It cuts the power, and never renews the
+// reference.
 pub spec fn Step.heeds_obstruction(self) -> Bool {
   if @stalled_toward() is some(end)
       and @was.books.standing is :known
-      and not @was.books.is_at_stop(end, @was.span) {
+      and not @was.books.is_at_stop(end, @was.span)
+      and not @is_unclear_stall() {
     @now.status is :obstructed
       and @now.drive is :off
       and @now.books.has_met_obstruction(@was.books, end, @was.started_at, @was.span)
@@ -160,6 +183,7 @@ pub spec fn Step.heeds_obstruction(self) -> Bool {
 pub spec fn Step.knows_late_stop(self) -> Bool {
   if @stalled_toward() is some(end)
       and @was.books.standing is :known
+      and @was.books.inching.taps <= most_taps
       and -@was.span.window <= @was.books.gap_to(end, @was.span) <= 0 {
     @now.status is not :obstructed and @now.books.gap_to(end, @was.span) == 0
   }

@@ -1,5 +1,7 @@
 // Callers that inch a louver, by starting a move and cutting it short a moment later.
 
+import json
+import louvers { Angle, Bank, Inching, Refusal, Saved, Settings }
 import ../simulator { Physics }
 import ./trial { Trial, trial_at }
 
@@ -62,18 +64,80 @@ test "a few taps between finished moves never cost the position" {
   }
 }
 
+test "eight taps at a stop leave it a stop, and nine cost the position until it's homed" {
+  (taps, status) = each((8, louvers.Status.idle), (9, :lost_track))
+  var trial = trial_at(90.0)
+  for _ in 0..taps { _ = trial.tap(4) }
+  expect trial.has_position()
+  expect trial.send_to(90.0) == status and trial.has_position() == (status is :idle)
+  trial.recovers_to(45.0)
+}
+
+test "a few taps don't bring an obstruction within the uncertainty of the end" {
+  var trial = blocked_trial(87.9, 88.0)
+  for _ in 0..6 { _ = trial.tap(15) }
+  expect trial.send_to(90.0) == :obstructed and trial.bank.count(0)?.uncertainty is some(41..)
+}
+
+test "nor do a few between retries cost the position, however uncertain it becomes" {
+  set_time_limit(120s)
+  var trial = blocked_trial(80.0, each(85.0, 88.0))
+  blocks = each(2, 4, 5, 12)
+  for _ in 0..50 {
+    expect trial.send_to(90.0) == :obstructed
+    for _ in 0..5 { _ = trial.tap(blocks) }
+  }
+
+  trial.rig.motors[0].clear_obstruction()
+  trial.reaches(90.0)
+}
+
+test "a stall that's beyond the uncertainty is an obstruction, however many taps there were" {
+  var trial = blocked_trial(44.0, 45.0)
+  for _ in 0..100 { _ = trial.tap(4) }
+  expect trial.send_to(90.0) == :obstructed and trial.bank.count(0)?.reference == 880
+}
+
+test "a louver whose angle keeps changing visits its stops, and keeps its position" {
+  set_time_limit(120s)
+  var trial = trial_at(10.0)
+  (is_creeping, blocks) = each((true, 1), (true, 3), (true, 10), (false, 8), (false, 40))
+  for step in 1..1000 {
+    degrees = if is_creeping { 10.0 + 0.07 * F64(step) } else { 10.0 + 30.0 * F64(step % 2) }
+    trial.bank.move_to(0, degrees)
+    trial.run(blocks)
+  }
+
+  trial.reaches(90.0)
+  expect trial.has_position()
+}
+
+test "a louver that was saved before taps were counted has had none" {
+  text = `{"travel": 1800, "travel_error": 0, "angle": {"degrees": 45, "uncertainty": 0.2}}`
+  expect Bank.restore(Settings {}, [json.decode<Saved>(text)]).save(0).inching == Inching {}
+}
+
+test "saved taps are refused if they've added more uncertainty than there is" {
+  angle = Angle { degrees: 45.0, uncertainty: 1.0 }
+  saved = Saved { travel: 1800, angle, inching: Inching { taps: 3, doubt: 21 } }
+  expect Bank.restore(Settings {}, [saved]) fails Refusal.impossible_inching
+}
+
 test "however its moves are cut short, an obstruction never becomes an end stop" (seed: u16) {
   set_time_limit(120s)
-  _ = inch_against(seed, 150.0)
+  _ = inch_against(seed, is_few: false)
 }
 
 test "and a sound louver with nothing in its way never says obstructed or overran" (seed: u16) {
   set_time_limit(120s)
-  _ = inch_freely(seed, 150.0)
+  _ = inch_freely(seed, is_few: false)
 }
 
 test "a few taps don't cost any sound louver its position, whatever is in its way" (seed: u16) {
   set_time_limit(120s)
-  expect inch_freely(seed, 5.0)
-  expect inch_against(seed, 5.0)
+  expect inch_freely(seed, is_few: true)
+  expect inch_against(seed, is_few: true)
 }
+
+// Each of its taps creeps back 2 ripples, so five take it too far for a plain retry to be put back.
+test "nor a cold one that a long search found" { expect inch_against(49_589, is_few: true) }

@@ -85,8 +85,8 @@ pub fn Trial.tap(edit self, blocks: Size, degrees: F64 = 90.0) -> Status {
   status
 }
 
-// Sends a sound louver that has nothing in its way. If it has given up its position, or does so now,
-// it's homed and sent again.
+// Sends a sound louver that has nothing in its way. If it has given up its position, or does so
+// now, it's homed and sent again.
 pub fn Trial.recovers_to(edit self, degrees: F64) {
   @check_unhindered(@send_to(degrees))
   if not @has_position() {
@@ -104,7 +104,7 @@ pub fn Trial.check_unhindered(self, status: Status) {
 // Sends it to an end that something is blocking.
 pub fn Trial.is_kept_from(edit self, end: F64) {
   status = @send_to(end)
-  has_given_up = not @has_position() and status is not :overran
+  has_given_up = status is :lost_track and not @has_position()
   @check(status is :obstructed or has_given_up, "it wasn't obstructed")
 }
 

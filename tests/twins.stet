@@ -1,6 +1,6 @@
 // Gives the driver and its plain version the same samples and commands, and compares every answer.
 
-import louvers { Angle, Bank, Obstruction, Saved, Settings, block_size }
+import louvers { Angle, Bank, Inching, Obstruction, Saved, Settings, block_size }
 import random
 import /driver/settings { Scale }
 import ../simulator { Motor, Rig }
@@ -35,7 +35,7 @@ pub data Twins {
 }
 
 // `shares` says how far open each louver is. Some start with no position, some with their own
-// travel, and some with an obstruction.
+// travel, and some with taps or an obstruction.
 fn twins_of(settings: Settings, shares: [F64], edit rng: random.Rng) -> Twins {
   scale = Scale.new(settings)
   saved = shares.map(share => {
@@ -52,7 +52,11 @@ fn twins_of(settings: Settings, shares: [F64], edit rng: random.Rng) -> Twins {
 
     bare = Saved { travel, travel_error, resistance: 0.5 + rng.float() }
     if rng.chance(0.2) { return bare }
-    if rng.chance(0.7) { return Saved { ..bare, angle } }
+    if rng.chance(0.5) { return Saved { ..bare, angle } }
+    if rng.chance(0.5) {
+      return Saved { ..bare, angle, inching: Inching { taps: rng.below(10), doubt: 1 } }
+    }
+
     met = Obstruction { gap: rng.between(1, travel), least_gap: 1 }
     Saved { ..bare, angle, toward_closed: met, blocked_end: :closed }
   })

@@ -33,7 +33,7 @@ fn ledger_of(saved: Saved, span: Span, scale: Scale) -> Ledger {
   degrees = angle.uncertainty + if shift > 1e-9 { shift } else { 0.0 }
   var uncertainty = max(ripples_in(degrees, span, scale), span.at_stop + span.travel_error)
   while scale.degrees(uncertainty, span) < degrees { uncertainty += 1 }
-  Ledger.known(position, uncertainty, [saved.toward_closed, saved.toward_open])
+  Ledger.known(position, uncertainty, [saved.toward_closed, saved.toward_open], saved.inching)
 }
 
 fn ripples_in(degrees: F64, span: Span, scale: Scale) -> Int {
@@ -103,4 +103,4 @@ pub fn PlainBank.measure(edit self, motor: Size) fails Refusal {
 
 pub fn PlainBank.forget(edit self, motor: Size) { @channels[motor].louver.forget() }
 
-pub fn PlainBank.stop(edit self, motor: Size) { @channels[motor].louver.stop() }
+pub fn PlainBank.stop(edit self, motor: Size) { @channels[motor].louver.stop(@scale) }

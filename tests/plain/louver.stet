@@ -18,6 +18,7 @@ import ./zero { Zero }
 //   off_target  It couldn't be brought to rest close enough to its angle.
 //   not_still   It couldn't be started, since it never read as still. Its position is kept.
 //   unmeasured  Its sweeps gave no travel that's allowed and can be trusted. It has no position.
+//   lost_track  After too many tries were cut short, it couldn't tell a stop. Its position is lost.
 pub type Status =
   | idle
   | moving
@@ -27,6 +28,7 @@ pub type Status =
   | off_target
   | not_still
   | unmeasured
+  | lost_track
 
 type Goal = stay | reach(Int) | seat(End)
 
@@ -56,6 +58,9 @@ pub type Louver {
   tries: [Int; 2] = [0, 0],
   visit: Visit = :not_yet,
   started_at: Int = 0,
+  started_uncertainty: Size = 0,
+  // Whether a command has sent it less far, since its motor was started.
+  is_shortened: Bool = false,
   // Whether its motor has shown wear since it was started.
   is_worn: Bool = false,
   // The end that it was heading for when it was obstructed, until a command next ends at a stop.
@@ -136,9 +141,30 @@ pub fn Louver.forget(edit self) {
   @halt(:idle)
 }
 
-pub fn Louver.stop(edit self) { @halt(:idle) }
+pub fn Louver.stop(edit self, scale: Scale) {
+  @cut_short(scale)
+  @halt(:idle)
+}
+
+// A try that's cut short is a tap if it hardly moved, or if the louver is due to visit a stop.
+fn Louver.cut_short(edit self, scale: Scale) {
+  heading = @heading else return
+  has_moved = (@ledger.position() - @started_at) * heading.sign > 4
+  if @ledger.standing is :known and (not has_moved or @ledger.drift > scale.most_drift(@span, 0)) {
+    @ledger.add_tap(if has_moved { 0 } else { @ledger.uncertainty - @started_uncertainty })
+  }
+}
+
+fn Louver.gap_from(self, goal: Goal, end: End) -> Int {
+  match goal {
+    :stay => panic("a driven louver has a goal")
+    :reach(target) => @span.gap_to(end, target)
+    :seat(seat) => if seat == end { 0 } else { @span.travel }
+  }
+}
 
 fn Louver.pursue(edit self, goal: Goal) {
+  if @heading is some(end) and @gap_from(goal, end) > @gap_from(@goal, end) { @is_shortened = true }
   if goal != @goal {
     @tries = [0, 0]
 
@@ -177,11 +203,15 @@ pub fn Louver.update(edit self, reading: Reading, has_turn: Bool, scale: Scale) 
   if @heading is some(heading) {
     match @watch.check(signals, @counter.apparent.emf, tally.observed != 0, scale) {
       some(:stall) if @legs is not none => @end_leg(heading, signals, scale)
+      some(:stall) if @ledger.is_stall_unclear(heading, @started_at, @span) => {
+        @ledger = Ledger.unknown()
+        @halt(:lost_track)
+      }
       some(:stall) => @handle_stall(heading, signals, scale)
       some(:silence) => @halt(:no_ripples)
       none => if @has_overrun(heading, scale) {
+        @halt(if @ledger.could_taps_hide(heading, @span) { :lost_track } else { :overran })
         @ledger = Ledger.unknown()
-        @halt(:overran)
       }
     }
   }
@@ -299,6 +329,7 @@ fn Louver.steer(edit self, scale: Scale) {
       // It never turned, and the shortest move is over before its silence would be noticed.
       @halt(:no_ripples)
     } else if should_cut {
+      if @is_shortened { @cut_short(scale) }
       @glide.start_coast(heading, position)
       @heading = none
     }
@@ -329,8 +360,10 @@ fn Louver.approach(edit self, distance: Int, scale: Scale) {
     @visit = :under_way
     @start(@end_to_visit())
   } else if distance.abs() <= tolerance {
+    @ledger.clear_taps()
     @halt(:idle)
   } else if @tries.sum() == max_tries {
+    @ledger.clear_taps()
     @halt(:off_target)
   } else {
     @tries[Int(heading)] += 1
@@ -350,5 +383,7 @@ fn Louver.end_to_visit(self) -> End {
 fn Louver.start(edit self, heading: End) {
   @heading = heading
   @started_at = @ledger.position()
+  @started_uncertainty = @ledger.uncertainty
+  @is_shortened = false
   @watch = Watch.new()
 }
