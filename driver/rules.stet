@@ -63,6 +63,7 @@ pub spec fn Step.keeps_rules(self, scale: Scale) -> Bool {
     and @ends_in_line(scale)
     and @waits_briefly(scale)
     and @waits_for_free()
+    and @is_held_back_for_free(scale)
 }
 
 // The end that it was being driven toward, if it stalled.
@@ -252,6 +253,18 @@ pub spec fn Step.waits_for_free(self) -> Bool {
       }
   }
 }
+
+// A block in which a louver is still, and isn't let start, brings it no nearer to a fault. It only
+// ends as `not_still` once the other blocks of its wait are too many.
+pub spec fn Step.is_held_back_for_free(self, scale: Scale) -> Bool {
+  (if @is_held_back() { @now.waited_blocks <= @was.waited_blocks })
+    and (if @was.is_waiting() { @now.waited_blocks <= @was.waited_blocks + 1 })
+    and if @was.status is :moving and @now.status is :not_still {
+      not @is_held_back() and @was.waited_blocks >= scale.wait_blocks
+    }
+}
+
+spec fn Step.is_held_back(self) -> Bool { @report.is_settled and not @report.has_turn }
 
 // The power is cut in the very block in which a louver overruns, or has to coast to its target.
 pub spec fn Step.cuts_in_time(self, scale: Scale) -> Bool {

@@ -2,6 +2,7 @@
 // draws a current.
 
 import louvers { Angle, Bank, Drive, Saved, Settings, block_size }
+import random
 
 const four_seconds = 1250
 const five_seconds = 1562
@@ -96,6 +97,31 @@ test "a louver that's still at all times but its turn ends in a fault within 5 s
   }
 
   expect bank.status(7) == :not_still
+}
+
+test "only the time that a louver isn't still counts toward its fault, in any weather" (seed: u16) {
+  set_time_limit(120s)
+  var rng = random.new(seed), is_gusty = false, calm = 3, restless = 0
+  (motors, fickleness) = (rng.between(2, 100), 0.3 * rng.float().powi(3))
+  var bank = bank_of(motors)
+  bank.move_to(motors - 1, 60.0)
+  for block in 1..=3 * four_seconds {
+    if rng.chance(fickleness) { is_gusty = not is_gusty }
+    bank.read(1, is_gusty)
+    calm = if is_gusty { 0 } else { calm + 1 }
+    restless += Int(calm < 3)
+    if calm >= 3 and block % (motors * lot_blocks) == 0 {
+      expect bank.drive(motors - 1) == :opening
+      return
+    }
+
+    if restless > four_seconds {
+      expect bank.status(motors - 1) == :not_still
+      return
+    }
+
+    expect bank.is_held_back(motors - 1)
+  }
 }
 
 test "every broken wire in a row of 48 is found within 5 seconds" {
