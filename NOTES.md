@@ -1,11 +1,8 @@
 # Notes
 
 ## Open questions
-1. **Is it right that a louver waits for its turn even when no other is starting?** Today it does, so that rule 6 holds. A queue would start a lone louver at once, but one motor's further tries would then delay the others.
-2. **May being held back put off a fault beyond rule 9's 5 seconds?** Today it may, by one hold at most, since being held back isn't a fault and a broken wire can't be found until it's powered. That takes a hold and a `silence_time` that come to over a second, as with 48 louvers and a limit under 6. The rest of the rule is kept, so time that's spent held back counts toward the 4 seconds after which a louver that isn't still ends as `not_still`.
-3. **With a limit of the whole bank, may a motor that starts twice in 50 ms count once?** Today it does. With no limit, 48 louvers on 1° steps make up to 94 starts in 16 blocks, so a limit of 48 can't both change nothing and allow only 48 starts. Under any smaller limit, every start counts.
-4. **May a sound louver that's a few ripples off the nominal travel come out of homing less certain than it did?** Today it does, though the ticket says that sound ones home as today. It still homes, but at 4 to 14 ripples off it would break rule 4 with the uncertainty that it had. One with the nominal travel is unchanged.
-5. **May a few taps cost the position when a stall could be either the stop or an obstruction?** Today they may, though the ticket says never, since rules 7 and 10 outrank that. It takes a new obstruction that's within the estimated drift of the end, as one 2° from it can be if the driver is restarted after each tap.
+1. **May a sound louver that's a few ripples off the nominal travel come out of homing less certain than it did?** Today it does, though the ticket says that sound ones home as today. It still homes, but at 4 to 14 ripples off it would break rule 4 with the uncertainty that it had. One with the nominal travel is unchanged.
+2. **May a few taps cost the position when a stall could be either the stop or an obstruction?** Today they may, though the ticket says never, since rules 7 and 10 outrank that. It takes a new obstruction that's within the estimated drift of the end, as one 2° from it can be if the driver is restarted after each tap.
 
 ## Rules that must always hold
 1. A louver's position is its last reference plus the signed total of the ripples observed and inferred since.
@@ -16,14 +13,14 @@
 6. One motor's signals never change what's reported for another.
 7. A sound louver with nothing in its way ends every move truly within 1.5° of its angle, and never reports `obstructed` or `overran`, within the same limits. However its moves are cut short, the worst that it does is to give up its position, as `lost_track`.
 8. A louver that stands still keeps its angle, within the limits in README.md.
-9. No command stays `moving` for ever without powering its motor. One that can't get its motor started ends in a fault within 5 seconds, with the motor off, if `silence_time` is under a second. Only a louver that's still, and is being held back for its turn, may take longer, by that one hold.
+9. No command stays `moving` for ever without powering its motor. One that can't get its motor started ends in a fault within 5 seconds, with the motor off, if `silence_time` is under a second. Time that it spends still and held back for its turn isn't counted.
 10. No number of tries, however they're cut short, or of restarts from all that was saved, turns an obstruction into an end stop.
 11. While the driver runs, a louver's travel changes only when a measurement of it succeeds.
 12. Saving a louver and starting it again never changes its travel, angle, uncertainty, obstructions or taps.
-13. However the louvers are commanded, no more motors of a bank start together than `most_starts`. Starts are together if they're all less than 50 ms apart.
-14. A louver that's ready to start is held back for at most 50 ms, rounded up to whole blocks, for each lot of `most_starts` louvers in its bank. That's no fault, and uses up no try. Switching off is never held back.
+13. Under a limit that's smaller than the bank, and however the louvers are commanded, no more motors of a bank start together than `most_starts`. Starts are together if they're all less than 50 ms apart.
+14. A louver that's ready to start is held back for at most 50 ms, rounded up to whole blocks, for each lot of `most_starts` louvers in its bank. That never counts toward a fault, and uses up no try. Switching off is never held back.
 15. With no `most_starts`, or one that's at least the number of louvers, none is ever held back.
-16. Retries that are left to finish never cost the position. Nor do a few taps between finished moves, but for question 5.
+16. Retries that are left to finish never cost the position. Nor do a few taps between finished moves, but for question 2.
 
 Rules 4 and 7 hold whatever a louver's travel is.
 
@@ -38,6 +35,7 @@ Rules 4 and 7 hold whatever a louver's travel is.
 - A new angle doesn't interrupt a visit that's under way. `stop` does, and the next move then makes it.
 - A reading's zero moves by at most 2% an hour, and only while its motor is off and reads as still.
 - A motor is never started or reversed until it has been still for three blocks.
+- With a limit of the whole bank, a motor that starts twice in 50 ms counts once. Under any smaller limit, every start counts.
 - Under a limit on starts, a new Bank's first turn comes after 50 ms, so that it isn't together with the last starts of a Bank that it replaces.
 - A louver that's held back decides where to go when its turn comes, so a visit isn't under way until then. One that needs no start finishes without waiting for its turn.
 - A stall is `stall_time` at less than a quarter of the free speed, with no ripple heard, on at least half the supply. So a load that slows a motor that much counts as one. A supply above the nominal one raises that speed in proportion.

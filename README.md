@@ -154,7 +154,7 @@ Each motor's current and voltage may each read high or low, by up to 3% of the s
 
 Within that 3%, each error may drift by up to 1% an hour, either way. The driver follows it whenever a louver is still, even for the moment between two moves.
 
-A motor isn't started until it reads as still. Whatever the readings are, a command that has waited 4 seconds for that ends as `not_still`. One whose motor then draws no current ends in a fault within `silence_time`, usually `no_ripples`. Under a limit on starts, time that's spent held back counts toward those 4 seconds, but the fault only comes in a block in which the louver isn't still. One that's still waits for its turn, so a fault can come that much later.
+A motor isn't started until it reads as still. Whatever the readings are, a command that has waited 4 seconds for that ends as `not_still`. One whose motor then draws no current ends in a fault within `silence_time`, usually `no_ripples`. Under a limit on starts, time that it spends still and held back doesn't count toward those 4 seconds. One that isn't still at its turn waits for its next, so a fault can come that much later: after minutes, if gusts only ever come at its turn.
 
 ## Limits
 Within these limits, a louver is truly within its uncertainty of the angle that's reported. **The one exception is something that blocks it too near an end to be told from the stop,** which means within both its uncertainty and `end_window` when it's first met. That's taken for the stop, and the angle is then out by that much until the thing is cleared and the louver next goes to that stop. Until then, its other stop may read as `obstructed`.
@@ -214,14 +214,14 @@ These hold of a whole Bank, for any samples and commands. driver/rules.stet stat
 - The same goes for an overrun, unless the motor seems to be held, and for the block in which it has to start coasting to its target. Those two are proved for distances of under 2^48 ripples. Predicting the coast is only tested.
 - A move to an angle only finishes as `idle` within 2 ripples of its target. By then it has visited a stop, or its estimated drift is within a limit. That the estimate and the limit keep it within 1.5° is only tested, and so is that a move ever finishes.
 - A move keeps the target that `move_to` gave it until another command. A move to an end only finishes as `idle` at that end stop, and a measurement at the closed one. **Where `home` sends a louver is only tested.**
-- A louver only stays `moving` with its motor off for a fixed time, unless it's still and is waiting for its turn. That this time is 4 seconds, and that repeating a command doesn't start it again, is only tested.
+- A louver only stays `moving` with its motor off for a fixed time, not counting the blocks in which it's still and is waiting for its turn. That this time is 4 seconds, and that repeating a command doesn't start it again, is only tested.
 - `move_to` is accepted exactly when its angle is in range and the position is known. A refusal changes nothing.
 
 **Starting together**
 - A motor is only switched on by `update`, in its lot's turn. The turns come at the same blocks, whatever the commands and readings are.
 - If `most_starts` is less than the number of louvers, no more than that many start in one turn, and there's a fixed gap between turns. **That the gap is 50 ms, rounded up to whole blocks, is only tested.**
 - A louver never waits longer for its next turn than one gap for each lot. If it's waiting and still then, it's started or its command ends.
-- Waiting uses up no try. While a waiting louver is still, it can only fault by having had all its tries. Its wait does count toward `not_still`, if it then moves.
+- Waiting uses up no try. While a waiting louver is still, it can only fault by having had all its tries. The blocks in which it's still and held back never count toward `not_still`.
 - The rules above for switching off hold whoever's turn it is. **That no limit, or one of the whole bank, gives the answers that it always did is only tested,** and so is the current that a row draws.
 
 **Other motors**

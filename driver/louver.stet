@@ -74,7 +74,8 @@ pub type Louver {
   is_shortened: Bool = false,
   // The end that it was heading for when it was obstructed, until a command next ends at a stop.
   pub readonly blocked_end: End? = none,
-  // The blocks in a row that it has been moving with its motor off. A new command doesn't reset it.
+  // The blocks that it has been moving with its motor off, but for those in which it was held back.
+  // A start resets it, and a new command doesn't.
   waited_blocks: Size = 0,
   glide: Glide,
   // While it's being measured, its goal is the stop that it's sweeping to.
@@ -300,11 +301,13 @@ pub fn Louver.update(edit self, report: Report, scale: Scale) {
     @resume(report.has_turn, scale)
   }
 
-  @waited_blocks = if @is_waiting() { @waited_blocks + 1 } else { 0 }
-
-  // Waiting for its turn is no fault, however long that takes.
-  is_held_back = report.is_settled and not report.has_turn
-  if @waited_blocks > scale.wait_blocks and not is_held_back { @halt(:not_still) }
+  // Time that it spends still, and held back for its turn, never counts toward a fault.
+  if not @is_waiting() {
+    @waited_blocks = 0
+  } else if not report.is_settled or report.has_turn {
+    @waited_blocks += 1
+    if @waited_blocks > scale.wait_blocks { @halt(:not_still) }
+  }
 }
 
 fn Louver.is_waiting(self) -> Bool { @status is :moving and @drive is :off }

@@ -234,12 +234,15 @@ pub spec fn Step.ends_in_line(self, scale: Scale) -> Bool {
   }) and (if @now.visit is :done { @was.visit is :done or @now.end_stops > @was.end_stops })
 }
 
-// Each block that leaves a louver moving with its motor off is counted, up to a limit. Past that,
-// it has to be still, and so only waiting for its turn.
+// Each block that leaves a louver moving with its motor off is counted, up to a limit, unless it's
+// being held back. That leaves the count as it is.
 pub spec fn Step.waits_briefly(self, scale: Scale) -> Bool {
   if @now.is_waiting() {
-    @was.waited_blocks < @now.waited_blocks
-      and (@now.waited_blocks <= scale.wait_blocks or (@report.is_settled and not @report.has_turn))
+    if @is_held_back() {
+      @now.waited_blocks == @was.waited_blocks
+    } else {
+      @was.waited_blocks < @now.waited_blocks <= scale.wait_blocks
+    }
   }
 }
 

@@ -77,21 +77,24 @@ test "a gust that passes only costs a louver its turn, even if the next is after
   expect bank.drive(47) == :opening
 }
 
-test "a hold doesn't put off the fault of a louver that isn't still" {
+test "a louver faults once it hasn't been still for 4 seconds, however long it was held back" {
   var bank = bank_of(100)
   bank.move_to(99, 60.0)
   calm = each(0, 700, four_seconds, 1500)
   bank.read(calm)
-  bank.read(max(four_seconds - calm, 0), is_gusty: true)
+  bank.read(four_seconds, is_gusty: true)
   expect bank.is_held_back(99)
   bank.read(1, is_gusty: true)
   expect bank.status(99) == :not_still
 }
 
-test "a louver that's still at all times but its turn ends in a fault within 5 seconds" {
+test "a louver that's still at all times but its turn ends in a fault, once those add up" {
   var bank = bank_of(8)
-  for block in 1..=five_seconds {
-    if block == 1 or bank.status(7) is :moving { bank.move_to(7, 60.0) }
+
+  // Each gust leaves it not still for 3 blocks.
+  for block in 1..=(four_seconds / 3 + 1) * 8 * lot_blocks + 2 {
+    expect block == 1 or bank.status(7) == :moving
+    bank.move_to(7, 60.0)
     bank.read(1, is_gusty: block % (8 * lot_blocks) == 0)
     expect bank.drive(7) == :off
   }

@@ -66,7 +66,7 @@ pub type Louver {
   // The end that it was heading for when it was obstructed, until a command next ends at a stop.
   blocked_end: End? = none,
   still_blocks: Int = 0,
-  // The blocks in a row that it has been moving with its motor off. A new command doesn't reset it.
+  // The blocks since it was last driven that it has been moving, unless it was still and held back.
   waited_blocks: Size = 0,
   // While it's being measured, what was counted on the way to each stall so far.
   legs: List<Leg>? = none,
@@ -222,8 +222,8 @@ pub fn Louver.update(edit self, reading: Reading, has_turn: Bool, scale: Scale) 
   is_held_back = not is_driven and @heading is not none and not has_turn
   if is_held_back { (@heading, @visit, @tries, @started_at) = before }
 
-  @waited_blocks = if @is_waiting() { @waited_blocks + 1 } else { 0 }
-  if @waited_blocks > scale.wait_blocks and not is_held_back { @halt(:not_still) }
+  @waited_blocks = if @is_waiting() { @waited_blocks + Int(not is_held_back) } else { 0 }
+  if @waited_blocks > scale.wait_blocks { @halt(:not_still) }
 }
 
 fn Louver.is_waiting(self) -> Bool { @status is :moving and @heading is none }
