@@ -110,7 +110,7 @@ spec fn Step.keeps_span(self, scale: Scale) -> Bool {
   if @is_end_stop() and @was.books.standing is :provisional and @was.span == scale.nominal {
     least = if @report.is_worn { min(@was.books.uncertainty, @was.span.travel) } else { 0 }
     @now.span == Span { ..@was.span, travel_error: @now.span.travel_error }
-      and least <= @now.span.travel_error <= @now.span.travel
+      and least <= @now.span.travel_error <= max(@was.span.travel, @was.span.travel_error)
   } else {
     @now.span == @was.span
   }
