@@ -20,7 +20,7 @@
 13. Under a limit that's smaller than the bank, and however the louvers are commanded, no more motors of a bank start together than `most_starts`. Starts are together if they're all less than 50 ms apart.
 14. A louver that's ready to start is held back for at most 50 ms, rounded up to whole blocks, for each lot of `most_starts` louvers in its bank. That never counts toward a fault, and uses up no try. Switching off is never held back.
 15. With no `most_starts`, or one that's at least the number of louvers, none is ever held back.
-16. Retries that are left to finish never cost the position. Nor do a few taps between finished moves, but for question 2.
+16. Retries that are left to finish never cost the position, unless too many taps came first. Nor do a few taps between finished moves, but for question 2.
 
 Rules 4 and 7 hold whatever a louver's travel is.
 

@@ -139,10 +139,10 @@ A louver that's sent past an obstruction tries that way before it visits any sto
 ## Inching
 You can cut a move short with `stop`, or with a new angle that's less far. The count creeps a little each time, and no stall or visit checks it. Such a try is a **tap** if it had gone no more than 4 ripples (0.2°), or if the louver was already due to visit a stop. Each tap adds a ripple to the uncertainty, besides what it counted.
 
-**The limit is 8 taps since a move last finished.** After more, the louver can't tell a stop from an obstruction. It keeps its angle until it stalls or overruns within its uncertainty of an end, and then it ends as **`lost_track`**, with no position. Nothing is jammed or broken: `home` finds it again. A move that finishes before then, with no need of a stop, starts the taps again.
+**The limit is 8 taps since a move last finished.** After more, the louver can't tell a stop from an obstruction. It keeps its angle until it stalls or overruns within its uncertainty of an end, and then it ends as **`lost_track`**, with no position. Nothing is jammed or broken: `home` finds it again. A `home` that's given before then ends that way too, so give it twice, or `forget` first. A move that finishes before then, with no need of a stop, starts the taps again.
 
 With 8 or fewer, stops and obstructions are found as ever, but for three things:
-- What taps added to the uncertainty without moving doesn't help a stall to pass for the stop, beyond 4 ripples of it.
+- The uncertainty that any try added before it was cut short doesn't help a stall to pass for the stop, beyond 4 ripples in all.
 - Each tap adds 2 ripples to the 8 within which a retry has met the same obstruction.
 - If a stall is neither the stop nor the same obstruction, but the count may have drifted as far as the end, it ends as `lost_track`. So does an overrun that's within that drift.
 
@@ -166,7 +166,7 @@ Within these limits, a louver is truly within its uncertainty of the angle that'
 - **Its speed of response.** No setting describes this. The promises are for a winding whose L/R is under about 0.5 ms, and a motor that gains most of its speed in 6 to 30 ms and coasts up to about 100 ripples. Near those edges, up to 1 day in 100 has a step that ends as `off_target`, still in line, though hardly ever for a quick motor with a stiff louver. With more inductance, more inertia or less friction, small steps often do, and from an L/R of 1 ms long moves can fail too. A quicker motor can be slightly outside its uncertainty as it meets a stop.
 - **Stalls.** The count can creep while a motor is held. With a `stall_time` of several hundred milliseconds, that can very rarely make a stop read as an obstruction.
 - **Retries.** Something that gives way by 0.4° or less at each try isn't followed, though the uncertainty covers it. That, or a count that has drifted halfway to an old obstruction, can make the real stop read as `obstructed`, until the louver has been to its other stop. `restore` keeps obstructions and taps, but an angle alone doesn't, so after `resume` each one is met for the first time.
-- **Inching.** A few taps can creep a count by up to 1°, so something that's under 2° from an end may still pass for the stop. After a tap, wait a tenth of a second before you save and restart, since a louver can read as at rest for a moment as it springs back.
+- **Inching.** A few taps can creep a count by up to 1°, and their coasts widen the uncertainty, so something that's up to about 2° from an end may still pass for the stop. After a tap, wait a tenth of a second before you save and restart, since a louver can read as at rest for a moment as it springs back.
 - **The readings.** Their error mustn't change faster than 1% an hour, or by more than 0.3% within one move. If it gets 1% ahead of the driver, a still louver's angle runs away and its commands end as `not_still`, until you make a new Bank and home it.
 - **The wind.** A louver that it turns is counted, unless it creeps at under 1% of the free speed, or spins so fast that its voltage can't be read. A gust during a move can leave it out of line, or make a later step end as `off_target`. The gears are expected to hold it.
 - **A broken wire.** It hides any coast or gust until it's mended. So one that breaks in a coast can leave a louver `idle` and out by that coast, which its uncertainty only covers once the next move has ended as `no_ripples`. If the coast was longer than `end_window`, `forget` the position and `home`.
@@ -204,8 +204,8 @@ These hold of a whole Bank, for any samples and commands. driver/rules.stet stat
 
 **Taps. Which tries count as taps is only tested,** and so is that 8 can't creep too far.
 - After more than 8, no stall renews the reference. One that's within the uncertainty of the end, or past it, ends as `lost_track` with no position, and any other as `obstructed`.
-- A louver only ends as `lost_track` if it has had a tap since it was last at a stop.
-- Taps are only cleared by a stop, by a move that finishes, or with the position.
+- A louver only ends as `lost_track` if a try has been cut short since it was last at a stop.
+- A block only clears taps at a stall, as a move finishes, or with the position. An obstruction never clears more than 8.
 
 **The motor**
 - A motor is only powered while its status is `moving`, and only a command can give it that status.

@@ -41,16 +41,15 @@ pub data Obstruction { gap: Int, least_gap: Int }
 // In ripples. A try that ends this near an obstruction can't be told from one that got no further.
 pub const same_place = 8
 
-// A *tap* is a try that a command cut short, before a stall or a visit could check its count.
-// `taps` counts those since a move last finished. `doubt` is the uncertainty that they've added
-// since the last end stop, while the louver may have been pressing on something.
+// What's left of the tries that commands have cut short. A *tap* is one whose count may have crept,
+// with no stall or visit to check it, and `taps` counts those since a move last finished. `doubt`
+// is the uncertainty that all such tries have added since the last end stop, without their coasts.
 pub data Inching { taps: Size = 0, doubt: Size = 0 }
 
 // After more taps than this, no stall can be taken for a stop.
 pub const most_taps = 8
 
-// In ripples. A count creeps against a real stop too, so this much of that doubt still allows for
-// it.
+// In ripples. A count creeps against a real stop too, so this much of that doubt still counts.
 const tap_leeway = 4
 
 // How near an obstruction a try has to end to have met it again. Each tap can creep 2 ripples.
@@ -115,14 +114,16 @@ pub fn Ledger.record(edit self, tally: Tally) {
   @drift += tally.drift
 }
 
-// `doubt` is what the tap added. Each costs a ripple more, since a stop's spring can fool the
-// model, and a restart drops what hasn't come to a whole ripple. Past the limit, taps needn't be
-// counted.
-pub fn Ledger.add_tap(edit self, doubt: Size) {
+// Takes the doubt that the try added. A tap costs a ripple more, since a stop's spring can fool the
+// model, and a restart drops what hasn't come to a whole ripple.
+pub fn Ledger.cut_short(edit self, doubt: Size, is_tap: Bool) {
   proved require @standing is :known
 
-  @record(Tally { doubt: 1, drift: 1 })
-  @inching = Inching { taps: min(@inching.taps, most_taps) + 1, doubt: @inching.doubt + doubt + 1 }
+  @inching.doubt += doubt
+  if is_tap {
+    @record(Tally { doubt: 1, drift: 1 })
+    @inching = Inching { taps: min(@inching.taps, most_taps) + 1, doubt: @inching.doubt + 1 }
+  }
 }
 
 pub fn Ledger.clear_taps(edit self) { @inching.taps = 0 }
@@ -214,7 +215,7 @@ fn Ledger.could_be_stop(self, heading: End, gap: Int, span: Span) -> Bool {
   // Nothing can be in the way beyond a stop.
   if @standing is :known and gap <= 0 { return -gap <= span.window }
 
-  // Taps against an obstruction mustn't bring it within the uncertainty of the end.
+  // Cutting tries short mustn't bring an obstruction within the uncertainty of the end.
   uncertainty = @uncertainty - max(@inching.doubt - tap_leeway, 0)
   if gap.abs() > min(uncertainty, span.window) { return false }
 
@@ -302,9 +303,9 @@ pub spec fn Books.plus(self, counts: Counts) -> Books {
 
 // Says that these are the books that were `was`, but for what a tap adds or a finished move clears.
 pub spec fn Books.differs_only_by_taps(self, was: Books) -> Bool {
-  cost = Int(@inching.doubt > was.inching.doubt)
-  self == Books { ..was.plus(Counts { doubt: cost, drift: cost }), inching: @inching }
-    and @inching.doubt >= was.inching.doubt
+  cost = @uncertainty - was.uncertainty
+  0 <= cost <= min(@inching.doubt - was.inching.doubt, 1)
+    and self == Books { ..was.plus(Counts { doubt: cost, drift: cost }), inching: @inching }
 }
 
 pub spec fn Books.position(self) -> Int { @reference + @observed + @inferred }

@@ -179,11 +179,9 @@ pub fn Louver.stop(edit self, scale: Scale) {
 // in line, since it's then no worse off than after a step.
 fn Louver.cut_short(edit self, heading: End, scale: Scale) {
   if @ledger.standing is not :known { return }
-  if (@ledger.position() - @started_at) * heading.sign <= most_creep {
-    @ledger.add_tap(@ledger.uncertainty - @started_uncertainty)
-  } else if @ledger.drift > scale.most_drift(@span, 0) {
-    @ledger.add_tap(0)
-  }
+  has_moved = (@ledger.position() - @started_at) * heading.sign > most_creep
+  is_in_line = @ledger.drift <= scale.most_drift(@span, 0)
+  @ledger.cut_short(@ledger.uncertainty - @started_uncertainty, not (has_moved and is_in_line))
 }
 
 fn Louver.pursue(edit self, goal: Goal) {

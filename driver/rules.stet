@@ -154,7 +154,7 @@ pub spec fn Step.is_unclear_stall(self) -> Bool {
   @stalled_toward() is some(end) and @was.books.is_stall_unclear(end, @was.started_at, @was.span)
 }
 
-// Only a louver that has been tapped loses track, and it does at any stall that's unclear. Short of
+// Only a louver that has been inched loses track, and it does at any stall that's unclear. Short of
 // a stall, a move has to finish for its taps to be cleared.
 pub spec fn Step.heeds_taps(self) -> Bool {
   (was, now) = (@was.books.inching, @now.books.inching)

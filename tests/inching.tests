@@ -79,6 +79,14 @@ test "a few taps don't bring an obstruction within the uncertainty of the end" {
   expect trial.send_to(90.0) == :obstructed and trial.bank.count(0)?.uncertainty is some(41..)
 }
 
+test "nor do longer ones on the way to it" {
+  set_time_limit(120s)
+  var trial = blocked_trial(70.0, each(87.1, 87.5))
+  blocks = each(8, 10, 12)
+  for _ in 0..each(9..=16) { _ = trial.tap(blocks) }
+  trial.is_blocked_until_cleared()
+}
+
 test "nor do a few between retries cost the position, however uncertain it becomes" {
   set_time_limit(120s)
   var trial = blocked_trial(80.0, each(85.0, 88.0))

@@ -150,8 +150,9 @@ pub fn Louver.stop(edit self, scale: Scale) {
 fn Louver.cut_short(edit self, scale: Scale) {
   heading = @heading else return
   has_moved = (@ledger.position() - @started_at) * heading.sign > 4
-  if @ledger.standing is :known and (not has_moved or @ledger.drift > scale.most_drift(@span, 0)) {
-    @ledger.add_tap(if has_moved { 0 } else { @ledger.uncertainty - @started_uncertainty })
+  is_tap = not has_moved or @ledger.drift > scale.most_drift(@span, 0)
+  if @ledger.standing is :known {
+    @ledger.cut_short(@ledger.uncertainty - @started_uncertainty, is_tap)
   }
 }
 
