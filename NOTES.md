@@ -2,7 +2,7 @@
 
 ## Open questions
 1. **May a sound louver that's a few ripples off the nominal travel come out of homing less certain than it did?** Today it does, though the ticket says that sound ones home as today. It still homes, but at 4 to 14 ripples off it would break rule 4 with the uncertainty that it had. One with the nominal travel is unchanged.
-2. **May a few taps cost the position when a stall could be either the stop or an obstruction?** Today they may, though the ticket says never, since rules 7 and 10 outrank that. It takes a new obstruction that's within the estimated drift of the end, as one 2° from it can be if the driver is restarted after each tap.
+2. **May a few taps cost the position when a stall could be either the stop or an obstruction?** Today they may, though the ticket says never, since rules 7 and 10 outrank that. It takes a new obstruction that's within the estimated drift of the end, as one that's 2° or 3° from it can be with a hot motor, or if the driver is restarted after each tap.
 
 ## Rules that must always hold
 1. A louver's position is its last reference plus the signed total of the ripples observed and inferred since.

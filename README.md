@@ -242,21 +242,21 @@ slow/soak.stet sends 2,000 random motors at each level of wear on 24 moves each,
 
 | Wear | Mean error | Mean uncertainty | Motors with a fault |
 |-|-|-|-|
-| 0 | 0.06° | 1.0° | 0 |
-| 0.5 | 0.06° | 9.4° | 2 |
-| 1 | 0.06° | 20.7° | 52 |
+| 0 | 0.05° | 1.0° | 0 |
+| 0.5 | 0.05° | 15.3° | 2 |
+| 1 | 0.05° | 37.7° | 48 |
 
 slow/days.stet takes 2,100 such motors at each level through a day of small steps, from a saved angle. A day fails on any fault, any move that ends over 1.5° out, or any error beyond the uncertainty:
 
 | Wear | Days that failed | Furthest out on the others |
 |-|-|-|
-| 0 | 0 | 1.30° |
-| 0.5 | 1 | 1.26° |
-| 1 | 58 | 1.33° |
+| 0 | 0 | 0.97° |
+| 0.5 | 1 | 0.91° |
+| 1 | 55 | 1.28° |
 
 None of those failed for its uncertainty. Nor did any of the 20,000 motors at each level that slow/wear.stet sends on steps and long moves, carrying on after faults. slow/heat.stet runs 130 sound motors for 3 to 100 hours each while their readings drift, and none broke a rule. Nor did any of the 2,000 that slow/lots.stet takes through a day under a limit on starts.
 
-slow/inching.stet inches 40,000 sound motors from all over the limits above, half of them against something that's 2° to 20° from an end. None broke a rule, and none lost its position to a few taps. slow/response.stet takes 20,000 quick motors with stiff louvers through a day, from all over the same limits. None was outside its uncertainty or more than 1.33° out, and one step ended as `off_target`. slow/sweeps.stet homes 10,000 unmeasured motors at each of four levels of wear, with travels up to 200 ripples off the nominal one, and none that homed was then outside its uncertainty.
+slow/inching.stet inches 20,000 sound motors from all over the limits above, half of them against something that's 2° to 20° from an end. None was outside its uncertainty, or mistook a stop or an obstruction. Of the half that had only a few taps at a time, one lost its position, at something 2.2° from an end. slow/response.stet takes 20,000 quick motors with stiff louvers through a day, from all over the same limits. None was outside its uncertainty or more than 1.33° out, and one step ended as `off_target`. slow/sweeps.stet homes 10,000 unmeasured motors at each of four levels of wear, with travels up to 200 ripples off the nominal one, and none that homed was then outside its uncertainty.
 
 slow/surveys.stet measures 20,000 such motors at each level, with true travels from 1716 to 1884, and takes a tenth of them through a day from what was saved:
 
@@ -269,7 +269,7 @@ slow/surveys.stet measures 20,000 such motors at each level, with true travels f
 At wear 1, each commutator segment has one chance in four of being dead, and the same of making a false ripple. The worst such motors usually fault by failing to home.
 
 ## Speed
-Each sample takes about 16 operations, done for 16 motors at once. The model and the count run for 8 motors at once, and the rest only when a louver has something to decide. A Bank takes about 800 bytes a louver, and 130 more if their number isn't a multiple of 16.
+Each sample takes about 16 operations, done for 16 motors at once. The model and the count run for 8 motors at once, and the rest only when a louver has something to decide. A Bank takes about 860 bytes a louver, and 130 more if their number isn't a multiple of 16.
 
 bench/facade.stet replays 40 seconds in which louvers home, follow the sun and close. On one core of an AMD EPYC (Zen 5), a block takes:
 

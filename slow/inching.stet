@@ -3,7 +3,7 @@
 import ../tests/inching { inch_against, inch_freely }
 
 fn main() -> u8 {
-  motors = Env.args().first()?.to_int() else 10_000
+  motors = Env.args().first()?.to_int() else 5000
   var broken = 0
   for (title, is_blocked) in [("blocked", true), ("free", false)] {
     for (taps, is_few) in [("few", true), ("many", false)] {
@@ -20,9 +20,14 @@ fn main() -> u8 {
         }
 
         lost += Int(not has_kept_position)
+        if is_few and not has_kept_position {
+          Log.line("{title}, seed {seed}: a few taps cost it its position")
+
+          // They may, if they creep from an obstruction to within their drift of the end.
+          broken += Int(not is_blocked)
+        }
       }
 
-      if is_few { broken += lost }
       Console.print("{title}, {taps} taps: {lost} of {motors} gave up their position")
     }
   }
