@@ -2,7 +2,7 @@
 // winding. The winding's resistance and the magnets' strength both drift with temperature, so the
 // model measures them as it goes, and keeps a bound on how wrong each may be.
 
-import ./pulse { Pulse }
+import ./pulse { Pulse, inrush_amps }
 import ./rows { Lane, Mask, Row, at_least, at_most, has, lanes, lanes_where, row_of, zeros }
 import ./zero { Signals }
 
@@ -154,8 +154,10 @@ const most_residue = 7e-4
 // too high. The second fit shows that *bias*, and all but this much of it is taken off.
 const most_bias = 0.05
 
-// A fit isn't `good` when a brush bounces or the louver hits something.
-data Fit { resistance: Row = zeros, bias: Row = zeros, good: Mask = 0 }
+// A fit isn't `good` when a brush bounces or the louver hits something. Its bias only shows
+// friction if the motor ran `free` to the end, since cutting the power distorts a block as its rise
+// does.
+data Fit { resistance: Row = zeros, bias: Row = zeros, good: Mask = 0, free: Mask = 0 }
 
 // Starts again on the lanes that were at rest. Returns those that still have an inrush to measure,
 // which a motor that was already turning doesn't.
@@ -211,9 +213,12 @@ inline fn Start.solve(self, k: Lane, by_amps: F64, by_charge: F64) -> (F64, F64)
   )
 }
 
-// `last` is the latest block.
-inline fn Start.fit(self, last: Signals) -> Fit {
+// `last` is the latest block. The `stiff` lanes have their bias taken off even if the power was
+// cut.
+inline fn Start.fit(self, last: Signals, stiff: Mask) -> Fit {
   var fit = Fit {}, residue = zeros
+  held = lanes_where(k => @is_held(k, last))
+  fit.free = ~held & lanes_where(k => last.amps[k].abs() >= inrush_amps)
   for k in 0..lanes {
     (resistance, per_charge) = @solve(k, @volts_amps[k], @volts_charge[k])
     residue[k] = @volts_volts[k] - resistance * @volts_amps[k] - per_charge * @volts_charge[k]
@@ -223,10 +228,11 @@ inline fn Start.fit(self, last: Signals) -> Fit {
     volts_left = @time_volts[k] - resistance * @time_amps[k] - per_charge * @time_charge[k]
     time_left = @time_time[k] - time_per_amp * @time_amps[k] - time_per_charge * @time_charge[k]
     fit.bias[k] = time_per_amp * volts_left / time_left
-    fit.resistance[k] = resistance - at_least(fit.bias[k] - most_bias, 0.0)
-    if @is_held(k, last) {
-      fit.bias[k] = 0.0
-      fit.resistance[k] = last.volts[k] / last.amps[k]
+    excess = if has(fit.free | stiff, k) { at_least(fit.bias[k] - most_bias, 0.0) } else { 0.0 }
+    fit.resistance[k] = if has(held, k) {
+      last.volts[k] / last.amps[k]
+    } else {
+      resistance - excess
     }
   }
 
@@ -234,7 +240,7 @@ inline fn Start.fit(self, last: Signals) -> Fit {
   fit
 }
 
-// What the starts have shown of each louver's friction. Until its first, it's in neither set.
+// What the starts have shown of each louver's friction. Until one has, it's in neither set.
 data Loads { stiff: Mask = 0, supple: Mask = 0, was_unbiased: Mask = 0 }
 
 // Ripples can hide the bias for many starts, and a stop can reverse it for one. So a louver is
@@ -351,11 +357,11 @@ inline fn Model.measure_start(edit self, signals: Signals, woken: Mask, block_se
   if complete == 0 { return zeros }
 
   before = copy @resistance.value
-  fit = @start.fit(signals)
+  fit = @start.fit(signals, @loads.stiff)
   good = complete & fit.good
   @resistance.learn(good & ~@loads.stiff, fit.resistance, rough_resistance)
   @resistance.learn(good & @loads.stiff, fit.resistance, stiff_resistance)
-  @loads.judge(good, fit.bias)
+  @loads.judge(good & fit.free, fit.bias)
   row_of(k => (before[k] - @resistance.value[k]) * @start.charge[k])
 }
 

@@ -49,6 +49,16 @@ test "friction doesn't pass for resistance in a quick motor, which is marked as 
   expect trial.model.loads.stiff == 1 and trial.model.resistance.value[0].is_near(1.25, 0.08)
 }
 
+test "no pulse marks the default motor as stiff" {
+  var trial = trial_of(Physics {})
+  blocks = each(1..=10)
+  for _ in 0..30 {
+    trial.run(:opening, blocks)
+    trial.run(:off, 40)
+    expect trial.model.loads.stiff == 0
+  }
+}
+
 test "the model follows a start, a run and a coast to within its doubt" {
   physics = Physics { ohms: each(5.8, 10.2), volts_per_speed: 24.0 / each(590.0, 660.0, 730.0) }
   var trial = trial_of(physics)

@@ -11,7 +11,7 @@ import ./zero { Signals }
 const longest_seconds = 0.036
 
 // Less than this share of the stall current isn't an inrush.
-const inrush_amps = 0.1
+pub const inrush_amps = 0.1
 
 // A coast that bends by more than this from one block to the next has hit something, or stopped.
 const most_bend = 0.005

@@ -104,9 +104,9 @@ fn Start.add(edit self, signals: Signals) {
   @time_time += time * time
 }
 
-// Returns the resistance, and how much lower a fit with friction put it. Returns none if the fit is
-// poor, as it is when a brush bounces or the louver hits something.
-fn Start.fit(self, last: Signals) -> (F64, F64)? {
+// Returns the resistance, and how much lower a fit with friction put it if the motor ran free.
+// Returns none if the fit is poor, as it is when a brush bounces or the louver hits something.
+fn Start.fit(self, last: Signals, is_stiff: Bool) -> (F64, F64?)? {
   determinant = @amps_amps * @charge_charge - @amps_charge * @amps_charge
   resistance = (@volts_amps * @charge_charge - @volts_charge * @amps_charge) / determinant
   k = (@volts_charge * @amps_amps - @volts_amps * @amps_charge) / determinant
@@ -115,14 +115,16 @@ fn Start.fit(self, last: Signals) -> (F64, F64)? {
 
   // A motor whose current hasn't fallen is pressing on something, and has no back-EMF by now.
   is_held = last.volts.abs() * @amps_amps <= last.amps.abs() * @volts_amps
-  if is_held { return (last.volts / last.amps, 0.0) }
+  if is_held { return (last.volts / last.amps, none) }
 
   time_per_amp = (@time_amps * @charge_charge - @time_charge * @amps_charge) / determinant
   time_per_charge = (@time_charge * @amps_amps - @time_amps * @amps_charge) / determinant
   volts_left = @time_volts - resistance * @time_amps - k * @time_charge
   time_left = @time_time - time_per_amp * @time_amps - time_per_charge * @time_charge
   bias = time_per_amp * volts_left / time_left
-  (if bias > 0.05 { resistance - (bias - 0.05) } else { resistance }, bias)
+  is_free = last.amps.abs() >= 0.1
+  excess = if bias > 0.05 and (is_free or is_stiff) { bias - 0.05 } else { 0.0 }
+  (resistance - excess, if is_free { some(bias) } else { none })
 }
 
 // A start is measured for this long, and for enough blocks to judge the fit.
@@ -196,16 +198,19 @@ fn Model.measure_start(edit self, signals: Signals) -> F64 {
 
   @phase = :turning
   before = @resistance.value
-  (measured, bias) = @start.fit(signals) else return 0.0
+  (measured, shown) = @start.fit(signals, @load is :stiff) else return 0.0
   if @load is :stiff {
     @resistance.learn(measured, :stiff_resistance, 0.5)
   } else {
     @resistance.learn(measured, :rough_resistance, 1.0)
   }
 
-  is_stiff = bias > 0.1 or (@load is :stiff and not (bias < 0.0 and @last_bias < 0.0))
-  @load = if is_stiff { :stiff } else { :supple }
-  @last_bias = bias
+  if shown is some(bias) {
+    is_stiff = bias > 0.1 or (@load is :stiff and not (bias < 0.0 and @last_bias < 0.0))
+    @load = if is_stiff { :stiff } else { :supple }
+    @last_bias = bias
+  }
+
   (before - @resistance.value) * @start.charge
 }
 
