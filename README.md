@@ -256,15 +256,15 @@ slow/days.stet takes 2,100 such motors at each level through a day of small step
 
 None of those failed for its uncertainty. Nor did any of the 20,000 motors at each level that slow/wear.stet sends on steps and long moves, carrying on after faults. slow/heat.stet runs 130 sound motors for 3 to 100 hours each while their readings drift, and none broke a rule. Nor did any of the 2,000 that slow/lots.stet takes through a day under a limit on starts.
 
-slow/inching.stet inches 20,000 sound motors from all over the limits above, half of them against something that's 2° to 20° from an end. None was outside its uncertainty, or mistook a stop or an obstruction. Of the half that had only a few taps at a time, one lost its position, at something 2.2° from an end. slow/response.stet takes 20,000 quick motors with stiff louvers through a day, from all over the same limits. None was outside its uncertainty or more than 1.33° out, and one step ended as `off_target`. slow/sweeps.stet homes 10,000 unmeasured motors at each of four levels of wear, with travels up to 200 ripples off the nominal one, and none that homed was then outside its uncertainty.
+slow/inching.stet inches 20,000 sound motors from all over the limits above, half of them against something that's 2° to 20° from an end. None was outside its uncertainty, or mistook a stop or an obstruction. Of the half that had only a few taps at a time, one lost its position, at something 2.2° from an end. slow/response.stet takes 20,000 quick motors with stiff louvers through a day, from all over the same limits. Every step ended `idle`, within its uncertainty and at most 1.43° out. slow/sweeps.stet homes 10,000 unmeasured motors at each of four levels of wear, with travels up to 200 ripples off the nominal one, and none that homed was then outside its uncertainty.
 
 slow/surveys.stet measures 20,000 such motors at each level, with true travels from 1716 to 1884, and takes a tenth of them through a day from what was saved:
 
 | Wear | Measured | Travel furthest out, in ripples | Days that failed | Move furthest out |
 |-|-|-|-|-|
-| 0 | 20,000 | 4.1 | 0 | 1.14° |
-| 0.5 | 14,357 | 4.0 | 0 | 1.20° |
-| 1 | 3,956 | 4.0 | 0 | 0.95° |
+| 0 | 20,000 | 4.0 | 0 | 0.91° |
+| 0.5 | 14,359 | 4.2 | 0 | 0.82° |
+| 1 | 3,951 | 4.1 | 0 | 0.64° |
 
 At wear 1, each commutator segment has one chance in four of being dead, and the same of making a false ripple. The worst such motors usually fault by failing to home.
 

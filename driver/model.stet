@@ -83,7 +83,7 @@ const rough_resistance = Measurement { ..fine_resistance, calm_error: 0.08 }
 // so much current that its gain takes on the resistance's error too, and its briefest pulse may be
 // over before its coast can be read.
 const stiff_resistance = Measurement { ..fine_resistance, calm_error: 0.12, weight: 0.5 }
-const stiff_gain = Measurement { ..exact_gain, error: 0.05 }
+const stiff_gain_error = 0.05
 const blind_resistance = Measurement { ..fine_resistance, error: 0.3, calm_error: 0.2 }
 
 // A measurement that's far out of tolerance is a glitch. Each weight is a power of two, so fusing
@@ -154,10 +154,8 @@ const most_residue = 7e-4
 // too high. The second fit shows that *bias*, and all but this much of it is taken off.
 const most_bias = 0.05
 
-// A fit isn't `good` when a brush bounces or the louver hits something. Its bias only shows
-// friction if the motor ran `free` to the end, since cutting the power distorts a block as its rise
-// does.
-data Fit { resistance: Row = zeros, bias: Row = zeros, good: Mask = 0, free: Mask = 0 }
+// A fit isn't `good` when a brush bounces or the louver hits something.
+data Fit { resistance: Row = zeros, bias: Row = zeros, good: Mask = 0, held: Mask = 0 }
 
 // Starts again on the lanes that were at rest. Returns those that still have an inrush to measure,
 // which a motor that was already turning doesn't.
@@ -213,12 +211,9 @@ inline fn Start.solve(self, k: Lane, by_amps: F64, by_charge: F64) -> (F64, F64)
   )
 }
 
-// `last` is the latest block. The `stiff` lanes have their bias taken off even if the power was
-// cut.
-inline fn Start.fit(self, last: Signals, stiff: Mask) -> Fit {
-  var fit = Fit {}, residue = zeros
-  held = lanes_where(k => @is_held(k, last))
-  fit.free = ~held & lanes_where(k => last.amps[k].abs() >= inrush_amps)
+// `last` is the latest block. The bias is left in the lanes that are `exempt`.
+inline fn Start.fit(self, last: Signals, exempt: Mask) -> Fit {
+  var fit = Fit { held: lanes_where(k => @is_held(k, last)) }, residue = zeros
   for k in 0..lanes {
     (resistance, per_charge) = @solve(k, @volts_amps[k], @volts_charge[k])
     residue[k] = @volts_volts[k] - resistance * @volts_amps[k] - per_charge * @volts_charge[k]
@@ -228,8 +223,8 @@ inline fn Start.fit(self, last: Signals, stiff: Mask) -> Fit {
     volts_left = @time_volts[k] - resistance * @time_amps[k] - per_charge * @time_charge[k]
     time_left = @time_time[k] - time_per_amp * @time_amps[k] - time_per_charge * @time_charge[k]
     fit.bias[k] = time_per_amp * volts_left / time_left
-    excess = if has(fit.free | stiff, k) { at_least(fit.bias[k] - most_bias, 0.0) } else { 0.0 }
-    fit.resistance[k] = if has(held, k) {
+    excess = if has(exempt, k) { 0.0 } else { at_least(fit.bias[k] - most_bias, 0.0) }
+    fit.resistance[k] = if has(fit.held, k) {
       last.volts[k] / last.amps[k]
     } else {
       resistance - excess
@@ -323,11 +318,12 @@ pub inline fn Model.advance(edit self, signals: Signals, driven: Mask, timing: T
     emf_error = @resistance.error[k] * amps[k].abs() + offset_error
     calm_emf_error = @resistance.calm_error[k] * amps[k].abs()
     is_open = has(open_circuit, k)
-    speed_error = if is_open { @gain.value[k] } else { @gain.error[k] }
+    gain_error = at_least(@gain.error[k], if has(@loads.stiff, k) { stiff_gain_error } else { 0.0 })
+    speed_error = if is_open { @gain.value[k] } else { gain_error }
     calm_speed_error = if is_open {
       @gain.value[k]
     } else {
-      at_most(@gain.error[k], @gain.calm_error[k])
+      at_most(gain_error, @gain.calm_error[k])
     }
 
     doubt = timing.free_ripples * speed_error * emf.abs() + scale[k] * emf_error
@@ -356,12 +352,17 @@ inline fn Model.measure_start(edit self, signals: Signals, woken: Mask, block_se
   @starting &= inrush & ~complete
   if complete == 0 { return zeros }
 
+  // Cutting the power distorts the last block, and gives any motor a bias. Such a start says
+  // nothing of the louver, which is taken to be stiff unless it's known not to be.
+  cut = lanes_where(k => signals.amps[k].abs() < inrush_amps)
+  stiff = @loads.stiff | (cut & ~@loads.supple)
+
   before = copy @resistance.value
-  fit = @start.fit(signals, @loads.stiff)
+  fit = @start.fit(signals, exempt: cut & @loads.supple)
   good = complete & fit.good
-  @resistance.learn(good & ~@loads.stiff, fit.resistance, rough_resistance)
-  @resistance.learn(good & @loads.stiff, fit.resistance, stiff_resistance)
-  @loads.judge(good & fit.free, fit.bias)
+  @resistance.learn(good & ~stiff, fit.resistance, rough_resistance)
+  @resistance.learn(good & stiff, fit.resistance, stiff_resistance)
+  @loads.judge(good & ~cut & ~fit.held, fit.bias)
   row_of(k => (before[k] - @resistance.value[k]) * @start.charge[k])
 }
 
@@ -394,10 +395,7 @@ inline fn Model.measure_pulse(
 pub inline fn Model.calibrate(edit self, chosen: Mask, ratio: Row) {
   claim @differs_only_in_gains(chosen, old self)
 
-  measured = row_of(k => @gain.value[k] * ratio[k])
-  stiff = chosen & @loads.stiff
-  @gain.learn(chosen & ~stiff, measured, exact_gain)
-  if stiff != 0 { @gain.learn(stiff, measured, stiff_gain) }
+  @gain.learn(chosen, row_of(k => @gain.value[k] * ratio[k]), exact_gain)
 }
 
 // The resistance's error can make a gain seem far out of tolerance. If that were dropped as a

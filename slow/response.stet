@@ -9,12 +9,10 @@ fn main() -> u8 {
     if day.broken_rule is some(rule) { Log.line("seed {seed}, {rule}") }
   }
 
-  // Very rarely, pulses jump to and fro across a target until the tries run out, as README.md says.
-  missed = days.count(day => day.broken_rule is some(rule) and rule.contains("off_target"))
-  broken = days.count(day => day.broken_rule is not none) - missed
+  broken = days.count(day => day.broken_rule is not none)
   worst = days.map(day => day.worst_degrees).max() else 0.0
   visits = days.map(day => day.visits)
-  Console.print("{broken} of {motors} broke a rule, and {missed} had a step end as off_target")
+  Console.print("{broken} of {motors} broke a rule")
   Console.print("no move ended more than {worst.to_fixed(2)}° out")
   Console.print(
     "{(F64(visits.sum()) / F64(motors)).to_fixed(1)} visits, and at most {visits.max() else 0}"

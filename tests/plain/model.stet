@@ -42,7 +42,6 @@ table Measurement  | error: F64 | calm_error: F64 {
   rough_gain       | 0.06       | 0.08
   fine_resistance  | 0.15       | 0.03
   rough_resistance | 0.15       | 0.08
-  stiff_gain       | 0.05       | 0.06
   stiff_resistance | 0.15       | 0.12
   blind_resistance | 0.3        | 0.2
 }
@@ -106,7 +105,7 @@ fn Start.add(edit self, signals: Signals) {
 
 // Returns the resistance, and how much lower a fit with friction put it if the motor ran free.
 // Returns none if the fit is poor, as it is when a brush bounces or the louver hits something.
-fn Start.fit(self, last: Signals, is_stiff: Bool) -> (F64, F64?)? {
+fn Start.fit(self, last: Signals, is_supple: Bool) -> (F64, F64?)? {
   determinant = @amps_amps * @charge_charge - @amps_charge * @amps_charge
   resistance = (@volts_amps * @charge_charge - @volts_charge * @amps_charge) / determinant
   k = (@volts_charge * @amps_amps - @volts_amps * @amps_charge) / determinant
@@ -123,7 +122,7 @@ fn Start.fit(self, last: Signals, is_stiff: Bool) -> (F64, F64?)? {
   time_left = @time_time - time_per_amp * @time_amps - time_per_charge * @time_charge
   bias = time_per_amp * volts_left / time_left
   is_free = last.amps.abs() >= 0.1
-  excess = if bias > 0.05 and (is_free or is_stiff) { bias - 0.05 } else { 0.0 }
+  excess = if bias > 0.05 and (is_free or not is_supple) { bias - 0.05 } else { 0.0 }
   (resistance - excess, if is_free { some(bias) } else { none })
 }
 
@@ -176,8 +175,9 @@ pub fn Model.advance(edit self, signals: Signals, is_driven: Bool) -> Motion {
 
   // A driven motor that draws nothing has an open circuit, and the voltage is only the bridge's.
   is_open_circuit = is_driven and not has_current
-  speed_error = if is_open_circuit { @gain.value } else { @gain.error }
-  calm_speed_error = if is_open_circuit { @gain.value } else { min(@gain.error, @gain.calm_error) }
+  gain_error = if @load is :stiff { max(@gain.error, 0.05) } else { @gain.error }
+  speed_error = if is_open_circuit { @gain.value } else { gain_error }
+  calm_speed_error = if is_open_circuit { @gain.value } else { min(gain_error, @gain.calm_error) }
   doubt = @free_ripples * speed_error * emf.abs() + scale * emf_error
   drift = @free_ripples * calm_speed_error * emf.abs() + scale * calm_emf_error
   correction = scale * (@measure_start(signals) + @measure_pulse(signals, is_driven))
@@ -198,8 +198,8 @@ fn Model.measure_start(edit self, signals: Signals) -> F64 {
 
   @phase = :turning
   before = @resistance.value
-  (measured, shown) = @start.fit(signals, @load is :stiff) else return 0.0
-  if @load is :stiff {
+  (measured, shown) = @start.fit(signals, @load is :supple) else return 0.0
+  if @load is :stiff or (@load is :unknown and signals.amps.abs() < 0.1) {
     @resistance.learn(measured, :stiff_resistance, 0.5)
   } else {
     @resistance.learn(measured, :rough_resistance, 1.0)
@@ -231,9 +231,7 @@ fn Model.measure_pulse(edit self, signals: Signals, is_driven: Bool) -> F64 {
 }
 
 // Takes how many ripples were counted for certain, for each one that the model predicted.
-pub fn Model.calibrate(edit self, ratio: F64) {
-  @gain.learn(@gain.value * ratio, if @load is :stiff { :stiff_gain } else { :exact_gain }, 0.5)
-}
+pub fn Model.calibrate(edit self, ratio: F64) { @gain.learn(@gain.value * ratio, :exact_gain, 0.5) }
 
 // The same for a count that may have slipped, which is only used for want of a better one. The
 // resistance's error can make it seem far out of tolerance, so it's cut down and not dropped.
