@@ -139,7 +139,7 @@ A louver that's sent past an obstruction tries that way before it visits any sto
 ## Inching
 You can cut a move short with `stop`, or with a new angle that's less far. The count creeps a little each time, and no stall or visit checks it. Such a try is a **tap** if it had gone no more than 4 ripples (0.2°), or if the louver was already due to visit a stop. Each tap adds a ripple to the uncertainty, besides what it counted.
 
-**The limit is 8 taps since a move last finished.** After more, the louver can't tell a stop from an obstruction. It keeps its angle until it stalls or overruns within its uncertainty of an end, and then it ends as **`lost_track`**, with no position. Nothing is jammed or broken: `home` finds it again. A `home` that's given before then ends that way too, so give it twice, or `forget` first. A move that finishes before then, with no need of a stop, starts the taps again.
+**The limit is 8 taps since a move last finished.** After more, the louver can't tell a stop from an obstruction. It keeps its angle until it stalls or overruns within its uncertainty of an end, and then it ends as **`lost_track`**, with no position. That's no sign of a jam or a broken shaft, and `home` finds it again. A `home` that's given before then ends that way too, so give it twice, or `forget` first. A move that arrives before then, with no need of a stop, starts the taps again.
 
 With 8 or fewer, stops and obstructions are found as ever, but for three things:
 - The uncertainty that any try added before it was cut short doesn't help a stall to pass for the stop, beyond 4 ripples in all.
@@ -242,21 +242,25 @@ slow/soak.stet sends 2,000 random motors at each level of wear on 24 moves each,
 
 | Wear | Mean error | Mean uncertainty | Motors with a fault |
 |-|-|-|-|
-| 0 | 0.05° | 1.0° | 0 |
-| 0.5 | 0.05° | 15.3° | 2 |
-| 1 | 0.05° | 37.7° | 48 |
+| 0 | 0.06° | 1.0° | 0 |
+| 0.5 | 0.05° | 15.4° | 2 |
+| 1 | 0.06° | 38.0° | 50 |
 
 slow/days.stet takes 2,100 such motors at each level through a day of small steps, from a saved angle. A day fails on any fault, any move that ends over 1.5° out, or any error beyond the uncertainty:
 
 | Wear | Days that failed | Furthest out on the others |
 |-|-|-|
 | 0 | 0 | 0.97° |
-| 0.5 | 1 | 0.91° |
-| 1 | 55 | 1.28° |
+| 0.5 | 1 | 1.01° |
+| 1 | 58 | 1.24° |
 
 None of those failed for its uncertainty. Nor did any of the 20,000 motors at each level that slow/wear.stet sends on steps and long moves, carrying on after faults. slow/heat.stet runs 130 sound motors for 3 to 100 hours each while their readings drift, and none broke a rule. Nor did any of the 2,000 that slow/lots.stet takes through a day under a limit on starts.
 
-slow/inching.stet inches 20,000 sound motors from all over the limits above, half of them against something that's 2° to 20° from an end. None was outside its uncertainty, or mistook a stop or an obstruction. Of the half that had only a few taps at a time, one lost its position, at something 2.2° from an end. slow/response.stet takes 20,000 quick motors with stiff louvers through a day, from all over the same limits. Every step ended `idle`, within its uncertainty and at most 1.43° out. slow/sweeps.stet homes 10,000 unmeasured motors at each of four levels of wear, with travels up to 200 ripples off the nominal one, and none that homed was then outside its uncertainty.
+slow/inching.stet inches 20,000 sound motors from all over the limits above, half of them against something that's 2° to 20° from an end. None was outside its uncertainty, or mistook a stop or an obstruction. Of the half that had only a few taps at a time, one lost its position, at something 2.2° from an end.
+
+slow/response.stet takes 20,000 quick motors with stiff louvers through a day, from all over the same limits. Every step ended `idle`, within its uncertainty and at most 1.43° out.
+
+slow/sweeps.stet homes 10,000 unmeasured motors at each of four levels of wear, with travels up to 200 ripples off the nominal one, and none that homed was then outside its uncertainty.
 
 slow/surveys.stet measures 20,000 such motors at each level, with true travels from 1716 to 1884, and takes a tenth of them through a day from what was saved:
 
@@ -264,7 +268,7 @@ slow/surveys.stet measures 20,000 such motors at each level, with true travels f
 |-|-|-|-|-|
 | 0 | 20,000 | 4.0 | 0 | 0.91° |
 | 0.5 | 14,359 | 4.2 | 0 | 0.82° |
-| 1 | 3,951 | 4.1 | 0 | 0.64° |
+| 1 | 3,951 | 4.1 | 0 | 0.78° |
 
 At wear 1, each commutator segment has one chance in four of being dead, and the same of making a false ripple. The worst such motors usually fault by failing to home.
 
