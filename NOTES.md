@@ -1,28 +1,18 @@
 # Notes
 
-## Open questions
-1. **May a sound louver that's a few ripples off the nominal travel come out of homing less certain than it did?** Today it does, though the ticket says that sound ones home as today. It still homes, but at 4 to 14 ripples off it would break rule 4 with the uncertainty that it had. One with the nominal travel is unchanged.
-2. **May a few taps cost the position when a stall could be either the stop or an obstruction?** Today they may, though the ticket says never, since rules 7 and 10 outrank that. It takes a new obstruction that's within the estimated drift of the end, as one that's 2° or 3° from it can be with a hot motor, or if the driver is restarted after each tap.
-
 ## Rules that must always hold
 1. A louver's position is its last reference plus the signed total of the ripples observed and inferred since.
 2. Its uncertainty never shrinks unless it reaches an end stop.
-3. A stall far from an expected end is an obstruction, and never resets the position. After taps, far means further than they may have put the count out.
-4. A louver, sound or worn, really is within its uncertainty of the angle that's reported, within the limits in README.md. The one exception is something that blocks it too near an end to be told from the stop.
-5. A stalled motor is switched off, and one that's obstructed stays off until it's told to move.
-6. One motor's signals never change what's reported for another.
-7. A sound louver with nothing in its way ends every move truly within 1.5° of its angle, and never reports `obstructed` or `overran`, within the same limits. However its moves are cut short, the worst that it does is to give up its position, as `lost_track`.
-8. A louver that stands still keeps its angle, within the limits in README.md.
-9. No command stays `moving` for ever without powering its motor. One that can't get its motor started ends in a fault within 5 seconds, with the motor off, if `silence_time` is under a second. Time that it spends still and held back for its turn isn't counted.
-10. No number of tries, however they're cut short, or of restarts from all that was saved, turns an obstruction into an end stop.
-11. While the driver runs, a louver's travel changes only when a measurement of it succeeds.
-12. Saving a louver and starting it again never changes its travel, angle, uncertainty, obstructions or taps.
-13. Under a limit that's smaller than the bank, and however the louvers are commanded, no more motors of a bank start together than `most_starts`. Starts are together if they're all less than 50 ms apart.
-14. A louver that's ready to start is held back for at most 50 ms, rounded up to whole blocks, for each lot of `most_starts` louvers in its bank. That never counts toward a fault, and uses up no try. Switching off is never held back.
-15. With no `most_starts`, or one that's at least the number of louvers, none is ever held back.
-16. Retries that are left to finish never cost the position, unless too many taps came first. Nor do a few taps between finished moves, but for question 2.
-
-Rules 4 and 7 hold whatever a louver's travel is.
+3. A stall far from an expected end is an obstruction, and never resets the position. After taps, far means further than they may have put the count out. No number of tries, however they're cut short, or of restarts from all that was saved, turns an obstruction into an end stop.
+4. A louver really is within its uncertainty of the angle that's reported, whatever its wear and travel, within the limits in README.md. So even a sound one comes out of homing less certain if it's 4 to 14 ripples off the nominal travel. The one exception is something that blocks it too near an end to be told from the stop.
+5. A sound louver with nothing in its way ends every move truly within 1.5° of its angle, and never reports `obstructed` or `overran`, whatever its travel, within the same limits. However its moves are cut short, the worst that it does is to give up its position, as `lost_track`.
+6. Retries that are left to finish never cost the position, unless too many taps came first. Nor do a few taps between finished moves, unless a stall could then be either the stop or an obstruction, since rules 3 and 5 forbid a guess. That takes a new obstruction within the drift of the end. One that's 2° or 3° from it can be, with a hot motor or a restart after each tap.
+7. A louver that stands still keeps its angle, within the limits in README.md.
+8. While the driver runs, a louver's travel changes only when a measurement of it succeeds. Saving it and starting it again never changes its travel, angle, uncertainty, obstructions or taps.
+9. A stalled motor is switched off, and one that's obstructed stays off until it's told to move.
+10. No command stays `moving` for ever without powering its motor. One that can't get its motor started ends in a fault within 5 seconds, with the motor off, if `silence_time` is under a second. Time that it spends still and held back for its turn never counts toward a fault, and uses up no try.
+11. Under a limit that's smaller than the bank, and however the louvers are commanded, no more motors of a bank start together than `most_starts`. Starts are together if they're all less than 50 ms apart. Only such a limit holds a louver back, and for at most 50 ms, rounded up to whole blocks, for each lot in its bank. Switching off is never held back.
+12. One motor's signals never change what's reported for another.
 
 ## Other rules
 - A stall is an end stop only if the louver was heading for that end, and its position is within `end_window` of it. Short of the end, or in a sweep, it also has to be within its uncertainty.

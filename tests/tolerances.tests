@@ -33,7 +33,7 @@ fn extreme_physics(edit rng: random.Rng) -> Physics {
   }
 }
 
-// Rules 4 and 7 in NOTES.md.
+// Rules 4 and 5 in NOTES.md.
 fn Site.arrives_at(edit self, degrees: F64) {
   @bank.move_to(0, degrees)
   while @bank.status(0) is :moving {
