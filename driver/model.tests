@@ -1,6 +1,6 @@
 import random
 import ../simulator { Motor, Physics }
-import ../tests/wander { random_physics }
+import ../tests/support/motors { random_physics }
 import ./bridge { Drive, block_size }
 
 // The trials use the first lane.

@@ -4,8 +4,9 @@
 import louvers { Angle, Bank, Settings }
 import random
 import ../simulator { Motor, Rig }
-import ../tests/day { follow, steps, true_degrees }
-import ../tests/wander { random_physics }
+import ../tests/day { follow }
+import ../tests/support/motors { random_physics, true_degrees }
+import ../tests/support/units { steps }
 
 const rows = 100
 const long_row = 1000

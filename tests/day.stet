@@ -3,7 +3,9 @@
 import louvers { Angle, Bank, Settings }
 import random
 import ../simulator { Motor, Rig }
-import ./wander { broken_rule, random_physics }
+import ./support/motors { random_physics, true_degrees }
+import ./support/units { steps }
+import ./wander { broken_rule }
 
 // This is more than twice what the slowest visit takes.
 const most_blocks = 10_000
@@ -11,14 +13,6 @@ const most_blocks = 10_000
 // `visits` is the most times that any louver came to an end stop, counting the night.
 // `worst_degrees` is the furthest that any move truly ended from its angle.
 pub data Day { broken_rule: Text? = none, visits: Int = 0, worst_degrees: F64 = 0.0 }
-
-// The angles after `first`, up to and including `last`.
-pub fn steps(first: F64, last: F64, step: F64) -> List<F64> {
-  count = ((last - first) / step).abs().round().to_int() else panic("the step is 0")
-  List.filled_by(count, done => first + (last - first) * F64(done + 1) / F64(count))
-}
-
-pub fn true_degrees(motor: Motor) -> F64 { 90.0 * motor.position / motor.physics.travel }
 
 // A random motor opens or closes by 80°, in even steps of 0.25° to 4°.
 pub fn even_day(seed: Int, wear: F64, pause: Size = 0) -> Day {

@@ -1,5 +1,4 @@
-import louvers { Settings }
-import ../simulator { Motor, Physics }
+import ../simulator { Physics }
 import ./site { Site, site_at, site_of }
 
 fn Site.keeps_in_line(edit self, angles: [F64], pause: Size = 0) {

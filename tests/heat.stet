@@ -3,7 +3,8 @@
 import louvers { Angle, Bank, Settings, block_size }
 import random
 import ../simulator { Motor, Rig }
-import ./wander { broken_rule, random_physics }
+import ./support/motors { random_physics }
+import ./wander { broken_rule }
 
 // A resting louver's block is repeated this many times, to spare the simulator.
 const repeats = 50

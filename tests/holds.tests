@@ -3,9 +3,8 @@
 
 import louvers { Angle, Bank, Drive, Saved, Settings, block_size }
 import random
+import ./support/units { blocks_in }
 
-const four_seconds = 1250
-const five_seconds = 1562
 const lot_blocks = 16
 
 // Louvers at 45° that start one at a time. The last has just had its turn.
@@ -70,8 +69,8 @@ test "a louver that's held back makes the visit that its latest angle needs, and
 test "a gust that passes only costs a louver its turn, even if the next is after 4 seconds" {
   var bank = bank_of(48)
   bank.move_to(47, 60.0)
-  bank.read(3 * four_seconds / 4, is_gusty: true)
-  bank.read(2 * 48 * lot_blocks - 3 * four_seconds / 4 - 1)
+  bank.read(blocks_in(3s), is_gusty: true)
+  bank.read(2 * 48 * lot_blocks - blocks_in(3s) - 1)
   expect bank.is_held_back(47)
   bank.read(1)
   expect bank.drive(47) == :opening
@@ -80,9 +79,9 @@ test "a gust that passes only costs a louver its turn, even if the next is after
 test "a louver faults once it hasn't been still for 4 seconds, however long it was held back" {
   var bank = bank_of(100)
   bank.move_to(99, 60.0)
-  calm = each(0, 700, four_seconds, 1500)
+  calm = each(0, 700, blocks_in(4s), 1500)
   bank.read(calm)
-  bank.read(four_seconds, is_gusty: true)
+  bank.read(blocks_in(4s), is_gusty: true)
   expect bank.is_held_back(99)
   bank.read(1, is_gusty: true)
   expect bank.status(99) == :not_still
@@ -92,7 +91,7 @@ test "a louver that's still at all times but its turn ends in a fault, once thos
   var bank = bank_of(8)
 
   // Each gust leaves it not still for 3 blocks.
-  for block in 1..=(four_seconds / 3 + 1) * 8 * lot_blocks + 2 {
+  for block in 1..=(blocks_in(4s) / 3 + 1) * 8 * lot_blocks + 2 {
     expect block == 1 or bank.status(7) == :moving
     bank.move_to(7, 60.0)
     bank.read(1, is_gusty: block % (8 * lot_blocks) == 0)
@@ -108,7 +107,7 @@ test "only the time that a louver isn't still counts toward its fault, in any we
   (motors, fickleness) = (rng.between(2, 100), 0.3 * rng.float().powi(3))
   var bank = bank_of(motors)
   bank.move_to(motors - 1, 60.0)
-  for block in 1..=3 * four_seconds {
+  for block in 1..=blocks_in(12s) {
     if rng.chance(fickleness) { is_gusty = not is_gusty }
     bank.read(1, is_gusty)
     calm = if is_gusty { 0 } else { calm + 1 }
@@ -118,7 +117,7 @@ test "only the time that a louver isn't still counts toward its fault, in any we
       return
     }
 
-    if restless > four_seconds {
+    if restless > blocks_in(4s) {
       expect bank.status(motors - 1) == :not_still
       return
     }
@@ -131,7 +130,7 @@ test "every broken wire in a row of 48 is found within 5 seconds" {
   var bank = bank_of(48)
   for motor in 0..48 { bank.move_to(motor, 60.0) }
   currents = List.filled(48 * block_size, i16(0))
-  for _ in 0..five_seconds {
+  for _ in 0..blocks_in(5s) {
     voltages = List.filled_by(currents.size, at => i16(24_000 * bank.drive(at % 48).sign))
     bank.update(currents, voltages)
   }

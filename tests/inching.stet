@@ -2,7 +2,7 @@
 
 import louvers { Status }
 import random
-import ./response { any_physics }
+import ./support/motors { any_physics }
 import ./trial { Trial, trial_at }
 
 // How a caller cuts a move short: by `stop`, by sending it to where it is, or by turning it round.

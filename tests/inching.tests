@@ -3,7 +3,6 @@
 import json
 import louvers { Angle, Bank, Inching, Refusal, Saved, Settings }
 import ../simulator { Physics }
-import ./trial { Trial, trial_at }
 
 const slow_motor = Physics { volts_per_speed: 24.0 / 600.0 }
 

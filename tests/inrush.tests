@@ -2,11 +2,10 @@
 
 import louvers { Angle, BadSetting, Bank, Count, Drive, Settings, Status }
 import ../simulator { Motor, Physics, Rig }
-import ./day { steps }
 import ./site { Site }
+import ./support/units { blocks_in, steps }
 
 const motors = 48
-const one_second = 312
 
 // Starts are together if they're within this many blocks in a row.
 const together = 16
@@ -16,14 +15,14 @@ data Start { block: Int, motor: Size }
 // Blocks are counted from the end of the first second's rest.
 data Row { site: Site, limit: Int?, block: Int = 0, starts: List<Start> = [] }
 
-fn row_of(take all: List<Motor>, angle: Angle?, limit: Int?, rest: Size = one_second) -> Row {
+fn row_of(take all: List<Motor>, angle: Angle?, limit: Int?, rest: Size = blocks_in(1s)) -> Row {
   bank = Bank.resume(Settings { most_starts: limit }, List.filled(all.size, angle))
   var site = Site { bank, rig: Rig.new(all) }
   site.run(rest)
   Row { site, limit }
 }
 
-fn row_at_10(limit: Int? = 6, rest: Size = one_second) -> Row {
+fn row_at_10(limit: Int? = 6, rest: Size = blocks_in(1s)) -> Row {
   all = List.filled_by(motors, seed => Motor.new(Physics {}, 200.0, seed))
   row_of(all, Angle { degrees: 10.0, uncertainty: 0.2 }, limit, rest)
 }
@@ -52,8 +51,8 @@ fn Row.is_moving(self) -> Bool {
   any motor in 0..motors { @site.bank.status(motor) is :moving }
 }
 
-fn Row.finish(edit self, seconds: Int = 20) {
-  deadline = @block + seconds * one_second
+fn Row.finish(edit self, limit: Duration = 20s) {
+  deadline = @block + blocks_in(limit)
   while @is_moving() {
     expect @block < deadline
     @step()
@@ -77,11 +76,11 @@ fn Row.current(self) -> Int {
 
 test "a row starts in lots, on a third of the current, wherever the turns have got to" {
   set_time_limit(120s)
-  var row = row_at_10(rest: one_second + each(0, 1, 7, 8, 72))
+  var row = row_at_10(rest: blocks_in(1s) + each(0, 1, 7, 8, 72))
   row.send_to(45.0)
   while row.is_moving() {
     row.step()
-    expect row.current() <= 45_000 and row.block <= 3 * one_second
+    expect row.current() <= 45_000 and row.block < blocks_in(3s)
   }
 
   expect row.is_idle_at(45.0)
@@ -107,7 +106,7 @@ test "a row is measured in lots" {
   all = List.filled_by(motors, n => Motor.new(Physics { travel: F64(1730 + 3 * n) }, 900.0, n))
   var row = row_of(all, none, 6)
   for motor in 0..motors { row.site.bank.measure(motor) }
-  row.finish(seconds: 20)
+  row.finish(limit: 20s)
   for motor in 0..motors { expect row.site.is_measured_well(motor) }
 }
 
@@ -123,7 +122,7 @@ test "a stop reaches every louver at once, even those that are held back" {
     expect row.site.bank.status(motor) == :idle and row.site.bank.drive(motor) == :off
   }
 
-  for _ in 0..2 * one_second + 1 { row.step() }
+  for _ in 0..blocks_in(2s) { row.step() }
   expect row.starts.size == started
   for motor in 0..motors {
     expect row.has_started(motor, 31) or row.site.angle(motor).degrees == 10.0
@@ -134,7 +133,7 @@ test "commands before every block cost no louver its turn" {
   set_time_limit(120s)
   var row = row_at_10()
   for angle in [45.0, 20.0] {
-    for _ in 0..5 * one_second {
+    for _ in 0..blocks_in(5s) {
       row.send_to(angle)
       row.step()
     }

@@ -2,10 +2,9 @@
 
 import louvers { Bank, Refusal, Settings, Status }
 import ../simulator { Motor, Physics, Rig }
-import ./day { follow, steps }
+import ./day { follow }
 import ./site { Site, site_at }
-
-const blocks_a_second = 312
+import ./support/units { blocks_in, steps }
 
 fn new_site(travel: F64, settings: Settings = Settings {}) -> Site {
   Site { bank: Bank.new(settings, 1), rig: Rig.new([Motor.new(Physics { travel }, 900.0, 1)]) }
@@ -117,7 +116,7 @@ test "a sweep that's far too short ends the measurement at once" {
 test "a broken wire ends a measurement as it does a move" {
   var site = new_site(1850.0)
   site.bank.measure(0)
-  site.run(5 * blocks_a_second)
+  site.run(blocks_in(5s))
   site.rig.motors[0].is_connected = false
   site.finish()
   expect site.bank.status(0) == :no_ripples and site.has_failed()
@@ -127,7 +126,7 @@ test "a measurement that's given up leaves no position, and the travel as it was
   var site = measured_site()
   measured = site.bank.travel(0)
   site.bank.measure(0)
-  site.run(5 * blocks_a_second)
+  site.run(blocks_in(5s))
   expect site.bank.status(0) == :moving and site.bank.angle(0) is none
   expect site.bank.move_to(0, 45.0) fails Refusal.position_unknown
 
@@ -144,7 +143,7 @@ test "a louver that's told to measure or to home carries on measuring" {
   site.rig.motors[0].physics.travel = 1820.0
   site.bank.measure(0)
   for _ in 0..20 {
-    site.run(blocks_a_second)
+    site.run(blocks_in(1s))
     if site.bank.status(0) is not :moving { break }
     if is_homing { site.bank.home(0) } else { site.bank.measure(0) }
   }

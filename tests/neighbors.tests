@@ -6,7 +6,9 @@
 import louvers { Angle, Bank, Count, Drive, Settings, Status, block_size }
 import random
 import ../simulator { Rig }
-import ./twins { Spell, any_motor, any_spell, disturb, kinds }
+import ./support/garbage { Spell, any_spell }
+import ./support/kinds { kinds }
+import ./support/motors { any_motor, disturb }
 
 type Command = forget | stop | home | measure | move_to(F64)
 

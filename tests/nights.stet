@@ -7,7 +7,8 @@ import random
 import /driver/waker { longest_sleep }
 import ../simulator { Motor, Physics, Rig }
 import ./plain/bank { PlainBank }
-import ./twins { Spell, Twins }
+import ./support/garbage { Spell }
+import ./twins { Twins }
 
 // What the first motor does all night, while the others rest. Their row is idle only if it's calm.
 //   windy     The wind turns it.

@@ -3,11 +3,10 @@
 import louvers { Angle, Bank, Settings }
 import random
 import ../simulator { Motor, Physics }
-import ./day { follow, steps }
+import ./day { follow }
 import ./site { Site, site_at, site_of }
-import ./wander { random_physics }
-
-const ten_seconds = 3125
+import ./support/motors { random_physics }
+import ./support/units { blocks_in, steps }
 
 fn off_by(milliamps: Int, millivolts: Int, physics: Physics = Physics {}) -> Physics {
   Physics {
@@ -20,7 +19,7 @@ fn off_by(milliamps: Int, millivolts: Int, physics: Physics = Physics {}) -> Phy
 test "a louver whose readings are off zero keeps its angle, and then moves and closes" {
   (milliamps, millivolts) = each((40, 0), (0, 300), (90, -720), (-90, 720))
   var site = site_at(45.0, off_by(milliamps, millivolts))
-  site.run(ten_seconds)
+  site.run(blocks_in(10s))
   expect site.bank.angle(0) == Angle { degrees: 45.0, uncertainty: 0.2 }
 
   site.bank.move_to(0, 60.0)
@@ -34,12 +33,12 @@ test "a louver whose readings are off zero keeps its angle, and then moves and c
 
 test "a gust is counted though the readings are off zero" {
   var site = site_at(45.0, off_by(40, 300))
-  site.run(each(ten_seconds, 1))
+  site.run(each(blocks_in(10s), 1))
   site.rig.motors[0].physics.weight_amps = 0.8
   site.run(20)
   site.rig.motors[0].physics.weight_amps = 0.04
   site.settle()
-  site.run(ten_seconds)
+  site.run(blocks_in(10s))
   expect site.true_degrees().is_near(43.0, 0.5) and site.error() <= 4.0
 }
 
@@ -60,7 +59,7 @@ test "a driver that starts while its louver coasts finds the zero once it's at r
   site.bank = Bank.new(Settings {}, 1)
   site.bank.home(0)
   site.settle()
-  site.run(ten_seconds)
+  site.run(blocks_in(10s))
   expect site.bank.status(0) == :idle and site.error() <= 2.0
 }
 

@@ -2,38 +2,10 @@
 
 import louvers { Angle, Bank, Settings }
 import random
-import ../simulator { Motor, Physics, Rig }
-import ./day { Day, follow, steps }
-
-// A motor that takes from `least` to `most` seconds to gain most of its speed, with any constants
-// that the default settings allow, and any load up to about a third of the nominal stall current.
-pub fn any_physics(least: F64, most: F64, edit rng: random.Rng) -> Physics {
-  loop {
-    (ohms, free_speed) = (any_in(5.61, 10.39, edit rng), any_in(582.0, 738.0, edit rng))
-    friction_amps = any_in(0.25, 1.0, edit rng)
-    physics = Physics {
-      ohms,
-      volts_per_speed: 24.0 / free_speed,
-      supply_volts: any_in(21.0, 27.0, edit rng),
-      acceleration_per_amp: ohms * free_speed / 24.0 / any_in(least, most, edit rng),
-      friction_amps,
-      weight_amps: any_in(0.0, min(0.5 * friction_amps, 0.3), edit rng),
-    }
-
-    if physics.weight_amps + friction_amps <= 1.05 and coast_of(physics) <= 100.0 { return physics }
-  }
-}
-
-// The edges of the range come up often.
-fn any_in(low: F64, high: F64, edit rng: random.Rng) -> F64 {
-  low + (high - low) * (1.4 * rng.float() - 0.2).clamp(0.0, 1.0)
-}
-
-fn coast_of(physics: Physics) -> F64 {
-  load = physics.friction_amps - physics.weight_amps
-  speed = (physics.supply_volts - physics.ohms * load) / physics.volts_per_speed
-  speed * speed / (2.0 * physics.acceleration_per_amp * load)
-}
+import ../simulator { Motor, Rig }
+import ./day { Day, follow }
+import ./support/motors { any_physics }
+import ./support/units { steps }
 
 // A motor that takes 6 to 10 ms, with a friction of at least 0.5 A, opens or closes by 80° in even
 // steps of 0.25° to 4°.

@@ -1,7 +1,6 @@
 // Sound motors that gain their speed quickly, and turn stiff louvers.
 
 import ../simulator { Physics }
-import ./day { steps }
 import ./trial { trial_at }
 
 test "a quick motor with a stiff louver keeps in line through a day" {

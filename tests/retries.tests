@@ -3,9 +3,9 @@
 import louvers { Angle, Bank, Settings }
 import random
 import ../simulator { Motor }
-import ./day { steps }
 import ./site { Site, site_at, site_of }
-import ./wander { random_physics }
+import ./support/motors { random_physics }
+import ./support/units { steps }
 
 test "a thousand tries end at the same obstruction, and the stop is found once it's cleared" {
   set_time_limit(120s)

@@ -2,9 +2,8 @@
 
 import louvers { Angle, Bank, Settings }
 import ../simulator { Motor, Physics, Rig }
+import ./support/units { blocks_in }
 import ./trial { Trial }
-
-const four_seconds = 1250
 
 // The louvers start one at a time, and have just been sent from 45° to 60°.
 fn long_row(motors: Size, physics: Physics = Physics {}) -> Trial {
@@ -41,7 +40,7 @@ test "nor does noise in the voltage" {
 test "one that the wind keeps rocking ends as not_still after 4 seconds, and is never started" {
   set_time_limit(120s)
   var trial = long_row(96)
-  for block in 0..=four_seconds {
+  for block in 0..=blocks_in(4s) {
     expect trial.bank.status(95) == :moving
     trial.rig.motors[95].physics.weight_amps = if block / 10 % 2 == 0 { 1.0 } else { -1.0 }
     trial.run(1)

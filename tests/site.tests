@@ -3,7 +3,7 @@
 import json
 import louvers { Angle, Bank, Count, Saved, Settings, Status }
 import ../simulator { Motor, Physics, Rig }
-import ./day { true_degrees }
+import ./support/motors { true_degrees }
 
 // This is more than twice what the slowest sweep takes, and just under 20 seconds.
 const most_blocks = 6000

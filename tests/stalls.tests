@@ -2,7 +2,7 @@ import louvers { Angle, Bank, Count, Settings }
 import random
 import ../simulator { Motor, Physics }
 import ./site { site_at, site_of }
-import ./wander { random_physics }
+import ./support/motors { random_physics }
 
 test "an end stop becomes the reference, and takes away the doubt" {
   var site = site_at(45.0, Physics { wear: 1.0, ohms: each(6.0, 10.0) })

@@ -4,10 +4,8 @@ import louvers { Angle, Bank, Settings, block_size }
 import random
 import ../simulator { Motor }
 import ./site { site_at, site_of }
-import ./wander { random_physics }
-
-const one_second = 313
-const five_seconds = 1562
+import ./support/motors { random_physics }
+import ./support/units { blocks_in }
 
 fn Bank.read(edit self, current: i16, voltage: i16) {
   @update(List.filled(block_size, current), List.filled(block_size, voltage))
@@ -16,7 +14,7 @@ fn Bank.read(edit self, current: i16, voltage: i16) {
 // A louver at 45° whose readings have been 0 for a second.
 fn quiet_bank() -> Bank {
   var bank = Bank.resume(Settings {}, [Angle { degrees: 45.0, uncertainty: 0.2 }])
-  for _ in 0..one_second { bank.read(0, 0) }
+  for _ in 0..blocks_in(1s) { bank.read(0, 0) }
   bank
 }
 
@@ -26,7 +24,7 @@ test "a move ends in a fault if its louver never reads as still" {
   var bank = quiet_bank()
   bank.read(0, 5000)
   bank.move_to(0, 60.0)
-  for _ in 0..five_seconds { bank.read(0, 5000) }
+  for _ in 0..blocks_in(5s) { bank.read(0, 5000) }
   expect bank.status(0) == :not_still and bank.drive(0) == :off
 }
 
@@ -34,7 +32,7 @@ test "a move waits for a gust to pass" {
   var bank = quiet_bank()
   bank.read(0, 500)
   bank.move_to(0, 60.0)
-  for _ in 0..3 * one_second { bank.read(0, 500) }
+  for _ in 0..blocks_in(3s) { bank.read(0, 500) }
   for _ in 0..3 { bank.read(0, 0) }
   expect bank.drive(0) == :opening
 }
@@ -43,7 +41,7 @@ test "a small step ends in a fault if its motor's wire is broken" {
   var site = site_at(45.0)
   site.rig.motors[0].is_connected = false
   site.bank.move_to(0, each(45.25, 46.0, 44.0))
-  site.run(five_seconds)
+  site.run(blocks_in(5s))
   expect site.bank.status(0) == :no_ripples and site.bank.drive(0) == :off
   expect site.error() <= F64(site.count().uncertainty)
 }
@@ -68,7 +66,7 @@ test "no readings keep a louver moving with its motor off, however often it's co
 ) {
   var bank = quiet_bank(), unpowered = 0
   for (current, voltage, command) in spells {
-    for _ in 0..2 * one_second {
+    for _ in 0..blocks_in(2s) {
       bank.obey(command)
       bank.read(current, voltage)
       unpowered = if bank.status(0) is :moving and bank.drive(0) is :off {
@@ -77,7 +75,7 @@ test "no readings keep a louver moving with its motor off, however often it's co
         0
       }
 
-      expect unpowered < five_seconds
+      expect unpowered < blocks_in(5s)
     }
   }
 }
@@ -105,7 +103,7 @@ test "a motor that never turns always ends in a fault" (seed: u16, command: Comm
     site.bank.move_to(0, 45.5 + each(-1.0, 1.0) * (0.15 + 2.0 * rng.float()))
   }
 
-  for _ in 0..five_seconds {
+  for _ in 0..blocks_in(5s) {
     site.run(1)
     if site.bank.status(0) is not :moving { break }
   }

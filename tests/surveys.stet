@@ -3,8 +3,9 @@
 import louvers { Bank, Settings, Status }
 import random
 import ../simulator { Motor, Rig }
-import ./day { Day, follow, steps }
-import ./wander { random_physics }
+import ./day { Day, follow }
+import ./support/motors { random_physics }
+import ./support/units { steps }
 
 // This is more than twice what the slowest measurement takes.
 const most_blocks = 15_000

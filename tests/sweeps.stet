@@ -2,8 +2,8 @@
 
 import random
 import ../simulator { Motor }
+import ./support/motors { random_physics }
 import ./trial { new_trial }
-import ./wander { random_physics }
 
 // Its travel is up to 200 ripples from the nominal one, and small differences are likeliest.
 // Returns whether it homed.

@@ -2,9 +2,8 @@
 
 import louvers { Bank, Saved, Settings }
 import random
-import ../simulator { Motor, Physics }
-import ./trial { Trial, new_trial }
-import ./wander { random_physics }
+import ../simulator { Physics }
+import ./trial { Trial }
 
 fn unmeasured(wear: F64, travel: F64, seed: Int) -> Trial {
   new_trial(Motor.new(Physics { wear, travel }, 700.0, seed))

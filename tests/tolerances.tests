@@ -3,7 +3,7 @@
 import random
 import ../simulator { Motor, Physics }
 import ./site { Site, site_of }
-import ./wander { random_physics }
+import ./support/motors { random_physics }
 
 test "a cold, fast motor with some friction arrives on its first move, and so does a hot, slow one" {
   (ohms, free_speed, supply_volts) = each((5.7, 730.0, 24.0), (10.3, 590.0, 21.0))

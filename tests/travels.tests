@@ -3,9 +3,10 @@
 import louvers { Angle, Bank, Refusal, Saved, Settings }
 import random
 import ../simulator { Motor, Physics, Rig }
-import ./day { follow, steps }
+import ./day { follow }
 import ./site { Site }
-import ./wander { random_physics }
+import ./support/motors { random_physics }
+import ./support/units { steps }
 
 fn site_from(saved: Saved, true_travel: F64, share: F64) -> Site {
   motor = Motor.new(Physics { travel: true_travel }, share * true_travel, 1)

@@ -4,7 +4,7 @@
 import json
 import louvers { Angle, Bank, Saved, Settings, Status }
 import ../simulator { Motor, Physics, Rig }
-import ./day { true_degrees }
+import ./support/motors { true_degrees }
 
 // This is more than twice what the slowest measurement takes.
 const most_blocks = 20_000

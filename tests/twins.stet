@@ -3,27 +3,11 @@
 import louvers { Angle, Bank, Inching, Obstruction, Saved, Settings, block_size }
 import random
 import /driver/settings { Scale }
-import ../simulator { Motor, Rig }
+import ../simulator { Rig }
 import ./plain/bank { PlainBank }
-import ./wander { random_physics }
-
-// Settings that still suit the simulator. Some scale its time, which changes how many blocks a
-// start, a pulse, a stall and a wait may take.
-pub const kinds = [
-  Settings {},
-  Settings { travel: 300, open_degrees: 15.0, end_window: 30 },
-  Settings { travel: 300, open_degrees: 15.0, coast: 0.0, silence_time: 90ms },
-  Settings { travel: 300, sample_rate: 40_000.0, free_speed: 2640.0, stall_time: 20ms },
-  Settings { travel: 300, sample_rate: 100.0, free_speed: 6.6, stall_time: 4s, silence_time: 20s },
-  Settings { travel: 300, sample_rate: 5.0, free_speed: 0.33, stall_time: 60s, silence_time: 5m },
-]
-
-// Settings at the edges of what's allowed, under which garbage makes the largest counts.
-const odd_kinds = [
-  Settings { volts_per_count: 0.24, amps_per_count: 0.03, ripple_amps: 0.03, free_speed: 1250.0 },
-  Settings { travel: 1 << 53, coast: 1e17, ripple_amps: 0.001 },
-  Settings { travel: 11, stop_play: 0, end_window: 4, free_speed: 1.0 },
-]
+import ./support/garbage { Spell, any_spell }
+import ./support/kinds { kinds, odd_kinds }
+import ./support/motors { any_motor, disturb }
 
 // `blocks` is how many have been run, and `starts` has the block of each start so far.
 pub data Twins {
@@ -158,64 +142,6 @@ pub fn simulated_difference(
   }
 
   none
-}
-
-pub fn any_motor(travel: F64, share: F64, edit rng: random.Rng) -> Motor {
-  var physics = random_physics(rng.float(), edit rng)
-  physics.travel = travel
-  physics.offset_amps = 0.18 * rng.float() - 0.09
-  physics.offset_volts = 1.44 * rng.float() - 0.72
-  Motor.new(physics, share * travel, rng.below(1 << 32))
-}
-
-pub fn disturb(edit motor: Motor, edit rng: random.Rng) {
-  match rng.below(4000) {
-    0 => motor.obstruct(motor.physics.travel * rng.float())
-    1 => motor.is_connected = false
-    2 => motor.physics.weight_amps = 2.0 * rng.float() - 1.0
-    3..=50 => {
-      motor.clear_obstruction()
-      motor.is_connected = true
-      motor.physics.weight_amps = 0.04
-    }
-    else => {}
-  }
-}
-
-// A spell of readings that no motor made: steady levels, a tone on the current, and noise.
-pub data Spell {
-  current: F64 = 0.0,
-  voltage: F64 = 0.0,
-  tone: F64 = 0.0,
-  pitch: F64 = 0.0,
-  noise: F64 = 0.0,
-}
-
-pub fn any_spell(edit rng: random.Rng) -> Spell {
-  if rng.chance(0.4) { return Spell {} }
-  Spell {
-    current: any_level(edit rng),
-    voltage: any_level(edit rng),
-    tone: any_level(edit rng),
-    pitch: 1.3 * rng.float(),
-    noise: any_level(edit rng) * rng.float(),
-  }
-}
-
-// Every order of magnitude is as likely, up to a little more than a converter can read.
-fn any_level(edit rng: random.Rng) -> F64 {
-  if rng.chance(0.2) { return 0.0 }
-  (if rng.chance(0.5) { 1.0 } else { -1.0 }) * F64(2.0).pow(4.0 + 12.0 * rng.float())
-}
-
-// The current and the voltage that it reads as, at sample number `at`.
-pub fn Spell.sample(self, at: Int, edit rng: random.Rng) -> (i16, i16) {
-  current = @current + @tone * (@pitch * F64(at)).sin()
-  (reading(current, @noise, edit rng), reading(@voltage, @noise, edit rng))
-}
-
-fn reading(level: F64, noise: F64, edit rng: random.Rng) -> i16 {
-  i16((level + noise * (rng.float() - 0.5)).to_int_clamped(-32_768, 32_767))
 }
 
 // The same as `simulated_difference`, for spells of garbage.

@@ -2,7 +2,8 @@
 
 import louvers { Bank, Count, Settings }
 import random
-import ../simulator { Motor, Physics, Rig }
+import ../simulator { Motor, Rig }
+import ./support/motors { random_physics }
 
 // Errors and uncertainties are in ripples, and are summed over the moves.
 pub data Outcome {
@@ -12,18 +13,6 @@ pub data Outcome {
   faults: Int = 0,
   error: F64 = 0.0,
   uncertainty: Int = 0,
-}
-
-// Nearly the whole range that the default settings allow for.
-pub fn random_physics(wear: F64, edit rng: random.Rng) -> Physics {
-  Physics {
-    wear,
-    ohms: 5.8 + 4.4 * rng.float(),
-    volts_per_speed: 24.0 / (590.0 + 140.0 * rng.float()),
-    supply_volts: 21.0 + 6.0 * rng.float(),
-    friction_amps: 0.25 + 0.4 * rng.float(),
-    acceleration_per_amp: 10_000.0 + 16_000.0 * rng.float(),
-  }
 }
 
 // It starts with no position, and homes on every twelfth move. It ends early if that gives it none.

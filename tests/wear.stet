@@ -5,7 +5,8 @@
 import louvers { Angle, Bank, Settings }
 import random
 import ../simulator { Motor, Rig }
-import ./wander { broken_rule, random_physics }
+import ./support/motors { random_physics }
+import ./wander { broken_rule }
 
 // `uncertainty` is the mean at the end of a move, in ripples.
 pub data Errands { broken_rule: Text? = none, uncertainty: F64 = 0.0 }

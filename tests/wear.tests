@@ -1,7 +1,6 @@
 import random
-import ../simulator { Motor, Physics }
+import ../simulator { Physics }
 import ./site { Site, site_at, site_of }
-import ./wander { random_physics }
 
 fn Site.is_honest_on_way_to(edit self, degrees: F64) {
   @bank.move_to(0, degrees)

@@ -3,7 +3,7 @@
 import random
 import ../simulator { Motor, Physics }
 import ./site { site_at, site_of }
-import ./wander { random_physics }
+import ./support/motors { random_physics }
 
 test "a louver with a broken wire keeps its angle, and moves again once it's mended" {
   (degrees, target) = each((45.0, 70.0), (5.0, 0.0))
