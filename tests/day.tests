@@ -1,5 +1,5 @@
 import ../simulator { Physics }
-import ./site { Site, site_at, site_of }
+import ./support/site { Site, new_site, site_at, site_of }
 
 fn Site.keeps_in_line(edit self, angles: [F64], pause: Size = 0) {
   day = follow(edit @bank, edit @rig, angles, pause)
@@ -26,10 +26,8 @@ test "so does a row that's closed in small steps" {
 }
 
 test "so does a cold, stiff motor that has just been homed" {
-  var site = site_at(45.0, Physics { ohms: 7.0, friction_amps: 0.5 })
-  site.bank = Bank.new(Settings {}, 1)
-  site.bank.home(0)
-  site.settle()
+  var site = new_site([Motor.new(Physics { ohms: 7.0, friction_amps: 0.5 }, 900.0, 1)])
+  expect site.home() == :idle
   site.keeps_in_line(steps(0.0, 80.0, 0.5))
 }
 
@@ -38,14 +36,14 @@ test "the first small step that meets an obstruction reports it, and resets noth
   site.rig.motors[0].obstruct(1010.0)
   for angle in steps(0.0, 80.0, 1.0) {
     site.bank.move_to(0, angle)
-    while site.bank.status(0) is :moving and site.true_degrees() < 50.5 { site.run(1) }
+    while site.status() is :moving and site.true_degrees() < 50.5 { site.run(1) }
     if site.true_degrees() >= 50.5 { break }
-    expect site.bank.status(0) == :idle
+    expect site.status() == :idle
   }
 
   reference = site.count().reference
   site.settle()
-  expect site.bank.status(0) == :obstructed and site.count().reference == reference
+  expect site.status() == :obstructed and site.count().reference == reference
   expect (site.count().position - 1010).abs() <= site.count().uncertainty
   for _ in 0..500 {
     site.run(1)

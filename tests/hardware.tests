@@ -2,8 +2,8 @@
 
 import louvers { Angle, Bank, Drive, Settings, block_size }
 import random
-import ../simulator { Motor, Physics, Rig }
-import ./site { Site, site_at, site_of }
+import ../simulator { Motor, Physics }
+import ./support/site { new_site, site_at, site_of }
 
 test "a motor gets the same reports alone as among twenty others" {
   chosen = each(3, 18)
@@ -18,11 +18,12 @@ test "a motor gets the same reports alone as among twenty others" {
   }
 }
 
+// This wires the driver to the rig in its own way, so it has to check each block itself.
 test "a board may set its bridges a block late, and read a little high" {
   var site = site_at(45.0, Physics { wear: 0.5 }), pending = Drive.off
   for target in [70.0, 20.0, 21.0, 0.0, 30.0] {
     site.bank.move_to(0, target)
-    while not site.is_settled(0) {
+    while site.is_moving() or site.rig.motors[0].speed != 0.0 {
       site.rig.run_block(_ => pending)
       pending = site.bank.drive(0)
       site.bank.update(
@@ -32,7 +33,7 @@ test "a board may set its bridges a block late, and read a little high" {
       expect site.error() <= F64(site.count().uncertainty)
     }
 
-    expect site.bank.status(0) == :idle and site.true_degrees().is_near(target, 0.3)
+    expect site.status() == :idle and site.true_degrees().is_near(target, 0.3)
   }
 }
 
@@ -57,12 +58,12 @@ test "a small 12 V motor works with its own settings" {
     coast: 80.0,
   }
 
-  var site = Site { bank: Bank.new(settings, 1), rig: Rig.new([Motor.new(physics, 2000.0, 1)]) }
+  var site = new_site([Motor.new(physics, 2000.0, 1)], settings)
   site.bank.home(0)
   site.settle()
   site.bank.move_to(0, 40.0)
   site.settle()
-  expect site.bank.status(0) == :idle and site.rig.motors[0].position.is_near(1000.0, 5.0)
+  expect site.status() == :idle and site.rig.motors[0].position.is_near(1000.0, 5.0)
 }
 
 test "a gust that turns an idle louver is counted" {

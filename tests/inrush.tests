@@ -1,8 +1,8 @@
 // Rows of louvers with a limit on how many motors start together.
 
-import louvers { Angle, BadSetting, Bank, Count, Drive, Settings, Status }
-import ../simulator { Motor, Physics, Rig }
-import ./site { Site }
+import louvers { BadSetting, Bank, Count, Drive, Settings, Status }
+import ../simulator { Motor, Physics }
+import ./support/site { Site, new_site, site_of }
 import ./support/units { blocks_in, steps }
 
 const motors = 48
@@ -15,16 +15,14 @@ data Start { block: Int, motor: Size }
 // Blocks are counted from the end of the first second's rest.
 data Row { site: Site, limit: Int?, block: Int = 0, starts: List<Start> = [] }
 
-fn row_of(take all: List<Motor>, angle: Angle?, limit: Int?, rest: Size = blocks_in(1s)) -> Row {
-  bank = Bank.resume(Settings { most_starts: limit }, List.filled(all.size, angle))
-  var site = Site { bank, rig: Rig.new(all) }
+fn row_of(take site: Site, limit: Int?, rest: Size = blocks_in(1s)) -> Row {
   site.run(rest)
   Row { site, limit }
 }
 
 fn row_at_10(limit: Int? = 6, rest: Size = blocks_in(1s)) -> Row {
   all = List.filled_by(motors, seed => Motor.new(Physics {}, 200.0, seed))
-  row_of(all, Angle { degrees: 10.0, uncertainty: 0.2 }, limit, rest)
+  row_of(site_of(all, Settings { most_starts: limit }), limit, rest)
 }
 
 // Runs a block, and checks it against the limit. One of the whole row holds nothing back, so a
@@ -47,22 +45,16 @@ fn Row.send_to(edit self, degrees: F64) {
   for motor in 0..motors { @site.bank.move_to(motor, degrees) }
 }
 
-fn Row.is_moving(self) -> Bool {
-  any motor in 0..motors { @site.bank.status(motor) is :moving }
-}
-
 fn Row.finish(edit self, limit: Duration = 20s) {
   deadline = @block + blocks_in(limit)
-  while @is_moving() {
+  while @site.is_moving() {
     expect @block < deadline
     @step()
   }
 }
 
 fn Row.is_idle_at(self, degrees: F64) -> Bool {
-  every motor in 0..motors {
-    @site.bank.status(motor) is :idle and @site.true_degrees(motor).is_near(degrees, 1.5)
-  }
+  every motor in 0..motors { @site.has_arrived(degrees, motor) }
 }
 
 fn Row.has_started(self, motor: Size, by_block: Int) -> Bool {
@@ -78,7 +70,7 @@ test "a row starts in lots, on a third of the current, wherever the turns have g
   set_time_limit(120s)
   var row = row_at_10(rest: blocks_in(1s) + each(0, 1, 7, 8, 72))
   row.send_to(45.0)
-  while row.is_moving() {
+  while row.site.is_moving() {
     row.step()
     expect row.current() <= 45_000 and row.block < blocks_in(3s)
   }
@@ -104,7 +96,7 @@ test "a row follows the sun in lots, and closes" {
 test "a row is measured in lots" {
   set_time_limit(120s)
   all = List.filled_by(motors, n => Motor.new(Physics { travel: F64(1730 + 3 * n) }, 900.0, n))
-  var row = row_of(all, none, 6)
+  var row = row_of(new_site(all, Settings { most_starts: 6 }), 6)
   for motor in 0..motors { row.site.bank.measure(motor) }
   row.finish(limit: 20s)
   for motor in 0..motors { expect row.site.is_measured_well(motor) }
@@ -165,7 +157,7 @@ test "a limit of the whole row changes nothing" {
   for angle in steps(10.0, 80.0, 1.0) + [0.0] {
     row.send_to(angle)
     free.send_to(angle)
-    while free.is_moving() {
+    while free.site.is_moving() {
       row.step()
       free.step()
       expect row.reports() == free.reports()

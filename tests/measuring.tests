@@ -1,17 +1,17 @@
 // Louvers that measure their own travel.
 
-import louvers { Bank, Refusal, Settings, Status }
-import ../simulator { Motor, Physics, Rig }
+import louvers { Refusal, Settings, Status }
+import ../simulator { Motor, Physics }
 import ./day { follow }
-import ./site { Site, site_at }
+import ./support/site { Site, new_site, site_at }
 import ./support/units { blocks_in, steps }
 
-fn new_site(travel: F64, settings: Settings = Settings {}) -> Site {
-  Site { bank: Bank.new(settings, 1), rig: Rig.new([Motor.new(Physics { travel }, 900.0, 1)]) }
+fn unmeasured(travel: F64, settings: Settings = Settings {}) -> Site {
+  new_site([Motor.new(Physics { travel }, 900.0, 1)], settings)
 }
 
 fn measured_site() -> Site {
-  var site = new_site(1850.0)
+  var site = unmeasured(1850.0)
   expect site.measure() == :idle and site.is_measured_well()
   site
 }
@@ -28,10 +28,10 @@ fn Site.homes(edit self) {
 
 test "a louver that can't be homed is measured, and then goes by its own travel" {
   (travel, fault) = each((1850.0, Status.obstructed), (1730.0, :obstructed), (1870.0, :overran))
-  var site = new_site(travel)
+  var site = unmeasured(travel)
   site.bank.home(0)
   site.settle()
-  expect site.bank.status(0) == fault and site.has_failed()
+  expect site.status() == fault and site.has_failed()
 
   expect site.measure() == :idle and site.is_measured_well()
   measured = site.bank.travel(0)
@@ -46,7 +46,7 @@ test "a louver that can't be homed is measured, and then goes by its own travel"
 test "a row of 48 louvers is measured at once, and then follows the sun" {
   set_time_limit(300s)
   row = List.filled_by(48, n => Motor.new(Physics { travel: F64(1730 + 3 * n) }, 900.0, n))
-  var site = Site { bank: Bank.new(Settings {}, 48), rig: Rig.new(row) }
+  var site = new_site(row)
   for motor in 0..48 { site.bank.measure(motor) }
   site.settle()
   for motor in 0..48 { expect site.is_measured_well(motor) }
@@ -57,10 +57,10 @@ test "a row of 48 louvers is measured at once, and then follows the sun" {
 
 test "a travel that isn't allowed ends in a fault, until the tolerance is widened" {
   (travel, fault) = each((1600.0, Status.obstructed), (1920.0, :unmeasured), (2000.0, :overran))
-  var site = new_site(travel)
+  var site = unmeasured(travel)
   expect site.measure() == fault and site.has_failed()
 
-  site = new_site(travel, Settings { travel_tolerance: 0.15 })
+  site = unmeasured(travel, Settings { travel_tolerance: 0.15 })
   expect site.measure() == :idle and site.is_measured_well()
 }
 
@@ -68,7 +68,9 @@ test "a sweep overruns just past the window beyond the longest travel, whatever 
   var site = measured_site()
   measured = site.bank.travel(0)
   site.rig.motors[0].physics.travel = 1e9
-  expect site.measure() == :overran and site.rig.motors[0].position.is_near(1952.0, 4.0)
+  site.bank.measure(0)
+  site.finish()
+  expect site.status() == :overran and site.rig.motors[0].position.is_near(1952.0, 4.0)
   expect site.bank.angle(0) is none and site.bank.travel(0) == measured
 }
 
@@ -81,45 +83,47 @@ fn Site.run_to_stall(edit self, stalls: Size) {
 }
 
 test "something that's in the way of one sweep spoils the measurement" {
-  var site = new_site(1850.0)
+  var site = unmeasured(1850.0)
   site.rig.motors[0].obstruct(1810.0)
   site.bank.measure(0)
   site.run_to_stall(1)
   site.rig.motors[0].clear_obstruction()
   site.finish()
-  expect site.bank.status(0) == :unmeasured and site.has_failed()
+  expect site.status() == :unmeasured and site.has_failed()
   expect site.measure() == :idle and site.is_measured_well()
 }
 
 test "something that's too thin to spoil it is covered by the uncertainty" {
   stall = each(0..4)
-  var site = new_site(1850.0)
+  var site = unmeasured(1850.0)
   site.bank.measure(0)
   site.run_to_stall(stall)
   site.run(100)
   site.rig.motors[0].obstruct(if stall % 2 == 0 { 1843.0 } else { 7.0 })
+  site.is_checking = false  // At the last stall, the thing passes for the stop.
   site.run_to_stall(1)
   site.rig.motors[0].clear_obstruction()
   site.settle()
-  expect site.bank.status(0) == :idle and (site.bank.travel(0) - 1850).abs() <= 6
+  site.is_checking = true
+  expect site.status() == :idle and (site.bank.travel(0) - 1850).abs() <= 6
   expect follow(edit site.bank, edit site.rig, [88.0, 3.0]).broken_rule is none
 }
 
 test "a sweep that's far too short ends the measurement at once" {
-  var site = new_site(1850.0)
+  var site = unmeasured(1850.0)
   site.rig.motors[0].obstruct(600.0)
   site.bank.measure(0)
   site.run_to_stall(2)
-  expect site.bank.status(0) == :obstructed and site.has_failed()
+  expect site.status() == :obstructed and site.has_failed()
 }
 
 test "a broken wire ends a measurement as it does a move" {
-  var site = new_site(1850.0)
+  var site = unmeasured(1850.0)
   site.bank.measure(0)
   site.run(blocks_in(5s))
   site.rig.motors[0].is_connected = false
   site.finish()
-  expect site.bank.status(0) == :no_ripples and site.has_failed()
+  expect site.status() == :no_ripples and site.has_failed()
 }
 
 test "a measurement that's given up leaves no position, and the travel as it was" {
@@ -127,12 +131,12 @@ test "a measurement that's given up leaves no position, and the travel as it was
   measured = site.bank.travel(0)
   site.bank.measure(0)
   site.run(blocks_in(5s))
-  expect site.bank.status(0) == :moving and site.bank.angle(0) is none
+  expect site.status() == :moving and site.bank.angle(0) is none
   expect site.bank.move_to(0, 45.0) fails Refusal.position_unknown
 
   if each(true, false) { site.bank.stop(0) } else { site.bank.forget(0) }
   site.settle()
-  expect site.bank.status(0) == :idle and site.bank.angle(0) is none
+  expect site.status() == :idle and site.bank.angle(0) is none
   site.homes()
   expect site.bank.travel(0) == measured
 }
@@ -144,7 +148,7 @@ test "a louver that's told to measure or to home carries on measuring" {
   site.bank.measure(0)
   for _ in 0..20 {
     site.run(blocks_in(1s))
-    if site.bank.status(0) is not :moving { break }
+    if site.status() is not :moving { break }
     if is_homing { site.bank.home(0) } else { site.bank.measure(0) }
   }
 

@@ -1,13 +1,13 @@
 import louvers { Angle, Bank, Settings }
 import ../simulator { Motor, Physics }
-import ./site { site_at, site_of }
+import ./support/site { site_at, site_of }
 
 test "a louver coasts to the angle that it's given, near or far" {
   var site = site_at(45.0)
   target = each(10.0, 44.0, 45.3, 47.0, 80.0)
   site.bank.move_to(0, target)
   site.settle()
-  expect site.bank.status(0) == :idle and site.bank.drive(0) == :off
+  expect site.status() == :idle and site.bank.drive(0) == :off
   expect site.true_degrees().is_near(target, 0.2)
 }
 

@@ -4,8 +4,8 @@ import louvers { Angle, Bank, Settings }
 import random
 import ../simulator { Motor, Physics }
 import ./day { follow }
-import ./site { Site, site_at, site_of }
 import ./support/motors { random_physics }
+import ./support/site { Site, site_at, site_of }
 import ./support/units { blocks_in, steps }
 
 fn off_by(milliamps: Int, millivolts: Int, physics: Physics = Physics {}) -> Physics {
@@ -24,11 +24,11 @@ test "a louver whose readings are off zero keeps its angle, and then moves and c
 
   site.bank.move_to(0, 60.0)
   site.finish()
-  expect site.bank.status(0) == :idle and site.true_degrees().is_near(60.0, 0.3)
+  expect site.status() == :idle and site.true_degrees().is_near(60.0, 0.3)
 
   site.bank.move_to(0, 0.0)
   site.finish()
-  expect site.bank.status(0) == :idle and site.true_degrees().is_near(0.0, 0.05)
+  expect site.status() == :idle and site.true_degrees().is_near(0.0, 0.05)
 }
 
 test "a gust is counted though the readings are off zero" {
@@ -60,7 +60,7 @@ test "a driver that starts while its louver coasts finds the zero once it's at r
   site.bank.home(0)
   site.settle()
   site.run(blocks_in(10s))
-  expect site.bank.status(0) == :idle and site.error() <= 2.0
+  expect site.status() == :idle and site.error() <= 2.0
 }
 
 // Up to 3% of the stall current, and of the supply.

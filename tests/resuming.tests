@@ -1,7 +1,7 @@
 // Angles that were saved before a restart.
 
 import louvers { Angle, Bank, Refusal, Settings }
-import ./site { site_at }
+import ./support/site { site_at }
 
 fn resumed(saved: Angle, settings: Settings = Settings {}) -> Angle {
   Bank.resume(settings, [saved]).angle(0) else panic("it was given a position")

@@ -1,10 +1,9 @@
 // Controllers that keep sending a louver against the same obstruction.
 
-import louvers { Angle, Bank, Settings }
+import louvers { Settings }
 import random
-import ../simulator { Motor }
-import ./site { Site, site_at, site_of }
 import ./support/motors { random_physics }
+import ./support/site { Site, site_at }
 import ./support/units { steps }
 
 test "a thousand tries end at the same obstruction, and the stop is found once it's cleared" {
@@ -17,12 +16,12 @@ test "a thousand tries end at the same obstruction, and the stop is found once i
   first = site.degrees()
   for _ in 1..1000 {
     if is_homing { site.bank.home(0) } else { site.bank.move_to(0, end) }
-    while site.bank.status(0) is :moving {
+    while site.status() is :moving {
       site.run(1)
       expect site.true_degrees().is_near(thing, 0.1)
     }
 
-    expect site.bank.status(0) == :obstructed and site.count().reference == 900
+    expect site.status() == :obstructed and site.count().reference == 900
     expect site.degrees().is_near(first, 0.5)
   }
 
@@ -40,24 +39,25 @@ fn any_blocked(seed: Int, wear: F64, edit rng: random.Rng) -> Blocked? {
   (end, inward) = if rng.chance(0.5) { (0.0, 1.0) } else { (90.0, -1.0) }
   thing = end + inward * 1.5 * F64(20.0).pow(rng.float())
   degrees = thing + inward * (0.01 + 3.0 * rng.float())
-  var site = site_of([Motor.new(random_physics(wear, edit rng), degrees * 20.0, seed)])
-  site.bank = Bank.resume(Settings {}, [Angle { degrees, uncertainty: 0.2 }])
+  var site = site_at(degrees, random_physics(wear, edit rng), seed)
   site.rig.motors[0].obstruct(thing * 20.0)
   site.bank.move_to(0, end)
+  site.is_checking = wear == 0.0  // A worn motor may take the thing for the stop.
   var last = site.count()
-  while site.bank.status(0) is :moving {
+  while site.status() is :moving {
     last = site.count()
     site.run(1)
   }
 
-  if wear > 0.0 and site.bank.status(0) is :idle {
+  if wear > 0.0 and site.status() is :idle {
     // The block in which it stalls may add a ripple to either.
     expect (F64(last.position) - end * 20.0).abs() <= F64(min(last.uncertainty, 60) + 2)
     return none
   }
 
+  site.is_checking = true
   site.settle()
-  expect site.bank.status(0) == :obstructed
+  expect site.status() == :obstructed
   Blocked { thing: site.degrees(), site, end }
 }
 
@@ -78,7 +78,7 @@ test "no tries move a blocked louver or its angle, whatever its motor and its co
     edit site = blocked.site
     if rng.chance(0.3) { site.bank.home(0) } else { site.bank.move_to(0, target) }
     site.finish()
-    expect site.bank.status(0) == :obstructed and site.count().reference == first.reference
+    expect site.status() == :obstructed and site.count().reference == first.reference
     expect (site.count().position - first.position).abs() <= 3
     expect site.error() <= F64(site.count().uncertainty)
     site.run(rng.below(2) * 10)
@@ -95,8 +95,7 @@ fn restart_after_each_try(seed: Int) {
     site.restart()
     if rng.chance(0.3) { site.bank.home(0) } else { site.bank.move_to(0, target) }
     site.finish()
-    expect site.bank.status(0) == :obstructed
-      and (site.count().position - first.position).abs() <= 3
+    expect site.status() == :obstructed and (site.count().position - first.position).abs() <= 3
     expect site.error() <= F64(site.count().uncertainty)
   }
 }
@@ -114,9 +113,7 @@ test "a restarted motor whose winding is hot doesn't creep past its obstruction"
 test "nor do tries that are held for a long time" (seed: u16) {
   set_time_limit(120s)
   var rng = random.new(seed)
-  var site = site_of([Motor.new(random_physics(0.0, edit rng), 900.0, seed)])
-  site.bank =
-    Bank.resume(Settings { stall_time: 400ms }, [Angle { degrees: 45.0, uncertainty: 0.2 }])
+  var site = site_at(45.0, random_physics(0.0, edit rng), seed, Settings { stall_time: 400ms })
   site.rig.motors[0].obstruct(890.0)
   expect site.send_to(0.0) == :obstructed
   first = site.degrees()

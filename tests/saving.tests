@@ -3,7 +3,7 @@
 import json
 import louvers { Angle, Bank, Obstruction, Refusal, Saved, Settings }
 import ../simulator { Physics }
-import ./site { site_at }
+import ./support/site { site_at }
 
 const halfway = Angle { degrees: 45.0, uncertainty: 0.2 }
 
@@ -23,7 +23,7 @@ test "a hundred tries with a restart after each end at the same obstruction" {
   saved = site.bank.save(0)
   expect site.bank.measure(0) fails Refusal.obstruction_remembered
   site.run(20)
-  expect site.bank.save(0) == saved and site.bank.status(0) == :idle
+  expect site.bank.save(0) == saved and site.status() == :idle
 
   site.rig.motors[0].clear_obstruction()
   site.reaches_stop(end)
@@ -64,6 +64,7 @@ test "a louver with no position is saved with just its travel" {
 
 test "a louver that has coasted far past its end is saved with no position" {
   var site = site_at(89.0, Physics { travel: 1e9 })
+  site.is_checking = false  // Its shaft is broken.
   site.bank.move_to(0, 90.0)
   while site.count().position < 1850 { site.run(1) }
   site.bank.stop(0)

@@ -1,8 +1,8 @@
 import louvers { Angle, Bank, Count, Settings }
 import random
 import ../simulator { Motor, Physics }
-import ./site { site_at, site_of }
 import ./support/motors { random_physics }
+import ./support/site { Site, site_at, site_of }
 
 test "an end stop becomes the reference, and takes away the doubt" {
   var site = site_at(45.0, Physics { wear: 1.0, ohms: each(6.0, 10.0) })
@@ -12,7 +12,7 @@ test "an end stop becomes the reference, and takes away the doubt" {
   end = each(0, 1800)
   site.bank.move_to(0, F64(end) / 20.0)
   site.finish()
-  expect site.bank.status(0) == :idle and site.bank.drive(0) == :off
+  expect site.status() == :idle and site.bank.drive(0) == :off
   expect site.count()
     == Count { position: end, reference: end, observed: 0, inferred: 0, uncertainty: 4 }
   expect site.error() < 1.0
@@ -23,7 +23,7 @@ test "a louver that's already at a stop can be sent to it again" {
   for _ in 0..3 {
     site.bank.move_to(0, 0.0)
     site.finish()
-    expect site.bank.status(0) == :idle and site.count().position == 0
+    expect site.status() == :idle and site.count().position == 0
   }
 }
 
@@ -33,7 +33,7 @@ test "a stall far from the end is an obstruction, and the position is kept" {
   site.rig.motors[0].obstruct(blocked_at)
   site.bank.move_to(0, 90.0)
   site.settle()
-  expect site.bank.status(0) == :obstructed
+  expect site.status() == :obstructed
   expect site.count().reference == 900 and site.error() < 4.0
 
   // It stays off until it's told to move, even once the way is clear.
@@ -42,7 +42,7 @@ test "a stall far from the end is an obstruction, and the position is kept" {
   expect site.bank.drive(0) == :off and site.rig.motors[0].position.is_near(blocked_at, 1.0)
   site.bank.move_to(0, 90.0)
   site.settle()
-  expect site.bank.status(0) == :idle and site.count().reference == 1800
+  expect site.status() == :idle and site.count().reference == 1800
 }
 
 test "a stalled motor is switched off within 70 ms" {
@@ -60,7 +60,7 @@ test "however uncertain a louver is, a stall outside the window resets nothing" 
   site.rig.motors[0].obstruct(70.0)
   site.bank.move_to(0, 0.0)
   site.settle()
-  expect site.bank.status(0) == :obstructed and site.count().reference == 200
+  expect site.status() == :obstructed and site.count().reference == 200
 }
 
 test "a louver that meets a stop early takes it as the reference, and goes on to its angle" {
@@ -78,7 +78,7 @@ test "a stiff louver that still turns isn't obstructed" {
   var site = site_at(45.0, Physics { friction_amps: 1.8 })
   site.bank.move_to(0, 60.0)
   site.settle()
-  expect site.bank.status(0) == :idle and site.true_degrees().is_near(60.0, 0.3)
+  expect site.status() == :idle and site.true_degrees().is_near(60.0, 0.3)
 }
 
 test "a broken wire stops the drive, and the uncertainty covers what was wrongly inferred" {
@@ -87,7 +87,7 @@ test "a broken wire stops the drive, and the uncertainty covers what was wrongly
   site.run(each(0, 100))
   site.rig.motors[0].is_connected = false
   site.settle()
-  expect site.bank.status(0) == :no_ripples
+  expect site.status() == :no_ripples
   expect site.error() <= F64(site.count().uncertainty)
 }
 
@@ -95,14 +95,15 @@ test "a motor that stops for lack of supply isn't taken to be at its end stop" {
   var site = site_at(0.2, Physics { supply_volts: each(0.0, 2.0) })
   site.bank.move_to(0, 0.0)
   site.settle()
-  expect site.bank.status(0) == :no_ripples and site.count().reference == 4
+  expect site.status() == :no_ripples and site.count().reference == 4
 }
 
 test "a louver that runs past its end is stopped, and its position is lost" {
   var site = site_at(80.0, Physics { travel: 1e9 })
+  site.is_checking = false  // Its shaft is broken.
   site.bank.move_to(0, 90.0)
   site.settle()
-  expect site.bank.status(0) == :overran and site.bank.angle(0) is none
+  expect site.status() == :overran and site.bank.angle(0) is none
 }
 
 test "a louver that keeps being sent against an obstruction keeps its angle, and then gets past" {
@@ -111,14 +112,14 @@ test "a louver that keeps being sent against an obstruction keeps its angle, and
   for _ in 0..30 {
     site.bank.move_to(0, 90.0)
     site.settle()
-    expect site.bank.status(0) == :obstructed
+    expect site.status() == :obstructed
   }
 
   expect site.error() < 30.0
   site.rig.motors[0].clear_obstruction()
   site.bank.move_to(0, 90.0)
   site.settle()
-  expect site.bank.status(0) == :idle and site.count().reference == 1800
+  expect site.status() == :idle and site.count().reference == 1800
 }
 
 test "pushing at an obstruction hardly moves any sound motor's count" (seed: u16) {
@@ -136,7 +137,7 @@ test "pushing at an obstruction hardly moves any sound motor's count" (seed: u16
 
     site.bank.move_to(0, end)
     site.finish()
-    expect site.bank.status(0) == :obstructed and site.count().position == first
+    expect site.status() == :obstructed and site.count().position == first
   }
 }
 
@@ -145,20 +146,25 @@ test "the real stop mends a false one" {
   var site = site_at(degrees)
   site.bank = Bank.resume(Settings {}, [Angle { degrees, uncertainty: 3.0 }])
   site.rig.motors[0].obstruct(thing * 20.0)
+  site.is_checking = false  // The thing passes for the stop.
   expect site.send_to(end) == :idle
 
   site.rig.motors[0].clear_obstruction()
   expect site.send_to(45.0) == :idle
   site.reaches_stop(end)
+  site.is_checking = true
   site.reaches(45.0)
 }
 
+fn saved_as_halfway(true_degrees: F64) -> Site {
+  var site = site_at(true_degrees)
+  site.bank = Bank.resume(Settings {}, [Angle { degrees: 45.0, uncertainty: 0.2 }])
+  site.is_checking = false  // The saved angle is wrong.
+  site
+}
+
 test "a wrongly saved louver knows its stop if it comes a little late, but not early or far late" {
-  var late = site_at(47.0), early = site_at(43.0), far = site_at(50.0)
-  saved = Bank.resume(Settings {}, [Angle { degrees: 45.0, uncertainty: 0.2 }])
-  late.bank = saved
-  early.bank = saved
-  far.bank = saved
+  var late = saved_as_halfway(47.0), early = saved_as_halfway(43.0), far = saved_as_halfway(50.0)
   late.reaches_stop(0.0)
   expect early.send_to(0.0) == :obstructed and early.degrees().is_near(2.0, 0.2)
   expect far.send_to(0.0) == :overran
@@ -173,5 +179,6 @@ test "any sound motor takes a stop that comes late for the stop" (seed: u16, lat
   position = degrees * 20.0 + F64(inward * late_by)
   var site = site_of([Motor.new(random_physics(0.0, edit rng), position, seed)])
   site.bank = Bank.resume(Settings {}, [Angle { degrees, uncertainty: 0.2 }])
+  site.is_checking = false  // The saved angle is wrong.
   site.reaches_stop(end)
 }

@@ -3,8 +3,8 @@
 import louvers { Angle, Bank, Settings, block_size }
 import random
 import ../simulator { Motor }
-import ./site { site_at, site_of }
 import ./support/motors { random_physics }
+import ./support/site { site_at, site_of }
 import ./support/units { blocks_in }
 
 fn Bank.read(edit self, current: i16, voltage: i16) {
@@ -42,7 +42,7 @@ test "a small step ends in a fault if its motor's wire is broken" {
   site.rig.motors[0].is_connected = false
   site.bank.move_to(0, each(45.25, 46.0, 44.0))
   site.run(blocks_in(5s))
-  expect site.bank.status(0) == :no_ripples and site.bank.drive(0) == :off
+  expect site.status() == :no_ripples and site.bank.drive(0) == :off
   expect site.error() <= F64(site.count().uncertainty)
 }
 
@@ -93,6 +93,7 @@ test "a motor that never turns always ends in a fault" (seed: u16, command: Comm
       site.rig.motors[0].is_connected = false
       site.rig.motors[0].physics.offset_amps = 2.0 * rng.float() - 1.0
       site.rig.motors[0].physics.offset_volts = 20.0 * rng.float() - 10.0
+      site.is_checking = false  // The readings jump.
     }
   }
 
@@ -105,7 +106,7 @@ test "a motor that never turns always ends in a fault" (seed: u16, command: Comm
 
   for _ in 0..blocks_in(5s) {
     site.run(1)
-    if site.bank.status(0) is not :moving { break }
+    if site.status() is not :moving { break }
   }
 
   expect site.bank.has_fault()

@@ -2,8 +2,8 @@
 
 import random
 import ../simulator { Motor, Physics }
-import ./site { Site, site_of }
 import ./support/motors { random_physics }
+import ./support/site { Site, site_of }
 
 test "a cold, fast motor with some friction arrives on its first move, and so does a hot, slow one" {
   (ohms, free_speed, supply_volts) = each((5.7, 730.0, 24.0), (10.3, 590.0, 21.0))
@@ -18,7 +18,7 @@ test "a cold, fast motor with some friction arrives on its first move, and so do
   var site = site_of([Motor.new(physics, each(900.0, 900.4), 1)])
   site.bank.move_to(0, 60.0)
   site.settle()
-  expect site.bank.status(0) == :idle and site.true_degrees().is_near(60.0, 0.3)
+  expect site.status() == :idle and site.true_degrees().is_near(60.0, 0.3)
 }
 
 // A motor with each constant nearly as far out as it may be, and any friction up to a third of its
@@ -33,22 +33,18 @@ fn extreme_physics(edit rng: random.Rng) -> Physics {
   }
 }
 
-// Rules 4 and 5 in NOTES.md.
-fn Site.arrives_at(edit self, degrees: F64) {
+// A motor like these may end a move as `off_target`, but it's still in line.
+fn Site.ends_in_line_at(edit self, degrees: F64) {
   @bank.move_to(0, degrees)
-  while @bank.status(0) is :moving {
-    @run(1)
-    expect @error() <= F64(@count().uncertainty)
-  }
-
-  expect @bank.status(0) is (:idle | :off_target) and @true_degrees().is_near(degrees, 1.5)
+  @finish()
+  expect @status() is (:idle | :off_target) and @true_degrees().is_near(degrees, 1.5)
 }
 
 fn makes_two_moves(seed: Int) {
   var rng = random.new(seed)
   var site = site_of([Motor.new(extreme_physics(edit rng), 900.0 + rng.float(), seed)])
-  site.arrives_at(55.0)
-  site.arrives_at(45.0)
+  site.ends_in_line_at(55.0)
+  site.ends_in_line_at(45.0)
 }
 
 test "any motor at the edges of its tolerances makes its first two moves" (seed: u16) {
@@ -64,7 +60,7 @@ test "a hot motor on a high supply knows a stop that it meets as it starts" {
   var site = site_of([Motor.new(Physics { ohms: 10.3, supply_volts: 27.0 }, 3.0, 1)])
   site.bank.home(0)
   site.settle()
-  expect site.bank.status(0) == :idle and site.error() <= 2.0
+  expect site.status() == :idle and site.error() <= 2.0
 }
 
 test "any of them is switched off within 100 ms of starting toward something close" (seed: u16) {
@@ -75,7 +71,7 @@ test "any of them is switched off within 100 ms of starting toward something clo
   if not is_stop { site.rig.motors[0].obstruct(900.0 - gap) }
   site.bank.move_to(0, 0.0)
   site.run(3 + 31)
-  expect site.bank.status(0) == if is_stop { :idle } else { :obstructed }
+  expect site.status() == if is_stop { :idle } else { :obstructed }
   expect site.error() <= F64(site.count().uncertainty)
 }
 
@@ -92,6 +88,6 @@ test "a slow, stiff louver on a low supply stays in line after a visit to its st
   for degrees in [30.0, 0.0, 30.0, 90.0, 50.0] {
     site.bank.move_to(0, degrees)
     site.settle()
-    expect site.bank.status(0) == :idle and site.true_degrees().is_near(degrees, 1.5)
+    expect site.status() == :idle and site.true_degrees().is_near(degrees, 1.5)
   }
 }

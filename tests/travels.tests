@@ -4,13 +4,14 @@ import louvers { Angle, Bank, Refusal, Saved, Settings }
 import random
 import ../simulator { Motor, Physics, Rig }
 import ./day { follow }
-import ./site { Site }
 import ./support/motors { random_physics }
+import ./support/site { Site, new_site }
 import ./support/units { steps }
 
 fn site_from(saved: Saved, true_travel: F64, share: F64) -> Site {
-  motor = Motor.new(Physics { travel: true_travel }, share * true_travel, 1)
-  Site { bank: Bank.restore(Settings {}, [saved]), rig: Rig.new([motor]) }
+  var site = new_site([Motor.new(Physics { travel: true_travel }, share * true_travel, 1)])
+  site.bank = Bank.restore(Settings {}, [saved])
+  site
 }
 
 test "a louver has the nominal travel unless it's given another" {
@@ -36,7 +37,7 @@ test "a louver homes by a travel that's supplied, if it's within its error" {
   var site = site_from(Saved { travel: 1850 }, each(1844.0, 1850.0, 1856.0), 0.5)
   site.bank.home(0)
   site.finish()
-  expect site.bank.status(0) == :idle and site.count().position == 0 and site.error() < 1.0
+  expect site.status() == :idle and site.count().position == 0 and site.error() < 1.0
   site.reaches(45.0)
   site.reaches_stop(90.0)
   expect site.count().position == 1850 and site.degrees() == 90.0
@@ -51,9 +52,10 @@ test "an angle is in proportion to the louver's own travel, and covers that trav
 test "a louver overruns by its own travel, and keeps that travel" {
   travel = each(1710, 1890)
   var site = site_from(Saved { travel, angle: Angle { degrees: 0.0, uncertainty: 0.0 } }, 1e9, 0.0)
+  site.is_checking = false  // Its shaft is broken.
   site.bank.move_to(0, 90.0)
   site.finish()
-  expect site.bank.status(0) == :overran and site.bank.travel(0) == travel
+  expect site.status() == :overran and site.bank.travel(0) == travel
   expect site.rig.motors[0].position.is_near(F64(travel + 62), 4.0)
 }
 

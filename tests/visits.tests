@@ -1,9 +1,11 @@
 import louvers { Angle, Bank, Settings }
-import ./site { Site, site_at }
+import ./support/site { Site, site_at }
 
 // A louver whose saved angle is right, but too uncertain to go on from.
 fn doubtful_site(degrees: F64) -> Site {
-  Site { ..site_at(degrees), bank: Bank.resume(Settings {}, [Angle { degrees, uncertainty: 2.0 }]) }
+  var site = site_at(degrees)
+  site.bank = Bank.resume(Settings {}, [Angle { degrees, uncertainty: 2.0 }])
+  site
 }
 
 test "a doubtful louver goes by way of the nearer stop, and is moving until it's at its angle" {
@@ -11,7 +13,7 @@ test "a doubtful louver goes by way of the nearer stop, and is moving until it's
   var site = doubtful_site(degrees)
   site.bank.move_to(0, 45.0)
   site.finish()
-  expect site.bank.status(0) == :idle and site.count().reference == end
+  expect site.status() == :idle and site.count().reference == end
   expect site.true_degrees().is_near(45.0, 0.2)
 }
 
@@ -49,11 +51,11 @@ test "a visit that's obstructed is a fault, and the next move visits the other s
   site.rig.motors[0].obstruct(blocked_at)
   site.bank.move_to(0, 45.0)
   site.settle()
-  expect site.bank.status(0) == :obstructed and F64(site.count().reference) == degrees * 20.0
+  expect site.status() == :obstructed and F64(site.count().reference) == degrees * 20.0
 
   site.bank.move_to(0, 45.0)
   site.finish()
-  expect site.bank.status(0) == :idle and site.count().reference == other_end
+  expect site.status() == :idle and site.count().reference == other_end
   expect site.true_degrees().is_near(45.0, 0.2)
 }
 

@@ -1,26 +1,18 @@
 import random
 import ../simulator { Physics }
-import ./site { Site, site_at, site_of }
-
-fn Site.is_honest_on_way_to(edit self, degrees: F64) {
-  @bank.move_to(0, degrees)
-  while not @is_settled(0) {
-    @run(1)
-    if @bank.count(0) is some(count) { expect @error() <= F64(count.uncertainty) }
-  }
-}
+import ./support/site { site_at, site_of }
 
 // Each of these gains or loses a ripple on most turns.
 test "a worn motor's uncertainty covers a count that's wrong" {
   var site =
     site_of([Motor.new(Physics { wear: 1.0 }, 200.0, each(270, 477, 663, 1022, 1263, 1692))])
-  site.is_honest_on_way_to(70.0)
+  expect site.send_to(70.0) succeeds
 }
 
 test "so does that of a slow one, whose wrong count suits its settings" {
   physics = Physics { wear: 0.5, ohms: 8.616, volts_per_speed: 24.0 / 603.7 }
   var site = site_of([Motor.new(physics, 200.0, 1998)])
-  site.is_honest_on_way_to(70.0)
+  expect site.send_to(70.0) succeeds
 }
 
 test "a sound motor's uncertainty stays small" {

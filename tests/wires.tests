@@ -2,8 +2,13 @@
 
 import random
 import ../simulator { Motor, Physics }
-import ./site { site_at, site_of }
 import ./support/motors { random_physics }
+import ./support/site { Site, site_at, site_of }
+
+// A broken wire hides a coast from the driver, so this waits until the louver is truly still.
+fn Site.coast_out(edit self) {
+  @run_until(site => not site.is_moving() and site.rig.motors[0].speed == 0.0)
+}
 
 test "a louver with a broken wire keeps its angle, and moves again once it's mended" {
   (degrees, target) = each((45.0, 70.0), (5.0, 0.0))
@@ -11,12 +16,12 @@ test "a louver with a broken wire keeps its angle, and moves again once it's men
   site.rig.motors[0].is_connected = false
   site.bank.move_to(0, target)
   site.settle()
-  expect site.bank.status(0) == :no_ripples and site.error() == 0.0
+  expect site.status() == :no_ripples and site.error() == 0.0
 
   site.rig.motors[0].is_connected = true
   site.bank.move_to(0, target)
   site.settle()
-  expect site.bank.status(0) == :idle and site.true_degrees().is_near(target, 0.2)
+  expect site.status() == :idle and site.true_degrees().is_near(target, 0.2)
 }
 
 test "the uncertainty covers a coast that a broken wire hid" {
@@ -25,8 +30,8 @@ test "the uncertainty covers a coast that a broken wire hid" {
   site.run(10)
   while site.bank.drive(0) is not :off { site.run(1) }
   site.rig.motors[0].is_connected = false
-  site.settle()
-  expect site.bank.status(0) == :no_ripples and site.error() <= F64(site.count().uncertainty)
+  site.coast_out()
+  expect site.status() == :no_ripples and site.error() <= F64(site.count().uncertainty)
 }
 
 // No motor coasts further than this, in ripples.
@@ -45,8 +50,9 @@ test "wherever a wire breaks, the louver finds its way once it's mended" (seed: 
   site.bank.move_to(0, (start / 20.0 + 30.0 * (2.0 * rng.float() - 1.0).powi(3)).clamp(0.0, 90.0))
   site.run(rng.below(each(10, 100)))
   site.rig.motors[0].is_connected = false
-  site.settle()
-  expect site.bank.status(0) is (:idle | :no_ripples)
+  site.is_checking = false  // A coast is hidden until the next move ends as `no_ripples`.
+  site.coast_out()
+  expect site.status() is (:idle | :no_ripples)
 
   // A wire that breaks in a coast can't be noticed until the motor is next driven.
   target = if site.true_degrees() < 45.0 { 60.0 } else { 30.0 }
@@ -54,7 +60,7 @@ test "wherever a wire breaks, the louver finds its way once it's mended" (seed: 
   for _ in 0..=rng.below(3) {
     site.bank.move_to(0, target)
     site.settle()
-    expect site.bank.status(0) == :no_ripples and site.error() <= F64(site.count().uncertainty)
+    expect site.status() == :no_ripples and site.error() <= F64(site.count().uncertainty)
 
     // A ripple that was overdue when the wire broke may still be entered.
     expect (site.count().position - before).abs() <= 1
@@ -65,5 +71,5 @@ test "wherever a wire breaks, the louver finds its way once it's mended" (seed: 
   site.rig.motors[0].is_connected = true
   site.bank.move_to(0, target)
   site.settle()
-  expect site.bank.status(0) == :idle and site.true_degrees().is_near(target, 1.5)
+  expect site.status() == :idle and site.true_degrees().is_near(target, 1.5)
 }

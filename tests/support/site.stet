@@ -1,0 +1,206 @@
+// A driver that's wired to simulated louvers, for the tests and for the programs in slow/.
+//
+// After every block, a Site checks each louver against the truth. It fails if one is outside its
+// uncertainty, or if its count has changed in a way that only an end stop allows. The only tests
+// that go without this are those that turn off `is_checking`.
+
+import json
+import louvers { Angle, Bank, Count, Saved, Settings, Status }
+import ../../simulator { Motor, Physics, Rig }
+
+pub data Broken { rule: Text }
+
+Broken is Shown {
+  fn text(self) -> Text { @rule }
+}
+
+// Methods that take no motor's number are about the first louver.
+pub type Site {
+  pub bank: Bank,
+  pub rig: Rig,
+  // The longest that it waits for anything. That's just under 20 seconds, which is more than twice
+  // what the slowest sweep takes.
+  pub most_blocks: Size = 6000,
+  // A test turns this off while it goes beyond README.md's limits, and says how it does.
+  pub is_checking: Bool = true,
+  settings: Settings,
+}
+
+// The louvers have no positions.
+pub fn new_site(take motors: List<Motor>, settings: Settings = Settings {}) -> Site {
+  Site { bank: Bank.new(settings, motors.size), rig: Rig.new(motors), settings }
+}
+
+// The driver is told exactly where the louvers start. They have the default travel.
+pub fn site_of(take motors: List<Motor>, settings: Settings = Settings {}) -> Site {
+  saved = motors.map(motor => some(Angle { degrees: motor.position / 20.0, uncertainty: 0.0 }))
+  Site { bank: Bank.resume(settings, saved), rig: Rig.new(motors), settings }
+}
+
+// One louver, which starts from its true angle ± 0.2°.
+pub fn site_at(
+  degrees: F64,
+  physics: Physics = Physics {},
+  seed: Int = 1,
+  settings: Settings = Settings {},
+) -> Site {
+  bank = Bank.resume(settings, [Angle { degrees, uncertainty: 0.2 }])
+  Site { bank, rig: Rig.new([Motor.new(physics, degrees * 20.0, seed)]), settings }
+}
+
+pub fn Site.run(edit self, blocks: Size) {
+  for _ in 0..blocks {
+    before = List.filled_by(@bank.size(), motor => @bank.count(motor))
+    @rig.run_block(motor => @bank.drive(motor))
+    @bank.update(@rig.currents, @rig.voltages)
+    for motor, count in before {
+      if @is_checking { @check_block(motor, count) }
+    }
+  }
+}
+
+fn Site.check_block(self, motor: Size, before: Count?) {
+  now = @bank.count(motor) else return
+  @check(now.position == now.reference + now.observed + now.inferred, "its totals are wrong", motor)
+
+  // The driver's travel stands for the true one, so the truth is put in proportion to it.
+  (real, angle) = (@rig.motors[motor], @angle(motor))
+  truth = real.position * (F64(@bank.travel(motor)) / real.physics.travel)
+  is_covered = truth.is_near(F64(now.position), F64(now.uncertainty))
+    and @true_degrees(motor).is_near(angle.degrees, angle.uncertainty)
+  @check(is_covered, "it's further out than its uncertainty", motor)
+
+  if @is_truly_at_stop(motor) { return }
+  was = before else fail @broken("it gained a position away from a stop", motor)
+  @check(now.uncertainty >= was.uncertainty, "its uncertainty shrank away from a stop", motor)
+  @check(now.reference == was.reference, "its reference changed away from a stop", motor)
+}
+
+pub fn Site.check(self, holds: Bool, rule: Str, motor: Size = 0) {
+  if not holds { fail @broken(rule, motor) }
+}
+
+fn Site.broken(self, rule: Str, motor: Size) -> Broken {
+  (status, truth) = (@bank.status(motor).name, @true_degrees(motor).to_fixed(2))
+  place = match @bank.angle(motor) {
+    some(angle) => "at {angle.degrees.to_fixed(2)}° ± {angle.uncertainty.to_fixed(2)}°"
+    none => "with no position"
+  }
+
+  Broken { rule: "{rule}: louver {motor} is {status} {place}, and truly at {truth}°" }
+}
+
+pub fn Site.run_until(edit self, is_done: fn(Site) -> Bool) {
+  var blocks = 0
+  while not is_done(self) {
+    @check(blocks < @most_blocks, "it took too long")
+    @run(1)
+    blocks += 1
+  }
+}
+
+// Runs until every command has ended. A louver may still be coasting, or pressed into a stop.
+pub fn Site.finish(edit self) { @run_until(site => not site.is_moving()) }
+
+// Runs until the driver says that every louver is at rest.
+pub fn Site.settle(edit self) {
+  @run_until(site => every motor in 0..site.bank.size() { site.bank.is_at_rest(motor) })
+}
+
+// These three give a command, settle, and return how it ended.
+pub fn Site.send_to(edit self, degrees: F64) -> Status {
+  @bank.move_to(0, degrees)
+  @settle()
+  @status()
+}
+
+pub fn Site.home(edit self) -> Status {
+  @bank.home(0)
+  @settle()
+  @status()
+}
+
+pub fn Site.measure(edit self) -> Status {
+  @bank.measure(0)
+  @settle()
+  @status()
+}
+
+// Fails unless a move to this angle arrives.
+pub fn Site.reaches(edit self, degrees: F64) {
+  _ = @send_to(degrees)
+  @check(@has_arrived(degrees), "it didn't reach {degrees}°")
+}
+
+pub fn Site.reaches_stop(edit self, end: F64) {
+  @reaches(end)
+  @check(@is_seated_at(end), "it isn't at its stop")
+}
+
+// Settles, saves every louver as text, and starts a new driver from that, which has to report the
+// same.
+pub fn Site.restart(edit self) {
+  @settle()
+  before = @reports()
+  text = json.encode(List.filled_by(@bank.size(), motor => @bank.save(motor)))
+  @bank = Bank.restore(@settings, json.decode<List<Saved>>(text))
+  @check(@reports() == before, "a restart changed it")
+}
+
+fn Site.reports(self) -> List<(Size, Angle?, Saved)> {
+  List.filled_by(
+    @bank.size(),
+    motor => (@bank.travel(motor), @bank.angle(motor), @bank.save(motor)),
+  )
+}
+
+pub fn Site.status(self) -> Status { @bank.status(0) }
+
+pub fn Site.is_moving(self) -> Bool {
+  any motor in 0..@bank.size() { @bank.status(motor) is :moving }
+}
+
+pub fn Site.has_position(self, motor: Size = 0) -> Bool { @bank.angle(motor) is not none }
+
+pub fn Site.count(self, motor: Size = 0) -> Count {
+  @bank.count(motor) else panic("the position is unknown")
+}
+
+pub fn Site.angle(self, motor: Size = 0) -> Angle {
+  @bank.angle(motor) else panic("the position is unknown")
+}
+
+pub fn Site.degrees(self) -> F64 { @angle().degrees }
+
+pub fn Site.true_degrees(self, motor: Size = 0) -> F64 {
+  @settings.open_degrees * @rig.motors[motor].position / @rig.motors[motor].physics.travel
+}
+
+// How many ripples the driver's position is from the truth.
+pub fn Site.error(self, motor: Size = 0) -> F64 {
+  (F64(@count(motor).position) - @rig.motors[motor].position).abs()
+}
+
+pub fn Site.is_truly_at_stop(self, motor: Size = 0) -> Bool {
+  not (0.0 < @rig.motors[motor].position < @rig.motors[motor].physics.travel)
+}
+
+// Says that it's idle, and truly in line with this angle.
+pub fn Site.has_arrived(self, degrees: F64, motor: Size = 0) -> Bool {
+  @bank.status(motor) is :idle
+    and @has_position(motor)
+    and @true_degrees(motor).is_near(degrees, 1.5)
+}
+
+// Says that it's idle at this end's stop, and knows it. A strong motor presses a little way in.
+pub fn Site.is_seated_at(self, end: F64, motor: Size = 0) -> Bool {
+  @has_arrived(end, motor)
+    and @true_degrees(motor).clamp(0.0, @settings.open_degrees).is_near(end, 0.05)
+    and @angle(motor).degrees.is_near(end, 0.1)
+}
+
+// Says that it's at the closed stop, with a travel that's within 6 ripples of the true one.
+pub fn Site.is_measured_well(self, motor: Size = 0) -> Bool {
+  @is_seated_at(0.0, motor)
+    and @rig.motors[motor].physics.travel.is_near(F64(@bank.travel(motor)), 6.0)
+}
