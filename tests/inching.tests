@@ -6,16 +6,16 @@ import ../simulator { Physics }
 
 const slow_motor = Physics { volts_per_speed: 24.0 / 600.0 }
 
-fn blocked_trial(degrees: F64, thing: F64, physics: Physics = Physics {}) -> Trial {
-  var trial = trial_at(degrees, physics)
-  trial.rig.motors[0].obstruct(thing * 20.0)
-  trial
+fn blocked_at(degrees: F64, thing: F64, physics: Physics = Physics {}) -> Site {
+  var site = rested_at(degrees, physics)
+  site.rig.motors[0].obstruct(thing * 20.0)
+  site
 }
 
-fn Trial.is_blocked_until_cleared(edit self) {
-  @is_kept_from(90.0)
+fn Site.is_blocked_until_cleared(edit self) {
+  is_kept_from(edit self, 90.0)
   @rig.motors[0].clear_obstruction()
-  @recovers_to(45.0)
+  recovers_to(edit self, 45.0)
   expect @has_arrived(45.0)
 }
 
@@ -27,96 +27,103 @@ test "taps against an obstruction don't turn it into the end stop" {
     (84.0, 86.0, 150, 4, false),
   )
 
-  var trial = blocked_trial(degrees, thing)
+  var site = blocked_at(degrees, thing)
   for _ in 0..taps {
-    _ = trial.tap(blocks)
-    if restarts { trial.restart() }
+    _ = tap(edit site, blocks)
+    if restarts {
+      site.restart()
+      site.run(5)
+    }
   }
 
-  trial.is_blocked_until_cleared()
+  site.is_blocked_until_cleared()
 }
 
 test "nor one that it remembers" {
-  var trial = blocked_trial(80.0, 88.0, Physics { ohms: 7.0, acceleration_per_amp: 10_000.0 })
-  expect trial.send_to(90.0) == :obstructed
-  for _ in 0..400 { _ = trial.tap(4) }
-  trial.is_blocked_until_cleared()
+  var site = blocked_at(80.0, 88.0, Physics { ohms: 7.0, acceleration_per_amp: 10_000.0 })
+  expect site.send_to(90.0) == :obstructed
+  for _ in 0..400 { _ = tap(edit site, 4) }
+  site.is_blocked_until_cleared()
 }
 
 test "taps don't make a louver with nothing in its way say obstructed or overran" {
   (physics, degrees, taps, blocks) = each((slow_motor, 10.0, 40, 6), (Physics {}, 80.0, 100, 5))
-  var trial = trial_at(degrees, physics)
-  for _ in 0..taps { trial.check_unhindered(trial.tap(blocks)) }
-  trial.recovers_to(90.0)
-  trial.recovers_to(45.0)
-  expect trial.has_arrived(45.0)
+  var site = rested_at(degrees, physics)
+  for _ in 0..taps {
+    status = tap(edit site, blocks)
+    check_unhindered(site, status)
+  }
+
+  recovers_to(edit site, 90.0)
+  recovers_to(edit site, 45.0)
+  expect site.has_arrived(45.0)
 }
 
 test "a few taps between finished moves never cost the position" {
   set_time_limit(120s)
-  var trial = trial_at(20.0, each(Physics {}, slow_motor))
+  var site = rested_at(20.0, each(Physics {}, slow_motor))
   blocks = each(1..=30)
   for round in 0..20 {
-    for _ in 0..5 { _ = trial.tap(blocks) }
-    expect trial.has_position()
-    trial.reaches(if round % 2 == 0 { 45.0 } else { 20.0 })
+    for _ in 0..5 { _ = tap(edit site, blocks) }
+    expect site.has_position()
+    site.reaches(if round % 2 == 0 { 45.0 } else { 20.0 })
   }
 }
 
 test "eight taps at a stop leave it a stop, and nine cost the position until it's homed" {
   (taps, status) = each((8, louvers.Status.idle), (9, :lost_track))
-  var trial = trial_at(90.0)
-  for _ in 0..taps { _ = trial.tap(4) }
-  expect trial.has_position()
-  expect trial.send_to(90.0) == status and trial.has_position() == (status is :idle)
-  trial.recovers_to(45.0)
+  var site = rested_at(90.0)
+  for _ in 0..taps { _ = tap(edit site, 4) }
+  expect site.has_position()
+  expect site.send_to(90.0) == status and site.has_position() == (status is :idle)
+  recovers_to(edit site, 45.0)
 }
 
 test "a few taps don't bring an obstruction within the uncertainty of the end" {
-  var trial = blocked_trial(87.9, 88.0)
-  for _ in 0..6 { _ = trial.tap(15) }
-  expect trial.send_to(90.0) == :obstructed and trial.bank.count(0)?.uncertainty is some(41..)
+  var site = blocked_at(87.9, 88.0)
+  for _ in 0..6 { _ = tap(edit site, 15) }
+  expect site.send_to(90.0) == :obstructed and site.bank.count(0)?.uncertainty is some(41..)
 }
 
 test "nor do longer ones on the way to it" {
   set_time_limit(120s)
-  var trial = blocked_trial(70.0, each(87.1, 87.5))
+  var site = blocked_at(70.0, each(87.1, 87.5))
   blocks = each(8, 10, 12)
-  for _ in 0..each(9..=16) { _ = trial.tap(blocks) }
-  trial.is_blocked_until_cleared()
+  for _ in 0..each(9..=16) { _ = tap(edit site, blocks) }
+  site.is_blocked_until_cleared()
 }
 
 test "nor do a few between retries cost the position, however uncertain it becomes" {
   set_time_limit(120s)
-  var trial = blocked_trial(80.0, each(85.0, 88.0))
+  var site = blocked_at(80.0, each(85.0, 88.0))
   blocks = each(2, 4, 5, 12)
   for _ in 0..50 {
-    expect trial.send_to(90.0) == :obstructed
-    for _ in 0..5 { _ = trial.tap(blocks) }
+    expect site.send_to(90.0) == :obstructed
+    for _ in 0..5 { _ = tap(edit site, blocks) }
   }
 
-  trial.rig.motors[0].clear_obstruction()
-  trial.reaches(90.0)
+  site.rig.motors[0].clear_obstruction()
+  site.reaches(90.0)
 }
 
 test "a stall that's beyond the uncertainty is an obstruction, however many taps there were" {
-  var trial = blocked_trial(44.0, 45.0)
-  for _ in 0..100 { _ = trial.tap(4) }
-  expect trial.send_to(90.0) == :obstructed and trial.bank.count(0)?.reference == 880
+  var site = blocked_at(44.0, 45.0)
+  for _ in 0..100 { _ = tap(edit site, 4) }
+  expect site.send_to(90.0) == :obstructed and site.bank.count(0)?.reference == 880
 }
 
 test "a louver whose angle keeps changing visits its stops, and keeps its position" {
   set_time_limit(120s)
-  var trial = trial_at(10.0)
+  var site = rested_at(10.0)
   (is_creeping, blocks) = each((true, 1), (true, 3), (true, 10), (false, 8), (false, 40))
   for step in 1..1000 {
     degrees = if is_creeping { 10.0 + 0.07 * F64(step) } else { 10.0 + 30.0 * F64(step % 2) }
-    trial.bank.move_to(0, degrees)
-    trial.run(blocks)
+    site.bank.move_to(0, degrees)
+    site.run(blocks)
   }
 
-  trial.reaches(90.0)
-  expect trial.has_position()
+  site.reaches(90.0)
+  expect site.has_position()
 }
 
 test "a louver that was saved before taps were counted has had none" {

@@ -1,7 +1,7 @@
 // Sound motors that gain their speed quickly, and turn stiff louvers.
 
 import ../simulator { Physics }
-import ./trial { trial_at }
+import ./support/site { rested_at }
 
 test "a quick motor with a stiff louver keeps in line through a day" {
   set_time_limit(120s)
@@ -12,9 +12,9 @@ test "a quick motor with a stiff louver keeps in line through a day" {
     (Physics { ..quick, acceleration_per_amp: 30_000.0, supply_volts: 21.0 }, 1.0),
   )
 
-  var trial = trial_at(5.0, physics, each(0..40))
-  for degrees in steps(5.0, 85.0, step) { trial.reaches(degrees) }
-  expect trial.has_arrived(85.0)
+  var site = rested_at(5.0, physics, each(0..40))
+  for degrees in steps(5.0, 85.0, step) { site.reaches(degrees) }
+  expect site.has_arrived(85.0)
 }
 
 test "so does any quick motor with any stiff louver" (seed: u16) {

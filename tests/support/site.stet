@@ -48,6 +48,13 @@ pub fn site_at(
   Site { bank, rig: Rig.new([Motor.new(physics, degrees * 20.0, seed)]), settings }
 }
 
+// The same, once it has rested for 100 blocks.
+pub fn rested_at(degrees: F64, physics: Physics = Physics {}, seed: Int = 0) -> Site {
+  var site = site_at(degrees, physics, seed)
+  site.run(100)
+  site
+}
+
 pub fn Site.run(edit self, blocks: Size) {
   for _ in 0..blocks {
     before = List.filled_by(@bank.size(), motor => @bank.count(motor))
