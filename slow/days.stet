@@ -1,6 +1,8 @@
 // Takes random motors through whole days of small steps, and prints how well they kept in line.
 
+import louvers { BadSetting, Refusal }
 import ../tests/day { Day, even_day, uneven_day }
+import ../tests/support/site { Broken }
 
 // A minute, after which a day of the smallest steps has lasted five hours.
 const pause = 18_750
@@ -22,13 +24,21 @@ fn main() -> u8 {
 }
 
 // Returns how many of the days broke a rule.
-fn report<E>(title: Str, motors: Size, day_of: fn(Int) -> Day fails E) -> Int fails E {
-  days = List.filled_by(motors, motor => day_of(5000 + motor))
-  for day in days {
-    if day.broken_rule is some(rule) { Log.line("{title}: {rule}") }
+fn report(
+  title: Str,
+  motors: Size,
+  day_of: fn(Int) -> Day fails Broken | Refusal | BadSetting,
+) -> Int {
+  var sound = List<Day>()
+  for seed in 5000..5000 + motors {
+    day = day_of(seed) catch e {
+      Log.line("{title}, seed {seed}: {e}")
+      continue
+    }
+
+    sound.push(day)
   }
 
-  sound = days.filter(day => day.broken_rule is none)
   worst = sound.map(day => day.worst_degrees).max() else 0.0
   visits = sound.map(day => day.visits)
   mean_visits = F64(visits.sum()) / F64(visits.size)

@@ -2,37 +2,56 @@
 // through a day.
 
 import louvers { Settings }
-import ../tests/surveys { measure_any }
+import random
+import ../tests/day { Day }
+import ../tests/surveys { any_unmeasured, end_day, measure_or_fault, travel_miss }
+
+// `worst_miss` is the furthest that any measured travel was out, in ripples.
+data Totals { measured: Int = 0, worst_miss: F64 = 0.0, days: List<Day> = [], failed_days: Int = 0 }
+
+fn Totals.add(edit self, seed: Int, wear: F64) {
+  var rng = random.new(seed), site = any_unmeasured(wear, Settings {}, seed, edit rng)
+  if measure_or_fault(edit site) is not :idle {
+    site.check(wear > 0.0, "a sound louver wasn't measured")
+    return
+  }
+
+  @measured += 1
+  @worst_miss = max(@worst_miss, travel_miss(site))
+  if seed % 10 != 0 { return }
+
+  // A worn motor may fault, or end a move out of line.
+  day = end_day(edit site, 320, edit rng) catch e {
+    @failed_days += 1
+    if wear == 0.0 { fail e }
+    Log.line("wear {wear}, seed {seed}: {e}")
+    return
+  }
+
+  @days.push(day)
+}
 
 fn main() -> u8 {
   motors = Env.args().first()?.to_int() else 20_000
   var broken = 0
   for wear in [0.0, 0.5, 1.0] {
-    var done = 0, worst_error = 0.0, days = 0, failed_days = 0, visits = 0, worst_degrees = 0.0
+    var totals = Totals {}
     for seed in 0..motors {
-      has_day = seed % 10 == 0
-      measured = measure_any(seed, wear, Settings {}, if has_day { 320 } else { 0 }) catch e {
-        panic("{e}")
+      totals.add(seed, wear) catch e {
+        Log.line("wear {wear}, seed {seed}: {e}")
+        broken += 1
       }
-
-      is_done = measured.status is :idle
-      if (measured.broken_rule else measured.day.broken_rule) is some(rule) {
-        Log.line("wear {wear}, seed {seed}: {rule}")
-      }
-
-      // A worn motor may fault, or end a move out of line.
-      has_faulted = not is_done or measured.day.broken_rule is not none
-      if measured.broken_rule is not none or (wear == 0.0 and has_faulted) { broken += 1 }
-      done += Int(is_done)
-      worst_error = max(worst_error, measured.error.abs())
-      days += Int(has_day and is_done)
-      failed_days += Int(measured.day.broken_rule is not none)
-      visits = max(visits, measured.day.visits)
-      worst_degrees = max(worst_degrees, measured.day.worst_degrees)
     }
 
-    Console.print("wear {wear}: {done} of {motors} measured, at most {worst_error.to_fixed(1)} out")
-    Console.print("  {failed_days} of {days} days failed, with at most {visits} visits")
+    Totals { measured, worst_miss, days, failed_days } = totals
+    visits = days.map(day => day.visits).max() else 0
+    worst_degrees = days.map(day => day.worst_degrees).max() else 0.0
+    Console.print(
+      "wear {wear}: {measured} of {motors} measured, at most {worst_miss.to_fixed(1)} out"
+    )
+    Console.print(
+      "  {failed_days} of {days.size + failed_days} days failed, with at most {visits} visits"
+    )
     Console.print("  no move ended more than {worst_degrees.to_fixed(2)}° out")
   }
 

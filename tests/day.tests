@@ -1,10 +1,8 @@
-import ../simulator { Physics }
-import ./support/site { Site, new_site, site_at, site_of }
+import ../simulator { Motor, Physics }
+import ./support/site { new_site, site_of }
 
 fn Site.keeps_in_line(edit self, angles: [F64], pause: Size = 0) {
-  day = follow(edit @bank, edit @rig, angles, pause)
-  expect day.broken_rule == none
-  expect day.visits <= 10
+  expect follow(edit self, angles, pause).visits <= 10
 }
 
 // A slow, a nominal and a fast motor, which the settings all allow.
@@ -53,14 +51,12 @@ test "the first small step that meets an obstruction reports it, and resets noth
 
 test "any sound motor stays in line through a day of even steps, with few visits" (seed: u16) {
   set_time_limit(120s)
-  day = even_day(seed, 0.0)
-  expect day.broken_rule == none
-  expect day.visits <= 10
+  expect even_day(seed, 0.0).visits <= 10
 }
 
 test "any sound motor stays in line through uneven steps, forward and back" (seed: u16) {
   set_time_limit(120s)
-  expect uneven_day(seed, 0.0, 200).broken_rule == none
+  expect uneven_day(seed, 0.0, 200) succeeds
 }
 
 // The driver trusts its measurements less as time passes, and a real day has hours of it.
@@ -72,5 +68,5 @@ test "waiting between the steps doesn't make visits frequent" {
 
 // Each of these once jumped to and fro across one of its targets, until it gave up.
 test "a louver that keeps overshooting a small step aims short, and arrives" {
-  expect uneven_day(each(5242, 5374), 0.0, 400).broken_rule == none
+  expect uneven_day(each(5242, 5374), 0.0, 400) succeeds
 }

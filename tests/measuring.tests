@@ -51,8 +51,7 @@ test "a row of 48 louvers is measured at once, and then follows the sun" {
   site.settle()
   for motor in 0..48 { expect site.is_measured_well(motor) }
 
-  day = follow(edit site.bank, edit site.rig, steps(0.0, 80.0, 0.5))
-  expect day.broken_rule is none and day.visits <= 10
+  expect follow(edit site, steps(0.0, 80.0, 0.5)).visits <= 10
 }
 
 test "a travel that isn't allowed ends in a fault, until the tolerance is widened" {
@@ -106,7 +105,7 @@ test "something that's too thin to spoil it is covered by the uncertainty" {
   site.settle()
   site.is_checking = true
   expect site.status() == :idle and (site.bank.travel(0) - 1850).abs() <= 6
-  expect follow(edit site.bank, edit site.rig, [88.0, 3.0]).broken_rule is none
+  expect follow(edit site, [88.0, 3.0]) succeeds
 }
 
 test "a sweep that's far too short ends the measurement at once" {

@@ -76,7 +76,7 @@ test "no offsets within the limit do any harm" (seed: u16, offsets: [(Milliamps,
 
   // It's at rest before its first command, if there's time for that, and after its last.
   site.keeps_still(rng.below(2) * 200)
-  expect follow(edit site.bank, edit site.rig, steps(5.0, 10.0, 0.5)).broken_rule == none
+  expect follow(edit site, steps(5.0, 10.0, 0.5)) succeeds
   site.run(30)
   site.keeps_still(200)
 }

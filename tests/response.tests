@@ -19,13 +19,11 @@ test "a quick motor with a stiff louver keeps in line through a day" {
 
 test "so does any quick motor with any stiff louver" (seed: u16) {
   set_time_limit(120s)
-  day = quick_day(seed)
-  expect day.broken_rule == none
-  expect day.visits <= 20
+  expect quick_day(seed).visits <= 20
 }
 
 // The first is only seen to be stiff after its gain is measured. The others' pulses all end in the
 // last block of the fit, so no start shows it.
 test "so do four that a long search found" {
-  expect quick_day(each(1039, 14_825, 20_967, 21_348)).broken_rule == none
+  expect quick_day(each(1039, 14_825, 20_967, 21_348)) succeeds
 }

@@ -2,7 +2,7 @@
 
 import louvers { Angle, Bank, Refusal, Saved, Settings }
 import random
-import ../simulator { Motor, Physics, Rig }
+import ../simulator { Motor, Physics }
 import ./day { follow }
 import ./support/motors { random_physics }
 import ./support/site { Site, new_site }
@@ -67,8 +67,8 @@ test "a sound louver keeps in line, though its travel is as far out as its error
   (travel, travel_error) = (rng.between(1710, 1890), rng.below(7))
   var physics = random_physics(0.0, edit rng)
   physics.travel = F64(travel + if rng.chance(0.5) { travel_error } else { -travel_error })
-  var rig = Rig.new([Motor.new(physics, 0.0, seed)])
+  var site = new_site([Motor.new(physics, 0.0, seed)])
   angle = Angle { degrees: 0.0, uncertainty: 0.0 }
-  var bank = Bank.restore(Settings {}, [Saved { travel, travel_error, angle }])
-  expect follow(edit bank, edit rig, steps(70.0, 85.0, 0.5 + rng.float())).broken_rule is none
+  site.bank = Bank.restore(Settings {}, [Saved { travel, travel_error, angle }])
+  expect follow(edit site, steps(70.0, 85.0, 0.5 + rng.float())) succeeds
 }

@@ -1,10 +1,8 @@
-// Draws simulated motors at random, and says where one truly is. Tests name the seeds that once
-// found a bug, so a change to what's drawn here, or in what order, would leave those untested.
+// Draws simulated motors at random. Tests name the seeds that once found a bug, so a change to
+// what's drawn here, or in what order, would leave those bugs untested.
 
 import random
 import ../../simulator { Motor, Physics }
-
-pub fn true_degrees(motor: Motor) -> F64 { 90.0 * motor.position / motor.physics.travel }
 
 // Nearly the whole range that the default settings allow for.
 pub fn random_physics(wear: F64, edit rng: random.Rng) -> Physics {

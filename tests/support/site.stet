@@ -23,18 +23,24 @@ pub type Site {
   pub most_blocks: Size = 6000,
   // A test turns this off while it goes beyond README.md's limits, and says how it does.
   pub is_checking: Bool = true,
-  settings: Settings,
+  pub readonly settings: Settings,
+  // How many times each louver has truly come to an end stop.
+  pub readonly stops_met: List<Int>,
+}
+
+fn wired(take bank: Bank, take motors: List<Motor>, settings: Settings) -> Site {
+  Site { stops_met: List.filled(motors.size, 0), bank, rig: Rig.new(motors), settings }
 }
 
 // The louvers have no positions.
 pub fn new_site(take motors: List<Motor>, settings: Settings = Settings {}) -> Site {
-  Site { bank: Bank.new(settings, motors.size), rig: Rig.new(motors), settings }
+  wired(Bank.new(settings, motors.size), motors, settings)
 }
 
 // The driver is told exactly where the louvers start. They have the default travel.
 pub fn site_of(take motors: List<Motor>, settings: Settings = Settings {}) -> Site {
   saved = motors.map(motor => some(Angle { degrees: motor.position / 20.0, uncertainty: 0.0 }))
-  Site { bank: Bank.resume(settings, saved), rig: Rig.new(motors), settings }
+  wired(Bank.resume(settings, saved), motors, settings)
 }
 
 // One louver, which starts from its true angle ± 0.2°.
@@ -45,7 +51,7 @@ pub fn site_at(
   settings: Settings = Settings {},
 ) -> Site {
   bank = Bank.resume(settings, [Angle { degrees, uncertainty: 0.2 }])
-  Site { bank, rig: Rig.new([Motor.new(physics, degrees * 20.0, seed)]), settings }
+  wired(bank, [Motor.new(physics, degrees * 20.0, seed)], settings)
 }
 
 // The same, once it has rested for 100 blocks.
@@ -57,13 +63,20 @@ pub fn rested_at(degrees: F64, physics: Physics = Physics {}, seed: Int = 0) -> 
 
 pub fn Site.run(edit self, blocks: Size) {
   for _ in 0..blocks {
-    before = List.filled_by(@bank.size(), motor => @bank.count(motor))
+    before = List.filled_by(@bank.size(), motor => (@bank.count(motor), @is_truly_at_stop(motor)))
     @rig.run_block(motor => @bank.drive(motor))
     @bank.update(@rig.currents, @rig.voltages)
-    for motor, count in before {
+    for motor, (count, was_at_stop) in before {
+      if @is_truly_at_stop(motor) and not was_at_stop { @stops_met[motor] += 1 }
       if @is_checking { @check_block(motor, count) }
     }
   }
+}
+
+// Gives the driver the latest block again, which spares the simulator while the louvers are at
+// rest.
+pub fn Site.repeat_block(edit self, times: Size) {
+  for _ in 0..times { @bank.update(@rig.currents, @rig.voltages) }
 }
 
 fn Site.check_block(self, motor: Size, before: Count?) {
