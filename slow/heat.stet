@@ -7,8 +7,8 @@ fn main() -> u8 {
   var broken = 0
   for (motors, hours, pause) in [(20, 3.0, 0.0), (100, 8.0, 1.0 / 60.0), (10, 100.0, 5.0)] {
     for seed in 0..motors {
-      if drifting_day(seed, Settings {}, hours, pause) is some(rule) {
-        Log.line("{hours} hours, seed {seed}: {rule}")
+      drifting_day(seed, Settings {}, hours, pause) catch e {
+        Log.line("{hours} hours, seed {seed}: {e}")
         broken += 1
       }
     }

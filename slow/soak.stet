@@ -9,10 +9,10 @@ fn main() -> u8 {
   for wear in [0.0, 0.5, 1.0] {
     var moves = 0, faulty = 0, error = 0.0, uncertainty = 0
     for seed in 5000..5000 + motors {
-      outcome = wander(seed, wear, 24) catch e { panic("{e}") }
-      if outcome.broken_rule is some(rule) {
-        Log.line("{rule}")
+      outcome = wander(seed, wear, 24) catch e {
+        Log.line("wear {wear}, seed {seed}: {e}")
         broken += 1
+        continue
       }
 
       moves += outcome.moves

@@ -8,13 +8,13 @@ fn main() -> u8 {
   for wear in [0.0, 0.5, 1.0] {
     var uncertainties = List<F64>()
     for seed in 0..motors {
-      errands = run_errands(seed, wear, 8) catch e { panic("{e}") }
-      if errands.broken_rule is some(rule) {
-        Log.line("wear {wear}, {rule}")
+      ripples = run_errands(seed, wear, 8) catch e {
+        Log.line("wear {wear}, seed {seed}: {e}")
         broken += 1
-      } else {
-        uncertainties.push(errands.uncertainty / 20.0)
+        continue
       }
+
+      uncertainties.push(ripples / 20.0)
     }
 
     wide = uncertainties.count(degrees => degrees > 3.0)

@@ -1,5 +1,6 @@
 import random
-import ../simulator { Physics }
+import ../simulator { Motor, Physics }
+import ./support/motors { random_physics }
 import ./support/site { site_at, site_of }
 
 // Each of these gains or loses a ripple on most turns.
@@ -28,5 +29,5 @@ test "no sound motor is taken for a worn one" (seed: u16) {
 
 test "any worn motor is within its uncertainty, on long moves and small steps" (seed: u16) {
   set_time_limit(120s)
-  expect run_errands(seed, each(0.5, 1.0), 5).broken_rule == none
+  expect run_errands(seed, each(0.5, 1.0), 5) succeeds
 }

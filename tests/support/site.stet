@@ -5,7 +5,7 @@
 // that go without this are those that turn off `is_checking`.
 
 import json
-import louvers { Angle, Bank, Count, Saved, Settings, Status }
+import louvers { Angle, Bank, Count, Saved, Settings, Status, block_size }
 import ../../simulator { Motor, Physics, Rig }
 
 pub data Broken { rule: Text }
@@ -13,6 +13,10 @@ pub data Broken { rule: Text }
 Broken is Shown {
   fn text(self) -> Text { @rule }
 }
+
+// How fast the first motor's readings drift, as shares of the stall current and of the supply, each
+// hour. Each turns back at 3%.
+pub data Warming { amps_rate: F64 = 0.0, volts_rate: F64 = 0.0 }
 
 // Methods that take no motor's number are about the first louver.
 pub type Site {
@@ -23,7 +27,9 @@ pub type Site {
   pub most_blocks: Size = 6000,
   // A test turns this off while it goes beyond README.md's limits, and says how it does.
   pub is_checking: Bool = true,
+  pub warming: Warming = Warming {},
   pub readonly settings: Settings,
+  pub readonly hours: F64 = 0.0,
   // How many times each louver has truly come to an end stop.
   pub readonly stops_met: List<Int>,
 }
@@ -64,6 +70,7 @@ pub fn rested_at(degrees: F64, physics: Physics = Physics {}, seed: Int = 0) -> 
 pub fn Site.run(edit self, blocks: Size) {
   for _ in 0..blocks {
     before = List.filled_by(@bank.size(), motor => (@bank.count(motor), @is_truly_at_stop(motor)))
+    @pass_time(1)
     @rig.run_block(motor => @bank.drive(motor))
     @bank.update(@rig.currents, @rig.voltages)
     for motor, (count, was_at_stop) in before {
@@ -76,7 +83,21 @@ pub fn Site.run(edit self, blocks: Size) {
 // Gives the driver the latest block again, which spares the simulator while the louvers are at
 // rest.
 pub fn Site.repeat_block(edit self, times: Size) {
+  @pass_time(times)
   for _ in 0..times { @bank.update(@rig.currents, @rig.voltages) }
+}
+
+fn Site.pass_time(edit self, blocks: Size) {
+  hours = F64(blocks * block_size) / @settings.sample_rate / 3600.0
+  @hours += hours
+  edit physics = @rig.motors[0].physics
+  warm(edit physics.offset_amps, edit @warming.amps_rate, 3.0, hours)
+  warm(edit physics.offset_volts, edit @warming.volts_rate, 24.0, hours)
+}
+
+fn warm(edit offset: F64, edit rate: F64, full_scale: F64, hours: F64) {
+  if (offset / full_scale + rate * hours).abs() > 0.03 { rate = -rate }
+  offset += full_scale * rate * hours
 }
 
 fn Site.check_block(self, motor: Size, before: Count?) {
