@@ -238,7 +238,7 @@ tests/neighbors.tests runs a louver alone, and again among others that read garb
 
 tests/plain/ holds a plain driver, which takes every step for one louver at a time. The real one is tested to give exactly its drives, statuses, counts and travels after every block, on simulated louvers and on garbage. slow/twins.stet does that for 6,000 banks of 1 to 67 louvers, for 3,000 more with a limit on starts, and through four nights of 1.3 million blocks, which outlast a louver's longest sleep.
 
-slow/soak.stet sends 2,000 random motors at each level of wear on 24 moves each, with resistance, magnets, supply and friction all varied. In that run, no error ever exceeded its uncertainty:
+slow/wander.stet sends 2,000 random motors at each level of wear on 24 moves each, with resistance, magnets, supply and friction all varied. In that run, no error ever exceeded its uncertainty:
 
 | Wear | Mean error | Mean uncertainty | Motors with a fault |
 |-|-|-|-|
@@ -254,15 +254,15 @@ slow/days.stet takes 2,100 such motors at each level through a day of small step
 | 0.5 | 1 | 1.01° |
 | 1 | 58 | 1.24° |
 
-None of those failed for its uncertainty. Nor did any of the 20,000 motors at each level that slow/wear.stet sends on steps and long moves, carrying on after faults. slow/heat.stet runs 130 sound motors for 3 to 100 hours each while their readings drift, and none broke a rule. Nor did any of the 2,000 that slow/lots.stet takes through a day under a limit on starts.
+None of those failed for its uncertainty. Nor did any of the 20,000 motors at each level that slow/errands.stet sends on steps and long moves, carrying on after faults. slow/heat.stet runs 130 sound motors for 3 to 100 hours each while their readings drift, and none broke a rule. Nor did any of the 2,000 that slow/start_limit.stet takes through a day under a limit on starts.
 
 slow/inching.stet inches 20,000 sound motors from all over the limits above, half of them against something that's 2° to 20° from an end. None was outside its uncertainty, or mistook a stop or an obstruction. Of the half that had only a few taps at a time, one lost its position, at something 2.2° from an end.
 
-slow/response.stet takes 20,000 quick motors with stiff louvers through a day, from all over the same limits. Every step ended `idle`, within its uncertainty and at most 1.43° out.
+slow/quick_motors.stet takes 20,000 quick motors with stiff louvers through a day, from all over the same limits. Every step ended `idle`, within its uncertainty and at most 1.43° out.
 
-slow/sweeps.stet homes 10,000 unmeasured motors at each of four levels of wear, with travels up to 200 ripples off the nominal one, and none that homed was then outside its uncertainty.
+slow/homing.stet homes 10,000 unmeasured motors at each of four levels of wear, with travels up to 200 ripples off the nominal one, and none that homed was then outside its uncertainty.
 
-slow/surveys.stet measures 20,000 such motors at each level, with true travels from 1716 to 1884, and takes a tenth of them through a day from what was saved:
+slow/measuring.stet measures 20,000 such motors at each level, with true travels from 1716 to 1884, and takes a tenth of them through a day from what was saved:
 
 | Wear | Measured | Travel furthest out, in ripples | Days that failed | Move furthest out |
 |-|-|-|-|-|

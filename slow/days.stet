@@ -1,7 +1,7 @@
 // Takes random motors through whole days of small steps, and prints how well they kept in line.
 
 import louvers { BadSetting, Refusal }
-import ../tests/day { Day, even_day, uneven_day }
+import ../tests/scenarios/day { Day, even_day, uneven_day }
 import ../tests/support/site { Broken }
 
 // A minute, after which a day of the smallest steps has lasted five hours.

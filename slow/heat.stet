@@ -1,7 +1,7 @@
 // Runs random motors for hours while their readings drift, with long rests, short ones and none.
 
 import louvers { Settings }
-import ../tests/heat { drifting_day }
+import ../tests/scenarios/heat { drifting_day }
 
 fn main() -> u8 {
   var broken = 0

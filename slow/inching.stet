@@ -1,6 +1,6 @@
 // Inches as many random louvers in each of four ways as the argument says.
 
-import ../tests/inching { inch_against, inch_freely }
+import ../tests/scenarios/inching { inch_against, inch_freely }
 
 fn main() -> u8 {
   motors = Env.args().first()?.to_int() else 5000

@@ -1,8 +1,8 @@
 // Compares the driver with its plain version, on as many banks of each kind as the argument says,
 // on half as many again with a limit on starts, and through each kind of night.
 
-import ../tests/nights { Night, night_difference }
-import ../tests/twins { garbage_difference, simulated_difference }
+import ../tests/scenarios/nights { Night, night_difference }
+import ../tests/scenarios/twins { garbage_difference, simulated_difference }
 
 fn main() -> u8 {
   banks = Env.args().first()?.to_int() else 3000

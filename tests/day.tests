@@ -1,5 +1,7 @@
 import ../simulator { Motor, Physics }
-import ./support/site { new_site, site_of }
+import ./scenarios/day { even_day, follow, uneven_day }
+import ./support/site { Site, new_site, site_at, site_of }
+import ./support/units { steps }
 
 fn Site.keeps_in_line(edit self, angles: [F64], pause: Size = 0) {
   expect follow(edit self, angles, pause).visits <= 10

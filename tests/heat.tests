@@ -1,5 +1,6 @@
 import louvers { Settings }
-import ./day { step_to }
+import ./scenarios/day { step_to }
+import ./scenarios/heat { drifting_day, rest_for }
 import ./support/site { Site, Warming, site_at }
 
 // A louver that has rested for a second, and whose readings now start to drift.

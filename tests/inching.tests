@@ -3,6 +3,10 @@
 import json
 import louvers { Angle, Bank, Inching, Refusal, Saved, Settings }
 import ../simulator { Physics }
+import ./scenarios/inching {
+  check_unhindered, inch_against, inch_freely, is_kept_from, recovers_to, tap,
+}
+import ./support/site { Site, rested_at }
 
 const slow_motor = Physics { volts_per_speed: 24.0 / 600.0 }
 

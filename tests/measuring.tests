@@ -2,7 +2,7 @@
 
 import louvers { Refusal, Settings, Status }
 import ../simulator { Motor, Physics }
-import ./day { follow }
+import ./scenarios/day { follow }
 import ./support/site { Site, new_site, site_at }
 import ./support/units { blocks_in, steps }
 

@@ -3,7 +3,7 @@
 import louvers { Angle, Bank, Settings }
 import random
 import ../simulator { Motor, Physics }
-import ./day { follow }
+import ./scenarios/day { follow }
 import ./support/motors { random_physics }
 import ./support/site { Site, site_at, site_of }
 import ./support/units { blocks_in, steps }

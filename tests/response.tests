@@ -1,7 +1,9 @@
 // Sound motors that gain their speed quickly, and turn stiff louvers.
 
 import ../simulator { Physics }
+import ./scenarios/day { quick_day }
 import ./support/site { rested_at }
+import ./support/units { steps }
 
 test "a quick motor with a stiff louver keeps in line through a day" {
   set_time_limit(120s)

@@ -1,5 +1,8 @@
+import louvers { Settings, Status }
 import random
-import ../simulator { Physics }
+import ../simulator { Motor, Physics }
+import ./scenarios/measuring { any_unmeasured, end_day, measure_or_fault }
+import ./support/site { new_site }
 
 fn measure_any(seed: Int, wear: F64, settings: Settings = Settings {}) -> Status {
   var rng = random.new(seed), site = any_unmeasured(wear, settings, seed, edit rng)

@@ -2,8 +2,10 @@
 
 import louvers { Bank, Saved, Settings }
 import random
-import ../simulator { Physics }
-import ./support/site { Site }
+import ../simulator { Motor, Physics }
+import ./scenarios/homing { home_any }
+import ./support/motors { random_physics }
+import ./support/site { Site, new_site }
 
 fn unmeasured(wear: F64, travel: F64, seed: Int) -> Site {
   new_site([Motor.new(Physics { wear, travel }, 700.0, seed)])

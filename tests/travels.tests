@@ -3,7 +3,7 @@
 import louvers { Angle, Bank, Refusal, Saved, Settings }
 import random
 import ../simulator { Motor, Physics }
-import ./day { follow }
+import ./scenarios/day { follow }
 import ./support/motors { random_physics }
 import ./support/site { Site, new_site }
 import ./support/units { steps }

@@ -1,3 +1,5 @@
+import ./scenarios/twins { garbage_difference, simulated_difference }
+
 test "simulated louvers get the plain driver's answers" (seed: u16) {
   set_time_limit(120s)
   expect simulated_difference(seed, 1 + seed % 3, 500) is none

@@ -1,3 +1,5 @@
+import ./scenarios/wander { wander }
+
 test "the rules hold for any motor, however worn" (seed: u16) {
   set_time_limit(120s)
   expect wander(seed, F64(seed % 3) / 2.0, 4) succeeds

@@ -1,5 +1,6 @@
 import random
 import ../simulator { Motor, Physics }
+import ./scenarios/errands { run_errands }
 import ./support/motors { random_physics }
 import ./support/site { site_at, site_of }
 

@@ -1,9 +1,9 @@
 // Takes louvers through a day of following the sun.
 
 import random
-import ./support/motors { random_physics }
-import ./support/site { Site, site_at }
-import ./support/units { steps }
+import ../support/motors { any_physics, random_physics }
+import ../support/site { Site, site_at }
+import ../support/units { steps }
 
 // `visits` is the most times that any louver came to an end stop, counting the night.
 // `worst_degrees` is the furthest that any move truly ended from its angle.
@@ -32,6 +32,16 @@ pub fn uneven_day(seed: Int, wear: F64, moves: Size) -> Day {
   }
 
   follow_from(first, angles, wear, 0, edit rng)
+}
+
+// A motor that takes 6 to 10 ms, with a friction of at least 0.5 A, opens or closes by 80° in even
+// steps of 0.25° to 4°.
+pub fn quick_day(seed: Int) -> Day {
+  var rng = random.new(seed), physics = any_physics(0.006, 0.010, edit rng)
+  while physics.friction_amps < 0.5 { physics = any_physics(0.006, 0.010, edit rng) }
+  (first, last) = if rng.chance(0.5) { (5.0, 85.0) } else { (85.0, 5.0) }
+  var site = site_at(first, physics, seed)
+  follow(edit site, steps(first, last, 0.25 * F64(16.0).pow(rng.float())))
 }
 
 fn follow_from(degrees: F64, angles: [F64], wear: F64, pause: Size, edit rng: random.Rng) -> Day {

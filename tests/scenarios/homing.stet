@@ -1,9 +1,9 @@
 // Homes a random motor that hasn't been measured, and sends it on errands.
 
 import random
-import ../simulator { Motor }
-import ./support/motors { random_physics }
-import ./support/site { new_site }
+import ../../simulator { Motor }
+import ../support/motors { random_physics }
+import ../support/site { new_site }
 
 // Its travel is up to 200 ripples from the nominal one, and small differences are likeliest.
 // Returns whether it homed.

@@ -1,6 +1,6 @@
 // Checks the rules on thousands of random motors, and prints how well they were followed.
 
-import ../tests/wander { wander }
+import ../tests/scenarios/wander { wander }
 
 const motors = 2000
 

@@ -1,6 +1,6 @@
 // Checks the uncertainty of as many motors at each level of wear as the argument says.
 
-import ../tests/wear { run_errands }
+import ../tests/scenarios/errands { run_errands }
 
 fn main() -> u8 {
   motors = Env.args().first()?.to_int() else 20_000

@@ -1,7 +1,7 @@
 // Homes as many unmeasured motors at each level of wear as the argument says, and checks their
 // uncertainties.
 
-import ../tests/sweeps { home_any }
+import ../tests/scenarios/homing { home_any }
 
 fn main() -> u8 {
   motors = Env.args().first()?.to_int() else 10_000

@@ -2,8 +2,8 @@
 
 import louvers { Status }
 import random
-import ./support/motors { any_physics }
-import ./support/site { Site, rested_at }
+import ../support/motors { any_physics }
+import ../support/site { Site, rested_at }
 
 // Starts a move to 90°, and stops it after this many blocks. Returns the status that it had by
 // then. A louver that has lost its position is left alone.

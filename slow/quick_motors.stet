@@ -1,7 +1,6 @@
 // Takes as many quick motors with stiff louvers through a day as the argument says.
 
-import ../tests/day { Day }
-import ../tests/response { quick_day }
+import ../tests/scenarios/day { Day, quick_day }
 
 fn main() -> u8 {
   motors = Env.args().first()?.to_int() else 20_000

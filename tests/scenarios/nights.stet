@@ -5,9 +5,9 @@ import louvers { Angle, Bank, Settings, Status, block_size }
 import math { tau }
 import random
 import /driver/waker { longest_sleep }
-import ../simulator { Motor, Physics, Rig }
-import ./plain/bank { PlainBank }
-import ./support/garbage { Spell }
+import ../../simulator { Motor, Physics, Rig }
+import ../plain/bank { PlainBank }
+import ../support/garbage { Spell }
 import ./twins { Twins }
 
 // What the first motor does all night, while the others rest. Their row is idle only if it's calm.

@@ -2,8 +2,8 @@
 // homing and carries on after a fault, so it reaches the motors whose count is badly wrong.
 
 import random
-import ./support/motors { random_physics }
-import ./support/site { site_at }
+import ../support/motors { random_physics }
+import ../support/site { site_at }
 
 // Most moves are steps of one size, from 0.25° to 10°. The rest go anywhere, or to a stop. Returns
 // the mean uncertainty at the end of a move, in ripples.

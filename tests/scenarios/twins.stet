@@ -3,11 +3,11 @@
 import louvers { Angle, Bank, Inching, Obstruction, Saved, Settings, block_size }
 import random
 import /driver/settings { Scale }
-import ../simulator { Rig }
-import ./plain/bank { PlainBank }
-import ./support/garbage { Spell, any_spell }
-import ./support/kinds { kinds, odd_kinds }
-import ./support/motors { any_motor, disturb }
+import ../../simulator { Rig }
+import ../plain/bank { PlainBank }
+import ../support/garbage { Spell, any_spell }
+import ../support/kinds { kinds, odd_kinds }
+import ../support/motors { any_motor, disturb }
 
 // `blocks` is how many have been run, and `starts` has the block of each start so far.
 pub data Twins {

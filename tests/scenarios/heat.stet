@@ -2,9 +2,9 @@
 
 import louvers { Settings }
 import random
+import ../support/motors { random_physics }
+import ../support/site { Site, site_at }
 import ./day { step_to }
-import ./support/motors { random_physics }
-import ./support/site { Site, site_at }
 
 // While a louver rests, only one block in this many is simulated.
 const repeats = 50

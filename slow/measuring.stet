@@ -3,8 +3,8 @@
 
 import louvers { Settings }
 import random
-import ../tests/day { Day }
-import ../tests/surveys { any_unmeasured, end_day, measure_or_fault, travel_miss }
+import ../tests/scenarios/day { Day }
+import ../tests/scenarios/measuring { any_unmeasured, end_day, measure_or_fault, travel_miss }
 
 // `worst_miss` is the furthest that any measured travel was out, in ripples.
 data Totals { measured: Int = 0, worst_miss: F64 = 0.0, days: List<Day> = [], failed_days: Int = 0 }

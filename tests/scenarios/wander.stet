@@ -2,9 +2,9 @@
 // jumps.
 
 import random
-import ../simulator { Motor }
-import ./support/motors { random_physics }
-import ./support/site { Site, new_site }
+import ../../simulator { Motor }
+import ../support/motors { random_physics }
+import ../support/site { Site, new_site }
 
 // Errors and uncertainties are in ripples, and are summed over the moves.
 pub data Outcome {

@@ -4,7 +4,7 @@
 import louvers { Settings }
 import random
 import ../simulator { Motor }
-import ../tests/day { follow, step_to }
+import ../tests/scenarios/day { follow, step_to }
 import ../tests/support/motors { random_physics }
 import ../tests/support/site { Site, site_of }
 import ../tests/support/units { steps }

@@ -2,11 +2,11 @@
 
 import louvers { Settings, Status }
 import random
-import ../simulator { Motor }
+import ../../simulator { Motor }
+import ../support/motors { random_physics }
+import ../support/site { Site, new_site }
+import ../support/units { steps }
 import ./day { Day, follow }
-import ./support/motors { random_physics }
-import ./support/site { Site, new_site }
-import ./support/units { steps }
 
 // Its true travel is anywhere in the tolerance, but for the few ripples that a count can be out.
 pub fn any_unmeasured(wear: F64, settings: Settings, seed: Int, edit rng: random.Rng) -> Site {
