@@ -20,12 +20,12 @@ test "a row that's opened in small steps stays in line, and closes at night" {
   site.keeps_in_line(steps(0.0, 80.0, each(1.0, 0.5, 0.25)))
 }
 
-test "so does a row that's closed in small steps" {
+test "a row that's closed in small steps stays in line" {
   var site = row_at(90.0)
   site.keeps_in_line(steps(90.0, 10.0, 1.0))
 }
 
-test "so does a cold, stiff motor that has just been homed" {
+test "a cold, stiff motor that has just been homed stays in line through small steps" {
   var site = new_site([Motor.new(Physics { ohms: 7.0, friction_amps: 0.5 }, 900.0, 1)])
   expect site.home() == :idle
   site.keeps_in_line(steps(0.0, 80.0, 0.5))

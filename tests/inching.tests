@@ -43,7 +43,7 @@ test "taps against an obstruction don't turn it into the end stop" {
   site.is_blocked_until_cleared()
 }
 
-test "nor one that it remembers" {
+test "taps don't turn an obstruction that's remembered into the end stop" {
   var site = blocked_at(80.0, 88.0, Physics { ohms: 7.0, acceleration_per_amp: 10_000.0 })
   expect site.send_to(90.0) == :obstructed
   for _ in 0..400 { _ = tap(edit site, 4) }
@@ -89,7 +89,7 @@ test "a few taps don't bring an obstruction within the uncertainty of the end" {
   expect site.send_to(90.0) == :obstructed and site.bank.count(0)?.uncertainty is some(41..)
 }
 
-test "nor do longer ones on the way to it" {
+test "longer taps on the way to an obstruction don't let it pass for the stop" {
   set_time_limit(120s)
   var site = blocked_at(70.0, each(87.1, 87.5))
   blocks = each(8, 10, 12)
@@ -97,7 +97,7 @@ test "nor do longer ones on the way to it" {
   site.is_blocked_until_cleared()
 }
 
-test "nor do a few between retries cost the position, however uncertain it becomes" {
+test "a few taps between retries don't cost the position, however uncertain it becomes" {
   set_time_limit(120s)
   var site = blocked_at(80.0, each(85.0, 88.0))
   blocks = each(2, 4, 5, 12)
@@ -146,7 +146,7 @@ test "however its moves are cut short, an obstruction never becomes an end stop"
   _ = inch_against(seed, is_few: false)
 }
 
-test "and a sound louver with nothing in its way never says obstructed or overran" (seed: u16) {
+test "however its moves are cut short, a free louver never says obstructed or overran" (seed: u16) {
   set_time_limit(120s)
   _ = inch_freely(seed, is_few: false)
 }
@@ -158,4 +158,6 @@ test "a few taps don't cost any sound louver its position, whatever is in its wa
 }
 
 // Each of its taps creeps back 2 ripples, so five take it too far for a plain retry to be put back.
-test "nor a cold one that a long search found" { expect inch_against(49_589, is_few: true) }
+test "a cold motor whose taps creep back from an obstruction keeps its position" {
+  expect inch_against(49_589, is_few: true)
+}

@@ -56,7 +56,10 @@ test "nothing that the others read or are told changes what's reported for a lou
   compare(seed, motors, none)
 }
 
-test "nor does it under a limit on starts" (seed: u16, motors: Motors) {
+test "under a limit on starts, the others still change nothing that's reported for a louver" (
+  seed: u16,
+  motors: Motors,
+) {
   set_time_limit(120s)
   compare(seed, motors, 1 + seed % (motors - 1))
 }

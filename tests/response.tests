@@ -19,13 +19,13 @@ test "a quick motor with a stiff louver keeps in line through a day" {
   expect site.has_arrived(85.0)
 }
 
-test "so does any quick motor with any stiff louver" (seed: u16) {
+test "any quick motor with any stiff louver keeps in line, with few visits" (seed: u16) {
   set_time_limit(120s)
   expect quick_day(seed).visits <= 20
 }
 
 // The first is only seen to be stiff after its gain is measured. The others' pulses all end in the
 // last block of the fit, so no start shows it.
-test "so do four that a long search found" {
+test "a quick motor keeps in line though its louver's stiffness shows late, or never" {
   expect quick_day(each(1039, 14_825, 20_967, 21_348)) succeeds
 }

@@ -100,7 +100,7 @@ fn restart_after_each_try(seed: Int) {
   }
 }
 
-test "nor do tries with a restart after each" (seed: u16) {
+test "tries with a restart after each don't move a blocked louver or its angle" (seed: u16) {
   set_time_limit(120s)
   restart_after_each_try(seed)
 }
@@ -110,7 +110,7 @@ test "a restarted motor whose winding is hot doesn't creep past its obstruction"
   restart_after_each_try(17)
 }
 
-test "nor do tries that are held for a long time" (seed: u16) {
+test "tries that are held for a long time don't move a blocked louver's angle" (seed: u16) {
   set_time_limit(120s)
   var rng = random.new(seed)
   var site = site_at(45.0, random_physics(0.0, edit rng), seed, Settings { stall_time: 400ms })

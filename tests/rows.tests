@@ -29,13 +29,13 @@ test "a short gust doesn't end the moves of louvers that are waiting for their t
   expect site.count_late() == 0
 }
 
-test "nor does noise in the voltage" {
+test "noise in the voltage doesn't end the moves of louvers that are waiting for their turn" {
   set_time_limit(120s)
   var site = long_row(120, Physics { noise_volts: 0.4 })
   expect site.count_late() == 0
 }
 
-test "one that the wind keeps rocking ends as not_still after 4 seconds, and is never started" {
+test "a held louver that the wind keeps rocking ends as not_still, and is never started" {
   set_time_limit(120s)
   var site = long_row(96)
   for block in 0..=blocks_in(4s) {

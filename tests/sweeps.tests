@@ -30,7 +30,7 @@ test "a worn louver that homes with another travel stays within its uncertainty"
   site.homes_and_moves()
 }
 
-test "so does one that homes after a measurement that failed" {
+test "a worn louver that homes after a failed measurement stays within its uncertainty" {
   set_time_limit(120s)
   var site = unmeasured(0.5, 1750.0, each(0..100))
   if site.measure() is :idle { return }
@@ -65,7 +65,9 @@ test "a sound louver that's a little off the nominal travel homes, and allows fo
 }
 
 // Each counts 5 ripples over the nominal travel, and is just outside what a stop covers.
-test "so do two that a long search found" { expect home_any(each(2007, 2221), 0.0) }
+test "a sound louver whose sweep is just too long for a stop to cover gets a travel error" {
+  expect home_any(each(2007, 2221), 0.0)
+}
 
 test "homing leaves a travel that was supplied as it is, however worn the motor" {
   var site = unmeasured(1.0, 1750.0, 3)

@@ -52,9 +52,11 @@ test "any motor at the edges of its tolerances makes its first two moves" (seed:
   makes_two_moves(seed)
 }
 
-// The first once went unmeasured, and the second was measured high enough to put its gain out of
-// tolerance.
-test "so do two that a long search found" { makes_two_moves(each(2783, 25_483)) }
+// The first's resistance once went unmeasured, and the second's was measured high enough to put its
+// gain out of tolerance.
+test "a motor makes its first two moves though its resistance is missed, or measured too high" {
+  makes_two_moves(each(2783, 25_483))
+}
 
 test "a hot motor on a high supply knows a stop that it meets as it starts" {
   var site = site_of([Motor.new(Physics { ohms: 10.3, supply_volts: 27.0 }, 3.0, 1)])
@@ -63,7 +65,9 @@ test "a hot motor on a high supply knows a stop that it meets as it starts" {
   expect site.status() == :idle and site.error() <= 2.0
 }
 
-test "any of them is switched off within 100 ms of starting toward something close" (seed: u16) {
+test "any extreme motor is switched off within 100 ms of starting toward something close" (
+  seed: u16,
+) {
   var rng = random.new(seed)
   (physics, gap) = (extreme_physics(edit rng), 0.1 + 5.0 * rng.float())
   is_stop = each(true, false)

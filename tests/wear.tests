@@ -11,7 +11,7 @@ test "a worn motor's uncertainty covers a count that's wrong" {
   expect site.send_to(70.0) succeeds
 }
 
-test "so does that of a slow one, whose wrong count suits its settings" {
+test "a slow, worn motor's uncertainty covers a wrong count that suits its settings" {
   physics = Physics { wear: 0.5, ohms: 8.616, volts_per_speed: 24.0 / 603.7 }
   var site = site_of([Motor.new(physics, 200.0, 1998)])
   expect site.send_to(70.0) succeeds
