@@ -3,20 +3,7 @@
 import louvers { Angle, Bank, Drive, Settings, block_size }
 import random
 import ../simulator { Motor, Physics }
-import ./support/site { new_site, site_at, site_of }
-
-test "a motor gets the same reports alone as among twenty others" {
-  chosen = each(3, 18)
-  motors = List.filled_by(21, seed => Motor.new(Physics { wear: 0.7 }, 900.0, seed))
-  var crowd = site_of(copy motors), alone = site_of([motors[chosen]])
-  for motor in 0..21 { crowd.bank.move_to(motor, 36.0 + F64(motor)) }
-  alone.bank.move_to(0, 36.0 + F64(chosen))
-  for _ in 0..150 {
-    crowd.run(1)
-    alone.run(1)
-    expect crowd.count(chosen) == alone.count() and crowd.bank.drive(chosen) == alone.bank.drive(0)
-  }
-}
+import ./support/site { new_site, site_at }
 
 // This wires the driver to the rig in its own way, so it has to check each block itself.
 test "a board may set its bridges a block late, and read a little high" {
@@ -64,15 +51,6 @@ test "a small 12 V motor works with its own settings" {
   site.bank.move_to(0, 40.0)
   site.settle()
   expect site.status() == :idle and site.rig.motors[0].position.is_near(1000.0, 5.0)
-}
-
-test "a gust that turns an idle louver is counted" {
-  var site = site_at(45.0)
-  site.rig.motors[0].physics.weight_amps = 0.8
-  site.run(20)
-  site.rig.motors[0].physics.weight_amps = 0.04
-  site.settle()
-  expect site.true_degrees() < 44.0 and site.error() < 2.0
 }
 
 type Signal = noise | lowest | highest | silent

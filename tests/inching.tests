@@ -1,7 +1,6 @@
 // Callers that inch a louver, by starting a move and cutting it short a moment later.
 
-import json
-import louvers { Angle, Bank, Inching, Refusal, Saved, Settings }
+import louvers { Status }
 import ../simulator { Physics }
 import ./scenarios/inching {
   check_unhindered, inch_against, inch_freely, is_kept_from, recovers_to, tap,
@@ -75,7 +74,7 @@ test "a few taps between finished moves never cost the position" {
 }
 
 test "eight taps at a stop leave it a stop, and nine cost the position until it's homed" {
-  (taps, status) = each((8, louvers.Status.idle), (9, :lost_track))
+  (taps, status) = each((8, Status.idle), (9, :lost_track))
   var site = rested_at(90.0)
   for _ in 0..taps { _ = tap(edit site, 4) }
   expect site.has_position()
@@ -128,17 +127,6 @@ test "a louver whose angle keeps changing visits its stops, and keeps its positi
 
   site.reaches(90.0)
   expect site.has_position()
-}
-
-test "a louver that was saved before taps were counted has had none" {
-  text = `{"travel": 1800, "travel_error": 0, "angle": {"degrees": 45, "uncertainty": 0.2}}`
-  expect Bank.restore(Settings {}, [json.decode<Saved>(text)]).save(0).inching == Inching {}
-}
-
-test "saved taps are refused if they've added more uncertainty than there is" {
-  angle = Angle { degrees: 45.0, uncertainty: 1.0 }
-  saved = Saved { travel: 1800, angle, inching: Inching { taps: 3, doubt: 21 } }
-  expect Bank.restore(Settings {}, [saved]) fails Refusal.impossible_inching
 }
 
 test "however its moves are cut short, an obstruction never becomes an end stop" (seed: u16) {

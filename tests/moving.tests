@@ -1,5 +1,8 @@
+// Single moves, and what's counted on the way.
+
 import louvers { Angle, Bank, Settings }
 import ../simulator { Motor, Physics }
+import ./scenarios/wander { wander }
 import ./support/site { site_at, site_of }
 
 test "a louver coasts to the angle that it's given, near or far" {
@@ -61,14 +64,17 @@ test "a move is refused if the angle is out of range or the position is unknown"
   expect bank.status(0) == :idle and bank.status(1) == :idle and bank.angle(1) is none
 }
 
-test "a saved angle comes back as it was, unless it's impossible" {
-  saved = Angle { degrees: 22.5, uncertainty: 1.0 }
-  expect Bank.resume(Settings {}, [saved]).angle(0) == saved
-  impossible = each(
-    Angle { degrees: 94.0, uncertainty: 1.0 },
-    Angle { degrees: F64.nan(), uncertainty: 1.0 },
-    Angle { degrees: 5.0, uncertainty: -1.0 },
-  )
+test "a sound motor has no faults, and stays within a few ripples" {
+  outcome = wander(each(1, 2, 3), 0.0, 10)
+  expect outcome.moves == 10 and outcome.faults == 0
+  expect outcome.error / 10.0 < 3.0 and outcome.uncertainty / 10 < 40
+}
 
-  expect Bank.resume(Settings {}, [impossible]) fails louvers.Refusal.angle_out_of_range
+test "a gust that turns an idle louver is counted" {
+  var site = site_at(45.0)
+  site.rig.motors[0].physics.weight_amps = 0.8
+  site.run(20)
+  site.rig.motors[0].physics.weight_amps = 0.04
+  site.settle()
+  expect site.true_degrees() < 44.0 and site.error() < 2.0
 }

@@ -1,14 +1,12 @@
-// Runs one louver twice, alone and among others, and expects the same reports after every block.
-// The others read as garbage and get their own commands, so their row is seldom idle when its own
-// is. Under a limit on starts, its number and the bank's size set its turn, so it's then run among
-// louvers that do nothing, in place of alone.
+// One motor's signals and commands never change what's reported for another.
 
 import louvers { Angle, Bank, Count, Drive, Settings, Status, block_size }
 import random
-import ../simulator { Rig }
+import ../simulator { Motor, Physics, Rig }
 import ./support/garbage { Spell, any_spell }
 import ./support/kinds { kinds }
 import ./support/motors { any_motor, disturb }
+import ./support/site { site_of }
 
 type Command = forget | stop | home | measure | move_to(F64)
 
@@ -64,6 +62,10 @@ test "under a limit on starts, the others still change nothing that's reported f
   compare(seed, motors, 1 + seed % (motors - 1))
 }
 
+// Runs one louver twice, alone and among others, and expects the same reports after every block.
+// The others read as garbage and get their own commands, so their row is seldom idle when its own
+// is. Under a limit on starts, its number and the bank's size set its turn, so it's then run among
+// louvers that do nothing, in place of alone.
 fn compare(seed: Int, motors: Motors, most_starts: Int?) {
   var rng = random.new(seed)
   settings = Settings { ..kinds[rng.below(kinds.size)], most_starts }
@@ -104,5 +106,18 @@ fn compare(seed: Int, motors: Motors, most_starts: Int?) {
       if motor == chosen { alone.obey(own, command, open) }
       expect crowd.reports(chosen) == alone.reports(own)
     }
+  }
+}
+
+test "a motor gets the same reports alone as among twenty others" {
+  chosen = each(3, 18)
+  motors = List.filled_by(21, seed => Motor.new(Physics { wear: 0.7 }, 900.0, seed))
+  var crowd = site_of(copy motors), alone = site_of([motors[chosen]])
+  for motor in 0..21 { crowd.bank.move_to(motor, 36.0 + F64(motor)) }
+  alone.bank.move_to(0, 36.0 + F64(chosen))
+  for _ in 0..150 {
+    crowd.run(1)
+    alone.run(1)
+    expect crowd.count(chosen) == alone.count() and crowd.bank.drive(chosen) == alone.bank.drive(0)
   }
 }

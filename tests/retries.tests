@@ -1,9 +1,10 @@
 // Controllers that keep sending a louver against the same obstruction.
 
-import louvers { Settings }
+import louvers { Refusal, Settings }
 import random
+import ../simulator { Motor }
 import ./support/motors { random_physics }
-import ./support/site { Site, site_at }
+import ./support/site { Site, site_at, site_of }
 import ./support/units { steps }
 
 test "a thousand tries end at the same obstruction, and the stop is found once it's cleared" {
@@ -145,5 +146,64 @@ test "a thing that gives way is followed, or covered by the uncertainty, and isn
     expect site.send_to(0.0) == :obstructed and site.error() <= F64(site.count().uncertainty)
     if step > 0.5 { expect site.degrees().is_near(thing, 0.2) }
     thing -= step
+  }
+}
+
+test "a hundred tries with a restart after each end at the same obstruction" {
+  set_time_limit(120s)
+  (thing, end) = each((2.5, 0.0), (87.5, 90.0))
+  var site = site_at(45.0)
+  site.rig.motors[0].obstruct(thing * 20.0)
+  expect site.send_to(end) == :obstructed and site.degrees().is_near(thing, 0.15)
+  first = site.degrees()
+  for _ in 1..100 {
+    site.restart()
+    expect site.send_to(end) == :obstructed and site.degrees().is_near(first, 0.5)
+  }
+
+  site.restart()
+  saved = site.bank.save(0)
+  expect site.bank.measure(0) fails Refusal.obstruction_remembered
+  site.run(20)
+  expect site.bank.save(0) == saved and site.status() == :idle
+
+  site.rig.motors[0].clear_obstruction()
+  site.reaches_stop(end)
+  expect site.bank.travel(0) == 1800
+  expect site.measure() == :idle and site.is_measured_well()
+}
+
+test "a louver that keeps being sent against an obstruction keeps its angle, and then gets past" {
+  var site = site_at(45.0)
+  site.rig.motors[0].obstruct(1000.0)
+  for _ in 0..30 {
+    site.bank.move_to(0, 90.0)
+    site.settle()
+    expect site.status() == :obstructed
+  }
+
+  expect site.error() < 30.0
+  site.rig.motors[0].clear_obstruction()
+  site.bank.move_to(0, 90.0)
+  site.settle()
+  expect site.status() == :idle and site.count().reference == 1800
+}
+
+test "pushing at an obstruction hardly moves any sound motor's count" (seed: u16) {
+  var rng = random.new(seed)
+  var site = site_of([Motor.new(random_physics(0.0, edit rng), 900.0, seed)])
+  (sign, end) = each((1.0, 90.0), (-1.0, 0.0))
+  site.rig.motors[0].obstruct(900.0 + sign * (1.0 + 50.0 * rng.float()))
+  site.bank.move_to(0, end)
+  site.finish()
+  first = site.count().position
+  for _ in 0..10 {
+    // It springs back a little once the power is cut.
+    site.run(15)
+    expect -4.0 <= F64(site.count().position - first) * sign <= 1.0
+
+    site.bank.move_to(0, end)
+    site.finish()
+    expect site.status() == :obstructed and site.count().position == first
   }
 }

@@ -1,35 +1,11 @@
-// Louvers that are saved, and started again from all that was saved.
+// Louvers that are saved, and started again from all that was saved or from just an angle.
 
 import json
-import louvers { Angle, Bank, Obstruction, Refusal, Saved, Settings }
+import louvers { Angle, Bank, Inching, Obstruction, Refusal, Saved, Settings }
 import ../simulator { Physics }
 import ./support/site { site_at }
 
 const halfway = Angle { degrees: 45.0, uncertainty: 0.2 }
-
-test "a hundred tries with a restart after each end at the same obstruction" {
-  set_time_limit(120s)
-  (thing, end) = each((2.5, 0.0), (87.5, 90.0))
-  var site = site_at(45.0)
-  site.rig.motors[0].obstruct(thing * 20.0)
-  expect site.send_to(end) == :obstructed and site.degrees().is_near(thing, 0.15)
-  first = site.degrees()
-  for _ in 1..100 {
-    site.restart()
-    expect site.send_to(end) == :obstructed and site.degrees().is_near(first, 0.5)
-  }
-
-  site.restart()
-  saved = site.bank.save(0)
-  expect site.bank.measure(0) fails Refusal.obstruction_remembered
-  site.run(20)
-  expect site.bank.save(0) == saved and site.status() == :idle
-
-  site.rig.motors[0].clear_obstruction()
-  site.reaches_stop(end)
-  expect site.bank.travel(0) == 1800
-  expect site.measure() == :idle and site.is_measured_well()
-}
 
 test "a restarted louver backs away from an obstruction, and doesn't visit the stop behind it" {
   var site = site_at(10.0)
@@ -120,4 +96,89 @@ test "whatever its travel, a louver reads back from text exactly as it was saved
   saved = Bank.restore(settings, [given]).save(0)
   expect saved == Saved { ..given, angle: saved.angle } and saved.angle is not none
   expect Bank.restore(settings, [json.decode<Saved>(json.encode(saved))]).save(0) == saved
+}
+
+fn resumed(saved: Angle, settings: Settings = Settings {}) -> Angle {
+  Bank.resume(settings, [saved]).angle(0) else panic("it was given a position")
+}
+
+fn uncertainty_after(degrees: F64, uncertainty: F64) -> Text {
+  resumed(Angle { degrees, uncertainty }).uncertainty.to_fixed(2)
+}
+
+test uncertainty_after {
+  45.0, 1.0   => "1.00"
+  45.0, 1.001 => "1.05"
+  45.0, 1.02  => "1.05"
+  45.0, 1.3   => "1.30"
+  45.0, 0.0   => "0.20"
+  45.0, -0.0  => "0.20"
+  1.35, 1.0   => "1.00"
+  45.02, 1.0  => "1.05"
+  44.98, 1.04 => "1.10"
+}
+
+test "an uncertainty that's negative, however slightly, or isn't a number of ripples is refused" {
+  uncertainty = each(-0.01, -1e-300, 1e300, F64.infinity(), F64.nan())
+  expect Bank.resume(Settings {}, [
+    Angle { degrees: 45.0, uncertainty },
+  ]) fails Refusal.angle_out_of_range
+}
+
+test "a resumed angle covers all that the saved one did, and another restart doesn't change it" (
+  place: u16,
+  doubt: u16,
+) {
+  settings = each(Settings {}, Settings { travel: 2999, open_degrees: 117.3 })
+  saved = Angle { degrees: 90.0 * F64(place) / 65_535.0, uncertainty: 0.2 + F64(doubt) / 1000.0 }
+  angle = resumed(saved, settings)
+  spare = angle.uncertainty - saved.uncertainty - (angle.degrees - saved.degrees).abs()
+  expect angle.uncertainty >= saved.uncertainty and -1e-9 <= spare <= 0.05 + 1e-9
+  expect resumed(angle, settings) == angle
+}
+
+test "a louver that was frozen shut, and told to open all night, can be resumed" {
+  set_time_limit(120s)
+  var site = site_at(0.0)
+  site.rig.motors[0].obstruct(5.0)
+  for _ in 0..400 {
+    site.bank.move_to(0, 90.0)
+    site.settle()
+    saved = site.bank.angle(0) else panic("an obstruction keeps the position")
+    expect resumed(saved) == saved
+  }
+}
+
+test "an angle is resumed if the louver could be within its uncertainty of it" (
+  place: u16,
+  error: i16,
+) {
+  // A louver may halt a ripple beyond either stop.
+  truth = each(-1, 1801, Int(place) % 1801)
+  saved = Angle { degrees: F64(truth + error) / 20.0, uncertainty: F64(Int(error).abs()) / 20.0 }
+
+  expect resumed(saved).degrees.is_near(saved.degrees, 1e-9)
+}
+
+test "a saved angle comes back as it was, unless it's impossible" {
+  saved = Angle { degrees: 22.5, uncertainty: 1.0 }
+  expect Bank.resume(Settings {}, [saved]).angle(0) == saved
+  impossible = each(
+    Angle { degrees: 94.0, uncertainty: 1.0 },
+    Angle { degrees: F64.nan(), uncertainty: 1.0 },
+    Angle { degrees: 5.0, uncertainty: -1.0 },
+  )
+
+  expect Bank.resume(Settings {}, [impossible]) fails Refusal.angle_out_of_range
+}
+
+test "a louver that was saved before taps were counted has had none" {
+  text = `{"travel": 1800, "travel_error": 0, "angle": {"degrees": 45, "uncertainty": 0.2}}`
+  expect Bank.restore(Settings {}, [json.decode<Saved>(text)]).save(0).inching == Inching {}
+}
+
+test "saved taps are refused if they've added more uncertainty than there is" {
+  angle = Angle { degrees: 45.0, uncertainty: 1.0 }
+  saved = Saved { travel: 1800, angle, inching: Inching { taps: 3, doubt: 21 } }
+  expect Bank.restore(Settings {}, [saved]) fails Refusal.impossible_inching
 }

@@ -1,3 +1,5 @@
+// Louvers that meet an end stop or an obstruction, or run past where the stop should be.
+
 import louvers { Angle, Bank, Count, Settings }
 import random
 import ../simulator { Motor, Physics }
@@ -81,16 +83,6 @@ test "a stiff louver that still turns isn't obstructed" {
   expect site.status() == :idle and site.true_degrees().is_near(60.0, 0.3)
 }
 
-test "a broken wire stops the drive, and the uncertainty covers what was wrongly inferred" {
-  var site = site_at(10.0)
-  site.bank.move_to(0, 80.0)
-  site.run(each(0, 100))
-  site.rig.motors[0].is_connected = false
-  site.settle()
-  expect site.status() == :no_ripples
-  expect site.error() <= F64(site.count().uncertainty)
-}
-
 test "a motor that stops for lack of supply isn't taken to be at its end stop" {
   var site = site_at(0.2, Physics { supply_volts: each(0.0, 2.0) })
   site.bank.move_to(0, 0.0)
@@ -104,41 +96,6 @@ test "a louver that runs past its end is stopped, and its position is lost" {
   site.bank.move_to(0, 90.0)
   site.settle()
   expect site.status() == :overran and site.bank.angle(0) is none
-}
-
-test "a louver that keeps being sent against an obstruction keeps its angle, and then gets past" {
-  var site = site_at(45.0)
-  site.rig.motors[0].obstruct(1000.0)
-  for _ in 0..30 {
-    site.bank.move_to(0, 90.0)
-    site.settle()
-    expect site.status() == :obstructed
-  }
-
-  expect site.error() < 30.0
-  site.rig.motors[0].clear_obstruction()
-  site.bank.move_to(0, 90.0)
-  site.settle()
-  expect site.status() == :idle and site.count().reference == 1800
-}
-
-test "pushing at an obstruction hardly moves any sound motor's count" (seed: u16) {
-  var rng = random.new(seed)
-  var site = site_of([Motor.new(random_physics(0.0, edit rng), 900.0, seed)])
-  (sign, end) = each((1.0, 90.0), (-1.0, 0.0))
-  site.rig.motors[0].obstruct(900.0 + sign * (1.0 + 50.0 * rng.float()))
-  site.bank.move_to(0, end)
-  site.finish()
-  first = site.count().position
-  for _ in 0..10 {
-    // It springs back a little once the power is cut.
-    site.run(15)
-    expect -4.0 <= F64(site.count().position - first) * sign <= 1.0
-
-    site.bank.move_to(0, end)
-    site.finish()
-    expect site.status() == :obstructed and site.count().position == first
-  }
 }
 
 test "the real stop mends a false one" {

@@ -4,7 +4,7 @@ import louvers { Angle, Bank, Settings, block_size }
 import random
 import ../simulator { Motor }
 import ./support/motors { random_physics }
-import ./support/site { site_at, site_of }
+import ./support/site { site_of }
 import ./support/units { blocks_in }
 
 fn Bank.read(edit self, current: i16, voltage: i16) {
@@ -35,15 +35,6 @@ test "a move waits for a gust to pass" {
   for _ in 0..blocks_in(3s) { bank.read(0, 500) }
   for _ in 0..3 { bank.read(0, 0) }
   expect bank.drive(0) == :opening
-}
-
-test "a small step ends in a fault if its motor's wire is broken" {
-  var site = site_at(45.0)
-  site.rig.motors[0].is_connected = false
-  site.bank.move_to(0, each(45.25, 46.0, 44.0))
-  site.run(blocks_in(5s))
-  expect site.status() == :no_ripples and site.bank.drive(0) == :off
-  expect site.error() <= F64(site.count().uncertainty)
 }
 
 type Degrees = Int where 0 <= it <= 90

@@ -1,3 +1,5 @@
+// Compares the driver with the plain one in tests/plain/.
+
 import ./scenarios/twins { garbage_difference, simulated_difference }
 
 test "simulated louvers get the plain driver's answers" (seed: u16) {

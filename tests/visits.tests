@@ -1,3 +1,5 @@
+// Moves that go by way of an end stop, since the count may have drifted.
+
 import louvers { Angle, Bank, Settings }
 import ./support/site { Site, site_at }
 

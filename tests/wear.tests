@@ -1,6 +1,9 @@
+// Motors with worn commutators, whose counts may be wrong.
+
 import random
 import ../simulator { Motor, Physics }
 import ./scenarios/errands { run_errands }
+import ./scenarios/wander { wander }
 import ./support/motors { random_physics }
 import ./support/site { site_at, site_of }
 
@@ -31,4 +34,15 @@ test "no sound motor is taken for a worn one" (seed: u16) {
 test "any worn motor is within its uncertainty, on long moves and small steps" (seed: u16) {
   set_time_limit(120s)
   expect run_errands(seed, each(0.5, 1.0), 5) succeeds
+}
+
+test "the rules hold for any motor, however worn" (seed: u16) {
+  set_time_limit(120s)
+  expect wander(seed, F64(seed % 3) / 2.0, 4) succeeds
+}
+
+// On these two, the lock slips a ripple on most turns, which once went unnoticed.
+test "a lock that slips on a ruined commutator shows in the uncertainty" {
+  expect wander(1037, 1.0, 4) succeeds
+  expect wander(1121, 1.0, 14) succeeds
 }

@@ -4,6 +4,7 @@ import random
 import ../simulator { Motor, Physics }
 import ./support/motors { random_physics }
 import ./support/site { Site, site_at, site_of }
+import ./support/units { blocks_in }
 
 // A broken wire hides a coast from the driver, so this waits until the louver is truly still.
 fn Site.coast_out(edit self) {
@@ -72,4 +73,23 @@ test "wherever a wire breaks, the louver finds its way once it's mended" (seed: 
   site.bank.move_to(0, target)
   site.settle()
   expect site.status() == :idle and site.true_degrees().is_near(target, 1.5)
+}
+
+test "a broken wire stops the drive, and the uncertainty covers what was wrongly inferred" {
+  var site = site_at(10.0)
+  site.bank.move_to(0, 80.0)
+  site.run(each(0, 100))
+  site.rig.motors[0].is_connected = false
+  site.settle()
+  expect site.status() == :no_ripples
+  expect site.error() <= F64(site.count().uncertainty)
+}
+
+test "a small step ends in a fault if its motor's wire is broken" {
+  var site = site_at(45.0)
+  site.rig.motors[0].is_connected = false
+  site.bank.move_to(0, each(45.25, 46.0, 44.0))
+  site.run(blocks_in(5s))
+  expect site.status() == :no_ripples and site.bank.drive(0) == :off
+  expect site.error() <= F64(site.count().uncertainty)
 }
