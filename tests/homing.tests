@@ -185,6 +185,26 @@ test "a sound louver whose sweep is just too long for a stop to cover gets a tra
   expect home_any(each(2007, 2221), 0.0)
 }
 
+test "the error that homing gives a travel stays until the louver is measured" {
+  var site = unhomed_with(0.0, 1790.0, 0)
+  expect site.home() == :idle
+  homed = site.travel_and_error()
+  expect homed is (1800, 12 | 13)
+
+  expect site.home() == :idle and site.travel_and_error() == homed
+  site.bank.forget(0)
+  expect site.home() == :idle and site.travel_and_error() == homed
+  site.restart()
+  expect site.travel_and_error() == homed
+
+  expect site.measure() == :idle and site.travel_and_error() is (1791 | 1792, 6 | 7)
+}
+
+fn Site.travel_and_error(self) -> (Int, Int) {
+  saved = @bank.save(0)
+  (saved.travel, saved.travel_error)
+}
+
 test "homing leaves a travel that was supplied as it is, however worn the motor" {
   var site = unhomed_with(1.0, 1750.0, 3)
   site.bank = Bank.restore(Settings {}, [Saved { travel: 1750 }])

@@ -82,6 +82,57 @@ test "eight taps at a stop leave it a stop, and nine cost the position until it'
   recovers_to(edit site, 45.0)
 }
 
+fn tapped_at(degrees: F64, taps: Size) -> Site {
+  var site = rested_at(degrees)
+  for _ in 0..taps { _ = tap(edit site, 4) }
+  site
+}
+
+test "after nine taps, homing has to be given twice, unless the position is forgotten first" {
+  var site = tapped_at(90.0, 9)
+  if each(false, true) {
+    site.bank.forget(0)
+  } else {
+    expect site.home() == :lost_track and not site.has_position()
+  }
+
+  expect site.home() == :idle and site.is_seated_at(0.0)
+}
+
+test "a move that arrives with no need of a stop starts the taps again" {
+  var site = tapped_at(45.0, 9)
+  expect site.bank.save(0).inching.taps == 9
+  var unchecked = copy site
+  expect unchecked.send_to(90.0) == :lost_track
+
+  expect site.send_to(60.0) == :idle and site.count().reference == 900
+  expect site.bank.save(0).inching.taps == 0
+  site.reaches_stop(90.0)
+}
+
+test "after many taps, a broken shaft is only reported by the homing that follows" {
+  (taps, status) = each((40, Status.lost_track), (0, :overran))
+  var site = tapped_at(80.0, taps)
+  site.rig.motors[0].physics.travel = 1e9
+  site.is_checking = false  // Its shaft is broken.
+  expect site.send_to(90.0) == status
+  expect site.home() == :overran
+}
+
+test "a restart after each of a few taps can leave a stall near the end unclear" {
+  (restarts, status) = each((true, Status.lost_track), (false, Status.obstructed))
+  var site = blocked_at(87.9, 88.0)
+  for _ in 0..6 {
+    _ = tap(edit site, 15)
+    site.run(50)
+    if restarts { site.restart() }
+    site.run(5)
+  }
+
+  expect site.send_to(90.0) == status and site.has_position() == (status is :obstructed)
+  expect site.true_degrees().is_near(88.0, 0.05)
+}
+
 test "a few taps don't bring an obstruction within the uncertainty of the end" {
   var site = blocked_at(87.9, 88.0)
   for _ in 0..6 { _ = tap(edit site, 15) }

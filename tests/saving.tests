@@ -182,3 +182,11 @@ test "saved taps are refused if they've added more uncertainty than there is" {
   saved = Saved { travel: 1800, angle, inching: Inching { taps: 3, doubt: 21 } }
   expect Bank.restore(Settings {}, [saved]) fails Refusal.impossible_inching
 }
+
+test "saved taps are kept with an angle, and dropped without one" {
+  tapped = Saved { travel: 1800, inching: Inching { taps: 9, doubt: 20 } }
+  expect Bank.restore(Settings {}, [tapped]).save(0).inching == Inching { taps: 0, doubt: 0 }
+
+  placed = Saved { ..tapped, angle: Angle { degrees: 45.0, uncertainty: 1.0 } }
+  expect Bank.restore(Settings {}, [placed]).save(0).inching == Inching { taps: 9, doubt: 20 }
+}
