@@ -46,14 +46,22 @@ pub const same_place = 8
 // is the uncertainty that all such tries have added since the last end stop, without their coasts.
 pub data Inching { taps: Size = 0, doubt: Size = 0 }
 
-// After more taps than this, no stall can be taken for a stop.
+// The most taps after which a stall can still be taken for a stop.
 pub const most_taps = 8
+
+fn Inching.has_too_many_taps(self) -> Bool { @taps > most_taps }
+
+// Every number of taps that's too many is treated alike, so the count stops at the first of them.
+// It then can't overflow, even if it was restored as the largest Size.
+fn Inching.plus_tap(self) -> Inching {
+  Inching { taps: min(@taps, most_taps) + 1, doubt: @doubt + 1 }
+}
 
 // In ripples. A count creeps against a real stop too, so this much of that doubt still counts.
 const tap_leeway = 4
 
 // How near an obstruction a try has to end to have met it again. Each tap can creep 2 ripples.
-fn Inching.same_place(self) -> Size { same_place + 2 * min(@taps, most_taps) }
+fn Inching.retry_margin(self) -> Size { same_place + 2 * min(@taps, most_taps) }
 
 pub type Ledger {
   pub readonly standing: Standing = :unknown,
@@ -122,7 +130,7 @@ pub fn Ledger.cut_short(edit self, doubt: Size, is_tap: Bool) {
   @inching.doubt += doubt
   if is_tap {
     @record(Tally { doubt: 1, drift: 1 })
-    @inching = Inching { taps: min(@inching.taps, most_taps) + 1, doubt: @inching.doubt + 1 }
+    @inching = @inching.plus_tap()
   }
 }
 
@@ -131,7 +139,7 @@ pub fn Ledger.clear_taps(edit self) { @inching.taps = 0 }
 // Says that taps may have put the count so far out that the louver is really at this end.
 pub fn Ledger.could_taps_hide(self, end: End, span: Span) -> Bool {
   gap = span.gap_to(end, @position())
-  if @inching.taps > most_taps { return gap <= @uncertainty }
+  if @inching.has_too_many_taps() { return gap <= @uncertainty }
   @inching != Inching {} and gap.abs() <= @drift
 }
 
@@ -142,7 +150,7 @@ pub fn Ledger.is_stall_unclear(self, heading: End, start: Int, span: Span) -> Bo
   gap = span.gap_to(heading, @position())
   @could_taps_hide(heading, span)
     and not @could_be_stop(heading, gap, span)
-    and not (@inching.taps <= most_taps and @is_same_obstruction(heading, start, span))
+    and not (not @inching.has_too_many_taps() and @is_same_obstruction(heading, start, span))
 }
 
 // Says that the louver has to get past the last thing that it met on its way to `heading`, in order
@@ -188,7 +196,7 @@ pub fn Ledger.judge_stall(edit self, heading: End, start: Int, span: Span) -> Ve
       and if result is :end_stop {
         jump <= span.window
       } else {
-        jump <= was.inching.same_place() or (@position() - start).abs() <= same_place
+        jump <= was.inching.retry_margin() or (@position() - start).abs() <= same_place
       }
   }
 
@@ -210,7 +218,7 @@ pub fn Ledger.judge_stall(edit self, heading: End, start: Int, span: Span) -> Ve
 }
 
 fn Ledger.could_be_stop(self, heading: End, gap: Int, span: Span) -> Bool {
-  if @inching.taps > most_taps { return false }
+  if @inching.has_too_many_taps() { return false }
 
   // Nothing can be in the way beyond a stop.
   if @standing is :known and gap <= 0 { return -gap <= span.window }
@@ -228,9 +236,9 @@ fn Ledger.could_be_stop(self, heading: End, gap: Int, span: Span) -> Bool {
 fn Ledger.is_same_obstruction(self, heading: End, start: Int, span: Span) -> Bool {
   met = @obstructions[Int(heading)] else return false
   gap = span.gap_to(heading, @position())
-  (advance, near) = (met.gap - gap, @inching.same_place())
+  (advance, margin) = (met.gap - gap, @inching.retry_margin())
   has_stayed = (met.gap - span.gap_to(heading, start)).abs() <= same_place
-  gap > 0 and advance <= near and (has_stayed or advance >= -near)
+  gap > 0 and advance <= margin and (has_stayed or advance >= -margin)
 }
 
 // A count creeps while its motor is held, mostly backward. So if this is the same obstruction as
@@ -248,7 +256,7 @@ fn Ledger.meet_obstruction(edit self, heading: End, start: Int, span: Span) {
   }
 
   // The move has finished, though an obstruction can't make up for too many taps.
-  if @inching.taps <= most_taps { @clear_taps() }
+  if not @inching.has_too_many_taps() { @clear_taps() }
 }
 
 // A Tally and a Ledger as claims see them, with numbers that can't overflow.
