@@ -33,7 +33,12 @@ pub data Tally { observed: Int = 0, inferred: Int = 0, doubt: Size = 0, drift: S
 // A provisional count runs from a stall that may have been the open stop, and is never reported.
 pub type Standing = unknown | provisional | known
 
-pub type Verdict = end_stop | maybe_open_stop | obstruction
+// What stopped a louver that has stalled.
+//   end_stop         It's at the stop that it was heading for.
+//   maybe_open_stop  It has no position, so only a second stall, a full travel away, can tell.
+//   obstruction      It's something else.
+//   unclear          Taps may have put the count so far out that it could be either.
+pub type Verdict = end_stop | maybe_open_stop | obstruction | unclear
 
 // How far short of an end a louver was when it was last obstructed, and the least that has been.
 pub data Obstruction { gap: Int, least_gap: Int }
@@ -93,6 +98,11 @@ pub fn Ledger.seated(end: End, span: Span) -> Ledger {
   Ledger { ..Ledger.known(span.position_of(end), span.least_uncertainty()), drift: span.at_stop }
 }
 
+// The books of a louver that has no position, and has just stalled on its way open.
+pub fn Ledger.provisional(span: Span) -> Ledger {
+  Ledger { standing: :provisional, reference: span.travel, uncertainty: span.least_uncertainty() }
+}
+
 pub fn Ledger.position(self) -> Int { @reference + @observed + @inferred }
 
 // A count can be past a stop by as much as the window, or further if it's that uncertain.
@@ -143,16 +153,6 @@ pub fn Ledger.could_taps_hide(self, end: End, span: Span) -> Bool {
   @inching != Inching {} and gap.abs() <= @drift
 }
 
-// Says that after its taps, a stall here can't be told to be either the stop or an obstruction.
-pub fn Ledger.is_stall_unclear(self, heading: End, start: Int, span: Span) -> Bool {
-  claim result == @books().is_stall_unclear(heading, start, span)
-
-  gap = span.gap_to(heading, @position())
-  @could_taps_hide(heading, span)
-    and not @could_be_stop(heading, gap, span)
-    and not (not @inching.has_too_many_taps() and @is_same_obstruction(heading, start, span))
-}
-
 // Says that the louver has to get past the last thing that it met on its way to `heading`, in order
 // to reach `target`.
 pub fn Ledger.is_blocked(self, heading: End, target: Int, span: Span) -> Bool {
@@ -161,64 +161,39 @@ pub fn Ledger.is_blocked(self, heading: End, target: Int, span: Span) -> Bool {
 }
 
 // Decides what stopped a louver that was driven from `start` toward `heading`, and stalled.
-pub fn Ledger.judge_stall(edit self, heading: End, start: Int, span: Span) -> Verdict {
-  spec was = old self
+pub fn Ledger.judge_stall(self, heading: End, start: Int, span: Span) -> Verdict {
   spec end = if heading is :open { span.travel } else { 0 }
-  spec miss = (was.reference + was.observed + was.inferred - end).abs()
-  spec is_near = miss <= was.uncertainty and miss <= span.window
+  spec miss = (@reference + @observed + @inferred - end).abs()
+  spec is_near = miss <= @uncertainty and miss <= span.window
 
-  claim if was.standing is :known {
-    result == if was.books().is_at_stop(heading, span) { :end_stop } else { :obstruction }
-  }
-
-  claim if result is :obstruction {
-    @books().has_met_obstruction(was.books(), heading, start, span)
-  }
-
-  claim if result is :end_stop {
-    @standing is :known
-      and @reference == end
-      and @observed == 0
-      and @inferred == 0
-      and @uncertainty == span.at_stop + span.travel_error
-  }
+  claim (result is :unclear) == @books().is_stall_unclear(heading, start, span)
+  claim (result is :maybe_open_stop) == (@standing is not :known and heading is :open)
+  claim if @standing is :known { (result is :end_stop) == @books().is_at_stop(heading, span) }
 
   // Only the second of two stalls, a full travel apart, gives a louver its first position.
-  claim if was.standing is not :known {
-    (@standing is :known) == (was.standing is :provisional and heading is :closed and is_near)
+  claim if @standing is not :known {
+    (result is :end_stop) == (@standing is :provisional and heading is :closed and is_near)
   }
 
-  // However uncertain it has become, no stall makes a known position jump far, or lose it. One that
-  // is put back at an obstruction is put near where it's counted, or near where it started.
-  claim if was.standing is :known {
-    jump = (@position() - was.position()).abs()
-    @standing is :known
-      and if result is :end_stop {
-        jump <= span.window
-      } else {
-        jump <= was.inching.retry_margin() or (@position() - start).abs() <= same_place
-      }
-  }
+  // However uncertain it has become, no stop makes a position jump far.
+  claim if result is :end_stop { miss <= span.window }
 
-  reference = span.position_of(heading)
-  if @standing is not :known and heading is :open {
-    self = Ledger { standing: :provisional, reference, uncertainty: span.least_uncertainty() }
-    return :maybe_open_stop
-  }
+  if @standing is not :known and heading is :open { return :maybe_open_stop }
+  if @standing is :unknown { return :obstruction }
 
-  gap = span.gap_to(heading, @position())
-  if @standing is :unknown or not @could_be_stop(heading, gap, span) {
-    if @standing is :known and gap > 0 { @meet_obstruction(heading, start, span) }
-    return :obstruction
+  if @inching.has_too_many_taps() {
+    if @could_taps_hide(heading, span) { :unclear } else { :obstruction }
+  } else if @could_be_stop(heading, span) {
+    :end_stop
+  } else if @could_taps_hide(heading, span) and not @is_same_obstruction(heading, start, span) {
+    :unclear
+  } else {
+    :obstruction
   }
-
-  @obstructions[Int(heading)] = none
-  self = Ledger { ..Ledger.seated(heading, span), obstructions: @obstructions }
-  :end_stop
 }
 
-fn Ledger.could_be_stop(self, heading: End, gap: Int, span: Span) -> Bool {
-  if @inching.has_too_many_taps() { return false }
+fn Ledger.could_be_stop(self, heading: End, span: Span) -> Bool {
+  gap = span.gap_to(heading, @position())
 
   // Nothing can be in the way beyond a stop.
   if @standing is :known and gap <= 0 { return -gap <= span.window }
@@ -241,12 +216,35 @@ fn Ledger.is_same_obstruction(self, heading: End, start: Int, span: Span) -> Boo
   gap > 0 and advance <= margin and (has_stayed or advance >= -margin)
 }
 
+// Starts the books again from an end stop. What was in the way of the other end may still be.
+pub fn Ledger.reach_stop(edit self, end: End, span: Span) {
+  claim @standing is :known
+    and @reference == (if end is :open { span.travel } else { 0 })
+    and @observed == 0
+    and @inferred == 0
+    and @uncertainty == span.at_stop + span.travel_error
+
+  @obstructions[Int(end)] = none
+  self = Ledger { ..Ledger.seated(end, span), obstructions: @obstructions }
+}
+
 // A count creeps while its motor is held, mostly backward. So if this is the same obstruction as
 // last time, what has been inferred since is taken back. It may have been real, and so adds doubt.
-fn Ledger.meet_obstruction(edit self, heading: End, start: Int, span: Span) {
-  proved require @standing is :known
+pub fn Ledger.meet_obstruction(edit self, heading: End, start: Int, span: Span) {
+  spec was = old self
 
+  claim @standing == was.standing
+    and @books().has_met_obstruction(was.books(), heading, start, span)
+
+  // However uncertain it has become, it's put back near where it's counted, or near where it
+  // started.
+  claim (@position() - was.position()).abs() <= was.inching.retry_margin()
+    or (@position() - start).abs() <= same_place
+
+  // Only what's at a known place, and short of the end, can be remembered.
   gap = span.gap_to(heading, @position())
+  if @standing is not :known or gap <= 0 { return }
+
   met = @obstructions[Int(heading)] else Obstruction { gap, least_gap: gap }
   advance = met.gap - gap
   if @is_same_obstruction(heading, start, span) {

@@ -8,8 +8,7 @@ test "the position is the reference plus both signed totals" {
 }
 
 fn verdict_at(position: Int, uncertainty: Size, heading: End) -> Verdict {
-  var ledger = Ledger.known(position, uncertainty)
-  ledger.judge_stall(heading, 900, span)
+  Ledger.known(position, uncertainty).judge_stall(heading, 900, span)
 }
 
 test verdict_at {
@@ -26,17 +25,45 @@ test verdict_at {
   61, 5000, :closed  => :obstruction
 }
 
+// A louver that's this far short of the closed stop, with a drift and an uncertainty of 30.
+fn verdict_after_taps(taps: Size, gap: Int) -> Verdict {
+  Ledger.known(gap, 30, inching: Inching { taps, doubt: 24 }).judge_stall(:closed, 900, span)
+}
+
+test verdict_after_taps {
+  8, 10 => :end_stop
+  8, 11 => :unclear
+  8, 30 => :unclear
+  8, 31 => :obstruction
+  9, 0  => :unclear
+  9, 30 => :unclear
+  9, 31 => :obstruction
+}
+
+// Judges a stall, and enters it in the books as a louver does.
+fn Ledger.stall(edit self, heading: End, start: Int = 900) -> Verdict {
+  verdict = @judge_stall(heading, start, span)
+  match verdict {
+    :end_stop => @reach_stop(heading, span)
+    :maybe_open_stop => self = Ledger.provisional(span)
+    :obstruction => @meet_obstruction(heading, start, span)
+    :unclear => self = Ledger.unknown()
+  }
+
+  verdict
+}
+
 test "a first position takes two stalls that are a full travel apart" {
   var ledger = Ledger.unknown()
-  expect ledger.judge_stall(:closed, 900, span) == :obstruction
-  expect ledger.judge_stall(:open, 900, span) == :maybe_open_stop
+  expect ledger.stall(:closed) == :obstruction
+  expect ledger.stall(:open) == :maybe_open_stop
   ledger.record(Tally { observed: -900 })
-  expect ledger.judge_stall(:closed, 900, span) == :obstruction
+  expect ledger.stall(:closed) == :obstruction
   expect ledger.standing == :provisional
   ledger.record(Tally { observed: -905 })
-  expect ledger.judge_stall(:closed, 900, span) == :obstruction
+  expect ledger.stall(:closed) == :obstruction
   ledger.record(Tally { observed: 7 })
-  expect ledger.judge_stall(:closed, 900, span) == :end_stop
+  expect ledger.stall(:closed) == :end_stop
   expect ledger == Ledger.known(0, 4)
 }
 
@@ -47,7 +74,7 @@ fn after_stalls(positions: [Int], stays: Bool) -> (Verdict, Int) {
   for position in positions {
     start = if stays { ledger.position() } else { 900 }
     ledger.record(Tally { inferred: position - ledger.position() })
-    verdict = ledger.judge_stall(:closed, start, span)
+    verdict = ledger.stall(:closed, start)
     ledger.record(Tally { doubt: 100 })
   }
 

@@ -283,7 +283,6 @@ pub fn Louver.update(edit self, report: Report, scale: Scale) {
   if heading_of(@drive) is some(heading) {
     match report.alarm {
       some(:stall) => match @survey {
-        none if @ledger.is_stall_unclear(heading, @started_at, @span) => @lose_position(:lost_track)
         none => @handle_stall(heading, report, scale)
         some(survey) => @end_sweep(heading, survey, report, scale)
       }
@@ -315,38 +314,53 @@ fn Louver.handle_stall(edit self, heading: End, report: Report, scale: Scale) {
 
   spec was = old @ledger
   spec gap = was.books().gap_to(heading, old @span)
+  spec is_unclear = was.books().is_stall_unclear(heading, old @started_at, old @span)
 
   claim @drive is :off
-  claim if was.standing is :known and (gap > was.uncertainty or gap.abs() > @span.window) {
-    @status is :obstructed and @ledger.reference == was.reference and @end_stops == old @end_stops
+  claim if was.standing is :known and not is_unclear {
+    @ledger.standing is :known
+      and if gap > was.uncertainty or gap.abs() > @span.window {
+        @status is :obstructed
+          and @ledger.reference == was.reference
+          and @end_stops == old @end_stops
+      }
   }
 
   @drive = :off
-  checks_travel = @ledger.standing is :provisional and @span == scale.nominal
-  homing_sweep = if checks_travel { some(@sweep(heading, report, scale)) } else { none }
   match @ledger.judge_stall(heading, @started_at, @span) {
+    :end_stop => @reach_stop(heading, report, scale)
+    :maybe_open_stop => {
+      @ledger = Ledger.provisional(@span)
+      @goal = :seat(:closed)
+    }
     :obstruction => {
+      @ledger.meet_obstruction(heading, @started_at, @span)
       @blocked_end = heading
       @halt(:obstructed)
     }
-    :maybe_open_stop => @goal = :seat(:closed)
-    :end_stop => {
-      if homing_sweep is some(sweep) {
-        @span = sweep.check_travel(@span, report.is_worn)
-        @ledger = Ledger.seated(heading, @span)
-      }
+    :unclear => @lose_position(:lost_track)
+  }
+}
 
-      @end_stops += 1
-      if @visit is :under_way {
-        @visit = :done
-        @tries = [0, 0]
-      }
+// Renews the reference, which ends a visit, or a command that was bound for this stop.
+fn Louver.reach_stop(edit self, end: End, report: Report, scale: Scale) {
+  proved require @status is :moving and @survey is none
 
-      if @goal == :seat(heading) {
-        @blocked_end = none
-        @halt(:idle)
-      }
-    }
+  // A homing sweep is all that's known of a travel that nobody has measured or supplied.
+  if @ledger.standing is :provisional and @span == scale.nominal {
+    @span = @sweep(end, report, scale).homed_span(@span, report.is_worn)
+  }
+
+  @ledger.reach_stop(end, @span)
+  @end_stops += 1
+  if @visit is :under_way {
+    @visit = :done
+    @tries = [0, 0]
+  }
+
+  if @goal == :seat(end) {
+    @blocked_end = none
+    @halt(:idle)
   }
 }
 

@@ -79,10 +79,9 @@ fn Sweep.is_trusted(self) -> Bool { @uncertainty <= @count / 10 }
 // each stop.
 const pressed_in = 1
 
-// What a homing sweep leaves of a travel that nobody has measured or supplied. Its error is all
-// that the sweep leaves open, unless the motor is sound and the difference is one that any stop
-// covers.
-pub fn Sweep.check_travel(self, nominal: Span, is_worn: Bool) -> Span {
+// The span of a louver that has homed by this one sweep. It keeps the nominal travel, whose error
+// is all that the sweep leaves open, unless the motor is sound and any stop covers the difference.
+pub fn Sweep.homed_span(self, nominal: Span, is_worn: Bool) -> Span {
   miss = (@count - pressed_in - nominal.travel).abs()
   if miss < nominal.at_stop and not is_worn { return nominal }
 

@@ -204,10 +204,6 @@ pub fn Louver.update(edit self, reading: Reading, has_turn: Bool, scale: Scale) 
   if @heading is some(heading) {
     match @watch.check(signals, @counter.apparent.emf, tally.observed != 0, scale) {
       some(:stall) if @legs is not none => @end_leg(heading, signals, scale)
-      some(:stall) if @ledger.is_stall_unclear(heading, @started_at, @span) => {
-        @ledger = Ledger.unknown()
-        @halt(:lost_track)
-      }
       some(:stall) => @handle_stall(heading, signals, scale)
       some(:silence) => @halt(:no_ripples)
       none => if @has_overrun(heading, scale) {
@@ -233,16 +229,25 @@ fn Louver.handle_stall(edit self, heading: End, signals: Signals, scale: Scale) 
   was = @ledger
   @heading = none
   match @ledger.judge_stall(heading, @started_at, @span) {
+    :unclear => {
+      @ledger = Ledger.unknown()
+      @halt(:lost_track)
+    }
     :obstruction => {
+      @ledger.meet_obstruction(heading, @started_at, @span)
       @blocked_end = heading
       @halt(:obstructed)
     }
-    :maybe_open_stop => @goal = :seat(:closed)
+    :maybe_open_stop => {
+      @ledger = Ledger.provisional(@span)
+      @goal = :seat(:closed)
+    }
     :end_stop => {
       if was.standing is not :known and @span == scale.nominal {
-        @check_travel(@span.travel - was.position() - @creep(signals, scale), was)
+        @set_travel_error(@span.travel - was.position() - @creep(signals, scale), was)
       }
 
+      @ledger.reach_stop(heading, @span)
       if @visit is :under_way {
         @visit = :done
         @tries = [0, 0]
@@ -256,15 +261,13 @@ fn Louver.handle_stall(edit self, heading: End, signals: Signals, scale: Scale) 
   }
 }
 
-fn Louver.check_travel(edit self, count: Int, sweep: Ledger) {
+fn Louver.set_travel_error(edit self, count: Int, sweep: Ledger) {
   miss = (count - (@span.travel + 1)).abs()
   if @is_worn {
     @span.travel_error = min(miss + sweep.uncertainty, @span.travel)
   } else if miss >= @span.at_stop {
     @span.travel_error = min(miss + sweep.drift, @span.travel)
   }
-
-  @ledger = Ledger.seated(:closed, @span)
 }
 
 // How far the count has crept in a stall.
