@@ -5,6 +5,8 @@
 
 pub module
 
+part bank/restoring, bank/tracking, bank/terms
+
 import json { Json }
 import ./driver/bridge
 import ./driver/filter { Filters }
@@ -151,69 +153,6 @@ pub fn Bank.restore(settings: Settings, saved: [Saved]) -> Bank fails Refusal | 
   bank_of(scale, louvers, saved.map(one => resistance_of(one)))
 }
 
-fn bank_of(scale: Scale, take louvers: List<Louver>, resistances: [Resistance]) -> Bank {
-  proved require resistances.size == louvers.size
-  proved require every one in louvers {
-    one.is_safe_with(Standby {}, scale) and scale.allows(one.span)
-  }
-
-  claim identical(result.scale, scale) and identical(result.louvers, old louvers)
-  claim every motor in 0..result.louvers.size {
-    result.books(motor) == result.louvers[motor].ledger.books()
-  }
-
-  Bank {
-    scale,
-    rota: Rota.new(louvers.size, scale.lot_size, scale.lot_blocks),
-    filters: Filters.new(louvers.size, scale.levels),
-    trackers: List.filled_by(
-      louvers.size.ceil_div(lanes),
-      row => Tracker.new(resistances[row * lanes..]),
-    ),
-    louvers,
-  }
-}
-
-fn louver_of(saved: Saved, scale: Scale) -> Louver {
-  span = scale.span_with(saved.travel, saved.travel_error) else fail Refusal.travel_out_of_range
-  Louver.new(span, ledger_of(saved, span, scale), scale, saved.blocked_end)
-}
-
-fn resistance_of(saved: Saved) -> Resistance {
-  Resistance.of(saved.resistance) else fail Refusal.resistance_out_of_range
-}
-
-fn ledger_of(saved: Saved, span: Span, scale: Scale) -> Ledger {
-  claim if succeeds and saved.angle is some(angle) {
-    result.standing is :known
-      and scale.degrees(result.uncertainty, span) >= angle.uncertainty >= 0.0
-  }
-
-  obstructions = [saved.toward_closed, saved.toward_open]
-  angle = saved.angle else {
-    if obstructions != [none, none] { fail Refusal.impossible_obstruction }
-    return Ledger.unknown()
-  }
-
-  if not angle.uncertainty >= 0.0 { fail Refusal.angle_out_of_range }
-
-  position =
-    scale.ripples(angle.degrees, span).round().to_int() else fail Refusal.angle_out_of_range
-
-  // An angle that's between two ripples has just been moved, so its uncertainty has to cover that.
-  shift = (scale.degrees(position, span) - angle.degrees).abs()
-  degrees = if shift > float_noise { angle.uncertainty + shift } else { angle.uncertainty }
-  uncertainty = scale.uncertainty_covering(degrees, span) else fail Refusal.angle_out_of_range
-  if saved.inching.doubt > uncertainty { fail Refusal.impossible_inching }
-  books = Ledger.known(position, uncertainty, obstructions, saved.inching)
-  if not books.is_within_reach(position, span) { fail Refusal.angle_out_of_range }
-  if not books.has_possible_obstructions(span) { fail Refusal.impossible_obstruction }
-  books
-}
-
-// In degrees. An angle such as 1.35 is on a ripple, though its float may not quite be.
-const float_noise = 1e-9
-
 pub fn Bank.size(self) -> Size { @louvers.size }
 
 // Takes the next `block_size` samples of every motor. Motor m's sample n is at `n * size() + m`.
@@ -320,84 +259,6 @@ pub fn Bank.update(edit self, currents: [i16], voltages: [i16]) {
   @track(currents, voltages)
 }
 
-simd fn Bank.track(edit self, currents: [i16], voltages: [i16]) {
-  claim @louvers.size == old @louvers.size and identical(@scale, old @scale) and @rota == old @rota
-  claim every motor in 0..@louvers.size { @block_since(old self, motor).keeps_rules(@scale) }
-  claim every motor in 0..@louvers.size {
-    @block_since(old self, motor).report.has_turn == @rota.lets_start(motor)
-  }
-
-  for row in 0..@trackers.size {
-    invariant every motor in row * lanes..@louvers.size {
-      identical(@louvers[motor], (old @louvers)[motor])
-    }
-
-    invariant every motor in 0..min(row * lanes, @louvers.size) {
-      (r, k) = (motor / lanes, motor % lanes)
-      (before, after) = ((old @louvers)[motor], @louvers[motor])
-      block = block_of(k, (old @trackers)[r], before, @trackers[r], after, @scale)
-      @trackers[r].watches(k, after, @scale)
-        and block.keeps_rules(@scale)
-        and block.report.has_turn == @rota.lets_start(motor)
-        and @scale.allows(after.span)
-    }
-
-    prefetch(currents, row)
-    prefetch(voltages, row)
-    first = row * lanes
-    turns = lanes_where(k => @rota.lets_start(first + k))
-    edit louvers = @louvers[first..min(first + lanes, @louvers.size)]
-    @trackers[row].update(edit @filters, row, edit louvers, turns, @scale)
-  }
-}
-
-// Blocks often lie one after another, in a ring or a recording, and then this spares the filter
-// from waiting for memory. Two blocks on is still the next if currents and voltages alternate.
-// Otherwise it only wastes a little cache. Each row fetches its share, so that the fetches overlap
-// its work.
-inline fn prefetch(samples: [i16], row: Size) {
-  share = lanes * block_size
-  for at in 0..share by samples_per_cache_line {
-    samples.prefetch(2 * samples.size + row * share + at)
-  }
-}
-
-const samples_per_cache_line = 32
-
-// The louver's ledger, with the counts that are waiting for it.
-fn Bank.ledger(self, motor: Size) -> Ledger {
-  claim result.books() == @books(motor)
-
-  var books = @louvers[motor].ledger
-  books.record(@trackers[motor / lanes].tally(motor % lanes))
-  books
-}
-
-// The same for claims. It's what `count` reports.
-spec fn Bank.books(self, motor: Int) -> Books {
-  require 0 <= motor < @louvers.size
-
-  @state(motor).books
-}
-
-spec fn Bank.state(self, motor: Int) -> State {
-  require 0 <= motor < @louvers.size
-
-  @trackers[motor / lanes].state(motor % lanes, @louvers[motor])
-}
-
-// What the update that made this Bank from `was` did to a louver.
-spec fn Bank.block_since(self, was: Bank, motor: Int) -> Block {
-  require 0 <= motor < @louvers.size, was.louvers.size == @louvers.size
-
-  (row, k) = (motor / lanes, motor % lanes)
-  block_of(k, was.trackers[row], was.louvers[motor], @trackers[row], @louvers[motor], @scale)
-}
-
-fn Bank.command(edit self, motor: Size, give: fn(edit Louver)) {
-  @trackers[motor / lanes].command(motor % lanes, edit @louvers[motor], @scale, give)
-}
-
 // What the motor's bridge should do until the next update.
 pub fn Bank.drive(self, motor: Size) -> Drive {
   require motor < @size()
@@ -428,14 +289,14 @@ pub fn Bank.count(self, motor: Size) -> Count? {
       and count.uncertainty == kept.uncertainty
   }
 
-  books = @ledger(motor)
-  if books.standing is not :known { return none }
+  ledger = @ledger(motor)
+  if ledger.standing is not :known { return none }
   Count {
-    position: books.position(),
-    reference: books.reference,
-    observed: books.observed,
-    inferred: books.inferred,
-    uncertainty: books.uncertainty,
+    position: ledger.position(),
+    reference: ledger.reference,
+    observed: ledger.observed,
+    inferred: ledger.inferred,
+    uncertainty: ledger.uncertainty,
   }
 }
 
@@ -479,22 +340,23 @@ pub fn Bank.save(self, motor: Size) -> Saved fails Refusal {
   }
 
   if not @is_at_rest(motor) { fail :not_at_rest }
-  (books, span) = (@ledger(motor), @louvers[motor].span)
+  (ledger, span) = (@ledger(motor), @louvers[motor].span)
   resistance = @trackers[motor / lanes].resistance(motor % lanes)
   bare = Saved { travel: span.travel, travel_error: span.travel_error, resistance }
 
   // A count that has run far past an end is wrong, and `restore` would refuse the whole row for it.
-  if not (books.is_within_reach(books.position(), span) and books.has_possible_obstructions(span)) {
+  if not (ledger.is_within_reach(ledger.position(), span)
+      and ledger.has_possible_obstructions(span)) {
     return bare
   }
 
   Saved {
     ..bare,
     angle: @angle(motor),
-    toward_closed: books.obstructions[Int(End.closed)],
-    toward_open: books.obstructions[Int(End.open)],
+    toward_closed: ledger.obstructions[Int(End.closed)],
+    toward_open: ledger.obstructions[Int(End.open)],
     blocked_end: @louvers[motor].blocked_end,
-    inching: books.inching,
+    inching: ledger.inching,
   }
 }
 
@@ -582,38 +444,4 @@ pub fn Bank.stop(edit self, motor: Size) {
 
   scale = @scale
   @command(motor, (edit one) => one.stop(scale))
-}
-
-spec fn same_spans(was: Bank, now: Bank) -> Bool {
-  now.louvers.size == was.louvers.size
-    and every motor in 0..now.louvers.size { now.louvers[motor].span == was.louvers[motor].span }
-}
-
-// Says that no louver has gained or lost a position, and that no travel or position has changed.
-spec fn same_books(was: Bank, now: Bank) -> Bool {
-  same_spans(was, now) and every motor in 0..now.louvers.size {
-    before = was.books(motor)
-    after = now.books(motor)
-    after == before or (before.standing is not :known and after.standing is not :known)
-  }
-}
-
-// Says that every other louver reports what it did, and that all that tracks it is as it was.
-spec fn leaves_others_alone(was: Bank, now: Bank, motor: Size) -> Bool {
-  now.louvers.size == was.louvers.size
-    and identical(now.scale, was.scale)
-    and now.rota == was.rota
-    and identical(now.filters, was.filters)
-    and (every other in 0..now.louvers.size {
-      other == motor
-        or (identical(now.louvers[other], was.louvers[other])
-          and now.books(other) == was.books(other))
-    })
-    and every row in 0..now.trackers.size {
-      if row == motor / lanes {
-        now.trackers[row].differs_only_at(motor % lanes, was.trackers[row])
-      } else {
-        identical(now.trackers[row], was.trackers[row])
-      }
-    }
 }

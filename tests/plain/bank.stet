@@ -75,14 +75,14 @@ pub fn PlainBank.status(self, motor: Size) -> Status { @channels[motor].louver.s
 pub fn PlainBank.travel(self, motor: Size) -> Size { @channels[motor].louver.span.travel }
 
 pub fn PlainBank.count(self, motor: Size) -> Count? {
-  books = @channels[motor].louver.ledger
-  if books.standing is not :known { return none }
+  ledger = @channels[motor].louver.ledger
+  if ledger.standing is not :known { return none }
   Count {
-    position: books.position(),
-    reference: books.reference,
-    observed: books.observed,
-    inferred: books.inferred,
-    uncertainty: books.uncertainty,
+    position: ledger.position(),
+    reference: ledger.reference,
+    observed: ledger.observed,
+    inferred: ledger.inferred,
+    uncertainty: ledger.uncertainty,
   }
 }
 
