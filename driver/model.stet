@@ -2,8 +2,9 @@
 // winding. The winding's resistance and the magnets' strength both drift with temperature, so the
 // model measures them as it goes, and keeps a bound on how wrong each may be.
 
-import ./pulse { Pulse, inrush_amps }
+import ./pulse { Pulse }
 import ./rows { Lane, Mask, Row, at_least, at_most, has, lanes, lanes_where, row_of, zeros }
+import ./start { Start }
 import ./zero { Signals }
 
 // What the model makes of a block. `emf` is a share of the nominal supply, and the rest are
@@ -32,6 +33,8 @@ pub inline fn Motion.halted(self, chosen: Mask) -> Motion {
   }
 }
 
+// The share of the supply by which a back-EMF may be out for what's left of the readings' offsets.
+// Their zero is only followed while a motor is still, so it can fall behind during a move.
 const offset_error = 0.003
 
 // As a multiple of its nominal value, each of a motor's constants is within `tolerance` of 1.
@@ -121,120 +124,6 @@ inline fn Estimate.age(edit self, constant: Constant, seconds: BlockSeconds) {
   }
 }
 
-// Measures the resistance as a motor starts. Its speed then grows with the charge that has passed,
-// so volts = resistance * amps + k * charge. These are the sums for a least-squares fit of that.
-data Start {
-  charge: Row = zeros,
-  blocks_rising: Row = zeros,
-  blocks: Row = zeros,
-  amps_amps: Row = zeros,
-  amps_charge: Row = zeros,
-  charge_charge: Row = zeros,
-  volts_amps: Row = zeros,
-  volts_charge: Row = zeros,
-  volts_volts: Row = zeros,
-  // These are for a second fit, in which friction takes the speed away as time passes.
-  time_amps: Row = zeros,
-  time_charge: Row = zeros,
-  time_volts: Row = zeros,
-  time_time: Row = zeros,
-  // The block in which the current rises is left out, since the inductance distorts it.
-  risen: Mask = 0,
-}
-
-// A start is measured for this long, and for enough blocks to judge the fit.
-const start_seconds = 0.012
-const start_blocks = 4.0
-
-// The share of the voltage's square that a good fit may leave unexplained. The fit leaves friction
-// out, which accounts for nearly this much in a stiff louver.
-const most_residue = 7e-4
-
-// Leaving friction out steadies the fit, but puts a quick, stiff motor's resistance up to a quarter
-// too high. The second fit shows that *bias*, and all but this much of it is taken off.
-const most_bias = 0.05
-
-// A fit isn't `good` when a brush bounces or the louver hits something.
-data Fit { resistance: Row = zeros, bias: Row = zeros, good: Mask = 0, held: Mask = 0 }
-
-// Starts again on the lanes that were at rest. Returns those that still have an inrush to measure,
-// which a motor that was already turning doesn't.
-inline fn Start.add(edit self, signals: Signals, woken: Mask) -> Mask {
-  Signals { volts, amps } = signals
-  risen = @risen & ~woken
-  inrush = signals.with_current() & (woken | lanes_where(k => @blocks_rising[k] < start_blocks))
-  for k in 0..lanes {
-    if has(woken, k) {
-      @charge[k] = 0.0
-      @blocks_rising[k] = 0.0
-    }
-
-    charge = @charge[k] + 0.5 * amps[k]
-    @charge[k] += amps[k]
-    has_risen = has(risen, k)
-    if not has_risen { @blocks_rising[k] += 1.0 }
-    @blocks[k] = if has_risen { @blocks[k] + 1.0 } else { 0.0 }
-    @amps_amps[k] = if has_risen { @amps_amps[k] + amps[k] * amps[k] } else { 0.0 }
-    @amps_charge[k] = if has_risen { @amps_charge[k] + amps[k] * charge } else { 0.0 }
-    @charge_charge[k] = if has_risen { @charge_charge[k] + charge * charge } else { 0.0 }
-    @volts_amps[k] = if has_risen { @volts_amps[k] + volts[k] * amps[k] } else { 0.0 }
-    @volts_charge[k] = if has_risen { @volts_charge[k] + volts[k] * charge } else { 0.0 }
-    @volts_volts[k] = if has_risen { @volts_volts[k] + volts[k] * volts[k] } else { 0.0 }
-
-    time = @blocks_rising[k] + @blocks[k] - 0.5
-    @time_amps[k] = if has_risen { @time_amps[k] + time * amps[k] } else { 0.0 }
-    @time_charge[k] = if has_risen { @time_charge[k] + time * charge } else { 0.0 }
-    @time_volts[k] = if has_risen { @time_volts[k] + time * volts[k] } else { 0.0 }
-    @time_time[k] = if has_risen { @time_time[k] + time * time } else { 0.0 }
-  }
-
-  @risen = risen | lanes_where(k => amps[k].abs() > 0.3)
-  inrush
-}
-
-inline fn Start.is_complete(self, k: Lane, block_seconds: F64) -> Bool {
-  @blocks[k] >= start_blocks and @blocks[k] * block_seconds >= start_seconds
-}
-
-// A motor whose current hasn't fallen isn't gaining speed, but is pressing on something. The fit
-// would take what that gave for resistance. By now it has no back-EMF, so Ohm's law is enough.
-inline fn Start.is_held(self, k: Lane, last: Signals) -> Bool {
-  last.volts[k].abs() * @amps_amps[k] <= last.amps[k].abs() * @volts_amps[k]
-}
-
-// Fits a quantity to the current and the charge, from the sums of its products with each.
-inline fn Start.solve(self, k: Lane, by_amps: F64, by_charge: F64) -> (F64, F64) {
-  determinant = @amps_amps[k] * @charge_charge[k] - @amps_charge[k] * @amps_charge[k]
-  (
-    (by_amps * @charge_charge[k] - by_charge * @amps_charge[k]) / determinant,
-    (by_charge * @amps_amps[k] - by_amps * @amps_charge[k]) / determinant,
-  )
-}
-
-// `last` is the latest block. The bias is left in the lanes that are `exempt`.
-inline fn Start.fit(self, last: Signals, exempt: Mask) -> Fit {
-  var fit = Fit { held: lanes_where(k => @is_held(k, last)) }, residue = zeros
-  for k in 0..lanes {
-    (resistance, per_charge) = @solve(k, @volts_amps[k], @volts_charge[k])
-    residue[k] = @volts_volts[k] - resistance * @volts_amps[k] - per_charge * @volts_charge[k]
-
-    // Friction is fitted to what the current and the charge leave of the voltage, and of the time.
-    (time_per_amp, time_per_charge) = @solve(k, @time_amps[k], @time_charge[k])
-    volts_left = @time_volts[k] - resistance * @time_amps[k] - per_charge * @time_charge[k]
-    time_left = @time_time[k] - time_per_amp * @time_amps[k] - time_per_charge * @time_charge[k]
-    fit.bias[k] = time_per_amp * volts_left / time_left
-    excess = if has(exempt, k) { 0.0 } else { at_least(fit.bias[k] - most_bias, 0.0) }
-    fit.resistance[k] = if has(fit.held, k) {
-      last.volts[k] / last.amps[k]
-    } else {
-      resistance - excess
-    }
-  }
-
-  fit.good = lanes_where(k => residue[k] < most_residue * @volts_volts[k])
-  fit
-}
-
 // What the starts have shown of each louver's friction. Until one has, it's in neither set.
 data Loads { stiff: Mask = 0, supple: Mask = 0, was_unbiased: Mask = 0 }
 
@@ -263,7 +152,7 @@ pub type BlockSeconds = F64 where 0.0 <= it <= 1e9
 pub type Model {
   gain: Estimate = unmeasured(gain_constant),
   resistance: Estimate,
-  start: Start = Start {},
+  start: Start = Start.new(),
   pulse: Pulse = Pulse.new(),
   loads: Loads = Loads {},
   // The motors that aren't at rest, and those of them whose start is being measured.
@@ -354,15 +243,14 @@ inline fn Model.measure_start(edit self, signals: Signals, woken: Mask, block_se
 
   // Cutting the power distorts the last block, and gives any motor a bias. Such a start says
   // nothing of the louver, which is taken to be stiff unless it's known not to be.
-  cut = lanes_where(k => signals.amps[k].abs() < inrush_amps)
-  stiff = @loads.stiff | (cut & ~@loads.supple)
+  fit = @start.fit(signals, complete)
+  stiff = @loads.stiff | (fit.cut & ~@loads.supple)
 
   before = copy @resistance.value
-  fit = @start.fit(signals, exempt: cut & @loads.supple)
-  good = complete & fit.good
-  @resistance.learn(good & ~stiff, fit.resistance, rough_resistance)
-  @resistance.learn(good & stiff, fit.resistance, stiff_resistance)
-  @loads.judge(good & ~cut & ~fit.held, fit.bias)
+  measured = fit.corrected(exempt: fit.cut & @loads.supple)
+  @resistance.learn(fit.good & ~stiff, measured, rough_resistance)
+  @resistance.learn(fit.good & stiff, measured, stiff_resistance)
+  @loads.judge(fit.good & ~fit.cut & ~fit.held, fit.bias)
   row_of(k => (before[k] - @resistance.value[k]) * @start.charge[k])
 }
 
