@@ -9,10 +9,10 @@ part bank/restoring, bank/tracking, bank/terms
 
 import json { Json }
 import ./driver/bridge
+import ./driver/estimate { Resistance }
 import ./driver/filter { Filters }
 import ./driver/ledger { Books, Ledger, Span, most_taps }
 import ./driver/louver { Block, Louver, State }
-import ./driver/model { Resistance }
 import ./driver/rota { Rota }
 import ./driver/rows { lanes, lanes_where }
 import ./driver/settings as configuration { Scale, is_as_set }

@@ -2,6 +2,11 @@
 // winding. The winding's resistance and the magnets' strength both drift with temperature, so the
 // model measures them as it goes, and keeps a bound on how wrong each may be.
 
+import ./estimate {
+  BlockSeconds, Estimate, Resistance, exact_gain, fine_resistance, gain_constant, remembered,
+  resistance_constant, rough_gain, unmeasured,
+}
+import ./loads { Loads }
 import ./pulse { Pulse }
 import ./rows { Lane, Mask, Row, at_least, at_most, has, lanes, lanes_where, row_of, zeros }
 import ./start { Start }
@@ -37,136 +42,25 @@ pub inline fn Motion.halted(self, chosen: Mask) -> Motion {
 // Their zero is only followed while a motor is still, so it can fall behind during a move.
 const offset_error = 0.003
 
-// As a multiple of its nominal value, each of a motor's constants is within `tolerance` of 1.
-// Without measurements its error grows by `aging` each second, which allows for a motor that heats
-// fast.
-data Constant { tolerance: F64, aging: F64 }
-
-const gain_constant = Constant { tolerance: 0.12, aging: 0.02 / 60.0 }
-const resistance_constant = Constant { tolerance: 0.3, aging: 0.1 / 60.0 }
-
-// A constant is within `error` of `value`. One that only changes with the weather stays within
-// `calm_error`.
-type Estimate { value: Row = [1.0; lanes], error: Row, calm_error: Row }
-  claim are_in_range(@value, @error, @calm_error)
-
-// No run of measurements can make an error negative, or a value change its sign.
-spec fn are_in_range(value: Row, error: Row, calm_error: Row) -> Bool {
-  every k in 0..lanes {
-    0.5 <= value[k] <= 1.5 and 0.0 <= error[k] <= 1e7 and 0.0 <= calm_error[k] <= 1.0
-  }
-}
-
-spec fn Estimate.at(self, k: Lane) -> [F64; 3] { [@value[k], @error[k], @calm_error[k]] }
-
-fn unmeasured(constant: Constant) -> Estimate {
-  proved require 0.0 <= constant.tolerance <= 0.3
-
-  Estimate { error: [constant.tolerance; lanes], calm_error: [constant.tolerance; lanes] }
-}
-
-// The errors that each kind of measurement leaves, and the share of the way that an estimate moves
-// to it. A gain may have to last for hours, but a start or a pulse corrects its own travel with the
-// resistance that it finds.
-data Measurement { of: Constant, error: F64, calm_error: F64, weight: F64 }
-
-const exact_gain = Measurement { of: gain_constant, error: 0.025, calm_error: 0.06, weight: 0.5 }
-const rough_gain = Measurement { of: gain_constant, error: 0.06, calm_error: 0.08, weight: 0.5 }
-
-const fine_resistance = Measurement {
-  of: resistance_constant,
-  error: 0.15,
-  calm_error: 0.03,
-  weight: 1.0,
-}
-
-const rough_resistance = Measurement { ..fine_resistance, calm_error: 0.08 }
-
-// A stiff louver's starts are harder to fit, above all from a stop, so they're averaged. It draws
-// so much current that its gain takes on the resistance's error too, and its briefest pulse may be
-// over before its coast can be read.
-const stiff_resistance = Measurement { ..fine_resistance, calm_error: 0.12, weight: 0.5 }
-const stiff_gain_error = 0.05
-const blind_resistance = Measurement { ..fine_resistance, error: 0.3, calm_error: 0.2 }
-
-// A measurement that's far out of tolerance is a glitch. Each weight is a power of two, so fusing
-// its product with the sum changes no answer.
-inline fn Estimate.learn(edit self, chosen: Mask, measured: Row, kind: Measurement) {
-  proved require kind.weight == 0.5 or kind.weight == 1.0
-  proved require 0.0 <= kind.of.tolerance <= 0.3,
-    0.01 <= kind.error <= 0.5,
-    0.01 <= kind.calm_error <= 0.5
-  claim every k in 0..lanes { has(chosen, k) or identical(@at(k), (old self).at(k)) }
-
-  for k in 0..lanes {
-    invariant are_in_range(@value, @error, @calm_error)
-    invariant every lane in 0..lanes {
-      has(chosen, lane) or identical(@at(lane), (old self).at(lane))
-    }
-
-    if has(chosen, k) and (measured[k] - 1.0).abs() <= 1.5 * kind.of.tolerance {
-      @value[k] = kind.weight.mul_add(measured[k] - @value[k], @value[k])
-      @error[k] = kind.weight.mul_add(kind.error - @error[k], @error[k])
-      @calm_error[k] = kind.weight.mul_add(kind.calm_error - @calm_error[k], @calm_error[k])
-    }
-  }
-}
-
-inline fn Estimate.age(edit self, constant: Constant, seconds: BlockSeconds) {
-  proved require 0.0 <= constant.tolerance <= 0.3, 0.0 <= constant.aging <= 0.002
-
-  for k in 0..lanes {
-    invariant are_in_range(@value, @error, @calm_error)
-
-    if @error[k] < constant.tolerance + (@value[k] - 1.0).abs() {
-      @error[k] += constant.aging * seconds
-    }
-  }
-}
-
-// What the starts have shown of each louver's friction. Until one has, it's in neither set.
-data Loads { stiff: Mask = 0, supple: Mask = 0, was_unbiased: Mask = 0 }
-
-// Ripples can hide the bias for many starts, and a stop can reverse it for one. So a louver is
-// stiff from a start that shows more than this, until two in a row show none at all.
-const stiff_bias = 0.1
-
-inline fn Loads.judge(edit self, chosen: Mask, bias: Row) {
-  unbiased = chosen & lanes_where(k => bias[k] < 0.0)
-  @stiff |= chosen & lanes_where(k => bias[k] > stiff_bias)
-  @stiff &= ~(unbiased & @was_unbiased)
-  @supple = (@supple | chosen) & ~@stiff
-  @was_unbiased = (@was_unbiased & ~chosen) | unbiased
-}
-
 // `free_ripples` is the ripples in a block, for a nominal motor whose back-EMF is the whole supply.
 pub data Timing { free_ripples: BlockRipples, block_seconds: BlockSeconds }
 
 // A ripple lasts at least 8 samples.
 pub type BlockRipples = F64 where 0.0 <= it <= 4.0
 
-// With no limit, an error could age so far in a block that rounding would hide its next
-// measurement.
-pub type BlockSeconds = F64 where 0.0 <= it <= 1e9
-
 pub type Model {
   gain: Estimate = unmeasured(gain_constant),
   resistance: Estimate,
   start: Start = Start.new(),
   pulse: Pulse = Pulse.new(),
-  loads: Loads = Loads {},
+  loads: Loads = Loads.new(),
   // The motors that aren't at rest, and those of them whose start is being measured.
   pub readonly active: Mask = 0,
   starting: Mask = 0,
 }
 
-// A winding's resistance, as a multiple of the nominal one.
-pub type Resistance = F64 where 0.5 <= it <= 1.5
-
-// A resistance from before a restart is only a guess, since the winding may have warmed or cooled.
 pub fn Model.new(resistance: [Resistance; lanes] = [1.0; lanes]) -> Model {
-  error = row_of(k => resistance_constant.tolerance + (resistance[k] - 1.0).abs())
-  Model { resistance: Estimate { value: row_of(k => resistance[k]), error, calm_error: error } }
+  Model { resistance: remembered(resistance) }
 }
 
 pub fn Model.resistance_at(self, k: Lane) -> Resistance { @resistance.value[k] }
@@ -207,7 +101,7 @@ pub inline fn Model.advance(edit self, signals: Signals, driven: Mask, timing: T
     emf_error = @resistance.error[k] * amps[k].abs() + offset_error
     calm_emf_error = @resistance.calm_error[k] * amps[k].abs()
     is_open = has(open_circuit, k)
-    gain_error = at_least(@gain.error[k], if has(@loads.stiff, k) { stiff_gain_error } else { 0.0 })
+    gain_error = at_least(@gain.error[k], @loads.least_gain_error(k))
     speed_error = if is_open { @gain.value[k] } else { gain_error }
     calm_speed_error = if is_open {
       @gain.value[k]
@@ -241,16 +135,8 @@ inline fn Model.measure_start(edit self, signals: Signals, woken: Mask, block_se
   @starting &= inrush & ~complete
   if complete == 0 { return zeros }
 
-  // Cutting the power distorts the last block, and gives any motor a bias. Such a start says
-  // nothing of the louver, which is taken to be stiff unless it's known not to be.
-  fit = @start.fit(signals, complete)
-  stiff = @loads.stiff | (fit.cut & ~@loads.supple)
-
   before = copy @resistance.value
-  measured = fit.corrected(exempt: fit.cut & @loads.supple)
-  @resistance.learn(fit.good & ~stiff, measured, rough_resistance)
-  @resistance.learn(fit.good & stiff, measured, stiff_resistance)
-  @loads.judge(fit.good & ~fit.cut & ~fit.held, fit.bias)
+  @loads.learn_from_start(edit @resistance, @start.fit(signals, complete))
   row_of(k => (before[k] - @resistance.value[k]) * @start.charge[k])
 }
 
@@ -270,12 +156,7 @@ inline fn Model.measure_pulse(
   measured = row_of(k => @pulse.resistance(k))
   clean = @pulse.clean_coasts(signals.volts)
   @resistance.learn(finished & clean, measured, fine_resistance)
-
-  // The back-EMF of a coast that wasn't read passes for resistance, so this may be far too high.
-  brief = finished & ~clean & @pulse.briefest()
-  capped = row_of(k => at_most(measured[k], 1.0 + resistance_constant.tolerance))
-  @resistance.learn(brief & @loads.supple, measured, rough_resistance)
-  @resistance.learn(brief & ~@loads.supple, capped, blind_resistance)
+  @loads.learn_from_brief_pulse(edit @resistance, finished & ~clean & @pulse.briefest(), measured)
   row_of(k => (before[k] - @resistance.value[k]) * @pulse.charge[k])
 }
 

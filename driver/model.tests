@@ -2,6 +2,7 @@ import random
 import ../simulator { Motor, Physics }
 import ../tests/support/motors { random_physics }
 import ./bridge { Drive, block_size }
+import ./estimate { rough_resistance }
 
 // The trials use the first lane.
 const timing = Timing { free_ripples: 660.0 * 0.0032, block_seconds: 0.0032 }

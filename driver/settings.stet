@@ -1,9 +1,10 @@
 // What the caller says about its hardware, and the same in the units that the driver works in.
 
 import ./bridge { block_size }
+import ./estimate { BlockSeconds }
 import ./filter { Levels }
 import ./ledger { Span }
-import ./model { BlockRipples, BlockSeconds, Timing }
+import ./model { BlockRipples, Timing }
 import ./rota { Positive }
 
 // Describes one kind of motor and louver. Distances are in ripples.

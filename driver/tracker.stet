@@ -4,11 +4,12 @@ part proofs/tracker
 
 import ./bridge { block_size }
 import ./counter { Counter, slowest_heard }
+import ./estimate { Resistance }
 import ./filter { Filters, Readings, fastest_tuning }
 import ./glide { Paces }
 import ./ledger { Counts, Tally }
 import ./louver { Block, Louver, Report, State, Step, is_plausible }
-import ./model { Model, Resistance }
+import ./model { Model }
 import ./rows { Lane, Mask, Row, at_least, at_most, has, lanes, lanes_where, row_of, zeros }
 import ./settings { Scale }
 import ./waker { Standby, Waker }
