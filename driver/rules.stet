@@ -52,7 +52,8 @@ spec fn State.is_waiting(self) -> Bool { @status is :moving and @drive is :off }
 pub spec data Step { was: State, report: Report, now: State }
 
 pub spec fn Step.keeps_rules(self, scale: Scale) -> Bool {
-  @keeps_travel(scale)
+  @keeps_span(scale)
+    and @keeps_survey()
     and @keeps_books()
     and @heeds_obstruction()
     and @knows_late_stop()
@@ -61,9 +62,8 @@ pub spec fn Step.keeps_rules(self, scale: Scale) -> Bool {
     and @marks_start()
     and @keeps_goal()
     and @ends_in_line(scale)
-    and @waits_briefly(scale)
-    and @waits_for_free()
-    and @is_held_back_for_free(scale)
+    and @times_wait(scale)
+    and @spends_no_try_waiting()
 }
 
 // The end that it was being driven toward, if it stalled.
@@ -93,26 +93,28 @@ pub spec fn Step.is_measured(self) -> Bool {
     and @now.status is :idle
 }
 
-// Only a measurement that succeeds changes a travel, and only a command starts one. It goes on for
-// as long as the louver is moving, and counts each stall once.
-pub spec fn Step.keeps_travel(self, scale: Scale) -> Bool {
-  (if @is_measured() { scale.allows(@now.span) } else { @keeps_span(scale) })
-    and match @now.survey {
-      none => @was.survey is none or @now.status is not :moving
-      some(now) => @was.survey is some(was)
-        and if @stalled_toward() is none { now == was } else { now.stalls == was.stalls + 1 }
-    }
-}
-
-// Homing gives the nominal travel an error if the motor is worn, and may if it isn't. That error
-// stays until the louver is measured, and a restart accepts it.
-spec fn Step.keeps_span(self, scale: Scale) -> Bool {
-  if @is_end_stop() and @was.books.standing is :provisional and @was.span == scale.nominal {
+// A span only changes in two ways. A measurement that succeeds gives it any travel that's allowed.
+// And homing gives the nominal travel an error if the motor is worn, and may if it isn't. That
+// error stays until the louver is measured, and a restart accepts it.
+pub spec fn Step.keeps_span(self, scale: Scale) -> Bool {
+  if @is_measured() {
+    scale.allows(@now.span)
+  } else if @is_end_stop() and @was.books.standing is :provisional and @was.span == scale.nominal {
     least = if @report.is_worn { min(@was.books.uncertainty, @was.span.travel) } else { 0 }
     @now.span == Span { ..@was.span, travel_error: @now.span.travel_error }
       and least <= @now.span.travel_error <= max(@was.span.travel, @was.span.travel_error)
   } else {
     @now.span == @was.span
+  }
+}
+
+// Only a command starts a measurement. It goes on for as long as the louver is moving, and counts
+// each stall once.
+pub spec fn Step.keeps_survey(self) -> Bool {
+  match @now.survey {
+    none => @was.survey is none or @now.status is not :moving
+    some(now) => @was.survey is some(was)
+      and if @stalled_toward() is none { now == was } else { now.stalls == was.stalls + 1 }
   }
 }
 
@@ -234,37 +236,31 @@ pub spec fn Step.ends_in_line(self, scale: Scale) -> Bool {
   }) and (if @now.visit is :done { @was.visit is :done or @now.end_stops > @was.end_stops })
 }
 
-// Each block that leaves a louver moving with its motor off is counted, up to a limit, unless it's
-// being held back. That leaves the count as it is.
-pub spec fn Step.waits_briefly(self, scale: Scale) -> Bool {
-  if @now.is_waiting() {
-    if @is_held_back() {
-      @now.waited_blocks == @was.waited_blocks
-    } else {
-      @was.waited_blocks < @now.waited_blocks <= scale.wait_blocks
+// Each block that leaves a louver moving with its motor off is counted, unless it's being held
+// back. It ends as `not_still` when that count would pass the limit, and no sooner.
+pub spec fn Step.times_wait(self, scale: Scale) -> Bool {
+  (was, now) = (@was.waited_blocks, @now.waited_blocks)
+  (if not @now.is_waiting() {
+    now <= was
+  } else if @is_held_back() {
+    now == was
+  } else {
+    now == was + 1 and now <= scale.wait_blocks
+  })
+    and if @was.status is :moving and @now.status is :not_still {
+      not @is_held_back() and was >= scale.wait_blocks
     }
-  }
 }
 
 // Waiting uses up no try and begins no visit. The only fault of a louver that's still is that it
 // has had all its tries.
-pub spec fn Step.waits_for_free(self) -> Bool {
+pub spec fn Step.spends_no_try_waiting(self) -> Bool {
   if @was.is_waiting() {
     (if @now.is_waiting() { @now.tries == @was.tries and @now.visit == @was.visit })
       and if @report.is_settled and @now.status is not (:moving | :idle) {
         @now.status is :off_target and @was.tries[0] + @was.tries[1] == max_tries
       }
   }
-}
-
-// A block in which a louver is still, and isn't let start, brings it no nearer to a fault. It only
-// ends as `not_still` once the other blocks of its wait are too many.
-pub spec fn Step.is_held_back_for_free(self, scale: Scale) -> Bool {
-  (if @is_held_back() { @now.waited_blocks <= @was.waited_blocks })
-    and (if @was.is_waiting() { @now.waited_blocks <= @was.waited_blocks + 1 })
-    and if @was.status is :moving and @now.status is :not_still {
-      not @is_held_back() and @was.waited_blocks >= scale.wait_blocks
-    }
 }
 
 spec fn Step.is_held_back(self) -> Bool { @report.is_settled and not @report.has_turn }
