@@ -15,39 +15,62 @@
 12. One motor's signals never change what's reported for another.
 
 ## Other rules
-- A stall is an end stop only if the louver was heading for that end, and its position is within `end_window` of it. Short of the end, or in a sweep, it also has to be within its uncertainty.
-- A stall that's counted at or past the end is the stop even if an obstruction was met just before it.
-- A louver has no position until it has stalled open and then closed, a full travel apart, unless it's measured, or the caller passes in one that it saved. At power-on, one stall could be anything.
-- A worn motor's extra uncertainty doesn't make it visit a stop any sooner, but the error that homing gives its travel does.
-- The error that homing gives a travel is never more than that travel. Homing again doesn't change it, and only a measurement replaces it.
-- Coasting means that the bridge is open. No current flows, so those ripples are all inferred, from the voltage that the motor makes.
-- A move ends within 2 ripples of its target. After 8 tries it gives up, as `off_target`. A visit to a stop starts the tries again.
-- A new angle doesn't interrupt a visit that's under way. `stop` does, and the next move then makes it.
-- A reading's zero moves by at most 2% an hour, and only while its motor is off and reads as still.
+These are the ones that README.md doesn't give. Its terms are used here, and its default settings.
+
+**Moves and visits**
 - A motor is never started or reversed until it has been still for three blocks.
-- With a limit of the whole bank, a motor that starts twice in 50 ms counts once. Under any smaller limit, every start counts.
-- Under a limit on starts, a new Bank's first turn comes after 50 ms, so that it isn't together with the last starts of a Bank that it replaces.
-- A louver that's held back decides where to go when its turn comes, so a visit isn't under way until then. One that needs no start finishes without waiting for its turn.
+- Coasting means that the bridge is open. No current flows, so those ripples are all inferred, from the voltage that the motor makes.
+- A move makes at most one visit, which starts its tries again. A new angle doesn't interrupt a visit that's under way. `stop` does, and the next move then makes it.
+- After a restart, all of the saved uncertainty counts as drift. A worn motor's extra uncertainty doesn't otherwise bring a visit any sooner, but its travel's error does.
+- An obstructed louver doesn't back away by itself. Its visits go to the other stop until a command next ends at a stop, but one that's sent past an obstruction tries that way before it visits any.
+
+**Stalls and faults**
 - A stall is `stall_time` at less than a quarter of the free speed, with no ripple heard, on at least half the supply. So a load that slows a motor that much counts as one. A supply above the nominal one raises that speed in proportion.
-- A driven motor that draws no current is taken to stand still, though its uncertainty grows as if it ran. If it was running, that starts once it has been unheard for `stall_time`.
-- An obstructed louver doesn't back away by itself.
-- When a try ends at the same obstruction, the ripples that it seemed to gain or lose are taken back as inferred ones, and added to the uncertainty. That isn't a reset under rule 3, since the reference and the observed ripples stay.
-- A louver remembers what obstructed it on the way to each end, until it reaches that stop or loses its position.
-- A louver that's driven more than `end_window` past an end has overrun, and loses its position.
-- An overrun reads as `lost_track` if taps could account for it, so after many a broken shaft is only reported by the homing that follows.
+- A driven motor that draws no current is taken to stand still, though its uncertainty grows as if it ran. If it was running, that starts once it has been unheard for `stall_time`. It ends in a fault within `silence_time`, usually `no_ripples`.
+- A louver has overrun once it's driven more than `end_window` past an end.
+- If a position is so wrong that one stop looks like an obstruction, the other stop mends it, or is overrun if it's out by more than `end_window`.
+
+**Retries**
+- A louver remembers what obstructed it on the way to each end, until it reaches that stop or loses its position. Meanwhile, a stall short of that end is only the stop if it's over 8 ripples past every one of them, and nearer to the end than to any.
+- When a try ends at the same obstruction, the ripples that it seemed to gain or lose are taken back as inferred ones. That isn't a reset under rule 3, since the reference and the observed ripples stay.
+- If the louver has backed away since its last try, a stall that's more than 8 ripples sooner is a new obstruction, at the angle that was counted.
+
+**Taps**
+- A louver has clearly moved once a try has taken it more than 4 ripples. Each tap adds a ripple to its uncertainty, besides what it counted, and 2 ripples to the 8 within which a retry has met the same obstruction.
+- The uncertainty that tries added before they were cut short doesn't help a stall to pass for the stop, beyond 4 ripples in all.
+- With 8 taps or fewer, a stall that's neither the stop nor the same obstruction ends as `lost_track` if a try has been cut short since the last stop, and the drift reaches the end.
+- An overrun ends as `lost_track` if it's within that drift of the end, or comes after more than 8 taps. So after many, a broken shaft is only reported by the homing that follows.
 - A move that ends `idle` or `off_target` clears any number of taps, since its drift has been checked. One that ends `obstructed` only clears up to 8, and other faults clear none.
-- If a position is so wrong that one stop looks like an obstruction, the other stop mends it, or is overrun if it's out by more than `end_window`. `forget` and then `home` always mend it.
-- A saved angle is rounded to the nearest ripple. Its uncertainty grows by as much as that moved it, is rounded up, and is never less than an end stop leaves. A negative one is refused. So is an angle that's more than `end_window` past an end, unless its uncertainty reaches back to the stop.
-- A measured travel is the mean of the three sweeps, to the nearest ripple. What the count crept while the motor was held is left out of each.
-- Its error is taken to be the most that any sweep may have drifted, plus the furthest that any is from the mean, plus twice `stop_play`.
-- A sweep can't be trusted if it adds more uncertainty than a tenth of its count.
-- A measurement whose sweeps disagree, or can't be trusted, still makes all three before it ends as `unmeasured`.
+
+**Wear and homing**
+- A motor shows wear while over 6% of its recent ripples are more than a fifth of a ripple early or late.
+- At power-on, one stall could be anything. So homing only gives a first position if its two stalls are a full travel apart, to within both the uncertainty and `end_window`.
+- That sweep gives an error to a nominal travel that has none. If the motor showed wear in it, the error is the count's distance from the travel, plus all the uncertainty that it ended with. A sound one only gets an error if it counts over 2 ripples short or over 4 long, and then it's that distance plus the drift.
+- That error is never more than the travel. Homing again doesn't change it, or the error of a travel that was measured or supplied.
+
+**Measuring**
+- `measure` takes the place of a move or a homing that's under way, and cuts the power at once. It drives open, closed, open and closed. Meanwhile the louver refuses moves, `measure` and `home` let it carry on, and `stop` and `forget` give it up.
 - A louver whose homing was just obstructed may be measured, since with no position it remembers no obstruction.
-- `measure` takes the place of a move or a homing that's under way, and cuts the power at once.
-- A louver is only saved while it has no command and reads as still.
-- A saved louver also keeps which end its visits avoid, so that it can back away from an obstruction after a restart. And it keeps its winding's resistance, as a first guess, which is refused outside 0.5 to 1.5 times `ohms`.
-- A saved obstruction is refused without an angle, at or past the end that it blocks, further past the other end than an angle may be, or if its least gap is more than its gap. A travel's error is refused if it's negative or more than the travel.
+- A travel is allowed if it's within `travel_tolerance`, edges included, and is more than twice `end_window`.
+- A measured travel is the mean of the three sweeps, to the nearest ripple, leaving out what each crept while the motor was held. Its error is the most that any sweep may have drifted, plus the furthest that any is from the mean, plus twice `stop_play`.
+- A measurement ends as `obstructed` if a sweep stalls short of the shortest allowed travel, and as `overran` if one runs more than `end_window` beyond the longest.
+- Otherwise it makes all three sweeps. It then ends as `unmeasured` if they differ by over 8 ripples, if their mean is too long, or if one added more uncertainty than a tenth of its count.
+
+**Saving**
+- A saved louver also keeps which end its visits avoid. And it keeps its winding's resistance, as a first guess, which is refused outside 0.5 to 1.5 times `ohms`.
+- A saved travel is refused if it isn't allowed, or if its error is negative or more than the travel.
+- A saved angle is rounded to the nearest ripple. Its uncertainty grows by as much as that moved it, is rounded up to whole ripples, and is never less than an end stop leaves. A negative one is refused.
+- So is an angle that's more than `end_window` past an end, unless its uncertainty reaches back to the stop. A louver whose count is that far out is saved with no position.
+- A saved obstruction is refused without an angle, at or past the end that it blocks, further past the other end than an angle may be, or if its least gap is more than its gap.
 - Saved taps are refused if they've added more uncertainty than the angle has, and are dropped if there's no angle.
-- A louver whose count is so far past an end that a restart would refuse it is saved with no position.
-- A sample rate is refused if a block would last over 10^9 seconds.
+
+**The limit on starts**
+- Every start counts toward the limit, whether it's for a command, a further try, a visit or a sweep. But with a limit of the whole bank, a motor that starts twice in 50 ms counts once.
+- A new bank's first turn comes after 50 ms, so that it isn't together with the last starts of a bank that it replaces.
+- A louver that's held back takes commands as ever, and decides where to go when its turn comes, so a visit isn't under way until then. One that needs no start finishes without waiting.
+- One that isn't still at its turn waits for its next. So `not_still` can take minutes, if gusts only ever come at its turn.
+
+**Settings and calls**
+- A reading's zero moves by at most 2% an hour, and only while its motor is off and reads as still.
+- A sample rate is refused if a block would last over 10^9 seconds, and so is a `most_starts` under 1.
 - A motor's number out of range, or a block of the wrong size, is the caller's bug, and panics.
