@@ -259,7 +259,7 @@ These hold of a whole bank, for any samples and commands, in every call that doe
 ## What's only tested
 All that ties the count to a real louver is only tested, on the simulator. That includes finding and counting ripples, noticing stalls, stillness and wear, following the readings' zero, and converting to degrees. It also includes the two main promises, that the uncertainty covers the error and that a sound louver ends within 1.5°. That no samples cause a panic is only tested too.
 
-`stet test` runs the tests in tests/ and driver/. They also compare the driver, block by block, with a plain one that takes every step for one louver at a time. The programs in slow/ try many more random motors. All but twins.stet check every block against the truth, and none found a louver outside its uncertainty:
+`stet test` runs the tests in tests/ and driver/. They also compare the driver, block by block, with a plain one that takes every step for one louver at a time. The programs in slow/ try many more random motors. All but twins.stet check every simulated block against the truth, and none found a louver outside its uncertainty:
 
 | Program | What it tries | What it found |
 |-|-|-|

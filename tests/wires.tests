@@ -69,6 +69,7 @@ test "wherever a wire breaks, the louver finds its way once it's mended" (seed: 
 
   // Nothing shows how far it coasted, so a longer coast can put its stop outside the window.
   if longest_coast(physics) > 60.0 { return }
+  site.is_checking = true
   site.rig.motors[0].is_connected = true
   site.bank.move_to(0, target)
   site.settle()

@@ -1,8 +1,8 @@
 // A driver that's wired to simulated louvers, for the tests and for the programs in slow/.
 //
-// After every block, a Site checks each louver against the truth. It fails if one is outside its
-// uncertainty, or if its count has changed in a way that only an end stop allows. The only tests
-// that go without this are those that turn off `is_checking`.
+// After every block that it simulates, a Site checks each louver against the truth. It fails if one
+// is outside its uncertainty, or if its count has changed in a way that only an end stop allows. So
+// every test that runs a Site checks that, unless it turns off `is_checking`.
 
 import json
 import louvers { Angle, Bank, Count, Saved, Settings, Status, block_size }
