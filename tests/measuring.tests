@@ -202,6 +202,10 @@ test "any sound louver is measured well, and then keeps in line" (seed: u16) {
   expect end_day(edit site, 10, edit rng) succeeds
 }
 
+test "a measured louver is at its stop, though it counts 2 ripples as it springs back" {
+  expect measure_any(each(6605, 7768), 0.0) == :idle
+}
+
 test "a long stall's creep isn't taken for travel" {
   expect measure_any(each(0..6), 0.0, Settings { stall_time: 400ms }) == :idle
 }

@@ -77,6 +77,7 @@ pub fn step_to(edit site: Site, degrees: F64) {
     site.check(site.has_arrived(degrees, motor), "it didn't reach {degrees}°", motor)
     if is_end {
       site.check(site.is_seated_at(degrees, motor), "it isn't at its stop", motor)
+      site.check(site.angle(motor).degrees.is_near(degrees, 0.1), "its count isn't reset", motor)
     }
   }
 }

@@ -233,11 +233,12 @@ pub fn Site.has_arrived(self, degrees: F64, motor: Size = 0) -> Bool {
     and @true_degrees(motor).is_near(degrees, 1.5)
 }
 
-// Says that it's idle at this end's stop, and knows it. A strong motor presses a little way in.
+// Says that it's idle at this end's stop, and knows it. A strong motor presses a little way in,
+// and the count may gain a ripple or two as it springs back.
 pub fn Site.is_seated_at(self, end: F64, motor: Size = 0) -> Bool {
   @has_arrived(end, motor)
     and @true_degrees(motor).clamp(0.0, @settings.open_degrees).is_near(end, 0.05)
-    and @angle(motor).degrees.is_near(end, 0.1)
+    and @angle(motor).degrees.is_near(end, 0.2)
 }
 
 // Says that it's at the closed stop, with a travel that's within 6 ripples of the true one.
